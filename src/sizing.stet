@@ -1,0 +1,55 @@
+// Works out the size of the straight-on view from the canvas's measurements.
+
+// The canvas's measurements, both in the same unit, such as millimeters. Its width is from the top
+// left corner to the top right one.
+pub data Canvas { width: i32, height: i32 }
+
+// A count of pixels along one side of a picture.
+pub type Extent = i32 where it >= 1
+
+// The size of the straight-on view, in pixels.
+pub data ViewSize { width: Extent, height: Extent }
+
+// Whether `pixels` is within half a pixel of `long_side * length / longest`.
+spec fn is_nearest(pixels: Int, length: Int, longest: Int, long_side: Int) -> Bool {
+  -longest <= 2 * (pixels * longest - long_side * length) <= longest
+}
+
+// Whether a view has `long_side` pixels along the canvas's longer side, and the same scale along
+// the other, to the nearest pixel.
+pub spec fn is_in_proportion(size: ViewSize, canvas: Canvas, long_side: Int) -> Bool {
+  longest = max(canvas.width, canvas.height)
+  is_nearest(size.width, canvas.width, longest, long_side)
+    and is_nearest(size.height, canvas.height, longest, long_side)
+}
+
+// Returns none if a number isn't positive, or if the shorter side would round to no pixels.
+pub fn view_size(canvas: Canvas, long_side: i32) -> ViewSize? {
+  spec shortest = min(canvas.width, canvas.height)
+
+  claim (result is not none)
+    == (shortest > 0 and 2 * shortest * long_side >= max(canvas.width, canvas.height))
+  claim if result is some(size) { is_in_proportion(size, canvas, long_side) }
+
+  // A wide canvas never comes out tall, or a tall one wide.
+  claim if result is some(size) {
+    if canvas.width >= canvas.height {
+      size.width >= size.height
+    } else {
+      size.width <= size.height
+    }
+  }
+
+  if canvas.width < 1 or canvas.height < 1 or long_side < 1 { return none }
+  longest = max(canvas.width, canvas.height)
+  ViewSize {
+    width: try to_pixels(canvas.width, longest, long_side),
+    height: try to_pixels(canvas.height, longest, long_side),
+  }
+}
+
+fn to_pixels(length: i32, longest: i32, long_side: Extent) -> Extent? {
+  require 1 <= length <= longest
+
+  Extent.of((2 * Int(length) * Int(long_side) + Int(longest)) / (2 * Int(longest)))
+}
