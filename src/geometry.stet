@@ -48,3 +48,14 @@ pub fn Corners.winding(self) -> Winding {
   if turns.all(amount => amount > 0.0) { return :clockwise }
   if turns.all(amount => amount < 0.0) { :counterclockwise } else { :tangled }
 }
+
+// Where a small square lands after a mapping: its center, and its top and left sides as directions.
+pub data Patch { center: Point, across: Point, down: Point }
+
+// Returns how wide the patch is in its narrowest direction, which is its least singular value.
+// That's negative if the patch is a mirror image of the square.
+pub fn Patch.least_width(self) -> F64 {
+  turning = Point { x: @across.x + @down.y, y: @across.y - @down.x }
+  mirroring = Point { x: @across.x - @down.y, y: @across.y + @down.x }
+  (turning.length() - mirroring.length()) / 2.0
+}

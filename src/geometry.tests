@@ -23,3 +23,13 @@ test "a dented or flat outline is tangled" {
   expect winding_of([(0.0, 0.0), (10.0, 0.0), (5.0, 5.0), (0.0, 10.0)]) == :tangled
   expect winding_of([(0.0, 0.0), (10.0, 0.0), (F64.nan(), 9.0), (0.0, 10.0)]) == :tangled
 }
+
+test "a patch's least width is along its narrowest direction, and is negative in a mirror" {
+  center = Point { x: 0.0, y: 0.0 }
+  across = Point { x: 3.0, y: 4.0 }
+  expect Patch { center, across, down: across.turned() * 0.4 }.least_width().is_near(2.0, 1e-12)
+  expect Patch { center, across, down: across.turned() * -0.4 }.least_width().is_near(-2.0, 1e-12)
+
+  // Both sides are long, but a sheared patch is thin between them.
+  expect 0.0 < Patch { center, across, down: Point { x: 3.0, y: 4.1 } }.least_width() < 0.05
+}

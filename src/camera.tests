@@ -1,0 +1,61 @@
+// A camera over a floor, for tests. It traces rays in three dimensions, and calls none of the
+// library's functions, so that it doesn't share their mistakes.
+
+import ./geometry { Corners, Point }
+
+// Looks at a canvas whose middle is at the floor's origin. Lengths on the floor are in the canvas's
+// unit, and angles are in degrees.
+pub data Camera {
+  width: i32 = 240,
+  height: i32 = 180,
+  zoom: F64 = 1.0,  // Pixels for each unit, in the middle of the photo.
+  distance: F64 = 300.0,
+  tilt: F64 = 0.0,
+  spin: F64 = 0.0,
+  bowing: F64 = 0.0,
+  canvas_width: F64 = 160.0,
+  canvas_height: F64 = 120.0,
+}
+
+// Returns the place that a point of the photo shows, measured from the canvas's top left corner.
+pub fn Camera.sees(self, x: F64, y: F64) -> (F64, F64) {
+  (middle_x, middle_y) = (F64(@width) / 2.0, F64(@height) / 2.0)
+  (dx, dy) = (x - middle_x, y - middle_y)
+  pull = 1.0 - @bowing * (dx * dx + dy * dy) / (middle_x * middle_x + middle_y * middle_y)
+  focal_length = @zoom * @distance
+  (ray_x, ray_y) = (dx / pull / focal_length, dy / pull / focal_length)
+
+  (sin, cos) = (@tilt.to_radians().sin(), @tilt.to_radians().cos())
+  depth = @distance * cos / (cos + ray_y * sin)
+  (floor_x, floor_y) = (ray_x * depth, ray_y * depth / cos)
+
+  (spin_sin, spin_cos) = (@spin.to_radians().sin(), @spin.to_radians().cos())
+  (
+    floor_x * spin_cos + floor_y * spin_sin + @canvas_width / 2.0,
+    floor_y * spin_cos - floor_x * spin_sin + @canvas_height / 2.0,
+  )
+}
+
+// The reverse of `sees`, by Newton's method.
+pub fn Camera.shows(self, u: F64, v: F64) -> Point {
+  var x = F64(@width) / 2.0, y = F64(@height) / 2.0
+  for _ in 0..20 {
+    (at_u, at_v) = @sees(x, y)
+    (right_u, right_v) = @sees(x + 1.0, y)
+    (below_u, below_v) = @sees(x, y + 1.0)
+    [a, b, c, d] = [right_u - at_u, below_u - at_u, right_v - at_v, below_v - at_v]
+    x += ((u - at_u) * d - (v - at_v) * b) / (a * d - b * c)
+    y += ((v - at_v) * a - (u - at_u) * c) / (a * d - b * c)
+  }
+
+  Point { x, y }
+}
+
+pub fn Camera.corners(self) -> Corners {
+  Corners {
+    top_left: @shows(0.0, 0.0),
+    top_right: @shows(@canvas_width, 0.0),
+    bottom_right: @shows(@canvas_width, @canvas_height),
+    bottom_left: @shows(0.0, @canvas_height),
+  }
+}

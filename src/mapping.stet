@@ -1,0 +1,42 @@
+// Says where each pixel of the straight-on view is in the photo.
+
+import ./geometry { Corners, Patch, Point }
+import ./lens { Lens }
+import ./sizing { ViewSize }
+
+// A perfect lens would show the view's point p at
+// `(origin + across * p.x + down * p.y) / (1 + recession.dot(p))`.
+pub type Mapping { origin: Point, across: Point, down: Point, recession: Point, lens: Lens }
+
+// Solves the perspective that takes the view's corners to `corners`, which are as the photo has
+// them. The formula is Heckbert's, for a unit square.
+pub fn Mapping.new(corners: Corners, lens: Lens, size: ViewSize) -> Mapping {
+  a = lens.straighten(corners.top_left)
+  b = lens.straighten(corners.top_right)
+  c = lens.straighten(corners.bottom_right)
+  d = lens.straighten(corners.bottom_left)
+
+  taper = a - b + c - d  // This is zero for a parallelogram.
+  recession = Point { x: taper.cross(d - c), y: (b - c).cross(taper) } / (b - c).cross(d - c)
+
+  (width, height) = (F64(size.width), F64(size.height))
+  Mapping {
+    origin: a,
+    across: (b - a + b * recession.x) / width,
+    down: (d - a + d * recession.y) / height,
+    recession: Point { x: recession.x / width, y: recession.y / height },
+    lens,
+  }
+}
+
+// Returns the part of the photo that shows the view's pixel in column x and row y.
+pub inline fn Mapping.patch(self, x: Int, y: Int) -> Patch {
+  point = Point { x: F64(x) + 0.5, y: F64(y) + 0.5 }
+  nearness = 1.0 / (1.0 + @recession.dot(point))
+  center = (@origin + @across * point.x + @down * point.y) * nearness
+  @lens.bend_patch(Patch {
+    center,
+    across: (@across - center * @recession.x) * nearness,
+    down: (@down - center * @recession.y) * nearness,
+  })
+}

@@ -1,0 +1,20 @@
+import ./camera { Camera }
+
+test "each pixel of the view maps to where a camera shows that part of the canvas" {
+  camera = Camera {
+    zoom: 0.8,
+    tilt: each(0.0, 35.0),
+    spin: each(0.0, 20.0, 200.0),
+    bowing: each(-0.1, 0.0, 0.2),
+  }
+
+  lens = Lens.new(camera.width, camera.height, camera.bowing)
+  mapping = Mapping.new(camera.corners(), lens, ViewSize { width: 160, height: 120 })
+  for (x, y) in [(0, 0), (159, 0), (159, 119), (0, 119), (80, 60), (31, 97)] {
+    patch = mapping.patch(x, y)
+    (u, v) = (F64(x) + 0.5, F64(y) + 0.5)
+    expect (patch.center - camera.shows(u, v)).length() < 1e-6
+    expect (patch.across - camera.shows(u + 0.5, v) + camera.shows(u - 0.5, v)).length() < 1e-4
+    expect (patch.down - camera.shows(u, v + 0.5) + camera.shows(u, v - 0.5)).length() < 1e-4
+  }
+}
