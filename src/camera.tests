@@ -10,7 +10,7 @@ pub data Camera {
   height: i32 = 180,
   zoom: F64 = 1.0,  // Pixels for each unit, in the middle of the photo.
   distance: F64 = 300.0,
-  tilt: F64 = 0.0,
+  tilt: F64 = 0.0,  // This makes the top of the photo farther away.
   spin: F64 = 0.0,
   bowing: F64 = 0.0,
   canvas_width: F64 = 160.0,
