@@ -1,10 +1,32 @@
 // Turns a photograph of a canvas on the floor into a straight-on view of the painting.
 
+import ./src/detail { Spot }
+import ./src/geometry { Corners }
+import ./src/image { Image, Photo }
+import ./src/lens { Lens }
+import ./src/mapping { Mapping }
 import ./src/refusal { Refusal }
+import ./src/resample
 import ./src/sizing { Canvas, ViewSize }
 
 // A panic would end the caller's program.
 must only panic explicitly
+
+pub data Options {
+  // How many pixels the view has along the canvas's longer side.
+  long_side: i32,
+  // The most that any part of the photo may be enlarged. With 1, none is.
+  max_enlargement: F64,
+}
+
+pub data Report {
+  size: ViewSize,
+  // Where the photo had the fewest pixels for the view.
+  least_detailed: Spot,
+}
+
+// Without this, rounding could refuse a shot that needs exactly the enlargement that's allowed.
+const rounding_allowance = 1e-9
 
 // Returns the size of a view that has `long_side` pixels along the canvas's longer side.
 export fn view_size(canvas: Canvas, long_side: i32) -> ViewSize fails Refusal {
@@ -13,5 +35,49 @@ export fn view_size(canvas: Canvas, long_side: i32) -> ViewSize fails Refusal {
   sizing.view_size(canvas, long_side) else fail :bad_size
 }
 
+// Fills `output` with a straight-on view of the canvas, or leaves it untouched and says why. The
+// view has the size that `view_size` gives and the photo's channels, and its rows aren't padded.
+// `output` mustn't overlap the photo.
+export fn square_up(
+  photo: Photo,
+  corners: Corners,
+  canvas: Canvas,
+  options: Options,
+  edit output: [u8],
+) -> Report fails Refusal {
+  claim if fails { output == old output }
+  claim if corners.are_crossed() { fails }
+  claim if succeeds {
+    sizing.is_in_proportion(result.size, canvas, options.long_side)
+  }
+
+  image = Image.of(photo) else fail :bad_photo
+  size = view_size(canvas, options.long_side)
+  if not 0.0 < options.max_enlargement < F64.infinity() { fail :bad_options }
+  if i128(size.width) * i128(size.height) * i128(image.channels) != output.size {
+    fail :bad_output_size
+  }
+
+  if not corners.in_order().all(corner => image.contains(corner)) { fail :outside_photo }
+  check_winding(corners)
+
+  mapping = Mapping.new(corners, Lens.new(image.width, image.height, 0.0), size)
+  least_detailed = detail.least_detailed(image, mapping, size) else fail :outside_photo
+  if least_detailed.enlargement > options.max_enlargement + rounding_allowance {
+    fail :too_little_detail(least_detailed)
+  }
+
+  resample.render(image, mapping, size, edit output)
+  Report { size, least_detailed }
+}
+
 // Returns the reason for a refusal, in words for the photographer.
 export fn explain(reason: Refusal) -> Text { "{reason}" }
+
+fn check_winding(corners: Corners) fails Refusal {
+  match corners.winding() {
+    :clockwise => {}
+    :counterclockwise => fail :mirrored_corners
+    :tangled => fail :crossed_corners
+  }
+}

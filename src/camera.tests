@@ -2,6 +2,7 @@
 // library's functions, so that it doesn't share their mistakes.
 
 import ./geometry { Corners, Point }
+import ./image { Image, Photo }
 
 // Looks at a canvas whose middle is at the floor's origin. Lengths on the floor are in the canvas's
 // unit, and angles are in degrees.
@@ -58,4 +59,38 @@ pub fn Camera.corners(self) -> Corners {
     bottom_right: @shows(@canvas_width, @canvas_height),
     bottom_left: @shows(0.0, @canvas_height),
   }
+}
+
+pub type Color = [u8; 3]
+
+// A photo in RGB.
+pub data Shot { pixels: List<u8>, width: i32, height: i32 }
+
+pub fn Shot.photo(self) -> Photo {
+  Photo { pixels: @pixels, width: @width, height: @height, stride: @width * 3, channels: 3 }
+}
+
+pub fn Shot.image(self) -> Image { Image.of(@photo()) else never }
+
+pub fn Camera.is_on_canvas(self, u: F64, v: F64) -> Bool {
+  0.0 <= u <= @canvas_width and 0.0 <= v <= @canvas_height
+}
+
+// `color_at` gives the color of each place, on the canvas or off it. A pixel is the mean of four
+// samples, on a slanted grid so that they fall at four distances from an upright edge.
+pub fn Camera.shoot(self, color_at: fn(F64, F64) -> Color) -> Shot {
+  var pixels = List<u8>()
+  for y in 0..Int(@height) {
+    for x in 0..Int(@width) {
+      var sums = [0; 3]
+      for (dx, dy) in [(0.125, 0.375), (0.375, 0.875), (0.625, 0.125), (0.875, 0.625)] {
+        (u, v) = @sees(F64(x) + dx, F64(y) + dy)
+        for channel, value in color_at(u, v) { sums[channel] += value }
+      }
+
+      for sum in sums { pixels.push(u8((sum + 2) / 4)) }
+    }
+  }
+
+  Shot { pixels, width: @width, height: @height }
 }

@@ -1,14 +1,40 @@
 // The reasons that the library can give for making no picture.
 
+import ./detail { Spot }
+
 // Why a shot was refused.
 pub type Refusal =
   // A measurement or the long side isn't positive, or the short side would have no pixels.
   | bad_size
+  // The photo's size, stride or channels are out of range, or don't fit its buffer.
+  | bad_photo
+  // A number in the options is out of range.
+  | bad_options
+  // The output isn't exactly the view's width times its height times the photo's channels.
+  | bad_output_size
+  // The corners' outline is crossed, dented or flat.
+  | crossed_corners
+  // The corners run counterclockwise, which would mirror the painting.
+  | mirrored_corners
+  // A corner, or some other part of the canvas, isn't in the photo.
+  | outside_photo
+  // This spot would need more enlargement than is allowed, and no other needs more.
+  | too_little_detail(Spot)
 
 pub Refusal is Shown {
   fn text(self) -> Text {
     match self {
       :bad_size => "the measurements and the long side don't make a picture of at least one pixel"
+      :bad_photo => "the photo's size, stride or channels are out of range, or don't fit its buffer"
+      :bad_options => "max_enlargement has to be positive and finite"
+      :bad_output_size => "the output buffer isn't the size of the view"
+      :crossed_corners => "the corners' outline is crossed, dented or flat"
+      :mirrored_corners => "the corners run counterclockwise, which would mirror the painting"
+      :outside_photo => "part of the canvas is outside the photo"
+      :too_little_detail(spot) => {
+        place = "({spot.in_photo.x.to_fixed(0)}, {spot.in_photo.y.to_fixed(0)})"
+        "the photo has too little detail at {place}, which would be enlarged {spot.enlargement.to_fixed(3)} times"
+      }
     }
   }
 }
