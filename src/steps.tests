@@ -1,0 +1,44 @@
+import random
+
+// This runs along the top of a canvas, so outward is up.
+const chord = Chord { start: Point { x: 5.0, y: 30.0 }, end: Point { x: 55.0, y: 30.0 } }
+
+// Walks down a gray picture, 60 pixels square, in which each row has one value plus noise.
+fn walks_over(value_of_row: fn(Int) -> Int, noise: Int = 0) -> List<Walk> {
+  var rng = random.new(1), pixels = List<u8>()
+  for at in 0..60 * 60 {
+    pixels.push(u8(value_of_row(at / 60) + rng.between(-noise, noise)))
+  }
+
+  image = Image { pixels, width: 60, height: 60, stride: 60, channels: 1 }
+  walks = find_steps(image, chord, _ => 40.0)
+  expect walks.size == walk_count
+  walks
+}
+
+fn are_at_rows(walk: Walk, rows: [F64], tolerance: F64) -> Bool {
+  walk.size == rows.size
+    and every index, place in walk { chord.point(place).y.is_near(rows[index], tolerance) }
+}
+
+test "a step is placed to a small part of a pixel" {
+  tenths = each(0..10)
+  walks = walks_over(y => if y < 27 { 200 } else if y == 27 { 100 + 10 * tenths } else { 100 })
+  expect walks.all(walk => are_at_rows(walk, [27.0 + F64(tenths) / 10.0], 0.1))
+}
+
+test "steps are listed from the floor inward" {
+  walks = walks_over(y => if y < 20 { 60 } else if y < 33 { 50 } else { 250 })
+  expect walks.all(walk => are_at_rows(walk, [20.0, 33.0], 0.01))
+}
+
+test "a floor's grain has no steps, and doesn't hide one" {
+  expect walks_over(_ => 120, noise: 20).count(walk => walk.is_empty()) >= 60
+  walks = walks_over(y => if y < 25 { 120 } else { 60 }, noise: 20)
+  expect walks.count(walk => are_at_rows(walk, [25.0], 0.5)) >= 60
+}
+
+test "the halo that sharpening leaves isn't a step" {
+  walks = walks_over(y => if y < 23 { 180 } else if y < 25 { 200 } else { 40 })
+  expect walks.all(walk => are_at_rows(walk, [25.0], 0.1))
+}
