@@ -1,6 +1,7 @@
 // A camera over a floor, for tests. It traces rays in three dimensions, and calls none of the
 // library's functions, so that it doesn't share their mistakes.
 
+import random
 import ./geometry { Corners, Point }
 import ./image { Image, Photo }
 
@@ -93,4 +94,23 @@ pub fn Camera.shoot(self, color_at: fn(F64, F64) -> Color) -> Shot {
   }
 
   Shot { pixels, width: @width, height: @height }
+}
+
+pub const concrete: Color = [150, 150, 145]
+
+// Rows of white dots on a dark ground, which come right up to the canvas's edges.
+pub fn dots(u: F64, v: F64) -> Color {
+  (dx, dy) = ((u + 1.0).floor_mod(7.0) - 3.5, (v - 1.0).floor_mod(6.0) - 3.0)
+  if dx * dx + dy * dy < 4.0 { [250, 245, 235] } else { [70, 35, 20] }
+}
+
+pub fn Camera.shoot_on_concrete(self, painting: fn(F64, F64) -> Color) -> Shot {
+  @shoot((u, v) => if @is_on_canvas(u, v) { painting(u, v) } else { concrete })
+}
+
+pub fn Shot.add_noise(edit self, seed: Int, levels: Int) {
+  var rng = random.new(seed)
+  for edit value in @pixels {
+    value = u8((Int(value) + rng.between(-levels, levels)).clamp(0, 255))
+  }
 }

@@ -44,7 +44,7 @@ pub fn find_steps(image: Image, chord: Chord, reach: fn(F64) -> F64) -> List<Wal
     profiles.push(Profile.new(image, chord, along, distance, span))
   }
 
-  grain = median(profiles.flat_map(profile => copy profile.contrasts.first_items(floor_samples)))
+  grain = median(profiles.flat_map(profile => profile.floor_grain()))
   threshold = max(least_contrast, grain_factor * (grain else return []))
   profiles.map(profile => profile.steps(threshold))
 }
@@ -56,8 +56,8 @@ pub fn median(values: [F64]) -> F64? {
 
 type Span = Int where 2 <= it <= 66
 
-// How much the color changes over `span` pixels each way, at each pixel of a walk from `start`.
-type Profile { start: Place, contrasts: List<F64>, span: Span }
+// The colors on one walk, a pixel apart, of which the first is at `start`.
+type Profile { start: Place, colors: List<Vec3<F64>>, span: Span }
 
 // Walks from `distance` outside the chord to as far inside, leaving out what isn't in the photo.
 fn Profile.new(image: Image, chord: Chord, along: F64, distance: F64, span: Span) -> Profile {
@@ -71,36 +71,60 @@ fn Profile.new(image: Image, chord: Chord, along: F64, distance: F64, span: Span
     colors.push(smoothed_color(image, point, direction))
   }
 
-  var contrasts = List<F64>()
-  for at in span..=colors.size - span {
-    var change = Vec3<F64>.zero()
-    for distance_away in 0..span {
-      change += colors[at + distance_away] - colors[at - 1 - distance_away]
-    }
+  Profile { start: Place { along, outward: F64(outermost) }, colors, span }
+}
 
-    contrasts.push(change.length() / F64(span))
+// Returns the mean of the `span` colors from `at` on, less the mean of as many before it.
+fn Profile.change(self, at: Int) -> Vec3<F64> {
+  require @span <= at <= @colors.size - @span
+
+  var sum = Vec3<F64>.zero()
+  for away in 0..@span { sum += @colors[at + away] - @colors[at - 1 - away] }
+  sum / F64(@span)
+}
+
+fn Profile.floor_grain(self) -> List<F64> {
+  var contrasts = List<F64>()
+  for at in @span..min(@span + floor_samples, @colors.size - @span) {
+    contrasts.push(@change(at).length())
   }
 
-  Profile { start: Place { along, outward: F64(outermost - span) + 0.5 }, contrasts, span }
+  contrasts
 }
 
 fn Profile.steps(self, threshold: F64) -> Walk {
+  var contrasts = List.filled(@colors.size, 0.0)
+  for at in @span..@colors.size - @span { contrasts[at] = @change(at).length() }
+
   var steps = Walk()
-  for at in 1..@contrasts.size - 1 {
-    (before, peak, after) = (@contrasts[at - 1], @contrasts[at], @contrasts[at + 1])
-    if peak < threshold or peak <= before or peak < after { continue }
+  for at in @span + 1..@colors.size - @span - 1 {
+    peak = contrasts[at]
+    if peak < threshold or peak <= contrasts[at - 1] or peak < contrasts[at + 1] { continue }
 
     // A camera's sharpening leaves a faint echo beside a strong edge.
-    nearby = @contrasts[max(0, at - 2 * @span)..].first_items(4 * @span + 1)
-    if nearby.any(contrast => contrast > 4.0 * peak) { continue }
+    if contrasts[at - @span..at + @span + 1].any(contrast => contrast > 4.0 * peak) { continue }
 
-    // This is the top of the parabola through the three contrasts.
-    inward = F64(at) + (before - after) / (2.0 * (before - 2.0 * peak + after))
-    steps.push(Place { ..@start, outward: @start.outward - inward })
+    steps.push(Place { ..@start, outward: @start.outward - @middle_of_step(at) })
     if steps.size == steps_per_walk { break }
   }
 
   steps
+}
+
+// Returns the mean position of the pixel-to-pixel changes that make up the step near `at`. Those
+// that go the other way belong to something else, such as a dot beside the edge.
+fn Profile.middle_of_step(self, at: Int) -> F64 {
+  require @span <= at <= @colors.size - @span
+
+  change = @change(at)
+  var total = 0.0, moment = 0.0
+  for index in at - @span + 1..at + @span {
+    weight = max((@colors[index] - @colors[index - 1]).dot(change), 0.0)
+    total += weight
+    moment += weight * (F64(index) - 0.5)
+  }
+
+  moment / total
 }
 
 // Averages along the edge, which quiets the floor's grain without blurring the edge itself.
