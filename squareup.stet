@@ -1,13 +1,16 @@
 // Turns a photograph of a canvas on the floor into a straight-on view of the painting.
 
 import ./src/detail { Spot }
-import ./src/geometry { Corners }
+import ./src/edge
+import ./src/geometry { Corners, Point }
 import ./src/image { Image, Photo }
 import ./src/lens { Lens }
 import ./src/mapping { Mapping }
-import ./src/refusal { Refusal }
+import ./src/outline { Edges, Outline }
+import ./src/refusal { Refusal, Side }
 import ./src/resample
 import ./src/sizing { Canvas, ViewSize }
+import ./src/steps { Chord }
 
 // A panic would end the caller's program.
 must only panic explicitly
@@ -17,10 +20,15 @@ pub data Options {
   long_side: i32,
   // The most that any part of the photo may be enlarged. With 1, none is.
   max_enlargement: F64,
+  // How far a rough corner may be from the true one, in the photo's pixels. With 0, the corners are
+  // taken as exact and the lens as perfect, and no edge is looked for.
+  search_radius: F64,
 }
 
 pub data Report {
   size: ViewSize,
+  // The refined corners and the lens bowing that the view was made from.
+  outline: Outline,
   // Where the photo had the fewest pixels for the view.
   least_detailed: Spot,
 }
@@ -54,6 +62,7 @@ export fn square_up(
   image = Image.of(photo) else fail :bad_photo
   size = view_size(canvas, options.long_side)
   if not 0.0 < options.max_enlargement < F64.infinity() { fail :bad_options }
+  if not 0.0 <= options.search_radius < F64.infinity() { fail :bad_options }
   if i128(size.width) * i128(size.height) * i128(image.channels) != output.size {
     fail :bad_output_size
   }
@@ -61,14 +70,15 @@ export fn square_up(
   if not corners.in_order().all(corner => image.contains(corner)) { fail :outside_photo }
   check_winding(corners)
 
-  mapping = Mapping.new(corners, Lens.new(image.width, image.height, 0.0), size)
+  outline = refine(image, corners, options.search_radius)
+  mapping = Mapping.new(outline.corners, Lens.new(image.width, image.height, outline.bowing), size)
   least_detailed = detail.least_detailed(image, mapping, size) else fail :outside_photo
   if least_detailed.enlargement > options.max_enlargement + rounding_allowance {
     fail :too_little_detail(least_detailed)
   }
 
   resample.render(image, mapping, size, edit output)
-  Report { size, least_detailed }
+  Report { size, outline, least_detailed }
 }
 
 // Returns the reason for a refusal, in words for the photographer.
@@ -80,4 +90,24 @@ fn check_winding(corners: Corners) fails Refusal {
     :counterclockwise => fail :mirrored_corners
     :tangled => fail :crossed_corners
   }
+}
+
+fn refine(image: Image, rough: Corners, radius: F64) -> Outline fails Refusal {
+  if radius == 0.0 { return Outline { corners: rough, bowing: 0.0, misfit: 0.0 } }
+
+  edges = Edges {
+    top: trace_side(image, :top, rough.top_left, rough.top_right, radius),
+    right: trace_side(image, :right, rough.top_right, rough.bottom_right, radius),
+    bottom: trace_side(image, :bottom, rough.bottom_right, rough.bottom_left, radius),
+    left: trace_side(image, :left, rough.bottom_left, rough.top_left, radius),
+  }
+
+  outline = Outline.fit(edges, image.width, image.height)
+  check_winding(outline.corners)
+  outline
+}
+
+fn trace_side(image: Image, side: Side, start: Point, end: Point, radius: F64) -> List<Point>
+    fails Refusal {
+  edge.trace_edge(image, Chord { start, end }, radius) else fail :edge_not_found(side)
 }

@@ -1,16 +1,13 @@
-import ./src/camera { Camera, Color, Shot }
-import ./src/geometry { Point }
+import random
+import ./src/camera { Camera, Color, Shot, concrete, dots, ground }
 
 const canvas = Canvas { width: 1600, height: 1200 }
-const options = Options { long_side: 80, max_enlargement: 1.0 }
-const floor: Color = [150, 150, 145]
+const options = Options { long_side: 80, max_enlargement: 1.0, search_radius: 8.0 }
 const quarters: [Color; 4] = [[200, 60, 20], [240, 200, 40], [250, 250, 240], [15, 10, 5]]
 
 // Each quarter of the painting has its own color, so a view that's mirrored or turned shows it.
 fn shoot_quarters(camera: Camera) -> Shot {
-  camera.shoot((u, v) => {
-    if camera.is_on_canvas(u, v) { quarters[Int(u > 80.0) + 2 * Int(v > 60.0)] } else { floor }
-  })
+  camera.shoot_on_concrete((u, v) => quarters[Int(u > 80.0) + 2 * Int(v > 60.0)])
 }
 
 // Whether an 80 by 60 view has the quarters' exact colors, apart from two pixels at their edges.
@@ -29,6 +26,16 @@ fn blank_view() -> List<u8> { List.filled(80 * 60 * 3, u8(7)) }
 
 const tilted = Camera { zoom: 0.9, tilt: 20.0, spin: 8.0 }
 
+// Moves each corner by up to `error` pixels each way.
+fn roughly(corners: Corners, seed: Int, error: F64 = 5.0) -> Corners {
+  var rng = random.new(seed), moved = corners.in_order()
+  for edit corner in moved {
+    corner += (Point { x: rng.float(), y: rng.float() } - 0.5) * 2.0 * error
+  }
+
+  Corners { top_left: moved[0], top_right: moved[1], bottom_right: moved[2], bottom_left: moved[3] }
+}
+
 // Returns why a shot is refused, having checked that the output is untouched.
 fn refusal_of(
   photo: Photo,
@@ -46,9 +53,10 @@ fn refusal_of(
 }
 
 test "the painting comes out upright and unmirrored, however it lay on the floor" {
-  camera = Camera { zoom: 0.8, tilt: 20.0, spin: each(0.0, 90.0, 160.0, 300.0) }
+  camera = Camera { zoom: 0.8, tilt: 20.0, spin: each(0.0, 90.0, 160.0, 300.0), bowing: 0.1 }
+  rough = roughly(camera.corners(), 1)
   var view = blank_view()
-  report = square_up(shoot_quarters(camera).photo(), camera.corners(), canvas, options, edit view)
+  report = square_up(shoot_quarters(camera).photo(), rough, canvas, options, edit view)
   expect report.size == ViewSize { width: 80, height: 60 }
   expect shows_quarters(view)
 }
@@ -85,11 +93,104 @@ test "the enlargement that's reported is the least that has to be allowed" {
 }
 
 test "a shot at exactly the allowed enlargement is accepted" {
+  corners = Camera { zoom: 0.5, spin: each(0.0, 10.0, 33.0) }.corners()
+  exact = Options { ..options, search_radius: 0.0 }
+  expect refusal_of(shoot_quarters(tilted).photo(), corners, asked: exact) is none
+}
+
+fn any_camera(seed: Int) -> Camera {
+  var rng = random.new(seed)
+  Camera {
+    width: 300,
+    height: 260,
+    zoom: 1.0 + 0.05 * rng.float(),
+    tilt: 20.0 * rng.float(),
+    spin: 360.0 * rng.float(),
+    bowing: 0.3 * rng.float() - 0.1,
+  }
+}
+
+// Squares up a noisy shot from rough corners, and returns the report and a 160 by 120 view.
+fn square_up_any(seed: Int, painting: fn(F64, F64) -> Color) -> (Report, List<u8>) {
+  camera = any_camera(seed)
+  var shot = camera.shoot_on_concrete(painting)
+  shot.add_noise(seed, 6)
+  var view = List.filled(160 * 120 * 3, u8(0))
+  asked = Options { ..options, long_side: 160, max_enlargement: 1.5 }
+  report = square_up(shot.photo(), roughly(camera.corners(), seed), canvas, asked, edit view)
+  (report, view)
+}
+
+fn has_corners_of(report: Report, camera: Camera, tolerance: F64) -> Bool {
+  every index, corner in report.outline.corners.in_order() {
+    (corner - camera.corners().in_order()[index]).length() < tolerance
+  }
+}
+
+test "every dot comes out in its place, from rough corners and any camera" (seed: u32) {
+  (report, view) = square_up_any(seed, (u, v) => {
+    if 6.0 < u < 153.0 and 7.0 < v < 115.0 { dots(u, v) } else { ground }
+  })
+
+  expect report.outline.bowing.is_near(any_camera(seed).bowing, 0.03)
+  expect has_corners_of(report, any_camera(seed), 0.5)
+
+  // Each dot is white at its center, and the ground is dark between four of them.
+  for y in 9..115 by 6 {
+    for x in 9..153 by 7 {
+      expect view[(y * 160 + x) * 3 + 2] > 200
+      expect view[((y + 3) * 160 + x + 3) * 3 + 2] < 60
+    }
+  }
+}
+
+// A dot that's less than a pixel from an edge blends with it, which costs some accuracy.
+test "dots that touch the edges leave the corners within a pixel and a half" (seed: u32) {
+  expect has_corners_of(square_up_any(seed, dots).0, any_camera(seed), 1.5)
+}
+
+test "an arc that wanders between an edge and its dots doesn't win over the edge" {
+  seed = each(1, 22, 23, 147, 223)
+  expect has_corners_of(square_up_any(seed, dots).0, any_camera(seed), 1.0)
+}
+
+test "a side that can't be told from the floor is named" {
+  side = each(Side.all)
+  shot = tilted.shoot_on_concrete((u, v) => {
+    is_hidden = match side {
+      :top => v < 25.0
+      :right => u > 135.0
+      :bottom => v > 95.0
+      :left => u < 25.0
+    }
+
+    if is_hidden { concrete } else { quarters[0] }
+  })
+
+  expect refusal_of(shot.photo()) == :edge_not_found(side)
+  expect refusal_of(shot.photo(), asked: Options { ..options, search_radius: 0.0 }) is none
+}
+
+test "a canvas with a corner out of the frame is refused" {
+  camera = Camera { zoom: 1.2, spin: 14.0 }
+  [a, b, c, d] = camera.corners().in_order()
+  expect a.y < -2.0 and c.y > 182.0
+  rough = Corners {
+    top_left: Point { ..a, y: 0.0 },
+    top_right: b,
+    bottom_right: Point { ..c, y: 180.0 },
+    bottom_left: d,
+  }
+
+  expect refusal_of(shoot_quarters(camera).photo(), rough) == :outside_photo
+}
+
+test "a radius that covers the whole photo still finds the canvas" {
   shot = shoot_quarters(tilted)
-  expect refusal_of(
-    shot.photo(),
-    corners: Camera { zoom: 0.5, spin: each(0.0, 10.0, 33.0) }.corners(),
-  ) is none
+  var view = blank_view()
+  asked = Options { ..options, search_radius: each(60.0, 1e300) }
+  _ = square_up(shot.photo(), roughly(tilted.corners(), 1), canvas, asked, edit view)
+  expect shows_quarters(view)
 }
 
 test "numbers that are out of range are refused" {
@@ -102,6 +203,10 @@ test "numbers that are out of range are refused" {
 
   for max_enlargement in [0.0, -1.0, F64.nan(), F64.infinity()] {
     expect refusal_of(shot.photo(), asked: Options { ..options, max_enlargement }) == :bad_options
+  }
+
+  for search_radius in [-1.0, F64.nan(), F64.infinity()] {
+    expect refusal_of(shot.photo(), asked: Options { ..options, search_radius }) == :bad_options
   }
 }
 

@@ -97,11 +97,12 @@ pub fn Camera.shoot(self, color_at: fn(F64, F64) -> Color) -> Shot {
 }
 
 pub const concrete: Color = [150, 150, 145]
+pub const ground: Color = [70, 35, 20]
 
 // Rows of white dots on a dark ground, which come right up to the canvas's edges.
 pub fn dots(u: F64, v: F64) -> Color {
   (dx, dy) = ((u + 1.0).floor_mod(7.0) - 3.5, (v - 1.0).floor_mod(6.0) - 3.0)
-  if dx * dx + dy * dy < 4.0 { [250, 245, 235] } else { [70, 35, 20] }
+  if dx * dx + dy * dy < 4.0 { [250, 245, 235] } else { ground }
 }
 
 pub fn Camera.shoot_on_concrete(self, painting: fn(F64, F64) -> Color) -> Shot {

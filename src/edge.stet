@@ -14,6 +14,9 @@ const least_sightings = walk_count * 3 / 5
 // How far a real canvas's edge strays from an arc, as a share of its length.
 const waviness = 0.003
 
+// A strip that's wider than the gaps in dot work, as a share of the edge's length.
+const clear_margin = 0.012
+
 // A parabola, by how far outward it is at each end, and how much farther in the middle.
 type Arc { start: F64, end: F64, bulge: F64 }
 
@@ -42,12 +45,13 @@ fn Arc.through(places: [Place]) -> Arc? {
   }
 }
 
-// The arcs that could be the edge, and how near one a step has to be. All are in pixels.
-type Search { max_offset: F64, max_bulge: F64, tolerance: F64 }
+// The arcs that could be the edge, how near one a step has to be, and how much bare floor is
+// expected outside it. All are in pixels.
+type Search { max_offset: F64, max_bulge: F64, tolerance: F64, clearance: F64 }
 
 fn Search.new(image: Image, chord: Chord, radius: F64) -> Search {
   length = chord.length()
-  tolerance = max(1.0, waviness * length)
+  tolerance = max(1.5, waviness * length)
 
   // A lens bows a line in proportion to its distance from the center, and to its length squared.
   center = Point { x: F64(image.width), y: F64(image.height) } / 2.0
@@ -55,11 +59,13 @@ fn Search.new(image: Image, chord: Chord, radius: F64) -> Search {
   bulge = max_bowing * distance * length * length / (4.0 * center.dot(center))
 
   // The edge meets the chord's end at a slant, so it can pass a little farther off than its corner.
-  Search { max_offset: 1.25 * radius + tolerance, max_bulge: bulge + 2.0 * tolerance, tolerance }
+  max_offset = 1.25 * radius + tolerance
+  clearance = max(8.0, clear_margin * length)
+  Search { max_offset, max_bulge: bulge + 2.0 * tolerance, tolerance, clearance }
 }
 
 fn Search.reach(self, along: F64) -> F64 {
-  Arc { start: @max_offset, end: @max_offset, bulge: @max_bulge }.outward(along) + @tolerance
+  Arc { start: @max_offset, end: @max_offset, bulge: @max_bulge }.outward(along) + @clearance
 }
 
 fn Search.allows(self, arc: Arc) -> Bool {
@@ -78,13 +84,19 @@ fn Search.steps_on(self, arc: Arc, walks: [Walk]) -> List<Place> {
   walks.filter_map(walk => @step_on(arc, walk))
 }
 
-// Each walk adds up to 1, by how near the arc its step is.
+// A step in the middle of dot work has more steps just outside it, where an edge has bare floor.
+fn Search.borders_floor(self, walk: Walk, place: Place) -> Bool {
+  not walk.any(other => 0.0 < other.outward - place.outward <= @clearance)
+}
+
+// Each walk adds up to 1, by how near the arc its step is. Dots can be close enough together to put
+// a step on any arc, so one that doesn't border the floor counts for less.
 fn Search.score(self, arc: Arc, walks: [Walk]) -> F64 {
   var total = 0.0
   for walk in walks {
-    if @step_on(arc, walk) is some(place) {
-      total += 1.0 - (arc.miss(place) / @tolerance).powi(2) / 2.0
-    }
+    place = @step_on(arc, walk) else continue
+    nearness = 1.0 - (arc.miss(place) / @tolerance).powi(2) / 2.0
+    total += if @borders_floor(walk, place) { nearness } else { nearness / 2.0 }
   }
 
   total
@@ -118,16 +130,6 @@ fn Search.steps_outside(self, arc: Arc, walks: [Walk]) -> List<Walk> {
   walks.map(walk => walk.filter(place => arc.miss(place) > @tolerance))
 }
 
-// An arc in the middle of dot work has more dots just outside it, where an edge has floor.
-fn Search.borders_floor(self, arc: Arc, walks: [Walk]) -> Bool {
-  clear_walks = walks.count(walk => {
-    @step_on(arc, walk) is not none
-      and not walk.any(place => @tolerance < arc.miss(place) <= 4.0 * @tolerance + 4.0)
-  })
-
-  2 * clear_walks > @steps_on(arc, walks).size
-}
-
 // Returns points on the edge whose ends are within about `radius` pixels of the chord's, or none
 // if there's no clear edge there.
 pub fn trace_edge(image: Image, chord: Chord, radius: F64) -> List<Point>? {
@@ -141,10 +143,14 @@ pub fn trace_edge(image: Image, chord: Chord, radius: F64) -> List<Point>? {
     rest = search.steps_outside(arc, rest)  // Each pass takes steps away, so the loop ends.
   }
 
-  if not search.borders_floor(arc, walks) { return none }
+  places = search.steps_on(arc, walks)
+  beside_floor = walks.count(walk => {
+    search.step_on(arc, walk) is some(place) and search.borders_floor(walk, place)
+  })
+
+  if 2 * beside_floor <= places.size { return none }
 
   // Specks and loose threads are left out, by how far they are from the rest.
-  places = search.steps_on(arc, walks)
   limit = max(0.25, 4.0 * try median(places.map(place => arc.miss(place).abs())))
   places.filter(place => arc.miss(place).abs() <= limit).map(place => chord.point(place))
 }

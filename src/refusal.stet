@@ -2,6 +2,9 @@
 
 import ./detail { Spot }
 
+// A side of the painting, as it should hang.
+pub type Side = top | right | bottom | left
+
 // Why a shot was refused.
 pub type Refusal =
   // A measurement or the long side isn't positive, or the short side would have no pixels.
@@ -18,6 +21,8 @@ pub type Refusal =
   | mirrored_corners
   // A corner, or some other part of the canvas, isn't in the photo.
   | outside_photo
+  // No clear edge was found near the rough corners of this side.
+  | edge_not_found(Side)
   // This spot would need more enlargement than is allowed, and no other needs more.
   | too_little_detail(Spot)
 
@@ -26,11 +31,13 @@ pub Refusal is Shown {
     match self {
       :bad_size => "the measurements and the long side don't make a picture of at least one pixel"
       :bad_photo => "the photo's size, stride or channels are out of range, or don't fit its buffer"
-      :bad_options => "max_enlargement has to be positive and finite"
+      :bad_options =>
+        "the enlargement has to be above 0, the search radius at least 0, and both finite"
       :bad_output_size => "the output buffer isn't the size of the view"
       :crossed_corners => "the corners' outline is crossed, dented or flat"
       :mirrored_corners => "the corners run counterclockwise, which would mirror the painting"
       :outside_photo => "part of the canvas is outside the photo"
+      :edge_not_found(side) => "the canvas's {side.name} edge can't be made out near its corners"
       :too_little_detail(spot) => {
         place = "({spot.in_photo.x.to_fixed(0)}, {spot.in_photo.y.to_fixed(0)})"
         "the photo has too little detail at {place}, which would be enlarged {spot.enlargement.to_fixed(3)} times"
