@@ -1,0 +1,125 @@
+// Squares up a binary PPM photo. A refused shot writes no file.
+#include <stdio.h>
+#include <stdlib.h>
+#include "squareup.h"
+
+static const char usage[] =
+  "usage: square_ppm PHOTO VIEW WIDTHxHEIGHT LONG_SIDE MAX_ENLARGEMENT RADIUS X,Y X,Y X,Y X,Y\n"
+  "The corners are the painting's top left, top right, bottom right and bottom left.";
+
+enum { REFUSED = 1, TROUBLE = 2 };
+
+static _Noreturn void give_up(const char *what, const char *detail) {
+  fprintf(stderr, "%s%s\n", what, detail);
+  exit(TROUBLE);
+}
+
+static _Noreturn void refuse(const squareup_Refusal *reason) {
+  squareup_Text words = squareup_explain(reason);
+  fprintf(stderr, "refused: %.*s\n", (int)words.size, words.data);
+  squareup_drop_Text(&words);
+  exit(REFUSED);
+}
+
+static uint8_t *allocate(size_t size) {
+  uint8_t *bytes = malloc(size);
+  if (!bytes) give_up("out of memory", "");
+  return bytes;
+}
+
+// Reads a number that's followed by `separator`, and moves `text` past both.
+static double read_number(char **text, char separator) {
+  char *end;
+  double number = strtod(*text, &end);
+  if (end == *text || *end != separator) give_up(usage, "");
+  *text = end + 1;
+  return number;
+}
+
+static int32_t read_whole_number(char **text, char separator) {
+  double number = read_number(text, separator);
+  if (!(number >= 0 && number <= INT32_MAX) || number != (int32_t)number) give_up(usage, "");
+  return (int32_t)number;
+}
+
+static squareup_Point read_point(char *text) {
+  double x = read_number(&text, ',');
+  return (squareup_Point){.x = x, .y = read_number(&text, '\0')};
+}
+
+// Returns a PPM header's next number, which comments may come before, or 0 if there's none.
+static int read_header_number(FILE *file) {
+  char comment_mark[2];
+  while (fscanf(file, " %1[#]%*[^\n]", comment_mark) == 1) {}
+  int number;
+  return fscanf(file, "%6d", &number) == 1 ? number : 0;
+}
+
+static squareup_Photo read_photo(const char *path) {
+  FILE *file = fopen(path, "rb");
+  if (!file) give_up("can't open ", path);
+  if (fgetc(file) != 'P' || fgetc(file) != '6') give_up("not a binary PPM: ", path);
+  int width = read_header_number(file);
+  int height = read_header_number(file);
+  if (width < 1 || height < 1 || read_header_number(file) != 255) give_up("not an 8-bit PPM: ", path);
+  fgetc(file);
+
+  size_t size = (size_t)width * height * 3;
+  uint8_t *pixels = allocate(size);
+  if (fread(pixels, 1, size, file) != size) give_up("can't read all of ", path);
+  fclose(file);
+  return (squareup_Photo){
+    .pixels = {pixels, size}, .width = width, .height = height, .stride = width * 3, .channels = 3,
+  };
+}
+
+static void write_view(const char *path, squareup_ViewSize size, squareup_MutableBytes view) {
+  FILE *file = fopen(path, "wb");
+  if (!file || fprintf(file, "P6\n%d %d\n255\n", size.width, size.height) < 0
+      || fwrite(view.data, 1, view.size, file) != view.size || fclose(file) != 0) {
+    give_up("can't write ", path);
+  }
+}
+
+static void print_report(const squareup_Report *report) {
+  squareup_Corners c = report->outline.corners;
+  squareup_Spot spot = report->least_detailed;
+  printf("view: %d x %d\n", report->size.width, report->size.height);
+  printf("corners: %.1f,%.1f %.1f,%.1f %.1f,%.1f %.1f,%.1f\n", c.top_left.x, c.top_left.y, c.top_right.x,
+         c.top_right.y, c.bottom_right.x, c.bottom_right.y, c.bottom_left.x, c.bottom_left.y);
+  printf("bowing: %.3f, with edges straight to %.1f pixels\n", report->outline.bowing, report->outline.misfit);
+  printf("least detail: at %.0f,%.0f in the photo, enlarged %.2f times\n", spot.in_photo.x, spot.in_photo.y,
+         spot.enlargement);
+}
+
+int main(int argc, char **argv) {
+  if (argc != 11) give_up(usage, "");
+  squareup_Canvas canvas;
+  canvas.width = read_whole_number(&argv[3], 'x');
+  canvas.height = read_whole_number(&argv[3], '\0');
+  squareup_Options options = {
+    .long_side = read_whole_number(&argv[4], '\0'),
+    .max_enlargement = read_number(&argv[5], '\0'),
+    .search_radius = read_number(&argv[6], '\0'),
+  };
+  squareup_Corners corners = {
+    .top_left = read_point(argv[7]),
+    .top_right = read_point(argv[8]),
+    .bottom_right = read_point(argv[9]),
+    .bottom_left = read_point(argv[10]),
+  };
+  squareup_Photo photo = read_photo(argv[1]);
+
+  squareup_ViewSizeOrRefusal size = squareup_view_size(&canvas, options.long_side);
+  if (size.kind == squareup_ViewSizeOrRefusal_failed) refuse(&size.failed);
+  size_t bytes = (size_t)size.ok.width * size.ok.height * photo.channels;
+  squareup_MutableBytes view = {allocate(bytes), bytes};
+
+  squareup_ReportOrRefusal report = squareup_square_up(&photo, &corners, &canvas, &options, view);
+  if (report.kind == squareup_ReportOrRefusal_failed) refuse(&report.failed);
+
+  write_view(argv[2], report.ok.size, view);
+  print_report(&report.ok);
+  free(view.data);
+  free((void *)photo.pixels.data);
+}
