@@ -6,12 +6,14 @@ work=$(mktemp -d)
 trap 'rm -rf "$work"' EXIT
 
 stet build --lib c squareup.stet -o "$work/c"
-for program in square_ppm make_sample; do
+for program in square_ppm make_sample library_test; do
   cc -O2 -Wall -Wextra -Werror -iquote "$work/c" "hosts/c/$program.c" \
     "$work/c/squareup_rt.c" "$work/c/libsquareup.a" -pthread -lm -o "$work/$program"
 done
 
 cd "$work"
+./library_test
+
 ./make_sample > photo.ppm
 
 ./square_ppm photo.ppm view.ppm 1200x900 900 1 25 350,100 1530,170 1580,1110 160,1010 > report
