@@ -38,6 +38,7 @@ const rounding_allowance = 1e-9
 
 // Returns the size of a view that has `long_side` pixels along the canvas's longer side.
 export fn view_size(canvas: Canvas, long_side: i32) -> ViewSize fails Refusal {
+  claim succeeds == (sizing.view_size(canvas, long_side) is not none)
   claim if succeeds { sizing.is_in_proportion(result, canvas, long_side) }
 
   sizing.view_size(canvas, long_side) else fail :bad_size
@@ -59,6 +60,11 @@ export fn square_up(
     sizing.is_in_proportion(result.size, canvas, options.long_side)
   }
 
+  // An area of flat color keeps its exact value.
+  claim if succeeds {
+    Image.of(photo) is some(seen) and keeps_flat_color(output, seen, result)
+  }
+
   image = Image.of(photo) else fail :bad_photo
   size = view_size(canvas, options.long_side)
   if not 0.0 < options.max_enlargement < F64.infinity() { fail :bad_options }
@@ -71,7 +77,7 @@ export fn square_up(
   check_winding(corners)
 
   outline = refine(image, corners, options.search_radius)
-  mapping = Mapping.new(outline.corners, Lens.new(image.width, image.height, outline.bowing), size)
+  mapping = mapping_of(image, outline, size)
   least_detailed = detail.least_detailed(image, mapping, size) else fail :outside_photo
   if least_detailed.enlargement > options.max_enlargement + rounding_allowance {
     fail :too_little_detail(least_detailed)
@@ -83,6 +89,19 @@ export fn square_up(
 
 // Returns the reason for a refusal, in words for the photographer.
 export fn explain(reason: Refusal) -> Text { "{reason}" }
+
+fn mapping_of(image: Image, outline: Outline, size: ViewSize) -> Mapping {
+  Mapping.new(outline.corners, Lens.new(image.width, image.height, outline.bowing), size)
+}
+
+spec fn keeps_flat_color(view: [u8], image: Image, report: Report) -> Bool {
+  size = report.size
+  row_size = size.width * image.channels
+  mapping = mapping_of(image, report.outline, size)
+  view.size == size.height * row_size and every y in 0..Int(size.height) {
+    resample.keeps_flat_color(view.chunk(y, row_size), image, mapping, size, y)
+  }
+}
 
 fn check_winding(corners: Corners) fails Refusal {
   match corners.winding() {
