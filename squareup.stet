@@ -60,7 +60,19 @@ export fn square_up(
     sizing.is_in_proportion(result.size, canvas, options.long_side)
   }
 
-  // An area of flat color keeps its exact value.
+  claim if succeeds { result.outline.corners.winding() is :clockwise }
+  claim if succeeds {
+    result.least_detailed.enlargement - rounding_allowance <= options.max_enlargement
+  }
+
+  claim if succeeds {
+    Image.of(photo) is some(seen) and names_least_detailed(seen, result)
+  }
+
+  claim if succeeds {
+    Image.of(photo) is some(seen) and is_unmirrored(seen, result)
+  }
+
   claim if succeeds {
     Image.of(photo) is some(seen) and keeps_flat_color(output, seen, result)
   }
@@ -79,10 +91,11 @@ export fn square_up(
   outline = refine(image, corners, options.search_radius)
   mapping = mapping_of(image, outline, size)
   least_detailed = detail.least_detailed(image, mapping, size) else fail :outside_photo
-  if least_detailed.enlargement > options.max_enlargement + rounding_allowance {
+  if least_detailed.enlargement - rounding_allowance > options.max_enlargement {
     fail :too_little_detail(least_detailed)
   }
 
+  prove least_detailed.enlargement != F64.infinity()
   resample.render(image, mapping, size, edit output)
   Report { size, outline, least_detailed }
 }
@@ -92,6 +105,24 @@ export fn explain(reason: Refusal) -> Text { "{reason}" }
 
 fn mapping_of(image: Image, outline: Outline, size: ViewSize) -> Mapping {
   Mapping.new(outline.corners, Lens.new(image.width, image.height, outline.bowing), size)
+}
+
+// Whether every pixel of the view is in the photo, and none is enlarged more than the one reported.
+spec fn names_least_detailed(image: Image, report: Report) -> Bool {
+  mapping = mapping_of(image, report.outline, report.size)
+  worst = report.least_detailed
+  detail.is_true_spot(worst, mapping, report.size) and every y in 0..Int(report.size.height) {
+    every x in 0..Int(report.size.width) {
+      detail.is_within(image, mapping, x, y, worst.enlargement)
+    }
+  }
+}
+
+spec fn is_unmirrored(image: Image, report: Report) -> Bool {
+  mapping = mapping_of(image, report.outline, report.size)
+  every y in 0..Int(report.size.height) {
+    every x in 0..Int(report.size.width) { detail.is_unmirrored(mapping, x, y) }
+  }
 }
 
 spec fn keeps_flat_color(view: [u8], image: Image, report: Report) -> Bool {
