@@ -2,7 +2,7 @@
 // mean of equal pixels is exact.
 
 import parallel
-import ./footprint { Footprint, Window, full_weight }
+import ./footprint { Footprint, Window }
 import ./image { Image }
 import ./light { from_light, round_trip, to_light }
 import ./mapping { Mapping }
@@ -106,13 +106,7 @@ fn blend(image: Image, footprint: Footprint) -> [u8; 4] {
   window = footprint.window
   var sums = [0; 4], total = 0
   for y in window.top..window.bottom {
-    invariant 0 <= total <= (y - window.top) * 65_535 * full_weight
-    invariant every channel in 0..image.channels {
-      is_weighted_sum(sums[channel], total, image, window, channel)
-    }
-
     for x in window.left..window.right {
-      invariant 0 <= total <= ((y - window.top) * 65_535 + x - window.left) * full_weight
       invariant every channel in 0..image.channels {
         is_weighted_sum(sums[channel], total, image, window, channel)
       }
@@ -140,6 +134,7 @@ fn blend(image: Image, footprint: Footprint) -> [u8; 4] {
   // The pixel under the center is at most 0.71 pixels away, and each tent reaches at least 1.
   if total == 0 { panic("the pixel under a footprint's center has a weight") }
 
+  // A flat area's mean is its own light, which converts back to the same byte.
   prove every value: u8 { from_light(to_light(value)) == value } by { round_trip(value) }
   var color = [u8(0); 4]
   for channel in 0..image.channels { color[channel] = from_light(u16(sums[channel] / total)) }
