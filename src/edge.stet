@@ -148,7 +148,8 @@ pub fn trace_edge(image: Image, chord: Chord, radius: F64) -> List<Point>? {
     search.step_on(arc, walk) is some(place) and search.borders_floor(walk, place)
   })
 
-  if 2 * beside_floor <= places.size { return none }
+  // Few of a row of dots' steps border the floor. Many of an edge's do, even among drips of paint.
+  if 3 * beside_floor < places.size { return none }
 
   // Specks and loose threads are left out, by how far they are from the rest.
   limit = max(0.25, 4.0 * try median(places.map(place => arc.miss(place).abs())))

@@ -53,6 +53,18 @@ test "a line in the floor that's beyond the radius is passed over" {
   expect is_top_edge(trace_top(shot, 0.0, radius: 4.0), 0.4)
 }
 
+test "a soft shadow beside the canvas isn't its edge" {
+  var shot = bowed.shoot((u, v) => {
+    if bowed.is_on_canvas(u, v) { return dots(u, v) }
+    [u8(200 - (90.0 * (-v.abs() / 8.0).exp()).to_int_clamped(0, 90)); 3]
+  })
+
+  shot.add_noise(1, 10)
+
+  // The shadow darkens in the same direction as the edge, which pulls it out by 0.2 pixels or so.
+  expect is_top_edge(trace_top(shot, 0.0), 0.6)
+}
+
 test "no edge is made up on a bare floor" {
   var shot = bowed.shoot((_, _) => concrete)
   expect trace_top(shot, 0.0) is none
