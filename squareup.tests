@@ -154,6 +154,29 @@ test "an arc that wanders between an edge and its dots doesn't win over the edge
   expect has_corners_of(square_up_any(seed, dots).0, any_camera(seed), 1.0)
 }
 
+test "edges are found in gray, and whatever a fourth channel holds" {
+  shot = shoot_quarters(tilted)
+  channels = each(1, 2, 4)
+  var rng = random.new(1), pixels = List<u8>()
+  for color in shot.pixels.chunks(3) {
+    pixels.extend(if channels == 4 { color } else { color[2..] })
+    if channels != 1 { pixels.push(u8(rng.below(256))) }
+  }
+
+  photo = Photo { ..shot.photo(), pixels, stride: i32(240 * channels), channels: i32(channels) }
+  var view = List.filled(80 * 60 * channels, u8(0))
+  report = square_up(photo, roughly(tilted.corners(), 1), canvas, options, edit view)
+  expect has_corners_of(report, tilted, 0.5)
+}
+
+test "a canvas that nearly fills the frame is found" {
+  camera = Camera { zoom: 1.4, width: 240, height: 184 }
+  var view = blank_view()
+  rough = roughly(camera.corners(), 1)
+  report = square_up(camera.shoot_on_concrete(dots).photo(), rough, canvas, options, edit view)
+  expect has_corners_of(report, camera, 1.5)
+}
+
 test "a side that can't be told from the floor is named" {
   side = each(Side.all)
   shot = tilted.shoot_on_concrete((u, v) => {
@@ -191,6 +214,42 @@ test "a radius that covers the whole photo still finds the canvas" {
   asked = Options { ..options, search_radius: each(60.0, 1e300) }
   _ = square_up(shot.photo(), roughly(tilted.corners(), 1), canvas, asked, edit view)
   expect shows_quarters(view)
+}
+
+test "any corners on any blocks of color give a view or a refusal, and never a panic" (seed: u64) {
+  var rng = random.new(seed)
+  for _ in 0..20 {
+    (width, height, block) = (rng.between(1, 48), rng.between(1, 48), rng.between(1, 16))
+    colors = rng.bytes(48 * 48)
+    pixels =
+      List.filled_by(width * height, at => colors[at / width / block * 48 + at % width / block])
+    photo = Photo {
+      pixels,
+      width: i32(width),
+      height: i32(height),
+      stride: i32(width),
+      channels: 1,
+    }
+
+    // The outline is sometimes squeezed onto a diagonal, until it's almost a line.
+    squeeze = rng.choice([1.0, 1.0, 1e-3, 1e-9, 1e-15]) else never
+    [a, b, c, d] = [(0.0, 0.0), (0.5, 0.0), (0.5, 0.5), (0.0, 0.5)].map(((left, top)) => {
+      (x, y) = (left + rng.float() / 2.0, top + rng.float() / 2.0)
+      Point { x: x * F64(width), y: (x + (y - x) * squeeze) * F64(height) }
+    }) else never
+
+    corners = Corners { top_left: a, top_right: b, bottom_right: c, bottom_left: d }
+    search_radius = rng.choice([0.0, 0.0, 1e-9, 3.0, F64.max_value()]) else never
+    asked = Options { long_side: 8, max_enlargement: F64.max_value(), search_radius }
+    var view = List.filled(8 * 6, u8(7))
+    _ = square_up(photo, corners, canvas, asked, edit view) catch _ {
+      expect view.all(value => value == 7)
+      continue
+    }
+
+    // No view is brighter or darker than any part of its photo.
+    expect view.all(value => pixels.any(p => p <= value) and pixels.any(p => p >= value))
+  }
 }
 
 test "numbers that are out of range are refused" {

@@ -99,11 +99,10 @@ fn Profile.steps(self, threshold: F64) -> Walk {
   var steps = Walk()
   for at in @span + 1..@colors.size - @span - 1 {
     peak = contrasts[at]
-    if peak <= contrasts[at - 1] or peak < contrasts[at + 1] { continue }
+    if peak < threshold or peak <= contrasts[at - 1] or peak < contrasts[at + 1] { continue }
 
-    // A step has to stand out from what comes before it, which the slope of a soft shadow doesn't.
-    before = contrasts[max(0, at - 2 * @span)..at]
-    if not before.any(contrast => peak - contrast >= threshold) { continue }
+    // On the slope of a soft shadow, the color was already changing in just the same way.
+    if at >= 3 * @span and (@change(at) - @change(at - 2 * @span)).length() < threshold { continue }
 
     // A camera's sharpening leaves a faint echo beside a strong edge.
     if contrasts[at - @span..at + @span + 1].any(contrast => contrast > 4.0 * peak) { continue }

@@ -42,3 +42,12 @@ test "the halo that sharpening leaves isn't a step" {
   walks = walks_over(y => if y < 23 { 180 } else if y < 25 { 200 } else { 40 })
   expect walks.all(walk => are_at_rows(walk, [25.0], 0.1))
 }
+
+test "grain on the slope of a shadow makes too few steps to line up as an edge" {
+  walks = walks_over(y => if y < 45 { 240 - max(y - 10, 0).pow(2) / 10 } else { 20 }, noise: 4)
+  expect walks.all(walk => walk.any(place => chord.point(place).y.is_near(45.0, 0.5)))
+  for row in 0..42 {
+    near = walks.count(walk => walk.any(place => chord.point(place).y.is_near(F64(row), 1.5)))
+    expect near < walk_count / 3
+  }
+}
