@@ -1,3 +1,82 @@
 # squareup
 
-A library for C that corrects perspective and lens bowing in photographs of canvases.
+A library for C that turns a photograph of a canvas on the floor into a straight-on view of the
+painting. Give it the photo, four rough corners and the canvas's measurements. It traces the four
+edges, estimates lens bowing from their curvature, solves the perspective, fills your buffer, and
+reports where the photo had the least detail. It opens no files and keeps nothing between calls.
+
+## Try it
+
+    stet build --lib c squareup.stet -o dist/c
+    cc -O2 -iquote dist/c hosts/c/square_ppm.c dist/c/squareup_rt.c dist/c/libsquareup.a -pthread -o dist/square_ppm
+    cc -O2 hosts/c/make_sample.c -lm -o dist/make_sample
+    dist/make_sample > dist/photo.ppm
+    dist/square_ppm dist/photo.ppm dist/view.ppm 1200x900 900 1 25 350,100 1530,170 1580,1110 160,1010
+
+That squares up a 1200 by 900 mm test card to 900 pixels wide, with no enlargement, from corners
+that are within 25 pixels of the true ones. It prints:
+
+    view: 900 x 675
+    corners: 336.2,100.4 1535.2,174.3 1576.4,1119.5 161.5,1016.5
+    bowing: 0.076, with edges straight to 0.1 pixels
+    least detail: at 337,101 in the photo, enlarged 0.94 times
+
+## Call it
+
+```c
+#include "squareup.h"
+
+squareup_Photo photo = {.pixels = {rgb, 1800 * 1200 * 3}, .width = 1800, .height = 1200,
+                        .stride = 1800 * 3, .channels = 3};
+squareup_Corners corners = {.top_left = {350, 100}, .top_right = {1530, 170},
+                            .bottom_right = {1580, 1110}, .bottom_left = {160, 1010}};
+squareup_Canvas canvas = {.width = 1200, .height = 900};
+squareup_Options options = {.long_side = 900, .max_enlargement = 1, .search_radius = 25};
+
+static uint8_t view[900 * 675 * 3];  // squareup_view_size(&canvas, 900) gives these sides.
+squareup_ReportOrRefusal result =
+  squareup_square_up(&photo, &corners, &canvas, &options, (squareup_MutableBytes){view, sizeof view});
+
+if (result.kind == squareup_ReportOrRefusal_failed) {
+  squareup_Text why = squareup_explain(&result.failed);
+  printf("%.*s\n", (int)why.size, why.data);
+  squareup_drop_Text(&why);
+}
+```
+
+dist/c/squareup.h describes each field and refusal. Threads may call at the same time. A 24-megapixel
+photo takes about half a second on four cores, and `squareup_limit_threads` caps how many it uses.
+Running out of memory, or passing an output that overlaps the photo, aborts the program.
+
+## Taking the photo
+
+- Pass the whole frame, since the lens is taken to be centered on it, and leave 15 pixels or so of
+  floor all round the canvas.
+- Name the corners as the painting should hang. The width is from the top left to the top right.
+  Measurements that are swapped aren't noticed, and stretch the painting.
+- Keep `search_radius` small. The edge is the **outermost** line within it, so that a painted border
+  is kept. A floorboard or a hard shadow that runs beside the canvas can be taken for the edge, and
+  so can a painted line if the true edge matches the floor. Show `outline.corners`, and look at the view.
+- If an edge isn't found, use a plainer floor of another color, or give exact corners and a radius
+  of 0. Bowing isn't corrected then.
+
+## What's proved
+
+For every input to `square_up`:
+- A refusal leaves the output untouched, and crossed corners are always refused.
+- The view's proportions match the measurements to the nearest pixel.
+- Where all the photo's pixels that a pixel of the view draws on have one value, it has exactly that
+  value. That those are just the nearby pixels is only tested.
+- No index is out of range, and no whole number overflows.
+
+These are checked at every pixel on every call, and it's proved that no view is written otherwise:
+- No part of the view is mirrored, centered outside the photo, or enlarged more than allowed (to
+  within a billionth), and no pixel is enlarged more than the one that's reported. The formulas for a
+  pixel's place and enlargement are only tested.
+
+## What's only tested
+
+Finding the edges, estimating the bowing, solving the perspective, that no dot is lost, and that a
+good shot is accepted. So is the assumption that each pixel of the view draws on at least one of the
+photo's, which would abort the call if it were false. The tests use simulated cameras, with noise,
+shadows and marked floors, at up to 24 megapixels. **No real photograph has been tried.**
