@@ -1,10 +1,9 @@
 // Converts between sRGB's bytes and amounts of light. Pixels are averaged as light, because a mean
 // of their bytes would dim small white dots on a dark ground.
 
-import arrays
 import colors
 
-const lights: [u16; 256] = arrays.filled_by(value => {
+const lights: List<u16> = List.filled_by(256, value => {
   u16((colors.srgb_to_linear(F64(value) / 255.0) * 65_535.0).round().to_int_clamped(0, 65_535))
 })
 
