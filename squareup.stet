@@ -91,17 +91,20 @@ export fn square_up(
   outline = refine(image, corners, options.search_radius)
   mapping = mapping_of(image, outline, size)
   least_detailed = detail.least_detailed(image, mapping, size) else fail :outside_photo
-  if least_detailed.enlargement - rounding_allowance > options.max_enlargement {
+  if not is_allowed(least_detailed.enlargement, options.max_enlargement) {
     fail :too_little_detail(least_detailed)
   }
 
-  prove least_detailed.enlargement != F64.infinity()
   resample.render(image, mapping, size, edit output)
   Report { size, outline, least_detailed }
 }
 
 // Returns the reason for a refusal, in words for the photographer.
 export fn explain(reason: Refusal) -> Text { "{reason}" }
+
+fn is_allowed(enlargement: F64, limit: F64) -> Bool {
+  enlargement != F64.infinity() and enlargement - rounding_allowance <= limit
+}
 
 fn mapping_of(image: Image, outline: Outline, size: ViewSize) -> Mapping {
   Mapping.new(outline.corners, Lens.new(image.width, image.height, outline.bowing), size)
