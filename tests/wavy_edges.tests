@@ -1,0 +1,98 @@
+import /squareup { Options, Report, square_up }
+import /src/camera { Camera, Shot }
+import /src/geometry { Corners, Point }
+import /src/hand_cut { HandCut, Wave, stone }
+import /src/sizing { Canvas }
+
+// One pixel to the millimeter, with the canvas from (300, 150) to (1500, 1050).
+const overhead = Camera { width: 1800, height: 1200, canvas_width: 1200.0, canvas_height: 900.0 }
+const canvas = Canvas { width: 1200, height: 900 }
+const options = Options { long_side: 1200, max_enlargement: 2.0, search_radius: 30.0 }
+
+const exact_and_rough = [
+  Corners {
+    top_left: Point { x: 300.0, y: 150.0 },
+    top_right: Point { x: 1500.0, y: 150.0 },
+    bottom_right: Point { x: 1500.0, y: 1050.0 },
+    bottom_left: Point { x: 300.0, y: 1050.0 },
+  },
+  Corners {
+    top_left: Point { x: 312.0, y: 141.0 },
+    top_right: Point { x: 1489.0, y: 158.0 },
+    bottom_right: Point { x: 1509.0, y: 1062.0 },
+    bottom_left: Point { x: 292.0, y: 1040.0 },
+  },
+]
+
+fn all_wavy(height: F64, length: F64) -> HandCut {
+  HandCut { camera: overhead, waves: [Wave { height, length }; 4] }
+}
+
+fn wavy_top(height: F64, length: F64) -> HandCut {
+  HandCut { camera: overhead, waves: [Wave { height, length }, Wave {}, Wave {}, Wave {}] }
+}
+
+fn shoot_bordered(cut: HandCut) -> Shot { cut.camera.shoot((u, v) => cut.bordered(u, v)) }
+
+fn reports_on(shot: Shot) -> List<Report> {
+  var view = List.filled(1200 * 900 * 3, u8(7))
+  exact_and_rough.map(corners => square_up(shot.photo(), corners, canvas, options, edit view))
+}
+
+test "one long wave on each side is cropped at its average line" {
+  cut = all_wavy(5.0, 1200.0)
+  for report in reports_on(shoot_bordered(cut)) {
+    expect cut.gap(report.outline).pixels <= 8.0
+    expect 2.0 <= report.outline.misfit <= 3.0
+  }
+}
+
+test "waves on every side aren't taken for strong bowing" {
+  cut = all_wavy(5.0, 800.0)
+  for report in reports_on(shoot_bordered(cut)) {
+    expect cut.gap(report.outline).pixels <= 8.0
+    expect 2.0 <= report.outline.misfit <= 3.5
+    expect report.outline.bowing.abs() <= 0.06
+  }
+}
+
+test "the misfit counts the crests and troughs of short waves" {
+  cut = wavy_top(5.0, 300.0)
+  for report in reports_on(shoot_bordered(cut)) {
+    expect cut.gap(report.outline).pixels <= 7.0
+    expect 3.0 <= report.outline.misfit <= 4.0
+  }
+}
+
+test "the inside of a wavy border isn't taken for the edge" {
+  cut = all_wavy(3.0, 300.0)
+  for report in reports_on(shoot_bordered(cut)) { expect cut.gap(report.outline).pixels <= 5.0 }
+}
+
+test "a wavy edge is followed where it cuts through dots" {
+  cut = all_wavy(5.0, 1200.0)
+  for report in reports_on(overhead.shoot((u, v) => cut.dotted(u, v))) {
+    expect cut.gap(report.outline).pixels <= 8.0
+  }
+}
+
+test "a side that wanders too far is named, and the output is untouched" {
+  shot = shoot_bordered(wavy_top(20.0, 1200.0))
+  var view = List.filled(1200 * 900 * 3, u8(7))
+  for corners in exact_and_rough {
+    expect square_up(shot.photo(), corners, canvas, options, edit view) fails :edge_not_found(:top)
+    expect view.all(value => value == 7)
+  }
+}
+
+test "a stone on a straight edge isn't taken for a wave" {
+  cut = all_wavy(0.0, 1200.0)
+  shot = overhead.shoot((u, v) => {
+    if 300.0 <= u <= 400.0 and v.abs() <= 20.0 { stone } else { cut.bordered(u, v) }
+  })
+
+  for report in reports_on(shot) {
+    expect cut.gap(report.outline).pixels <= 0.5
+    expect report.outline.misfit < 0.5
+  }
+}
