@@ -6,10 +6,15 @@ import ./geometry { Point }
 import ./outline { Outline }
 import ./refusal { Side }
 
-// How one side wanders. Lengths are in the canvas's unit, and `phase` is in turns.
-pub data Wave { height: F64 = 0.0, length: F64 = 1.0, phase: F64 = 0.0 }
+// How one side wanders. Lengths are in the canvas's unit, and `phase` is in turns. With `bump_at`,
+// the side is straight but for one crest that's centered there, which is a dent if it's negative.
+pub data Wave { height: F64 = 0.0, length: F64 = 1.0, phase: F64 = 0.0, bump_at: F64? = none }
 
-fn Wave.outward(self, along: F64) -> F64 { @height * (tau * (along / @length + @phase)).sin() }
+fn Wave.outward(self, along: F64) -> F64 {
+  middle = @bump_at else return @height * (tau * (along / @length + @phase)).sin()
+  turns = (along - middle) / @length
+  if turns.abs() < 0.5 { @height * (1.0 + (tau * turns).cos()) / 2.0 } else { 0.0 }
+}
 
 // The waves are in the order of `Side.all`.
 pub data HandCut { camera: Camera, waves: [Wave; 4] }

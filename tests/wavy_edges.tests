@@ -1,7 +1,9 @@
+import random
 import /squareup { Options, Report, square_up }
 import /src/camera { Camera, Shot }
 import /src/geometry { Corners, Point }
 import /src/hand_cut { HandCut, Wave, stone }
+import /src/refusal { Side }
 import /src/sizing { Canvas }
 
 // One pixel to the millimeter, with the canvas from (300, 150) to (1500, 1050).
@@ -94,5 +96,80 @@ test "a stone on a straight edge isn't taken for a wave" {
   for report in reports_on(shot) {
     expect cut.gap(report.outline).pixels <= 0.5
     expect report.outline.misfit < 0.5
+  }
+}
+
+fn between(edit rng: random.Rng, low: F64, high: F64) -> F64 { low + (high - low) * rng.float() }
+
+fn any_camera(edit rng: random.Rng) -> Camera {
+  Camera {
+    ..overhead,
+    width: 1080,
+    height: 840,
+    zoom: 0.65,
+    distance: 2500.0,
+    tilt: between(edit rng, 0.0, 15.0),
+    spin: between(edit rng, -5.0, 5.0) + 180.0 * F64(rng.below(2)),
+    bowing: between(edit rng, -0.05, 0.12),
+  }
+}
+
+fn length_of(side: Side) -> F64 {
+  if side is :top | :bottom { 1200.0 } else { 900.0 }
+}
+
+// From half a wave to eight of them along a side.
+fn any_wave(edit rng: random.Rng, side: Side, height: F64) -> Wave {
+  Wave {
+    height,
+    length: length_of(side) * 2.0.pow(between(edit rng, -3.0, 1.0)),
+    phase: rng.float(),
+  }
+}
+
+// Squares up a noisy shot from rough corners. An accepted one has to keep the ticket's promises.
+fn check_any_shot(edit rng: random.Rng, cut: HandCut) {
+  is_dotted = rng.below(2) == 0
+  var shot =
+    cut.camera.shoot((u, v) => if is_dotted { cut.dotted(u, v) } else { cut.bordered(u, v) })
+  shot.add_noise(rng.below(1000), 4)
+
+  var rough = cut.camera.corners().in_order()
+  for edit corner in rough {
+    corner += Point { x: between(edit rng, -8.0, 8.0), y: between(edit rng, -8.0, 8.0) }
+  }
+
+  [top_left, top_right, bottom_right, bottom_left] = rough
+  corners = Corners { top_left, top_right, bottom_right, bottom_left }
+  var view = List.filled(80 * 60 * 3, u8(7))
+  report = square_up(shot.photo(), corners, canvas, Options { ..options, long_side: 80 }, edit view)
+
+  // A dot that's cut by an edge blends with it, which costs some accuracy.
+  gap = cut.gap(report.outline)
+  expect gap.units <= 12.0
+  expect report.outline.misfit.is_near(gap.root_mean_square, if is_dotted { 1.0 } else { 0.3 })
+}
+
+test "any gentle waves are accepted, within 1% and with a true misfit" (seed: u32) {
+  set_time_limit(120s)
+  var rng = random.new(seed), waves = [Wave {}; 4]
+  for index, side in Side.all {
+    waves[index] = any_wave(edit rng, side, 0.006 * length_of(side) * min(1.0, 1.5 * rng.float()))
+  }
+
+  check_any_shot(edit rng, HandCut { camera: any_camera(edit rng), waves })
+}
+
+test "any wave, bump or dent is within 1%, or else its side is named" (seed: u32) {
+  set_time_limit(120s)
+  var rng = random.new(seed), waves = [Wave {}; 4]
+  side = Side.all[rng.below(4)]
+  waves[Int(side)] = any_wave(edit rng, side, between(edit rng, -30.0, 30.0))
+  if rng.below(2) == 0 {
+    waves[Int(side)].bump_at = length_of(side) * between(edit rng, 0.1, 0.9)
+  }
+
+  check_any_shot(edit rng, HandCut { camera: any_camera(edit rng), waves }) catch reason {
+    expect reason == :edge_not_found(side)
   }
 }
