@@ -1,5 +1,6 @@
 // Turns a photograph of a canvas on the floor into a straight-on view of the painting.
 
+import ./src/crop { Crop }
 import ./src/detail { Spot }
 import ./src/edge
 import ./src/geometry { Corners, Point }
@@ -88,7 +89,7 @@ export fn square_up(
   if not corners.in_order().all(corner => image.contains(corner)) { fail :outside_photo }
   check_winding(corners)
 
-  outline = refine(image, corners, options.search_radius)
+  outline = refine(image, corners, canvas, options.search_radius)
   mapping = mapping_of(image, outline, size)
   least_detailed = detail.least_detailed(image, mapping, size) else fail :outside_photo
   if not is_allowed(least_detailed.enlargement, options.max_enlargement) {
@@ -145,22 +146,54 @@ fn check_winding(corners: Corners) fails Refusal {
   }
 }
 
-fn refine(image: Image, rough: Corners, radius: F64) -> Outline fails Refusal {
+fn refine(image: Image, rough: Corners, canvas: Canvas, radius: F64) -> Outline fails Refusal {
   if radius == 0.0 { return Outline { corners: rough, bowing: 0.0, misfit: 0.0 } }
 
-  edges = Edges {
-    top: trace_side(image, :top, rough.top_left, rough.top_right, radius),
-    right: trace_side(image, :right, rough.top_right, rough.bottom_right, radius),
-    bottom: trace_side(image, :bottom, rough.bottom_right, rough.bottom_left, radius),
-    left: trace_side(image, :left, rough.bottom_left, rough.top_left, radius),
+  traced = trace_edges(image, rough, radius)
+  var edges = traced, outline = fit(image, traced)
+
+  // Points from past the corners pull the first fit aside, so it takes two passes to find them all.
+  for _ in 0..2 {
+    edges = Crop.new(image, outline, canvas).between_corners(traced)
+    if Side.all.first_where(side => edges.on(side).size < 2) is some(side) {
+      fail :edge_not_found(side)
+    }
+
+    outline = fit(image, edges)
   }
 
+  side = Crop.new(image, outline, canvas).straying_side(edges) else return outline
+
+  // Waves on some sides can pass for bowing, and correcting that bends the others too far.
+  for share in [0.75, 1.25, 0.5, 0.25, 0.0] {
+    if (share * outline.bowing).abs() > lens.max_bowing { continue }
+    other = Outline.with_bowing(edges, image.width, image.height, share * outline.bowing)
+    is_clockwise = other.corners.winding() is :clockwise
+    if is_clockwise and Crop.new(image, other, canvas).straying_side(edges) is none { return other }
+  }
+
+  fail :edge_not_found(side)
+}
+
+fn fit(image: Image, edges: Edges) -> Outline fails Refusal {
   outline = Outline.fit(edges, image.width, image.height)
   check_winding(outline.corners)
   outline
 }
 
-fn trace_side(image: Image, side: Side, start: Point, end: Point, radius: F64) -> List<Point>
-    fails Refusal {
-  edge.trace_edge(image, Chord { start, end }, radius) else fail :edge_not_found(side)
+fn trace_edges(image: Image, rough: Corners, radius: F64) -> Edges fails Refusal {
+  top = Chord { start: rough.top_left, end: rough.top_right }
+  right = Chord { start: rough.top_right, end: rough.bottom_right }
+  bottom = Chord { start: rough.bottom_right, end: rough.bottom_left }
+  left = Chord { start: rough.bottom_left, end: rough.top_left }
+
+  // Even a short side has to be followed until it's plainly too far out.
+  longest = max(max(top.length(), right.length()), max(bottom.length(), left.length()))
+  wander = 1.25 * crop.max_share * longest
+  Edges {
+    top: edge.trace_edge(image, top, radius, wander) else fail :edge_not_found(:top),
+    right: edge.trace_edge(image, right, radius, wander) else fail :edge_not_found(:right),
+    bottom: edge.trace_edge(image, bottom, radius, wander) else fail :edge_not_found(:bottom),
+    left: edge.trace_edge(image, left, radius, wander) else fail :edge_not_found(:left),
+  }
 }

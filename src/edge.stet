@@ -1,18 +1,26 @@
-// Traces one edge of the canvas: the outermost gentle arc that most walks have a step on. A row of
-// dots or a painted border makes an arc too, and often a stronger one, but it's farther in.
+// Traces one edge of the canvas: the outermost line that most walks have a step on. A row of dots
+// or a painted border makes a line too, and often a stronger one, but it's farther in.
+//
+// A straight edge is a gentle arc in the photo, and an arc can be picked out from much more clutter
+// than a line that's free to wander. So both are looked for, and the arc is used where it fits.
 
 import random
 import vectors { Vec3, vec3 }
 import ./geometry { Point }
 import ./image { Image }
 import ./lens { max_bowing }
-import ./steps { Chord, Place, Walk, find_steps, median, walk_count }
+import ./steps { Chord, Place, Walk, find_steps, least_spacing, median }
+import ./stones { without_stones, without_strays }
+import ./trail { Sighting, best_trail, longest_piece, sightings_on }
 
 // An edge has to be seen on this many walks, so a third of it can be hidden or too faint.
-const least_sightings = walk_count * 3 / 5
+fn least_sightings(walk_count: Size) -> Size { walk_count * 3 / 5 }
 
-// How far a real canvas's edge strays from an arc, as a share of its length.
-const waviness = 0.003
+// An arc is looked for on only this many of the walks, since that's slow.
+const arc_walks = 64
+
+// How near an arc a step has to be to count toward it, as a share of the edge's length.
+const arc_tolerance = 0.003
 
 // A strip that's wider than the gaps in dot work, as a share of the edge's length.
 const clear_margin = 0.012
@@ -26,6 +34,10 @@ fn Arc.outward(self, along: F64) -> F64 { terms(along).dot(vec3(@start, @end, @b
 
 // Is positive for a place that's outside the arc.
 fn Arc.miss(self, place: Place) -> F64 { place.outward - @outward(place.along) }
+
+fn Arc.median_miss(self, places: [Place]) -> F64? {
+  median(places.map(place => @miss(place).abs()))
+}
 
 // Fits an arc by least squares. Returns none unless the places are on three or more walks.
 fn Arc.through(places: [Place]) -> Arc? {
@@ -45,13 +57,20 @@ fn Arc.through(places: [Place]) -> Arc? {
   }
 }
 
-// The arcs that could be the edge, how near one a step has to be, and how much bare floor is
-// expected outside it. All are in pixels.
-type Search { max_offset: F64, max_bulge: F64, tolerance: F64, clearance: F64 }
+// The arcs that could be the edge, how near one a step has to be, how much bare floor is expected
+// outside it, and how far apart the walks are, all in pixels. `walk_count` is for the chord alone.
+type Search {
+  max_offset: F64,
+  max_bulge: F64,
+  tolerance: F64,
+  clearance: F64,
+  spacing: F64,
+  walk_count: Size,
+}
 
 fn Search.new(image: Image, chord: Chord, radius: F64) -> Search {
   length = chord.length()
-  tolerance = max(1.5, waviness * length)
+  tolerance = max(1.5, arc_tolerance * length)
 
   // A lens bows a line in proportion to its distance from the center, and to its length squared.
   center = Point { x: F64(image.width), y: F64(image.height) } / 2.0
@@ -61,11 +80,21 @@ fn Search.new(image: Image, chord: Chord, radius: F64) -> Search {
   // The edge meets the chord's end at a slant, so it can pass a little farther off than its corner.
   max_offset = 1.25 * radius + tolerance
   clearance = max(8.0, clear_margin * length)
-  Search { max_offset, max_bulge: bulge + 2.0 * tolerance, tolerance, clearance }
+  walk_count = chord.walk_count()
+  spacing = max(least_spacing, length / F64(walk_count))
+  Search {
+    max_offset,
+    max_bulge: bulge + 2.0 * tolerance,
+    tolerance,
+    clearance,
+    spacing,
+    walk_count,
+  }
 }
 
-fn Search.reach(self, along: F64) -> F64 {
-  Arc { start: @max_offset, end: @max_offset, bulge: @max_bulge }.outward(along) + @clearance
+fn Search.reach(self, along: F64, wander: F64) -> F64 {
+  outermost = Arc { start: @max_offset, end: @max_offset, bulge: @max_bulge }
+  outermost.outward(along) + max(@clearance, wander)
 }
 
 fn Search.allows(self, arc: Arc) -> Bool {
@@ -73,8 +102,8 @@ fn Search.allows(self, arc: Arc) -> Bool {
 }
 
 fn Search.step_on(self, arc: Arc, walk: Walk) -> Place? {
-  for place in walk {
-    if arc.miss(place).abs() <= @tolerance { return place }
+  for step in walk {
+    if arc.miss(step.place).abs() <= @tolerance { return step.place }
   }
 
   none
@@ -86,7 +115,7 @@ fn Search.steps_on(self, arc: Arc, walks: [Walk]) -> List<Place> {
 
 // A step in the middle of dot work has more steps just outside it, where an edge has bare floor.
 fn Search.borders_floor(self, walk: Walk, place: Place) -> Bool {
-  not walk.any(other => 0.0 < other.outward - place.outward <= @clearance)
+  not walk.any(other => 0.0 < other.place.outward - place.outward <= @clearance)
 }
 
 // Each walk adds up to 1, by how near the arc its step is. Dots can be close enough together to put
@@ -111,7 +140,7 @@ fn Search.best_arc(self, walks: [Walk]) -> Arc? {
     for a in first {
       for b in second {
         for c in third {
-          arc = Arc.through([a, b, c]) else continue
+          arc = Arc.through([a.place, b.place, c.place]) else continue
           if not @allows(arc) { continue }
           score = @score(arc, walks)
           if score > best_score { (best, best_score) = (arc, score) }
@@ -122,36 +151,119 @@ fn Search.best_arc(self, walks: [Walk]) -> Arc? {
 
   var arc = try best
   for _ in 0..4 { arc = try Arc.through(@steps_on(arc, walks)) }
-  if @allows(arc) and @steps_on(arc, walks).size >= least_sightings { arc } else { none }
+  is_seen = @steps_on(arc, walks).size >= least_sightings(walks.size)
+  if @allows(arc) and is_seen { arc } else { none }
 }
 
 // Returns the steps that are left if the arc, and all that's inside it, is taken away.
 fn Search.steps_outside(self, arc: Arc, walks: [Walk]) -> List<Walk> {
-  walks.map(walk => walk.filter(place => arc.miss(place) > @tolerance))
+  walks.map(walk => walk.filter(step => arc.miss(step.place) > @tolerance))
 }
 
-// Returns points on the edge whose ends are within about `radius` pixels of the chord's, or none
-// if there's no clear edge there.
-pub fn trace_edge(image: Image, chord: Chord, radius: F64) -> List<Point>? {
-  search = Search.new(image, chord, radius)
-  walks = find_steps(image, chord, along => search.reach(along))
-
-  var arc = try search.best_arc(walks)
-  var rest = search.steps_outside(arc, walks)
-  while search.best_arc(rest) is some(outer) {
-    arc = outer
-    rest = search.steps_outside(arc, rest)  // Each pass takes steps away, so the loop ends.
+fn Search.outermost_arc(self, walks: [Walk]) -> Arc? {
+  extra = (walks.size - @walk_count) / 2
+  var chosen = List<Walk>()
+  for share in 0..arc_walks {
+    chosen.push(try walks.get(extra + (2 * share + 1) * @walk_count / (2 * arc_walks)))
   }
 
-  places = search.steps_on(arc, walks)
-  beside_floor = walks.count(walk => {
-    search.step_on(arc, walk) is some(place) and search.borders_floor(walk, place)
-  })
+  var arc = try @best_arc(chosen)
+  var rest = @steps_outside(arc, chosen)
+  while @best_arc(rest) is some(outer) {
+    arc = outer
+    rest = @steps_outside(arc, rest)  // Each pass takes steps away, so the loop ends.
+  }
 
-  // Few of a row of dots' steps border the floor. Many of an edge's do, even among drips of paint.
-  if 3 * beside_floor < places.size { return none }
+  arc
+}
+
+fn Search.unbroken(self, sightings: [Sighting]) -> [Sighting] {
+  longest_piece(sightings, 2.0 * @clearance)
+}
+
+// Returns the outermost trail whose ends are near the chord's, or nothing if none is long enough.
+fn Search.wavy_edge(self, take rest: List<Sighting>) -> List<Sighting> {
+  least = least_sightings(@walk_count)
+  var edge = List<Sighting>()
+  loop {
+    // Drips of paint can be strung together too, but only with a low score.
+    found = best_trail(rest, @spacing, seen => seen.kind.worth)
+    if found.sightings.size < least or found.score < 0.75 * F64(least) { return edge }
+
+    // A trail that leaps may have gone from one line to another, so it's judged by its main piece.
+    own = without_stones(found.sightings, max(5.0, @spacing))
+    is_unbroken = @unbroken(own).size >= least
+    places = (if is_unbroken { @unbroken(own) } else { own[..] }).map(seen => seen.place())
+    arc = Arc.through(places) else return edge
+    waviness = arc.median_miss(places) else return edge
+    is_near = max(arc.start.abs(), arc.end.abs()) <= @max_offset + 3.0 * waviness
+
+    // Each pass takes sightings away, so the loop ends.
+    rest.retain(seen => not places.has(seen.place()))
+    if not is_near or not (is_unbroken or edge.is_empty()) { continue }
+    limit = max(@tolerance, 2.5 * waviness)
+    edge = without_strays(own, seen => arc.miss(seen.place()), limit, @tolerance)
+    if edge.size < least { return [] }
+
+    // Only what's outside this trail could take its place.
+    rest.retain(seen => match own.first_where(other => other.walk == seen.walk) {
+      some(other) => seen.place().outward > other.place().outward
+      none => arc.miss(seen.place()) > 0.0
+    })
+  }
+}
+
+// An arc that most of an edge keeps closely to. What's over `limit` pixels from it has left it.
+type Course { arc: Arc, limit: F64 }
+
+fn Course.holds(self, seen: Sighting) -> Bool { @arc.miss(seen.place()).abs() <= @limit }
+
+// Returns none if the outermost arc is only a rough fit to a wave, or if a long piece of `wavy` is
+// outside it, which makes it something that's painted.
+fn Search.straight_course(self, walks: [Walk], wavy: [Sighting]) -> Course? {
+  least = least_sightings(@walk_count)
+  rough = try @outermost_arc(walks)
+  places = @steps_on(rough, walks)
+  if places.count(place => rough.miss(place).abs() <= max(1.25, @tolerance / 3.0)) < least {
+    return none
+  }
 
   // Specks and loose threads are left out, by how far they are from the rest.
-  limit = max(0.25, 4.0 * try median(places.map(place => arc.miss(place).abs())))
-  places.filter(place => arc.miss(place).abs() <= limit).map(place => chord.point(place))
+  limit = max(0.25, 4.0 * try rough.median_miss(places))
+  arc = try Arc.through(places.filter(place => rough.miss(place).abs() <= limit))
+  outside = wavy.filter(seen => arc.miss(seen.place()) > @tolerance / 2.0)
+  if 4 * @unbroken(outside).size >= 3 * least { none } else { Course { arc, limit } }
+}
+
+// Returns the edge that keeps to a course, with any bumps and dents, or none if no edge does.
+fn Search.edge_along(self, course: Course, sightings: [Sighting]) -> List<Sighting>? {
+  floors = sightings.filter(seen => course.holds(seen)).map(seen => seen.step.outside)
+  floor = try floors.sorted_by(color => color.length()).get(floors.size / 2)
+
+  // The trail keeps to the course past cracks, but not along paint that runs on under a bump.
+  found = best_trail(sightings, @spacing, seen => {
+    is_beside_floor = seen.kind is not :in_painting and seen.step.has_outside(floor)
+    if is_beside_floor and course.holds(seen) { 2.0 * seen.kind.worth } else { seen.kind.worth }
+  }).sightings
+
+  if 2 * found.count(seen => course.holds(seen)) < found.size { return none }
+  without_strays(found, seen => course.arc.miss(seen.place()), course.limit, @tolerance)
+}
+
+// Returns points all along the edge whose ends are within about `radius` pixels of the chord's, or
+// none if there's no clear edge there. It's followed for at least `wander` pixels beyond that
+// radius, and the points may go on round its corners.
+pub fn trace_edge(image: Image, chord: Chord, radius: F64, wander: F64 = 0.0) -> List<Point>? {
+  search = Search.new(image, chord, radius)
+  walks = find_steps(image, chord, along => search.reach(along, wander), overrun: radius)
+  sightings = sightings_on(walks, search.clearance)
+  wavy = search.wavy_edge(sightings)
+  edge = match search.straight_course(walks, wavy) {
+    some(course) => search.edge_along(course, sightings) else wavy
+    none => wavy
+  }
+
+  // Few of a row of dots' steps border the floor. Many of an edge's do, even among drips of paint.
+  if edge.is_empty() or 3 * edge.count(seen => seen.borders_floor) < edge.size { return none }
+  edge.map(seen => chord.point(seen.place()))
 }

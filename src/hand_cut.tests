@@ -1,4 +1,5 @@
-// A canvas whose sides wander, for tests. Like the camera, it calls none of the library's functions.
+// A canvas whose sides wander, for tests. Like the camera, it calls none of the library's
+// functions.
 
 import math { tau }
 import ./camera { Camera, Color }

@@ -40,3 +40,12 @@ pub inline fn Mapping.patch(self, x: Int, y: Int) -> Patch {
     down: (@down - center * @recession.y) * nearness,
   })
 }
+
+// Returns where a point of the photo is in the view, or would be if the view went on.
+pub fn Mapping.locate(self, point: Point) -> Point {
+  straightened = @lens.straighten(point)
+  across = @across - straightened * @recession.x
+  down = @down - straightened * @recession.y
+  offset = straightened - @origin
+  Point { x: offset.cross(down), y: across.cross(offset) } / across.cross(down)
+}

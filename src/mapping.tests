@@ -14,6 +14,7 @@ test "each pixel of the view maps to where a camera shows that part of the canva
     patch = mapping.patch(x, y)
     (u, v) = (F64(x) + 0.5, F64(y) + 0.5)
     expect (patch.center - camera.shows(u, v)).length() < 1e-6
+    expect (mapping.locate(camera.shows(u, v)) - Point { x: u, y: v }).length() < 1e-6
     expect (patch.across - camera.shows(u + 0.5, v) + camera.shows(u - 0.5, v)).length() < 1e-4
     expect (patch.down - camera.shows(u, v + 0.5) + camera.shows(u, v - 0.5)).length() < 1e-4
   }

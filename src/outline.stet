@@ -2,6 +2,7 @@
 
 import ./geometry { Corners, Point }
 import ./lens { Lens, max_bowing }
+import ./refusal { Side }
 
 // The canvas as the photo has it.
 pub data Outline {
@@ -9,13 +10,23 @@ pub data Outline {
   // The share of its distance from the center by which the lens pulled in a corner of the photo.
   // It's positive for a barrel and negative for a pincushion, and at most 0.25 either way.
   bowing: F64,
-  // How far the worst edge still is from straight, as a root mean square in the photo's pixels.
+  // How far the worst side's visible edge is from the view's, as a root mean square over its whole
+  // length, in the photo's pixels.
   // More than a pixel or two means a wavy canvas, a cropped photo or a false edge.
   misfit: F64,
 }
 
 // Points of the photo that are on each edge.
 pub data Edges { top: List<Point>, right: List<Point>, bottom: List<Point>, left: List<Point> }
+
+pub fn Edges.on(self, side: Side) -> [Point] {
+  match side {
+    :top => @top
+    :right => @right
+    :bottom => @bottom
+    :left => @left
+  }
+}
 
 type Line { through: Point, direction: Point }
 
@@ -88,7 +99,10 @@ fn Edges.best_bowing(self, width: Int, height: Int) -> F64 {
 
 // `width` and `height` are the photo's.
 pub fn Outline.fit(edges: Edges, width: Int, height: Int) -> Outline {
-  bowing = edges.best_bowing(width, height)
+  Outline.with_bowing(edges, width, height, edges.best_bowing(width, height))
+}
+
+pub fn Outline.with_bowing(edges: Edges, width: Int, height: Int, bowing: F64) -> Outline {
   lens = Lens.new(width, height, bowing)
   top = Line.fit(edges.top, lens)
   right = Line.fit(edges.right, lens)

@@ -19,10 +19,30 @@ pub fn Chord.point(self, place: Place) -> Point {
   @start + (@end - @start) * place.along - @direction().turned() * place.outward
 }
 
-// The steps that one walk found, outermost first.
-pub type Walk = List<Place>
+pub type Color = Vec3<F64>
 
-pub const walk_count = 64
+// The first color past a step, and the darkest and lightest of the next few pixels. In dot work the
+// first is a matter of chance, but the others are much the same everywhere.
+pub data Paint { first: Color, darkest: Color, lightest: Color }
+
+// A change of color. Colors that differ from `outside` by up to `leeway` count as the same floor.
+pub data Step { place: Place, outside: Color, leeway: F64, inside: Paint }
+
+pub fn Step.has_outside(self, floor: Color) -> Bool { (floor - @outside).length() <= @leeway }
+
+pub fn Step.shares_floor(self, other: Step) -> Bool {
+  @has_outside(other.outside) and other.has_outside(@outside)
+}
+
+// The steps that one walk found, outermost first.
+pub type Walk = List<Step>
+
+// Walks that are fewer pixels apart than this see much the same colors.
+pub const least_spacing = 2.5
+
+// There are enough walks to follow a wave from each one to the next.
+pub fn Chord.walk_count(self) -> Int { (@length() / least_spacing).to_int_clamped(64, 256) }
+
 const steps_per_walk = 8
 
 // Each walk starts with this many measures of bare floor.
@@ -32,21 +52,29 @@ const floor_samples = 4
 const grain_factor = 5.0
 const least_contrast = 4.0
 
-// `reach` says how far from the chord the edge could be, at each place along it.
-pub fn find_steps(image: Image, chord: Chord, reach: fn(F64) -> F64) -> List<Walk> {
+// `reach` says how far from the chord the edge could be, at each place along it, and `overrun` how
+// many pixels it could go on for past each end.
+pub fn find_steps(
+  image: Image,
+  chord: Chord,
+  reach: fn(F64) -> F64,
+  overrun: F64 = 0.0,
+) -> List<Walk> {
   // A larger photo has softer edges, so a step is measured over more pixels.
   span = 2 + (chord.length() / 1500.0).to_int_clamped(0, 64)
 
+  count = chord.walk_count()
+  extra = (overrun / chord.length() * F64(count)).to_int_clamped(0, count / 8)
   var profiles = List<Profile>()
-  for index in 0..walk_count {
-    along = (F64(index) + 0.5) / F64(walk_count)
-    distance = reach(along) + F64(3 * span + floor_samples)
+  for index in -extra..count + extra {
+    along = (F64(index) + 0.5) / F64(count)
+    distance = reach(along.clamp(0.0, 1.0)) + F64(3 * span + floor_samples)
     profiles.push(Profile.new(image, chord, along, distance, span))
   }
 
   grain = median(profiles.flat_map(profile => profile.floor_grain()))
   threshold = max(least_contrast, grain_factor * (grain else return []))
-  profiles.map(profile => profile.steps(threshold))
+  profiles.map(profile => profile.steps(threshold, image, chord))
 }
 
 pub fn median(values: [F64]) -> F64? {
@@ -57,28 +85,28 @@ pub fn median(values: [F64]) -> F64? {
 type Span = Int where 2 <= it <= 66
 
 // The colors on one walk, a pixel apart, of which the first is at `start`.
-type Profile { start: Place, colors: List<Vec3<F64>>, span: Span }
+type Profile { start: Place, colors: List<Color>, span: Span }
 
 // Walks from `distance` outside the chord to as far inside, leaving out what isn't in the photo.
 fn Profile.new(image: Image, chord: Chord, along: F64, distance: F64, span: Span) -> Profile {
   limit = distance.ceil().to_int_clamped(0, image.width + image.height)
   direction = chord.direction()
-  var colors = List<Vec3<F64>>(), outermost = 0
+  var colors = List<Color>(), outermost = 0
   for outward in reverse -limit..=limit {
     point = chord.point(Place { along, outward: F64(outward) })
     if not image.contains(point) { continue }
     if colors.is_empty() { outermost = outward }
-    colors.push(smoothed_color(image, point, direction))
+    colors.push(smoothed_color(image, point, direction, colors.first()))
   }
 
   Profile { start: Place { along, outward: F64(outermost) }, colors, span }
 }
 
 // Returns the mean of the `span` colors from `at` on, less the mean of as many before it.
-fn Profile.change(self, at: Int) -> Vec3<F64> {
+fn Profile.change(self, at: Int) -> Color {
   require @span <= at <= @colors.size - @span
 
-  var sum = Vec3<F64>.zero()
+  var sum = Color.zero()
   for away in 0..@span { sum += @colors[at + away] - @colors[at - 1 - away] }
   sum / F64(@span)
 }
@@ -92,11 +120,11 @@ fn Profile.floor_grain(self) -> List<F64> {
   contrasts
 }
 
-fn Profile.steps(self, threshold: F64) -> Walk {
+fn Profile.steps(self, threshold: F64, image: Image, chord: Chord) -> Walk {
   var contrasts = List.filled(@colors.size, 0.0)
   for at in @span..@colors.size - @span { contrasts[at] = @change(at).length() }
 
-  var steps = Walk()
+  var steps = Walk(), past_last_step = 0
   for at in @span + 1..@colors.size - @span - 1 {
     peak = contrasts[at]
     if peak < threshold or peak <= contrasts[at - 1] or peak < contrasts[at + 1] { continue }
@@ -107,11 +135,39 @@ fn Profile.steps(self, threshold: F64) -> Walk {
     // A camera's sharpening leaves a faint echo beside a strong edge.
     if contrasts[at - @span..at + @span + 1].any(contrast => contrast > 4.0 * peak) { continue }
 
-    steps.push(Place { ..@start, outward: @start.outward - @middle_of_step(at) })
+    // A slanted edge is smeared, so the color outside is taken well back, if no step is in the way.
+    back = past_last_step.clamp(at - 2 * @span - 1, at - @span - 1)
+    steps.push(Step {
+      place: Place { ..@start, outward: @start.outward - @middle_of_step(at) },
+      outside: @colors[back],
+      leeway: max(0.7 * threshold, peak / 4.0),
+      inside: @paint_from(at + @span, image, chord),
+    })
+
     if steps.size == steps_per_walk { break }
+    past_last_step = at + @span
   }
 
   steps
+}
+
+// The extremes are of single pixels, and from beside the walk too, in case it passes between dots.
+fn Profile.paint_from(self, at: Int, image: Image, chord: Chord) -> Paint {
+  require 0 <= at < @colors.size
+
+  start = chord.point(Place { ..@start, outward: @start.outward - F64(at) })
+  along = chord.direction() * F64(@span)
+  first = @colors[at]
+  var darkest = first, lightest = first
+  for depth in 1..=3 {
+    for side in -1..=1 {
+      next = interpolated_color(image, start + along.turned() * F64(depth) + along * F64(side))
+      if next.dot(next) < darkest.dot(darkest) { darkest = next }
+      if next.dot(next) > lightest.dot(lightest) { lightest = next }
+    }
+  }
+
+  Paint { first, darkest, lightest }
 }
 
 // Returns the mean position of the pixel-to-pixel changes that make up the step near `at`. Those
@@ -130,18 +186,26 @@ fn Profile.middle_of_step(self, at: Int) -> F64 {
   moment / total
 }
 
-// Averages along the edge, which quiets the floor's grain without blurring the edge itself.
-fn smoothed_color(image: Image, point: Point, direction: Point) -> Vec3<F64> {
-  var sum = Vec3<F64>.zero()
-  for distance in -2..=2 {
-    sum += interpolated_color(image, point + direction * F64(distance))
+// Averages along the edge, which quiets the floor's grain without blurring the edge itself. Light
+// dots and a dark ground can average out to the floor's color, though, and hide an edge that cuts
+// through them. So where most of the pixels are plainly less like the floor than their mean is, the
+// least like it is taken instead.
+fn smoothed_color(image: Image, point: Point, direction: Point, floor: Color?) -> Color {
+  var colors = [Color.zero(); 5], sum = Color.zero()
+  for index, edit next in colors {
+    next = interpolated_color(image, point + direction * F64(index - 2))
+    sum += next
   }
 
-  sum / 5.0
+  mean = sum / 5.0
+  from = floor else return mean
+  mean_distance = (mean - from).length()
+  is_disguised = colors.count(next => (next - from).length() > max(40.0, 1.2 * mean_distance)) >= 3
+  if is_disguised { colors.max_by(next => (next - from).length()) else mean } else { mean }
 }
 
 // The photo's outermost pixels stand for whatever is beyond their centers.
-fn interpolated_color(image: Image, point: Point) -> Vec3<F64> {
+fn interpolated_color(image: Image, point: Point) -> Color {
   (left, right, across) = neighbors(point.x, image.width)
   (top, bottom, down) = neighbors(point.y, image.height)
   above = color(image, left, top).mix(color(image, right, top), across)
@@ -155,7 +219,7 @@ inline fn neighbors(position: F64, count: Length) -> (Int, Int, F64) {
   (first, min(first + 1, count - 1), index - F64(first))
 }
 
-fn color(image: Image, x: Int, y: Int) -> Vec3<F64> {
+fn color(image: Image, x: Int, y: Int) -> Color {
   require 0 <= x < image.width, 0 <= y < image.height
 
   first = F64(image.at(x, y, 0))

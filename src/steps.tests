@@ -12,13 +12,13 @@ fn walks_over(value_of_row: fn(Int) -> Int, noise: Int = 0) -> List<Walk> {
 
   image = Image { pixels, width: 60, height: 60, stride: 60, channels: 1 }
   walks = find_steps(image, chord, _ => 40.0)
-  expect walks.size == walk_count
+  expect walks.size == 64
   walks
 }
 
 fn are_at_rows(walk: Walk, rows: [F64], tolerance: F64) -> Bool {
   walk.size == rows.size
-    and every index, place in walk { chord.point(place).y.is_near(rows[index], tolerance) }
+    and every index, step in walk { chord.point(step.place).y.is_near(rows[index], tolerance) }
 }
 
 test "a step is placed to a small part of a pixel" {
@@ -45,9 +45,21 @@ test "the halo that sharpening leaves isn't a step" {
 
 test "grain on the slope of a shadow makes too few steps to line up as an edge" {
   walks = walks_over(y => if y < 45 { 240 - max(y - 10, 0).pow(2) / 10 } else { 20 }, noise: 4)
-  expect walks.all(walk => walk.any(place => chord.point(place).y.is_near(45.0, 0.5)))
+  expect walks.all(walk => walk.any(step => chord.point(step.place).y.is_near(45.0, 0.5)))
   for row in 0..42 {
-    near = walks.count(walk => walk.any(place => chord.point(place).y.is_near(F64(row), 1.5)))
-    expect near < walk_count / 3
+    near = walks.count(walk => walk.any(step => chord.point(step.place).y.is_near(F64(row), 1.5)))
+    expect near < walks.size / 3
+  }
+}
+
+test "an edge is seen where its dots and their ground average out to the floor's color" {
+  pixels = List.filled_by(60 * 60, at => {
+    (x, y) = (at % 60, at / 60)
+    if y < 25 { u8(120) } else if y < 29 and x % 5 < 2 { 240 } else { 40 }
+  })
+
+  image = Image { pixels, width: 60, height: 60, stride: 60, channels: 1 }
+  for walk in find_steps(image, chord, _ => 40.0) {
+    expect chord.point(walk[0].place).y.is_near(25.0, 0.1)
   }
 }

@@ -99,6 +99,58 @@ test "a stone on a straight edge isn't taken for a wave" {
   }
 }
 
+test "gentle waves are accepted even where three of them pass for bowing" {
+  camera = Camera { ..overhead, canvas_width: 900.0 }
+  (convex, concave) = (
+    Wave { height: 5.4, length: 900.0, phase: 0.75 },
+    Wave { height: 5.4, length: 900.0, phase: 0.25 },
+  )
+  cut = HandCut { camera, waves: [concave, convex, convex, convex] }
+  var view = List.filled(90 * 90 * 3, u8(7))
+  (square, small) = (Canvas { width: 900, height: 900 }, Options { ..options, long_side: 90 })
+  report = square_up(shoot_bordered(cut).photo(), camera.corners(), square, small, edit view)
+  expect cut.gap(report.outline).units <= 9.0
+}
+
+test "a stone on a wavy edge isn't taken for part of it" {
+  cut = all_wavy(5.0, 300.0)
+  shot = overhead.shoot((u, v) => {
+    is_square = 300.0 <= u <= 400.0 and v.abs() <= 20.0
+    is_round = (u - 1205.0).powi(2) + (v - 500.0).powi(2) <= 900.0
+    if is_square or is_round { stone } else { cut.dotted(u, v) }
+  })
+
+  for report in reports_on(shot) {
+    expect cut.gap(report.outline).pixels <= 7.0
+    expect 3.0 <= report.outline.misfit <= 4.0
+  }
+}
+
+test "a square tab or notch in a straight edge is the canvas's own, and is refused" {
+  cut = all_wavy(0.0, 1200.0)
+  outward = each(-20.0, 20.0)
+  shot = overhead.shoot((u, v) => {
+    cut.bordered(u, if 300.0 <= u <= 400.0 and v > 450.0 { v - outward } else { v })
+  })
+
+  expect reports_on(shot) fails :edge_not_found(:bottom)
+}
+
+test "a small bump in a straight edge shows in the misfit" {
+  bump = Wave { height: 8.0, length: 300.0, bump_at: 450.0 }
+  cut = HandCut { camera: overhead, waves: [bump, Wave {}, Wave {}, Wave {}] }
+  for report in reports_on(shoot_bordered(cut)) {
+    expect report.outline.misfit.is_near(cut.gap(report.outline).root_mean_square, 0.1)
+  }
+}
+
+test "a straight painted line isn't taken for a wavy edge that's outside it" {
+  cut = all_wavy(5.0, 400.0)
+  line = all_wavy(0.0, 400.0)
+  shot = overhead.shoot((u, v) => if line.inset(u, v) > 8.0 { stone } else { cut.bordered(u, v) })
+  for report in reports_on(shot) { expect cut.gap(report.outline).pixels <= 8.0 }
+}
+
 fn between(edit rng: random.Rng, low: F64, high: F64) -> F64 { low + (high - low) * rng.float() }
 
 fn any_camera(edit rng: random.Rng) -> Camera {
@@ -150,8 +202,7 @@ fn check_any_shot(edit rng: random.Rng, cut: HandCut) {
   expect report.outline.misfit.is_near(gap.root_mean_square, if is_dotted { 1.0 } else { 0.3 })
 }
 
-test "any gentle waves are accepted, within 1% and with a true misfit" (seed: u32) {
-  set_time_limit(120s)
+fn check_gentle_waves(seed: Int) {
   var rng = random.new(seed), waves = [Wave {}; 4]
   for index, side in Side.all {
     waves[index] = any_wave(edit rng, side, 0.006 * length_of(side) * min(1.0, 1.5 * rng.float()))
@@ -160,8 +211,7 @@ test "any gentle waves are accepted, within 1% and with a true misfit" (seed: u3
   check_any_shot(edit rng, HandCut { camera: any_camera(edit rng), waves })
 }
 
-test "any wave, bump or dent is within 1%, or else its side is named" (seed: u32) {
-  set_time_limit(120s)
+fn check_large_wave(seed: Int) {
   var rng = random.new(seed), waves = [Wave {}; 4]
   side = Side.all[rng.below(4)]
   waves[Int(side)] = any_wave(edit rng, side, between(edit rng, -30.0, 30.0))
@@ -172,4 +222,18 @@ test "any wave, bump or dent is within 1%, or else its side is named" (seed: u32
   check_any_shot(edit rng, HandCut { camera: any_camera(edit rng), waves }) catch reason {
     expect reason == :edge_not_found(side)
   }
+}
+
+test "any gentle waves are accepted, within 1% and with a true misfit" (seed: u32) {
+  check_gentle_waves(seed)
+}
+
+test "any wave, bump or dent is within 1%, or else its side is named" (seed: u32) {
+  check_large_wave(seed)
+}
+
+test "drawn waves that are near a limit, or that cut through gray dots, keep the same promises" {
+  set_time_limit(120s)
+  for seed in [1, 8, 262, 15729721] { check_gentle_waves(seed) }
+  for seed in [71, 237, 839, 2770609967, 3190192067, 4240515437] { check_large_wave(seed) }
 }
