@@ -1,5 +1,6 @@
 // Turns a photograph of a canvas on the floor into a straight-on view of the painting.
 
+import parallel
 import ./src/crop { Crop }
 import ./src/detail { Spot }
 import ./src/edge
@@ -182,18 +183,22 @@ fn fit(image: Image, edges: Edges) -> Outline fails Refusal {
 }
 
 fn trace_edges(image: Image, rough: Corners, radius: F64) -> Edges fails Refusal {
-  top = Chord { start: rough.top_left, end: rough.top_right }
-  right = Chord { start: rough.top_right, end: rough.bottom_right }
-  bottom = Chord { start: rough.bottom_right, end: rough.bottom_left }
-  left = Chord { start: rough.bottom_left, end: rough.top_left }
+  chords = [
+    Chord { start: rough.top_left, end: rough.top_right },
+    Chord { start: rough.top_right, end: rough.bottom_right },
+    Chord { start: rough.bottom_right, end: rough.bottom_left },
+    Chord { start: rough.bottom_left, end: rough.top_left },
+  ]
 
   // Even a short side has to be followed until it's plainly too far out.
-  longest = max(max(top.length(), right.length()), max(bottom.length(), left.length()))
-  wander = 1.25 * crop.max_share * longest
+  var wander = 0.0
+  for chord in chords { wander = max(wander, 1.25 * crop.max_share * chord.length()) }
+
+  traced = parallel.map(chords, chord => edge.trace_edge(image, chord, radius, wander))
   Edges {
-    top: edge.trace_edge(image, top, radius, wander) else fail :edge_not_found(:top),
-    right: edge.trace_edge(image, right, radius, wander) else fail :edge_not_found(:right),
-    bottom: edge.trace_edge(image, bottom, radius, wander) else fail :edge_not_found(:bottom),
-    left: edge.trace_edge(image, left, radius, wander) else fail :edge_not_found(:left),
+    top: traced[0] else fail :edge_not_found(:top),
+    right: traced[1] else fail :edge_not_found(:right),
+    bottom: traced[2] else fail :edge_not_found(:bottom),
+    left: traced[3] else fail :edge_not_found(:left),
   }
 }
