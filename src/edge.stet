@@ -10,7 +10,7 @@ import ./geometry { Point }
 import ./image { Image }
 import ./lens { max_bowing }
 import ./steps { Chord, Place, Walk, find_steps, least_spacing, median }
-import ./stones { without_stones, without_strays }
+import ./stones { Measured, without_clutter, without_stones, without_strays }
 import ./trail { Sighting, best_trail, longest_piece, sightings_on }
 
 // An edge has to be seen on this many walks, so a third of it can be hidden or too faint.
@@ -34,6 +34,10 @@ fn Arc.outward(self, along: F64) -> F64 { terms(along).dot(vec3(@start, @end, @b
 
 // Is positive for a place that's outside the arc.
 fn Arc.miss(self, place: Place) -> F64 { place.outward - @outward(place.along) }
+
+fn Arc.measure(self, sightings: [Sighting]) -> List<Measured> {
+  sightings.map(seen => Measured { seen, miss: @miss(seen.place()) })
+}
 
 fn Arc.median_miss(self, places: [Place]) -> F64? {
   median(places.map(place => @miss(place).abs()))
@@ -201,8 +205,7 @@ fn Search.wavy_edge(self, take rest: List<Sighting>) -> List<Sighting> {
     // Each pass takes sightings away, so the loop ends.
     rest.retain(seen => not places.has(seen.place()))
     if not is_near or not (is_unbroken or edge.is_empty()) { continue }
-    limit = max(@tolerance, 2.5 * waviness)
-    edge = without_strays(own, seen => arc.miss(seen.place()), limit, @tolerance)
+    edge = without_strays(arc.measure(own), max(@tolerance, 2.5 * waviness), @tolerance)
     if edge.size < least { return [] }
 
     // Only what's outside this trail could take its place.
@@ -221,23 +224,27 @@ fn Course.holds(self, seen: Sighting) -> Bool { @arc.miss(seen.place()).abs() <=
 // Returns none if the outermost arc is only a rough fit to a wave, or if a long piece of `wavy` is
 // outside it, which makes it something that's painted.
 fn Search.straight_course(self, walks: [Walk], wavy: [Sighting]) -> Course? {
-  least = least_sightings(@walk_count)
-  rough = try @outermost_arc(walks)
-  places = @steps_on(rough, walks)
-  if places.count(place => rough.miss(place).abs() <= max(1.25, @tolerance / 3.0)) < least {
-    return none
+  var arc = try @outermost_arc(walks)
+  places = @steps_on(arc, walks)
+  var scatter = try arc.median_miss(places)
+
+  // Drips and loose threads pull the arc aside, so it's fitted again to the steps that are nearest.
+  for _ in 0..2 {
+    nearest = places.filter(place => arc.miss(place).abs() <= max(0.25, 2.5 * scatter))
+    arc = try Arc.through(nearest)
+    scatter = try arc.median_miss(places)
   }
 
-  // Specks and loose threads are left out, by how far they are from the rest.
-  limit = max(0.25, 4.0 * try rough.median_miss(places))
-  arc = try Arc.through(places.filter(place => rough.miss(place).abs() <= limit))
+  if scatter > max(0.5, @tolerance / 6.0) { return none }
   outside = wavy.filter(seen => arc.miss(seen.place()) > @tolerance / 2.0)
-  if 4 * @unbroken(outside).size >= 3 * least { none } else { Course { arc, limit } }
+  if 4 * @unbroken(outside).size >= 3 * least_sightings(@walk_count) { return none }
+  Course { arc, limit: max(0.25, 4.0 * scatter) }
 }
 
 // Returns the edge that keeps to a course, with any bumps and dents, or none if no edge does.
 fn Search.edge_along(self, course: Course, sightings: [Sighting]) -> List<Sighting>? {
-  floors = sightings.filter(seen => course.holds(seen)).map(seen => seen.step.outside)
+  on_course = sightings.filter(seen => course.holds(seen))
+  floors = on_course.map(seen => seen.step.outside)
   floor = try floors.sorted_by(color => color.length()).get(floors.size / 2)
 
   // The trail keeps to the course past cracks, but not along paint that runs on under a bump.
@@ -247,7 +254,7 @@ fn Search.edge_along(self, course: Course, sightings: [Sighting]) -> List<Sighti
   }).sightings
 
   if 2 * found.count(seen => course.holds(seen)) < found.size { return none }
-  without_strays(found, seen => course.arc.miss(seen.place()), course.limit, @tolerance)
+  without_clutter(course.arc.measure(found), course.limit, @tolerance, on_course)
 }
 
 // Returns points all along the edge whose ends are within about `radius` pixels of the chord's, or

@@ -78,7 +78,7 @@ fn without_ends<T>(stretch: [T]) -> [T] {
 }
 
 // `miss` is how many pixels a sighting is outside the arc that most of its trail keeps to.
-type Measured { seen: Sighting, miss: F64 }
+pub data Measured { seen: Sighting, miss: F64 }
 
 fn side_of(item: Measured, limit: F64) -> Int { Int(item.miss > limit) - Int(item.miss < -limit) }
 
@@ -102,42 +102,70 @@ fn stretches_of(trail: [Measured], limit: F64, speck: F64) -> List<List<Measured
 }
 
 // Keeps what's within `limit` pixels of an arc, and the stretches farther off that are canvas too.
-// Something that's within `speck` pixels of the arc has to be long to count.
-pub fn without_strays(
-  sightings: [Sighting],
-  miss: fn(Sighting) -> F64,
+// `is_clutter` can rule out more of those, and is told whether the stretch leaves the arc gently.
+fn keep_canvas(
+  trail: [Measured],
   limit: F64,
   speck: F64,
+  is_clutter: fn([Measured], Bool) -> Bool,
 ) -> List<Sighting> {
-  on_arc = sightings.filter(seen => miss(seen).abs() <= limit)
-  trail = sightings.map(seen => Measured { seen, miss: miss(seen) })
+  on_arc = trail.filter(item => item.miss.abs() <= limit).map(item => item.seen)
   var kept = List<Sighting>()
   for measured in stretches_of(trail, limit, speck) {
+    first = measured.first() else continue
     stretch = measured.map(item => item.seen)
-    if measured.all(item => item.miss.abs() <= limit) {
+    if first.miss.abs() <= limit {
       kept.extend(stretch)
       continue
     }
 
-    if measured.size < least_stretch { continue }
-
     // A wave leaves the arc gradually at both ends, where a stone stands out at once.
-    after = on_arc.filter(seen => seen.walk > measured[0].seen.walk)
+    after = on_arc.filter(seen => seen.walk > first.seen.walk)
     foot = limit + 0.4 * speck
-    is_gentle = (kept.is_empty() or measured[1].miss.abs() <= foot)
-      and (after.is_empty() or measured[measured.size - 2].miss.abs() <= foot)
+    is_gentle = (kept.is_empty() or measured.first_items(2).all(item => item.miss.abs() <= foot))
+      and (after.is_empty() or measured.last_items(2).all(item => item.miss.abs() <= foot))
+    if is_clutter(measured, is_gentle) { continue }
 
-    // A crack that meets the edge makes a low wedge, which is steep at one end.
-    low = if is_gentle { speck } else { 2.0 * speck }
-    if measured.size < long_stretch and measured.all(item => item.miss.abs() <= low) { continue }
-
-    is_outward = measured[0].miss > 0.0
+    is_outward = first.miss > 0.0
     if (is_outward and is_gentle) or has_colors_of_edge(kept, stretch, after, is_outward) {
       kept.extend(stretch)
     }
   }
 
   kept
+}
+
+// Takes out what's over `limit` pixels from a wavy edge's arc, and isn't canvas. A change of up to
+// `speck` pixels from one walk to the next isn't a leap.
+pub fn without_strays(trail: [Measured], limit: F64, speck: F64) -> List<Sighting> {
+  keep_canvas(trail, limit, speck, (_, _) => false)
+}
+
+// The same for a straight edge, beside which small things stand out too. `on_arc` is every sighting
+// that's on its arc, whether or not the trail took it.
+pub fn without_clutter(
+  trail: [Measured],
+  limit: F64,
+  speck: F64,
+  on_arc: [Sighting],
+) -> List<Sighting> {
+  keep_canvas(trail, limit, speck, (stretch, is_gentle) => {
+    low = if is_gentle { speck } else { 2.0 * speck }
+    is_low = stretch.count(item => item.miss.abs() > low) < 3
+    stretch.size < least_stretch
+      or (is_low and stretch.size < long_stretch)
+      or starts_on_crack(stretch, speck, on_arc)
+      or starts_on_crack(stretch.reversed(), speck, on_arc)
+  })
+}
+
+// A crack that meets the edge makes a wedge, behind whose thick end the edge still shows. The first
+// two walks there see the edge beside them anyway, so they say nothing.
+fn starts_on_crack(stretch: [Measured], speck: F64, on_arc: [Sighting]) -> Bool {
+  [first, _, third, fourth, ..] = stretch else return false
+  first.miss > 1.5 * speck
+    and stretch.all(item => item.miss <= first.miss + speck / 2.0)
+    and [third, fourth].all(item => on_arc.any(seen => seen.walk == item.seen.walk))
 }
 
 // `height` is how far outward a trail is at a sighting, going by the median of those around it.

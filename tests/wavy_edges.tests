@@ -2,7 +2,7 @@ import random
 import /squareup { Options, Report, square_up }
 import /src/camera { Camera, Shot }
 import /src/geometry { Corners, Point }
-import /src/hand_cut { HandCut, Wave, stone }
+import /src/hand_cut { HandCut, Wave, floor, stone, white }
 import /src/refusal { Side }
 import /src/sizing { Canvas }
 
@@ -99,6 +99,29 @@ test "a stone on a straight edge isn't taken for a wave" {
   }
 }
 
+test "straight edges are placed exactly past round stones, drips and slanting cracks" {
+  cut = all_wavy(0.0, 1200.0)
+  is_dotted = each(false, true)
+  shot = overhead.shoot((u, v) => {
+    stones = [(0.0, 0.0, 45.0), (700.0, 25.0, 40.0), (1230.0, 400.0, 50.0), (500.0, 900.0, 120.0)]
+    if stones.any(((x, y, radius)) => (u - x).powi(2) + (v - y).powi(2) < radius * radius) {
+      return stone
+    }
+
+    if cut.inset(u, v) >= 0.0 {
+      return if is_dotted { cut.dotted(u, v) } else { cut.bordered(u, v) }
+    }
+
+    if (u + 4.0 * v).floor_mod(500.0) < 12.0 { return [60, 60, 60] }
+    if u.floor_mod(83.0) < 9.0 and (v + 6.0).floor_mod(75.0) < 9.0 { white } else { floor }
+  })
+
+  for report in reports_on(shot) {
+    expect cut.gap(report.outline).pixels <= 0.5
+    expect report.outline.misfit < 0.5
+  }
+}
+
 test "gentle waves are accepted even where three of them pass for bowing" {
   camera = Camera { ..overhead, canvas_width: 900.0 }
   (convex, concave) = (
@@ -128,9 +151,9 @@ test "a stone on a wavy edge isn't taken for part of it" {
 
 test "a square tab or notch in a straight edge is the canvas's own, and is refused" {
   cut = all_wavy(0.0, 1200.0)
-  outward = each(-20.0, 20.0)
+  (outward, end) = (each(-20.0, 20.0), each(398.0, 400.0))
   shot = overhead.shoot((u, v) => {
-    cut.bordered(u, if 300.0 <= u <= 400.0 and v > 450.0 { v - outward } else { v })
+    cut.bordered(u, if 300.0 <= u <= end and v > 450.0 { v - outward } else { v })
   })
 
   expect reports_on(shot) fails :edge_not_found(:bottom)
@@ -235,5 +258,7 @@ test "any wave, bump or dent is within 1%, or else its side is named" (seed: u32
 test "drawn waves that are near a limit, or that cut through gray dots, keep the same promises" {
   set_time_limit(120s)
   for seed in [1, 8, 262, 15729721] { check_gentle_waves(seed) }
-  for seed in [71, 237, 839, 2770609967, 3190192067, 4240515437] { check_large_wave(seed) }
+  for seed in [71, 237, 839, 2770609967, 3042567025, 3190192067, 4240515437] {
+    check_large_wave(seed)
+  }
 }
