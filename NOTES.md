@@ -1,14 +1,8 @@
 # Notes
 
 ## Open questions
-- **Does "detail" include focus?** Here it means resolution: how many of the photo's pixels cover
-  a part of the canvas. A blurred photo with enough pixels is accepted.
-- **Should corners that run counterclockwise be put right?** They're refused. Two different
-  mistakes give that order, their cures are half a turn apart, and nothing in a painting says which
-  way up its artist wants it.
-- **What if an edge can't be seen,** as with a black ground on a black floor? Unless some other
-  line is within the search radius, the shot is refused, and the caller can give exact corners.
-- **Are 8 bits for each channel enough?** Photos are taken to be 8-bit sRGB, as a JPEG decodes.
+- **Is a patch of floor color at the edge a notch, or paint?** It's taken for a notch, so a deep one
+  is refused. The caller can then give exact corners and a radius of 0.
 
 ## Rules that must always hold
 1. The painting is never mirrored.
@@ -17,9 +11,16 @@
 4. No part of the painting is enlarged more than allowed, and the report names the worst part.
 5. An area of flat color keeps its exact value.
 6. No dot is lost, however much the photo is reduced.
-7. The view reaches the canvas's visible edges: no painted border is cut off, and no part is made up.
+7. The view reaches the canvas's straight edges: no painted border is cut off, and no part is made up.
+8. A wavy edge never costs more of the painting, or lets in more floor, than 1% of the canvas's
+   longer side, or 2 pixels of the photo if that's more. The shot is refused instead, naming the side.
+9. The misfit tells how far the whole visible edge is from the view's.
 
 ## Other rules
+- "Detail" means resolution, not focus. A blurred photo with enough pixels is accepted.
+- Corners that run counterclockwise are refused, since nothing says which way up the painting goes.
+- An edge that can't be seen is refused, unless some other line is within the search radius.
+- Photos are 8-bit sRGB, with sides of up to 65,535 pixels.
 - The longer side has exactly the pixels that were asked for, and a tie on the shorter one rounds up.
 - Enlargement is measured in the direction that's stretched most, so a steep shot can't pass on its
   width alone.
@@ -27,9 +28,10 @@
   channel is averaged in the same way, and isn't treated as transparency.
 - Nothing is sharpened: no value is brighter or darker than those that it's made from.
 - A rough corner has to be in the photo, and so does the center of every pixel of the view.
-- An edge has to show along three fifths of its length, within 0.3% of that length (or 1.5 pixels)
-  of a smooth arc.
-- A wavy edge is cropped at its average line, and a canvas whose own sides curve is read as lens
-  bowing. Neither is refused, and nor is bowing beyond 0.25. What's left over shows in `misfit`.
+- An edge has to show along three fifths of its length.
+- The 1% is measured on the canvas, so it's fewer pixels on the far side of a tilted shot. Refusals
+  start at 0.95%, to allow for a crest between the places that are measured. If several sides are too
+  far out, the one that's so along more of its length is named.
+- Bowing beyond 0.25 isn't corrected. What's left over shows in `misfit`, and counts toward the 1%.
 - The view's outermost pixels can have a trace of the floor, where the photo's own pixels mix the two.
 - The same input always gives the same view, on any number of threads.

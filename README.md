@@ -18,7 +18,7 @@ that are within 25 pixels of the true ones. It prints:
 
     view: 900 x 675
     corners: 336.2,100.4 1535.2,174.3 1576.4,1119.5 161.5,1016.5
-    bowing: 0.076, with edges straight to 0.1 pixels
+    bowing: 0.075, with edges straight to 0.1 pixels
     least detail: at 337,101 in the photo, enlarged 0.94 times
 
 ## Call it
@@ -60,6 +60,28 @@ Running out of memory, or passing an output that overlaps the photo, aborts the 
 - If an edge isn't found, use a plainer floor of another color, or give exact corners and a radius
   of 0. Bowing isn't corrected then.
 
+## Hand-cut edges
+
+A wavy side is cropped at the average line of its whole visible length. `misfit` is how far the worst
+side is from that line, as a root mean square in the photo's pixels. Waves of up to 0.6% of a side's
+length either way, within the search radius, are accepted. If the view's edge would anywhere be
+farther from the canvas's than 1% of the longer side (or 2 pixels, if that's more), the shot is
+refused with `edge_not_found`, which names the side. With a radius of 0, none of this is checked.
+
+A photo can't always tell a wave from something else, so there are limits:
+- **Stones.** What juts from an edge abruptly, and in other colors than the edge beside it, is taken
+  for a stone, and hides that part of the edge. All else is canvas. So a tab of another color, or one
+  with a painted line along its base, can be cut off. A stone of the edge's own color, or a stone, drip,
+  crack or floorboard joint that blends into the edge, counts as part of it, and can shift the crop or
+  get the shot refused.
+- **Bowing.** Whatever curve the four sides share is taken for the lens's, so a wave as long as its
+  side can bend the view a little. If that puts a side past the 1%, other amounts are tried, from none
+  to a quarter more. Rarely, such waves and a lens that does bow are refused even within the 0.6%.
+- **Small features.** A bump or a dent can be missed if it's narrower than about 2% of its side, or 7%
+  if it's steeper than 45 degrees. On a straight side, so can one that's both shorter than an eighth
+  of the side and within 0.6% of it. These widths are for a side of 640 pixels or more, and are
+  larger shares of a smaller one.
+
 ## What's proved
 
 For every input to `square_up`:
@@ -76,7 +98,8 @@ These are checked at every pixel on every call, and it's proved that no view is 
 
 ## What's only tested
 
-Finding the edges, estimating the bowing, solving the perspective, that no dot is lost, and that a
-good shot is accepted. So is the assumption that each pixel of the view draws on at least one of the
-photo's, which would abort the call if it were false. The tests use simulated cameras, with noise,
-shadows and marked floors, at up to 24 megapixels. **No real photograph has been tried.**
+Finding the edges, the 1% limit and the misfit, estimating the bowing, solving the perspective, that
+no dot is lost, and that a good shot is accepted. So is the assumption that each pixel of the view
+draws on at least one of the photo's, which would abort the call if it were false. The tests use
+simulated cameras, with noise, shadows, marked floors and wavy edges, at up to 24 megapixels. **No
+real photograph has been tried.**
