@@ -6,6 +6,7 @@
 
 import random
 import vectors { Vec3, vec3 }
+import ./drips { without_drips }
 import ./geometry { Point }
 import ./image { Image }
 import ./lens { max_bowing }
@@ -262,7 +263,8 @@ fn Search.edge_along(self, course: Course, sightings: [Sighting]) -> List<Sighti
 // radius, and the points may go on round its corners.
 pub fn trace_edge(image: Image, chord: Chord, radius: F64, wander: F64 = 0.0) -> List<Point>? {
   search = Search.new(image, chord, radius)
-  walks = find_steps(image, chord, along => search.reach(along, wander), overrun: radius)
+  found = find_steps(image, chord, along => search.reach(along, wander), overrun: radius)
+  walks = without_drips(image, chord, found)
   sightings = sightings_on(walks, search.clearance)
   wavy = search.wavy_edge(sightings)
   edge = match search.straight_course(walks, wavy) {

@@ -25,8 +25,9 @@ pub type Color = Vec3<F64>
 // first is a matter of chance, but the others are much the same everywhere.
 pub data Paint { first: Color, darkest: Color, lightest: Color }
 
-// A change of color. Colors that differ from `outside` by up to `leeway` count as the same floor.
-pub data Step { place: Place, outside: Color, leeway: F64, inside: Paint }
+// A change of color. Colors that differ from `outside` by up to `leeway` count as the same floor,
+// and those that differ by up to `threshold` are lost in its grain.
+pub data Step { place: Place, outside: Color, leeway: F64, threshold: F64, inside: Paint }
 
 pub fn Step.has_outside(self, floor: Color) -> Bool { (floor - @outside).length() <= @leeway }
 
@@ -141,6 +142,7 @@ fn Profile.steps(self, threshold: F64, image: Image, chord: Chord) -> Walk {
       place: Place { ..@start, outward: @start.outward - @middle_of_step(at) },
       outside: @colors[back],
       leeway: max(0.7 * threshold, peak / 4.0),
+      threshold,
       inside: @paint_from(at + @span, image, chord),
     })
 
@@ -217,6 +219,11 @@ inline fn neighbors(position: F64, count: Length) -> (Int, Int, F64) {
   index = (position - 0.5).clamp(0.0, F64(count - 1))
   first = index.to_int_clamped(0, count - 1)
   (first, min(first + 1, count - 1), index - F64(first))
+}
+
+pub fn nearest_color(image: Image, point: Point) -> Color {
+  x = point.x.to_int_clamped(0, image.width - 1)
+  color(image, x, point.y.to_int_clamped(0, image.height - 1))
 }
 
 fn color(image: Image, x: Int, y: Int) -> Color {

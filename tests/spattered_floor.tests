@@ -1,0 +1,91 @@
+// Hand-cut canvases on a floor with 1,000 drips to the square meter, in the painting's own colors.
+
+import random
+import /squareup { Options, square_up }
+import /src/camera { Camera, Color }
+import /src/geometry { Corners, Point }
+import /src/hand_cut { HandCut, Wave, dark, floor, white }
+import /src/sizing { Canvas }
+import /src/spatter { Spatter }
+
+const palette: [Color; 5] = [white, [200, 120, 40], [160, 50, 30], [230, 190, 60], dark]
+const primer: Color = [235, 228, 210]
+
+// Dots on a dark ground, in patches of four colors, with or without a margin of 12 mm.
+fn painting(cut: HandCut, margin: Color?, u: F64, v: F64) -> Color? {
+  inset = cut.inset(u, v)
+  if inset < 0.0 { return none }
+  if inset < 12.0 and margin is not none { return margin }
+  (across, down) = (u.floor_mod(10.0) - 5.0, v.floor_mod(10.0) - 5.0)
+  if across * across + down * down >= 9.0 { return dark }
+  palette[((u / 70.0).floor() + 3.0 * (v / 50.0).floor()).floor_mod(4.0).to_int_clamped(0, 3)]
+}
+
+fn between(edit rng: random.Rng, low: F64, high: F64) -> F64 { low + (high - low) * rng.float() }
+
+// A 900 mm square through any camera, with from half a wave to eight on each side.
+fn any_cut(edit rng: random.Rng, wave_height: F64) -> HandCut {
+  camera = Camera {
+    width: 1000,
+    height: 1000,
+    zoom: 0.8,
+    distance: 2500.0,
+    tilt: between(edit rng, 0.0, 15.0),
+    spin: between(edit rng, -5.0, 5.0) + 90.0 * F64(rng.below(4)),
+    bowing: between(edit rng, -0.05, 0.12),
+    canvas_width: 900.0,
+    canvas_height: 900.0,
+  }
+
+  var waves = [Wave {}; 4]
+  for edit wave in waves {
+    length = 900.0 * 2.0.pow(between(edit rng, -3.0, 1.0))
+    wave = Wave { height: wave_height, length, phase: rng.float() }
+  }
+
+  HandCut { camera, waves }
+}
+
+// Returns the most painting that's lost or floor that's let in, in millimeters, or none if the shot
+// is refused for an edge. The seed decides the camera, the waves, the margin and the drips.
+fn gap_of(seed: Int, wave_height: F64, search_radius: F64 = 45.0) -> F64? {
+  var rng = random.new(seed)
+  cut = any_cut(edit rng, wave_height)
+  margins: [Color?; 3] = [none, primer, dark]
+  margin = margins[rng.below(3)]
+  spatter = Spatter.new(seed, 1000, palette)
+  var shot = cut.camera.shoot((u, v) => {
+    painting(cut, margin, u, v) else spatter.color_at(u, v) else floor
+  })
+
+  shot.add_noise(seed, 4)
+
+  var rough = cut.camera.corners().in_order()
+  for edit corner in rough {
+    corner += Point { x: between(edit rng, -8.0, 8.0), y: between(edit rng, -8.0, 8.0) }
+  }
+
+  [top_left, top_right, bottom_right, bottom_left] = rough
+  corners = Corners { top_left, top_right, bottom_right, bottom_left }
+  canvas = Canvas { width: 900, height: 900 }
+  options = Options { long_side: 10, max_enlargement: 1.0, search_radius }
+  var view = List.filled(10 * 10 * 3, u8(7))
+  report = square_up(shot.photo(), corners, canvas, options, edit view) catch :edge_not_found(_) {
+    return none
+  }
+
+  cut.gap(report.outline).units
+}
+
+// Waves of 0.6% of a side, which are the highest that are meant to be accepted.
+const highest_wave = 5.4
+
+fn is_within_one_percent(gap: F64?) -> Bool { gap is some(millimeters) and millimeters <= 9.0 }
+
+test "drips past a corner don't draw a side out across the floor" {
+  expect is_within_one_percent(gap_of(each(15, 254, 354, 365), highest_wave))
+}
+
+test "drips beside an edge don't get the shot refused" {
+  expect is_within_one_percent(gap_of(each(2, 5, 45), highest_wave))
+}
