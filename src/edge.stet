@@ -5,12 +5,12 @@
 // than a line that's free to wander. So both are looked for, and the arc is used where it fits.
 
 import random
-import vectors { Vec3, vec3 }
+import ./arc { Arc }
 import ./drips { without_drips }
 import ./geometry { Point }
 import ./image { Image }
 import ./lens { max_bowing }
-import ./steps { Chord, Place, Walk, find_steps, least_spacing, median }
+import ./steps { Chord, Place, Walk, find_steps, least_spacing }
 import ./stones { Measured, without_clutter, without_stones, without_strays }
 import ./trail { Sighting, best_trail, longest_piece, sightings_on }
 
@@ -26,40 +26,8 @@ const arc_tolerance = 0.003
 // A strip that's wider than the gaps in dot work, as a share of the edge's length.
 const clear_margin = 0.012
 
-// A parabola, by how far outward it is at each end, and how much farther in the middle.
-type Arc { start: F64, end: F64, bulge: F64 }
-
-fn terms(along: F64) -> Vec3<F64> { vec3(1.0 - along, along, 4.0 * along * (1.0 - along)) }
-
-fn Arc.outward(self, along: F64) -> F64 { terms(along).dot(vec3(@start, @end, @bulge)) }
-
-// Is positive for a place that's outside the arc.
-fn Arc.miss(self, place: Place) -> F64 { place.outward - @outward(place.along) }
-
-fn Arc.measure(self, sightings: [Sighting]) -> List<Measured> {
-  sightings.map(seen => Measured { seen, miss: @miss(seen.place()) })
-}
-
-fn Arc.median_miss(self, places: [Place]) -> F64? {
-  median(places.map(place => @miss(place).abs()))
-}
-
-// Fits an arc by least squares. Returns none unless the places are on three or more walks.
-fn Arc.through(places: [Place]) -> Arc? {
-  var a = Vec3<F64>.zero(), b = a, c = a, sums = a
-  for place in places {
-    row = terms(place.along)
-    (a, b, c) = (a + row * row.x, b + row * row.y, c + row * row.z)
-    sums += row * place.outward
-  }
-
-  determinant = a.dot(b.cross(c))
-  if determinant < 1e-12 { return none }
-  Arc {
-    start: sums.dot(b.cross(c)) / determinant,
-    end: sums.dot(c.cross(a)) / determinant,
-    bulge: sums.dot(a.cross(b)) / determinant,
-  }
+fn measure(arc: Arc, sightings: [Sighting]) -> List<Measured> {
+  sightings.map(seen => Measured { seen, miss: arc.miss(seen.place()) })
 }
 
 // The arcs that could be the edge, how near one a step has to be, how much bare floor is expected
@@ -206,7 +174,7 @@ fn Search.wavy_edge(self, take rest: List<Sighting>) -> List<Sighting> {
     // Each pass takes sightings away, so the loop ends.
     rest.retain(seen => not places.has(seen.place()))
     if not is_near or not (is_unbroken or edge.is_empty()) { continue }
-    edge = without_strays(arc.measure(own), max(@tolerance, 2.5 * waviness), @tolerance)
+    edge = without_strays(measure(arc, own), max(@tolerance, 2.5 * waviness), @tolerance)
     if edge.size < least { return [] }
 
     // Only what's outside this trail could take its place.
@@ -255,7 +223,7 @@ fn Search.edge_along(self, course: Course, sightings: [Sighting]) -> List<Sighti
   }).sightings
 
   if 2 * found.count(seen => course.holds(seen)) < found.size { return none }
-  without_clutter(course.arc.measure(found), course.limit, @tolerance, on_course)
+  without_clutter(measure(course.arc, found), course.limit, @tolerance, on_course)
 }
 
 // Returns points all along the edge whose ends are within about `radius` pixels of the chord's, or
