@@ -190,11 +190,11 @@ fn trace_edges(image: Image, rough: Corners, radius: F64) -> Edges fails Refusal
     Chord { start: rough.bottom_left, end: rough.top_left },
   ]
 
-  // Even a short side has to be followed until it's plainly too far out.
-  var wander = 0.0
-  for chord in chords { wander = max(wander, 1.25 * crop.max_share * chord.length()) }
+  // Even a short side may stray by a share of the longest.
+  var allowance = 0.0
+  for chord in chords { allowance = max(allowance, crop.max_share * chord.length()) }
 
-  traced = parallel.map(chords, chord => edge.trace_edge(image, chord, radius, wander))
+  traced = parallel.map(chords, chord => edge.trace_edge(image, chord, radius, allowance))
   Edges {
     top: traced[0] else fail :edge_not_found(:top),
     right: traced[1] else fail :edge_not_found(:right),

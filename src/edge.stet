@@ -6,6 +6,7 @@
 
 import random
 import ./arc { Arc }
+import ./beads { Scale, without_beads }
 import ./drips { without_drips }
 import ./geometry { Point }
 import ./image { Image }
@@ -31,17 +32,19 @@ fn measure(arc: Arc, sightings: [Sighting]) -> List<Measured> {
 }
 
 // The arcs that could be the edge, how near one a step has to be, how much bare floor is expected
-// outside it, and how far apart the walks are, all in pixels. `walk_count` is for the chord alone.
+// outside it, how far apart the walks are, and how far the edge may be from the view's, all in
+// pixels. `walk_count` is for the chord alone.
 type Search {
   max_offset: F64,
   max_bulge: F64,
   tolerance: F64,
   clearance: F64,
   spacing: F64,
+  allowance: F64,
   walk_count: Size,
 }
 
-fn Search.new(image: Image, chord: Chord, radius: F64) -> Search {
+fn Search.new(image: Image, chord: Chord, radius: F64, allowance: F64) -> Search {
   length = chord.length()
   tolerance = max(1.5, arc_tolerance * length)
 
@@ -61,13 +64,15 @@ fn Search.new(image: Image, chord: Chord, radius: F64) -> Search {
     tolerance,
     clearance,
     spacing,
+    allowance,
     walk_count,
   }
 }
 
-fn Search.reach(self, along: F64, wander: F64) -> F64 {
+// An edge has to be followed until it's plainly too far out.
+fn Search.reach(self, along: F64) -> F64 {
   outermost = Arc { start: @max_offset, end: @max_offset, bulge: @max_bulge }
-  outermost.outward(along) + max(@clearance, wander)
+  outermost.outward(along) + max(@clearance, 1.25 * @allowance)
 }
 
 fn Search.allows(self, arc: Arc) -> Bool {
@@ -150,6 +155,8 @@ fn Search.outermost_arc(self, walks: [Walk]) -> Arc? {
   arc
 }
 
+fn Search.scale(self) -> Scale { Scale { spacing: @spacing, allowance: @allowance } }
+
 fn Search.unbroken(self, sightings: [Sighting]) -> [Sighting] {
   longest_piece(sightings, 2.0 * @clearance)
 }
@@ -164,7 +171,7 @@ fn Search.wavy_edge(self, take rest: List<Sighting>) -> List<Sighting> {
     if found.sightings.size < least or found.score < 0.75 * F64(least) { return edge }
 
     // A trail that leaps may have gone from one line to another, so it's judged by its main piece.
-    own = without_stones(found.sightings, max(5.0, @spacing))
+    own = without_stones(without_beads(found.sightings, @scale()), max(5.0, @spacing))
     is_unbroken = @unbroken(own).size >= least
     places = (if is_unbroken { @unbroken(own) } else { own[..] }).map(seen => seen.place())
     arc = Arc.through(places) else return edge
@@ -223,15 +230,16 @@ fn Search.edge_along(self, course: Course, sightings: [Sighting]) -> List<Sighti
   }).sightings
 
   if 2 * found.count(seen => course.holds(seen)) < found.size { return none }
-  without_clutter(measure(course.arc, found), course.limit, @tolerance, on_course)
+  edge = without_clutter(measure(course.arc, found), course.limit, @tolerance, on_course)
+  without_beads(edge, @scale())
 }
 
 // Returns points all along the edge whose ends are within about `radius` pixels of the chord's, or
-// none if there's no clear edge there. It's followed for at least `wander` pixels beyond that
-// radius, and the points may go on round its corners.
-pub fn trace_edge(image: Image, chord: Chord, radius: F64, wander: F64 = 0.0) -> List<Point>? {
-  search = Search.new(image, chord, radius)
-  found = find_steps(image, chord, along => search.reach(along, wander), overrun: radius)
+// none if there's no clear edge there. `allowance` is how many pixels it may be from the view's
+// edge. The points may go on round its corners.
+pub fn trace_edge(image: Image, chord: Chord, radius: F64, allowance: F64 = 0.0) -> List<Point>? {
+  search = Search.new(image, chord, radius, allowance)
+  found = find_steps(image, chord, along => search.reach(along), overrun: radius)
   walks = without_drips(image, chord, found)
   sightings = sightings_on(walks, search.clearance)
   wavy = search.wavy_edge(sightings)

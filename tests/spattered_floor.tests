@@ -89,3 +89,11 @@ test "drips past a corner don't draw a side out across the floor" {
 test "drips beside an edge don't get the shot refused" {
   expect is_within_one_percent(gap_of(each(2, 5, 45), highest_wave))
 }
+
+test "drips that touch an edge aren't taken for part of it" {
+  expect is_within_one_percent(gap_of(each(4, 6, 22), highest_wave))
+}
+
+test "a straight edge is placed to within half a millimeter, though drips touch it" {
+  expect gap_of(each(40, 57, 118), 0.0) is some(millimeters) and millimeters <= 0.5
+}
