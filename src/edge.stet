@@ -8,6 +8,7 @@ import random
 import ./arc { Arc }
 import ./beads { Scale, without_beads }
 import ./drips { without_drips }
+import ./gaps { with_gaps_filled, with_long_pieces }
 import ./geometry { Point }
 import ./image { Image }
 import ./lens { max_bowing }
@@ -244,11 +245,12 @@ pub fn trace_edge(image: Image, chord: Chord, radius: F64, allowance: F64 = 0.0)
   sightings = sightings_on(walks, search.clearance)
   wavy = search.wavy_edge(sightings)
   edge = match search.straight_course(walks, wavy) {
-    some(course) => search.edge_along(course, sightings) else wavy
+    some(course) =>
+      search.edge_along(course, sightings).map(own => with_long_pieces(own, wavy)) else wavy
     none => wavy
   }
 
   // Few of a row of dots' steps border the floor. Many of an edge's do, even among drips of paint.
   if edge.is_empty() or 3 * edge.count(seen => seen.borders_floor) < edge.size { return none }
-  edge.map(seen => chord.point(seen.place()))
+  with_gaps_filled(edge, sightings, search.spacing).map(seen => chord.point(seen.place()))
 }

@@ -14,7 +14,7 @@ const paint_leeway = 24.0
 const least_stretch = 5
 
 // A stretch that this many walks cross counts however low it is.
-const long_stretch = 32
+pub const long_stretch = 32
 
 fn ranked(colors: [Color], thirds: Int) -> Color? {
   require 0 <= thirds < 3

@@ -97,3 +97,7 @@ test "drips that touch an edge aren't taken for part of it" {
 test "a straight edge is placed to within half a millimeter, though drips touch it" {
   expect gap_of(each(40, 57, 118), 0.0) is some(millimeters) and millimeters <= 0.5
 }
+
+test "the canvas beyond a drip isn't taken for a stone" {
+  expect is_within_one_percent(gap_of(each(125, 200, 237), highest_wave))
+}
