@@ -54,3 +54,26 @@ test "what's traced past a corner, or down the next side, is left out" {
   top = kept + [steep.shows(-5.0, 0.0), steep.shows(1198.0, 20.0)]
   expect crop_of(steep).between_corners(Edges { ..edges_with(steep, :top, 0.0), top }).top == kept
 }
+
+// A top edge that's traced every 5 mm, to within 10 mm of each corner.
+fn top_traced(outward_at: fn(F64) -> F64) -> Edges {
+  top = List.filled_by(237, walk => {
+    along = 10.0 + 5.0 * F64(walk)
+    steep.shows(along, -outward_at(along))
+  })
+
+  Edges { ..edges_with(steep, :top, 0.0), top }
+}
+
+test "a wave that only passes 1% between the last walk and the corner strays" {
+  (corner, sign) = (each(0.0, 1200.0), each(-1.0, 1.0))
+  for (height, side) in [(12.1, some(Side.top)), (11.5, none)] {
+    edges = top_traced(along => sign * max(0.0, height - 0.2 * (along - corner).abs()))
+    expect crop_of(steep).straying_side(edges) == side
+  }
+}
+
+test "a drip on the last walk isn't taken for a steep wave" {
+  edges = top_traced(along => if along < 20.0 { 10.0 } else { 4.0 })
+  expect crop_of(steep).straying_side(edges) is none
+}

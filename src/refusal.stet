@@ -5,6 +5,10 @@ import ./detail { Spot }
 // A side of the painting, as it should hang.
 pub type Side = top | right | bottom | left
 
+// The sides follow each other clockwise.
+pub fn Side.next(self) -> Side { Side.all[(Int(self) + 1) % 4] }
+pub fn Side.previous(self) -> Side { Side.all[(Int(self) + 3) % 4] }
+
 // Why a shot was refused.
 pub type Refusal =
   // A measurement or the long side isn't positive, or the short side would have no pixels.

@@ -101,3 +101,9 @@ test "a straight edge is placed to within half a millimeter, though drips touch 
 test "the canvas beyond a drip isn't taken for a stone" {
   expect is_within_one_percent(gap_of(each(125, 200, 237), highest_wave))
 }
+
+fn is_refused_or_within_one_percent(gap: F64?) -> Bool { gap is none or is_within_one_percent(gap) }
+
+test "a wave that's still rising at a corner doesn't pass the 1% there" {
+  expect is_refused_or_within_one_percent(gap_of(each(294, 497, 914), highest_wave))
+}
