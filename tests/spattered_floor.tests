@@ -47,7 +47,8 @@ fn any_cut(edit rng: random.Rng, wave_height: F64) -> HandCut {
 }
 
 // Returns the most painting that's lost or floor that's let in, in millimeters, or none if the shot
-// is refused for an edge. The seed decides the camera, the waves, the margin and the drips.
+// is refused for an edge. The seed decides the camera, the waves, the margin and the drips. An
+// accepted shot has to have a true misfit.
 fn gap_of(seed: Int, wave_height: F64, search_radius: F64 = 45.0) -> F64? {
   var rng = random.new(seed)
   cut = any_cut(edit rng, wave_height)
@@ -74,7 +75,10 @@ fn gap_of(seed: Int, wave_height: F64, search_radius: F64 = 45.0) -> F64? {
     return none
   }
 
-  cut.gap(report.outline).units
+  // A dot that's cut by an edge blends with it, which costs some accuracy.
+  gap = cut.gap(report.outline)
+  expect report.outline.misfit.is_near(gap.root_mean_square, 1.0)
+  gap.units
 }
 
 // Waves of 0.6% of a side, which are the highest that are meant to be accepted.
@@ -106,4 +110,17 @@ fn is_refused_or_within_one_percent(gap: F64?) -> Bool { gap is none or is_withi
 
 test "a wave that's still rising at a corner doesn't pass the 1% there" {
   expect is_refused_or_within_one_percent(gap_of(each(294, 497, 914), highest_wave))
+}
+
+// Drips that are heaped on a crest or a corner can't be told from canvas, so they may get a shot
+// refused. The test after this one sees that most shots aren't.
+test "any waves among any drips are within 1%, or else refused" (seed: u32) {
+  var rng = random.new(Int(seed) + 1)
+  wave_height = min(6.0, 8.0 * rng.float())
+  search_radius = rng.choice([25.0, 45.0]) else never
+  expect is_refused_or_within_one_percent(gap_of(seed, wave_height, search_radius))
+}
+
+test "waves of 3 mm among drips are accepted, in each of thirty shots" {
+  expect is_within_one_percent(gap_of(each(0..30), 3.0))
 }
