@@ -79,6 +79,13 @@ export fn square_up(
     Image.of(photo) is some(seen) and keeps_flat_color(output, seen, result)
   }
 
+  // The view keeps within 1% of the edges as they were traced. That they're the canvas's is tested.
+  claim if succeeds and options.search_radius != 0.0 {
+    Image.of(photo) is some(seen)
+      and trace_edges(seen, corners, options.search_radius) returns traced
+      and Crop.new(seen, result.outline, canvas).is_within_one_percent(traced)
+  }
+
   image = Image.of(photo) else fail :bad_photo
   size = view_size(canvas, options.long_side)
   if not 0.0 < options.max_enlargement < F64.infinity() { fail :bad_options }
@@ -148,6 +155,12 @@ fn check_winding(corners: Corners) fails Refusal {
 }
 
 fn refine(image: Image, rough: Corners, canvas: Canvas, radius: F64) -> Outline fails Refusal {
+  require canvas.width >= 1
+  claim if succeeds and radius != 0.0 {
+    trace_edges(image, rough, radius) returns traced
+      and Crop.new(image, result, canvas).is_within_one_percent(traced)
+  }
+
   if radius == 0.0 { return Outline { corners: rough, bowing: 0.0, misfit: 0.0 } }
 
   traced = trace_edges(image, rough, radius)
@@ -163,14 +176,16 @@ fn refine(image: Image, rough: Corners, canvas: Canvas, radius: F64) -> Outline 
     outline = fit(image, edges)
   }
 
-  side = Crop.new(image, outline, canvas).straying_side(edges) else return outline
+  side = Crop.new(image, outline, canvas).straying_side(traced) else return outline
 
   // Waves on some sides can pass for bowing, and correcting that bends the others too far.
   for share in [0.75, 1.25, 0.5, 0.25, 0.0] {
     if (share * outline.bowing).abs() > lens.max_bowing { continue }
     other = Outline.with_bowing(edges, image.width, image.height, share * outline.bowing)
     is_clockwise = other.corners.winding() is :clockwise
-    if is_clockwise and Crop.new(image, other, canvas).straying_side(edges) is none { return other }
+    if is_clockwise and Crop.new(image, other, canvas).straying_side(traced) is none {
+      return other
+    }
   }
 
   fail :edge_not_found(side)

@@ -17,31 +17,35 @@ const max_pixels = 2.0
 const max_share_at_corner = 0.0097
 
 // `mapping` is for a view of one pixel, so it measures in shares of the canvas's sides.
-pub type Crop { mapping: Mapping, width: F64, height: F64 }
+pub type Crop { mapping: Mapping, canvas: Canvas } where canvas.width >= 1
 
 pub fn Crop.new(image: Image, outline: Outline, canvas: Canvas) -> Crop {
+  require canvas.width >= 1
+
   lens = Lens.new(image.width, image.height, outline.bowing)
   mapping = Mapping.new(outline.corners, lens, ViewSize { width: 1, height: 1 })
-  Crop { mapping, width: F64(canvas.width), height: F64(canvas.height) }
+  Crop { mapping, canvas }
 }
 
 // Returns how far inside one side of the view a point of the photo is, in the canvas's unit.
 fn Crop.inset(self, side: Side, point: Point) -> F64 {
   share = @mapping.locate(point)
   match side {
-    :top => share.y * @height
-    :right => (1.0 - share.x) * @width
-    :bottom => (1.0 - share.y) * @height
-    :left => share.x * @width
+    :top => share.y * F64(@canvas.height)
+    :right => (1.0 - share.x) * F64(@canvas.width)
+    :bottom => (1.0 - share.y) * F64(@canvas.height)
+    :left => share.x * F64(@canvas.width)
   }
 }
 
 // A point that's much nearer another side of the view belongs to that one.
+fn Crop.is_own(self, side: Side, point: Point) -> Bool {
+  inset = max(0.0, @inset(side, point))
+  Side.all.all(other => other == side or 3.0 * @inset(other, point) > inset)
+}
+
 fn Crop.own_points(self, edges: Edges, side: Side) -> List<Point> {
-  edges.on(side).filter(point => {
-    inset = max(0.0, @inset(side, point))
-    Side.all.all(other => other == side or 3.0 * @inset(other, point) > inset)
-  })
+  edges.on(side).filter(point => @is_own(side, point))
 }
 
 // Leaves out the points that were traced past a corner, along the floor or down the next side.
@@ -54,14 +58,44 @@ pub fn Crop.between_corners(self, edges: Edges) -> Edges {
   }
 }
 
-fn Crop.is_stray(self, side: Side, point: Point, share: F64) -> Bool {
+// Returns how many of the canvas's units one of the photo's pixels covers, across a side.
+fn Crop.pixel_size(self, side: Side, point: Point) -> F64 {
   inset = @inset(side, point)
-  per_pixel = Point {
+  Point {
     x: @inset(side, Point { ..point, x: point.x + 1.0 }) - inset,
     y: @inset(side, Point { ..point, y: point.y + 1.0 }) - inset,
-  }
+  }.length()
+}
 
-  inset.abs() > max(share * max(@width, @height), max_pixels * per_pixel.length())
+// A point whose distance isn't a number strays too.
+fn Crop.is_stray(self, side: Side, point: Point, share: F64) -> Bool {
+  require 0.0 <= share <= 0.0099
+  claim result or @is_near(side, point)
+
+  distance = @inset(side, point).abs()
+  longer_side = F64(max(@canvas.width, @canvas.height))
+  not (distance <= share * longer_side or distance <= max_pixels * @pixel_size(side, point))
+}
+
+// Whether a point is no farther from a side of the view than 1% of the canvas's longer side, or 2
+// pixels of the photo if that's more.
+spec fn Crop.is_near(self, side: Side, point: Point) -> Bool {
+  distance = @inset(side, point).abs()
+  distance <= 0.01 * F64(max(@canvas.width, @canvas.height))
+    or distance <= 2.0 * @pixel_size(side, point)
+}
+
+// Whether most of a side's points are between the view's corners, and all of those are near it.
+spec fn Crop.keeps_to(self, side: Side, points: [Point]) -> Bool {
+  2 * points.count(point => @is_own(side, point)) > points.size
+    and every point in points { not @is_own(side, point) or @is_near(side, point) }
+}
+
+pub spec fn Crop.is_within_one_percent(self, traced: Edges) -> Bool {
+  @keeps_to(:top, traced.top)
+    and @keeps_to(:right, traced.right)
+    and @keeps_to(:bottom, traced.bottom)
+    and @keeps_to(:left, traced.left)
 }
 
 // The last walk is short of the corner, and a steep wave goes on from there. Returns where it gets
@@ -86,16 +120,30 @@ fn Crop.ends(self, side: Side, points: [Point]) -> List<Point> {
 }
 
 fn Crop.stray_count(self, side: Side, points: [Point]) -> Int {
+  claim result >= 0
+  claim if result == 0 {
+    every point in points { @is_near(side, point) }
+  }
+
   points.count(point => @is_stray(side, point, max_share))
     + @ends(side, points).count(point => @is_stray(side, point, max_share_at_corner))
 }
 
-// Returns a side that's too far from the view's edge somewhere, if any is. One side's wave can
-// spoil the end of the next, so this is the side with the most points that are too far.
-pub fn Crop.straying_side(self, edges: Edges) -> Side? {
+// Returns a side that's too far from the view's edge somewhere, or was mostly traced past its
+// corners. One side's wave can spoil the end of the next, so this is the side with the most points
+// that are too far.
+pub fn Crop.straying_side(self, traced: Edges) -> Side? {
+  claim if result is none { @is_within_one_percent(traced) }
+
   var worst: Side? = none, most = 0
-  for side in Side.all {
-    strays = @stray_count(side, edges.on(side))
+  for at, side in Side.all {
+    invariant if worst is none {
+      most == 0 and every earlier in Side.all[..at] { @keeps_to(earlier, traced.on(earlier)) }
+    }
+
+    points = @own_points(traced, side)
+    if 2 * points.size <= traced.on(side).size { return side }
+    strays = @stray_count(side, points)
     if strays > most { (worst, most) = (side, strays) }
   }
 

@@ -77,3 +77,9 @@ test "a drip on the last walk isn't taken for a steep wave" {
   edges = top_traced(along => if along < 20.0 { 10.0 } else { 4.0 })
   expect crop_of(steep).straying_side(edges) is none
 }
+
+test "a side isn't passed on points that are past its corners, or that aren't numbers" {
+  lost = each(steep.shows(-30.0, 0.0), Point { x: F64.nan(), y: 100.0 })
+  edges = Edges { ..edges_with(steep, :top, 0.0), top: [steep.shows(600.0, 0.0), lost] }
+  expect crop_of(steep).straying_side(edges) == :top
+}
