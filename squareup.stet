@@ -3,6 +3,7 @@
 import parallel
 import ./src/crop { Crop }
 import ./src/detail { Spot }
+import ./src/drift
 import ./src/edge
 import ./src/geometry { Corners, Point }
 import ./src/image { Image, Photo }
@@ -86,6 +87,16 @@ export fn square_up(
       and Crop.new(seen, result.outline, canvas).is_within_one_percent(traced)
   }
 
+  // A refined corner stays near the rough one, and with no radius it's the same.
+  spec drift_limit = 2.0 * (options.search_radius + max(0.01 * corners.longest_side(), 2.0))
+  claim if succeeds {
+    if options.search_radius == 0.0 {
+      identical(result.outline, as_given(corners))
+    } else {
+      drift.are_near(result.outline.corners, corners, drift_limit)
+    }
+  }
+
   image = Image.of(photo) else fail :bad_photo
   size = view_size(canvas, options.long_side)
   if not 0.0 < options.max_enlargement < F64.infinity() { fail :bad_options }
@@ -97,19 +108,27 @@ export fn square_up(
   if not corners.in_order().all(corner => image.contains(corner)) { fail :outside_photo }
   check_winding(corners)
 
-  outline = refine(image, corners, canvas, options.search_radius)
+  outline = outline_of(image, corners, canvas, options.search_radius)
   mapping = mapping_of(image, outline, size)
   least_detailed = detail.least_detailed(image, mapping, size) else fail :outside_photo
   if not is_allowed(least_detailed.enlargement, options.max_enlargement) {
     fail :too_little_detail(least_detailed)
   }
 
-  resample.render(image, mapping, size, edit output)
-  Report { size, outline, least_detailed }
+  report = Report { size, outline, least_detailed }
+  fill(image, report, edit output)
+  report
 }
 
 // Returns the reason for a refusal, in words for the photographer.
 export fn explain(reason: Refusal) -> Text { "{reason}" }
+
+fn fill(image: Image, report: Report, edit view: [u8]) {
+  require view.size == Int(report.size.width) * Int(report.size.height) * image.channels
+  claim keeps_flat_color(view, image, report)
+
+  resample.render(image, mapping_of(image, report.outline, report.size), report.size, edit view)
+}
 
 fn is_allowed(enlargement: F64, limit: F64) -> Bool {
   enlargement != F64.infinity() and enlargement - rounding_allowance <= limit
@@ -138,6 +157,8 @@ spec fn is_unmirrored(image: Image, report: Report) -> Bool {
 }
 
 spec fn keeps_flat_color(view: [u8], image: Image, report: Report) -> Bool {
+  opaque
+
   size = report.size
   row_size = size.width * image.channels
   mapping = mapping_of(image, report.outline, size)
@@ -145,6 +166,8 @@ spec fn keeps_flat_color(view: [u8], image: Image, report: Report) -> Bool {
     resample.keeps_flat_color(view.chunk(y, row_size), image, mapping, size, y)
   }
 }
+
+spec fn as_given(corners: Corners) -> Outline { Outline { corners, bowing: 0.0, misfit: 0.0 } }
 
 fn check_winding(corners: Corners) fails Refusal {
   match corners.winding() {
@@ -154,14 +177,29 @@ fn check_winding(corners: Corners) fails Refusal {
   }
 }
 
-fn refine(image: Image, rough: Corners, canvas: Canvas, radius: F64) -> Outline fails Refusal {
-  require canvas.width >= 1
+fn outline_of(image: Image, rough: Corners, canvas: Canvas, radius: F64) -> Outline fails Refusal {
+  proved require canvas.width >= 1, rough.winding() is :clockwise
+  claim if succeeds { result.corners.winding() is :clockwise }
+  claim if radius == 0.0 { succeeds and identical(result, as_given(rough)) }
   claim if succeeds and radius != 0.0 {
-    trace_edges(image, rough, radius) returns traced
-      and Crop.new(image, result, canvas).is_within_one_percent(traced)
+    drift.are_near(result.corners, rough, drift.max_drift(rough, radius))
   }
 
   if radius == 0.0 { return Outline { corners: rough, bowing: 0.0, misfit: 0.0 } }
+  outline = refine(image, rough, canvas, radius)
+  if drift.drifted_side(outline.corners, rough, drift.max_drift(rough, radius)) is some(side) {
+    fail :edge_not_found(side)
+  }
+
+  outline
+}
+
+fn refine(image: Image, rough: Corners, canvas: Canvas, radius: F64) -> Outline fails Refusal {
+  require canvas.width >= 1
+  claim if succeeds {
+    trace_edges(image, rough, radius) returns traced
+      and Crop.new(image, result, canvas).is_within_one_percent(traced)
+  }
 
   traced = trace_edges(image, rough, radius)
   var edges = traced, outline = fit(image, traced)
@@ -206,8 +244,7 @@ fn trace_edges(image: Image, rough: Corners, radius: F64) -> Edges fails Refusal
   ]
 
   // Even a short side may stray by a share of the longest.
-  var allowance = 0.0
-  for chord in chords { allowance = max(allowance, crop.max_share * chord.length()) }
+  allowance = crop.max_share * rough.longest_side()
 
   traced = parallel.map(chords, chord => edge.trace_edge(image, chord, radius, allowance))
   Edges {

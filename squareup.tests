@@ -208,6 +208,26 @@ test "a canvas with a corner out of the frame is refused" {
   expect refusal_of(shoot_quarters(camera).photo(), rough) == :outside_photo
 }
 
+test "edges that are each near their chord, but meet far from the rough corner, are refused" {
+  // The canvas is a thin diamond in the photo, whose left tip is at (20, 90).
+  camera = Camera { canvas_width: 240.0, canvas_height: 180.0 }
+  shot = camera.shoot((x, y) => {
+    if (x - 120.0).abs() / 100.0 + (y - 90.0).abs() / 30.0 <= 1.0 { ground } else { concrete }
+  })
+
+  for (tip, is_refused) in [(28.0, false), (44.0, true)] {
+    rough = Corners {
+      top_left: Point { x: tip, y: 90.0 },
+      top_right: Point { x: 120.0, y: 60.0 },
+      bottom_right: Point { x: 220.0, y: 90.0 },
+      bottom_left: Point { x: 120.0, y: 120.0 },
+    }
+
+    reason = refusal_of(shot.photo(), rough, asked: Options { ..options, max_enlargement: 9.0 })
+    expect if is_refused { reason is some(:edge_not_found(:top | :left)) } else { reason is none }
+  }
+}
+
 test "a radius that covers the whole photo still finds the canvas" {
   shot = shoot_quarters(tilted)
   var view = blank_view()

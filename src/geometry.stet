@@ -22,6 +22,11 @@ pub data Corners { top_left: Point, top_right: Point, bottom_right: Point, botto
 
 pub fn Corners.in_order(self) -> [Point; 4] { [@top_left, @top_right, @bottom_right, @bottom_left] }
 
+pub fn Corners.longest_side(self) -> F64 {
+  [a, b, c, d] = @in_order()
+  max(max((b - a).length(), (c - b).length()), max((d - c).length(), (a - d).length()))
+}
+
 // Is positive if the path from `from` to `to` turns clockwise at `at`.
 fn turn(from: Point, at: Point, to: Point) -> F64 { (at - from).cross(to - at) }
 
