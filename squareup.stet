@@ -76,6 +76,8 @@ export fn square_up(
     Image.of(photo) is some(seen) and is_unmirrored(seen, result)
   }
 
+  claim if succeeds { Image.of(photo) is some(seen) and is_spaced(seen, result) }
+
   claim if succeeds {
     Image.of(photo) is some(seen) and keeps_flat_color(output, seen, result)
   }
@@ -116,6 +118,7 @@ export fn square_up(
   }
 
   report = Report { size, outline, least_detailed }
+  proof is_sound(image, report)
   fill(image, report, edit output)
   report
 }
@@ -144,7 +147,7 @@ spec fn names_least_detailed(image: Image, report: Report) -> Bool {
   worst = report.least_detailed
   detail.is_true_spot(worst, mapping, report.size) and every y in 0..Int(report.size.height) {
     every x in 0..Int(report.size.width) {
-      detail.is_within(image, mapping, x, y, worst.enlargement)
+      detail.is_within(image, mapping, report.size, x, y, worst.enlargement)
     }
   }
 }
@@ -152,7 +155,34 @@ spec fn names_least_detailed(image: Image, report: Report) -> Bool {
 spec fn is_unmirrored(image: Image, report: Report) -> Bool {
   mapping = mapping_of(image, report.outline, report.size)
   every y in 0..Int(report.size.height) {
-    every x in 0..Int(report.size.width) { detail.is_unmirrored(mapping, x, y) }
+    every x in 0..Int(report.size.width) { detail.is_unmirrored(mapping, report.size, x, y) }
+  }
+}
+
+// Whether no two neighbors in the view come from so close together in the photo that they're
+// enlarged more than is reported.
+spec fn is_spaced(image: Image, report: Report) -> Bool {
+  mapping = mapping_of(image, report.outline, report.size)
+  every y in 0..Int(report.size.height) {
+    every x in 0..Int(report.size.width) {
+      detail.is_spaced(mapping, report.size, x, y, report.least_detailed.enlargement)
+    }
+  }
+}
+
+proof fn is_sound(image: Image, report: Report) {
+  require names_least_detailed(image, report), report.least_detailed.enlargement != F64.infinity()
+  claim is_unmirrored(image, report) and is_spaced(image, report)
+
+  mapping = mapping_of(image, report.outline, report.size)
+  limit = report.least_detailed.enlargement
+  prove every y in 0..Int(report.size.height) {
+    every x in 0..Int(report.size.width) {
+      detail.is_unmirrored(mapping, report.size, x, y)
+        and detail.is_spaced(mapping, report.size, x, y, limit)
+    }
+  } by {
+    detail.within_is_sound(image, mapping, report.size, x, y, limit)
   }
 }
 

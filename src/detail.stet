@@ -20,26 +20,82 @@ pub inline fn enlargement(patch: Patch) -> F64 {
   if width > 0.0 and patch.across.cross(patch.down) > 0.0 { 1.0 / width } else { F64.infinity() }
 }
 
-// Whether a pixel of the view is inside the photo, and is enlarged no more than `limit`. Under a
-// finite limit, it can't be mirrored either.
-pub spec fn is_within(image: Image, mapping: Mapping, column: Int, row: Int, limit: F64) -> Bool {
-  spot = spot_at(mapping, column, row)
-  image.contains(spot.in_photo)
-    and spot.enlargement <= limit
-    and (limit == F64.infinity() or is_unmirrored(mapping, column, row))
+// The same from the ways between a pixel's center and its neighbors', so that the rules don't rest
+// on a patch's formula alone. It's a millionth less, so that its rounding never decides a shot.
+inline fn enlargement_between(right: Point, below: Point) -> F64 {
+  claim result >= 0.0
+  claim result == F64.infinity()
+    or (right.cross(below) > 0.0
+      and is_long_enough(right, result)
+      and is_long_enough(below, result))
+
+  (across, down) = (0.999_999 / right.length(), 0.999_999 / below.length())
+  is_sound = right.cross(below) > 0.0 and across >= 0.0 and down >= 0.0
+  if is_sound { max(across, down) } else { F64.infinity() }
 }
 
-// Whether the view's "down" is clockwise from its "across" in the photo too, at this pixel.
-pub spec fn is_unmirrored(mapping: Mapping, column: Int, row: Int) -> Bool {
+// Whether a way in the photo makes one pixel of the view without being enlarged more than `limit`,
+// to within a millionth.
+spec fn is_long_enough(way: Point, limit: F64) -> Bool { 0.999_999 / way.length() <= limit }
+
+// The way in the photo from one pixel's center to another's.
+spec fn way(mapping: Mapping, column: Int, row: Int, to_column: Int, to_row: Int) -> Point {
+  mapping.patch(to_column, to_row).center - mapping.patch(column, row).center
+}
+
+// Whether a pixel of the view is inside the photo, and is enlarged no more than `limit`.
+pub spec fn is_within(
+  image: Image,
+  mapping: Mapping,
+  size: ViewSize,
+  column: Int,
+  row: Int,
+  limit: F64,
+) -> Bool {
+  spot = spot_at(mapping, size, column, row)
+  image.contains(spot.in_photo) and spot.enlargement <= limit
+}
+
+// Whether the view's "down" is clockwise from its "across" in the photo too, both within this pixel
+// and from its center to its neighbors'.
+pub spec fn is_unmirrored(mapping: Mapping, size: ViewSize, column: Int, row: Int) -> Bool {
   patch = mapping.patch(column, row)
   patch.across.cross(patch.down) > 0.0
+    and if 0 <= column < size.width - 1 and 0 <= row < size.height - 1 {
+      way(mapping, column, row, column + 1, row).cross(way(mapping, column, row, column, row + 1))
+        > 0.0
+    }
+}
+
+// Whether a pixel's center is far enough from the next in its row, and the next in its column.
+pub spec fn is_spaced(mapping: Mapping, size: ViewSize, column: Int, row: Int, limit: F64) -> Bool {
+  (if 0 <= column < size.width - 1 {
+    is_long_enough(way(mapping, column, row, column + 1, row), limit)
+  })
+    and (if 0 <= row < size.height - 1 {
+      is_long_enough(way(mapping, column, row, column, row + 1), limit)
+    })
+}
+
+// Under a finite limit, a pixel can't be mirrored or too close to its neighbors.
+pub proof fn within_is_sound(
+  image: Image,
+  mapping: Mapping,
+  size: ViewSize,
+  column: Int,
+  row: Int,
+  limit: F64,
+) {
+  require is_within(image, mapping, size, column, row, limit), limit != F64.infinity()
+  claim is_unmirrored(mapping, size, column, row)
+  claim is_spaced(mapping, size, column, row, limit)
 }
 
 // Whether `spot` truly describes a pixel of the view.
 pub spec fn is_true_spot(spot: Spot, mapping: Mapping, size: ViewSize) -> Bool {
   0 <= spot.column < size.width
     and 0 <= spot.row < size.height
-    and identical(spot, spot_at(mapping, spot.column, spot.row))
+    and identical(spot, spot_at(mapping, size, spot.column, spot.row))
 }
 
 // Returns the pixel that's enlarged most, or none if any pixel is outside the photo.
@@ -47,7 +103,7 @@ pub fn least_detailed(image: Image, mapping: Mapping, size: ViewSize) -> Spot? {
   claim if result is some(found) {
     is_true_spot(found, mapping, size) and every row in 0..Int(size.height) {
       every column in 0..Int(size.width) {
-        is_within(image, mapping, column, row, found.enlargement)
+        is_within(image, mapping, size, column, row, found.enlargement)
       }
     }
   }
@@ -66,13 +122,20 @@ fn least_detailed_in_row(image: Image, mapping: Mapping, size: ViewSize, row: In
   require 0 <= row < size.height
   claim if result is some(found) {
     is_true_spot(found, mapping, size) and every column in 0..Int(size.width) {
-      is_within(image, mapping, column, row, found.enlargement)
+      is_within(image, mapping, size, column, row, found.enlargement)
     }
   }
 
-  var worst = spot_at(mapping, 0, row)
+  var worst = spot_at(mapping, size, 0, row)
   for column in 0..Int(size.width) {
-    spot = spot_at(mapping, column, row)
+    // This isn't needed, but it makes the proof much quicker.
+    invariant is_true_spot(worst, mapping, size)
+      and worst.enlargement >= 0.0
+      and every done in 0..column {
+        is_within(image, mapping, size, done, row, worst.enlargement)
+      }
+
+    spot = spot_at(mapping, size, column, row)
     if not image.contains(spot.in_photo) { return none }
     if spot.enlargement > worst.enlargement { worst = spot }
   }
@@ -80,7 +143,13 @@ fn least_detailed_in_row(image: Image, mapping: Mapping, size: ViewSize, row: In
   worst
 }
 
-pub inline fn spot_at(mapping: Mapping, column: Int, row: Int) -> Spot {
+pub inline fn spot_at(mapping: Mapping, size: ViewSize, column: Int, row: Int) -> Spot {
+  claim result.column == column and result.row == row and result.enlargement >= 0.0
+
   patch = mapping.patch(column, row)
-  Spot { column, row, in_photo: patch.center, enlargement: enlargement(patch) }
+  var right = patch.across, below = patch.down
+  if column < size.width - 1 { right = mapping.patch(column + 1, row).center - patch.center }
+  if row < size.height - 1 { below = mapping.patch(column, row + 1).center - patch.center }
+  most = max(enlargement(patch), enlargement_between(right, below))
+  Spot { column, row, in_photo: patch.center, enlargement: most }
 }

@@ -46,3 +46,38 @@ test "a mirrored view has no detail at all" {
   mirrored = Corners { top_left: b, top_right: a, bottom_right: d, bottom_left: c }
   expect survey(camera, mirrored) is some(spot) and spot.enlargement == F64.infinity()
 }
+
+test "neighboring centers that are mirrored, or close together, count whatever the patches say" {
+  (right, below) = (Point { x: 3.0, y: 4.0 }, Point { x: -0.4, y: 0.3 })
+  expect enlargement_between(right, below).is_near(2.0, 1e-5)
+  expect enlargement_between(right * 0.01, below).is_near(20.0, 1e-4)
+  for odd in [below * -1.0, below * 0.0, right, below * F64.nan()] {
+    expect enlargement_between(right, odd) == F64.infinity()
+  }
+}
+
+// Returns the most that any pixel is enlarged, by its patch alone and with its neighbors' centers.
+fn by_patches_and_by_both(camera: Camera, size: ViewSize) -> (F64, F64) {
+  mapping = Mapping.new(camera.corners(), Lens.new(240, 180, camera.bowing), size)
+  var by_patches = 0.0, by_both = 0.0
+  for row in 0..Int(size.height) {
+    for column in 0..Int(size.width) {
+      by_patches = max(by_patches, enlargement(mapping.patch(column, row)))
+      by_both = max(by_both, spot_at(mapping, size, column, row).enlargement)
+    }
+  }
+
+  (by_patches, by_both)
+}
+
+test "the patches and the centers agree, so no good shot is refused for the centers alone" {
+  camera = Camera { zoom: 0.8, tilt: each(0.0, 35.0), spin: 20.0, bowing: each(-0.25, 0.0, 0.25) }
+  (by_patches, by_both) = by_patches_and_by_both(camera, ViewSize { width: 80, height: 60 })
+  expect by_both == by_patches
+}
+
+test "in a tiny view of a pincushion, the centers show the squeeze that falls between patches" {
+  camera = Camera { zoom: 0.8, spin: 20.0, bowing: -0.25 }
+  (by_patches, by_both) = by_patches_and_by_both(camera, ViewSize { width: 2, height: 2 })
+  expect 1.01 < by_both / by_patches < 1.02
+}
