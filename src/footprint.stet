@@ -5,7 +5,7 @@
 // and a dot can't fall between samples. No weight is negative, so a dot gets no halo.
 
 import ./geometry { Patch, Point }
-import ./image { Image }
+import ./image { Image, Length }
 import ./sizing { ViewSize }
 
 // `gradient` turns an offset in the photo into a distance along the axis. That and the two reaches
@@ -33,6 +33,30 @@ pub fn Window.is_inside(self, image: Image) -> Bool {
   0 <= @left <= @right <= image.width and 0 <= @top <= @bottom <= image.height
 }
 
+// How far a pixel of the view may draw from its center, in x and in y. That's one pixel of the view
+// along each of its axes, or one of the photo's if the view is enlarged that way.
+spec fn reach_of(patch: Patch) -> Point {
+  per_area = 1.0 / patch.across.cross(patch.down)
+  across = patch.across * max(1.0, (patch.down.turned() * -per_area).length())
+  down = patch.down * max(1.0, (patch.across.turned() * per_area).length())
+  Point { x: across.x.abs() + down.x.abs(), y: across.y.abs() + down.y.abs() }
+}
+
+// Whether the center of the photo's pixel `index` is from `low` to `high`. A `low` that isn't a
+// number sets no bound.
+spec fn is_between(index: Int, low: F64, high: F64) -> Bool {
+  not (low + 0.5 >= F64(index + 1)) and F64(index + 1) <= high + 0.5
+}
+
+// Whether the photo's pixel in column x and row y is within the reach of a pixel of the view.
+pub spec fn is_near(patch: Patch, x: Int, y: Int) -> Bool {
+  opaque
+
+  (center, reach) = (patch.center, reach_of(patch))
+  is_between(x, center.x - reach.x, center.x + reach.x)
+    and is_between(y, center.y - reach.y, center.y + reach.y)
+}
+
 // Every pixel that has a weight is in `window`.
 pub type Footprint { pub readonly window: Window, center: Point, across: Tent, down: Tent }
 
@@ -47,13 +71,16 @@ pub inline fn Footprint.new(
   image: Image,
 ) -> Footprint {
   claim result.window.is_inside(image)
+  claim every row in result.window.top..result.window.bottom {
+    every column in result.window.left..result.window.right { is_near(patch, column, row) }
+  }
 
   per_area = 1.0 / patch.across.cross(patch.down)
   across = Tent.new(patch.down.turned() * -per_area, x, size.width)
   down = Tent.new(patch.across.turned() * per_area, y, size.height)
 
-  reach_across = patch.across * max(across.reach_before, across.reach_after)
-  reach_down = patch.down * max(down.reach_before, down.reach_after)
+  reach_across = patch.across * max(1.0, across.gradient.length())
+  reach_down = patch.down * max(1.0, down.gradient.length())
   center = patch.center
   (left, right) = span(center.x, reach_across.x.abs() + reach_down.x.abs(), image.width)
   (top, bottom) = span(center.y, reach_across.y.abs() + reach_down.y.abs(), image.height)
@@ -61,7 +88,10 @@ pub inline fn Footprint.new(
 }
 
 // Returns the range of the `count` pixels whose centers are within `reach` of `center`.
-inline fn span(center: F64, reach: F64, count: Size) -> (Int, Int) {
+inline fn span(center: F64, reach: F64, count: Length) -> (Int, Int) {
+  claim 0 <= result.0 <= result.1 <= count
+  claim every index in result.0..result.1 { is_between(index, center - reach, center + reach) }
+
   first = (center - reach + 0.5).to_int_clamped(0, count)
   (first, (center + reach + 0.5).to_int_clamped(first, count))
 }

@@ -2,7 +2,8 @@
 // mean of equal pixels is exact.
 
 import parallel
-import ./footprint { Footprint, Window }
+import ./footprint { Footprint, Window, is_near }
+import ./geometry { Patch }
 import ./image { Image }
 import ./light { from_light, round_trip, to_light }
 import ./mapping { Mapping }
@@ -10,6 +11,13 @@ import ./sizing { ViewSize }
 
 pub fn footprint_at(image: Image, mapping: Mapping, size: ViewSize, x: Int, y: Int) -> Footprint {
   claim result.window.is_inside(image)
+  claim every channel in 0..image.channels {
+    every value: u8 {
+      if is_flat_near(image, mapping.patch(x, y), channel, value) {
+        is_flat(image, result.window, channel, value)
+      }
+    }
+  }
 
   Footprint.new(mapping.patch(x, y), x, y, size, image)
 }
@@ -23,7 +31,16 @@ pub spec fn is_flat(image: Image, window: Window, channel: Int, value: u8) -> Bo
     }
 }
 
-// Whether a row of the view has the photo's exact value, wherever it's made from a flat area.
+// Whether all the photo's pixels that are near a pixel of the view have `value` in that channel.
+spec fn is_flat_near(image: Image, patch: Patch, channel: Int, value: u8) -> Bool {
+  0 <= channel < image.channels and every y in 0..image.height {
+    every x in 0..image.width {
+      if is_near(patch, x, y) { image.at(x, y, channel) == value }
+    }
+  }
+}
+
+// Whether a row of the view has the photo's exact value, wherever the photo is flat nearby.
 pub spec fn keeps_flat_color(
   row: [u8],
   image: Image,
@@ -34,7 +51,7 @@ pub spec fn keeps_flat_color(
   row.size == size.width * image.channels and every x in 0..Int(size.width) {
     every channel in 0..image.channels {
       every value: u8 {
-        if is_flat(image, footprint_at(image, mapping, size, x, y).window, channel, value) {
+        if is_flat_near(image, mapping.patch(x, y), channel, value) {
           row[x * image.channels + channel] == value
         }
       }

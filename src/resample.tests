@@ -86,6 +86,33 @@ test "the floor doesn't tint the rim of a reduced view" {
   expect view.all(value => value == 10)
 }
 
+test "a flat area is exact up to a pixel of the view, or of the photo, from another color" {
+  camera = Camera {
+    width: 96,
+    height: 72,
+    zoom: 0.4,
+    tilt: 20.0,
+    spin: each(0.0, 30.0),
+    bowing: 0.1,
+  }
+
+  width = each(16, 60, 200)
+  size = ViewSize { width: i32(width), height: i32(width * 3 / 4) }
+  pixels = List.filled_by(96 * 72, at => if at % 96 < 48 { u8(40) } else { 200 })
+  view = view_of(gray(pixels, 96), camera.corners(), size, camera.bowing)
+
+  // The camera says where each pixel and its neighbors are, so this doesn't rest on the patches.
+  unit = 160.0 / F64(width)
+  for at, value in view {
+    (u, v) = ((F64(at % width) + 0.5) * unit, (F64(at / width) + 0.5) * unit)
+    x = camera.shows(u, v).x
+    reach = (camera.shows(u + unit, v).x - x).abs() + (camera.shows(u, v + unit).x - x).abs()
+    if (x - 48.0).abs() > max(reach, 1.0) {
+      expect value == if x < 48.0 { 40 } else { 200 }
+    }
+  }
+}
+
 type ViewWidth = i32 where 1 <= it <= 40
 
 test "a flat color is exact through any view" (color: [u8; 3], spin: u8, width: ViewWidth) {
