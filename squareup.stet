@@ -99,6 +99,29 @@ export fn square_up(
     }
   }
 
+  // A fault in the request is the reason that's given, and no other request is called faulty.
+  spec fault = fault_in(photo, corners, canvas, options, output.size)
+  claim if fault is some(reason) { fails given and identical(given, reason) }
+  claim if fails :bad_photo | :bad_size | :bad_options | :bad_output_size { fault is not none }
+
+  // With exact corners, a shot that's inside the photo and has enough detail is accepted.
+  claim if fault is none and options.search_radius == 0.0 {
+    Image.of(photo) is some(seen)
+      and sizing.view_size(canvas, options.long_side) is some(asked)
+      and if is_good_shot(seen, as_given(corners), asked, options.max_enlargement) { succeeds }
+  }
+
+  // Once there's an outline, a good shot is accepted, and any other is refused for a true reason.
+  claim if fault is none
+      and Image.of(photo) is some(seen)
+      and sizing.view_size(canvas, options.long_side) is some(asked)
+      and outline_of(seen, corners, canvas, options.search_radius) returns found {
+    (if is_good_shot(seen, found, asked, options.max_enlargement) { succeeds })
+      and (if fails reason {
+        is_true_reason(reason, seen, found, asked, options.max_enlargement)
+      })
+  }
+
   image = Image.of(photo) else fail :bad_photo
   size = view_size(canvas, options.long_side)
   if not 0.0 < options.max_enlargement < F64.infinity() { fail :bad_options }
@@ -111,20 +134,91 @@ export fn square_up(
   check_winding(corners)
 
   outline = outline_of(image, corners, canvas, options.search_radius)
-  mapping = mapping_of(image, outline, size)
-  least_detailed = detail.least_detailed(image, mapping, size) else fail :outside_photo
-  if not is_allowed(least_detailed.enlargement, options.max_enlargement) {
-    fail :too_little_detail(least_detailed)
-  }
-
-  report = Report { size, outline, least_detailed }
-  proof is_sound(image, report)
+  report = survey(image, outline, size, options.max_enlargement)
   fill(image, report, edit output)
   report
 }
 
 // Returns the reason for a refusal, in words for the photographer.
 export fn explain(reason: Refusal) -> Text { "{reason}" }
+
+// Returns the first thing that's wrong with a request, before any pixel is looked at.
+spec fn fault_in(
+  photo: Photo,
+  corners: Corners,
+  canvas: Canvas,
+  options: Options,
+  output_size: Int,
+) -> Refusal? {
+  if not photo.is_valid() { return :bad_photo }
+  size = sizing.view_size(canvas, options.long_side) else return :bad_size
+  if not (options.max_enlargement > 0.0 and options.max_enlargement.is_finite()) {
+    return :bad_options
+  }
+
+  if not (options.search_radius >= 0.0 and options.search_radius.is_finite()) {
+    return :bad_options
+  }
+
+  if output_size != size.width * size.height * photo.channels { return :bad_output_size }
+  if not (photo.has(corners.top_left)
+      and photo.has(corners.top_right)
+      and photo.has(corners.bottom_right)
+      and photo.has(corners.bottom_left)) {
+    return :outside_photo
+  }
+
+  match corners.winding() {
+    :tangled => :crossed_corners
+    :counterclockwise => :mirrored_corners
+    :clockwise => none
+  }
+}
+
+// Whether every pixel of the view is in the photo, and none is enlarged more than `limit`.
+spec fn is_good_shot(image: Image, outline: Outline, size: ViewSize, limit: F64) -> Bool {
+  mapping = mapping_of(image, outline, size)
+  every y in 0..Int(size.height) {
+    every x in 0..Int(size.width) { detail.is_within(image, mapping, size, x, y, limit) }
+  }
+}
+
+spec fn is_true_reason(
+  reason: Refusal,
+  image: Image,
+  outline: Outline,
+  size: ViewSize,
+  limit: F64,
+) -> Bool {
+  match reason {
+    :outside_photo => not detail.is_in_photo(image, mapping_of(image, outline, size), size)
+    :too_little_detail(spot) => spot.enlargement > limit
+      and names_least_detailed(image, Report { size, outline, least_detailed: spot })
+    else => false
+  }
+}
+
+fn survey(image: Image, outline: Outline, size: ViewSize, limit: F64) -> Report fails Refusal {
+  require 0.0 < limit < F64.infinity()
+  claim if is_good_shot(image, outline, size, limit) { succeeds }
+  claim if fails reason { is_true_reason(reason, image, outline, size, limit) }
+  claim if succeeds {
+    identical(result.outline, outline)
+      and result.size == size
+      and result.least_detailed.enlargement - rounding_allowance <= limit
+      and names_least_detailed(image, result)
+      and is_unmirrored(image, result)
+      and is_spaced(image, result)
+  }
+
+  mapping = mapping_of(image, outline, size)
+  least_detailed = detail.least_detailed(image, mapping, size) else fail :outside_photo
+  if not is_allowed(least_detailed.enlargement, limit) { fail :too_little_detail(least_detailed) }
+
+  report = Report { size, outline, least_detailed }
+  proof is_sound(image, report)
+  report
+}
 
 fn fill(image: Image, report: Report, edit view: [u8]) {
   require view.size == Int(report.size.width) * Int(report.size.height) * image.channels
@@ -210,6 +304,10 @@ fn check_winding(corners: Corners) fails Refusal {
 fn outline_of(image: Image, rough: Corners, canvas: Canvas, radius: F64) -> Outline fails Refusal {
   proved require canvas.width >= 1, rough.winding() is :clockwise
   claim if succeeds { result.corners.winding() is :clockwise }
+  claim if fails {
+    fails :edge_not_found(_) | :crossed_corners | :mirrored_corners
+  }
+
   claim if radius == 0.0 { succeeds and identical(result, as_given(rough)) }
   claim if succeeds and radius != 0.0 {
     drift.are_near(result.corners, rough, drift.max_drift(rough, radius))

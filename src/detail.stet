@@ -98,8 +98,19 @@ pub spec fn is_true_spot(spot: Spot, mapping: Mapping, size: ViewSize) -> Bool {
     and identical(spot, spot_at(mapping, size, spot.column, spot.row))
 }
 
+spec fn is_row_in_photo(image: Image, mapping: Mapping, size: ViewSize, row: Int) -> Bool {
+  every column in 0..Int(size.width) {
+    image.contains(spot_at(mapping, size, column, row).in_photo)
+  }
+}
+
+pub spec fn is_in_photo(image: Image, mapping: Mapping, size: ViewSize) -> Bool {
+  every row in 0..Int(size.height) { is_row_in_photo(image, mapping, size, row) }
+}
+
 // Returns the pixel that's enlarged most, or none if any pixel is outside the photo.
 pub fn least_detailed(image: Image, mapping: Mapping, size: ViewSize) -> Spot? {
+  claim if result is none { not is_in_photo(image, mapping, size) }
   claim if result is some(found) {
     is_true_spot(found, mapping, size) and every row in 0..Int(size.height) {
       every column in 0..Int(size.width) {
@@ -120,6 +131,7 @@ pub fn least_detailed(image: Image, mapping: Mapping, size: ViewSize) -> Spot? {
 
 fn least_detailed_in_row(image: Image, mapping: Mapping, size: ViewSize, row: Int) -> Spot? {
   require 0 <= row < size.height
+  claim if result is none { not is_row_in_photo(image, mapping, size, row) }
   claim if result is some(found) {
     is_true_spot(found, mapping, size) and every column in 0..Int(size.width) {
       is_within(image, mapping, size, column, row, found.enlargement)

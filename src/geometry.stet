@@ -41,12 +41,26 @@ pub spec fn Corners.are_crossed(self) -> Bool {
   separates(a, b, c, d) or separates(b, c, d, a) or separates(c, d, a, b) or separates(d, a, b, c)
 }
 
+// Whether the outline turns right at each of its corners, as seen in a picture, where y is
+// downward.
+spec fn turns_right(a: Point, b: Point, c: Point, d: Point) -> Bool {
+  is_right_turn(d, a, b)
+    and is_right_turn(a, b, c)
+    and is_right_turn(b, c, d)
+    and is_right_turn(c, d, a)
+}
+
+spec fn is_right_turn(from: Point, at: Point, to: Point) -> Bool {
+  (at.x - from.x) * (to.y - at.y) - (at.y - from.y) * (to.x - at.x) > 0.0
+}
+
 pub type Winding = clockwise | counterclockwise | tangled
 
 // A rectangle that's seen from its front has corners that all turn clockwise. No camera makes a
 // tangled outline of one, which is an outline that's crossed, dented or flat.
 pub fn Corners.winding(self) -> Winding {
   claim if @are_crossed() { result is :tangled }
+  claim (result is :clockwise) == turns_right(@top_left, @top_right, @bottom_right, @bottom_left)
 
   [a, b, c, d] = @in_order()
   turns = [turn(d, a, b), turn(a, b, c), turn(b, c, d), turn(c, d, a)]

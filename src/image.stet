@@ -7,6 +7,18 @@ import ./geometry { Point }
 // `channels` is from 1 to 4, and a fourth one is carried along but isn't searched for edges.
 pub data Photo { pixels: [u8], width: i32, height: i32, stride: i32, channels: i32 }
 
+pub spec fn Photo.is_valid(self) -> Bool {
+  1 <= @width <= 65_535
+    and 1 <= @height <= 65_535
+    and 1 <= @channels <= 4
+    and @stride >= @width * @channels
+    and @pixels.size >= (@height - 1) * @stride + @width * @channels
+}
+
+pub spec fn Photo.has(self, point: Point) -> Bool {
+  0.0 <= point.x <= F64(@width) and 0.0 <= point.y <= F64(@height)
+}
+
 // This bound also keeps the sum of a whole photo's light within an Int.
 pub type Length = Int where 1 <= it <= 65_535
 pub type Channels = Int where 1 <= it <= 4
@@ -17,6 +29,8 @@ pub data Image { pixels: [u8], width: Length, height: Length, stride: Stride, ch
   where width * channels <= stride and (height - 1) * stride + width * channels <= pixels.size
 
 pub fn Image.of(photo: Photo) -> Image? {
+  claim (result is not none) == photo.is_valid()
+
   width = try Length.of(photo.width)
   height = try Length.of(photo.height)
   stride = try Stride.of(photo.stride)
