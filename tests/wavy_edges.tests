@@ -159,6 +159,21 @@ test "a square tab or notch in a straight edge is the canvas's own, and is refus
   expect reports_on(shot) fails :edge_not_found(:bottom)
 }
 
+test "a narrow tab that's just past the 1% isn't taken for a drip" {
+  cut = all_wavy(0.0, 1200.0)
+  (outward, end) = (each(13.0, 17.0), each(330.0, 340.0))
+  shot = overhead.shoot((u, v) => {
+    cut.bordered(u, if 300.0 <= u <= end and v > 450.0 { v - outward } else { v })
+  })
+
+  for corners in exact_and_rough {
+    var view = List.filled(1200 * 900 * 3, u8(7))
+    expect square_up(shot.photo(), corners, canvas, options, edit view) fails :edge_not_found(
+      :bottom
+    )
+  }
+}
+
 test "a small bump in a straight edge shows in the misfit" {
   bump = Wave { height: 8.0, length: 300.0, bump_at: 450.0 }
   cut = HandCut { camera: overhead, waves: [bump, Wave {}, Wave {}, Wave {}] }

@@ -159,6 +159,26 @@ static void test_threads_that_share_a_photo_get_the_same_view(squareup_Photo pho
   free(alone.view.data);
 }
 
+static void *run_on_one_thread(void *argument) {
+  squareup_limit_threads(1);
+  return run(argument);
+}
+
+static void test_one_thread_gives_the_same_view_as_all_of_them(squareup_Photo photo) {
+  Job all = card_job(photo, 800, 1), one = all;
+  pthread_t thread;
+  squareup_Report report = run_accepted(&all);
+  EXPECT(pthread_create(&thread, NULL, run_on_one_thread, &one) == 0);
+  EXPECT(pthread_join(thread, NULL) == 0);
+  EXPECT(one.result.kind == squareup_ReportOrRefusal_ok);
+  EXPECT(memcmp(one.view.data, all.view.data, all.view.size) == 0);
+  squareup_Spot spot = one.result.ok.least_detailed;
+  EXPECT(spot.column == report.least_detailed.column && spot.row == report.least_detailed.row);
+  EXPECT(spot.enlargement == report.least_detailed.enlargement);
+  free(all.view.data);
+  free(one.view.data);
+}
+
 static void test_a_flat_photo_stays_flat(int width, int height, int channels, int long_side) {
   size_t size = (size_t)width * height * channels;
   uint8_t *pixels = malloc(size);
@@ -182,6 +202,7 @@ int main(void) {
   test_the_whole_card_comes_out_in_its_exact_colors(large, 1200);
   test_a_refusal_leaves_the_output_untouched(small);
   test_threads_that_share_a_photo_get_the_same_view(small);
+  test_one_thread_gives_the_same_view_as_all_of_them(small);
   test_a_flat_photo_stays_flat(65535, 64, 4, 65535);
   test_a_flat_photo_stays_flat(64, 65535, 2, 30000);
   test_a_flat_photo_stays_flat(6000, 4000, 1, 1);
