@@ -3,6 +3,8 @@
 ## Open questions
 - **Is a patch of floor color at the edge a notch, or paint?** It's taken for a notch, so a deep one
   is refused. The caller can then give exact corners and a radius of 0.
+- **Is a tiny tab of the edge's own color canvas, or a drip?** It's taken for a drip, up to the sizes
+  in README.md, so its tip can be cut off past rule 8's 1%. Otherwise spattered floors get shots refused.
 
 ## Rules that must always hold
 1. The painting is never mirrored.
@@ -15,6 +17,9 @@
 8. A wavy edge never costs more of the painting, or lets in more floor, than 1% of the canvas's
    longer side, or 2 pixels of the photo if that's more. The shot is refused instead, naming the side.
 9. The misfit tells how far the whole visible edge is from the view's.
+10. A good shot is accepted, and a refusal gives a true reason.
+11. A refined corner is within twice the search radius of the rough one, plus 2% of the longest side
+    or 4 pixels.
 
 ## Other rules
 - "Detail" means resolution, not focus. A blurred photo with enough pixels is accepted.
@@ -30,8 +35,10 @@
 - A rough corner has to be in the photo, and so does the center of every pixel of the view.
 - An edge has to show along three fifths of its length.
 - The 1% is measured on the canvas, so it's fewer pixels on the far side of a tilted shot. Refusals
-  start at 0.95%, to allow for a crest between the places that are measured. If several sides are too
-  far out, the one that's so along more of its length is named.
+  start at 0.95%, to allow for a crest between the places that are measured, and at 0.97% where a
+  side is carried on to its corner. If several sides are too far out, the one that's so along more of
+  its length is named.
+- If a corner would move too far, the side that moved more there is named.
 - Bowing beyond 0.25 isn't corrected. What's left over shows in `misfit`, and counts toward the 1%.
 - The view's outermost pixels can have a trace of the floor, where the photo's own pixels mix the two.
 - The same input always gives the same view, on any number of threads.

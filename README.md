@@ -57,49 +57,76 @@ Running out of memory, or passing an output that overlaps the photo, aborts the 
 - Keep `search_radius` small. The edge is the **outermost** line within it, so that a painted border
   is kept. A floorboard or a hard shadow that runs beside the canvas can be taken for the edge, and
   so can a painted line if the true edge matches the floor. Show `outline.corners`, and look at the view.
+- A corner is never moved more than twice the radius, plus 2% of the longest side (or 4 pixels, if
+  that's more). If the edges meet farther off, the shot is refused with `edge_not_found`.
 - If an edge isn't found, use a plainer floor of another color, or give exact corners and a radius
   of 0. Bowing isn't corrected then.
 
 ## Hand-cut edges
 
-A wavy side is cropped at the average line of its whole visible length. `misfit` is how far the worst
-side is from that line, as a root mean square in the photo's pixels. Waves of up to 0.6% of a side's
-length either way, within the search radius, are accepted. If the view's edge would anywhere be
-farther from the canvas's than 1% of the longer side (or 2 pixels, if that's more), the shot is
-refused with `edge_not_found`, which names the side. With a radius of 0, none of this is checked.
+A wavy side is cropped at the average line of its whole visible length. `misfit` is how far the
+worst side is from that line, as a root mean square in the photo's pixels. Waves of up to 0.6% of a
+side's length either way, within the search radius, are accepted, apart from the cases below. If the
+view's edge would anywhere be farther from the canvas's than 1% of the longer side (or 2 pixels, if
+that's more), the shot is refused with `edge_not_found`, which names the side. With a radius of 0,
+none of this is checked.
 
 A photo can't always tell a wave from something else, so there are limits:
 - **Stones.** What juts from an edge abruptly, and in other colors than the edge beside it, is taken
   for a stone, and hides that part of the edge. All else is canvas. So a tab of another color, or one
-  with a painted line along its base, can be cut off. A stone of the edge's own color, or a stone, drip,
-  crack or floorboard joint that blends into the edge, counts as part of it, and can shift the crop or
-  get the shot refused.
+  with a painted line along its base, can be cut off. A stone of the edge's own color, or a stone,
+  crack or floorboard joint that blends into the edge, counts as part of it. That can shift the crop,
+  even past the 1%, or get the shot refused.
+- **Drips.** Paint with floor all round it is passed over. So is whatever juts abruptly from a smooth
+  edge, in any color, if it's under 3% of the longer side wide and 1% high, or 2% wide and 1.4% high.
+  A larger heap of drips, or one on a corner, can count as canvas and get the shot refused. With 1,000
+  drips to the square meter, about 1 simulated shot in 70 was refused for that. It was 1 in 10 for a
+  900 mm square whose waves were all at the 0.6%. Drips can also hide an edge's worst place, and a few
+  shots in a thousand that were near the limit were accepted at up to 1.02%.
 - **Bowing.** Whatever curve the four sides share is taken for the lens's, so a wave as long as its
   side can bend the view a little. If that puts a side past the 1%, other amounts are tried, from none
   to a quarter more. Rarely, such waves and a lens that does bow are refused even within the 0.6%.
-- **Small features.** A bump or a dent can be missed if it's narrower than about 2% of its side, or 7%
-  if it's steeper than 45 degrees. On a straight side, so can one that's both shorter than an eighth
-  of the side and within 0.6% of it. These widths are for a side of 640 pixels or more, and are
-  larger shares of a smaller one.
+- **Small features.** A bump or a dent can be missed if it's narrower than about 2% of its side, or
+  7% if it's steeper than 45 degrees. On a side that's mostly one smooth curve, so can one that's
+  both shorter than an eighth of the side and within 0.6% of that curve. These widths are for a side
+  of 640 pixels or more, and are larger shares of a smaller one.
 
 ## What's proved
 
 For every input to `square_up`:
 - A refusal leaves the output untouched, and crossed corners are always refused.
+- A faulty request is refused for its first fault, in this order: the photo's layout, the sizes, the
+  options, the output's size, a corner outside the photo, and corners that are crossed or mirrored.
+- With a radius of 0, the corners are used as given, and any other request is accepted if each pixel
+  of the view is in the photo and is enlarged no more than allowed. If it's refused, the reason is
+  true. The same holds with a larger radius once an outline has been found, but finding one is only
+  tested.
 - The view's proportions match the measurements to the nearest pixel.
-- Where all the photo's pixels that a pixel of the view draws on have one value, it has exactly that
-  value. That those are just the nearby pixels is only tested.
+- A pixel of the view has the photo's exact value if the photo is flat around it. That's over the
+  upright rectangle that reaches one pixel of the view along each of its axes, or one pixel of the
+  photo where it's enlarged.
 - No index is out of range, and no whole number overflows.
 
-These are checked at every pixel on every call, and it's proved that no view is written otherwise:
-- No part of the view is mirrored, centered outside the photo, or enlarged more than allowed (to
-  within a billionth), and no pixel is enlarged more than the one that's reported. The formulas for a
-  pixel's place and enlargement are only tested.
+These are checked on every call, and it's proved that no view is written otherwise:
+- No pixel of the view is mirrored, centered outside the photo, or enlarged more than allowed (to
+  within a billionth), and none is enlarged more than the one that's reported.
+- The same goes for where neighboring pixels' centers fall in the photo. They keep their clockwise
+  order, and are no closer together than the reported enlargement implies (to within a millionth).
+- With a radius, every point that was traced on a side, between the view's corners, is within 1% of
+  the longer side (or 2 pixels) of the view's edge, and those are most of that side's points. That the
+  traced points are the canvas's whole edge is only tested.
+- With a radius, no corner is moved farther than "Taking the photo" says.
+
+The proofs stop at the formulas that the claims share with the code. Those give a pixel's place, size
+and enlargement in the photo, a traced point's distance from the view's edge, and which side it's on.
+They're tested against a simulated camera that shares no code with the library. The proofs also say
+nothing of a call that aborts.
 
 ## What's only tested
 
-Finding the edges, the 1% limit and the misfit, estimating the bowing, solving the perspective, that
-no dot is lost, and that a good shot is accepted. So is the assumption that each pixel of the view
-draws on at least one of the photo's, which would abort the call if it were false. The tests use
-simulated cameras, with noise, shadows, marked floors and wavy edges, at up to 24 megapixels. **No
-real photograph has been tried.**
+Finding the edges, and so the 1% limit on the real canvas and the misfit. Estimating the bowing,
+solving the perspective, that no dot is lost, that nothing is sharpened, and that the number of
+threads doesn't change the view. So is the assumption that each pixel of the view draws on at least
+one of the photo's, which would abort the call if it were false. The tests use simulated cameras, with
+noise, shadows, marked and spattered floors and wavy edges, at up to 24 megapixels. **No real
+photograph has been tried.**

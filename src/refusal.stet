@@ -26,7 +26,7 @@ pub type Refusal =
   // A corner, or some other part of the canvas, isn't in the photo.
   | outside_photo
   // No clear edge was found near the rough corners of this side, or the edge wanders too far to be
-  // cropped at a straight line.
+  // cropped at a straight line, or meets the next one too far from the rough corner.
   | edge_not_found(Side)
   // This spot would need more enlargement than is allowed, and no other needs more.
   | too_little_detail(Spot)
