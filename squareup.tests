@@ -228,6 +228,19 @@ test "edges that are each near their chord, but meet far from the rough corner, 
   }
 }
 
+test "edges that make no outline aren't blamed on the caller's corners" {
+  // The photo shows a triangle, so the bottom and left chords both find its long side.
+  camera = Camera { canvas_width: 240.0, canvas_height: 180.0 }
+  shot = camera.shoot((x, y) => {
+    dent = 2.0 - (x - 120.0).abs() / 40.0
+    if y > 30.0 and x < 200.0 and y < 0.75 * x - dent { ground } else { concrete }
+  })
+
+  rough = Corners { ..Camera {}.corners(), bottom_left: Point { x: 118.0, y: 92.0 } }
+  expect rough.winding() is :clockwise
+  expect refusal_of(shot.photo(), rough) is some(:edge_not_found(:bottom | :left))
+}
+
 test "a radius that covers the whole photo still finds the canvas" {
   shot = shoot_quarters(tilted)
   var view = blank_view()
