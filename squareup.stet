@@ -103,6 +103,7 @@ export fn square_up(
   spec fault = fault_in(photo, corners, canvas, options, output.size)
   claim if fault is some(reason) { fails given and identical(given, reason) }
   claim if fails :bad_photo | :bad_size | :bad_options | :bad_output_size { fault is not none }
+  claim if fails :crossed_corners | :mirrored_corners { fault is not none }
 
   // With exact corners, a shot that's inside the photo and has enough detail is accepted.
   claim if fault is none and options.search_radius == 0.0 {
