@@ -38,7 +38,8 @@
   start at 0.95%, to allow for a crest between the places that are measured, and at 0.97% where a
   side is carried on to its corner. If several sides are too far out, the one that's so along more of
   its length is named.
-- If a corner would move too far, the side that moved more there is named.
+- If a corner would move too far, or the edges make no outline, a side of the corner that moved
+  farthest is named. It's the one that moved more there.
 - Bowing beyond 0.25 isn't corrected. What's left over shows in `misfit`, and counts toward the 1%.
 - The view's outermost pixels can have a trace of the floor, where the photo's own pixels mix the two.
 - The same input always gives the same view, on any number of threads.

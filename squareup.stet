@@ -305,10 +305,7 @@ fn check_winding(corners: Corners) fails Refusal {
 fn outline_of(image: Image, rough: Corners, canvas: Canvas, radius: F64) -> Outline fails Refusal {
   proved require canvas.width >= 1, rough.winding() is :clockwise
   claim if succeeds { result.corners.winding() is :clockwise }
-  claim if fails {
-    fails :edge_not_found(_) | :crossed_corners | :mirrored_corners
-  }
-
+  claim if fails { fails :edge_not_found(_) }
   claim if radius == 0.0 { succeeds and identical(result, as_given(rough)) }
   claim if succeeds and radius != 0.0 {
     drift.are_near(result.corners, rough, drift.max_drift(rough, radius))
@@ -331,7 +328,7 @@ fn refine(image: Image, rough: Corners, canvas: Canvas, radius: F64) -> Outline 
   }
 
   traced = trace_edges(image, rough, radius)
-  var edges = traced, outline = fit(image, traced)
+  var edges = traced, outline = fit(image, traced, rough)
 
   // Points from past the corners pull the first fit aside, so it takes two passes to find them all.
   for _ in 0..2 {
@@ -340,7 +337,7 @@ fn refine(image: Image, rough: Corners, canvas: Canvas, radius: F64) -> Outline 
       fail :edge_not_found(side)
     }
 
-    outline = fit(image, edges)
+    outline = fit(image, edges, rough)
   }
 
   side = Crop.new(image, outline, canvas).straying_side(traced) else return outline
@@ -358,9 +355,12 @@ fn refine(image: Image, rough: Corners, canvas: Canvas, radius: F64) -> Outline 
   fail :edge_not_found(side)
 }
 
-fn fit(image: Image, edges: Edges) -> Outline fails Refusal {
+fn fit(image: Image, edges: Edges, rough: Corners) -> Outline fails Refusal {
   outline = Outline.fit(edges, image.width, image.height)
-  check_winding(outline.corners)
+  if outline.corners.winding() is not :clockwise {
+    fail :edge_not_found(drift.most_moved_side(outline.corners, rough))
+  }
+
   outline
 }
 

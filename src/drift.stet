@@ -26,19 +26,21 @@ fn distance_from_line(point: Point, start: Point, end: Point) -> F64 {
   (point - start).cross(end - start).abs() / (end - start).length()
 }
 
-// Returns none unless a corner has moved more than `limit` pixels. Of the two sides that meet
-// there, it returns the one that moved more.
+// Of the two sides that meet at the corner that moved farthest, returns the one that moved more.
+pub fn most_moved_side(refined: Corners, rough: Corners) -> Side {
+  (starts, ends) = (rough.in_order(), refined.in_order())
+  side = Side.all.max_by(other => (ends[Int(other)] - starts[Int(other)]).length()) else never
+  (start, moved) = (starts[Int(side)], ends[Int(side)])
+  own = distance_from_line(moved, start, starts[Int(side.next())])
+  previous = distance_from_line(moved, start, starts[Int(side.previous())])
+  if previous > own { side.previous() } else { side }
+}
+
+// Returns none unless a corner has moved more than `limit` pixels.
 pub fn drifted_side(refined: Corners, rough: Corners, limit: F64) -> Side? {
   claim (result is none) == are_near(refined, rough, limit)
 
-  starts = rough.in_order()
-  for side in Side.all {
-    (start, moved) = (starts[Int(side)], refined.in_order()[Int(side)])
-    if (moved - start).length() <= limit { continue }
-    own = distance_from_line(moved, start, starts[Int(side.next())])
-    previous = distance_from_line(moved, start, starts[Int(side.previous())])
-    return if previous > own { side.previous() } else { side }
-  }
-
-  none
+  (starts, ends) = (rough.in_order(), refined.in_order())
+  has_stayed = [0, 1, 2, 3].all(at => (ends[at] - starts[at]).length() <= limit)
+  if has_stayed { none } else { most_moved_side(refined, rough) }
 }
