@@ -159,6 +159,12 @@ test "a square tab or notch in a straight edge is the canvas's own, and is refus
   expect reports_on(shot) fails :edge_not_found(:bottom)
 }
 
+test "a notch or a tab that goes far beyond the search radius is refused" {
+  bump = Wave { height: each(-300.0, 140.0), length: 100.0, bump_at: 450.0 }
+  cut = HandCut { camera: overhead, waves: [bump, Wave {}, Wave {}, Wave {}] }
+  expect reports_on(overhead.shoot((u, v) => cut.dotted(u, v))) fails :edge_not_found(:top)
+}
+
 test "a narrow tab that's just past the 1% isn't taken for a drip" {
   cut = all_wavy(0.0, 1200.0)
   (outward, end) = (each(13.0, 17.0), each(330.0, 340.0))
