@@ -1,0 +1,94 @@
+// Shots in which part of an edge is out of the search's sight. A view has to show the whole
+// painting and no floor, or else the shot has to be refused.
+
+import random
+import /squareup { Options, Report, square_up }
+import /src/camera { Camera, Color, Shot }
+import /src/geometry { Corners, Point }
+import /src/hand_cut { HandCut, Wave, dark, floor, stone, white }
+import /src/refusal { Side }
+import /src/sizing { Canvas }
+
+const width = 800.0
+const height = 600.0
+
+fn between(edit rng: random.Rng, low: F64, high: F64) -> F64 { low + (high - low) * rng.float() }
+
+fn any_camera(edit rng: random.Rng) -> Camera {
+  Camera {
+    width: 640,
+    height: 520,
+    zoom: 0.55,
+    distance: 2000.0,
+    tilt: between(edit rng, 0.0, 15.0),
+    spin: between(edit rng, -5.0, 5.0) + 180.0 * F64(rng.below(2)),
+    bowing: between(edit rng, -0.05, 0.12),
+    canvas_width: width,
+    canvas_height: height,
+  }
+}
+
+// Squares up a shot with noise added, from rough corners that are inside the photo.
+fn square_up_roughly(edit rng: random.Rng, take shot: Shot, exact: Corners) -> Report {
+  shot.add_noise(rng.below(1000), 4)
+  var rough = exact.in_order()
+  for edit corner in rough {
+    corner.x = (corner.x + between(edit rng, -6.0, 6.0)).clamp(0.0, F64(shot.width))
+    corner.y = (corner.y + between(edit rng, -6.0, 6.0)).clamp(0.0, F64(shot.height))
+  }
+
+  [top_left, top_right, bottom_right, bottom_left] = rough
+  corners = Corners { top_left, top_right, bottom_right, bottom_left }
+  options = Options { long_side: 8, max_enlargement: 1.0, search_radius: 20.0 }
+  var view = List.filled(8 * 6 * 3, u8(7))
+  square_up(shot.photo(), corners, Canvas { width: 800, height: 600 }, options, edit view)
+}
+
+// Returns how far along a side a place is, and how far inside it.
+fn from_side(side: Side, u: F64, v: F64) -> (F64, F64) {
+  match side {
+    :top => (u, v)
+    :right => (v, width - u)
+    :bottom => (u, height - v)
+    :left => (v, u)
+  }
+}
+
+fn inset_of(u: F64, v: F64) -> F64 { min(min(u, width - u), min(v, height - v)) }
+
+// White dots on a dark ground, with a white border that's `border` millimeters wide.
+fn painting(inset: F64, border: F64, u: F64, v: F64) -> Color {
+  if inset < 0.0 { return floor }
+  (across, down) = (u.floor_mod(10.0) - 5.0, v.floor_mod(10.0) - 5.0)
+  if inset < border or across * across + down * down < 9.0 { white } else { dark }
+}
+
+test "any square notch or tab past the 1% is refused, however far it goes" (seed: u32) {
+  var rng = random.new(seed)
+  (camera, side, border) = (any_camera(edit rng), Side.all[rng.below(4)], 12.0 * F64(rng.below(2)))
+  (middle, half_width) = (between(edit rng, 150.0, 450.0), between(edit rng, 20.0, 100.0))
+  (size, is_tab) = (between(edit rng, 20.0, 300.0), rng.below(2) == 0)
+  shot = camera.shoot((u, v) => {
+    (along, inward) = from_side(side, u, v)
+    within = min(half_width - (along - middle).abs(), size - inward.abs())
+    inset = if is_tab { max(inset_of(u, v), within) } else { min(inset_of(u, v), -within) }
+    painting(inset, border, u, v)
+  })
+
+  expect square_up_roughly(edit rng, shot, camera.corners()) fails :edge_not_found(named)
+    and named == side
+}
+
+test "a stone that goes as far as a tab is passed over" {
+  var rng = random.new(each(0..12))
+  (camera, side, border) = (any_camera(edit rng), Side.all[rng.below(4)], 12.0 * F64(rng.below(2)))
+  (middle, radius) = (between(edit rng, 150.0, 450.0), between(edit rng, 20.0, 90.0))
+  shot = camera.shoot((u, v) => {
+    (along, inward) = from_side(side, u, v)
+    is_stone = (along - middle).powi(2) + inward * inward < radius * radius
+    if is_stone { stone } else { painting(inset_of(u, v), border, u, v) }
+  })
+
+  report = square_up_roughly(edit rng, shot, camera.corners())
+  expect HandCut { camera, waves: [Wave {}; 4] }.gap(report.outline).pixels <= 0.5
+}
