@@ -77,6 +77,10 @@ A photo can't always tell a wave from something else, so there are limits:
   with a painted line along its base, can be cut off. A stone of the edge's own color, or a stone,
   crack or floorboard joint that blends into the edge, counts as part of it. That can shift the crop,
   even past the 1%, or get the shot refused.
+- **Notches and tabs.** Where no edge was traced, a notch that's 2% of the longer side wide, or a tab
+  that's 3% wide, is refused however far past the radius it goes. A notch is known by the floor's
+  color, and a tab by the edge's colors along its flanks. In a soft photo of fine dots, a tab can still
+  pass for a stone, or a stone for a tab.
 - **Drips.** Paint with floor all round it is passed over. So is whatever juts abruptly from a smooth
   edge, in any color, if it's under 3% of the longer side wide and 1% high, or 2% wide and 1.4% high.
   A larger heap of drips, or one on a corner, can count as canvas and get the shot refused. With 1,000

@@ -14,6 +14,7 @@ import ./src/refusal { Refusal, Side }
 import ./src/resample
 import ./src/sizing { Canvas, ViewSize }
 import ./src/steps { Chord }
+import ./src/untraced
 
 // A panic would end the caller's program.
 must only panic explicitly
@@ -328,6 +329,21 @@ fn refine(image: Image, rough: Corners, canvas: Canvas, radius: F64) -> Outline 
   }
 
   traced = trace_edges(image, rough, radius)
+  outline = fit_within_one_percent(image, traced, rough, canvas)
+  if untraced.straying_side(image, outline, canvas, traced) is some(side) {
+    fail :edge_not_found(side)
+  }
+
+  outline
+}
+
+fn fit_within_one_percent(image: Image, traced: Edges, rough: Corners, canvas: Canvas) -> Outline
+    fails Refusal {
+  require canvas.width >= 1
+  claim if succeeds {
+    Crop.new(image, result, canvas).is_within_one_percent(traced)
+  }
+
   var edges = traced, outline = fit(image, traced, rough)
 
   // Points from past the corners pull the first fit aside, so it takes two passes to find them all.

@@ -41,6 +41,11 @@ pub inline fn Mapping.patch(self, x: Int, y: Int) -> Patch {
   })
 }
 
+// The reverse of `locate`.
+pub fn Mapping.source(self, point: Point) -> Point {
+  @lens.bend((@origin + @across * point.x + @down * point.y) / (1.0 + @recession.dot(point)))
+}
+
 // Returns where a point of the photo is in the view, or would be if the view went on.
 pub fn Mapping.locate(self, point: Point) -> Point {
   straightened = @lens.straighten(point)

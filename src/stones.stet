@@ -5,10 +5,10 @@ import ./steps { Color, Paint, median }
 import ./trail { Sighting }
 
 // Colors are compared over this many sightings on each side of where a stretch begins or ends.
-const neighbors = 8
+pub const neighbors = 8
 
 // Paints that differ by no more than this many levels of 255 are the same.
-const paint_leeway = 24.0
+pub const paint_leeway = 24.0
 
 // A stretch that fewer walks cross is a speck.
 const least_stretch = 5
@@ -32,13 +32,17 @@ fn typical_paint(sightings: [Sighting]) -> Paint? {
   }
 }
 
-// Two colors of the three are enough, since dots or a narrow border can upset one.
 fn is_same_paint(beside: [Sighting], stretch: [Sighting]) -> Bool {
   if beside.size < neighbors / 2 { return false }
   a = typical_paint(beside) else return false
   b = typical_paint(stretch) else return false
   range = min((a.lightest - a.darkest).length(), (b.lightest - b.darkest).length())
-  leeway = max(paint_leeway, range / 3.0)
+  paints_match(a, b, max(paint_leeway, range / 3.0))
+}
+
+// Two colors of the three are enough, since dots or a narrow border can upset one. `leeway` is for
+// the darkest and the lightest.
+pub fn paints_match(a: Paint, b: Paint, leeway: F64) -> Bool {
   matches = [
     (a.first - b.first).length() <= paint_leeway,
     (a.darkest - b.darkest).length() <= leeway,

@@ -1,0 +1,143 @@
+// Looks at the parts of the view's edge where nothing was traced. A stone may hide the canvas's
+// edge there, but so may a notch or a tab that goes beyond the walks' reach. Lengths are a
+// Margin's.
+
+import ./geometry { Point }
+import ./image { Image }
+import ./margin { Margin, Site }
+import ./outline { Edges, Outline }
+import ./refusal { Side }
+import ./sizing { Canvas }
+import ./steps { Color, Paint }
+import ./stones { neighbors, paint_leeway, paints_match }
+
+// A notch is floor that reaches in to `limit`, and a tab is something else that reaches out to it.
+// What's narrower than `width` could be a dot, or a heap of drips.
+table Flaw | is_floor: Bool | limit: F64 | width: F64 {
+  notch    | true           | 1.0        | 2.0
+  tab      | false          | -1.0       | 3.0
+}
+
+// Colors are read this far from an edge, to be clear of its blur and still within a narrow border.
+const distances = [0.2, 0.35, 0.5, 0.65, 0.8]
+
+// This many points at the end of a trace may already be on what stopped it.
+const doubtful = 3
+
+// Lists the places that are about `pitch` apart between two others, in either direction.
+fn spread(from: F64, to: F64, pitch: F64 = 0.1) -> List<F64> {
+  count = ((to - from).abs() / pitch).round().to_int_clamped(1, 1000)
+  List.filled_by(count, at => from + (to - from) * (F64(at) + 0.5) / F64(count))
+}
+
+// The extremes leave out a twentieth of the colors each, which may be of a drip or mixed with the
+// floor.
+fn paint_of(colors: [Color]) -> Paint? {
+  sorted = colors.sorted_by(color => color.length())
+  Paint {
+    first: try sorted.get(sorted.size / 3),
+    darkest: try sorted.get(sorted.size / 20),
+    lightest: try sorted.get(sorted.size * 19 / 20),
+  }
+}
+
+fn has_paint_of(colors: [Color], edge: [Color]) -> Bool {
+  own = paint_of(colors) else return false
+  other = paint_of(edge) else return false
+
+  // Soft dots run through every shade, so something plain has to match their ground itself.
+  is_plain = 3.0 * (own.lightest - own.darkest).length() < (other.lightest - other.darkest).length()
+  nearest = min((own.darkest - other.darkest).length(), (own.lightest - other.lightest).length())
+  paints_match(own, other, paint_leeway) and (nearest <= paint_leeway / 2.0 or not is_plain)
+}
+
+// The usual color just outside a traced piece of an edge, and the colors just inside it.
+data Banks { floor: Color, paint: List<Color> }
+
+fn colors_beside(margin: Margin, sites: [Site], sign: F64) -> List<Color> {
+  sites.flat_map(site => {
+    distances.filter_map(distance => margin.color(site.along, site.inset + sign * distance))
+  })
+}
+
+fn Banks.new(margin: Margin, sites: [Site]) -> Banks? {
+  outside = colors_beside(margin, sites, -1.0).sorted_by(color => color.length())
+  Banks { floor: try outside.get(outside.size / 2), paint: colors_beside(margin, sites, 1.0) }
+}
+
+fn Banks.is_floor(self, color: Color) -> Bool { (color - @floor).length() <= paint_leeway }
+
+// An untraced stretch from `from` to `to`, and the traced edge that ends at `from`. `foot` is how
+// far inside the view that edge is, at its outermost.
+type Gap { margin: Margin, from: F64, to: F64, banks: Banks, foot: F64 }
+
+fn Gap.is_floor(self, along: F64, inset: F64) -> Bool? {
+  @banks.is_floor(try @margin.color(along, inset))
+}
+
+// Whether a flaw fills most of a block that's as wide as it, between two insets.
+fn Gap.is_filled(self, flaw: Flaw, start: F64, near: F64, far: F64) -> Bool {
+  cells = spread(start, start + flaw.width)
+    .flat_map(along => { spread(near, far).map(inset => @is_floor(along, inset)) })
+
+  4 * cells.count(cell => cell == flaw.is_floor) >= 3 * cells.size
+}
+
+fn Gap.has_shape_of(self, flaw: Flaw) -> Bool {
+  (first, last) = (min(@from, @to), max(@from, @to) - flaw.width)
+  first < last and spread(first, last, 0.5).any(start => {
+    @is_filled(flaw, start, flaw.limit, 1.1 * flaw.limit)
+      and @is_filled(flaw, start, 0.0, flaw.limit)
+  })
+}
+
+// Walks along the floor into the gap, and returns the first colors of whatever juts out there.
+fn Gap.flank(self) -> List<Color> {
+  var colors = List<Color>()
+  sign = if @to > @from { 1.0 } else { -1.0 }
+  for inset in spread(@foot - 0.3, @foot - 1.1) {
+    met = spread(@from - sign, @to).first_where(along => @is_floor(along, inset) == false)
+      else continue
+    colors.extend(distances.filter_map(distance => @margin.color(met + sign * distance, inset)))
+  }
+
+  colors
+}
+
+// `beside` is the traced edge that ends at `from`. As in a trail, what juts out in that edge's own
+// colors is canvas.
+fn has_notch_or_tab(margin: Margin, beside: [Site], from: F64, to: F64) -> Bool {
+  foot = beside.min_by(site => site.inset)?.inset else return false
+  banks = Banks.new(margin, beside.first_items(neighbors)) else return false
+  gap = Gap { margin, from, to, banks, foot }
+  gap.has_shape_of(:notch)
+    or (gap.has_shape_of(:tab) and has_paint_of(gap.flank(), gap.banks.paint))
+}
+
+fn strays_in_a_gap(margin: Margin, sites: [Site]) -> Bool {
+  for at in 0..=sites.size {
+    before = sites[..at].last_items(neighbors + doubtful)
+    after = sites[at..].first_items(neighbors + doubtful).reversed()
+    (start, end) = (before.last()?.along else 0.0, after.last()?.along else margin.length)
+    if end - start <= Flaw.notch.width { continue }
+    if has_notch_or_tab(margin, before, start, end) or has_notch_or_tab(margin, after, end, start) {
+      return true
+    }
+  }
+
+  false
+}
+
+fn sites_between_corners(margin: Margin, points: [Point]) -> List<Site> {
+  points
+    .map(point => margin.locate(point))
+    .filter(site => 0.0 <= site.along <= margin.length and site.inset.abs() <= 1.0)
+}
+
+// Returns a side where the canvas's edge is past the 1%, though its traced points aren't.
+pub fn straying_side(image: Image, outline: Outline, canvas: Canvas, traced: Edges) -> Side? {
+  Side.all.first_where(side => {
+    margin = Margin.new(image, outline, canvas, side)
+    strays_in_a_gap(margin, sites_between_corners(margin, traced.on(side)))
+  })
+}
