@@ -177,6 +177,25 @@ test "a canvas that nearly fills the frame is found" {
   expect has_corners_of(report, camera, 1.5)
 }
 
+test "a border that runs out of the frame isn't cut off" {
+  // The canvas's bottom edge is 2 pixels below the photo's, and its border is 10 wide.
+  camera = Camera { width: 720, height: 540, canvas_width: 720.0, canvas_height: 540.0 }
+  shot = camera.shoot((x, y) => {
+    inset = min(320.0 - (x - 360.0).abs(), 240.0 - (y - 302.0).abs())
+    if inset < 0.0 { concrete } else if inset < 10.0 { quarters[2] } else { ground }
+  })
+
+  rough = Corners {
+    top_left: Point { x: 40.0, y: 62.0 },
+    top_right: Point { x: 680.0, y: 62.0 },
+    bottom_right: Point { x: 680.0, y: 540.0 },
+    bottom_left: Point { x: 40.0, y: 540.0 },
+  }
+
+  asked = Options { ..options, search_radius: 15.0 }
+  expect refusal_of(shot.photo(), rough, canvas, asked) == :edge_not_found(:bottom)
+}
+
 test "a side that can't be told from the floor is named" {
   side = each(Side.all)
   shot = tilted.shoot_on_concrete((u, v) => {
