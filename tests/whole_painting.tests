@@ -92,3 +92,35 @@ test "a stone that goes as far as a tab is passed over" {
   report = square_up_roughly(edit rng, shot, camera.corners())
   expect HandCut { camera, waves: [Wave {}; 4] }.gap(report.outline).pixels <= 0.5
 }
+
+test "any border is kept, or its side named, however near the frame its edge is" (seed: u32) {
+  var rng = random.new(seed)
+  (side, border) = (Side.all[rng.below(4)], between(edit rng, 10.0, 40.0))
+  camera = Camera { ..any_camera(edit rng), tilt: 0.0, spin: 0.0, bowing: 0.0 }
+
+  // The canvas is moved until that side has this many pixels of floor, or is out of the frame.
+  room = between(edit rng, -10.0, 20.0)
+  shift = match side {
+    :top => Point { x: 0.0, y: room - 95.0 }
+    :right => Point { x: 100.0 - room, y: 0.0 }
+    :bottom => Point { x: 0.0, y: 95.0 - room }
+    :left => Point { x: room - 100.0, y: 0.0 }
+  }
+
+  shot = camera.shoot((x, y) => {
+    (u, v) = (x - shift.x / camera.zoom, y - shift.y / camera.zoom)
+    painting(inset_of(u, v), border, u, v)
+  })
+
+  [top_left, top_right, bottom_right, bottom_left] =
+    camera.corners().in_order().map(corner => corner + shift) else never
+  exact = Corners { top_left, top_right, bottom_right, bottom_left }
+  report = square_up_roughly(edit rng, shot, exact) catch reason {
+    expect reason == :edge_not_found(side) and room < 15.0
+    return
+  }
+
+  for at, corner in report.outline.corners.in_order() {
+    expect (corner - exact.in_order()[at]).length() <= 1.0
+  }
+}
