@@ -51,7 +51,9 @@ Running out of memory, or passing an output that overlaps the photo, aborts the 
 ## Taking the photo
 
 - Pass the whole frame, since the lens is taken to be centered on it, and leave 15 pixels or so of
-  floor all round the canvas.
+  floor all round the canvas. A side that's within a few pixels of the frame, or past it, is refused.
+  But if no side has any floor, or a border changes color along its length, the border can be taken
+  for the floor and cut off.
 - Name the corners as the painting should hang. The width is from the top left to the top right.
   Measurements that are swapped aren't noticed, and stretch the painting.
 - Keep `search_radius` small. The edge is the **outermost** line within it, so that a painted border

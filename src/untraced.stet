@@ -1,6 +1,6 @@
-// Looks at the parts of the view's edge where nothing was traced. A stone may hide the canvas's
-// edge there, but so may a notch or a tab that goes beyond the walks' reach. Lengths are a
-// Margin's.
+// Looks for parts of the canvas's edge that weren't traced. A gap in a trace may be a stone, or a
+// notch or a tab that goes beyond the walks' reach. And where a whole edge is out of sight, the
+// inside of a painted border can be traced instead. Lengths are a Margin's.
 
 import ./geometry { Point }
 import ./image { Image }
@@ -134,10 +134,46 @@ fn sites_between_corners(margin: Margin, points: [Point]) -> List<Site> {
     .filter(site => 0.0 <= site.along <= margin.length and site.inset.abs() <= 1.0)
 }
 
-// Returns a side where the canvas's edge is past the 1%, though its traced points aren't.
+// The banks of a whole side, and of its two ends.
+data Surround { whole: Banks, start: Banks, end: Banks }
+
+fn Surround.new(margin: Margin, sites: [Site]) -> Surround? {
+  Surround {
+    whole: try Banks.new(margin, sites),
+    start: try Banks.new(margin, sites.first_items(2 * neighbors)),
+    end: try Banks.new(margin, sites.last_items(2 * neighbors)),
+  }
+}
+
+// Whether what was taken for floor here is the paint of another piece of edge, and not its floor.
+fn Banks.lies_within(self, other: Banks) -> Bool {
+  not other.is_floor(@floor) and 2 * other.paint.count(color => @is_floor(color)) > other.paint.size
+}
+
+// The floor goes on round a true corner. If the next side's paint does, this side is inside a
+// border.
+fn is_inside_border(side: Side, surrounds: [Surround?; 4]) -> Bool {
+  own = surrounds[Int(side)] else return false
+  corners = [
+    (own.start, surrounds[Int(side.previous())]?.end),
+    (own.end, surrounds[Int(side.next())]?.start),
+  ]
+  corners.any(
+    ((near, beyond)) => beyond is some(other)
+      and near.lies_within(other)
+      and own.whole.lies_within(other)
+  )
+}
+
+// Returns a side where the canvas's edge isn't the view's, though the traced points keep to that.
 pub fn straying_side(image: Image, outline: Outline, canvas: Canvas, traced: Edges) -> Side? {
-  Side.all.first_where(side => {
+  var surrounds: [Surround?; 4] = [none, none, none, none]
+  for side in Side.all {
     margin = Margin.new(image, outline, canvas, side)
-    strays_in_a_gap(margin, sites_between_corners(margin, traced.on(side)))
-  })
+    sites = sites_between_corners(margin, traced.on(side))
+    if strays_in_a_gap(margin, sites) { return side }
+    surrounds[Int(side)] = Surround.new(margin, sites)
+  }
+
+  Side.all.first_where(side => is_inside_border(side, surrounds))
 }
