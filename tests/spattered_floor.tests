@@ -112,6 +112,10 @@ test "a wave that's still rising at a corner doesn't pass the 1% there" {
   expect is_refused_or_within_one_percent(gap_of(each(294, 497, 914), highest_wave))
 }
 
+test "a wave doesn't pass the 1% where drips stop its trace well short of a corner" {
+  expect is_refused_or_within_one_percent(gap_of(257, 6.0, each(25.0, 45.0)))
+}
+
 // Drips that are heaped on a crest or a corner can't be told from canvas, so they may get a shot
 // refused. The test after this one sees that most shots aren't.
 test "any waves among any drips are within 1%, or else refused" (seed: u32) {
