@@ -73,6 +73,16 @@ test "a wave that only passes 1% between the last walk and the corner strays" {
   }
 }
 
+test "a steady slope is held to the 1% at its corner, however far short its trace stops" {
+  (corner, sign, missing) = (each(0.0, 1200.0), each(-1.0, 1.0), each(0, 4, 8, 16, 32))
+  for (height, side) in [(12.1, some(Side.top)), (11.3, none)] {
+    var edges = top_traced(along => sign * max(0.0, height - 0.03 * (along - corner).abs()))
+    kept = edges.top.size - missing
+    edges.top = if corner == 0.0 { edges.top.last_items(kept) } else { edges.top.first_items(kept) }
+    expect crop_of(steep).straying_side(edges) == side
+  }
+}
+
 test "a drip on the last walk isn't taken for a steep wave" {
   edges = top_traced(along => if along < 20.0 { 10.0 } else { 4.0 })
   expect crop_of(steep).straying_side(edges) is none
