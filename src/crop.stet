@@ -98,25 +98,39 @@ pub spec fn Crop.is_within_one_percent(self, traced: Edges) -> Bool {
     and @keeps_to(:left, traced.left)
 }
 
-// The last walk is short of the corner, and a steep wave goes on from there. Returns where it gets
-// to, going by `last` and the points `b` and `c` before it. A drip makes just one of those two
-// steps steep, so the one that strays less is used.
-fn Crop.at_corner(self, side: Side, next_side: Side, last: Point, b: Point, c: Point) -> Point {
+// The last walk is short of the corner, and a wave goes on from there. Returns where it gets to in
+// up to `most` steps, going by `marks`, which lead back from that walk. A drip makes just one of
+// their steps steep, so the one that strays least is used.
+fn Crop.carried_on(self, side: Side, next_side: Side, marks: [Point], most: F64) -> Point? {
+  require most >= 0.0
+
+  last = try marks.first()
   inset = @inset(side, last)
-  is_gentler = (inset - @inset(side, b)) * inset < (@inset(side, b) - @inset(side, c)) * inset
-  step = if is_gentler { last - b } else { b - c }
+  steps = List.filled_by(marks.size - 1, at => (marks[at + 1], marks[at]))
+  (from, to) = try steps.min_by(((a, b)) => (@inset(side, b) - @inset(side, a)) * inset)
+  count = @inset(next_side, last) / (@inset(next_side, from) - @inset(next_side, to))
+
+  // The steps are taken on the canvas, since the lens bends their way in the photo.
+  step = @mapping.locate(to) - @mapping.locate(from)
+  @mapping.source(@mapping.locate(last) + step * count.clamp(0.0, most))
+}
+
+// Returns where an edge may get to at the corner that its `points` start from. Its last two steps
+// only say where the next two go. A slope that has held for as far as the corner is, goes all the
+// way.
+fn Crop.at_corner(self, side: Side, next_side: Side, points: [Point]) -> List<Point> {
+  marks = points.chunks(3).filter_map(three => three.first())
+  [last, _, _, ..] = marks else return []
   distance = @inset(next_side, last)
-  last + step * (distance / (@inset(next_side, last - step) - distance)).clamp(0.0, 2.0)
+  as_far = marks.count(mark => @inset(next_side, mark) < 2.0 * distance) + 1
+  [(3, 2.0), (max(3, as_far), F64.infinity())].filter_map(((count, most)) => {
+    @carried_on(side, next_side, marks.first_items(count), most)
+  })
 }
 
 // Returns where a side's edge meets those before and after it, or nothing if it's too short to say.
 fn Crop.ends(self, side: Side, points: [Point]) -> List<Point> {
-  if points.size < 7 { return [] }
-  last = points.size - 1
-  [
-    @at_corner(side, side.previous(), points[0], points[3], points[6]),
-    @at_corner(side, side.next(), points[last], points[last - 3], points[last - 6]),
-  ]
+  @at_corner(side, side.previous(), points) + @at_corner(side, side.next(), points.reversed())
 }
 
 fn Crop.stray_count(self, side: Side, points: [Point]) -> Int {
