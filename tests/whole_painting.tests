@@ -124,3 +124,21 @@ test "any border is kept, or its side named, however near the frame its edge is"
     expect (corner - exact.in_order()[at]).length() <= 1.0
   }
 }
+
+// Returns how many millimeters are wrong in the view of a blurred canvas with a pale margin.
+fn gap_when_blurred(edit rng: random.Rng, sigma: F64) -> F64 {
+  camera = Camera { ..any_camera(edit rng), width: 900, height: 720, zoom: 0.9 }
+  var shot = camera.shoot((u, v) => {
+    inset = inset_of(u, v)
+    if 0.0 <= inset < 20.0 { [165, 160, 150] } else { painting(inset, 0.0, u, v) }
+  })
+
+  shot.blur(sigma)
+  report = square_up_roughly(edit rng, shot, camera.corners())
+  HandCut { camera, waves: [Wave {}; 4] }.gap(report.outline).units
+}
+
+test "a pale margin isn't cut off a photo that's a little out of focus" {
+  var rng = random.new(each(0..3))
+  expect gap_when_blurred(edit rng, 3.0) <= 1.0
+}
