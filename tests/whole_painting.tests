@@ -142,3 +142,15 @@ test "a pale margin isn't cut off a photo that's a little out of focus" {
   var rng = random.new(each(0..3))
   expect gap_when_blurred(edit rng, 3.0) <= 1.0
 }
+
+test "any blur leaves a pale margin whole, and only a heavy one is refused" {
+  set_time_limit(120s)
+  tenths = each(5, 10, 15, 20, 25, 30, 35, 40, 50, 60, 80)
+  var rng = random.new(tenths)
+  gap = gap_when_blurred(edit rng, F64(tenths) / 10.0) catch :edge_not_found(_) {
+    expect tenths > 30
+    return
+  }
+
+  expect gap <= 1.0
+}
