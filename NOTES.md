@@ -22,7 +22,8 @@
     or 4 pixels.
 
 ## Other rules
-- "Detail" means resolution, not focus. A blurred photo with enough pixels is accepted.
+- "Detail" means resolution, not focus. A blurred photo with enough pixels is accepted, unless its
+  edges are too soft to place (README.md).
 - Corners that run counterclockwise are refused, since nothing says which way up the painting goes.
 - An edge that can't be seen is refused, unless some other line is within the search radius.
 - Photos are 8-bit sRGB, with sides of up to 65,535 pixels.

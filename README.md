@@ -59,6 +59,8 @@ Running out of memory, or passing an output that overlaps the photo, aborts the 
 - Keep `search_radius` small. The edge is the **outermost** line within it, so that a painted border
   is kept. A floorboard or a hard shadow that runs beside the canvas can be taken for the edge, and
   so can a painted line if the true edge matches the floor. Show `outline.corners`, and look at the view.
+- Focus on the canvas. Edges that are blurred by more than about 0.4% of the longer side (as a standard
+  deviation) may be refused. Blurred dots at an edge can also pass for floor, which has cost up to 1.1%.
 - A corner is never moved more than twice the radius, plus 2% of the longest side (or 4 pixels, if
   that's more). If the edges meet farther off, the shot is refused with `edge_not_found`.
 - If an edge isn't found, use a plainer floor of another color, or give exact corners and a radius

@@ -28,6 +28,9 @@ const arc_tolerance = 0.003
 // A strip that's wider than the gaps in dot work, as a share of the edge's length.
 const clear_margin = 0.012
 
+// An edge that's blurred over more than this share of the allowance can't be placed within it.
+const max_blur = 0.7
+
 fn measure(arc: Arc, sightings: [Sighting]) -> List<Measured> {
   sightings.map(seen => Measured { seen, miss: arc.miss(seen.place()) })
 }
@@ -240,7 +243,13 @@ fn Search.edge_along(self, course: Course, sightings: [Sighting]) -> List<Sighti
 // edge. The points may go on round its corners.
 pub fn trace_edge(image: Image, chord: Chord, radius: F64, allowance: F64 = 0.0) -> List<Point>? {
   search = Search.new(image, chord, radius, allowance)
-  found = find_steps(image, chord, along => search.reach(along), overrun: radius)
+  found = find_steps(
+    image,
+    chord,
+    along => search.reach(along),
+    overrun: radius,
+    max_span: max_blur * allowance,
+  )
   walks = without_drips(image, chord, found)
   sightings = sightings_on(walks, search.clearance)
   wavy = search.wavy_edge(sightings)

@@ -53,17 +53,56 @@ const floor_samples = 4
 const grain_factor = 5.0
 const least_contrast = 4.0
 
+// A step that shows less of itself than this within its span could be taken for a shadow's slope.
+const good_sharpness = 0.65
+
+// Under this, a step is so nearly an even slope that its middle can't be found.
+const least_sharpness = 0.6
+
 // `reach` says how far from the chord the edge could be, at each place along it, and `overrun` how
-// many pixels it could go on for past each end.
+// many pixels it could go on for past each end. There are no walks if the steps are blurred over
+// more than `max_span` pixels each way.
 pub fn find_steps(
   image: Image,
   chord: Chord,
   reach: fn(F64) -> F64,
   overrun: F64 = 0.0,
+  max_span: F64 = 0.0,
 ) -> List<Walk> {
-  // A larger photo has softer edges, so a step is measured over more pixels.
-  span = 2 + (chord.length() / 1500.0).to_int_clamped(0, 64)
+  // A larger photo has softer edges, so a step is measured over more pixels. So is a blurred one's.
+  least_span = 2 + (chord.length() / 1500.0).to_int_clamped(0, 64)
+  var profiles = profiles_along(image, chord, reach, overrun, least_span)
+  span = span_for(profiles, least_span, max_span.to_int_clamped(2, 66)) else return []
+  if span != least_span {
+    profiles = profiles_along(image, chord, reach, overrun, span)
+  }
 
+  grain = median(profiles.flat_map(profile => profile.floor_grain()))
+  threshold = max(least_contrast, grain_factor * (grain else return []))
+  profiles.map(profile => profile.steps(threshold, image, chord))
+}
+
+// Returns a span that takes in most of a step, or none if even `most` is too narrow.
+fn span_for(profiles: [Profile], least: Span, most: Span) -> Span? {
+  var span = least
+  loop {
+    sharpness = median(profiles.filter_map(profile => profile.sharpness(span))) else return span
+    if sharpness >= good_sharpness { return span }
+    if span >= most {
+      return if sharpness >= least_sharpness { span } else { none }
+    }
+
+    span = min(span + span / 2, most)
+  }
+}
+
+fn profiles_along(
+  image: Image,
+  chord: Chord,
+  reach: fn(F64) -> F64,
+  overrun: F64,
+  span: Span,
+) -> List<Profile> {
   count = chord.walk_count()
   extra = (overrun / chord.length() * F64(count)).to_int_clamped(0, count / 8)
   var profiles = List<Profile>()
@@ -73,9 +112,7 @@ pub fn find_steps(
     profiles.push(Profile.new(image, chord, along, distance, span))
   }
 
-  grain = median(profiles.flat_map(profile => profile.floor_grain()))
-  threshold = max(least_contrast, grain_factor * (grain else return []))
-  profiles.map(profile => profile.steps(threshold, image, chord))
+  profiles
 }
 
 pub fn median(values: [F64]) -> F64? {
@@ -110,6 +147,19 @@ fn Profile.change(self, at: Int) -> Color {
   var sum = Color.zero()
   for away in 0..@span { sum += @colors[at + away] - @colors[at - 1 - away] }
   sum / F64(@span)
+}
+
+fn Profile.greatest_change(self) -> F64 {
+  var greatest = 0.0
+  for at in @span..@colors.size - @span { greatest = max(greatest, @change(at).length()) }
+  greatest
+}
+
+// Compares the boldest step over `span` with the boldest over twice that. It's about 1 for a sharp
+// step, and a half for an even slope.
+fn Profile.sharpness(self, span: Span) -> F64? {
+  whole = Profile { ..self, span: try Span.of(2 * span) }.greatest_change()
+  if whole > least_contrast { Profile { ..self, span }.greatest_change() / whole } else { none }
 }
 
 fn Profile.floor_grain(self) -> List<F64> {
