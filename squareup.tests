@@ -260,6 +260,25 @@ test "edges that make no outline aren't blamed on the caller's corners" {
   expect refusal_of(shot.photo(), rough) is some(:edge_not_found(:bottom | :left))
 }
 
+test "a canvas that's seen almost edge on has no notches made of its jagged pixels" {
+  (depth, slope) = (each(12.0, 18.0, 30.0), each(0.05, 0.2, 0.5))
+  camera = Camera { canvas_width: 240.0, canvas_height: 180.0 }
+  shot = camera.shoot((x, y) => {
+    below = y.floor() + 0.5 - 40.0 - slope * (x.floor() + 0.5 - 30.0)
+    if 30.0 <= x <= 210.0 and 0.0 <= below <= depth { ground } else { concrete }
+  })
+
+  exact = Corners {
+    top_left: Point { x: 30.0, y: 40.0 },
+    top_right: Point { x: 210.0, y: 40.0 + 180.0 * slope },
+    bottom_right: Point { x: 210.0, y: 40.0 + 180.0 * slope + depth },
+    bottom_left: Point { x: 30.0, y: 40.0 + depth },
+  }
+
+  asked = Options { ..options, max_enlargement: 9.0, search_radius: 4.0 }
+  expect refusal_of(shot.photo(), exact, canvas, asked) is none
+}
+
 test "a radius that covers the whole photo still finds the canvas" {
   shot = shoot_quarters(tilted)
   var view = blank_view()
