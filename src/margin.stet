@@ -1,5 +1,5 @@
 // Reads the photo's colors near one side of the view. Lengths here are in percent of the canvas's
-// longer side, but 1 is never less than about 2 pixels of the photo. So 1 is as far as an edge may
+// longer side, but 1 is never less than 2 pixels of the photo. So 1 is as far as an edge may
 // be from the view's.
 
 import ./geometry { Point }
@@ -20,10 +20,26 @@ pub type Margin { image: Image, mapping: Mapping, side: Side, pub readonly lengt
 pub fn Margin.new(image: Image, outline: Outline, canvas: Canvas, side: Side) -> Margin {
   lens = Lens.new(image.width, image.height, outline.bowing)
   mapping = Mapping.new(outline.corners, lens, ViewSize { width: 1, height: 1 })
-  scale = min(100.0, outline.corners.longest_side() / 2.0) / F64(max(canvas.width, canvas.height))
+  scale = 100.0 / F64(max(canvas.width, canvas.height))
   (width, height) = (scale * F64(canvas.width), scale * F64(canvas.height))
   (length, depth) = if side is :top | :bottom { (width, height) } else { (height, width) }
-  Margin { image, mapping, side, length, depth }
+  in_percent = Margin { image, mapping, side, length, depth }
+
+  // A pixel covers the most at the side's farther end.
+  corners = outline.corners.in_order()
+  pixel =
+    max(in_percent.pixel_size(corners[Int(side)]), in_percent.pixel_size(corners[Int(side.next())]))
+  unit = max(1.0, 2.0 * pixel)
+  Margin { ..in_percent, length: length / unit, depth: depth / unit }
+}
+
+// Returns how much one of the photo's pixels covers, across the side.
+fn Margin.pixel_size(self, point: Point) -> F64 {
+  inset = @locate(point).inset
+  Point {
+    x: @locate(Point { ..point, x: point.x + 1.0 }).inset - inset,
+    y: @locate(Point { ..point, y: point.y + 1.0 }).inset - inset,
+  }.length()
 }
 
 pub fn Margin.locate(self, point: Point) -> Site {
