@@ -29,7 +29,7 @@ expect_failure() {
   shift 3
   status=0
   ./square_ppm "$photo" view.ppm "$@" 2> message || status=$?
-  cat message
+  cat message >&2
   test "$status" -eq "$expected"
   grep -q "$words" message
   cmp view.ppm earlier.ppm
@@ -42,3 +42,4 @@ expect_failure 1 'mirror' photo.ppm 1200x900 900 1 25 350,100 160,1010 1580,1110
 expect_failure 1 'top edge' photo.ppm 1200x900 900 1 25 350,160 1530,230 1580,1110 160,1010
 expect_failure 2 'usage' photo.ppm 1200 900 1 25 350,100 1530,170 1580,1110 160,1010
 expect_failure 2 "can't read" short.ppm 1200x900 900 1 25 350,100 1530,170 1580,1110 160,1010
+expect_failure 2 "can't write the report" photo.ppm 1200x900 900 1 25 350,100 1530,170 1580,1110 160,1010 > /dev/full
