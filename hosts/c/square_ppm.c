@@ -90,6 +90,7 @@ static void print_report(const squareup_Report *report) {
   printf("bowing: %.3f, with edges straight to %.1f pixels\n", report->outline.bowing, report->outline.misfit);
   printf("least detail: at %.0f,%.0f in the photo, enlarged %.2f times\n", spot.in_photo.x, spot.in_photo.y,
          spot.enlargement);
+  if (fflush(stdout) != 0 || ferror(stdout)) give_up("can't write the report", "");
 }
 
 int main(int argc, char **argv) {
