@@ -5,6 +5,18 @@
   is refused. The caller can then give exact corners and a radius of 0.
 - **Is a tiny tab of the edge's own color canvas, or a drip?** It's taken for a drip, up to the sizes
   in README.md, so its tip can be cut off past rule 8's 1%. Otherwise spattered floors get shots refused.
+- **Should bowing be estimated from a long, narrow, hand-cut canvas?** It is, and gentle waves can pass
+  for a strong lens. The edges keep to rule 8, but the inside of the painting shifts, by up to 3% of
+  the length at 1500 by 300 mm and 8% at 1500 by 60. The caller could give the lens's bowing instead.
+- **At the view's rim, do dots (rule 6) or flat color (rule 5) come first?** Flat color does. The outer
+  half of an outermost pixel fades to no weight, to keep the floor out, so a dot there that's much
+  smaller than that pixel is dimmed or lost. Full weight would tint the rim with the floor.
+- **Must wavy canvases be accepted on cracked or boarded floors (rule 10)?** A line that slants into
+  the edge counts as canvas, so many are refused. Passing over such lines risks cutting off real edge.
+- **Is a rare 1.1% close enough to rule 8's 1%?** It's been seen near the limit, on boards and in
+  blurred shots. Refusing sooner would also refuse more of the 0.6% waves that are meant to be accepted.
+- **Should swapped measurements be refused?** They stretch the painting. Noticing them means assuming
+  how steep a shot can be.
 
 ## Rules that must always hold
 1. The painting is never mirrored.
@@ -12,7 +24,7 @@
 3. A refused shot leaves the output untouched, and crossed corners are always refused.
 4. No part of the painting is enlarged more than allowed, and the report names the worst part.
 5. An area of flat color keeps its exact value.
-6. No dot is lost, however much the photo is reduced.
+6. No dot is lost, however much the photo is reduced, except at the view's very rim (above).
 7. The view reaches the canvas's straight edges: no painted border is cut off, and no part is made up.
 8. A wavy edge never costs more of the painting, or lets in more floor, than 1% of the canvas's
    longer side, or 2 pixels of the photo if that's more. The shot is refused instead, naming the side.

@@ -59,6 +59,7 @@ Running out of memory, or passing an output that overlaps the photo, aborts the 
 - Keep `search_radius` small. The edge is the **outermost** line within it, so that a painted border
   is kept. A floorboard or a hard shadow that runs beside the canvas can be taken for the edge, and
   so can a painted line if the true edge matches the floor. Show `outline.corners`, and look at the view.
+  On a spattered floor, a radius of over a tenth of the longer side can get a good shot refused.
 - Focus on the canvas. Edges that are blurred by more than about 0.4% of the longer side (as a standard
   deviation) may be refused. Blurred dots at an edge can also pass for floor, which has cost up to 1.1%.
 - A corner is never moved more than twice the radius, plus 2% of the longest side (or 4 pixels, if
@@ -80,11 +81,13 @@ A photo can't always tell a wave from something else, so there are limits:
   for a stone, and hides that part of the edge. All else is canvas. So a tab of another color, or one
   with a painted line along its base, can be cut off. A stone of the edge's own color, or a stone,
   crack or floorboard joint that blends into the edge, counts as part of it. That can shift the crop,
-  even past the 1%, or get the shot refused.
+  even past the 1%, or get the shot refused. On floors with slanting cracks or boards, from a quarter to
+  three quarters of wavy canvases were refused. A stone on a wavy corner can get one refused too, since
+  a slope is taken to go on under it.
 - **Notches and tabs.** Where no edge was traced, a notch that's 2% of the longer side wide, or a tab
-  that's 3% wide, is refused however far past the radius it goes. A notch is known by the floor's
-  color, and a tab by the edge's colors along its flanks. In a soft photo of fine dots, a tab can still
-  pass for a stone, or a stone for a tab.
+  that's 3% wide, is looked for however far past the radius it goes. A notch is known by the floor's
+  color, and a tab by the edge's colors along its flanks. About 1 simulated tab in 100 still passed for
+  a stone, mostly in soft photos of fine dots, where a stone can also pass for a tab.
 - **Drips.** Paint with floor all round it is passed over. So is whatever juts abruptly from a smooth
   edge, in any color, if it's under 3% of the longer side wide and 1% high, or 2% wide and 1.4% high.
   A larger heap of drips, or one on a corner, can count as canvas and get the shot refused. With 1,000
@@ -92,8 +95,11 @@ A photo can't always tell a wave from something else, so there are limits:
   900 mm square whose waves were all at the 0.6%. Drips can also hide an edge's worst place, and a few
   shots in a thousand that were near the limit were accepted at up to 1.02%.
 - **Bowing.** Whatever curve the four sides share is taken for the lens's, so a wave as long as its
-  side can bend the view a little. If that puts a side past the 1%, other amounts are tried, from none
-  to a quarter more. Rarely, such waves and a lens that does bow are refused even within the 0.6%.
+  side can bend the view. With waves of up to 0.6%, the inside of the painting has shifted by 1% of
+  its length at 1200 by 900 mm, 3% at 1500 by 300 and 8% at 1500 by 60. So distrust a `bowing`
+  that's unusual for your lens. If the bend puts a side past the 1%, other amounts are tried, from
+  none to a quarter more. Rarely, such waves and a lens that does bow are refused even within the
+  0.6%.
 - **Small features.** A bump or a dent can be missed if it's narrower than about 2% of its side, or
   7% if it's steeper than 45 degrees. On a side that's mostly one smooth curve, so can one that's
   both shorter than an eighth of the side and within 0.6% of that curve. These widths are for a side
@@ -105,6 +111,7 @@ For every input to `square_up`:
 - A refusal leaves the output untouched, and crossed corners are always refused.
 - A faulty request is refused for its first fault, in this order: the photo's layout, the sizes, the
   options, the output's size, a corner outside the photo, and corners that are crossed or mirrored.
+  No other request is told that its corners are crossed or mirrored.
 - With a radius of 0, the corners are used as given, and any other request is accepted if each pixel
   of the view is in the photo and is enlarged no more than allowed. If it's refused, the reason is
   true. The same holds with a larger radius once an outline has been found, but finding one is only
@@ -132,9 +139,9 @@ nothing of a call that aborts.
 
 ## What's only tested
 
-Finding the edges, and so the 1% limit on the real canvas and the misfit. Estimating the bowing,
-solving the perspective, that no dot is lost, that nothing is sharpened, and that the number of
-threads doesn't change the view. So is the assumption that each pixel of the view draws on at least
-one of the photo's, which would abort the call if it were false. The tests use simulated cameras, with
-noise, shadows, marked and spattered floors and wavy edges, at up to 24 megapixels. **No real
-photograph has been tried.**
+Finding the edges, notches, tabs and borders, and so the 1% limit on the real canvas and the misfit.
+Estimating the bowing, solving the perspective, that no dot is lost, that nothing is sharpened, and
+that the number of threads doesn't change the view. So is the assumption that each pixel of the view
+draws on at least one of the photo's, which would abort the call if it were false. The tests use
+simulated cameras, with noise, blur, shadows, marked and spattered floors and wavy edges, at up to
+24 megapixels. **No real photograph has been tried.**

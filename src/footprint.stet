@@ -3,6 +3,7 @@
 // A pixel's weight is a tent along each of the view's axes, which falls to zero at the centers of
 // the neighboring pixels. Neighboring tents add up to one, so every pixel of the canvas counts,
 // and a dot can't fall between samples. No weight is negative, so a dot gets no halo.
+// The exception is the outer half of the view's outermost pixels, which fades to nothing.
 
 import ./geometry { Patch, Point }
 import ./image { Image, Length }
