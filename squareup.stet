@@ -25,8 +25,11 @@ pub data Options {
   // The most that any part of the photo may be enlarged. With 1, none is.
   max_enlargement: F64,
   // How far a rough corner may be from the true one, in the photo's pixels. With 0, the corners are
-  // taken as exact and the lens as perfect, and no edge is looked for.
+  // taken as exact, and no edge is looked for.
   search_radius: F64,
+  // The lens's bowing as an Outline measures it, from -0.25 to 0.25, if it's known. Otherwise it's
+  // estimated from the edges, or taken to be 0 if the radius is 0.
+  bowing: F64? = none,
 }
 
 pub data Report {

@@ -80,16 +80,25 @@ pub fn Camera.is_on_canvas(self, u: F64, v: F64) -> Bool {
 // `color_at` gives the color of each place, on the canvas or off it. A pixel is the mean of four
 // samples, on a slanted grid so that they fall at four distances from an upright edge.
 pub fn Camera.shoot(self, color_at: fn(F64, F64) -> Color) -> Shot {
+  @shoot_at([(0.125, 0.375), (0.375, 0.875), (0.625, 0.125), (0.875, 0.625)], color_at)
+}
+
+// Each pixel has the color at its center.
+pub fn Camera.shoot_centers(self, color_at: fn(F64, F64) -> Color) -> Shot {
+  @shoot_at([(0.5, 0.5)], color_at)
+}
+
+fn Camera.shoot_at(self, samples: [(F64, F64)], color_at: fn(F64, F64) -> Color) -> Shot {
   var pixels = List<u8>()
   for y in 0..Int(@height) {
     for x in 0..Int(@width) {
       var sums = [0; 3]
-      for (dx, dy) in [(0.125, 0.375), (0.375, 0.875), (0.625, 0.125), (0.875, 0.625)] {
+      for (dx, dy) in samples {
         (u, v) = @sees(F64(x) + dx, F64(y) + dy)
         for channel, value in color_at(u, v) { sums[channel] += value }
       }
 
-      for sum in sums { pixels.push(u8((sum + 2) / 4)) }
+      for sum in sums { pixels.push(u8((sum + samples.size / 2) / samples.size)) }
     }
   }
 
