@@ -86,6 +86,9 @@ export fn square_up(
     Image.of(photo) is some(seen) and keeps_flat_color(output, seen, result)
   }
 
+  // The claims above are about a view that's made with the outline's bowing.
+  claim if succeeds and options.bowing is some(given) { identical(result.outline.bowing, given) }
+
   // The view keeps within 1% of the edges as they were traced. That they're the canvas's is tested.
   claim if succeeds and options.search_radius != 0.0 {
     Image.of(photo) is some(seen)
@@ -162,6 +165,10 @@ spec fn fault_in(
   }
 
   if not (options.search_radius >= 0.0 and options.search_radius.is_finite()) {
+    return :bad_options
+  }
+
+  if options.bowing is some(given) and not (given >= -0.25 and given <= 0.25) {
     return :bad_options
   }
 

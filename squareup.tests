@@ -289,7 +289,7 @@ test "a radius that covers the whole photo still finds the canvas" {
 
 test "any corners on any blocks of color give a view or a refusal, and never a panic" (seed: u64) {
   var rng = random.new(seed)
-  for _ in 0..20 {
+  for _ in 0..40 {
     (width, height, block) = (rng.between(1, 48), rng.between(1, 48), rng.between(1, 16))
     colors = rng.bytes(48 * 48)
     pixels =
@@ -311,7 +311,8 @@ test "any corners on any blocks of color give a view or a refusal, and never a p
 
     corners = Corners { top_left: a, top_right: b, bottom_right: c, bottom_left: d }
     search_radius = rng.choice([0.0, 0.0, 1e-9, 3.0, F64.max_value()]) else never
-    asked = Options { long_side: 8, max_enlargement: F64.max_value(), search_radius }
+    bowing: F64? = if rng.below(2) == 0 { none } else { 0.5 * rng.float() - 0.25 }
+    asked = Options { long_side: 8, max_enlargement: F64.max_value(), search_radius, bowing }
     var view = List.filled(8 * 6, u8(7))
     _ = square_up(photo, corners, canvas, asked, edit view) catch _ {
       expect view.all(value => value == 7)

@@ -1,7 +1,8 @@
 // Shots through a lens whose bowing the caller knows.
 
 import math { pi }
-import /squareup { Options, Report, square_up }
+import random
+import /squareup { Options, Report, square_up, view_size }
 import /src/camera { Camera, Shot }
 import /src/geometry { Point }
 import /src/hand_cut { dark, floor, white }
@@ -87,4 +88,30 @@ test "the strongest bowings are accepted" {
   bowing = each(0.25, -0.25)
   report = report_on(overhead, 8.0, Options { ..options, search_radius: 0.0, bowing })
   expect report.outline.bowing == bowing
+}
+
+fn between(edit rng: random.Rng, low: F64, high: F64) -> F64 { low + (high - low) * rng.float() }
+
+test "any narrow canvas comes out in its true place, through any lens that's given" (seed: u32) {
+  var rng = random.new(seed)
+  depth = i32(rng.between(150, 450))
+  camera = Camera {
+    width: 720,
+    height: 360,
+    zoom: 0.4,
+    distance: 2500.0,
+    tilt: between(edit rng, 0.0, 15.0),
+    spin: between(edit rng, -5.0, 5.0),
+    bowing: between(edit rng, -0.1, 0.25),
+    canvas_width: 1500.0,
+    canvas_height: F64(depth),
+  }
+
+  shot = shoot_bulging(camera, between(edit rng, -12.0, 12.0))
+  search_radius = rng.choice([0.0, 15.0]) else never
+  asked = Options { ..options, long_side: 15, search_radius, bowing: camera.bowing }
+  measured = Canvas { width: 1500, height: depth }
+  var view = List.filled(15 * Int(view_size(measured, 15).height) * 3, u8(7))
+  report = square_up(shot.photo(), camera.corners(), measured, asked, edit view)
+  expect worst_shift(camera, report) <= 1.0
 }
