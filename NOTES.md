@@ -5,9 +5,6 @@
   is refused. The caller can then give exact corners and a radius of 0.
 - **Is a tiny tab of the edge's own color canvas, or a drip?** It's taken for a drip, up to the sizes
   in README.md, so its tip can be cut off past rule 8's 1%. Otherwise spattered floors get shots refused.
-- **Should bowing be estimated from a long, narrow, hand-cut canvas?** It is, and gentle waves can pass
-  for a strong lens. The edges keep to rule 8, but the inside of the painting shifts, by up to 3% of
-  the length at 1500 by 300 mm and 8% at 1500 by 60. The caller could give the lens's bowing instead.
 - **At the view's rim, do dots (rule 6) or flat color (rule 5) come first?** Flat color does. The outer
   half of an outermost pixel fades to no weight, to keep the floor out, so a dot there that's much
   smaller than that pixel is dimmed or lost. Full weight would tint the rim with the floor.
@@ -32,6 +29,7 @@
 10. A good shot is accepted, and a refusal gives a true reason.
 11. A refined corner is within twice the search radius of the rough one, plus 2% of the longest side
     or 4 pixels.
+12. A bowing that the caller gives is the one that the view is made with, and no other is tried.
 
 ## Other rules
 - "Detail" means resolution, not focus. A blurred photo with enough pixels is accepted, unless its
@@ -53,6 +51,6 @@
   its length is named.
 - If a corner would move too far, or the edges make no outline, a side of the corner that moved
   farthest is named. It's the one that moved more there.
-- Bowing beyond 0.25 isn't corrected. What's left over shows in `misfit`, and counts toward the 1%.
+- Bowing beyond 0.25 isn't estimated or corrected. What's left over shows in `misfit`, and counts toward the 1%.
 - The view's outermost pixels can have a trace of the floor, where the photo's own pixels mix the two.
 - The same input always gives the same view, on any number of threads.

@@ -2,8 +2,9 @@
 
 A library for C that turns a photograph of a canvas on the floor into a straight-on view of the
 painting. Give it the photo, four rough corners and the canvas's measurements. It traces the four
-edges, estimates lens bowing from their curvature, solves the perspective, fills your buffer, and
-reports where the photo had the least detail. It opens no files and keeps nothing between calls.
+edges, estimates lens bowing from their curvature unless you give it, solves the perspective, fills
+your buffer, and reports where the photo had the least detail. It opens no files and keeps nothing
+between calls.
 
 ## Try it
 
@@ -48,6 +49,27 @@ dist/c/squareup.h describes each field and refusal. Threads may call at the same
 photo takes about half a second on four cores, and `squareup_limit_threads` caps how many it uses.
 Running out of memory, or passing an output that overlaps the photo, aborts the program.
 
+## Giving the lens's bowing
+
+Give the bowing whenever you know it, and above all for a long, narrow or hand-cut canvas. A photo
+can't tell sides that bulge from a lens that bows, so an estimate can bend the painting with no sign
+of it in `misfit`.
+
+```c
+options.bowing = (squareup_F64OrNone){.is_some = true, .value = 0.075};
+```
+
+It's used and reported exactly, even if it's 0, and no other is tried. The crop, the misfit, the 1%
+limit and the enlargement all go by it. With a radius of 0 it's corrected too, between the corners
+that you give. One that isn't a number from -0.25 to 0.25 is refused with `bad_options`. An
+initializer that leaves it out, like the one above, gives none. If you fill in the options field by
+field, start from `{0}`.
+
+To learn it, photograph a canvas with truly straight sides, such as a stretched one, so that it fills
+most of the frame. Square it up with a radius and no bowing, check that `outline.misfit` is under a
+pixel, and keep `outline.bowing`. That number holds for whole frames from the same camera and lens at
+the same zoom, so learn one for each zoom that you use.
+
 ## Taking the photo
 
 - Pass the whole frame, since the lens is taken to be centered on it, and leave 15 pixels or so of
@@ -65,7 +87,7 @@ Running out of memory, or passing an output that overlaps the photo, aborts the 
 - A corner is never moved more than twice the radius, plus 2% of the longest side (or 4 pixels, if
   that's more). If the edges meet farther off, the shot is refused with `edge_not_found`.
 - If an edge isn't found, use a plainer floor of another color, or give exact corners and a radius
-  of 0. Bowing isn't corrected then.
+  of 0. Bowing is then corrected only if you give it.
 
 ## Hand-cut edges
 
@@ -94,12 +116,11 @@ A photo can't always tell a wave from something else, so there are limits:
   drips to the square meter, about 1 simulated shot in 70 was refused for that. It was 1 in 10 for a
   900 mm square whose waves were all at the 0.6%. Drips can also hide an edge's worst place, and a few
   shots in a thousand that were near the limit were accepted at up to 1.02%.
-- **Bowing.** Whatever curve the four sides share is taken for the lens's, so a wave as long as its
-  side can bend the view. With waves of up to 0.6%, the inside of the painting has shifted by 1% of
-  its length at 1200 by 900 mm, 3% at 1500 by 300 and 8% at 1500 by 60. So distrust a `bowing`
-  that's unusual for your lens. If the bend puts a side past the 1%, other amounts are tried, from
-  none to a quarter more. Rarely, such waves and a lens that does bow are refused even within the
-  0.6%.
+- **Bowing that isn't given.** Whatever curve the four sides share is taken for the lens's, so a wave
+  as long as its side can bend the view. With waves of up to 0.6%, the inside of the painting has
+  shifted by 1% of its length at 1200 by 900 mm, 3% at 1500 by 300 and 8% at 1500 by 60. If the bend
+  puts a side past the 1%, other amounts are tried, from none to a quarter more. Rarely, such waves
+  and a lens that does bow are refused even within the 0.6%.
 - **Small features.** A bump or a dent can be missed if it's narrower than about 2% of its side, or
   7% if it's steeper than 45 degrees. On a side that's mostly one smooth curve, so can one that's
   both shorter than an eighth of the side and within 0.6% of that curve. These widths are for a side
@@ -112,6 +133,7 @@ For every input to `square_up`:
 - A faulty request is refused for its first fault, in this order: the photo's layout, the sizes, the
   options, the output's size, a corner outside the photo, and corners that are crossed or mirrored.
   No other request is told that its corners are crossed or mirrored.
+- A bowing that you give is reported exactly, and the rules below are about the view that it makes.
 - With a radius of 0, the corners are used as given, and any other request is accepted if each pixel
   of the view is in the photo and is enlarged no more than allowed. If it's refused, the reason is
   true. The same holds with a larger radius once an outline has been found, but finding one is only

@@ -100,7 +100,7 @@ export fn square_up(
   spec drift_limit = 2.0 * (options.search_radius + max(0.01 * corners.longest_side(), 2.0))
   claim if succeeds {
     if options.search_radius == 0.0 {
-      identical(result.outline, as_given(corners))
+      identical(result.outline, as_given(corners, options))
     } else {
       drift.are_near(result.outline.corners, corners, drift_limit)
     }
@@ -116,14 +116,14 @@ export fn square_up(
   claim if fault is none and options.search_radius == 0.0 {
     Image.of(photo) is some(seen)
       and sizing.view_size(canvas, options.long_side) is some(asked)
-      and if is_good_shot(seen, as_given(corners), asked, options.max_enlargement) { succeeds }
+      and if is_good_shot(seen, as_given(corners, options), asked, options.max_enlargement) { succeeds }
   }
 
   // Once there's an outline, a good shot is accepted, and any other is refused for a true reason.
   claim if fault is none
       and Image.of(photo) is some(seen)
       and sizing.view_size(canvas, options.long_side) is some(asked)
-      and outline_of(seen, corners, canvas, options.search_radius) returns found {
+      and outline_of(seen, corners, canvas, options) returns found {
     (if is_good_shot(seen, found, asked, options.max_enlargement) { succeeds })
       and (if fails reason {
         is_true_reason(reason, seen, found, asked, options.max_enlargement)
@@ -134,6 +134,7 @@ export fn square_up(
   size = view_size(canvas, options.long_side)
   if not 0.0 < options.max_enlargement < F64.infinity() { fail :bad_options }
   if not 0.0 <= options.search_radius < F64.infinity() { fail :bad_options }
+  if options.bowing is some(given) and not given.abs() <= lens.max_bowing { fail :bad_options }
   if i128(size.width) * i128(size.height) * i128(image.channels) != output.size {
     fail :bad_output_size
   }
@@ -141,7 +142,7 @@ export fn square_up(
   if not corners.in_order().all(corner => image.contains(corner)) { fail :outside_photo }
   check_winding(corners)
 
-  outline = outline_of(image, corners, canvas, options.search_radius)
+  outline = outline_of(image, corners, canvas, options)
   report = survey(image, outline, size, options.max_enlargement)
   fill(image, report, edit output)
   report
@@ -303,7 +304,9 @@ spec fn keeps_flat_color(view: [u8], image: Image, report: Report) -> Bool {
   }
 }
 
-spec fn as_given(corners: Corners) -> Outline { Outline { corners, bowing: 0.0, misfit: 0.0 } }
+spec fn as_given(corners: Corners, options: Options) -> Outline {
+  Outline { corners, bowing: options.bowing else 0.0, misfit: 0.0 }
+}
 
 fn check_winding(corners: Corners) fails Refusal {
   match corners.winding() {
@@ -313,17 +316,18 @@ fn check_winding(corners: Corners) fails Refusal {
   }
 }
 
-fn outline_of(image: Image, rough: Corners, canvas: Canvas, radius: F64) -> Outline fails Refusal {
+fn outline_of(image: Image, rough: Corners, canvas: Canvas, options: Options) -> Outline fails Refusal {
   proved require canvas.width >= 1, rough.winding() is :clockwise
   claim if succeeds { result.corners.winding() is :clockwise }
   claim if fails { fails :edge_not_found(_) }
-  claim if radius == 0.0 { succeeds and identical(result, as_given(rough)) }
-  claim if succeeds and radius != 0.0 {
-    drift.are_near(result.corners, rough, drift.max_drift(rough, radius))
+  claim if options.search_radius == 0.0 { succeeds and identical(result, as_given(rough, options)) }
+  claim if succeeds and options.search_radius != 0.0 {
+    drift.are_near(result.corners, rough, drift.max_drift(rough, options.search_radius))
   }
 
-  if radius == 0.0 { return Outline { corners: rough, bowing: 0.0, misfit: 0.0 } }
-  outline = refine(image, rough, canvas, radius)
+  (radius, bowing) = (options.search_radius, options.bowing)
+  if radius == 0.0 { return Outline { corners: rough, bowing: bowing else 0.0, misfit: 0.0 } }
+  outline = refine(image, rough, canvas, radius, bowing)
   if drift.drifted_side(outline.corners, rough, drift.max_drift(rough, radius)) is some(side) {
     fail :edge_not_found(side)
   }
@@ -331,15 +335,16 @@ fn outline_of(image: Image, rough: Corners, canvas: Canvas, radius: F64) -> Outl
   outline
 }
 
-fn refine(image: Image, rough: Corners, canvas: Canvas, radius: F64) -> Outline fails Refusal {
+fn refine(image: Image, rough: Corners, canvas: Canvas, radius: F64, bowing: F64?) -> Outline fails Refusal {
   require canvas.width >= 1
+  claim if succeeds and bowing is some(given) { identical(result.bowing, given) }
   claim if succeeds {
     trace_edges(image, rough, radius) returns traced
       and Crop.new(image, result, canvas).is_within_one_percent(traced)
   }
 
   traced = trace_edges(image, rough, radius)
-  outline = fit_within_one_percent(image, traced, rough, canvas)
+  outline = fit_within_one_percent(image, traced, rough, canvas, bowing)
   if untraced.straying_side(image, outline, canvas, traced) is some(side) {
     fail :edge_not_found(side)
   }
@@ -347,14 +352,15 @@ fn refine(image: Image, rough: Corners, canvas: Canvas, radius: F64) -> Outline 
   outline
 }
 
-fn fit_within_one_percent(image: Image, traced: Edges, rough: Corners, canvas: Canvas) -> Outline
+fn fit_within_one_percent(image: Image, traced: Edges, rough: Corners, canvas: Canvas, bowing: F64?) -> Outline
     fails Refusal {
   require canvas.width >= 1
+  claim if succeeds and bowing is some(given) { identical(result.bowing, given) }
   claim if succeeds {
     Crop.new(image, result, canvas).is_within_one_percent(traced)
   }
 
-  var edges = traced, outline = fit(image, traced, rough)
+  var edges = traced, outline = fit(image, traced, rough, bowing)
 
   // Points from past the corners pull the first fit aside, so it takes two passes to find them all.
   for _ in 0..2 {
@@ -363,10 +369,11 @@ fn fit_within_one_percent(image: Image, traced: Edges, rough: Corners, canvas: C
       fail :edge_not_found(side)
     }
 
-    outline = fit(image, edges, rough)
+    outline = fit(image, edges, rough, bowing)
   }
 
   side = Crop.new(image, outline, canvas).straying_side(traced) else return outline
+  if bowing is not none { fail :edge_not_found(side) }
 
   // Waves on some sides can pass for bowing, and correcting that bends the others too far.
   for share in [0.75, 1.25, 0.5, 0.25, 0.0] {
@@ -381,8 +388,12 @@ fn fit_within_one_percent(image: Image, traced: Edges, rough: Corners, canvas: C
   fail :edge_not_found(side)
 }
 
-fn fit(image: Image, edges: Edges, rough: Corners) -> Outline fails Refusal {
-  outline = Outline.fit(edges, image.width, image.height)
+fn fit(image: Image, edges: Edges, rough: Corners, bowing: F64?) -> Outline fails Refusal {
+  outline = match bowing {
+    some(given) => Outline.with_bowing(edges, image.width, image.height, given)
+    none => Outline.fit(edges, image.width, image.height)
+  }
+
   if outline.corners.winding() is not :clockwise {
     fail :edge_not_found(drift.most_moved_side(outline.corners, rough))
   }

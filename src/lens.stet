@@ -2,7 +2,7 @@
 
 import ./geometry { Patch, Point }
 
-// The strongest bowing that's looked for, either way. It's well beyond an ordinary wide lens's, and
+// The strongest bowing that's looked for or given, either way. It's well beyond an ordinary wide lens's, and
 // leaves the model one to one over the whole photo.
 pub const max_bowing = 0.25
 

@@ -103,6 +103,8 @@ pub fn Outline.fit(edges: Edges, width: Int, height: Int) -> Outline {
 }
 
 pub fn Outline.with_bowing(edges: Edges, width: Int, height: Int, bowing: F64) -> Outline {
+  claim identical(result.bowing, bowing)
+
   lens = Lens.new(width, height, bowing)
   top = Line.fit(edges.top, lens)
   right = Line.fit(edges.right, lens)
