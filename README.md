@@ -22,6 +22,8 @@ that are within 25 pixels of the true ones. It prints:
     bowing: 0.075, with edges straight to 0.1 pixels
     least detail: at 337,101 in the photo, enlarged 0.94 times
 
+To give the lens's bowing, add it after the corners.
+
 ## Call it
 
 ```c
@@ -62,7 +64,7 @@ options.bowing = (squareup_F64OrNone){.is_some = true, .value = 0.075};
 It's used and reported exactly, even if it's 0, and no other is tried. The crop, the misfit, the 1%
 limit and the enlargement all go by it. With a radius of 0 it's corrected too, between the corners
 that you give. One that isn't a number from -0.25 to 0.25 is refused with `bad_options`. An
-initializer that leaves it out, like the one above, gives none. If you fill in the options field by
+initializer that leaves it out, as in "Call it", gives none. If you fill in the options field by
 field, start from `{0}`.
 
 To learn it, photograph a canvas with truly straight sides, such as a stretched one, so that it fills

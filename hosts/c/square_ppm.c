@@ -4,8 +4,9 @@
 #include "squareup.h"
 
 static const char usage[] =
-  "usage: square_ppm PHOTO VIEW WIDTHxHEIGHT LONG_SIDE MAX_ENLARGEMENT RADIUS X,Y X,Y X,Y X,Y\n"
-  "The corners are the painting's top left, top right, bottom right and bottom left.";
+  "usage: square_ppm PHOTO VIEW WIDTHxHEIGHT LONG_SIDE MAX_ENLARGEMENT RADIUS X,Y X,Y X,Y X,Y [BOWING]\n"
+  "The corners are the painting's top left, top right, bottom right and bottom left.\n"
+  "BOWING is the lens's, from -0.25 to 0.25. Without it, the bowing is estimated from the edges.";
 
 enum { REFUSED = 1, TROUBLE = 2 };
 
@@ -94,7 +95,7 @@ static void print_report(const squareup_Report *report) {
 }
 
 int main(int argc, char **argv) {
-  if (argc != 11) give_up(usage, "");
+  if (argc != 11 && argc != 12) give_up(usage, "");
   squareup_Canvas canvas;
   canvas.width = read_whole_number(&argv[3], 'x');
   canvas.height = read_whole_number(&argv[3], '\0');
@@ -103,6 +104,7 @@ int main(int argc, char **argv) {
     .max_enlargement = read_number(&argv[5], '\0'),
     .search_radius = read_number(&argv[6], '\0'),
   };
+  if (argc == 12) options.bowing = (squareup_F64OrNone){.is_some = true, .value = read_number(&argv[11], '\0')};
   squareup_Corners corners = {
     .top_left = read_point(argv[7]),
     .top_right = read_point(argv[8]),
