@@ -1,11 +1,13 @@
 // Dots on a ground of the floor's own color, so that nothing but the dots shows where the canvas
 // is.
 
+import random
 import /squareup { Options, square_up }
 import /src/camera { Camera, Color, Shot }
 import /src/geometry { Corners, Point }
 import /src/hand_cut { HandCut, Wave, dark, floor, white }
 import /src/sizing { Canvas }
+import /src/spatter { Spatter }
 
 // One pixel to the millimeter, with the canvas from (300, 150) to (1500, 1050).
 const overhead = Camera { width: 1800, height: 1200, canvas_width: 1200.0, canvas_height: 900.0 }
@@ -42,3 +44,71 @@ test "a dotted border on the floor's color is kept" {
 
   for gap in gaps_in(shot) { expect gap <= 3.0 }
 }
+
+fn between(edit rng: random.Rng, low: F64, high: F64) -> F64 { low + (high - low) * rng.float() }
+
+// A straight canvas of 900 by 600 mm with dots `size` across and `pitch` apart, through any camera.
+data Scene { cut: HandCut, size: F64, pitch: F64, spatter: Spatter }
+
+// A spattered floor has 1,000 drips to the square meter, so dots have to be closer to stand out.
+fn Scene.new(edit rng: random.Rng) -> Scene {
+  camera = Camera {
+    width: 920,
+    height: 700,
+    zoom: 0.8,
+    distance: 2500.0,
+    tilt: between(edit rng, 0.0, 15.0),
+    spin: between(edit rng, -5.0, 5.0) + 180.0 * F64(rng.below(2)),
+    bowing: between(edit rng, -0.05, 0.12),
+    canvas_width: 900.0,
+    canvas_height: 600.0,
+  }
+
+  is_spattered = rng.below(2) == 0
+  pitch = rng.choice(if is_spattered { [7.5, 10.0, 10.0] } else { [10.0, 15.0, 20.0] }) else never
+  Scene {
+    cut: HandCut { camera, waves: [Wave {}; 4] },
+    size: pitch * between(edit rng, 0.5, 0.7),
+    pitch,
+    spatter: Spatter.new(rng.below(1000), if is_spattered { 1000 } else { 0 }, [white, dark]),
+  }
+}
+
+// How much bare ground there is outside the outermost dots, which no photo can tell from floor.
+fn Scene.bare_ground(self) -> F64 { (@pitch - @size) / 2.0 }
+
+// Returns how many millimeters the view's edge is from the canvas's. The canvas is dark, except
+// where it `has_dots`.
+fn Scene.gap(self, edit rng: random.Rng, has_dots: fn(F64, F64) -> Bool) -> F64 {
+  var shot = @cut.camera.shoot((u, v) => {
+    if @cut.inset(u, v) < 0.0 { return @spatter.color_at(u, v) else floor }
+    if has_dots(u, v) { dotted_floor(u, v, @size, @pitch) } else { dark }
+  })
+
+  shot.add_noise(rng.below(1000), 4)
+  var moved = @cut.camera.corners().in_order()
+  for edit corner in moved {
+    corner += Point { x: between(edit rng, -8.0, 8.0), y: between(edit rng, -8.0, 8.0) }
+  }
+
+  [top_left, top_right, bottom_right, bottom_left] = moved
+  corners = Corners { top_left, top_right, bottom_right, bottom_left }
+  canvas = Canvas { width: 900, height: 600 }
+  options = Options { long_side: 9, max_enlargement: 1.0, search_radius: 25.0 }
+  var view = List.filled(9 * 6 * 3, u8(7))
+  @cut.gap(square_up(shot.photo(), corners, canvas, options, edit view).outline).units
+}
+
+fn check_border(seed: Int) {
+  var rng = random.new(seed)
+  scene = Scene.new(edit rng)
+  border = scene.pitch * F64(rng.between(1, 4))
+  gap = scene.gap(edit rng, (u, v) => scene.cut.inset(u, v) < border)
+  expect gap <= scene.bare_ground() + 2.0
+}
+
+test "any dotted border keeps its outermost dots, or else is refused" (seed: u32) {
+  check_border(seed) catch :edge_not_found(_) {}
+}
+
+test "a dotted border is accepted, in each of thirty shots" { check_border(each(0..30)) }
