@@ -116,7 +116,9 @@ export fn square_up(
   claim if fault is none and options.search_radius == 0.0 {
     Image.of(photo) is some(seen)
       and sizing.view_size(canvas, options.long_side) is some(asked)
-      and if is_good_shot(seen, as_given(corners, options), asked, options.max_enlargement) { succeeds }
+      and if is_good_shot(seen, as_given(corners, options), asked, options.max_enlargement) {
+        succeeds
+      }
   }
 
   // Once there's an outline, a good shot is accepted, and any other is refused for a true reason.
@@ -316,7 +318,8 @@ fn check_winding(corners: Corners) fails Refusal {
   }
 }
 
-fn outline_of(image: Image, rough: Corners, canvas: Canvas, options: Options) -> Outline fails Refusal {
+fn outline_of(image: Image, rough: Corners, canvas: Canvas, options: Options) -> Outline
+    fails Refusal {
   proved require canvas.width >= 1, rough.winding() is :clockwise
   claim if succeeds { result.corners.winding() is :clockwise }
   claim if fails { fails :edge_not_found(_) }
@@ -326,7 +329,10 @@ fn outline_of(image: Image, rough: Corners, canvas: Canvas, options: Options) ->
   }
 
   (radius, bowing) = (options.search_radius, options.bowing)
-  if radius == 0.0 { return Outline { corners: rough, bowing: bowing else 0.0, misfit: 0.0 } }
+  if radius == 0.0 {
+    return Outline { corners: rough, bowing: bowing else 0.0, misfit: 0.0 }
+  }
+
   outline = refine(image, rough, canvas, radius, bowing)
   if drift.drifted_side(outline.corners, rough, drift.max_drift(rough, radius)) is some(side) {
     fail :edge_not_found(side)
@@ -335,7 +341,8 @@ fn outline_of(image: Image, rough: Corners, canvas: Canvas, options: Options) ->
   outline
 }
 
-fn refine(image: Image, rough: Corners, canvas: Canvas, radius: F64, bowing: F64?) -> Outline fails Refusal {
+fn refine(image: Image, rough: Corners, canvas: Canvas, radius: F64, bowing: F64?) -> Outline
+    fails Refusal {
   require canvas.width >= 1
   claim if succeeds and bowing is some(given) { identical(result.bowing, given) }
   claim if succeeds {
@@ -352,8 +359,13 @@ fn refine(image: Image, rough: Corners, canvas: Canvas, radius: F64, bowing: F64
   outline
 }
 
-fn fit_within_one_percent(image: Image, traced: Edges, rough: Corners, canvas: Canvas, bowing: F64?) -> Outline
-    fails Refusal {
+fn fit_within_one_percent(
+  image: Image,
+  traced: Edges,
+  rough: Corners,
+  canvas: Canvas,
+  bowing: F64?,
+) -> Outline fails Refusal {
   require canvas.width >= 1
   claim if succeeds and bowing is some(given) { identical(result.bowing, given) }
   claim if succeeds {

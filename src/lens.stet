@@ -2,8 +2,8 @@
 
 import ./geometry { Patch, Point }
 
-// The strongest bowing that's looked for or given, either way. It's well beyond an ordinary wide lens's, and
-// leaves the model one to one over the whole photo.
+// The strongest bowing that's looked for or given, either way. It's well beyond an ordinary wide
+// lens's, and leaves the model one to one over the whole photo.
 pub const max_bowing = 0.25
 
 pub type Lens { pub readonly center: Point, bowing_per_square_pixel: F64 }

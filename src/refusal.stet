@@ -36,8 +36,7 @@ pub Refusal is Shown {
     match self {
       :bad_size => "the measurements and the long side don't make a picture of at least one pixel"
       :bad_photo => "the photo's size, stride or channels are out of range, or don't fit its buffer"
-      :bad_options =>
-        "the enlargement has to be above 0, the search radius at least 0, both finite, and any bowing from -0.25 to 0.25"
+      :bad_options => "the enlargement has to be above 0, the search radius at least 0, both finite, and any bowing from -0.25 to 0.25"
       :bad_output_size => "the output buffer isn't the size of the view"
       :crossed_corners => "the corners' outline is crossed, dented or flat"
       :mirrored_corners => "the corners run counterclockwise, which would mirror the painting"
