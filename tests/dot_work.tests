@@ -26,14 +26,12 @@ fn dotted_floor(u: F64, v: F64, size: F64, pitch: F64 = 10.0) -> Color {
   if 2.0 * offset.length() < size { white } else { floor }
 }
 
-// Returns how many pixels the view's edge is from the canvas's, from exact corners and rough ones.
-fn gaps_in(shot: Shot) -> List<F64> {
+// Returns how many pixels the view's edge is from the canvas's.
+fn gap_in(shot: Shot, corners: Corners) -> F64 {
   canvas = Canvas { width: 1200, height: 900 }
   options = Options { long_side: 1200, max_enlargement: 2.0, search_radius: 30.0 }
   var view = List.filled(1200 * 900 * 3, u8(7))
-  [overhead.corners(), rough].map(corners => {
-    straight.gap(square_up(shot.photo(), corners, canvas, options, edit view).outline).pixels
-  })
+  straight.gap(square_up(shot.photo(), corners, canvas, options, edit view).outline).pixels
 }
 
 test "a dotted border on the floor's color is kept" {
@@ -42,7 +40,26 @@ test "a dotted border on the floor's color is kept" {
     if inset < 0.0 { floor } else if inset < 20.0 { dotted_floor(u, v, 7.0) } else { dark }
   })
 
-  for gap in gaps_in(shot) { expect gap <= 3.0 }
+  for corners in [overhead.corners(), rough] { expect gap_in(shot, corners) <= 3.0 }
+}
+
+fn shoot_patch(dot_size: F64) -> Shot {
+  overhead.shoot_centers((u, v) => {
+    if straight.inset(u, v) < 0.0 { return floor }
+    if 300.0 <= u <= 500.0 and v <= 150.0 { dotted_floor(u, v, dot_size) } else { dark }
+  })
+}
+
+test "a dotted patch of the floor's color at the edge is paint" {
+  shot = shoot_patch(5.0)
+  for corners in [overhead.corners(), rough] { expect gap_in(shot, corners) <= 1.5 }
+}
+
+test "a plain patch of the floor's color at the edge is a notch" {
+  shot = shoot_patch(0.0)
+  for corners in [overhead.corners(), rough] {
+    expect gap_in(shot, corners) fails :edge_not_found(:top)
+  }
 }
 
 fn between(edit rng: random.Rng, low: F64, high: F64) -> F64 { low + (high - low) * rng.float() }
