@@ -6,6 +6,7 @@ import /squareup { Options, square_up }
 import /src/camera { Camera, Color, Shot }
 import /src/geometry { Corners, Point }
 import /src/hand_cut { HandCut, Wave, dark, floor, white }
+import /src/refusal { Side }
 import /src/sizing { Canvas }
 import /src/spatter { Spatter }
 
@@ -95,10 +96,11 @@ fn Scene.new(edit rng: random.Rng) -> Scene {
 fn Scene.bare_ground(self) -> F64 { (@pitch - @size) / 2.0 }
 
 // Returns how many millimeters the view's edge is from the canvas's. The canvas is dark, except
-// where it `has_dots`.
+// where it `has_dots`. If their size is 0, the floor shows there.
 fn Scene.gap(self, edit rng: random.Rng, has_dots: fn(F64, F64) -> Bool) -> F64 {
   var shot = @cut.camera.shoot((u, v) => {
-    if @cut.inset(u, v) < 0.0 { return @spatter.color_at(u, v) else floor }
+    is_bare = @cut.inset(u, v) < 0.0 or (@size == 0.0 and has_dots(u, v))
+    if is_bare { return @spatter.color_at(u, v) else floor }
     if has_dots(u, v) { dotted_floor(u, v, @size, @pitch) } else { dark }
   })
 
@@ -129,3 +131,50 @@ test "any dotted border keeps its outermost dots, or else is refused" (seed: u32
 }
 
 test "a dotted border is accepted, in each of thirty shots" { check_border(each(0..30)) }
+
+// A patch at the edge, of up to 20 dots each way.
+data Patch { side: Side, start: F64, width: F64, depth: F64 }
+
+fn Patch.new(edit rng: random.Rng, pitch: F64) -> Patch {
+  side = Side.all[rng.below(4)]
+  length = if side is :top | :bottom { 900.0 } else { 600.0 }
+  count = (length / pitch).to_int_clamped(0, 900)
+  width = rng.between(4, 20)
+  start = rng.between(0, count - width)
+  Patch {
+    side,
+    start: pitch * F64(start),
+    width: pitch * F64(width),
+    depth: pitch * F64(rng.between(3, 20)),
+  }
+}
+
+fn Patch.holds(self, u: F64, v: F64) -> Bool {
+  (along, inset) = match @side {
+    :top => (u, v)
+    :right => (v, 900.0 - u)
+    :bottom => (u, 600.0 - v)
+    :left => (v, u)
+  }
+
+  0.0 <= along - @start <= @width and inset <= @depth
+}
+
+fn check_patch(seed: Int) {
+  var rng = random.new(seed)
+  scene = Scene.new(edit rng)
+  patch = Patch.new(edit rng, scene.pitch)
+  gap = scene.gap(edit rng, (u, v) => patch.holds(u, v))
+  expect gap <= scene.bare_ground() + 2.0
+}
+
+test "a dotted patch of any size, on any side, is accepted in each of sixty shots" {
+  check_patch(each(0..60))
+}
+
+test "any plain patch is refused as a notch, though drips may lie in it" (seed: u32) {
+  var rng = random.new(seed)
+  scene = Scene { ..Scene.new(edit rng), size: 0.0 }
+  patch = Patch.new(edit rng, scene.pitch)
+  expect scene.gap(edit rng, (u, v) => patch.holds(u, v)) fails :edge_not_found(_)
+}
