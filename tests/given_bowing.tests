@@ -3,7 +3,7 @@
 import math { pi }
 import random
 import /squareup { Options, Report, square_up, view_size }
-import /src/camera { Camera, Shot }
+import /src/camera { Camera, Color }
 import /src/geometry { Point }
 import /src/hand_cut { dark, floor, white }
 import /src/lens { Lens }
@@ -16,18 +16,16 @@ const canvas = Canvas { width: 1500, height: 300 }
 const options = Options { long_side: 1500, max_enlargement: 2.0, search_radius: 30.0 }
 
 // The long sides bulge by `height` in all, and the measured rectangle is their average line.
-fn shoot_bulging(camera: Camera, height: F64) -> Shot {
+fn bulging(camera: Camera, height: F64, u: F64, v: F64) -> Color {
   (length, depth) = (camera.canvas_width, camera.canvas_height)
-  camera.shoot_centers((u, v) => {
-    outward = height * ((pi * u / length).sin() - 2.0 / pi)
-    inset = min(min(u, length - u), min(v, depth - v) + outward)
-    if inset < 0.0 { floor } else if inset < 12.0 { white } else { dark }
-  })
+  outward = height * ((pi * u / length).sin() - 2.0 / pi)
+  inset = min(min(u, length - u), min(v, depth - v) + outward)
+  if inset < 0.0 { floor } else if inset < 12.0 { white } else { dark }
 }
 
 // A refusal has to leave the output untouched.
 fn report_on(camera: Camera, height: F64, asked: Options) -> Report {
-  shot = shoot_bulging(camera, height)
+  shot = camera.shoot_centers((u, v) => bulging(camera, height, u, v))
   var view = List.filled(1500 * 300 * 3, u8(7))
   square_up(shot.photo(), camera.corners(), canvas, asked, edit view) catch reason {
     expect view.all(value => value == 7)
@@ -92,7 +90,7 @@ test "the strongest bowings are accepted" {
 
 fn between(edit rng: random.Rng, low: F64, high: F64) -> F64 { low + (high - low) * rng.float() }
 
-test "any narrow canvas comes out in its true place, through any lens that's given" (seed: u32) {
+fn check_narrow_canvas(seed: Int) {
   var rng = random.new(seed)
   depth = i32(rng.between(150, 450))
   camera = Camera {
@@ -107,11 +105,20 @@ test "any narrow canvas comes out in its true place, through any lens that's giv
     canvas_height: F64(depth),
   }
 
-  shot = shoot_bulging(camera, between(edit rng, -12.0, 12.0))
+  height = between(edit rng, -12.0, 12.0)
+  shot = camera.shoot((u, v) => bulging(camera, height, u, v))
   search_radius = rng.choice([0.0, 15.0]) else never
   asked = Options { ..options, long_side: 15, search_radius, bowing: camera.bowing }
   measured = Canvas { width: 1500, height: depth }
   var view = List.filled(15 * Int(view_size(measured, 15).height) * 3, u8(7))
   report = square_up(shot.photo(), camera.corners(), measured, asked, edit view)
   expect worst_shift(camera, report) <= 1.0
+}
+
+test "any narrow canvas comes out in its true place, through any lens that's given" (seed: u32) {
+  check_narrow_canvas(seed)
+}
+
+test "a narrow canvas whose sides run almost along the photo's rows is in its true place" {
+  check_narrow_canvas(2147483646)
 }
