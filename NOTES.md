@@ -1,8 +1,6 @@
 # Notes
 
 ## Open questions
-- **Is a patch of floor color at the edge a notch, or paint?** It's taken for a notch, so a deep one
-  is refused. The caller can then give exact corners and a radius of 0.
 - **Is a tiny tab of the edge's own color canvas, or a drip?** It's taken for a drip, up to the sizes
   in README.md, so its tip can be cut off past rule 8's 1%. Otherwise spattered floors get shots refused.
 - **At the view's rim, do dots (rule 6) or flat color (rule 5) come first?** Flat color does. The outer
@@ -30,6 +28,8 @@
 11. A refined corner is within twice the search radius of the rough one, plus 2% of the longest side
     or 4 pixels.
 12. A bowing that the caller gives is the one that the view is made with, and no other is tried.
+13. What's dotted more thickly than the floor around the canvas is paint, even on the floor's color.
+    A plain patch of the floor's color at the edge is a notch.
 
 ## Other rules
 - "Detail" means resolution, not focus. A blurred photo with enough pixels is accepted, unless its

@@ -91,6 +91,22 @@ the same zoom, so learn one for each zoom that you use.
 - If an edge isn't found, use a plainer floor of another color, or give exact corners and a radius
   of 0. Bowing is then corrected only if you give it.
 
+## Dots on the floor's color
+
+Where a border or a patch at the edge has a ground of the floor's color, only its dots show the
+canvas. The rule is that **what's dotted more thickly than the floor is paint, and its outermost dots
+are the edge.** So the bare ground outside them, usually 2 or 3 mm, is cut off. The limits are:
+- It takes at least 8 dots together, about three times as thick as the drips on the floor beside that
+  side. Even on a clean floor they should be within 2% of the side's length of each other. Fewer or
+  sparser dots are drips, so such a border is **cut off**, and such a patch is a notch.
+- A border has to run along most of its side. Shorter dot work that juts out from a plain edge can be
+  passed over as a splash on the floor.
+- A patch whose dots start more than 1% in from the edge is a notch, and so is one with no dots.
+- Drips beside a dotted border can get the shot refused. With 1,000 to the square meter, that was
+  about 1 simulated shot in 20 for dots 10 mm apart, and over half for dots 15 mm apart.
+- Spatter that's much thicker along the canvas than farther out can pass for a border.
+- A notch or a tab in a dotted border can be missed if it's narrower than about 5% of its side.
+
 ## Hand-cut edges
 
 A wavy side is cropped at the average line of its whole visible length. `misfit` is how far the
@@ -112,7 +128,7 @@ A photo can't always tell a wave from something else, so there are limits:
   that's 3% wide, is looked for however far past the radius it goes. A notch is known by the floor's
   color, and a tab by the edge's colors along its flanks. About 1 simulated tab in 100 still passed for
   a stone, mostly in soft photos of fine dots, where a stone can also pass for a tab.
-- **Drips.** Paint with floor all round it is passed over. So is whatever juts abruptly from a smooth
+- **Drips.** Paint with floor all round it is passed over, unless it's dot work (above). So is whatever juts abruptly from a smooth
   edge, in any color, if it's under 3% of the longer side wide and 1% high, or 2% wide and 1.4% high.
   A larger heap of drips, or one on a corner, can count as canvas and get the shot refused. With 1,000
   drips to the square meter, about 1 simulated shot in 70 was refused for that. It was 1 in 10 for a

@@ -425,10 +425,15 @@ fn trace_edges(image: Image, rough: Corners, radius: F64) -> Edges fails Refusal
   allowance = crop.max_share * rough.longest_side()
 
   traced = parallel.map(chords, chord => edge.trace_edge(image, chord, radius, allowance))
+  top = traced[0] else fail :edge_not_found(:top)
+  right = traced[1] else fail :edge_not_found(:right)
+  bottom = traced[2] else fail :edge_not_found(:bottom)
+  left = traced[3] else fail :edge_not_found(:left)
   Edges {
-    top: traced[0] else fail :edge_not_found(:top),
-    right: traced[1] else fail :edge_not_found(:right),
-    bottom: traced[2] else fail :edge_not_found(:bottom),
-    left: traced[3] else fail :edge_not_found(:left),
+    top: top.points,
+    right: right.points,
+    bottom: bottom.points,
+    left: left.points,
+    dots: top.dots + right.dots + bottom.dots + left.dots,
   }
 }

@@ -9,7 +9,7 @@ const top = Chord { start: Point { x: 40.0, y: 40.0 }, end: Point { x: 440.0, y:
 // Returns how far outside the top edge each walk's first step is.
 fn first_steps(color_at: fn(F64, F64) -> camera.Color) -> List<F64?> {
   shot = overhead.shoot(color_at)
-  walks = without_drips(shot.image(), top, find_steps(shot.image(), top, _ => 25.0))
+  (walks, _) = without_drips(shot.image(), top, find_steps(shot.image(), top, _ => 25.0))
   walks.map(walk => walk.first()?.place.outward)
 }
 

@@ -7,12 +7,13 @@
 import random
 import ./arc { Arc }
 import ./beads { Scale, without_beads }
+import ./dot_work { dots_among, with_rim }
 import ./drips { without_drips }
 import ./gaps { with_gaps_filled, with_long_pieces }
 import ./geometry { Point }
 import ./image { Image }
 import ./lens { max_bowing }
-import ./steps { Chord, Place, Walk, find_steps, least_spacing }
+import ./steps { Chord, Place, Step, Walk, find_steps, least_spacing }
 import ./stones { Measured, without_clutter, without_stones, without_strays }
 import ./trail { Sighting, best_trail, longest_piece, sightings_on }
 
@@ -73,10 +74,38 @@ fn Search.new(image: Image, chord: Chord, radius: F64, allowance: F64) -> Search
   }
 }
 
+// Returns how far outward an edge could be.
+fn Search.outermost(self, along: F64) -> F64 {
+  Arc { start: @max_offset, end: @max_offset, bulge: @max_bulge }.outward(along)
+}
+
 // An edge has to be followed until it's plainly too far out.
-fn Search.reach(self, along: F64) -> F64 {
-  outermost = Arc { start: @max_offset, end: @max_offset, bulge: @max_bulge }
-  outermost.outward(along) + max(@clearance, 1.25 * @allowance)
+fn Search.reach(self, along: F64) -> F64 { @outermost(along) + max(@clearance, 1.25 * @allowance) }
+
+// Returns how far outward a strip of floor starts and ends. It's beyond any edge, or else it's what
+// can be seen of the 15 pixels that a photographer leaves beside the frame.
+fn Search.floor_strip(self, image: Image, chord: Chord, along: F64) -> (F64, F64) {
+  room = image.room(chord.point(Place { along, outward: 0.0 }), -chord.direction().turned())
+  end = min(@reach(along), room - 3.0)
+  (min(@outermost(along), end - 10.0), end)
+}
+
+// Returns how many drips the floor has to each square pixel. A short strip can have few by chance,
+// which would make the rest pass for dot work, so it's credited with four more.
+fn Search.drip_density(self, image: Image, chord: Chord, tips: [Step]) -> F64 {
+  drips = tips.count(tip => {
+    place = tip.place
+    (start, end) = @floor_strip(image, chord, place.along)
+    0.0 <= place.along <= 1.0 and start <= place.outward <= end
+  })
+
+  var width = 0.0
+  for at in 0..16 {
+    (start, end) = @floor_strip(image, chord, (F64(at) + 0.5) / 16.0)
+    width += (end - start) / 16.0
+  }
+
+  F64(drips + 4) / (width * chord.length())
 }
 
 fn Search.allows(self, arc: Arc) -> Bool {
@@ -238,10 +267,13 @@ fn Search.edge_along(self, course: Course, sightings: [Sighting]) -> List<Sighti
   without_beads(edge, @scale())
 }
 
-// Returns points all along the edge whose ends are within about `radius` pixels of the chord's, or
-// none if there's no clear edge there. `allowance` is how many pixels it may be from the view's
-// edge. The points may go on round its corners.
-pub fn trace_edge(image: Image, chord: Chord, radius: F64, allowance: F64 = 0.0) -> List<Point>? {
+// Points all along an edge, and on the dots near it whose ground is like the floor.
+pub data Trace { points: List<Point>, dots: List<Point> }
+
+// Traces the edge whose ends are within about `radius` pixels of the chord's, or returns none if
+// there's no clear edge there. `allowance` is how many pixels it may be from the view's edge. The
+// points may go on round its corners.
+pub fn trace_edge(image: Image, chord: Chord, radius: F64, allowance: F64 = 0.0) -> Trace? {
   search = Search.new(image, chord, radius, allowance)
   found = find_steps(
     image,
@@ -250,7 +282,9 @@ pub fn trace_edge(image: Image, chord: Chord, radius: F64, allowance: F64 = 0.0)
     overrun: radius,
     max_span: max_blur * allowance,
   )
-  walks = without_drips(image, chord, found)
+  (solid, tips) = without_drips(image, chord, found)
+  dots = dots_among(tips, chord, search.drip_density(image, chord, tips))
+  walks = with_rim(solid, chord, dots)
   sightings = sightings_on(walks, search.clearance)
   wavy = search.wavy_edge(sightings)
   edge = match search.straight_course(walks, wavy) {
@@ -261,5 +295,9 @@ pub fn trace_edge(image: Image, chord: Chord, radius: F64, allowance: F64 = 0.0)
 
   // Few of a row of dots' steps border the floor. Many of an edge's do, even among drips of paint.
   if edge.is_empty() or 3 * edge.count(seen => seen.borders_floor) < edge.size { return none }
-  with_gaps_filled(edge, sightings, search.spacing).map(seen => chord.point(seen.place()))
+  Trace {
+    points: with_gaps_filled(edge, sightings, search.spacing)
+      .map(seen => chord.point(seen.place())),
+    dots: dots.map(dot => chord.point(dot.step.place)),
+  }
 }

@@ -7,7 +7,7 @@ fn trace_top(shot: Shot, error: F64, radius: F64 = 8.0) -> List<Point>? {
   corners = bowed.corners()
   shift = Point { x: 0.0, y: error }
   chord = Chord { start: corners.top_left + shift, end: corners.top_right + shift }
-  trace_edge(shot.image(), chord, radius)
+  trace_edge(shot.image(), chord, radius).map(trace => trace.points)
 }
 
 fn is_top_edge(traced: List<Point>?, tolerance: F64) -> Bool {

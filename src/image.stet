@@ -49,3 +49,10 @@ pub fn Image.at(self, x: Int, y: Int, channel: Int) -> u8 {
 pub fn Image.contains(self, point: Point) -> Bool {
   0.0 <= point.x <= F64(@width) and 0.0 <= point.y <= F64(@height)
 }
+
+// Returns how many pixels the frame is from a point, in a direction whose length is 1.
+pub fn Image.room(self, from: Point, direction: Point) -> F64 {
+  across = if direction.x < 0.0 { from.x } else { F64(@width) - from.x }
+  down = if direction.y < 0.0 { from.y } else { F64(@height) - from.y }
+  min(across / direction.x.abs(), down / direction.y.abs())
+}

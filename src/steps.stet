@@ -19,6 +19,11 @@ pub fn Chord.point(self, place: Place) -> Point {
   @start + (@end - @start) * place.along - @direction().turned() * place.outward
 }
 
+// Returns how many pixels apart two places are.
+pub fn Chord.distance(self, from: Place, to: Place) -> F64 {
+  Point { x: (to.along - from.along) * @length(), y: to.outward - from.outward }.length()
+}
+
 pub type Color = Vec3<F64>
 
 // The first color past a step, and the darkest and lightest of the next few pixels. In dot work the
@@ -43,6 +48,12 @@ pub const least_spacing = 2.5
 
 // There are enough walks to follow a wave from each one to the next.
 pub fn Chord.walk_count(self) -> Int { (@length() / least_spacing).to_int_clamped(64, 256) }
+
+// Returns how far along the chord a walk is. Some of the `total` may be past its ends.
+pub fn Chord.along_of(self, walk: Int, total: Int) -> F64 {
+  count = F64(@walk_count())
+  (F64(walk) - (F64(total) - count) / 2.0 + 0.5) / count
+}
 
 const steps_per_walk = 8
 
@@ -106,8 +117,8 @@ fn profiles_along(
   count = chord.walk_count()
   extra = (overrun / chord.length() * F64(count)).to_int_clamped(0, count / 8)
   var profiles = List<Profile>()
-  for index in -extra..count + extra {
-    along = (F64(index) + 0.5) / F64(count)
+  for walk in 0..count + 2 * extra {
+    along = chord.along_of(walk, count + 2 * extra)
     distance = reach(along.clamp(0.0, 1.0)) + F64(3 * span + floor_samples)
     profiles.push(Profile.new(image, chord, along, distance, span))
   }

@@ -68,8 +68,8 @@ fn Banks.new(margin: Margin, sites: [Site]) -> Banks? {
 fn Banks.is_floor(self, color: Color) -> Bool { (color - @floor).length() <= paint_leeway }
 
 // An untraced stretch from `from` to `to`, and the traced edge that ends at `from`. `foot` is how
-// far inside the view that edge is, at its outermost.
-type Gap { margin: Margin, from: F64, to: F64, banks: Banks, foot: F64 }
+// far inside the view that edge is, at its outermost. `dots` are those of any dot work.
+type Gap { margin: Margin, from: F64, to: F64, banks: Banks, foot: F64, dots: [Site] }
 
 fn Gap.is_floor(self, along: F64, inset: F64) -> Bool? {
   @banks.is_floor(try @margin.color(along, inset))
@@ -83,11 +83,19 @@ fn Gap.is_filled(self, flaw: Flaw, start: F64, near: F64, far: F64) -> Bool {
   4 * cells.count(cell => cell == flaw.is_floor) >= 3 * cells.size
 }
 
+// Where a block of the floor's color has dot work in it, that color is the painting's ground.
+fn Gap.has_dots(self, start: F64) -> Bool {
+  @dots.any(
+    dot => 0.0 <= dot.along - start <= Flaw.notch.width and dot.inset.abs() <= Flaw.notch.limit
+  )
+}
+
 fn Gap.has_shape_of(self, flaw: Flaw) -> Bool {
   (first, last) = (min(@from, @to), max(@from, @to) - flaw.width)
   first < last and spread(first, last, 0.5).any(start => {
     @is_filled(flaw, start, flaw.limit, 1.1 * flaw.limit)
       and @is_filled(flaw, start, 0.0, flaw.limit)
+      and not (flaw.is_floor and @has_dots(start))
   })
 }
 
@@ -106,21 +114,22 @@ fn Gap.flank(self) -> List<Color> {
 
 // `beside` is the traced edge that ends at `from`. As in a trail, what juts out in that edge's own
 // colors is canvas.
-fn has_notch_or_tab(margin: Margin, beside: [Site], from: F64, to: F64) -> Bool {
+fn has_notch_or_tab(margin: Margin, beside: [Site], from: F64, to: F64, dots: [Site]) -> Bool {
   foot = beside.min_by(site => site.inset)?.inset else return false
   banks = Banks.new(margin, beside.first_items(neighbors)) else return false
-  gap = Gap { margin, from, to, banks, foot }
+  gap = Gap { margin, from, to, banks, foot, dots }
   gap.has_shape_of(:notch)
     or (gap.has_shape_of(:tab) and has_paint_of(gap.flank(), gap.banks.paint))
 }
 
-fn strays_in_a_gap(margin: Margin, sites: [Site]) -> Bool {
+fn strays_in_a_gap(margin: Margin, sites: [Site], dots: [Site]) -> Bool {
   for at in 0..=sites.size {
     before = sites[..at].last_items(neighbors + doubtful)
     after = sites[at..].first_items(neighbors + doubtful).reversed()
     (start, end) = (before.last()?.along else 0.0, after.last()?.along else margin.length)
     if end - start <= Flaw.notch.width { continue }
-    if has_notch_or_tab(margin, before, start, end) or has_notch_or_tab(margin, after, end, start) {
+    if has_notch_or_tab(margin, before, start, end, dots)
+        or has_notch_or_tab(margin, after, end, start, dots) {
       return true
     }
   }
@@ -171,7 +180,7 @@ pub fn straying_side(image: Image, outline: Outline, canvas: Canvas, traced: Edg
   for side in Side.all {
     margin = Margin.new(image, outline, canvas, side)
     sites = sites_between_corners(margin, traced.on(side))
-    if strays_in_a_gap(margin, sites) { return side }
+    if strays_in_a_gap(margin, sites, traced.dots.map(dot => margin.locate(dot))) { return side }
     surrounds[Int(side)] = Surround.new(margin, sites)
   }
 

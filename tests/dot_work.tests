@@ -164,11 +164,17 @@ fn check_patch(seed: Int) {
   var rng = random.new(seed)
   scene = Scene.new(edit rng)
   patch = Patch.new(edit rng, scene.pitch)
-  gap = scene.gap(edit rng, (u, v) => patch.holds(u, v))
+  var same_rng = copy rng
+  gap = scene.gap(edit rng, (u, v) => patch.holds(u, v)) catch reason {
+    // A heap of drips can get a shot refused, but the patch mustn't.
+    expect scene.gap(edit same_rng, (_, _) => false) fails other and other == reason
+    return
+  }
+
   expect gap <= scene.bare_ground() + 2.0
 }
 
-test "a dotted patch of any size, on any side, is accepted in each of sixty shots" {
+test "a dotted patch of any size, on any side, is no reason to refuse any of sixty shots" {
   check_patch(each(0..60))
 }
 

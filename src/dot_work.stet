@@ -1,0 +1,84 @@
+// Tells dot work from drips. On a ground of the floor's color, dots are islands just as drips are.
+// The rule is that what's dotted more thickly than the floor is paint, and that its outermost dots
+// stand for the canvas's edge.
+
+import math { pi }
+import ./steps { Chord, Place, Step, Walk }
+
+// Tips are chained at the distance within which a drip on the floor has `neighbors` others, on
+// average. Chance seldom makes a chain of `least_size`.
+table Chain | neighbors: F64 | least_size: Int {
+  close     | 0.6            | 8
+  loose     | 1.5            | 30
+}
+
+// The rim is the median over this many walks each way, which evens out dots and passes over drips.
+const rim_walks = 12
+
+// `step` is at a dot's tip, and `reach` is how many pixels of the rim it stands for, each way.
+pub data Dot { step: Step, reach: F64 }
+
+// Returns the tips that are in long enough chains, each within `link` pixels of another.
+fn in_chains(take rest: List<Step>, chord: Chord, link: F64, least_size: Int) -> List<Step> {
+  var chained = List<Step>()
+  while rest.pop() is some(first) {
+    var chain = List<Step>(), pending: List<Step> = [first]
+    while pending.pop() is some(next) {
+      chain.push(next)
+      pending.extend(rest.filter(other => chord.distance(next.place, other.place) <= link))
+      rest.retain(other => chord.distance(next.place, other.place) > link)
+    }
+
+    if chain.size >= least_size { chained.extend(chain) }
+  }
+
+  chained
+}
+
+// Returns the tips that are dot work. `density` is the floor's, in drips to the square pixel.
+pub fn dots_among(tips: [Step], chord: Chord, density: F64) -> List<Dot> {
+  [close, loose] = Chain.all.map(chain => {
+    in_chains(tips, chord, (chain.neighbors / (pi * density)).sqrt(), chain.least_size)
+  }) else never
+
+  // Loose chains take in more of the drips beside them, so they're used only if they add much.
+  more = loose.filter(tip => not close.has(tip))
+  dots = if 3 * more.size > close.size { close + more } else { close }
+  dots.filter_map(dot => {
+    distances =
+      dots.map(other => chord.distance(dot.place, other.place)).filter(distance => distance > 0.0)
+    Dot { step: dot, reach: 0.6 * (try distances.min_by(distance => distance)) }
+  })
+}
+
+// Returns a step at the rim for each walk that crosses dot work, even if it passes between the
+// dots.
+fn rim_of(dots: [Dot], chord: Chord, walk_total: Size) -> List<Step?> {
+  outermost = List.filled_by(walk_total, walk => {
+    along = chord.along_of(walk, walk_total)
+    dots
+      .filter(dot => (along - dot.step.place.along).abs() * chord.length() <= dot.reach)
+      .max_by(dot => dot.step.place.outward)?.step
+  })
+
+  List.filled_by(walk_total, walk => {
+    if outermost[walk] is none { return none }
+    around =
+      outermost[max(0, walk - rim_walks)..].first_items(2 * rim_walks + 1).filter_map(step => step)
+    middle = try around.sorted_by(step => step.place.outward).get(around.size / 2)
+    Step { ..middle, place: Place { ..middle.place, along: chord.along_of(walk, walk_total) } }
+  })
+}
+
+// Gives each walk that crosses dot work a step at its rim. A little dot work could be a splash on
+// the floor, so the trail may still choose an edge that's behind it. The inside of a border would
+// often make a smoother trail than its dots, so that's taken out.
+pub fn with_rim(walks: [Walk], chord: Chord, dots: [Dot]) -> List<Walk> {
+  rim = rim_of(dots, chord, walks.size)
+  is_border = 4 * rim.count(step => step is not none) > walks.size
+  List.filled_by(walks.size, at => {
+    step = rim[at] else return copy walks[at]
+    outside = walks[at].filter(other => other.place.outward > step.place.outward)
+    outside + [step] + if is_border { [] } else { walks[at][outside.size..] }
+  })
+}
