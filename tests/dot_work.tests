@@ -178,9 +178,15 @@ test "a dotted patch of any size, on any side, is no reason to refuse any of six
   check_patch(each(0..60))
 }
 
-test "any plain patch is refused as a notch, though drips may lie in it" (seed: u32) {
+fn check_notch(seed: Int) {
   var rng = random.new(seed)
   scene = Scene { ..Scene.new(edit rng), size: 0.0 }
   patch = Patch.new(edit rng, scene.pitch)
   expect scene.gap(edit rng, (u, v) => patch.holds(u, v)) fails :edge_not_found(_)
 }
+
+test "any plain patch is refused as a notch, though drips may lie in it" (seed: u32) {
+  check_notch(seed)
+}
+
+test "a drip that lies just 1% into a notch doesn't hide it" { check_notch(900) }
