@@ -127,7 +127,8 @@ A photo can't always tell a wave from something else, so there are limits:
 - **Notches and tabs.** Where no edge was traced, a notch that's 2% of the longer side wide, or a tab
   that's 3% wide, is looked for however far past the radius it goes. A notch is known by the floor's
   color, and a tab by the edge's colors along its flanks. About 1 simulated tab in 100 still passed for
-  a stone, mostly in soft photos of fine dots, where a stone can also pass for a tab.
+  a stone, mostly in soft photos of fine dots, where a stone can also pass for a tab. Drips that lie in
+  a notch hid about 1 in 200 of those that were 3% wide.
 - **Drips.** Paint with floor all round it is passed over, unless it's dot work (above). So is whatever juts abruptly from a smooth
   edge, in any color, if it's under 3% of the longer side wide and 1% high, or 2% wide and 1.4% high.
   A larger heap of drips, or one on a corner, can count as canvas and get the shot refused. With 1,000

@@ -84,18 +84,29 @@ fn Gap.is_filled(self, flaw: Flaw, start: F64, near: F64, far: F64) -> Bool {
 }
 
 // Where a block of the floor's color has dot work in it, that color is the painting's ground.
-fn Gap.has_dots(self, start: F64) -> Bool {
-  @dots.any(
-    dot => 0.0 <= dot.along - start <= Flaw.notch.width and dot.inset.abs() <= Flaw.notch.limit
-  )
+fn Gap.has_dots(self, start: F64, depth: F64) -> Bool {
+  @dots.any(dot => 0.0 <= dot.along - start <= Flaw.notch.width and -1.0 <= dot.inset <= depth)
+}
+
+// A drip can fill much of a small block. But it leaves most of a deep one, and a way in past it.
+fn Gap.is_notch_with_drips(self, start: F64) -> Bool {
+  depth = 3.0 * Flaw.notch.limit
+  @is_filled(:notch, start, 0.0, depth)
+    and not @has_dots(start, depth)
+    and spread(start, start + Flaw.notch.width).any(along => {
+      spread(0.0, Flaw.notch.limit).all(inset => @is_floor(along, inset) == true)
+    })
 }
 
 fn Gap.has_shape_of(self, flaw: Flaw) -> Bool {
   (first, last) = (min(@from, @to), max(@from, @to) - flaw.width)
   first < last and spread(first, last, 0.5).any(start => {
-    @is_filled(flaw, start, flaw.limit, 1.1 * flaw.limit)
+    is_filled = @is_filled(flaw, start, flaw.limit, 1.1 * flaw.limit)
       and @is_filled(flaw, start, 0.0, flaw.limit)
-      and not (flaw.is_floor and @has_dots(start))
+    match flaw {
+      :notch => (is_filled and not @has_dots(start, flaw.limit)) or @is_notch_with_drips(start)
+      :tab => is_filled
+    }
   })
 }
 
