@@ -1,12 +1,15 @@
 // Shots in which a side has no floor beside it, so that the inside of its border looks like an
 // edge.
 
+import arrays
+import random
 import /squareup { Options, square_up }
 import /src/camera { Camera, Color, Shot }
 import /src/geometry { Corners, Point }
 import /src/hand_cut { dark, floor, white }
 import /src/outline { Outline }
 import /src/sizing { Canvas }
+import /src/spatter { Spatter }
 
 const red: Color = [190, 85, 45]
 
@@ -72,4 +75,102 @@ test "a photo with no floor at all is refused, unless the radius is 0" {
   shot = shoot_at(1200, 900, origin, white)
   expect squared_up(shot, corners_at(origin, exact), 0.0).1 == shot.pixels
   expect squared_up(shot, corners_at(origin, exact)) fails :edge_not_found(_)
+}
+
+fn between(edit rng: random.Rng, low: F64, high: F64) -> F64 { low + (high - low) * rng.float() }
+
+// How one side's border is painted. `dots` are on a ground of the floor's color.
+type Pattern = plain(Color) | bands | dots
+
+const palette: [Color; 4] = [white, red, [230, 190, 60], [165, 160, 150]]
+
+fn Pattern.color(self, u: F64, v: F64) -> Color {
+  match self {
+    :plain(color) => color
+    :bands => palette[((u + v) / 70.0).floor().floor_mod(3.0).to_int_clamped(0, 2)]
+    :dots => {
+      offset = Point { x: u.floor_mod(10.0) - 5.0, y: v.floor_mod(10.0) - 5.0 }
+      if offset.length() < 3.5 { white } else { floor }
+    }
+  }
+}
+
+// A canvas of 600 by 400, at one pixel to the millimeter, with a border 20 wide. `rooms` are how
+// many pixels of floor each side has, and `shadow` is how much darker the floor is beside the top.
+data Framing { rooms: [Int; 4], patterns: [Pattern; 4], drips: Int = 0, shadow: F64 = 0.0 }
+
+fn any_patterns(edit rng: random.Rng) -> [Pattern; 4] {
+  choices: List<Pattern> =
+    palette.map(color => Pattern.plain(color)) + [Pattern.bands, Pattern.dots]
+  var patterns = [choices[rng.below(choices.size)]; 4]
+  for edit pattern in patterns {
+    if rng.below(2) == 0 { pattern = choices[rng.below(choices.size)] }
+  }
+
+  patterns
+}
+
+// Returns how many pixels a refined corner is from the true one, at most. The rough corners are
+// `outward` pixels outside the true ones and up to 8 more either way, but are in the photo.
+fn Framing.error(self, edit rng: random.Rng, outward: F64 = 0.0) -> F64 {
+  [top, right, bottom, left] = @rooms
+  (width, height) = (i32(left + 600 + right), i32(top + 400 + bottom))
+  camera = Camera { width, height, canvas_width: F64(width), canvas_height: F64(height) }
+  spatter = Spatter.new(rng.below(1000), @drips, palette)
+  var shot = camera.shoot_centers((x, y) => {
+    (u, v) = (x - F64(left), y - F64(top))
+    insets = [v, 600.0 - u, 400.0 - v, u]
+    side = insets.find_min_by(inset => inset) else never
+    if insets[side] >= 20.0 { return dark }
+    if insets[side] >= 0.0 { return @patterns[side].color(u, v) }
+    light = if 0.0 <= u <= 600.0 and v < 0.0 { 1.0 - @shadow * (v / 8.0).exp() } else { 1.0 }
+    spatter.color_at(u, v)
+      else arrays.map(floor, value => u8((F64(value) * light).to_int_clamped(0, 255)))
+  })
+
+  shot.add_noise(rng.below(1000), 4)
+  origin = Point { x: F64(left), y: F64(top) }
+  truth = corners_at(origin, [(0.0, 0.0), (600.0, 0.0), (600.0, 400.0), (0.0, 400.0)])
+  var moved = truth.in_order()
+  for edit corner in moved {
+    (across, down) = ((corner.x - 300.0).clamp(-1.0, 1.0), (corner.y - 200.0).clamp(-1.0, 1.0))
+    corner.x = (corner.x + across * outward + between(edit rng, -8.0, 8.0)).clamp(0.0, F64(width))
+    corner.y = (corner.y + down * outward + between(edit rng, -8.0, 8.0)).clamp(0.0, F64(height))
+  }
+
+  [top_left, top_right, bottom_right, bottom_left] = moved
+  corners = Corners { top_left, top_right, bottom_right, bottom_left }
+  options = Options { long_side: 6, max_enlargement: 1.0, search_radius: 30.0 }
+  var view = List.filled(6 * 4 * 3, u8(7))
+  report = square_up(shot.photo(), corners, Canvas { width: 600, height: 400 }, options, edit view)
+  var worst = 0.0
+  for at, corner in report.outline.corners.in_order() {
+    worst = max(worst, (corner - truth.in_order()[at]).length())
+  }
+
+  worst
+}
+
+test "any borders on any sides that have no floor are refused, naming one of those" (seed: u32) {
+  var rng = random.new(seed), rooms = [0; 4]
+  are_out = rng.between(1, 15)
+  for at, edit room in rooms {
+    room = if (are_out >> at) % 2 == 1 { rng.between(-6, 0) } else { rng.between(15, 60) }
+  }
+
+  framing = Framing { rooms, patterns: any_patterns(edit rng) }
+  expect framing.error(edit rng) fails :edge_not_found(side) and rooms[Int(side)] <= 0
+}
+
+// A dotted border ends at its dots, which are 2 pixels in from each side.
+test "any borders are kept with 15 pixels of floor, even from corners that are near the frame" {
+  var rng = random.new(each(0..60))
+  framing = Framing {
+    rooms: [15; 4],
+    patterns: any_patterns(edit rng),
+    drips: 300 * rng.below(2),
+    shadow: 0.3 * F64(rng.below(2)),
+  }
+
+  expect framing.error(edit rng, outward: 12.0 * F64(rng.below(2))) <= 4.0
 }
