@@ -20,7 +20,9 @@
 4. No part of the painting is enlarged more than allowed, and the report names the worst part.
 5. An area of flat color keeps its exact value.
 6. No dot is lost, however much the photo is reduced, except at the view's very rim (above).
-7. The view reaches the canvas's straight edges: no painted border is cut off, and no part is made up.
+7. The view reaches the canvas's straight edges, and no part is made up. A painted border is kept or
+   the shot is refused, within the limits in README.md. A border that runs out of the frame is refused
+   with a radius above 0, naming a side that has no floor.
 8. A wavy edge never costs more of the painting, or lets in more floor, than 1% of the canvas's
    longer side, or 2 pixels of the photo if that's more. The shot is refused instead, naming the side.
 9. The misfit tells how far the whole visible edge is from the view's.

@@ -75,9 +75,8 @@ the same zoom, so learn one for each zoom that you use.
 ## Taking the photo
 
 - Pass the whole frame, since the lens is taken to be centered on it, and leave 15 pixels or so of
-  floor all round the canvas. A side that's within a few pixels of the frame, or past it, is refused.
-  But if no side has any floor, or a border changes color along its length, the border can be taken
-  for the floor and cut off.
+  floor all round the canvas. A side that's within a few pixels of the frame, or past it, is refused
+  with `edge_not_found`, within the limits under "Borders at the frame".
 - Name the corners as the painting should hang. The width is from the top left to the top right.
   Measurements that are swapped aren't noticed, and stretch the painting.
 - Keep `search_radius` small. The edge is the **outermost** line within it, so that a painted border
@@ -90,6 +89,22 @@ the same zoom, so learn one for each zoom that you use.
   that's more). If the edges meet farther off, the shot is refused with `edge_not_found`.
 - If an edge isn't found, use a plainer floor of another color, or give exact corners and a radius
   of 0. Bowing is then corrected only if you give it.
+
+## Borders at the frame
+
+With no floor beside it, a painted border looks like a strip of floor. With a radius above 0, these
+rules tell them apart:
+- **Floor goes on round a corner.** A side is refused if the next side's floor stops at their corner,
+  and something else runs from the side to the frame. It's also refused if that strip is dotted over
+  a tenth of its area, and three times as thickly as another side's. So a border can still be cut off
+  if it's within about 24 levels of the floor's color, or has fewer dots than that, or fades outward
+  like a shadow. About 1 in 60 simulated borders that left the frame at a slant was cut off too. A
+  floor that changes color just at a corner, close to the frame, can get a good shot refused.
+- **With no floor at all, your corners decide.** The shot is refused if all four are within the radius
+  of the photo's own, and are under three fifths as far from those as the corners that were found.
+  So if you point at the inside of the border, it's cut off. And with a narrow floor, point at the
+  canvas and not the frame. Such a shot is still accepted if what was found fits the measurements
+  four times as well as the whole photo does, but that can't help a square canvas.
 
 ## Dots on the floor's color
 

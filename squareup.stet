@@ -5,6 +5,7 @@ import ./src/crop { Crop }
 import ./src/detail { Spot }
 import ./src/drift
 import ./src/edge
+import ./src/frame
 import ./src/geometry { Corners, Point }
 import ./src/image { Image, Photo }
 import ./src/lens { Lens }
@@ -353,6 +354,10 @@ fn refine(image: Image, rough: Corners, canvas: Canvas, radius: F64, bowing: F64
   traced = trace_edges(image, rough, radius)
   outline = fit_within_one_percent(image, traced, rough, canvas, bowing)
   if untraced.straying_side(image, outline, canvas, traced) is some(side) {
+    fail :edge_not_found(side)
+  }
+
+  if frame.side_without_floor(image, outline, canvas, traced, rough, radius) is some(side) {
     fail :edge_not_found(side)
   }
 

@@ -11,6 +11,9 @@ import ./refusal { Side }
 import ./sizing { Canvas, ViewSize }
 import ./steps { Color, nearest_color }
 
+// Colors are read this far from an edge, to be clear of its blur and still within a narrow border.
+pub const distances = [0.2, 0.35, 0.5, 0.65, 0.8]
+
 // `along` is clockwise from the side's first corner, and `inset` is inward from the view's edge.
 pub data Site { along: F64, inset: F64 }
 
@@ -52,6 +55,12 @@ pub fn Margin.locate(self, point: Point) -> Site {
   }
 
   Site { along: along * @length, inset: inset * @depth }
+}
+
+pub fn Margin.sites_between_corners(self, points: [Point]) -> List<Site> {
+  points
+    .map(point => @locate(point))
+    .filter(site => 0.0 <= site.along <= @length and site.inset.abs() <= 1.0)
 }
 
 // Returns none for a place that's outside the photo.

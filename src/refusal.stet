@@ -26,7 +26,8 @@ pub type Refusal =
   // A corner, or some other part of the canvas, isn't in the photo.
   | outside_photo
   // No clear edge was found near the rough corners of this side, or the edge wanders too far to be
-  // cropped at a straight line, or meets the next one too far from the rough corner.
+  // cropped at a straight line, or meets the next one too far from the rough corner, or has no
+  // floor between it and the frame.
   | edge_not_found(Side)
   // This spot would need more enlargement than is allowed, and no other needs more.
   | too_little_detail(Spot)

@@ -131,6 +131,11 @@ pub fn median(values: [F64]) -> F64? {
   sorted.get(sorted.size / 2)
 }
 
+// Returns the color whose brightness is the median.
+pub fn usual_color(colors: [Color]) -> Color? {
+  colors.sorted_by(color => color.length()).get(colors.size / 2)
+}
+
 type Span = Int where 2 <= it <= 66
 
 // The colors on one walk, a pixel apart, of which the first is at `start`.

@@ -2,13 +2,12 @@
 // notch or a tab that goes beyond the walks' reach. And where a whole edge is out of sight, the
 // inside of a painted border can be traced instead. Lengths are a Margin's.
 
-import ./geometry { Point }
 import ./image { Image }
-import ./margin { Margin, Site }
+import ./margin { Margin, Site, distances }
 import ./outline { Edges, Outline }
 import ./refusal { Side }
 import ./sizing { Canvas }
-import ./steps { Color, Paint }
+import ./steps { Color, Paint, usual_color }
 import ./stones { neighbors, paint_leeway, paints_match }
 
 // A notch is floor that reaches in to `limit`, and a tab is something else that reaches out to it.
@@ -17,9 +16,6 @@ table Flaw | is_floor: Bool | limit: F64 | width: F64 {
   notch    | true           | 1.0        | 2.0
   tab      | false          | -1.0       | 3.0
 }
-
-// Colors are read this far from an edge, to be clear of its blur and still within a narrow border.
-const distances = [0.2, 0.35, 0.5, 0.65, 0.8]
 
 // This many points at the end of a trace may already be on what stopped it.
 const doubtful = 3
@@ -61,8 +57,10 @@ fn colors_beside(margin: Margin, sites: [Site], sign: F64) -> List<Color> {
 }
 
 fn Banks.new(margin: Margin, sites: [Site]) -> Banks? {
-  outside = colors_beside(margin, sites, -1.0).sorted_by(color => color.length())
-  Banks { floor: try outside.get(outside.size / 2), paint: colors_beside(margin, sites, 1.0) }
+  Banks {
+    floor: try usual_color(colors_beside(margin, sites, -1.0)),
+    paint: colors_beside(margin, sites, 1.0),
+  }
 }
 
 fn Banks.is_floor(self, color: Color) -> Bool { (color - @floor).length() <= paint_leeway }
@@ -148,12 +146,6 @@ fn strays_in_a_gap(margin: Margin, sites: [Site], dots: [Site]) -> Bool {
   false
 }
 
-fn sites_between_corners(margin: Margin, points: [Point]) -> List<Site> {
-  points
-    .map(point => margin.locate(point))
-    .filter(site => 0.0 <= site.along <= margin.length and site.inset.abs() <= 1.0)
-}
-
 // The banks of a whole side, and of its two ends.
 data Surround { whole: Banks, start: Banks, end: Banks }
 
@@ -190,7 +182,7 @@ pub fn straying_side(image: Image, outline: Outline, canvas: Canvas, traced: Edg
   var surrounds: [Surround?; 4] = [none, none, none, none]
   for side in Side.all {
     margin = Margin.new(image, outline, canvas, side)
-    sites = sites_between_corners(margin, traced.on(side))
+    sites = margin.sites_between_corners(traced.on(side))
     if strays_in_a_gap(margin, sites, traced.dots.map(dot => margin.locate(dot))) { return side }
     surrounds[Int(side)] = Surround.new(margin, sites)
   }
