@@ -28,11 +28,11 @@ fn dotted_floor(u: F64, v: F64, size: F64, pitch: F64 = 10.0) -> Color {
 }
 
 // Returns how many pixels the view's edge is from the canvas's.
-fn gap_in(shot: Shot, corners: Corners) -> F64 {
+fn gap_in(shot: Shot, corners: Corners, cut: HandCut = straight) -> F64 {
   canvas = Canvas { width: 1200, height: 900 }
   options = Options { long_side: 1200, max_enlargement: 2.0, search_radius: 30.0 }
   var view = List.filled(1200 * 900 * 3, u8(7))
-  straight.gap(square_up(shot.photo(), corners, canvas, options, edit view).outline).pixels
+  cut.gap(square_up(shot.photo(), corners, canvas, options, edit view).outline).pixels
 }
 
 test "a dotted border on the floor's color is kept" {
@@ -190,3 +190,13 @@ test "any plain patch is refused as a notch, though drips may lie in it" (seed: 
 }
 
 test "a drip that lies just 1% into a notch doesn't hide it" { check_notch(900) }
+
+test "a narrow floor that's dotted in even rows isn't a border, wherever its rows fall" {
+  (pitch, shift) = (each(24.0, 36.0), each(0.0, 6.0, 12.0, 18.0))
+  camera = Camera { ..overhead, width: 1280, height: 980 }
+  shot = camera.shoot_centers((u, v) => {
+    if straight.inset(u, v) < 0.0 { dotted_floor(u + shift, v + shift, 5.0, pitch) } else { dark }
+  })
+
+  expect gap_in(shot, camera.corners(), HandCut { ..straight, camera }) <= 0.5
+}
