@@ -119,7 +119,9 @@ are the edge.** So the bare ground outside them, usually 2 or 3 mm, is cut off. 
 - A patch whose dots start more than 1% in from the edge is a notch, and so is one with no dots.
 - Drips beside a dotted border can get the shot refused. With 1,000 to the square meter, that was
   about 1 simulated shot in 20 for dots 10 mm apart, and over half for dots 15 mm apart.
-- Spatter that's much thicker along the canvas than farther out can pass for a border.
+- Dots that are over 1.4% of the longer side apart need more floor outside them than that spacing.
+- Spatter that's much thicker along the canvas than farther out can pass for a border. So can a floor
+  with close, even rows of dots, if little of it is in the photo.
 - A notch or a tab in a dotted border can be missed if it's narrower than about 5% of its side.
 
 ## Hand-cut edges

@@ -3,7 +3,7 @@
 // stand for the canvas's edge.
 
 import math { pi }
-import ./steps { Chord, Place, Step, Walk }
+import ./steps { Chord, Place, Step, Walk, median }
 
 // Tips are chained at the distance within which a drip on the floor has `neighbors` others, on
 // average. Chance seldom makes a chain of `least_size`.
@@ -17,6 +17,16 @@ const rim_walks = 12
 
 // `step` is at a dot's tip, and `reach` is how many pixels of the rim it stands for, each way.
 pub data Dot { step: Step, reach: F64 }
+
+fn distance_to_nearest(tip: Step, tips: [Step], chord: Chord) -> F64? {
+  distances = tips.map(other => chord.distance(tip.place, other.place))
+  distances.filter(distance => distance > 0.0).min_by(distance => distance)
+}
+
+// Returns how many pixels it usually is from one of the tips to the nearest other.
+pub fn usual_spacing(tips: [Step], chord: Chord) -> F64? {
+  median(tips.filter_map(tip => distance_to_nearest(tip, tips, chord)))
+}
 
 // Returns the tips that are in long enough chains, each within `link` pixels of another.
 fn in_chains(take rest: List<Step>, chord: Chord, link: F64, least_size: Int) -> List<Step> {
@@ -44,10 +54,9 @@ pub fn dots_among(tips: [Step], chord: Chord, density: F64) -> List<Dot> {
   // Loose chains take in more of the drips beside them, so they're used only if they add much.
   more = loose.filter(tip => not close.has(tip))
   dots = if 3 * more.size > close.size { close + more } else { close }
-  dots.filter_map(dot => {
-    distances =
-      dots.map(other => chord.distance(dot.place, other.place)).filter(distance => distance > 0.0)
-    Dot { step: dot, reach: 0.6 * (try distances.min_by(distance => distance)) }
+  dots.filter_map(dot => Dot {
+    step: dot,
+    reach: 0.6 * (try distance_to_nearest(dot, dots, chord)),
   })
 }
 

@@ -7,7 +7,7 @@
 import random
 import ./arc { Arc }
 import ./beads { Scale, without_beads }
-import ./dot_work { dots_among, with_rim }
+import ./dot_work { dots_among, usual_spacing, with_rim }
 import ./drips { without_drips }
 import ./gaps { with_gaps_filled, with_long_pieces }
 import ./geometry { Point }
@@ -84,24 +84,33 @@ fn Search.reach(self, along: F64) -> F64 { @outermost(along) + max(@clearance, 1
 
 // Returns how far outward a strip of floor starts and ends. It's beyond any edge, or else it's what
 // can be seen of the 15 pixels that a photographer leaves beside the frame.
-fn Search.floor_strip(self, image: Image, chord: Chord, along: F64) -> (F64, F64) {
+fn Search.floor_strip(
+  self,
+  image: Image,
+  chord: Chord,
+  along: F64,
+  least_width: F64,
+) -> (F64, F64) {
   room = image.room(chord.point(Place { along, outward: 0.0 }), -chord.direction().turned())
   end = min(@reach(along), room - 3.0)
-  (min(@outermost(along), end - 10.0), end)
+  (min(@outermost(along), end - least_width), end)
 }
 
 // Returns how many drips the floor has to each square pixel. A short strip can have few by chance,
 // which would make the rest pass for dot work, so it's credited with four more.
 fn Search.drip_density(self, image: Image, chord: Chord, tips: [Step]) -> F64 {
+  // A floor with a sparse pattern mustn't seem bare because the strip falls between its rows.
+  spacing = usual_spacing(tips, chord) else 0.0
+  least_width = max(10.0, if spacing > 1.5 * @allowance { 1.2 * spacing } else { 0.0 })
   drips = tips.count(tip => {
     place = tip.place
-    (start, end) = @floor_strip(image, chord, place.along)
+    (start, end) = @floor_strip(image, chord, place.along, least_width)
     0.0 <= place.along <= 1.0 and start <= place.outward <= end
   })
 
   var width = 0.0
   for at in 0..16 {
-    (start, end) = @floor_strip(image, chord, (F64(at) + 0.5) / 16.0)
+    (start, end) = @floor_strip(image, chord, (F64(at) + 0.5) / 16.0, least_width)
     width += (end - start) / 16.0
   }
 
