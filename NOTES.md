@@ -1,32 +1,24 @@
 # Notes
 
-## Open questions
-- **Is a tiny tab of the edge's own color canvas, or a drip?** It's taken for a drip, up to the sizes
-  in README.md, so its tip can be cut off past rule 8's 1%. Otherwise spattered floors get shots refused.
-- **At the view's rim, do dots (rule 6) or flat color (rule 5) come first?** Flat color does. The outer
-  half of an outermost pixel fades to no weight, to keep the floor out, so a dot there that's much
-  smaller than that pixel is dimmed or lost. Full weight would tint the rim with the floor.
-- **Must wavy canvases be accepted on cracked or boarded floors (rule 10)?** A line that slants into
-  the edge counts as canvas, so many are refused. Passing over such lines risks cutting off real edge.
-- **Is a rare 1.1% close enough to rule 8's 1%?** It's been seen near the limit, on boards and in
-  blurred shots. Refusing sooner would also refuse more of the 0.6% waves that are meant to be accepted.
-- **Should swapped measurements be refused?** They stretch the painting. Noticing them means assuming
-  how steep a shot can be.
-
 ## Rules that must always hold
 1. The painting is never mirrored.
 2. Its proportions match the measurements to the nearest pixel.
 3. A refused shot leaves the output untouched, and crossed corners are always refused.
 4. No part of the painting is enlarged more than allowed, and the report names the worst part.
 5. An area of flat color keeps its exact value.
-6. No dot is lost, however much the photo is reduced, except at the view's very rim (above).
+6. No dot is lost, however much the photo is reduced, except in the outer half of the view's
+   outermost pixels. Flat color comes first there, so that half fades to no weight to keep the floor out.
 7. The view reaches the canvas's straight edges, and no part is made up. A painted border is kept or
    the shot is refused, within the limits in README.md. A border that runs out of the frame is refused
    with a radius above 0, naming a side that has no floor.
 8. A wavy edge never costs more of the painting, or lets in more floor, than 1% of the canvas's
    longer side, or 2 pixels of the photo if that's more. The shot is refused instead, naming the side.
-9. The misfit tells how far the whole visible edge is from the view's.
-10. A good shot is accepted, and a refusal gives a true reason.
+   A tiny tab, up to the sizes in README.md, is a drip and not part of the edge. README.md also gives
+   the rare misses.
+9. The misfit tells how far the whole visible edge is from the view's. Such a tiny tab is a drip
+   here too, and doesn't count.
+10. A good shot is accepted, and a refusal gives a true reason. A wavy canvas may be refused where a
+    crack or a board runs into its edge.
 11. A refined corner is within twice the search radius of the rough one, plus 2% of the longest side
     or 4 pixels.
 12. A bowing that the caller gives is the one that the view is made with, and no other is tried.

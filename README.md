@@ -78,7 +78,7 @@ the same zoom, so learn one for each zoom that you use.
   floor all round the canvas. A side that's within a few pixels of the frame, or past it, is refused
   with `edge_not_found`, within the limits under "Borders at the frame".
 - Name the corners as the painting should hang. The width is from the top left to the top right.
-  Measurements that are swapped aren't noticed, and stretch the painting.
+  Measurements that are swapped aren't refused, and stretch the painting.
 - Keep `search_radius` small. The edge is the **outermost** line within it, so that a painted border
   is kept. A floorboard or a hard shadow that runs beside the canvas can be taken for the edge, and
   so can a painted line if the true edge matches the floor. Show `outline.corners`, and look at the view.
@@ -152,6 +152,7 @@ A photo can't always tell a wave from something else, so there are limits:
   drips to the square meter, about 1 simulated shot in 70 was refused for that. It was 1 in 10 for a
   900 mm square whose waves were all at the 0.6%. Drips can also hide an edge's worst place, and a few
   shots in a thousand that were near the limit were accepted at up to 1.02%.
+- **Rare misses.** Near the limit, about 1.1% has been accepted on boards and in blurred shots.
 - **Bowing that isn't given.** Whatever curve the four sides share is taken for the lens's, so a wave
   as long as its side can bend the view. With waves of up to 0.6%, the inside of the painting has
   shifted by 1% of its length at 1200 by 900 mm, 3% at 1500 by 300 and 8% at 1500 by 60. If the bend
@@ -198,7 +199,8 @@ nothing of a call that aborts.
 ## What's only tested
 
 Finding the edges, notches, tabs and borders, and so the 1% limit on the real canvas and the misfit.
-Estimating the bowing, solving the perspective, that no dot is lost, that nothing is sharpened, and
+Telling dots from drips, and a border from the floor beside the frame. That the crop is at the average
+line for a given bowing. Estimating the bowing, solving the perspective, that no dot is lost, that nothing is sharpened, and
 that the number of threads doesn't change the view. So is the assumption that each pixel of the view
 draws on at least one of the photo's, which would abort the call if it were false. The tests use
 simulated cameras, with noise, blur, shadows, marked and spattered floors and wavy edges, at up to
