@@ -45,6 +45,7 @@
   its length is named.
 - If a corner would move too far, or the edges make no outline, a side of the corner that moved
   farthest is named. It's the one that moved more there.
-- Bowing beyond 0.25 isn't estimated or corrected. What's left over shows in `misfit`, and counts toward the 1%.
+- Bowing beyond 0.25 isn't estimated or corrected. What's left over shows in `misfit`, and counts
+  toward the 1%.
 - The view's outermost pixels can have a trace of the floor, where the photo's own pixels mix the two.
 - The same input always gives the same view, on any number of threads.

@@ -200,8 +200,8 @@ nothing of a call that aborts.
 
 Finding the edges, notches, tabs and borders, and so the 1% limit on the real canvas and the misfit.
 Telling dots from drips, and a border from the floor beside the frame. That the crop is at the average
-line for a given bowing. Estimating the bowing, solving the perspective, that no dot is lost, that nothing is sharpened, and
-that the number of threads doesn't change the view. So is the assumption that each pixel of the view
-draws on at least one of the photo's, which would abort the call if it were false. The tests use
-simulated cameras, with noise, blur, shadows, marked and spattered floors and wavy edges, at up to
-24 megapixels. **No real photograph has been tried.**
+line for a given bowing. Estimating the bowing, solving the perspective, that no dot is lost, that
+nothing is sharpened, and that the number of threads doesn't change the view. So is the assumption
+that each pixel of the view draws on at least one of the photo's, which would abort the call if it
+were false. The tests use simulated cameras, with noise, blur, shadows, marked and spattered floors
+and wavy edges, at up to 24 megapixels. **No real photograph has been tried.**
