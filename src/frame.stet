@@ -1,7 +1,6 @@
 // Looks for a side that has no floor between it and the photo's frame. The inside of its painted
 // border is traced then, and the border would be cut off as floor.
 
-import arrays
 import ./drift { most_moved_side }
 import ./geometry { Corners, Point }
 import ./image { Image }
@@ -55,10 +54,8 @@ fn Strip.new(
   crossings = traced.on(side).map(point => {
     room = image.room(point, outward)
     stride = outward * (min(room, widest) / 9.0)
-    colors = arrays.map(
-      [1.0, 2.0, 3.0, 4.0, 5.0, 6.0, 7.0, 8.0],
-      count => nearest_color(image, point + stride * count),
-    )
+    var colors = [Color.zero(); 8]
+    for at, edit color in colors { color = nearest_color(image, point + stride * F64(at + 1)) }
     Crossing { colors, is_at_frame: room <= widest }
   })
 
@@ -158,7 +155,7 @@ pub fn side_without_floor(
   rough: Corners,
   radius: F64,
 ) -> Side? {
-  strips = arrays.map(Side.all, side => Strip.new(image, outline, canvas, traced, side, radius))
+  strips = List.filled_by(4, at => Strip.new(image, outline, canvas, traced, Side.all[at], radius))
   for side in Side.all {
     strip = strips[Int(side)]
     if strip.stops_floor(strips[Int(side.previous())], strips[Int(side.next())])

@@ -1,7 +1,6 @@
 // Shots in which a side has no floor beside it, so that the inside of its border looks like an
 // edge.
 
-import arrays
 import random
 import /squareup { Options, square_up }
 import /src/camera { Camera, Color, Shot }
@@ -124,8 +123,9 @@ fn Framing.error(self, edit rng: random.Rng, outward: F64 = 0.0) -> F64 {
     if insets[side] >= 20.0 { return dark }
     if insets[side] >= 0.0 { return @patterns[side].color(u, v) }
     light = if 0.0 <= u <= 600.0 and v < 0.0 { 1.0 - @shadow * (v / 8.0).exp() } else { 1.0 }
-    spatter.color_at(u, v)
-      else arrays.map(floor, value => u8((F64(value) * light).to_int_clamped(0, 255)))
+    var shaded = floor
+    for edit value in shaded { value = u8((F64(value) * light).to_int_clamped(0, 255)) }
+    spatter.color_at(u, v) else shaded
   })
 
   shot.add_noise(rng.below(1000), 4)
