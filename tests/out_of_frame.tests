@@ -151,7 +151,7 @@ fn Framing.error(self, edit rng: random.Rng, outward: F64 = 0.0) -> F64 {
   worst
 }
 
-test "any borders on any sides that have no floor are refused, naming one of those" (seed: u32) {
+fn check_sides_without_floor(seed: Int) {
   var rng = random.new(seed), rooms = [0; 4]
   are_out = rng.between(1, 15)
   for at, edit room in rooms {
@@ -160,6 +160,18 @@ test "any borders on any sides that have no floor are refused, naming one of tho
 
   framing = Framing { rooms, patterns: any_patterns(edit rng) }
   expect framing.error(edit rng) fails :edge_not_found(side) and rooms[Int(side)] <= 0
+}
+
+test "any borders on any sides that have no floor are refused, naming one of those" (seed: u32) {
+  check_sides_without_floor(seed)
+}
+
+test "a dotted border at the frame is refused though its inside is traced only between the dots" {
+  check_sides_without_floor(1066)
+}
+
+test "a dotted border at the frame isn't blamed on the side next to it" {
+  check_sides_without_floor(each(1163, 1335, 1483, 1788))
 }
 
 // A dotted border ends at its dots, which are 2 pixels in from each side.
