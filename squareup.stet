@@ -353,11 +353,13 @@ fn refine(image: Image, rough: Corners, canvas: Canvas, radius: F64, bowing: F64
 
   traced = trace_edges(image, rough, radius)
   outline = fit_within_one_percent(image, traced, rough, canvas, bowing)
-  if untraced.straying_side(image, outline, canvas, traced) is some(side) {
+
+  // This comes first, since a side with no floor can leave a gap in its neighbor's trace.
+  if frame.side_without_floor(image, outline, canvas, traced, rough, radius) is some(side) {
     fail :edge_not_found(side)
   }
 
-  if frame.side_without_floor(image, outline, canvas, traced, rough, radius) is some(side) {
+  if untraced.straying_side(image, outline, canvas, traced) is some(side) {
     fail :edge_not_found(side)
   }
 

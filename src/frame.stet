@@ -16,7 +16,7 @@ const blind_strip = 5.0
 
 fn is_same(a: Color, b: Color) -> Bool { (a - b).length() <= paint_leeway }
 
-// The colors at even steps from a traced point toward the frame. They stop short of the frame if
+// The colors at even steps from a traced edge toward the frame. They stop short of the frame if
 // it's too far off for the whole way to be a border.
 data Crossing { colors: [Color; 8], is_at_frame: Bool }
 
@@ -33,7 +33,7 @@ fn show_paint(crossings: [Crossing], floor: Color) -> Bool {
   not is_same(far, floor) and not is_shadow
 }
 
-// What's outside one side of the view. `sites` and `crossings` are for its traced points, in order.
+// What's outside one side of the view. `sites` and `crossings` follow its trace, in order.
 type Strip { margin: Margin, sites: List<Site>, crossings: List<Crossing> }
 
 fn Strip.new(
@@ -51,11 +51,18 @@ fn Strip.new(
 
   // The traced line and the true edge can be on either side of the rough corners.
   widest = 2.5 * radius + blind_strip
-  crossings = traced.on(side).map(point => {
+
+  // A border's inside may be traced only between its dots, so the strip is read between the points.
+  points = traced.on(side)
+  crossings = List.filled_by(max(0, points.size - 1), at => {
+    point = (points[at] + points[at + 1]) / 2.0
     room = image.room(point, outward)
     stride = outward * (min(room, widest) / 9.0)
     var colors = [Color.zero(); 8]
-    for at, edit color in colors { color = nearest_color(image, point + stride * F64(at + 1)) }
+    for depth, edit color in colors {
+      color = nearest_color(image, point + stride * F64(depth + 1))
+    }
+
     Crossing { colors, is_at_frame: room <= widest }
   })
 
