@@ -12,15 +12,16 @@ import /src/spatter { Spatter }
 
 const red: Color = [190, 85, 45]
 
-// Shoots a canvas of 1200 by 900 with its top left corner at `origin`, at one pixel to the
-// millimeter. Its border is 20 wide, and is white apart from the top.
+// A canvas of 1200 by 900 with a border 20 wide, which is white apart from the top.
+fn bordered(u: F64, v: F64, top: Color) -> Color {
+  inset = min(min(u, 1200.0 - u), min(v, 900.0 - v))
+  if inset < 0.0 { floor } else if v < 20.0 { top } else if inset < 20.0 { white } else { dark }
+}
+
+// Shoots it with its top left corner at `origin`, at one pixel to the millimeter.
 fn shoot_at(width: i32, height: i32, origin: Point, top: Color) -> Shot {
   camera = Camera { width, height, canvas_width: F64(width), canvas_height: F64(height) }
-  camera.shoot_centers((x, y) => {
-    (u, v) = (x - origin.x, y - origin.y)
-    inset = min(min(u, 1200.0 - u), min(v, 900.0 - v))
-    if inset < 0.0 { floor } else if v < 20.0 { top } else if inset < 20.0 { white } else { dark }
-  })
+  camera.shoot_centers((x, y) => bordered(x - origin.x, y - origin.y, top))
 }
 
 fn corners_at(origin: Point, offsets: [(F64, F64); 4]) -> Corners {
@@ -67,6 +68,21 @@ test "the same border is kept with 15 pixels of floor" {
     expect has_corners(outline, corners_at(origin, exact), 0.5)
     expect outline.bowing.abs() < 0.001
   }
+}
+
+test "a border that slants out of the frame isn't taken for a shadow where it blurs into the floor" {
+  // The top left corner is 19 pixels above the frame, and the top right one is `room` below it.
+  room = each(8.0, 9.0, 10.0, 11.0)
+  camera = Camera { width: 1400, height: 1000, canvas_width: 1400.0, canvas_height: 1000.0 }
+  var shot = camera.shoot_centers((x, y) => {
+    u = x - 100.0
+    bordered(u, y + 19.0 - (room + 19.0) * u / 1200.0, red)
+  })
+
+  shot.blur(1.7)
+  offsets = [(0.0, 0.0), (1200.0, room), (1200.0, room + 900.0), (0.0, 881.0)]
+  corners = corners_at(Point { x: 100.0, y: 0.0 }, offsets)
+  expect squared_up(shot, corners) fails :edge_not_found(:top)
 }
 
 test "a photo with no floor at all is refused, unless the radius is 0" {
