@@ -98,7 +98,7 @@ rules tell them apart:
   and something else runs from the side to the frame. It's also refused if that strip is dotted over
   a tenth of its area, and three times as thickly as another side's. So a border can still be cut off
   if it's within about 24 levels of the floor's color, or has fewer dots than that, or fades outward
-  like a shadow. About 1 in 60 simulated borders that left the frame at a slant was cut off too. A
+  like a shadow. About 1 in 100 simulated borders that left the frame at a slant was cut off too. A
   floor that changes color just at a corner, close to the frame, can get a good shot refused.
 - **With no floor at all, your corners decide.** The shot is refused if all four are within the radius
   of the photo's own, and are under three fifths as far from those as the corners that were found.

@@ -24,11 +24,13 @@ data Crossing { colors: [Color; 8], is_at_frame: Bool }
 fn Crossing.near(self) -> Color { @colors[1] }
 fn Crossing.far(self) -> Color { @colors[5] }
 
-// Whether what's outside `crossings` is unlike the floor. A shadow is too, but it fades outward.
+// Whether what's outside `crossings` is unlike the floor. A shadow is too, but it has the floor's
+// hue and fades outward.
 fn show_paint(crossings: [Crossing], floor: Color) -> Bool {
   near = usual_color(crossings.map(crossing => crossing.near())) else return false
   far = usual_color(crossings.map(crossing => crossing.far())) else return false
   is_shadow = near.length() < far.length() < floor.length()
+    and is_same(far, floor * (far.length() / floor.length()))
     and (far - floor).length() < 0.9 * (near - floor).length()
   not is_same(far, floor) and not is_shadow
 }
