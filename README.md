@@ -118,7 +118,8 @@ are the edge.** So the bare ground outside them, usually 2 or 3 mm, is cut off. 
   passed over as a splash on the floor.
 - A patch whose dots start more than 1% in from the edge is a notch, and so is one with no dots.
 - Drips beside a dotted border can get the shot refused. With 1,000 to the square meter, that was
-  about 1 simulated shot in 20 for dots 10 mm apart, and over half for dots 15 mm apart.
+  about 1 simulated shot in 20 for dots 10 mm apart, and over half for dots 15 mm apart. In about 1 in
+  100 they shifted the crop by a few millimeters instead, within the 1%.
 - Dots that are over 1.4% of the longer side apart need more floor outside them than that spacing.
 - Spatter that's much thicker along the canvas than farther out can pass for a border. So can a floor
   with close, even rows of dots, if little of it is in the photo.
