@@ -1,16 +1,21 @@
 # Notes
 
+## Open questions
+- Should a trimmed margin be kept out of an *enlarged* part too? The ticket treats a part's rim as
+  the canvas's, and an enlarged view is interpolated there from up to half a pixel of the photo past
+  the rim. That's kept, so such a view should be trimmed by one more pixel of the photo.
+
 ## Rules that must always hold
 1. The painting is never mirrored.
-2. Its proportions match the measurements to the nearest pixel.
+2. Its proportions match the measurements, or those of the part that's named, to the nearest pixel.
 3. A refused shot leaves the output untouched, and crossed corners are always refused.
-4. No part of the painting is enlarged more than allowed, and the report names the worst part.
+4. Nothing in the view is enlarged more than allowed, and the report names the view's worst spot.
 5. An area of flat color keeps its exact value.
 6. No dot is lost, however much the photo is reduced, except in the outer half of the view's
    outermost pixels. Flat color comes first there, so that half fades to no weight to keep the floor out.
-7. The view reaches the canvas's straight edges, and no part is made up. A painted border is kept or
-   the shot is refused, within the limits in README.md. A border that runs out of the frame is refused
-   with a radius above 0, naming a side that has no floor.
+7. The view reaches the canvas's straight edges, or shows just the part that's named, and nothing is
+   made up. A painted border counts as canvas or the shot is refused, within the limits in README.md.
+   A border that runs out of the frame is refused with a radius above 0, naming a side that has no floor.
 8. A wavy edge never costs more of the painting, or lets in more floor, than 1% of the canvas's
    longer side, or 2 pixels of the photo if that's more. The shot is refused instead, naming the side.
    A tiny tab, up to the sizes in README.md, is a drip and not part of the edge. README.md also gives
@@ -24,6 +29,11 @@
 12. A bowing that the caller gives is the one that the view is made with, and no other is tried.
 13. What's dotted more thickly than the floor around the canvas is paint, even on the floor's color.
     A plain patch of the floor's color at the edge is a notch.
+14. A part changes nothing about how the edges are found, judged and reported. A part that's the
+    whole canvas gives the same bytes and report as no part.
+15. A size that's offered as the largest is never then refused, and gives the report that was offered.
+    One more pixel is refused for too little detail, unless it's the most that was asked for.
+16. A view is never made smaller to hide that it leaves the photo.
 
 ## Other rules
 - "Detail" means resolution, not focus. A blurred photo with enough pixels is accepted, unless its
@@ -47,5 +57,11 @@
   farthest is named. It's the one that moved more there.
 - Bowing beyond 0.25 isn't estimated or corrected. What's left over shows in `misfit`, and counts
   toward the 1%.
-- The view's outermost pixels can have a trace of the floor, where the photo's own pixels mix the two.
+- The view's outermost pixels can have a trace of the floor, where the photo's own pixels mix the two
+  or the view is enlarged. The same goes for what's just outside a part.
+- The largest size is chosen by detail alone. It's refused as outside the photo if that view leaves
+  the photo, or if more was asked for and the view with one more pixel does. That a still larger view
+  would leave it doesn't matter.
+- Rarely, a view has enough detail where a smaller one doesn't. If the size asked for is accepted,
+  it's the largest size even then. Otherwise a smallest view with too little detail gives its refusal.
 - The same input always gives the same view, on any number of threads.
