@@ -13,7 +13,7 @@ import ./src/mapping { Mapping }
 import ./src/outline { Edges, Outline }
 import ./src/refusal { Refusal, Side }
 import ./src/resample
-import ./src/sizing { Canvas, ViewSize }
+import ./src/sizing { Canvas, Part, ViewSize }
 import ./src/steps { Chord }
 import ./src/untraced
 
@@ -50,6 +50,15 @@ export fn view_size(canvas: Canvas, long_side: i32) -> ViewSize fails Refusal {
   claim if succeeds { sizing.is_in_proportion(result, canvas, long_side) }
 
   sizing.view_size(canvas, long_side) else fail :bad_size
+}
+
+// Returns the size of a view of `part` that has `long_side` pixels along the part's longer side.
+export fn part_view_size(canvas: Canvas, part: Part, long_side: i32) -> ViewSize fails Refusal {
+  spec shape = Canvas { width: part.width, height: part.height }
+  claim succeeds == (canvas.has(part) and sizing.view_size(shape, long_side) is not none)
+  claim if succeeds { sizing.is_in_proportion(result, shape, long_side) }
+
+  sizing.part_view_size(canvas, part, long_side) else fail :bad_size
 }
 
 // Fills `output` with a straight-on view of the canvas, or leaves it untouched and says why. The

@@ -4,6 +4,18 @@
 // left corner to the top right one.
 pub data Canvas { width: i32, height: i32 }
 
+// A rectangle of the canvas, in the measurements' unit. `left` and `top` are from the canvas's top
+// left corner, as it should hang.
+pub data Part { left: i32, top: i32, width: i32, height: i32 }
+
+pub fn Part.measurements(self) -> Canvas { Canvas { width: @width, height: @height } }
+
+// Whether a part has some area, and none of it is past the canvas.
+pub spec fn Canvas.has(self, part: Part) -> Bool {
+  0 <= part.left < part.left + part.width <= @width
+    and 0 <= part.top < part.top + part.height <= @height
+}
+
 // A count of pixels along one side of a picture.
 pub type Extent = i32 where it >= 1
 
@@ -46,6 +58,15 @@ pub fn view_size(canvas: Canvas, long_side: i32) -> ViewSize? {
     width: try to_pixels(canvas.width, longest, long_side),
     height: try to_pixels(canvas.height, longest, long_side),
   }
+}
+
+// A part is sized as a canvas of its own measurements would be.
+pub fn part_view_size(canvas: Canvas, part: Part, long_side: i32) -> ViewSize? {
+  claim result == if canvas.has(part) { view_size(part.measurements(), long_side) } else { none }
+
+  if part.left < 0 or Int(part.left) + Int(part.width) > canvas.width { return none }
+  if part.top < 0 or Int(part.top) + Int(part.height) > canvas.height { return none }
+  view_size(part.measurements(), long_side)
 }
 
 fn to_pixels(length: i32, longest: i32, long_side: Extent) -> Extent? {

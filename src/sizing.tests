@@ -19,3 +19,25 @@ test "a size that makes no picture is refused" {
   expect pixels(each(0, -900), each(600, -600), each(100, -100)) is none
   expect pixels(900, 600, each(0, -1)) is none
 }
+
+fn part_pixels(left: i32, top: i32, width: i32, height: i32, long_side: i32) -> (Int, Int)? {
+  canvas = Canvas { width: 1200, height: 900 }
+  size = try part_view_size(canvas, Part { left, top, width, height }, long_side)
+  (size.width, size.height)
+}
+
+test part_pixels {
+  20, 20, 1160, 860, 290                => (290, 215)
+  100, 200, 300, 400, 40                => (30, 40)
+  800, 650, 400, 250, 100               => (100, 63)
+  0, 0, 1200, 1, 600                    => (600, 1)
+  0, 0, 1200, 1, 599                    => none
+  801, 650, 400, 250, 100               => none
+  800, 651, 400, 250, 100               => none
+  -1, 0, 100, 100, 100                  => none
+  0, -1, 100, 100, 100                  => none
+  0, 0, 0, 0, 100                       => none
+  500, 500, -100, -100, 100             => none
+  2_147_483_647, 0, 2, 2, 100           => none
+  0, 2, 2, 2_147_483_647, 2_147_483_647 => none
+}
