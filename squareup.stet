@@ -9,7 +9,7 @@ import ./src/frame
 import ./src/geometry { Corners, Point }
 import ./src/image { Image, Photo }
 import ./src/lens { Lens }
-import ./src/mapping { Mapping }
+import ./src/mapping { Mapping, Region }
 import ./src/outline { Edges, Outline }
 import ./src/refusal { Refusal, Side }
 import ./src/resample
@@ -21,7 +21,7 @@ import ./src/untraced
 must only panic explicitly
 
 pub data Options {
-  // How many pixels the view has along the canvas's longer side.
+  // How many pixels the view has along the longer side of the canvas, or of its part.
   long_side: i32,
   // The most that any part of the photo may be enlarged. With 1, none is.
   max_enlargement: F64,
@@ -31,6 +31,9 @@ pub data Options {
   // The lens's bowing as an Outline measures it, from -0.25 to 0.25, if it's known. Otherwise it's
   // estimated from the edges, or taken to be 0 if the radius is 0.
   bowing: F64? = none,
+  // The rectangle to show, if it isn't the whole canvas. The corners and the measurements are still
+  // the whole canvas's.
+  part: Part? = none,
 }
 
 pub data Report {
@@ -61,9 +64,9 @@ export fn part_view_size(canvas: Canvas, part: Part, long_side: i32) -> ViewSize
   sizing.part_view_size(canvas, part, long_side) else fail :bad_size
 }
 
-// Fills `output` with a straight-on view of the canvas, or leaves it untouched and says why. The
-// view has the size that `view_size` gives and the photo's channels, and its rows aren't padded.
-// `output` mustn't overlap the photo.
+// Fills `output` with a straight-on view of the canvas or its part, or leaves it untouched and says
+// why. The view has the size that `view_size` or `part_view_size` gives and the photo's channels,
+// and its rows aren't padded. `output` mustn't overlap the photo.
 export fn square_up(
   photo: Photo,
   corners: Corners,
@@ -71,10 +74,13 @@ export fn square_up(
   options: Options,
   edit output: [u8],
 ) -> Report fails Refusal {
+  spec shape = named_shape(canvas, options)
+  spec named = named_region(canvas, options)
+
   claim if fails { output == old output }
   claim if corners.are_crossed() { fails }
   claim if succeeds {
-    sizing.is_in_proportion(result.size, canvas, options.long_side)
+    sizing.is_in_proportion(result.size, shape, options.long_side)
   }
 
   claim if succeeds { result.outline.corners.winding() is :clockwise }
@@ -83,23 +89,34 @@ export fn square_up(
   }
 
   claim if succeeds {
-    Image.of(photo) is some(seen) and names_least_detailed(seen, result)
+    Image.of(photo) is some(seen) and names_least_detailed(seen, named, result)
   }
 
   claim if succeeds {
-    Image.of(photo) is some(seen) and is_unmirrored(seen, result)
+    Image.of(photo) is some(seen) and is_unmirrored(seen, named, result)
   }
 
-  claim if succeeds { Image.of(photo) is some(seen) and is_spaced(seen, result) }
+  claim if succeeds {
+    Image.of(photo) is some(seen) and is_spaced(seen, named, result)
+  }
 
   claim if succeeds {
-    Image.of(photo) is some(seen) and keeps_flat_color(output, seen, result)
+    Image.of(photo) is some(seen) and keeps_flat_color(output, seen, named, result)
   }
 
   // The claims above are about a view that's made with the outline's bowing.
   claim if succeeds and options.bowing is some(given) { identical(result.outline.bowing, given) }
 
-  // The view keeps within 1% of the edges as they were traced. That they're the canvas's is tested.
+  // The edges are found and judged as they are with no part.
+  spec no_part = Options { ..options, part: none }
+  claim if succeeds {
+    Image.of(photo) is some(seen)
+      and outline_of(seen, corners, canvas, no_part) returns found
+      and identical(result.outline, found)
+  }
+
+  // The outline keeps within 1% of the edges as they were traced. That they're the canvas's is
+  // tested.
   claim if succeeds and options.search_radius != 0.0 {
     Image.of(photo) is some(seen)
       and trace_edges(seen, corners, options.search_radius) returns traced
@@ -125,8 +142,8 @@ export fn square_up(
   // With exact corners, a shot that's inside the photo and has enough detail is accepted.
   claim if fault is none and options.search_radius == 0.0 {
     Image.of(photo) is some(seen)
-      and sizing.view_size(canvas, options.long_side) is some(asked)
-      and if is_good_shot(seen, as_given(corners, options), asked, options.max_enlargement) {
+      and sizing.view_size(shape, options.long_side) is some(asked)
+      and if is_good_shot(seen, as_given(corners, options), named, asked, options.max_enlargement) {
         succeeds
       }
   }
@@ -134,16 +151,17 @@ export fn square_up(
   // Once there's an outline, a good shot is accepted, and any other is refused for a true reason.
   claim if fault is none
       and Image.of(photo) is some(seen)
-      and sizing.view_size(canvas, options.long_side) is some(asked)
+      and sizing.view_size(shape, options.long_side) is some(asked)
       and outline_of(seen, corners, canvas, options) returns found {
-    (if is_good_shot(seen, found, asked, options.max_enlargement) { succeeds })
+    (if is_good_shot(seen, found, named, asked, options.max_enlargement) { succeeds })
       and (if fails reason {
-        is_true_reason(reason, seen, found, asked, options.max_enlargement)
+        is_true_reason(reason, seen, found, named, asked, options.max_enlargement)
       })
   }
 
   image = Image.of(photo) else fail :bad_photo
-  size = view_size(canvas, options.long_side)
+  part = options.part else canvas.whole()
+  size = part_view_size(canvas, part, options.long_side)
   if not 0.0 < options.max_enlargement < F64.infinity() { fail :bad_options }
   if not 0.0 <= options.search_radius < F64.infinity() { fail :bad_options }
   if options.bowing is some(given) and not given.abs() <= lens.max_bowing { fail :bad_options }
@@ -155,13 +173,25 @@ export fn square_up(
   check_winding(corners)
 
   outline = outline_of(image, corners, canvas, options)
-  report = survey(image, outline, size, options.max_enlargement)
-  fill(image, report, edit output)
+  region = Region.new(part, canvas)
+  report = survey(image, outline, region, size, options.max_enlargement)
+  fill(image, region, report, edit output)
   report
 }
 
 // Returns the reason for a refusal, in words for the photographer.
 export fn explain(reason: Refusal) -> Text { "{reason}" }
+
+// The proportions and the place of what a request asks to see.
+spec fn named_shape(canvas: Canvas, options: Options) -> Canvas {
+  part = options.part else return canvas
+  Canvas { width: part.width, height: part.height }
+}
+
+spec fn named_region(canvas: Canvas, options: Options) -> Region {
+  whole = Part { left: 0, top: 0, width: canvas.width, height: canvas.height }
+  Region.new(options.part else whole, canvas)
+}
 
 // Returns the first thing that's wrong with a request, before any pixel is looked at.
 spec fn fault_in(
@@ -172,7 +202,8 @@ spec fn fault_in(
   output_size: Int,
 ) -> Refusal? {
   if not photo.is_valid() { return :bad_photo }
-  size = sizing.view_size(canvas, options.long_side) else return :bad_size
+  if options.part is some(part) and not canvas.has(part) { return :bad_size }
+  size = sizing.view_size(named_shape(canvas, options), options.long_side) else return :bad_size
   if not (options.max_enlargement > 0.0 and options.max_enlargement.is_finite()) {
     return :bad_options
   }
@@ -201,8 +232,14 @@ spec fn fault_in(
 }
 
 // Whether every pixel of the view is in the photo, and none is enlarged more than `limit`.
-spec fn is_good_shot(image: Image, outline: Outline, size: ViewSize, limit: F64) -> Bool {
-  mapping = mapping_of(image, outline, size)
+spec fn is_good_shot(
+  image: Image,
+  outline: Outline,
+  region: Region,
+  size: ViewSize,
+  limit: F64,
+) -> Bool {
+  mapping = mapping_of(image, outline, region, size)
   every y in 0..Int(size.height) {
     every x in 0..Int(size.width) { detail.is_within(image, mapping, size, x, y, limit) }
   }
@@ -212,57 +249,64 @@ spec fn is_true_reason(
   reason: Refusal,
   image: Image,
   outline: Outline,
+  region: Region,
   size: ViewSize,
   limit: F64,
 ) -> Bool {
   match reason {
-    :outside_photo => not detail.is_in_photo(image, mapping_of(image, outline, size), size)
+    :outside_photo => not detail.is_in_photo(image, mapping_of(image, outline, region, size), size)
     :too_little_detail(spot) => spot.enlargement > limit
-      and names_least_detailed(image, Report { size, outline, least_detailed: spot })
+      and names_least_detailed(image, region, Report { size, outline, least_detailed: spot })
     else => false
   }
 }
 
-fn survey(image: Image, outline: Outline, size: ViewSize, limit: F64) -> Report fails Refusal {
+fn survey(image: Image, outline: Outline, region: Region, size: ViewSize, limit: F64) -> Report
+    fails Refusal {
   require 0.0 < limit < F64.infinity()
-  claim if is_good_shot(image, outline, size, limit) { succeeds }
-  claim if fails reason { is_true_reason(reason, image, outline, size, limit) }
+  claim if is_good_shot(image, outline, region, size, limit) { succeeds }
+  claim if fails reason { is_true_reason(reason, image, outline, region, size, limit) }
   claim if succeeds {
     identical(result.outline, outline)
       and result.size == size
       and result.least_detailed.enlargement - rounding_allowance <= limit
-      and names_least_detailed(image, result)
-      and is_unmirrored(image, result)
-      and is_spaced(image, result)
+      and names_least_detailed(image, region, result)
+      and is_unmirrored(image, region, result)
+      and is_spaced(image, region, result)
   }
 
-  mapping = mapping_of(image, outline, size)
+  mapping = mapping_of(image, outline, region, size)
   least_detailed = detail.least_detailed(image, mapping, size) else fail :outside_photo
   if not is_allowed(least_detailed.enlargement, limit) { fail :too_little_detail(least_detailed) }
 
   report = Report { size, outline, least_detailed }
-  proof is_sound(image, report)
+  proof is_sound(image, region, report)
   report
 }
 
-fn fill(image: Image, report: Report, edit view: [u8]) {
+fn fill(image: Image, region: Region, report: Report, edit view: [u8]) {
   require view.size == Int(report.size.width) * Int(report.size.height) * image.channels
-  claim keeps_flat_color(view, image, report)
+  claim keeps_flat_color(view, image, region, report)
 
-  resample.render(image, mapping_of(image, report.outline, report.size), report.size, edit view)
+  resample.render(
+    image,
+    mapping_of(image, report.outline, region, report.size),
+    report.size,
+    edit view,
+  )
 }
 
 fn is_allowed(enlargement: F64, limit: F64) -> Bool {
   enlargement != F64.infinity() and enlargement - rounding_allowance <= limit
 }
 
-fn mapping_of(image: Image, outline: Outline, size: ViewSize) -> Mapping {
-  Mapping.new(outline.corners, Lens.new(image.width, image.height, outline.bowing), size)
+fn mapping_of(image: Image, outline: Outline, region: Region, size: ViewSize) -> Mapping {
+  Mapping.new(outline.corners, Lens.new(image.width, image.height, outline.bowing), size, region)
 }
 
 // Whether every pixel of the view is in the photo, and none is enlarged more than the one reported.
-spec fn names_least_detailed(image: Image, report: Report) -> Bool {
-  mapping = mapping_of(image, report.outline, report.size)
+spec fn names_least_detailed(image: Image, region: Region, report: Report) -> Bool {
+  mapping = mapping_of(image, report.outline, region, report.size)
   worst = report.least_detailed
   detail.is_true_spot(worst, mapping, report.size) and every y in 0..Int(report.size.height) {
     every x in 0..Int(report.size.width) {
@@ -271,8 +315,8 @@ spec fn names_least_detailed(image: Image, report: Report) -> Bool {
   }
 }
 
-spec fn is_unmirrored(image: Image, report: Report) -> Bool {
-  mapping = mapping_of(image, report.outline, report.size)
+spec fn is_unmirrored(image: Image, region: Region, report: Report) -> Bool {
+  mapping = mapping_of(image, report.outline, region, report.size)
   every y in 0..Int(report.size.height) {
     every x in 0..Int(report.size.width) { detail.is_unmirrored(mapping, report.size, x, y) }
   }
@@ -280,8 +324,8 @@ spec fn is_unmirrored(image: Image, report: Report) -> Bool {
 
 // Whether no two neighbors in the view come from so close together in the photo that they're
 // enlarged more than is reported.
-spec fn is_spaced(image: Image, report: Report) -> Bool {
-  mapping = mapping_of(image, report.outline, report.size)
+spec fn is_spaced(image: Image, region: Region, report: Report) -> Bool {
+  mapping = mapping_of(image, report.outline, region, report.size)
   every y in 0..Int(report.size.height) {
     every x in 0..Int(report.size.width) {
       detail.is_spaced(mapping, report.size, x, y, report.least_detailed.enlargement)
@@ -289,11 +333,12 @@ spec fn is_spaced(image: Image, report: Report) -> Bool {
   }
 }
 
-proof fn is_sound(image: Image, report: Report) {
-  require names_least_detailed(image, report), report.least_detailed.enlargement != F64.infinity()
-  claim is_unmirrored(image, report) and is_spaced(image, report)
+proof fn is_sound(image: Image, region: Region, report: Report) {
+  require names_least_detailed(image, region, report),
+    report.least_detailed.enlargement != F64.infinity()
+  claim is_unmirrored(image, region, report) and is_spaced(image, region, report)
 
-  mapping = mapping_of(image, report.outline, report.size)
+  mapping = mapping_of(image, report.outline, region, report.size)
   limit = report.least_detailed.enlargement
   prove every y in 0..Int(report.size.height) {
     every x in 0..Int(report.size.width) {
@@ -305,12 +350,12 @@ proof fn is_sound(image: Image, report: Report) {
   }
 }
 
-spec fn keeps_flat_color(view: [u8], image: Image, report: Report) -> Bool {
+spec fn keeps_flat_color(view: [u8], image: Image, region: Region, report: Report) -> Bool {
   opaque
 
   size = report.size
   row_size = size.width * image.channels
-  mapping = mapping_of(image, report.outline, size)
+  mapping = mapping_of(image, report.outline, region, size)
   view.size == size.height * row_size and every y in 0..Int(size.height) {
     resample.keeps_flat_color(view.chunk(y, row_size), image, mapping, size, y)
   }

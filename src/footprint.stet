@@ -14,8 +14,8 @@ import ./sizing { ViewSize }
 type Tent { gradient: Point, reach_before: F64, reach_after: F64, rise: F64, fall: F64 }
 
 inline fn Tent.new(gradient: Point, position: Int, count: Int) -> Tent {
-  // A tent stops at the canvas's edge, to keep the floor out. But it always reaches as far as one
-  // of the photo's pixels, so that an enlarged view is interpolated between them.
+  // A tent stops at the view's edge, to keep out the floor or a trimmed margin. But it always
+  // reaches as far as one of the photo's pixels, so that an enlarged view is interpolated.
   photo_pixel = gradient.length()
   reach_before = max(if position == 0 { 0.5 } else { 1.0 }, photo_pixel)
   reach_after = max(if position == count - 1 { 0.5 } else { 1.0 }, photo_pixel)

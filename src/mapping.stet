@@ -2,15 +2,33 @@
 
 import ./geometry { Corners, Patch, Point }
 import ./lens { Lens }
-import ./sizing { ViewSize }
+import ./sizing { Canvas, Part, ViewSize }
+
+// What a view shows, in shares of the canvas's width and height. `start` is its top left corner.
+pub data Region { start: Point, extent: Point }
+
+const whole_canvas = Region { start: Point { x: 0.0, y: 0.0 }, extent: Point { x: 1.0, y: 1.0 } }
+
+pub fn Region.new(part: Part, canvas: Canvas) -> Region {
+  (width, height) = (F64(canvas.width), F64(canvas.height))
+  Region {
+    start: Point { x: F64(part.left) / width, y: F64(part.top) / height },
+    extent: Point { x: F64(part.width) / width, y: F64(part.height) / height },
+  }
+}
 
 // A perfect lens would show the view's point p at
 // `(origin + across * p.x + down * p.y) / (1 + recession.dot(p))`.
 pub type Mapping { origin: Point, across: Point, down: Point, recession: Point, lens: Lens }
 
-// Solves the perspective that takes the view's corners to `corners`, which are as the photo has
-// them. The formula is Heckbert's, for a unit square.
-pub fn Mapping.new(corners: Corners, lens: Lens, size: ViewSize) -> Mapping {
+// Solves the perspective that takes the canvas's corners to `corners`, which are as the photo has
+// them, for a view of `region`. The formula is Heckbert's, for a unit square.
+pub fn Mapping.new(
+  corners: Corners,
+  lens: Lens,
+  size: ViewSize,
+  region: Region = whole_canvas,
+) -> Mapping {
   a = lens.straighten(corners.top_left)
   b = lens.straighten(corners.top_right)
   c = lens.straighten(corners.bottom_right)
@@ -18,12 +36,16 @@ pub fn Mapping.new(corners: Corners, lens: Lens, size: ViewSize) -> Mapping {
 
   taper = a - b + c - d  // This is zero for a parallelogram.
   recession = Point { x: taper.cross(d - c), y: (b - c).cross(taper) } / (b - c).cross(d - c)
+  (across, down) = (b - a + b * recession.x, d - a + d * recession.y)
 
-  (width, height) = (F64(size.width), F64(size.height))
+  // Every term is divided by the depth of the region's corner, so that the divisor is 1 there.
+  depth = 1.0 + recession.dot(region.start)
+  width = F64(size.width) / region.extent.x * depth
+  height = F64(size.height) / region.extent.y * depth
   Mapping {
-    origin: a,
-    across: (b - a + b * recession.x) / width,
-    down: (d - a + d * recession.y) / height,
+    origin: (a + across * region.start.x + down * region.start.y) / depth,
+    across: across / width,
+    down: down / height,
     recession: Point { x: recession.x / width, y: recession.y / height },
     lens,
   }

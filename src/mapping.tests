@@ -19,3 +19,15 @@ test "each pixel of the view maps to where a camera shows that part of the canva
     expect (patch.down - camera.shows(u, v + 0.5) + camera.shows(u, v - 0.5)).length() < 1e-4
   }
 }
+
+test "each pixel of a part's view maps to where a camera shows it" {
+  camera = Camera { zoom: 0.8, tilt: 35.0, spin: each(20.0, 200.0), bowing: each(-0.1, 0.2) }
+  part = Part { left: 90, top: 30, width: 50, height: 80 }
+  region = Region.new(part, Canvas { width: 160, height: 120 })
+  lens = Lens.new(camera.width, camera.height, camera.bowing)
+  mapping = Mapping.new(camera.corners(), lens, ViewSize { width: 25, height: 40 }, region)
+  for (x, y) in [(0, 0), (24, 0), (24, 39), (0, 39), (7, 22)] {
+    truth = camera.shows(F64(91 + 2 * x), F64(31 + 2 * y))
+    expect (mapping.patch(x, y).center - truth).length() < 1e-6
+  }
+}

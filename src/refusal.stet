@@ -24,7 +24,7 @@ pub type Refusal =
   | crossed_corners
   // The corners run counterclockwise, which would mirror the painting.
   | mirrored_corners
-  // A corner, or some other part of the canvas, isn't in the photo.
+  // A rough corner, or some of what the view would show, isn't in the photo.
   | outside_photo
   // No clear edge was found near the rough corners of this side, or the edge wanders too far to be
   // cropped at a straight line, or meets the next one too far from the rough corner, or has no

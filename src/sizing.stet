@@ -8,6 +8,8 @@ pub data Canvas { width: i32, height: i32 }
 // left corner, as it should hang.
 pub data Part { left: i32, top: i32, width: i32, height: i32 }
 
+pub fn Canvas.whole(self) -> Part { Part { left: 0, top: 0, width: @width, height: @height } }
+
 pub fn Part.measurements(self) -> Canvas { Canvas { width: @width, height: @height } }
 
 // Whether a part has some area, and none of it is past the canvas.

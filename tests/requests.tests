@@ -1,0 +1,98 @@
+// Requests for views of a 1200 by 900 canvas in an 1800 by 1200 photo, which several tests share.
+
+import /squareup { Options, Report, part_view_size, square_up }
+import /src/camera { Color, Shot }
+import /src/geometry { Corners, Point }
+import /src/hand_cut { floor }
+import /src/image { Photo }
+import /src/sizing { Canvas, Part, ViewSize }
+
+pub fn corners_at(places: [(Int, Int); 4]) -> Corners {
+  points = places.map(((x, y)) => Point { x: F64(x), y: F64(y) })
+  [top_left, top_right, bottom_right, bottom_left] = points else never
+  Corners { top_left, top_right, bottom_right, bottom_left }
+}
+
+pub fn part_at(left: i32, top: i32, width: i32, height: i32) -> Part {
+  Part { left, top, width, height }
+}
+
+pub const overhead = corners_at([(300, 150), (1500, 150), (1500, 1050), (300, 1050)])
+
+pub data Request {
+  corners: Corners = overhead,
+  canvas: Canvas = Canvas { width: 1200, height: 900 },
+  part: Part? = none,
+  long_side: i32,
+  max_enlargement: F64 = 1.0,
+  search_radius: F64 = 0.0,
+  bowing: F64? = none,
+}
+
+pub const tilted = Request {
+  corners: corners_at([(620, 200), (1200, 230), (1700, 1000), (100, 1040)]),
+  long_side: 400,
+  bowing: 0.08,
+}
+
+pub const near_part = part_at(300, 600, 600, 300)
+pub const far_part = part_at(300, 0, 600, 300)
+
+// The corners are the photo's own, so the sides bow out of the frame.
+pub const bowed_out = Request {
+  corners: corners_at([(0, 0), (1800, 0), (1800, 1200), (0, 1200)]),
+  long_side: 400,
+  bowing: 0.1,
+}
+
+pub const bad_parts = [
+  part_at(801, 650, 400, 250),
+  part_at(800, 651, 400, 250),
+  part_at(-1, 0, 100, 100),
+  part_at(0, 0, 0, 0),
+  part_at(500, 500, -100, -100),
+  part_at(2_147_483_647, 0, 2, 2),
+]
+
+fn Request.options(self) -> Options {
+  Options {
+    long_side: @long_side,
+    max_enlargement: @max_enlargement,
+    search_radius: @search_radius,
+    bowing: @bowing,
+    part: @part,
+  }
+}
+
+pub data View { report: Report, pixels: List<u8> }
+
+// A refusal has to leave the output untouched.
+pub fn Request.view(self, photo: Photo) -> View {
+  size = part_view_size(@canvas, @part else @canvas.whole(), @long_side) catch _ {
+    ViewSize { width: 100, height: 100 }  // It's left to `square_up` to refuse this too.
+  }
+
+  var pixels = List.filled(Int(size.width) * Int(size.height) * Int(photo.channels), u8(7))
+  report = square_up(photo, @corners, @canvas, @options(), edit pixels) catch reason {
+    expect pixels.all(value => value == 7)
+    fail reason
+  }
+
+  View { report, pixels }
+}
+
+pub const cream: Color = [245, 240, 225]
+pub const ground: Color = [28, 22, 20]
+
+// The canvas lies at the `overhead` corners, and has a cream margin of 20 pixels.
+pub fn margin_shot() -> Shot {
+  var pixels = List<u8>()
+  for y in 0..1200 {
+    for x in 0..1800 {
+      inset = min(min(x - 300, 1499 - x), min(y - 150, 1049 - y))
+      pixels.extend(if inset < 0 { floor } else if inset < 20 { cream } else { ground })
+    }
+  }
+
+  Shot { pixels, width: 1800, height: 1200 }
+}
