@@ -2,7 +2,7 @@
 
 import parallel
 import ./src/crop { Crop }
-import ./src/detail { Spot }
+import ./src/detail { Spot, is_allowed, rounding_allowance }
 import ./src/drift
 import ./src/edge
 import ./src/frame
@@ -43,9 +43,6 @@ pub data Report {
   // Where the photo had the fewest pixels for the view.
   least_detailed: Spot,
 }
-
-// Without this, rounding could refuse a shot that needs exactly the enlargement that's allowed.
-const rounding_allowance = 1e-9
 
 // Returns the size of a view that has `long_side` pixels along the canvas's longer side.
 export fn view_size(canvas: Canvas, long_side: i32) -> ViewSize fails Refusal {
@@ -294,10 +291,6 @@ fn fill(image: Image, region: Region, report: Report, edit view: [u8]) {
     report.size,
     edit view,
   )
-}
-
-fn is_allowed(enlargement: F64, limit: F64) -> Bool {
-  enlargement != F64.infinity() and enlargement - rounding_allowance <= limit
 }
 
 fn mapping_of(image: Image, outline: Outline, region: Region, size: ViewSize) -> Mapping {

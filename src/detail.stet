@@ -11,6 +11,13 @@ import ./sizing { ViewSize }
 // view's pixels one of the photo's has to cover there, in the direction that's stretched most.
 pub data Spot { column: Int, row: Int, in_photo: Point, enlargement: F64 }
 
+// Without this, rounding could refuse a shot that needs exactly the enlargement that's allowed.
+pub const rounding_allowance = 1e-9
+
+pub fn is_allowed(enlargement: F64, limit: F64) -> Bool {
+  enlargement != F64.infinity() and enlargement - rounding_allowance <= limit
+}
+
 // No allowance is enough for a patch that's mirrored, or squashed to a line.
 pub inline fn enlargement(patch: Patch) -> F64 {
   claim result >= 0.0

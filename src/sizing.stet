@@ -71,6 +71,17 @@ pub fn part_view_size(canvas: Canvas, part: Part, long_side: i32) -> ViewSize? {
   view_size(part.measurements(), long_side)
 }
 
+// Returns the fewest pixels along the longer side that leave one on the shorter.
+pub fn least_long_side(canvas: Canvas) -> Extent {
+  require canvas.width >= 1, canvas.height >= 1
+  claim every long_side: i32 {
+    (view_size(canvas, long_side) is not none) == (long_side >= result)
+  }
+
+  (longest, shortest) = (max(canvas.width, canvas.height), min(canvas.width, canvas.height))
+  i32(Int(longest).ceil_div(2 * Int(shortest)))
+}
+
 fn to_pixels(length: i32, longest: i32, long_side: Extent) -> Extent? {
   require 1 <= length <= longest
 

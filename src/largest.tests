@@ -1,0 +1,62 @@
+import random
+import ./camera { Camera }
+import ./sizing { Part }
+
+fn search_of(camera: Camera, part: Part) -> Search {
+  Search {
+    corners: camera.corners(),
+    lens: Lens.new(camera.width, camera.height, camera.bowing),
+    region: Region.new(part, Canvas { width: 160, height: 120 }),
+    shape: part.measurements(),
+    max_enlargement: 1.0,
+  }
+}
+
+fn Search.worst_enlargement(self, long_side: i32) -> F64 {
+  size = sizing.view_size(@shape, long_side) else never
+  mapping = @mapping(size)
+  var worst = 0.0
+  for row in 0..Int(size.height) {
+    for column in 0..Int(size.width) {
+      worst = max(worst, spot_at(mapping, size, column, row).enlargement)
+    }
+  }
+
+  worst
+}
+
+test "a view may grow until its shorter side is rounded up" {
+  search = search_of(Camera { tilt: 40.0 }, Part { left: 0, top: 57, width: 160, height: 5 })
+  expect search.long_side(each(i32(111), 112, 65_535)) == 111  // 112 by 3.5 would have four rows.
+  expect search.long_side(110) == 110
+}
+
+test "a worst pixel that falls between a glance's lines is found" {
+  // A pincushion is least detailed in the middle.
+  camera = Camera { bowing: -0.25, tilt: 10.0, spin: 7.0 }
+  strip = search_of(camera, Part { left: 3, top: 57, width: 150, height: 1 })
+  search = Search { ..strip, max_enlargement: strip.worst_enlargement(1000) - 1e-6 }
+  found = search.long_side(65_535)
+  expect search.passes_a_glance(found + 1)
+  expect search.worst_enlargement(found) <= search.max_enlargement
+  expect search.worst_enlargement(found + 1) > search.max_enlargement
+}
+
+test "the size that's found has enough detail, and the next hasn't" (seed: u32) {
+  var rng = random.new(seed)
+  camera = Camera {
+    zoom: 0.8,
+    tilt: 30.0 * rng.float(),
+    spin: 360.0 * rng.float(),
+    bowing: 0.5 * rng.float() - 0.25,
+  }
+
+  (width, height) = (i32(rng.between(1, 100)), i32(rng.between(1, 100)))
+  search = search_of(camera, Part { left: 30, top: 10, width, height })
+  found = search.long_side(65_535)
+  if search.worst_enlargement(found) <= 1.0 {
+    expect search.worst_enlargement(found + 1) > 1.0
+  } else {
+    expect sizing.view_size(search.shape, found - 1) is none
+  }
+}
