@@ -8,6 +8,7 @@ import ./src/edge
 import ./src/frame
 import ./src/geometry { Corners, Point }
 import ./src/image { Image, Photo }
+import ./src/largest { Search }
 import ./src/lens { Lens }
 import ./src/mapping { Mapping, Region }
 import ./src/outline { Edges, Outline }
@@ -159,21 +160,42 @@ export fn square_up(
   image = Image.of(photo) else fail :bad_photo
   part = options.part else canvas.whole()
   size = part_view_size(canvas, part, options.long_side)
-  if not 0.0 < options.max_enlargement < F64.infinity() { fail :bad_options }
-  if not 0.0 <= options.search_radius < F64.infinity() { fail :bad_options }
-  if options.bowing is some(given) and not given.abs() <= lens.max_bowing { fail :bad_options }
+  check_options(options)
   if i128(size.width) * i128(size.height) * i128(image.channels) != output.size {
     fail :bad_output_size
   }
 
-  if not corners.in_order().all(corner => image.contains(corner)) { fail :outside_photo }
-  check_winding(corners)
+  check_corners(image, corners)
 
   outline = outline_of(image, corners, canvas, options)
   region = Region.new(part, canvas)
   report = survey(image, outline, region, size, options.max_enlargement)
   fill(image, region, report, edit output)
   report
+}
+
+// Returns the report for the largest view that the shot allows. `options.long_side` is the most
+// that's wanted, up to 65,535. To make that view, set it to the longer side of the report's size.
+// A view is only made smaller for want of detail, and never to keep it in the photo.
+export fn largest_size(photo: Photo, corners: Corners, canvas: Canvas, options: Options) -> Report
+    fails Refusal {
+  image = Image.of(photo) else fail :bad_photo
+  part = options.part else canvas.whole()
+  if options.long_side > 65_535 { fail :bad_size }
+  _ = part_view_size(canvas, part, options.long_side)
+  check_options(options)
+  check_corners(image, corners)
+
+  outline = outline_of(image, corners, canvas, options)
+  region = Region.new(part, canvas)
+  survey_largest(
+    image,
+    outline,
+    region,
+    part.measurements(),
+    options.long_side,
+    options.max_enlargement,
+  )
 }
 
 // Returns the reason for a refusal, in words for the photographer.
@@ -281,6 +303,40 @@ fn survey(image: Image, outline: Outline, region: Region, size: ViewSize, limit:
   report
 }
 
+fn survey_largest(
+  image: Image,
+  outline: Outline,
+  region: Region,
+  shape: Canvas,
+  most: i32,
+  limit: F64,
+) -> Report fails Refusal {
+  proved require sizing.view_size(shape, most) is not none
+
+  long_side = search_of(image, outline, region, shape, limit).long_side(most)
+  report = survey(image, outline, region, view_size(shape, long_side), limit)
+
+  // The next size has too little detail, but leaving the photo is the reason that comes first.
+  if long_side < most {
+    next = view_size(shape, long_side + 1)
+    if detail.least_detailed(image, mapping_of(image, outline, region, next), next) is none {
+      fail :outside_photo
+    }
+  }
+
+  report
+}
+
+fn search_of(image: Image, outline: Outline, region: Region, shape: Canvas, limit: F64) -> Search {
+  Search {
+    corners: outline.corners,
+    lens: Lens.new(image.width, image.height, outline.bowing),
+    region,
+    shape,
+    max_enlargement: limit,
+  }
+}
+
 fn fill(image: Image, region: Region, report: Report, edit view: [u8]) {
   require view.size == Int(report.size.width) * Int(report.size.height) * image.channels
   claim keeps_flat_color(view, image, region, report)
@@ -358,7 +414,14 @@ spec fn as_given(corners: Corners, options: Options) -> Outline {
   Outline { corners, bowing: options.bowing else 0.0, misfit: 0.0 }
 }
 
-fn check_winding(corners: Corners) fails Refusal {
+fn check_options(options: Options) fails Refusal {
+  if not 0.0 < options.max_enlargement < F64.infinity() { fail :bad_options }
+  if not 0.0 <= options.search_radius < F64.infinity() { fail :bad_options }
+  if options.bowing is some(given) and not given.abs() <= lens.max_bowing { fail :bad_options }
+}
+
+fn check_corners(image: Image, corners: Corners) fails Refusal {
+  if not corners.in_order().all(corner => image.contains(corner)) { fail :outside_photo }
   match corners.winding() {
     :clockwise => {}
     :counterclockwise => fail :mirrored_corners

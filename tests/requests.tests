@@ -1,6 +1,6 @@
 // Requests for views of a 1200 by 900 canvas in an 1800 by 1200 photo, which several tests share.
 
-import /squareup { Options, Report, part_view_size, square_up }
+import /squareup { Options, Report, largest_size, part_view_size, square_up }
 import /src/camera { Color, Shot }
 import /src/geometry { Corners, Point }
 import /src/hand_cut { floor }
@@ -62,6 +62,10 @@ fn Request.options(self) -> Options {
     bowing: @bowing,
     part: @part,
   }
+}
+
+pub fn Request.largest(self, photo: Photo) -> Report {
+  largest_size(photo, @corners, @canvas, @options())
 }
 
 pub data View { report: Report, pixels: List<u8> }
