@@ -157,6 +157,13 @@ export fn square_up(
       })
   }
 
+  // This ties the claims on `largest_size` to the views that are really made.
+  spec answer = answer_to(photo, corners, canvas, options)
+  claim if fault is not some(:bad_output_size) {
+    (if answer returns report { succeeds and identical(result, report) })
+      and (if answer fails reason { fails given and identical(given, reason) })
+  }
+
   image = Image.of(photo) else fail :bad_photo
   part = options.part else canvas.whole()
   size = part_view_size(canvas, part, options.long_side)
@@ -179,6 +186,63 @@ export fn square_up(
 // A view is only made smaller for want of detail, and never to keep it in the photo.
 export fn largest_size(photo: Photo, corners: Corners, canvas: Canvas, options: Options) -> Report
     fails Refusal {
+  // What's offered is accepted with the same report, and one more pixel has too little detail.
+  claim if succeeds {
+    result.size.long_side() <= options.long_side
+      and answer_at(photo, corners, canvas, options, result.size.long_side()) returns report
+      and identical(result, report)
+  }
+
+  claim if succeeds and result.size.long_side() < options.long_side {
+    answer_at(
+      photo,
+      corners,
+      canvas,
+      options,
+      result.size.long_side() + 1,
+    ) fails :too_little_detail(_)
+  }
+
+  // A size that would be accepted is the answer, and a fault or a missing edge is the refusal.
+  spec answer = answer_to(photo, corners, canvas, options)
+  spec fault = fault_in(photo, corners, canvas, options, none)
+  spec is_in_range = options.long_side <= 65_535
+  claim if photo.is_valid() and not is_in_range { fails :bad_size }
+  claim if is_in_range and answer returns report { succeeds and identical(result, report) }
+  claim if is_in_range and fault is some(reason) { fails given and identical(given, reason) }
+  claim if is_in_range and answer fails :edge_not_found(side) {
+    fails :edge_not_found(named) and named == side
+  }
+
+  claim if is_in_range
+      and fault is none
+      and Image.of(photo) is some(seen)
+      and outline_of(seen, corners, canvas, options) returns found {
+    search = search_of(
+      seen,
+      found,
+      named_region(canvas, options),
+      named_shape(canvas, options),
+      options.max_enlargement,
+    )
+
+    // A view with enough detail is never made smaller, so that can't hide that it leaves the photo.
+    if succeeds {
+      result.size.long_side() == options.long_side or not search.has_detail(options.long_side)
+    } else if fails :outside_photo {
+      search.leaves_photo_first(seen, options.long_side)
+    } else {
+      fails :too_little_detail(_)
+    }
+  }
+
+  // Too little detail is only ever the smallest view's refusal.
+  claim if fails :too_little_detail(spot) {
+    least = sizing.least_long_side(named_shape(canvas, options))
+    answer_at(photo, corners, canvas, options, least) fails :too_little_detail(worst)
+      and identical(spot, worst)
+  }
+
   image = Image.of(photo) else fail :bad_photo
   part = options.part else canvas.whole()
   if options.long_side > 65_535 { fail :bad_size }
@@ -201,6 +265,26 @@ export fn largest_size(photo: Photo, corners: Corners, canvas: Canvas, options: 
 // Returns the reason for a refusal, in words for the photographer.
 export fn explain(reason: Refusal) -> Text { "{reason}" }
 
+// What `square_up` returns if its output has the right size.
+spec fn answer_to(photo: Photo, corners: Corners, canvas: Canvas, options: Options) -> Report
+    fails Refusal {
+  if fault_in(photo, corners, canvas, options, none) is some(reason) { fail reason }
+  image = Image.of(photo) else fail :bad_photo
+  size = view_size(named_shape(canvas, options), options.long_side)
+  outline = outline_of(image, corners, canvas, options)
+  survey(image, outline, named_region(canvas, options), size, options.max_enlargement)
+}
+
+spec fn answer_at(
+  photo: Photo,
+  corners: Corners,
+  canvas: Canvas,
+  options: Options,
+  long_side: i32,
+) -> Report fails Refusal {
+  answer_to(photo, corners, canvas, Options { ..options, long_side })
+}
+
 // The proportions and the place of what a request asks to see.
 spec fn named_shape(canvas: Canvas, options: Options) -> Canvas {
   part = options.part else return canvas
@@ -218,7 +302,7 @@ spec fn fault_in(
   corners: Corners,
   canvas: Canvas,
   options: Options,
-  output_size: Int,
+  output_size: Int?,
 ) -> Refusal? {
   if not photo.is_valid() { return :bad_photo }
   if options.part is some(part) and not canvas.has(part) { return :bad_size }
@@ -235,7 +319,10 @@ spec fn fault_in(
     return :bad_options
   }
 
-  if output_size != size.width * size.height * photo.channels { return :bad_output_size }
+  if output_size is some(bytes) and bytes != size.width * size.height * photo.channels {
+    return :bad_output_size
+  }
+
   if not (photo.has(corners.top_left)
       and photo.has(corners.top_right)
       and photo.has(corners.bottom_right)
@@ -283,6 +370,10 @@ spec fn is_true_reason(
 fn survey(image: Image, outline: Outline, region: Region, size: ViewSize, limit: F64) -> Report
     fails Refusal {
   require 0.0 < limit < F64.infinity()
+  spec view = mapping_of(image, outline, region, size)
+  claim succeeds
+    == (detail.is_in_photo(image, view, size) and detail.is_detailed(view, size, limit))
+  claim (fails :outside_photo) == not detail.is_in_photo(image, view, size)
   claim if is_good_shot(image, outline, region, size, limit) { succeeds }
   claim if fails reason { is_true_reason(reason, image, outline, region, size, limit) }
   claim if succeeds {
@@ -296,6 +387,7 @@ fn survey(image: Image, outline: Outline, region: Region, size: ViewSize, limit:
 
   mapping = mapping_of(image, outline, region, size)
   least_detailed = detail.least_detailed(image, mapping, size) else fail :outside_photo
+  proof detail.worst_decides(image, mapping, size, least_detailed, limit)
   if not is_allowed(least_detailed.enlargement, limit) { fail :too_little_detail(least_detailed) }
 
   report = Report { size, outline, least_detailed }
@@ -311,20 +403,56 @@ fn survey_largest(
   most: i32,
   limit: F64,
 ) -> Report fails Refusal {
-  proved require sizing.view_size(shape, most) is not none
+  proved require sizing.view_size(shape, most) is not none, 0.0 < limit < F64.infinity()
+  spec search = search_of(image, outline, region, shape, limit)
+  claim if succeeds {
+    result.size.long_side() <= most
+      and survey_at(image, outline, search, result.size.long_side()) returns report
+      and identical(result, report)
+  }
+
+  claim if succeeds and result.size.long_side() < most {
+    not search.has_detail(most)
+      and survey_at(image, outline, search, result.size.long_side() + 1) fails :too_little_detail(_)
+  }
+
+  claim if survey_at(image, outline, search, most) returns report {
+    succeeds and identical(result, report)
+  }
+
+  claim if fails reason {
+    match reason {
+      :outside_photo => search.leaves_photo_first(image, most)
+      :too_little_detail(_) => survey_at(
+        image,
+        outline,
+        search,
+        sizing.least_long_side(shape),
+      ) fails given and identical(given, reason)
+      else => false
+    }
+  }
 
   long_side = search_of(image, outline, region, shape, limit).long_side(most)
+  proof search.leaves_at(image, long_side, most)
   report = survey(image, outline, region, view_size(shape, long_side), limit)
 
   // The next size has too little detail, but leaving the photo is the reason that comes first.
   if long_side < most {
     next = view_size(shape, long_side + 1)
     if detail.least_detailed(image, mapping_of(image, outline, region, next), next) is none {
+      proof search.leaves_at(image, long_side + 1, most)
       fail :outside_photo
     }
   }
 
   report
+}
+
+spec fn survey_at(image: Image, outline: Outline, search: Search, long_side: i32) -> Report
+    fails Refusal {
+  if not 0.0 < search.max_enlargement < F64.infinity() { fail :bad_options }
+  survey(image, outline, search.region, view_size(search.shape, long_side), search.max_enlargement)
 }
 
 fn search_of(image: Image, outline: Outline, region: Region, shape: Canvas, limit: F64) -> Search {

@@ -18,6 +18,11 @@ pub fn is_allowed(enlargement: F64, limit: F64) -> Bool {
   enlargement != F64.infinity() and enlargement - rounding_allowance <= limit
 }
 
+proof fn less_is_allowed(less: F64, more: F64, limit: F64) {
+  require 0.0 <= less <= more, is_allowed(more, limit)
+  claim is_allowed(less, limit)
+}
+
 // No allowance is enough for a patch that's mirrored, or squashed to a line.
 pub inline fn enlargement(patch: Patch) -> F64 {
   claim result >= 0.0
@@ -113,6 +118,45 @@ spec fn is_row_in_photo(image: Image, mapping: Mapping, size: ViewSize, row: Int
 
 pub spec fn is_in_photo(image: Image, mapping: Mapping, size: ViewSize) -> Bool {
   every row in 0..Int(size.height) { is_row_in_photo(image, mapping, size, row) }
+}
+
+// Whether every pixel's enlargement is allowed, in the photo or not.
+pub spec fn is_detailed(mapping: Mapping, size: ViewSize, limit: F64) -> Bool {
+  every row in 0..Int(size.height) { is_row_detailed(mapping, size, row, limit) }
+}
+
+pub spec fn is_row_detailed(mapping: Mapping, size: ViewSize, row: Int, limit: F64) -> Bool {
+  every column in 0..Int(size.width) {
+    is_allowed(spot_at(mapping, size, column, row).enlargement, limit)
+  }
+}
+
+pub proof fn worst_decides(
+  image: Image,
+  mapping: Mapping,
+  size: ViewSize,
+  worst: Spot,
+  limit: F64,
+) {
+  require is_true_spot(worst, mapping, size)
+  require every row in 0..Int(size.height) {
+    every column in 0..Int(size.width) {
+      is_within(image, mapping, size, column, row, worst.enlargement)
+    }
+  }
+
+  claim is_in_photo(image, mapping, size)
+  claim is_detailed(mapping, size, limit) == is_allowed(worst.enlargement, limit)
+
+  if is_allowed(worst.enlargement, limit) {
+    prove every row in 0..Int(size.height) {
+      every column in 0..Int(size.width) {
+        is_allowed(spot_at(mapping, size, column, row).enlargement, limit)
+      }
+    } by {
+      less_is_allowed(spot_at(mapping, size, column, row).enlargement, worst.enlargement, limit)
+    }
+  }
 }
 
 // Returns the pixel that's enlarged most, or none if any pixel is outside the photo.

@@ -2,8 +2,9 @@
 // side is rounded, and each size puts its pixels' centers in other places.
 
 import parallel
-import ./detail { is_allowed, spot_at }
+import ./detail { is_allowed, is_detailed, is_row_detailed, spot_at }
 import ./geometry { Corners }
+import ./image { Image }
 import ./lens { Lens }
 import ./mapping { Mapping, Region }
 import ./sizing { Canvas, Extent, ViewSize }
@@ -21,6 +22,23 @@ pub data Search {
 pub spec fn Search.has_detail(self, long_side: i32) -> Bool {
   size = sizing.view_size(@shape, long_side) else return false
   is_detailed(@mapping(size), size, @max_enlargement)
+}
+
+// Whether a view of up to `most` leaves the photo, no later than the detail runs out.
+pub spec fn Search.leaves_photo_first(self, image: Image, most: i32) -> Bool {
+  any long_side: Extent { long_side <= most and @is_stopped_at(image, long_side) }
+}
+
+pub spec fn Search.is_stopped_at(self, image: Image, long_side: Extent) -> Bool {
+  size = sizing.view_size(@shape, long_side) else return false
+  is_smallest = sizing.view_size(@shape, long_side - 1) is none
+  not detail.is_in_photo(image, @mapping(size), size)
+    and (is_smallest or @has_detail(long_side - 1) or @has_detail(long_side))
+}
+
+pub proof fn Search.leaves_at(self, image: Image, long_side: Extent, most: i32) {
+  require long_side <= most
+  claim if @is_stopped_at(image, long_side) { @leaves_photo_first(image, most) }
 }
 
 // Returns `most` if it has enough detail, or else the smallest long side if that hasn't. Otherwise
@@ -113,14 +131,4 @@ fn line_at(line: Int, pixels: Extent, spacing: Extent) -> Int {
   require 0 <= line < pixels
 
   min(line * spacing, pixels - 1)
-}
-
-pub spec fn is_detailed(mapping: Mapping, size: ViewSize, limit: F64) -> Bool {
-  every row in 0..Int(size.height) { is_row_detailed(mapping, size, row, limit) }
-}
-
-spec fn is_row_detailed(mapping: Mapping, size: ViewSize, row: Int, limit: F64) -> Bool {
-  every column in 0..Int(size.width) {
-    is_allowed(spot_at(mapping, size, column, row).enlargement, limit)
-  }
 }

@@ -24,6 +24,8 @@ pub type Extent = i32 where it >= 1
 // The size of the straight-on view, in pixels.
 pub data ViewSize { width: Extent, height: Extent }
 
+pub spec fn ViewSize.long_side(self) -> i32 { max(@width, @height) }
+
 // Whether `pixels` is within half a pixel of `long_side * length / longest`.
 spec fn is_nearest(pixels: Int, length: Int, longest: Int, long_side: Int) -> Bool {
   -longest <= 2 * (pixels * longest - long_side * length) <= longest
@@ -44,6 +46,7 @@ pub fn view_size(canvas: Canvas, long_side: i32) -> ViewSize? {
   claim (result is not none)
     == (shortest > 0 and 2 * shortest * long_side >= max(canvas.width, canvas.height))
   claim if result is some(size) { is_in_proportion(size, canvas, long_side) }
+  claim if result is some(size) { size.long_side() == long_side }
 
   // A wide canvas never comes out tall, or a tall one wide.
   claim if result is some(size) {
