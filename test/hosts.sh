@@ -30,13 +30,29 @@ for bowing in 0.000 0.080 -0.010; do
   done
 done
 
+# Expects the sample shot to give a view of this size, with these flags and at most this long side.
+expect_view() {
+  width=$1 height=$2 long_side=$3
+  shift 3
+  ./square_ppm "$@" photo.ppm sized.ppm 1200x900 "$long_side" 1 25 350,100 1530,170 1580,1110 160,1010 > report
+  grep -qx "view: $width x $height" report
+  test "$(head -n 2 sized.ppm | tail -n 1)" = "$width $height"
+}
+
+expect_view 957 718 65535 --largest
+expect_view 900 670 900 --part 12,12,1176,876
+
+# This part is 4 mm inside the card's plain patch.
+expect_view 116 56 116 --largest --part 124,124,232,112
+test "$(tail -c $((116 * 56 * 3)) sized.ppm | od -An -v -tx1 -w3 | sort -u)" = ' cb 8d 2f'
+
 # Expects a run to end with this status and these words, and to leave the earlier view as it was.
 cp view.ppm earlier.ppm
 expect_failure() {
-  expected=$1 words=$2 photo=$3
+  expected=$1 words=$2 flags_and_photo=$3
   shift 3
   status=0
-  ./square_ppm "$photo" view.ppm "$@" 2> message || status=$?
+  ./square_ppm $flags_and_photo view.ppm "$@" 2> message || status=$?
   cat message >&2
   test "$status" -eq "$expected"
   grep -q "$words" message
@@ -50,6 +66,9 @@ expect_failure 1 'mirror' photo.ppm 1200x900 900 1 25 350,100 160,1010 1580,1110
 expect_failure 1 'top edge' photo.ppm 1200x900 900 1 25 350,160 1530,230 1580,1110 160,1010
 expect_failure 1 'any bowing' photo.ppm 1200x900 900 1 25 350,100 1530,170 1580,1110 160,1010 0.26
 expect_failure 1 'any bowing' photo.ppm 1200x900 900 1 0 350,100 1530,170 1580,1110 160,1010 nan
+expect_failure 1 'past the canvas' '--part 801,650,400,250 photo.ppm' 1200x900 100 1 25 350,100 1530,170 1580,1110 160,1010
+expect_failure 1 'over 65,535' '--largest photo.ppm' 1200x900 65536 1 25 350,100 1530,170 1580,1110 160,1010
+expect_failure 2 'usage' '--part 20,20,100 photo.ppm' 1200x900 100 1 25 350,100 1530,170 1580,1110 160,1010
 expect_failure 2 'usage' photo.ppm 1200x900 900 1 25 350,100 1530,170 1580,1110 160,1010 wide
 expect_failure 2 'usage' photo.ppm 1200 900 1 25 350,100 1530,170 1580,1110 160,1010
 expect_failure 2 "can't read" short.ppm 1200x900 900 1 25 350,100 1530,170 1580,1110 160,1010

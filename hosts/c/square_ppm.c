@@ -1,12 +1,16 @@
 // Squares up a binary PPM photo. A refused shot writes no file.
 #include <stdio.h>
 #include <stdlib.h>
+#include <string.h>
 #include "squareup.h"
 
 static const char usage[] =
-  "usage: square_ppm PHOTO VIEW WIDTHxHEIGHT LONG_SIDE MAX_ENLARGEMENT RADIUS X,Y X,Y X,Y X,Y [BOWING]\n"
+  "usage: square_ppm [--part LEFT,TOP,WIDTH,HEIGHT] [--largest]\n"
+  "                  PHOTO VIEW WIDTHxHEIGHT LONG_SIDE MAX_ENLARGEMENT RADIUS X,Y X,Y X,Y X,Y [BOWING]\n"
   "The corners are the painting's top left, top right, bottom right and bottom left.\n"
-  "BOWING is the lens's, from -0.25 to 0.25. Without it, the bowing is estimated from the edges.";
+  "BOWING is the lens's, from -0.25 to 0.25. Without it, the bowing is estimated from the edges.\n"
+  "--part shows just that rectangle of the canvas, in the unit of WIDTHxHEIGHT.\n"
+  "--largest makes the view as large as the shot allows, up to LONG_SIDE.";
 
 enum { REFUSED = 1, TROUBLE = 2 };
 
@@ -46,6 +50,15 @@ static int32_t read_whole_number(char **text, char separator) {
 static squareup_Point read_point(char *text) {
   double x = read_number(&text, ',');
   return (squareup_Point){.x = x, .y = read_number(&text, '\0')};
+}
+
+static squareup_Part read_part(char *text) {
+  squareup_Part part;
+  part.left = read_whole_number(&text, ',');
+  part.top = read_whole_number(&text, ',');
+  part.width = read_whole_number(&text, ',');
+  part.height = read_whole_number(&text, '\0');
+  return part;
 }
 
 // Returns a PPM header's next number, which comments may come before, or 0 if there's none.
@@ -95,6 +108,19 @@ static void print_report(const squareup_Report *report) {
 }
 
 int main(int argc, char **argv) {
+  squareup_PartOrNone part = {0};
+  bool wants_largest = false;
+  for (; argc > 2; argc--, argv++) {
+    if (strcmp(argv[1], "--largest") == 0) {
+      wants_largest = true;
+    } else if (strcmp(argv[1], "--part") == 0) {
+      part = (squareup_PartOrNone){.is_some = true, .value = read_part(argv[2])};
+      argc--, argv++;
+    } else {
+      break;
+    }
+  }
+
   if (argc != 11 && argc != 12) give_up(usage, "");
   squareup_Canvas canvas;
   canvas.width = read_whole_number(&argv[3], 'x');
@@ -103,6 +129,7 @@ int main(int argc, char **argv) {
     .long_side = read_whole_number(&argv[4], '\0'),
     .max_enlargement = read_number(&argv[5], '\0'),
     .search_radius = read_number(&argv[6], '\0'),
+    .part = part,
   };
   if (argc == 12) options.bowing = (squareup_F64OrNone){.is_some = true, .value = read_number(&argv[11], '\0')};
   squareup_Corners corners = {
@@ -113,7 +140,14 @@ int main(int argc, char **argv) {
   };
   squareup_Photo photo = read_photo(argv[1]);
 
-  squareup_ViewSizeOrRefusal size = squareup_view_size(&canvas, options.long_side);
+  if (wants_largest) {
+    squareup_ReportOrRefusal offer = squareup_largest_size(&photo, &corners, &canvas, &options);
+    if (offer.kind == squareup_ReportOrRefusal_failed) refuse(&offer.failed);
+    options.long_side = offer.ok.size.width > offer.ok.size.height ? offer.ok.size.width : offer.ok.size.height;
+  }
+
+  squareup_ViewSizeOrRefusal size = part.is_some ? squareup_part_view_size(&canvas, &part.value, options.long_side)
+                                                 : squareup_view_size(&canvas, options.long_side);
   if (size.kind == squareup_ViewSizeOrRefusal_failed) refuse(&size.failed);
   size_t bytes = (size_t)size.ok.width * size.ok.height * photo.channels;
   squareup_MutableBytes view = {allocate(bytes), bytes};
