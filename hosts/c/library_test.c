@@ -64,7 +64,9 @@ static Job card_job(squareup_Photo photo, int long_side, double max_enlargement)
 
 static void *run(void *argument) {
   Job *job = argument;
-  squareup_ViewSizeOrRefusal size = squareup_view_size(&job->canvas, job->options.long_side);
+  squareup_ViewSizeOrRefusal size = job->options.part.is_some
+    ? squareup_part_view_size(&job->canvas, &job->options.part.value, job->options.long_side)
+    : squareup_view_size(&job->canvas, job->options.long_side);
   EXPECT(size.kind == squareup_ViewSizeOrRefusal_ok);
   size_t bytes = (size_t)size.ok.width * size.ok.height * job->photo.channels;
   job->view = (squareup_MutableBytes){malloc(bytes), bytes};
@@ -143,6 +145,39 @@ static void test_a_refusal_leaves_the_output_untouched(squareup_Photo photo) {
   expect_refused(card_job(photo, 1200, 1), squareup_Refusal_too_little_detail);
 }
 
+static void test_the_largest_size_is_found_quickly_and_can_be_made(Job job) {
+  clock_t start = clock();
+  squareup_ReportOrRefusal offer = squareup_largest_size(&job.photo, &job.corners, &job.canvas, &job.options);
+  clock_t found = clock();
+  EXPECT(offer.kind == squareup_ReportOrRefusal_ok);
+
+  job.options.long_side = offer.ok.size.width;
+  squareup_Report report = run_accepted(&job);
+  EXPECT(memcmp(&report, &offer.ok, sizeof report) == 0);
+
+  // The search may take two seconds where the view takes half of one. A ratio holds on any machine.
+  EXPECT(found - start < 4 * (clock() - found));
+  free(job.view.data);
+
+  job.options.long_side += 1;
+  expect_refused(job, squareup_Refusal_too_little_detail);
+}
+
+static Job near_half_job(squareup_Photo photo) {
+  Job job = card_job(photo, 65535, 1);
+  job.options.part = (squareup_PartOrNone){.is_some = true, .value = {0, 450, 1200, 450}};
+  return job;
+}
+
+// The canvas fills the frame of a pincushion, whose least detailed spot is away from the view's rim.
+static Job pincushion_job(squareup_Photo photo) {
+  Job job = card_job(photo, 65535, 1);
+  job.corners = (squareup_Corners){{30, 0}, {photo.width, 70}, {photo.width, photo.height}, {0, photo.height}};
+  job.options.search_radius = 0;
+  job.options.bowing = (squareup_F64OrNone){.is_some = true, .value = -0.1};
+  return job;
+}
+
 static void test_threads_that_share_a_photo_get_the_same_view(squareup_Photo photo) {
   Job alone = card_job(photo, 800, 1), jobs[4];
   pthread_t threads[4];
@@ -200,6 +235,9 @@ int main(void) {
   squareup_Photo large = photograph(6000), small = photograph(1800);
   test_the_whole_card_comes_out_in_its_exact_colors(large, 4400);
   test_the_whole_card_comes_out_in_its_exact_colors(large, 1200);
+  test_the_largest_size_is_found_quickly_and_can_be_made(card_job(large, 65535, 1));
+  test_the_largest_size_is_found_quickly_and_can_be_made(near_half_job(large));
+  test_the_largest_size_is_found_quickly_and_can_be_made(pincushion_job(large));
   test_a_refusal_leaves_the_output_untouched(small);
   test_threads_that_share_a_photo_get_the_same_view(small);
   test_one_thread_gives_the_same_view_as_all_of_them(small);
