@@ -160,3 +160,37 @@ test "any part comes out upright and in its place, from any camera" (seed: u32) 
     }
   }
 }
+
+// Returns the start and the length of a stretch of `whole`. Tiny ones are as likely as long ones.
+fn any_stretch(edit rng: random.Rng, whole: i32) -> (i32, i32) {
+  length = max(Int(whole) >> rng.below(32), 1)
+  start = rng.choice([0, whole - length, rng.between(0, whole - length)]) else never
+  (i32(start), i32(length))
+}
+
+test "a part of any size, on any outline, is refused or keeps a flat color" (seed: u32) {
+  var rng = random.new(seed)
+  shot = Shot { pixels: List.filled_by(16 * 16 * 3, at => ground[at % 3]), width: 16, height: 16 }
+  canvas = Canvas { width: 2_147_483_647, height: i32(2_147_483_647 >> rng.below(31)) }
+  for _ in 0..100 {
+    (left, width) = any_stretch(edit rng, canvas.width)
+    (top, height) = any_stretch(edit rng, canvas.height)
+    inset = List.filled_by(8, _ => rng.between(0, 9))
+    request = Request {
+      corners: corners_at([
+        (inset[0], inset[1]),
+        (16 - inset[2], inset[3]),
+        (16 - inset[4], 16 - inset[5]),
+        (inset[6], 16 - inset[7]),
+      ]),
+      canvas,
+      part: part_at(left, top, width, height),
+      long_side: i32(rng.between(1, 12)),
+      max_enlargement: F64.max_value(),
+      bowing: 0.5 * rng.float() - 0.25,
+    }
+
+    view = request.view(shot.photo()) catch _ { continue }
+    expect is_all_ground(view)
+  }
+}
