@@ -4,6 +4,9 @@
 - Should a trimmed margin be kept out of an *enlarged* part too? The ticket treats a part's rim as
   the canvas's, and an enlarged view is interpolated there from up to half a pixel of the photo past
   the rim. That's kept, so such a view should be trimmed by one more pixel of the photo.
+- What's the largest size if the smallest view just lacks detail, but a slightly larger one doesn't?
+  A pincushion can do that, as with views of 1 and 2 pixels. It's the size asked for if that's
+  accepted, and otherwise the smallest view's refusal.
 
 ## Rules that must always hold
 1. The painting is never mirrored.
@@ -62,6 +65,4 @@
 - The largest size is chosen by detail alone. It's refused as outside the photo if that view leaves
   the photo, or if more was asked for and the view with one more pixel does. That a still larger view
   would leave it doesn't matter.
-- Rarely, a view has enough detail where a smaller one doesn't. If the size asked for is accepted,
-  it's the largest size even then. Otherwise a smallest view with too little detail gives its refusal.
 - The same input always gives the same view, on any number of threads.

@@ -3,8 +3,8 @@
 A library for C that turns a photograph of a canvas on the floor into a straight-on view of the
 painting. Give it the photo, four rough corners and the canvas's measurements. It traces the four
 edges, estimates lens bowing from their curvature unless you give it, solves the perspective, fills
-your buffer, and reports where the photo had the least detail. It opens no files and keeps nothing
-between calls.
+your buffer, and reports where the photo had the least detail. It can show just a part of the canvas,
+and find the largest size that a shot allows. It opens no files and keeps nothing between calls.
 
 ## Try it
 
@@ -22,7 +22,12 @@ that are within 25 pixels of the true ones. It prints:
     bowing: 0.075, with edges straight to 0.1 pixels
     least detail: at 337,101 in the photo, enlarged 0.94 times
 
-To give the lens's bowing, add it after the corners.
+To give the lens's bowing, add it after the corners. These trim off a margin of 12 mm, at 900 by 670
+pixels, and make the largest close-up of some dots on the near side, which is 346 by 173:
+
+    corners="350,100 1530,170 1580,1110 160,1010"
+    dist/square_ppm --part 12,12,1176,876 dist/photo.ppm dist/trimmed.ppm 1200x900 900 1 25 $corners
+    dist/square_ppm --part 450,700,300,150 --largest dist/photo.ppm dist/close.ppm 1200x900 65535 1 25 $corners
 
 ## Call it
 
@@ -50,6 +55,50 @@ if (result.kind == squareup_ReportOrRefusal_failed) {
 dist/c/squareup.h describes each field and refusal. Threads may call at the same time. A 24-megapixel
 photo takes about half a second on four cores, and `squareup_limit_threads` caps how many it uses.
 Running out of memory, or passing an output that overlaps the photo, aborts the program.
+
+## Showing a part
+
+Name a rectangle in the measurements' unit, from the canvas's top left as it should hang. The corners
+and the measurements are still the whole canvas's, and its edges are found and judged as with no part.
+
+```c
+squareup_Part painted = {.left = 12, .top = 12, .width = 1176, .height = 876};
+options.part = (squareup_PartOrNone){.is_some = true, .value = painted};
+squareup_ViewSizeOrRefusal size = squareup_part_view_size(&canvas, &painted, 900);  // 900 by 670
+```
+
+`long_side` then goes along the part's longer side. Only the part has to have enough detail, and only
+it and the rough corners have to be in the photo, though a radius above 0 still needs all four edges.
+One that's empty, reaches past the canvas or is too thin for a pixel is refused with `bad_size`.
+
+**A part is placed only as well as the edges were found.** It's measured from them, and nothing looks
+for the painted area itself. A wavy edge or a bowing that's estimated wrongly shifts it (see
+"Hand-cut edges"), and 1% of the canvas is a much larger share of a close-up. So give the bowing, trim
+a little more than the margin, and look at the view. What's trimmed off doesn't tint the rim, unless
+the photo's own pixels mix the two, or the view is enlarged and so interpolated between them.
+
+## The largest size
+
+`squareup_largest_size` takes the same request with no output, and `long_side` as the most that you
+want, up to 65,535. It returns the report that `squareup_square_up` will give at the size to use.
+
+```c
+options.part = (squareup_PartOrNone){.is_some = true, .value = {450, 700, 300, 150}};  // A close-up.
+options.long_side = 65535;
+squareup_ReportOrRefusal offer = squareup_largest_size(&photo, &corners, &canvas, &options);
+if (offer.kind == squareup_ReportOrRefusal_ok) {
+  squareup_ViewSize size = offer.ok.size;
+  options.long_side = size.width > size.height ? size.width : size.height;
+  // Call squareup_square_up with size.width * size.height * photo.channels bytes of output.
+}
+```
+
+If you're offered less than you asked for, one more pixel would have too little detail. If it's
+leaving the photo that stops the view from being larger, you get `outside_photo` and not a smaller
+size. If even the smallest view has too little detail, you get that view's refusal.
+
+With a 24-megapixel photo and no enlargement, it takes about half a second on four cores. The time
+goes with the pixels in the view that's offered, so allowing ten times the size can take half a minute.
 
 ## Giving the lens's bowing
 
@@ -168,36 +217,51 @@ A photo can't always tell a wave from something else, so there are limits:
 
 For every input to `square_up`:
 - A refusal leaves the output untouched, and crossed corners are always refused.
-- A faulty request is refused for its first fault, in this order: the photo's layout, the sizes, the
-  options, the output's size, a corner outside the photo, and corners that are crossed or mirrored.
-  No other request is told that its corners are crossed or mirrored.
+- A faulty request is refused for its first fault, in this order: the photo's layout, the sizes and
+  the part, the options, the output's size, a corner outside the photo, and corners that are crossed
+  or mirrored. No other request is told that its corners are crossed or mirrored.
 - A bowing that you give is reported exactly, and the rules below are about the view that it makes.
 - With a radius of 0, the corners are used as given, and any other request is accepted if each pixel
   of the view is in the photo and is enlarged no more than allowed. If it's refused, the reason is
   true. The same holds with a larger radius once an outline has been found, but finding one is only
   tested.
-- The view's proportions match the measurements to the nearest pixel.
+- The view's proportions match the measurements, or the part's, to the nearest pixel.
+- The corners, bowing and misfit that are reported with a part are those that are found with none.
 - A pixel of the view has the photo's exact value if the photo is flat around it. That's over the
   upright rectangle that reaches one pixel of the view along each of its axes, or one pixel of the
   photo where it's enlarged.
 - No index is out of range, and no whole number overflows.
+
+For every input to `largest_size`:
+- The size that's offered is accepted by `square_up`, with exactly the same report. It's the size that
+  you asked for if that would be accepted. Otherwise it's smaller, and one more pixel is refused for
+  too little detail.
+- A view that has enough detail is never made smaller.
+- Asking for over 65,535 pixels of a valid photo is a bad size. Any other faulty request, or an edge
+  that isn't found, gets the same refusal as from `square_up`.
+- There are just two other refusals. One is the smallest view's own, for too little detail. The other
+  is for a view that leaves the photo, and is the smallest, or has enough detail, or is one pixel
+  longer than one that has.
 
 These are checked on every call, and it's proved that no view is written otherwise:
 - No pixel of the view is mirrored, centered outside the photo, or enlarged more than allowed (to
   within a billionth), and none is enlarged more than the one that's reported.
 - The same goes for where neighboring pixels' centers fall in the photo. They keep their clockwise
   order, and are no closer together than the reported enlargement implies (to within a millionth).
-- With a radius, every point that was traced on a side, between the view's corners, is within 1% of
-  the longer side (or 2 pixels) of the view's edge, and those are most of that side's points. That the
-  traced points are the canvas's whole edge is only tested.
+- With a radius, every point that was traced on a side, between the canvas's corners, is within 1% of
+  its longer side (or 2 pixels) of its straight edge, and those are most of that side's points. That
+  the traced points are the canvas's whole edge is only tested.
 - With a radius, no corner is moved farther than "Taking the photo" says.
 
-The proofs stop at the formulas that the claims share with the code. Those give a pixel's place, size
-and enlargement in the photo, a traced point's distance from the view's edge, and which side it's on.
-They're tested against a simulated camera that shares no code with the library. The proofs also say
-nothing of a call that aborts.
+The proofs stop at the formulas that the claims share with the code. Those give a part's place on the
+canvas, a pixel's place, size and enlargement in the photo, a traced point's distance from the view's
+edge, and which side it's on. They're tested against a simulated camera that shares no code with the
+library. The proofs also say nothing of a call that aborts.
 
 ## What's only tested
+
+That a part shows the rectangle that was named, that a trimmed margin doesn't tint it, and that a part
+that's the whole canvas gives the same bytes as none. How long finding the largest size takes.
 
 Finding the edges, notches, tabs and borders, and so the 1% limit on the real canvas and the misfit.
 Telling dots from drips, and a border from the floor beside the frame. That the crop is at the average
