@@ -1,23 +1,23 @@
 # Notes
 
 ## Open questions
-- Should a trimmed margin be kept out of an *enlarged* part too? The ticket treats a part's rim as
-  the canvas's, and an enlarged view is interpolated there from up to half a pixel of the photo past
-  the rim. That's kept, so such a view should be trimmed by one more pixel of the photo.
-- What's the largest size if the smallest view just lacks detail, but a slightly larger one doesn't?
-  A pincushion can do that, as with views of 1 and 2 pixels. It's the size asked for if that's
-  accepted, and otherwise the smallest view's refusal.
+- What should a bleed show where it reaches past the canvas? The ticket has it show what's painted,
+  and there's only floor there, which rules 7 and 8 keep out. So it's a bad size, as such a part is.
+  That includes any bleed above 0 with no part, or round a part that touches the canvas's edge.
 
 ## Rules that must always hold
 1. The painting is never mirrored.
 2. Its proportions match the measurements, or those of the part that's named, to the nearest pixel.
+   A bleed isn't counted in them.
 3. A refused shot leaves the output untouched, and crossed corners are always refused.
 4. Nothing in the view is enlarged more than allowed, and the report names the view's worst spot.
+   Here and below, the view includes its bleed.
 5. An area of flat color keeps its exact value.
 6. No dot is lost, however much the photo is reduced, except in the outer half of the view's
    outermost pixels. Flat color comes first there, so that half fades to no weight to keep the floor out.
-7. The view reaches the canvas's straight edges, or shows just the part that's named, and nothing is
-   made up. A painted border counts as canvas or the shot is refused, within the limits in README.md.
+7. The view reaches the canvas's straight edges, or shows just the part that's named and its bleed.
+   It never goes past those edges, and nothing is made up.
+   A painted border counts as canvas or the shot is refused, within the limits in README.md.
    A border that runs out of the frame is refused with a radius above 0, naming a side that has no floor.
 8. A wavy edge never costs more of the painting, or lets in more floor, than 1% of the canvas's
    longer side, or 2 pixels of the photo if that's more. The shot is refused instead, naming the side.
@@ -32,11 +32,14 @@
 12. A bowing that the caller gives is the one that the view is made with, and no other is tried.
 13. What's dotted more thickly than the floor around the canvas is paint, even on the floor's color.
     A plain patch of the floor's color at the edge is a notch.
-14. A part changes nothing about how the edges are found, judged and reported. A part that's the
-    whole canvas gives the same bytes and report as no part.
+14. A part or a bleed changes nothing about how the edges are found, judged and reported. A part
+    that's the whole canvas gives the same bytes and report as no part, and a bleed of 0 as no bleed.
 15. A size that's offered as the largest is never then refused, and gives the report that was offered.
     One more pixel is refused for too little detail, unless it's the most that was asked for.
+    It's asked for by its longer side less twice the bleed.
 16. A view is never made smaller to hide that it leaves the photo.
+17. Cutting the bleed off leaves just the rectangle that was named, at the size that was asked for.
+    Inside its outermost pixels, it's within one level of the view with no bleed.
 
 ## Other rules
 - "Detail" means resolution, not focus. A blurred photo with enough pixels is accepted, unless its
@@ -61,8 +64,10 @@
 - Bowing beyond 0.25 isn't estimated or corrected. What's left over shows in `misfit`, and counts
   toward the 1%.
 - The view's outermost pixels can have a trace of the floor, where the photo's own pixels mix the two
-  or the view is enlarged. The same goes for what's just outside a part.
+  or the view is enlarged. The same goes for what's just outside a part or its bleed.
 - The largest size is chosen by detail alone. It's refused as outside the photo if that view leaves
   the photo, or if more was asked for and the view with one more pixel does. That a still larger view
   would leave it doesn't matter.
+- If the smallest view lacks detail, that's the largest size's refusal, unless the size asked for is
+  accepted. That holds even where a slightly larger view has enough, as on a pincushion.
 - The same input always gives the same view, on any number of threads.
