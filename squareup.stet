@@ -14,7 +14,7 @@ import ./src/mapping { Mapping, Region }
 import ./src/outline { Edges, Outline }
 import ./src/refusal { Refusal, Side }
 import ./src/resample
-import ./src/sizing { Canvas, Part, ViewSize }
+import ./src/sizing { Canvas, Framing, Part, ViewSize }
 import ./src/steps { Chord }
 import ./src/untraced
 
@@ -60,6 +60,23 @@ export fn part_view_size(canvas: Canvas, part: Part, long_side: i32) -> ViewSize
   claim if succeeds { sizing.is_in_proportion(result, shape, long_side) }
 
   sizing.part_view_size(canvas, part, long_side) else fail :bad_size
+}
+
+// Returns the size of that view with `bleed` more pixels on each of its four sides.
+export fn bleed_view_size(canvas: Canvas, part: Part, long_side: i32, bleed: i32) -> ViewSize
+    fails Refusal {
+  spec alone = sizing.part_view_size(canvas, part, long_side)
+  claim succeeds
+    == (alone is some(cut)
+      and 0 <= 2 * bleed <= 2_147_483_647 - long_side
+      and Framing { canvas, part, bleed }.stays_on_canvas(cut))
+  claim if succeeds {
+    alone is some(cut)
+      and result.width == cut.width + 2 * bleed
+      and result.height == cut.height + 2 * bleed
+  }
+
+  Framing { canvas, part, bleed }.view_size(long_side) else fail :bad_size
 }
 
 // Fills `output` with a straight-on view of the canvas or its part, or leaves it untouched and says

@@ -13,6 +13,7 @@ pub fn Side.previous(self) -> Side { Side.all[(Int(self) + 3) % 4] }
 pub type Refusal =
   // A measurement or the long side isn't positive, or the short side would have no pixels, or the
   // part is empty or reaches past the canvas, or `largest_size` is asked for over 65,535 pixels.
+  // Or the bleed is negative, reaches past the canvas or makes a side of over 2,147,483,647 pixels.
   | bad_size
   // The photo's size, stride or channels are out of range, or don't fit its buffer.
   | bad_photo
@@ -36,7 +37,7 @@ pub type Refusal =
 pub Refusal is Shown {
   fn text(self) -> Text {
     match self {
-      :bad_size => "the measurements and the long side don't make a picture of at least one pixel, or the part reaches past the canvas, or a largest size of over 65,535 pixels is asked for"
+      :bad_size => "the measurements and the long side don't make a picture of at least one pixel, or the part reaches past the canvas, or a largest size of over 65,535 pixels is asked for, or the bleed is negative, reaches past the canvas or makes a side of over 2,147,483,647 pixels"
       :bad_photo => "the photo's size, stride or channels are out of range, or don't fit its buffer"
       :bad_options => "the enlargement has to be above 0, the search radius at least 0, both finite, and any bowing from -0.25 to 0.25"
       :bad_output_size => "the output buffer isn't the size of the view"

@@ -74,6 +74,55 @@ pub fn part_view_size(canvas: Canvas, part: Part, long_side: i32) -> ViewSize? {
   view_size(part.measurements(), long_side)
 }
 
+// What a view shows: a part of the canvas, and `bleed` more pixels on each of its four sides.
+pub data Framing { canvas: Canvas, part: Part, bleed: i32 }
+
+// Returns the size with the bleed, when the part alone has `long_side` pixels along its longer
+// side. A bleed is at the part's own spacing, so it reaches farther over the canvas in a smaller
+// view.
+pub fn Framing.view_size(self, long_side: i32) -> ViewSize? {
+  spec alone = part_view_size(@canvas, @part, long_side)
+  claim (result is not none)
+    == (alone is some(cut)
+      and 0 <= 2 * @bleed <= 2_147_483_647 - long_side
+      and @stays_on_canvas(cut))
+  claim if result is some(size) {
+    alone is some(cut)
+      and size.width == cut.width + 2 * @bleed
+      and size.height == cut.height + 2 * @bleed
+  }
+
+  size = try part_view_size(@canvas, @part, long_side)
+  if @bleed < 0 { return none }
+  if Int(@bleed) * Int(@part.width) > @room_across() * size.width { return none }
+  if Int(@bleed) * Int(@part.height) > @room_down() * size.height { return none }
+  ViewSize {
+    width: try Extent.of(Int(size.width) + 2 * Int(@bleed)),
+    height: try Extent.of(Int(size.height) + 2 * Int(@bleed)),
+  }
+}
+
+// Whether none of the bleed is past the canvas, when the part alone has the size `cut`.
+pub spec fn Framing.stays_on_canvas(self, cut: ViewSize) -> Bool {
+  is_between_edges(@part.left, @part.width, @canvas.width, cut.width, @bleed)
+    and is_between_edges(@part.top, @part.height, @canvas.height, cut.height, @bleed)
+}
+
+// A pixel is `length / pixels` units, so every place is multiplied by `pixels` to keep it whole.
+spec fn is_between_edges(start: Int, length: Int, whole: Int, pixels: Int, bleed: Int) -> Bool {
+  0 <= start * pixels - bleed * length
+    and (start + length) * pixels + bleed * length <= whole * pixels
+}
+
+// How much canvas there is beside the part, on the side that has less.
+fn Framing.room_across(self) -> Int {
+  min(Int(@part.left), Int(@canvas.width) - Int(@part.left) - Int(@part.width))
+}
+
+fn Framing.room_down(self) -> Int {
+  min(Int(@part.top), Int(@canvas.height) - Int(@part.top) - Int(@part.height))
+}
+
 // Returns the fewest pixels along the longer side that leave one on the shorter.
 pub fn least_long_side(canvas: Canvas) -> Extent {
   require canvas.width >= 1, canvas.height >= 1
