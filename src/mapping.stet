@@ -5,24 +5,36 @@ import ./lens { Lens }
 import ./sizing { Canvas, Part, ViewSize }
 
 // What a view shows, in shares of the canvas's width and height. `start` is its top left corner.
-pub data Region { start: Point, extent: Point }
+// The view goes on for `bleed` more pixels on each side.
+pub data Region { start: Point, extent: Point, bleed: i32 = 0 }
 
 const whole_canvas = Region { start: Point { x: 0.0, y: 0.0 }, extent: Point { x: 1.0, y: 1.0 } }
 
-pub fn Region.new(part: Part, canvas: Canvas) -> Region {
+pub fn Region.new(part: Part, canvas: Canvas, bleed: i32 = 0) -> Region {
   (width, height) = (F64(canvas.width), F64(canvas.height))
   Region {
     start: Point { x: F64(part.left) / width, y: F64(part.top) / height },
     extent: Point { x: F64(part.width) / width, y: F64(part.height) / height },
+    bleed,
   }
 }
 
 // A perfect lens would show the view's point p at
 // `(origin + across * p.x + down * p.y) / (1 + recession.dot(p))`.
-pub type Mapping { origin: Point, across: Point, down: Point, recession: Point, lens: Lens }
+// Points are measured from the region's corner, inside any bleed, so that a bleed can't move the
+// region's pixels even by rounding. `first_center` is where that puts column 0, and row 0.
+pub type Mapping {
+  origin: Point,
+  across: Point,
+  down: Point,
+  recession: Point,
+  first_center: F64,
+  lens: Lens,
+}
 
 // Solves the perspective that takes the canvas's corners to `corners`, which are as the photo has
-// them, for a view of `region`. The formula is Heckbert's, for a unit square.
+// them, for a view of `region` whose `size` includes the bleed. The formula is Heckbert's, for a
+// unit square.
 pub fn Mapping.new(
   corners: Corners,
   lens: Lens,
@@ -40,20 +52,21 @@ pub fn Mapping.new(
 
   // Every term is divided by the depth of the region's corner, so that the divisor is 1 there.
   depth = 1.0 + recession.dot(region.start)
-  width = F64(size.width) / region.extent.x * depth
-  height = F64(size.height) / region.extent.y * depth
+  width = F64(Int(size.width) - 2 * Int(region.bleed)) / region.extent.x * depth
+  height = F64(Int(size.height) - 2 * Int(region.bleed)) / region.extent.y * depth
   Mapping {
     origin: (a + across * region.start.x + down * region.start.y) / depth,
     across: across / width,
     down: down / height,
     recession: Point { x: recession.x / width, y: recession.y / height },
+    first_center: 0.5 - F64(region.bleed),
     lens,
   }
 }
 
 // Returns the part of the photo that shows the view's pixel in column x and row y.
 pub inline fn Mapping.patch(self, x: Int, y: Int) -> Patch {
-  point = Point { x: F64(x) + 0.5, y: F64(y) + 0.5 }
+  point = Point { x: F64(x) + @first_center, y: F64(y) + @first_center }
   nearness = 1.0 / (1.0 + @recession.dot(point))
   center = (@origin + @across * point.x + @down * point.y) * nearness
   @lens.bend_patch(Patch {

@@ -31,3 +31,15 @@ test "each pixel of a part's view maps to where a camera shows it" {
     expect (mapping.patch(x, y).center - truth).length() < 1e-6
   }
 }
+
+test "a bleed carries on a part's columns and rows, each at its own spacing" {
+  camera = Camera { zoom: 0.8, tilt: 35.0, spin: each(20.0, 200.0), bowing: each(-0.1, 0.2) }
+  part = Part { left: 90, top: 30, width: 50, height: 60 }
+  region = Region.new(part, Canvas { width: 160, height: 120 }, bleed: 4)
+  lens = Lens.new(camera.width, camera.height, camera.bowing)
+  mapping = Mapping.new(camera.corners(), lens, ViewSize { width: 25 + 8, height: 10 + 8 }, region)
+  for (x, y) in [(0, 0), (32, 0), (32, 17), (0, 17), (4, 4), (28, 13)] {
+    truth = camera.shows(F64(91 + 2 * (x - 4)), F64(33 + 6 * (y - 4)))
+    expect (mapping.patch(x, y).center - truth).length() < 1e-6
+  }
+}
