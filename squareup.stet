@@ -76,7 +76,7 @@ export fn bleed_view_size(canvas: Canvas, part: Part, long_side: i32, bleed: i32
       and result.height == cut.height + 2 * bleed
   }
 
-  Framing { canvas, part, bleed }.view_size(long_side) else fail :bad_size
+  size_of(Framing { canvas, part, bleed }, long_side)
 }
 
 // Fills `output` with a straight-on view of the canvas or its part, or leaves it untouched and says
@@ -182,8 +182,8 @@ export fn square_up(
   }
 
   image = Image.of(photo) else fail :bad_photo
-  part = options.part else canvas.whole()
-  size = part_view_size(canvas, part, options.long_side)
+  framing = framing_of(canvas, options)
+  size = size_of(framing, options.long_side)
   check_options(options)
   if i128(size.width) * i128(size.height) * i128(image.channels) != output.size {
     fail :bad_output_size
@@ -192,7 +192,7 @@ export fn square_up(
   check_corners(image, corners)
 
   outline = outline_of(image, corners, canvas, options)
-  region = Region.new(part, canvas)
+  region = Region.new(framing)
   report = survey(image, outline, region, size, options.max_enlargement)
   fill(image, region, report, edit output)
   report
@@ -235,13 +235,7 @@ export fn largest_size(photo: Photo, corners: Corners, canvas: Canvas, options: 
       and fault is none
       and Image.of(photo) is some(seen)
       and outline_of(seen, corners, canvas, options) returns found {
-    search = search_of(
-      seen,
-      found,
-      named_region(canvas, options),
-      named_shape(canvas, options),
-      options.max_enlargement,
-    )
+    search = search_of(seen, found, named_framing(canvas, options), options.max_enlargement)
 
     // A view with enough detail is never made smaller, so that can't hide that it leaves the photo.
     if succeeds {
@@ -255,28 +249,20 @@ export fn largest_size(photo: Photo, corners: Corners, canvas: Canvas, options: 
 
   // Too little detail is only ever the smallest view's refusal.
   claim if fails :too_little_detail(spot) {
-    least = sizing.least_long_side(named_shape(canvas, options))
+    least = named_framing(canvas, options).least_long_side(options.long_side)
     answer_at(photo, corners, canvas, options, least) fails :too_little_detail(worst)
       and identical(spot, worst)
   }
 
   image = Image.of(photo) else fail :bad_photo
-  part = options.part else canvas.whole()
+  framing = framing_of(canvas, options)
   if options.long_side > 65_535 { fail :bad_size }
-  _ = part_view_size(canvas, part, options.long_side)
+  _ = size_of(framing, options.long_side)
   check_options(options)
   check_corners(image, corners)
 
   outline = outline_of(image, corners, canvas, options)
-  region = Region.new(part, canvas)
-  survey_largest(
-    image,
-    outline,
-    region,
-    part.measurements(),
-    options.long_side,
-    options.max_enlargement,
-  )
+  survey_largest(image, outline, framing, options.long_side, options.max_enlargement)
 }
 
 // Returns the reason for a refusal, in words for the photographer.
@@ -308,9 +294,13 @@ spec fn named_shape(canvas: Canvas, options: Options) -> Canvas {
   Canvas { width: part.width, height: part.height }
 }
 
-spec fn named_region(canvas: Canvas, options: Options) -> Region {
+spec fn named_framing(canvas: Canvas, options: Options) -> Framing {
   whole = Part { left: 0, top: 0, width: canvas.width, height: canvas.height }
-  Region.new(options.part else whole, canvas)
+  Framing { canvas, part: options.part else whole, bleed: 0 }
+}
+
+spec fn named_region(canvas: Canvas, options: Options) -> Region {
+  Region.new(named_framing(canvas, options))
 }
 
 // Returns the first thing that's wrong with a request, before any pixel is looked at.
@@ -412,16 +402,10 @@ fn survey(image: Image, outline: Outline, region: Region, size: ViewSize, limit:
   report
 }
 
-fn survey_largest(
-  image: Image,
-  outline: Outline,
-  region: Region,
-  shape: Canvas,
-  most: i32,
-  limit: F64,
-) -> Report fails Refusal {
-  proved require sizing.view_size(shape, most) is not none, 0.0 < limit < F64.infinity()
-  spec search = search_of(image, outline, region, shape, limit)
+fn survey_largest(image: Image, outline: Outline, framing: Framing, most: i32, limit: F64) -> Report
+    fails Refusal {
+  proved require framing.view_size(most) is not none, 0.0 < limit < F64.infinity()
+  spec search = search_of(image, outline, framing, limit)
   claim if succeeds {
     result.size.long_side() <= most
       and survey_at(image, outline, search, result.size.long_side()) returns report
@@ -444,19 +428,20 @@ fn survey_largest(
         image,
         outline,
         search,
-        sizing.least_long_side(shape),
+        framing.least_long_side(most),
       ) fails given and identical(given, reason)
       else => false
     }
   }
 
-  long_side = search_of(image, outline, region, shape, limit).long_side(most)
+  region = Region.new(framing)
+  long_side = search_of(image, outline, framing, limit).long_side(most)
   proof search.leaves_at(image, long_side, most)
-  report = survey(image, outline, region, view_size(shape, long_side), limit)
+  report = survey(image, outline, region, size_of(framing, long_side), limit)
 
   // The next size has too little detail, but leaving the photo is the reason that comes first.
   if long_side < most {
-    next = view_size(shape, long_side + 1)
+    next = size_of(framing, long_side + 1)
     if detail.least_detailed(image, mapping_of(image, outline, region, next), next) is none {
       proof search.leaves_at(image, long_side + 1, most)
       fail :outside_photo
@@ -469,15 +454,15 @@ fn survey_largest(
 spec fn survey_at(image: Image, outline: Outline, search: Search, long_side: i32) -> Report
     fails Refusal {
   if not 0.0 < search.max_enlargement < F64.infinity() { fail :bad_options }
-  survey(image, outline, search.region, view_size(search.shape, long_side), search.max_enlargement)
+  size = size_of(search.framing, long_side)
+  survey(image, outline, Region.new(search.framing), size, search.max_enlargement)
 }
 
-fn search_of(image: Image, outline: Outline, region: Region, shape: Canvas, limit: F64) -> Search {
+fn search_of(image: Image, outline: Outline, framing: Framing, limit: F64) -> Search {
   Search {
     corners: outline.corners,
     lens: Lens.new(image.width, image.height, outline.bowing),
-    region,
-    shape,
+    framing,
     max_enlargement: limit,
   }
 }
@@ -557,6 +542,14 @@ spec fn keeps_flat_color(view: [u8], image: Image, region: Region, report: Repor
 
 spec fn as_given(corners: Corners, options: Options) -> Outline {
   Outline { corners, bowing: options.bowing else 0.0, misfit: 0.0 }
+}
+
+fn framing_of(canvas: Canvas, options: Options) -> Framing {
+  Framing { canvas, part: options.part else canvas.whole(), bleed: 0 }
+}
+
+fn size_of(framing: Framing, long_side: i32) -> ViewSize fails Refusal {
+  framing.view_size(long_side) else fail :bad_size
 }
 
 fn check_options(options: Options) fails Refusal {

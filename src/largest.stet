@@ -7,20 +7,15 @@ import ./geometry { Corners }
 import ./image { Image }
 import ./lens { Lens }
 import ./mapping { Mapping, Region }
-import ./sizing { Canvas, Extent, ViewSize }
+import ./sizing { Extent, Framing, ViewSize }
 
-// All that decides a view's detail, apart from its size. `shape` is the region's measurements.
-pub data Search {
-  corners: Corners,
-  lens: Lens,
-  region: Region,
-  shape: Canvas,
-  max_enlargement: F64,
-}
+// All that decides a view's detail, apart from its size. A `long_side` is the part's alone, but
+// the bleed has to have enough detail too.
+pub data Search { corners: Corners, lens: Lens, framing: Framing, max_enlargement: F64 }
 
 // Whether there's a view of this size, and none of its pixels is enlarged more than allowed.
 pub spec fn Search.has_detail(self, long_side: i32) -> Bool {
-  size = sizing.view_size(@shape, long_side) else return false
+  size = @framing.view_size(long_side) else return false
   is_detailed(@mapping(size), size, @max_enlargement)
 }
 
@@ -30,8 +25,8 @@ pub spec fn Search.leaves_photo_first(self, image: Image, most: i32) -> Bool {
 }
 
 pub spec fn Search.is_stopped_at(self, image: Image, long_side: Extent) -> Bool {
-  size = sizing.view_size(@shape, long_side) else return false
-  is_smallest = sizing.view_size(@shape, long_side - 1) is none
+  size = @framing.view_size(long_side) else return false
+  is_smallest = @framing.view_size(long_side - 1) is none
   not detail.is_in_photo(image, @mapping(size), size)
     and (is_smallest or @has_detail(long_side - 1) or @has_detail(long_side))
 }
@@ -44,8 +39,8 @@ pub proof fn Search.leaves_at(self, image: Image, long_side: Extent, most: i32) 
 // Returns `most` if it has enough detail, or else the smallest long side if that hasn't. Otherwise
 // it's one that has, where the next hasn't. Whether a view is in the photo doesn't come into it.
 pub fn Search.long_side(self, most: i32) -> i32 {
-  proved require sizing.view_size(@shape, most) is not none
-  spec least = sizing.least_long_side(@shape)
+  proved require @framing.view_size(most) is not none
+  spec least = @framing.least_long_side(most)
   claim least <= result <= most
   claim if @has_detail(most) {
     result == most
@@ -55,7 +50,7 @@ pub fn Search.long_side(self, most: i32) -> i32 {
     result == least
   }
 
-  var low: i32 = sizing.least_long_side(@shape), high = most
+  var low: i32 = @framing.least_long_side(most), high = most
   if @passes(high) { return high }
   if not @passes(low) { return low }
 
@@ -81,7 +76,9 @@ pub fn Search.long_side(self, most: i32) -> i32 {
   low
 }
 
-fn Search.mapping(self, size: ViewSize) -> Mapping { Mapping.new(@corners, @lens, size, @region) }
+fn Search.mapping(self, size: ViewSize) -> Mapping {
+  Mapping.new(@corners, @lens, size, Region.new(@framing))
+}
 
 // The glance comes first, since a view that's far too large can have billions of pixels.
 fn Search.passes(self, long_side: Extent) -> Bool {
@@ -96,7 +93,8 @@ const glance_lines = 128
 fn Search.passes_a_glance(self, long_side: Extent) -> Bool {
   claim if @has_detail(long_side) { result }
 
-  @passes_on_grid(long_side, long_side / glance_lines + 1)
+  size = @framing.view_size(long_side) else return false
+  @passes_on_grid(long_side, max(size.width, size.height) / glance_lines + 1)
 }
 
 // Looks at the rows and columns that are `spacing` apart, and at the last of each.
@@ -104,7 +102,7 @@ fn Search.passes_on_grid(self, long_side: i32, spacing: Extent) -> Bool {
   claim if @has_detail(long_side) { result }
   claim if result and spacing == 1 { @has_detail(long_side) }
 
-  size = sizing.view_size(@shape, long_side) else return false
+  size = @framing.view_size(long_side) else return false
   mapping = @mapping(size)
   rows = parallel.filled_by(line_count(size.height, spacing), line => {
     row_passes(mapping, size, line_at(line, size.height, spacing), spacing, @max_enlargement)

@@ -1,19 +1,18 @@
 import random
 import ./camera { Camera }
-import ./sizing { Part }
+import ./sizing { Canvas, Part }
 
-fn search_of(camera: Camera, part: Part) -> Search {
+fn search_of(camera: Camera, part: Part, bleed: i32 = 0) -> Search {
   Search {
     corners: camera.corners(),
     lens: Lens.new(camera.width, camera.height, camera.bowing),
-    region: Region.new(part, Canvas { width: 160, height: 120 }),
-    shape: part.measurements(),
+    framing: Framing { canvas: Canvas { width: 160, height: 120 }, part, bleed },
     max_enlargement: 1.0,
   }
 }
 
 fn Search.worst_enlargement(self, long_side: i32) -> F64 {
-  size = sizing.view_size(@shape, long_side) else never
+  size = @framing.view_size(long_side) else never
   mapping = @mapping(size)
   var worst = 0.0
   for row in 0..Int(size.height) {
@@ -57,6 +56,14 @@ test "the size that's found has enough detail, and the next hasn't" (seed: u32) 
   if search.worst_enlargement(found) <= 1.0 {
     expect search.worst_enlargement(found + 1) > 1.0
   } else {
-    expect sizing.view_size(search.shape, found - 1) is none
+    expect search.framing.view_size(found - 1) is none
   }
+}
+
+test "a bleed on the far side of a tilted shot makes the largest size smaller" {
+  (camera, part) = (Camera { tilt: 40.0 }, Part { left: 50, top: 40, width: 60, height: 60 })
+  search = search_of(camera, part, bleed: 10)
+  found = search.long_side(65_535)
+  expect found < search_of(camera, part).long_side(65_535)
+  expect search.worst_enlargement(found) <= 1.0 < search.worst_enlargement(found + 1)
 }

@@ -2,7 +2,7 @@
 
 import ./geometry { Corners, Patch, Point }
 import ./lens { Lens }
-import ./sizing { Canvas, Part, ViewSize }
+import ./sizing { Framing, ViewSize }
 
 // What a view shows, in shares of the canvas's width and height. `start` is its top left corner.
 // The view goes on for `bleed` more pixels on each side.
@@ -10,7 +10,8 @@ pub data Region { start: Point, extent: Point, bleed: i32 = 0 }
 
 const whole_canvas = Region { start: Point { x: 0.0, y: 0.0 }, extent: Point { x: 1.0, y: 1.0 } }
 
-pub fn Region.new(part: Part, canvas: Canvas, bleed: i32 = 0) -> Region {
+pub fn Region.new(framing: Framing) -> Region {
+  Framing { canvas, part, bleed } = framing
   (width, height) = (F64(canvas.width), F64(canvas.height))
   Region {
     start: Point { x: F64(part.left) / width, y: F64(part.top) / height },

@@ -1,4 +1,5 @@
 import ./camera { Camera }
+import ./sizing { Canvas, Part }
 
 test "each pixel of the view maps to where a camera shows that part of the canvas" {
   camera = Camera {
@@ -23,7 +24,7 @@ test "each pixel of the view maps to where a camera shows that part of the canva
 test "each pixel of a part's view maps to where a camera shows it" {
   camera = Camera { zoom: 0.8, tilt: 35.0, spin: each(20.0, 200.0), bowing: each(-0.1, 0.2) }
   part = Part { left: 90, top: 30, width: 50, height: 80 }
-  region = Region.new(part, Canvas { width: 160, height: 120 })
+  region = Region.new(Framing { canvas: Canvas { width: 160, height: 120 }, part, bleed: 0 })
   lens = Lens.new(camera.width, camera.height, camera.bowing)
   mapping = Mapping.new(camera.corners(), lens, ViewSize { width: 25, height: 40 }, region)
   for (x, y) in [(0, 0), (24, 0), (24, 39), (0, 39), (7, 22)] {
@@ -35,7 +36,7 @@ test "each pixel of a part's view maps to where a camera shows it" {
 test "a bleed carries on a part's columns and rows, each at its own spacing" {
   camera = Camera { zoom: 0.8, tilt: 35.0, spin: each(20.0, 200.0), bowing: each(-0.1, 0.2) }
   part = Part { left: 90, top: 30, width: 50, height: 60 }
-  region = Region.new(part, Canvas { width: 160, height: 120 }, bleed: 4)
+  region = Region.new(Framing { canvas: Canvas { width: 160, height: 120 }, part, bleed: 4 })
   lens = Lens.new(camera.width, camera.height, camera.bowing)
   mapping = Mapping.new(camera.corners(), lens, ViewSize { width: 25 + 8, height: 10 + 8 }, region)
   for (x, y) in [(0, 0), (32, 0), (32, 17), (0, 17), (4, 4), (28, 13)] {

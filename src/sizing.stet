@@ -123,15 +123,24 @@ fn Framing.room_down(self) -> Int {
   min(Int(@part.top), Int(@canvas.height) - Int(@part.top) - Int(@part.height))
 }
 
-// Returns the fewest pixels along the longer side that leave one on the shorter.
-pub fn least_long_side(canvas: Canvas) -> Extent {
-  require canvas.width >= 1, canvas.height >= 1
+// Returns the fewest pixels along the part's longer side that leave one on its shorter, and keep
+// the bleed on the canvas. `most` is any number that does.
+pub fn Framing.least_long_side(self, most: i32) -> Extent {
+  proved require @view_size(most) is not none
+  claim result <= most
   claim every long_side: i32 {
-    (view_size(canvas, long_side) is not none) == (long_side >= result)
+    if long_side <= most { (@view_size(long_side) is not none) == (long_side >= result) }
   }
 
-  (longest, shortest) = (max(canvas.width, canvas.height), min(canvas.width, canvas.height))
-  i32(Int(longest).ceil_div(2 * Int(shortest)))
+  var low: i32 = 0, high = most
+  while high - low > 1 {
+    invariant 0 <= low < high <= most and @view_size(low) is none and @view_size(high) is not none
+
+    middle = low + (high - low) / 2
+    if @view_size(middle) is none { low = middle } else { high = middle }
+  }
+
+  high
 }
 
 fn to_pixels(length: i32, longest: i32, long_side: Extent) -> Extent? {

@@ -79,3 +79,10 @@ test "a bleed's reach goes by the spacing of the rounded rows" {
   expect bleed_pixels(framing_of(400, 10, 400, 10, 3), 100) == (106, 9)
   expect bleed_pixels(framing_of(400, 10, 400, 10, 3), 99) is none
 }
+
+test "the smallest view has a pixel on its shorter side, and its bleed on the canvas" {
+  expect framing_of(100, 200, 300, 400, 0).least_long_side(65_535) == 1
+  expect framing_of(0, 0, 1200, 1, 0).least_long_side(each(i32(600), 2_147_483_647)) == 600
+  expect framing_of(100, 200, 300, 400, 35).least_long_side(each(i32(140), 65_535)) == 140
+  expect framing_of(400, 10, 400, 10, 3).least_long_side(65_535) == 100
+}
