@@ -35,9 +35,13 @@ pub data Options {
   // The rectangle to show, if it isn't the whole canvas. The corners and the measurements are still
   // the whole canvas's.
   part: Part? = none,
+  // How many more pixels the view has on each of its four sides, to show what's round the part.
+  // They aren't counted in `long_side`, and have to stay on the canvas.
+  bleed: i32 = 0,
 }
 
 pub data Report {
+  // This includes any bleed, and a spot's column and row are counted from the bleed's corner.
   size: ViewSize,
   // The refined corners and the lens bowing that the view was made from.
   outline: Outline,
@@ -80,8 +84,8 @@ export fn bleed_view_size(canvas: Canvas, part: Part, long_side: i32, bleed: i32
 }
 
 // Fills `output` with a straight-on view of the canvas or its part, or leaves it untouched and says
-// why. The view has the size that `view_size` or `part_view_size` gives and the photo's channels,
-// and its rows aren't padded. `output` mustn't overlap the photo.
+// why. The view has the size that `view_size`, `part_view_size` or `bleed_view_size` gives and the
+// photo's channels, and its rows aren't padded. `output` mustn't overlap the photo.
 export fn square_up(
   photo: Photo,
   corners: Corners,
@@ -95,7 +99,10 @@ export fn square_up(
   claim if fails { output == old output }
   claim if corners.are_crossed() { fails }
   claim if succeeds {
-    sizing.is_in_proportion(result.size, shape, options.long_side)
+    sizing.view_size(shape, options.long_side) is some(cut)
+      and sizing.is_in_proportion(cut, shape, options.long_side)
+      and result.size.width == cut.width + 2 * options.bleed
+      and result.size.height == cut.height + 2 * options.bleed
   }
 
   claim if succeeds { result.outline.corners.winding() is :clockwise }
@@ -122,8 +129,8 @@ export fn square_up(
   // The claims above are about a view that's made with the outline's bowing.
   claim if succeeds and options.bowing is some(given) { identical(result.outline.bowing, given) }
 
-  // The edges are found and judged as they are with no part.
-  spec no_part = Options { ..options, part: none }
+  // The edges are found and judged as they are with no part and no bleed.
+  spec no_part = Options { ..options, part: none, bleed: 0 }
   claim if succeeds {
     Image.of(photo) is some(seen)
       and outline_of(seen, corners, canvas, no_part) returns found
@@ -157,7 +164,7 @@ export fn square_up(
   // With exact corners, a shot that's inside the photo and has enough detail is accepted.
   claim if fault is none and options.search_radius == 0.0 {
     Image.of(photo) is some(seen)
-      and sizing.view_size(shape, options.long_side) is some(asked)
+      and named_framing(canvas, options).view_size(options.long_side) is some(asked)
       and if is_good_shot(seen, as_given(corners, options), named, asked, options.max_enlargement) {
         succeeds
       }
@@ -166,7 +173,7 @@ export fn square_up(
   // Once there's an outline, a good shot is accepted, and any other is refused for a true reason.
   claim if fault is none
       and Image.of(photo) is some(seen)
-      and sizing.view_size(shape, options.long_side) is some(asked)
+      and named_framing(canvas, options).view_size(options.long_side) is some(asked)
       and outline_of(seen, corners, canvas, options) returns found {
     (if is_good_shot(seen, found, named, asked, options.max_enlargement) { succeeds })
       and (if fails reason {
@@ -199,25 +206,23 @@ export fn square_up(
 }
 
 // Returns the report for the largest view that the shot allows. `options.long_side` is the most
-// that's wanted, up to 65,535. To make that view, set it to the longer side of the report's size.
-// A view is only made smaller for want of detail, and never to keep it in the photo.
+// that's wanted, up to 65,535. To make that view, set it to the longer side of the report's size,
+// less twice the bleed. A view is only made smaller for want of detail, and never to keep it in the
+// photo.
 export fn largest_size(photo: Photo, corners: Corners, canvas: Canvas, options: Options) -> Report
     fails Refusal {
   // What's offered is accepted with the same report, and one more pixel has too little detail.
   claim if succeeds {
-    result.size.long_side() <= options.long_side
-      and answer_at(photo, corners, canvas, options, result.size.long_side()) returns report
+    offered = result.size.long_side() - 2 * options.bleed
+    offered <= options.long_side
+      and answer_at(photo, corners, canvas, options, offered) returns report
       and identical(result, report)
   }
 
-  claim if succeeds and result.size.long_side() < options.long_side {
-    answer_at(
-      photo,
-      corners,
-      canvas,
-      options,
-      result.size.long_side() + 1,
-    ) fails :too_little_detail(_)
+  claim if succeeds {
+    offered = result.size.long_side() - 2 * options.bleed
+    offered == options.long_side
+      or answer_at(photo, corners, canvas, options, offered + 1) fails :too_little_detail(_)
   }
 
   // A size that would be accepted is the answer, and a fault or a missing edge is the refusal.
@@ -239,7 +244,8 @@ export fn largest_size(photo: Photo, corners: Corners, canvas: Canvas, options: 
 
     // A view with enough detail is never made smaller, so that can't hide that it leaves the photo.
     if succeeds {
-      result.size.long_side() == options.long_side or not search.has_detail(options.long_side)
+      result.size.long_side() - 2 * options.bleed == options.long_side
+        or not search.has_detail(options.long_side)
     } else if fails :outside_photo {
       search.leaves_photo_first(seen, options.long_side)
     } else {
@@ -273,7 +279,7 @@ spec fn answer_to(photo: Photo, corners: Corners, canvas: Canvas, options: Optio
     fails Refusal {
   if fault_in(photo, corners, canvas, options, none) is some(reason) { fail reason }
   image = Image.of(photo) else fail :bad_photo
-  size = view_size(named_shape(canvas, options), options.long_side)
+  size = size_of(named_framing(canvas, options), options.long_side)
   outline = outline_of(image, corners, canvas, options)
   survey(image, outline, named_region(canvas, options), size, options.max_enlargement)
 }
@@ -296,7 +302,7 @@ spec fn named_shape(canvas: Canvas, options: Options) -> Canvas {
 
 spec fn named_framing(canvas: Canvas, options: Options) -> Framing {
   whole = Part { left: 0, top: 0, width: canvas.width, height: canvas.height }
-  Framing { canvas, part: options.part else whole, bleed: 0 }
+  Framing { canvas, part: options.part else whole, bleed: options.bleed }
 }
 
 spec fn named_region(canvas: Canvas, options: Options) -> Region {
@@ -313,7 +319,10 @@ spec fn fault_in(
 ) -> Refusal? {
   if not photo.is_valid() { return :bad_photo }
   if options.part is some(part) and not canvas.has(part) { return :bad_size }
-  size = sizing.view_size(named_shape(canvas, options), options.long_side) else return :bad_size
+  cut = sizing.view_size(named_shape(canvas, options), options.long_side) else return :bad_size
+  (width, height) = (cut.width + 2 * options.bleed, cut.height + 2 * options.bleed)
+  if options.bleed < 0 or max(width, height) > 2_147_483_647 { return :bad_size }
+  if not named_framing(canvas, options).stays_on_canvas(cut) { return :bad_size }
   if not (options.max_enlargement > 0.0 and options.max_enlargement.is_finite()) {
     return :bad_options
   }
@@ -326,7 +335,7 @@ spec fn fault_in(
     return :bad_options
   }
 
-  if output_size is some(bytes) and bytes != size.width * size.height * photo.channels {
+  if output_size is some(bytes) and bytes != width * height * photo.channels {
     return :bad_output_size
   }
 
@@ -407,14 +416,17 @@ fn survey_largest(image: Image, outline: Outline, framing: Framing, most: i32, l
   proved require framing.view_size(most) is not none, 0.0 < limit < F64.infinity()
   spec search = search_of(image, outline, framing, limit)
   claim if succeeds {
-    result.size.long_side() <= most
-      and survey_at(image, outline, search, result.size.long_side()) returns report
+    offered = result.size.long_side() - 2 * framing.bleed
+    offered <= most
+      and survey_at(image, outline, search, offered) returns report
       and identical(result, report)
   }
 
-  claim if succeeds and result.size.long_side() < most {
-    not search.has_detail(most)
-      and survey_at(image, outline, search, result.size.long_side() + 1) fails :too_little_detail(_)
+  claim if succeeds {
+    offered = result.size.long_side() - 2 * framing.bleed
+    offered == most
+      or (not search.has_detail(most)
+        and survey_at(image, outline, search, offered + 1) fails :too_little_detail(_))
   }
 
   claim if survey_at(image, outline, search, most) returns report {
@@ -545,7 +557,7 @@ spec fn as_given(corners: Corners, options: Options) -> Outline {
 }
 
 fn framing_of(canvas: Canvas, options: Options) -> Framing {
-  Framing { canvas, part: options.part else canvas.whole(), bleed: 0 }
+  Framing { canvas, part: options.part else canvas.whole(), bleed: options.bleed }
 }
 
 fn size_of(framing: Framing, long_side: i32) -> ViewSize fails Refusal {

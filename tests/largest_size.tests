@@ -23,7 +23,7 @@ fn refusal_at(request: Request, photo: Photo, long_side: i32) -> Refusal? {
 // Returns what's offered, having made that view and tried one with a pixel more.
 fn offer(request: Request, photo: Photo) -> Report {
   report = request.largest(photo)
-  long_side = max(report.size.width, report.size.height)
+  long_side = max(report.size.width, report.size.height) - 2 * request.bleed
   expect long_side <= request.long_side
   expect Request { ..request, long_side }.view(photo) returns view and view.report == report
   if long_side < request.long_side {
@@ -48,6 +48,12 @@ test offered_size {
   tilted, near_part, 423    => (422, 211)
   usual, none, 65_535       => (1200, 900)
   usual, none, 1            => (1, 1)
+}
+
+test "the most that's wanted counts the part alone, and what's offered includes its bleed" {
+  (request, part) = (Request { ..usual, bleed: 35 }, part_at(100, 200, 300, 400))
+  expect offered_size(request, part, 65_535) == (370, 470)
+  expect offered_size(request, part, 200) == (220, 270)
 }
 
 test "the largest size is found from rough corners" {

@@ -7,15 +7,10 @@ import /src/geometry { Point }
 import /src/sizing { Canvas, ViewSize }
 import ./requests {
   Request, View, bad_parts, bowed_out, corners_at, cream, far_part, ground, margin_shot, near_part,
-  part_at, tilted,
+  part_at, random_shot, tilted,
 }
 
 fn is_all_ground(view: View) -> Bool { view.pixels.chunks(3).all(pixel => pixel == ground) }
-
-fn random_shot() -> Shot {
-  var rng = random.new(1)
-  Shot { pixels: rng.bytes(1800 * 1200 * 3), width: 1800, height: 1200 }
-}
 
 const trimmed = Request { part: part_at(20, 20, 1160, 860), long_side: 290 }
 const close_up = Request { part: part_at(100, 200, 300, 400), long_side: 400 }

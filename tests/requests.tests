@@ -1,6 +1,7 @@
 // Requests for views of a 1200 by 900 canvas in an 1800 by 1200 photo, which several tests share.
 
-import /squareup { Options, Report, largest_size, part_view_size, square_up }
+import random
+import /squareup { Options, Report, bleed_view_size, largest_size, square_up }
 import /src/camera { Color, Shot }
 import /src/geometry { Corners, Point }
 import /src/hand_cut { floor }
@@ -27,6 +28,7 @@ pub data Request {
   max_enlargement: F64 = 1.0,
   search_radius: F64 = 0.0,
   bowing: F64? = none,
+  bleed: i32 = 0,
 }
 
 pub const tilted = Request {
@@ -54,13 +56,14 @@ pub const bad_parts = [
   part_at(2_147_483_647, 0, 2, 2),
 ]
 
-fn Request.options(self) -> Options {
+pub fn Request.options(self) -> Options {
   Options {
     long_side: @long_side,
     max_enlargement: @max_enlargement,
     search_radius: @search_radius,
     bowing: @bowing,
     part: @part,
+    bleed: @bleed,
   }
 }
 
@@ -72,7 +75,7 @@ pub data View { report: Report, pixels: List<u8> }
 
 // A refusal has to leave the output untouched.
 pub fn Request.view(self, photo: Photo) -> View {
-  size = part_view_size(@canvas, @part else @canvas.whole(), @long_side) catch _ {
+  size = bleed_view_size(@canvas, @part else @canvas.whole(), @long_side, @bleed) catch _ {
     ViewSize { width: 100, height: 100 }  // It's left to `square_up` to refuse this too.
   }
 
@@ -83,6 +86,11 @@ pub fn Request.view(self, photo: Photo) -> View {
   }
 
   View { report, pixels }
+}
+
+pub fn random_shot() -> Shot {
+  var rng = random.new(1)
+  Shot { pixels: rng.bytes(1800 * 1200 * 3), width: 1800, height: 1200 }
 }
 
 pub const cream: Color = [245, 240, 225]

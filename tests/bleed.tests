@@ -1,0 +1,149 @@
+// Views of a part with a bleed round it.
+
+import /squareup { Options, bleed_view_size, square_up }
+import /src/sizing { ViewSize }
+import ./requests {
+  Request, View, corners_at, cream, ground, margin_shot, part_at, random_shot, tilted,
+}
+
+// Returns the pixels that are left when `rings` of them are cut off each side.
+fn inside(view: View, rings: Int) -> List<u8> {
+  (width, height) = (Int(view.report.size.width), Int(view.report.size.height))
+  var pixels = List<u8>()
+  for y in rings..height - rings {
+    for x in rings..width - rings { pixels.extend(view.pixels.chunk(y * width + x, 3)) }
+  }
+
+  pixels
+}
+
+fn is_within_a_level(a: [u8], b: [u8]) -> Bool {
+  a.size == b.size and every at, value in a { (Int(value) - Int(b[at])).abs() <= 1 }
+}
+
+const close_up = Request { part: part_at(100, 200, 300, 400), long_side: 400, bleed: 35 }
+
+test "a bleed shows what's round the part, as the painting hangs" {
+  shot = random_shot()
+  corners = corners_at([(1500, 1050), (300, 1050), (300, 150), (1500, 150)])
+  upright = close_up.view(shot.photo())
+  turned = Request { ..close_up, corners }.view(shot.photo())
+  expect upright.report.size == ViewSize { width: 370, height: 470 }
+  for y in 0..470 {
+    for x in 0..370 {
+      at = y * 370 + x
+      expect upright.pixels.chunk(at, 3) == shot.pixels.chunk((315 + y) * 1800 + 365 + x, 3)
+      expect turned.pixels.chunk(at, 3) == shot.pixels.chunk((884 - y) * 1800 + 1434 - x, 3)
+    }
+  }
+}
+
+test "a reduced view has no seam between the part and its bleed" {
+  shot = random_shot()
+  request = Request { ..close_up, long_side: 40, bleed: 3 }
+  view = request.view(shot.photo())
+  expect view.report.size == ViewSize { width: 36, height: 46 }
+
+  larger = Request { part: part_at(70, 170, 360, 460), long_side: 46 }
+  expect is_within_a_level(view.pixels, larger.view(shot.photo()).pixels)
+
+  middle = inside(Request { ..request, bleed: 0 }.view(shot.photo()), 1)
+  expect middle.size == 28 * 38 * 3 and is_within_a_level(inside(view, 4), middle)
+}
+
+test "a bleed shows a margin that the part trims off, and leaves the outline as it was" {
+  shot = margin_shot()
+  exact = Request { part: part_at(20, 20, 1160, 860), long_side: 290, bleed: 3 }
+  corners = corners_at([(312, 141), (1489, 158), (1509, 1062), (292, 1040)])
+  request = each(exact, Request { ..exact, corners, search_radius: 30.0 })
+  view = request.view(shot.photo())
+  expect view.report.size == ViewSize { width: 296, height: 221 }
+  expect view.report.outline == Request { ..request, bleed: 0 }.view(shot.photo()).report.outline
+
+  for at, value in view.pixels {
+    (x, y, channel) = (at / 3 % 296, at / 3 / 296, at % 3)
+    expect match min(min(x, 295 - x), min(y, 220 - y)) {
+      0 | 1 => value == cream[channel]
+      2 | 3 => ground[channel] < value < cream[channel]
+      else => value == ground[channel]
+    }
+  }
+}
+
+test "a bleed's rows are as far apart as the part's rounded ones" {
+  (top, shows) = each((440, true), (467, true), (437, false), (470, false))
+  var shot = margin_shot()
+  for y in top..top + 3 {
+    for x in 900..903 { shot.pixels.chunk(y * 1800 + x, 3).copy_from(cream) }
+  }
+
+  view = Request { part: part_at(400, 300, 400, 10), long_side: 100, bleed: 3 }.view(shot.photo())
+  expect view.report.size == ViewSize { width: 106, height: 9 }
+  expect view.pixels.chunks(3).any(pixel => pixel[0] > ground[0]) == shows
+  expect view.pixels.chunks(3).all(pixel => pixel == ground) == not shows
+}
+
+test "a bleed follows the perspective and the bowing, and its spots are counted from its corner" {
+  shot = random_shot()
+  request = Request { ..tilted, part: part_at(400, 500, 400, 200), long_side: 200, bleed: 10 }
+  view = request.view(shot.photo())
+  larger =
+    Request { ..tilted, part: part_at(380, 480, 440, 240), long_side: 220 }.view(shot.photo())
+  expect view.report.size == ViewSize { width: 220, height: 120 }
+  expect is_within_a_level(view.pixels, larger.pixels)
+
+  (spot, expected) = (view.report.least_detailed, larger.report.least_detailed)
+  expect (spot.column, spot.row) == (expected.column, expected.row)
+  expect spot.enlargement.is_near(expected.enlargement, 1e-9)
+}
+
+const middle_part = part_at(400, 300, 400, 250)
+const small = Request { part: middle_part, long_side: 100, bleed: 5 }
+
+test "the output has to have room for the bleed" {
+  expect bleed_view_size(small.canvas, middle_part, 100, 5) == ViewSize { width: 110, height: 73 }
+
+  shot = random_shot()
+  var output = List.filled(100 * 63 * 3, u8(7))
+  expect square_up(
+    shot.photo(),
+    small.corners,
+    small.canvas,
+    small.options(),
+    edit output,
+  ) fails :bad_output_size
+  expect output.all(value => value == 7)
+}
+
+test "a bleed that's negative, too large or past the canvas is a bad size, for every call" {
+  request = each(
+    Request { ..small, bleed: -1 },
+    Request { ..small, bleed: -1, part: none },
+    Request { ..small, bleed: 1, long_side: 2_147_483_646 },
+    Request { ..small, bleed: 76 },
+    Request { ..small, bleed: 1, part: none },
+    Request { ..small, bleed: 1, part: part_at(800, 300, 400, 250) },
+  )
+
+  shot = random_shot()
+  part = request.part else request.canvas.whole()
+  expect bleed_view_size(request.canvas, part, request.long_side, request.bleed) fails :bad_size
+  expect request.view(shot.photo()) fails :bad_size
+  expect request.largest(shot.photo()) fails :bad_size
+}
+
+test "a bleed of 0 gives the same bytes and report as none" {
+  shot = random_shot()
+  request = Request { ..small, part: each(small.part, none), bleed: 0 }
+  view = request.view(shot.photo())
+  unmentioned = Options {
+    long_side: 100,
+    max_enlargement: 1.0,
+    search_radius: 0.0,
+    part: request.part,
+  }
+
+  var pixels = List.filled(view.pixels.size, u8(7))
+  report = square_up(shot.photo(), request.corners, request.canvas, unmentioned, edit pixels)
+  expect View { report, pixels } == view
+}
