@@ -94,8 +94,8 @@ pub proof fn within_is_sound(
   image: Image,
   mapping: Mapping,
   size: ViewSize,
-  column: Int,
-  row: Int,
+  column: Size,
+  row: Size,
   limit: F64,
 ) {
   require is_within(image, mapping, size, column, row, limit), limit != F64.infinity()
@@ -206,7 +206,7 @@ fn least_detailed_in_row(image: Image, mapping: Mapping, size: ViewSize, row: In
   worst
 }
 
-pub inline fn spot_at(mapping: Mapping, size: ViewSize, column: Int, row: Int) -> Spot {
+pub inline fn spot_at(mapping: Mapping, size: ViewSize, column: Size, row: Size) -> Spot {
   claim result.column == column and result.row == row and result.enlargement >= 0.0
 
   patch = mapping.patch(column, row)

@@ -111,7 +111,7 @@ fn Search.passes_on_grid(self, long_side: i32, spacing: Extent) -> Bool {
   rows.all(passes => passes)
 }
 
-fn row_passes(mapping: Mapping, size: ViewSize, row: Int, spacing: Extent, limit: F64) -> Bool {
+fn row_passes(mapping: Mapping, size: ViewSize, row: Size, spacing: Extent, limit: F64) -> Bool {
   claim if is_row_detailed(mapping, size, row, limit) { result }
   claim if result and spacing == 1 { is_row_detailed(mapping, size, row, limit) }
 

@@ -23,13 +23,13 @@ pub fn Region.new(framing: Framing) -> Region {
 // A perfect lens would show the view's point p at
 // `(origin + across * p.x + down * p.y) / (1 + recession.dot(p))`.
 // Points are measured from the region's corner, inside any bleed, so that a bleed can't move the
-// region's pixels even by rounding. `first_center` is where that puts column 0, and row 0.
+// region's pixels even by rounding.
 pub type Mapping {
   origin: Point,
   across: Point,
   down: Point,
   recession: Point,
-  first_center: F64,
+  bleed: i32,
   lens: Lens,
 }
 
@@ -60,14 +60,14 @@ pub fn Mapping.new(
     across: across / width,
     down: down / height,
     recession: Point { x: recession.x / width, y: recession.y / height },
-    first_center: 0.5 - F64(region.bleed),
+    bleed: region.bleed,
     lens,
   }
 }
 
 // Returns the part of the photo that shows the view's pixel in column x and row y.
-pub inline fn Mapping.patch(self, x: Int, y: Int) -> Patch {
-  point = Point { x: F64(x) + @first_center, y: F64(y) + @first_center }
+pub inline fn Mapping.patch(self, x: Size, y: Size) -> Patch {
+  point = Point { x: F64(x - @bleed) + 0.5, y: F64(y - @bleed) + 0.5 }
   nearness = 1.0 / (1.0 + @recession.dot(point))
   center = (@origin + @across * point.x + @down * point.y) * nearness
   @lens.bend_patch(Patch {
@@ -75,6 +75,28 @@ pub inline fn Mapping.patch(self, x: Int, y: Int) -> Patch {
     across: (@across - center * @recession.x) * nearness,
     down: (@down - center * @recession.y) * nearness,
   })
+}
+
+// Cutting a bleed off leaves each pixel showing exactly the patch that it would with no bleed.
+pub proof fn bleed_moves_nothing(
+  corners: Corners,
+  lens: Lens,
+  framing: Framing,
+  long_side: i32,
+  x: i32,
+  y: i32,
+) {
+  require x >= 0, y >= 0
+
+  spec alone = Framing { ..framing, bleed: 0 }
+  claim if framing.view_size(long_side) is some(size) {
+    alone.view_size(long_side) is some(cut)
+      and identical(
+        Mapping.new(corners, lens, size, Region.new(framing))
+          .patch(x + framing.bleed, y + framing.bleed),
+        Mapping.new(corners, lens, cut, Region.new(alone)).patch(x, y),
+      )
+  }
 }
 
 // The reverse of `locate`.

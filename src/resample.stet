@@ -9,7 +9,7 @@ import ./light { from_light, round_trip, to_light }
 import ./mapping { Mapping }
 import ./sizing { ViewSize }
 
-pub fn footprint_at(image: Image, mapping: Mapping, size: ViewSize, x: Int, y: Int) -> Footprint {
+pub fn footprint_at(image: Image, mapping: Mapping, size: ViewSize, x: Size, y: Size) -> Footprint {
   claim result.window.is_inside(image)
   claim every channel in 0..image.channels {
     every value: u8 {
@@ -72,7 +72,7 @@ pub fn render(image: Image, mapping: Mapping, size: ViewSize, edit view: [u8]) {
   })
 }
 
-fn render_row(image: Image, mapping: Mapping, size: ViewSize, y: Int, edit row: [u8]) {
+fn render_row(image: Image, mapping: Mapping, size: ViewSize, y: Size, edit row: [u8]) {
   require row.size == Int(size.width) * image.channels
   claim keeps_flat_color(row, image, mapping, size, y)
 

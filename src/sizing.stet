@@ -140,7 +140,44 @@ pub fn Framing.least_long_side(self, most: i32) -> Extent {
     if @view_size(middle) is none { low = middle } else { high = middle }
   }
 
+  prove every long_side: i32 {
+    if long_side <= most { (@view_size(long_side) is not none) == (long_side >= high) }
+  } by {
+    @has_no_gap(long_side, low, most)
+    @has_no_gap(high, long_side, most)
+  }
+
   high
+}
+
+proof fn Framing.has_no_gap(self, less: i32, between: i32, more: i32) {
+  claim if less <= between <= more
+      and @view_size(less) is not none
+      and @view_size(more) is not none {
+    @view_size(between) is not none
+  }
+
+  if between <= less or @view_size(less) is none { return }
+  small = part_view_size(@canvas, @part, less) else never
+  large = part_view_size(@canvas, @part, between) else never
+  longest = max(@part.width, @part.height)
+  nearest_grows(small.width, large.width, @part.width, longest, less, between)
+  nearest_grows(small.height, large.height, @part.height, longest, less, between)
+  bleed_draws_in(@part.left, @part.width, @canvas.width, small.width, large.width, @bleed)
+  bleed_draws_in(@part.top, @part.height, @canvas.height, small.height, large.height, @bleed)
+}
+
+proof fn nearest_grows(few: Int, many: Int, length: Int, longest: Int, less: Int, more: Int) {
+  require length >= 1, longest >= 1, less < more
+  require is_nearest(few, length, longest, less), is_nearest(many, length, longest, more)
+  claim few <= many
+}
+
+// More pixels are closer together, so the bleed doesn't reach as far.
+proof fn bleed_draws_in(start: Int, length: Int, whole: Int, few: Int, many: Int, bleed: Int) {
+  require 0 <= start, start + length <= whole, few <= many
+  require is_between_edges(start, length, whole, few, bleed)
+  claim is_between_edges(start, length, whole, many, bleed)
 }
 
 fn to_pixels(length: i32, longest: i32, long_side: Extent) -> Extent? {
