@@ -1,9 +1,11 @@
 // Views of a part with a bleed round it.
 
+import random
 import /squareup { Options, bleed_view_size, square_up }
-import /src/sizing { ViewSize }
+import /src/camera { Camera, Shot }
+import /src/sizing { Canvas, ViewSize }
 import ./requests {
-  Request, View, corners_at, cream, ground, margin_shot, part_at, random_shot, tilted,
+  Request, View, bowed_out, corners_at, cream, ground, margin_shot, part_at, random_shot, tilted,
 }
 
 // Returns the pixels that are left when `rings` of them are cut off each side.
@@ -95,6 +97,54 @@ test "a bleed follows the perspective and the bowing, and its spots are counted 
   (spot, expected) = (view.report.least_detailed, larger.report.least_detailed)
   expect (spot.column, spot.row) == (expected.column, expected.row)
   expect spot.enlargement.is_near(expected.enlargement, 1e-9)
+}
+
+test "a bleed may reach the canvas's edge, and the floor doesn't tint it there" {
+  shot = margin_shot()
+  request = Request { part: part_at(20, 20, 1160, 860), long_side: 290, bleed: 5 }
+  view = request.view(shot.photo())
+  expect view.pixels[..300 * 3].chunks(3).all(pixel => pixel == cream)
+  expect view.pixels.chunks(300 * 3).all(row => row[..3] == cream and row[299 * 3..] == cream)
+  expect Request { ..request, bleed: 6 }.view(shot.photo()) fails :bad_size
+}
+
+test "a bleed has to be in the photo, and have enough detail, as the part does" {
+  shot = margin_shot()
+  near_top = Request { ..bowed_out, part: part_at(400, 100, 400, 300), long_side: 100 }
+  expect near_top.view(shot.photo()) succeeds
+  expect Request { ..near_top, bleed: 25 }.view(shot.photo()) fails :outside_photo
+
+  near = Request { ..tilted, part: part_at(300, 600, 600, 200) }
+  expect near.view(shot.photo()) succeeds
+  expect Request { ..near, bleed: 35 }.view(shot.photo()) fails :too_little_detail(spot)
+    and (spot.column, spot.row) == (469, 0)
+}
+
+test "any bleed, from any camera, leaves the part as it is with none" (seed: u32) {
+  var rng = random.new(seed)
+  camera = Camera {
+    width: 260,
+    height: 260,
+    tilt: 25.0 * rng.float(),
+    spin: 360.0 * rng.float(),
+    bowing: 0.35 * rng.float() - 0.1,
+  }
+
+  // A pixel is under 20 units, so 2 of them fit in the 40 that are left on each side.
+  shot = Shot { pixels: rng.bytes(260 * 260 * 3), width: 260, height: 260 }
+  (width, height) = (i32(rng.between(10, 80)), i32(rng.between(10, 40)))
+  alone = Request {
+    corners: camera.corners(),
+    canvas: Canvas { width: 160, height: 120 },
+    part: part_at(40, 40, width, height),
+    long_side: i32(rng.between(8, 60)),
+    max_enlargement: 20.0,
+    bowing: camera.bowing,
+  }
+
+  bleed = rng.between(1, 2)
+  view = Request { ..alone, bleed: i32(bleed) }.view(shot.photo())
+  expect inside(view, bleed + 1) == inside(alone.view(shot.photo()), 1)
 }
 
 const middle_part = part_at(400, 300, 400, 250)

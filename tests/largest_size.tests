@@ -147,8 +147,8 @@ fn any_request(seed: Int) -> Request {
   }
 }
 
-test "any answer agrees with trying every size" (seed: u32) {
-  (request, shot) = (any_request(seed), bare_floor(48, 32))
+fn expect_agrees_with_every_size(request: Request) {
+  shot = bare_floor(48, 32)
   _ = offer(request, shot.photo()) catch reason {
     refusals = List
       .filled_by(request.long_side, at => refusal_at(request, shot.photo(), i32(at + 1)))
@@ -162,6 +162,30 @@ test "any answer agrees with trying every size" (seed: u32) {
       if refusals[at - 1] is none { expect refusals[at] is not some(:too_little_detail(_)) }
     }
   }
+}
+
+test "any answer agrees with trying every size" (seed: u32) {
+  expect_agrees_with_every_size(any_request(seed))
+}
+
+test "any answer with a bleed agrees with trying every size" (seed: u32) {
+  // At 24 pixels or more, a bleed of 3 is within the 150 units that are left on each side.
+  var rng = random.new(Int(seed) + 1)
+  part = part_at(150, 150, i32(rng.between(100, 900)), i32(rng.between(100, 600)))
+  (long_side, bleed) = (i32(rng.between(24, 40)), i32(rng.between(1, 3)))
+  expect_agrees_with_every_size(Request { ..any_request(seed), part, long_side, bleed })
+}
+
+test "with a bleed, the smallest view is the first whose bleed is on the canvas" {
+  // At 140 pixels, 35 more just cover the 100 units to the part's left.
+  shot = bare_floor()
+  request = Request { ..usual, part: part_at(100, 200, 300, 400), bleed: 35, max_enlargement: 0.35 }
+  expect offer(request, shot.photo()).size == ViewSize { width: 175, height: 210 }
+  expect Request { ..request, long_side: 139 }.largest(shot.photo()) fails :bad_size
+
+  stricter = Request { ..request, max_enlargement: 0.34 }
+  expect stricter.largest(shot.photo()) fails :too_little_detail(spot)
+    and refusal_at(stricter, shot.photo(), 140) == :too_little_detail(spot)
 }
 
 test "a smallest view with too little detail is the refusal, unless the size asked for is accepted" {
