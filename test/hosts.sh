@@ -46,6 +46,16 @@ expect_view 900 670 900 --part 12,12,1176,876
 expect_view 116 56 116 --largest --part 124,124,232,112
 test "$(tail -c $((116 * 56 * 3)) sized.ppm | od -An -v -tx1 -w3 | sort -u)" = ' cb 8d 2f'
 
+expect_view 370 220 300 --part 450,650,300,150 --bleed 35
+expect_view 370 220 300 --part 450,650,300,150 --bleed 35 --largest
+
+# This bleed is 20 mm wide, so it carries on to the same rectangle of the plain patch.
+expect_view 116 56 96 --part 144,144,192,72 --bleed 10
+test "$(tail -c $((116 * 56 * 3)) sized.ppm | od -An -v -tx1 -w3 | sort -u)" = ' cb 8d 2f'
+
+expect_view 900 675 900 --bleed 0
+cmp sized.ppm view.ppm
+
 # Expects a run to end with this status and these words, and to leave the earlier view as it was.
 cp view.ppm earlier.ppm
 expect_failure() {
@@ -68,6 +78,9 @@ expect_failure 1 'any bowing' photo.ppm 1200x900 900 1 25 350,100 1530,170 1580,
 expect_failure 1 'any bowing' photo.ppm 1200x900 900 1 0 350,100 1530,170 1580,1110 160,1010 nan
 expect_failure 1 'past the canvas' '--part 801,650,400,250 photo.ppm' 1200x900 100 1 25 350,100 1530,170 1580,1110 160,1010
 expect_failure 1 'over 65,535' '--largest photo.ppm' 1200x900 65536 1 25 350,100 1530,170 1580,1110 160,1010
+expect_failure 1 'bleed is negative' '--part 400,300,400,250 --bleed -1 photo.ppm' 1200x900 100 1 25 350,100 1530,170 1580,1110 160,1010
+expect_failure 1 'past the canvas' '--bleed 1 photo.ppm' 1200x900 100 1 25 350,100 1530,170 1580,1110 160,1010
+expect_failure 2 'usage' '--bleed 1.5 photo.ppm' 1200x900 100 1 25 350,100 1530,170 1580,1110 160,1010
 expect_failure 2 'usage' '--part 20,20,100 photo.ppm' 1200x900 100 1 25 350,100 1530,170 1580,1110 160,1010
 expect_failure 2 'usage' photo.ppm 1200x900 900 1 25 350,100 1530,170 1580,1110 160,1010 wide
 expect_failure 2 'usage' photo.ppm 1200 900 1 25 350,100 1530,170 1580,1110 160,1010

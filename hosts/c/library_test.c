@@ -64,7 +64,9 @@ static Job card_job(squareup_Photo photo, int long_side, double max_enlargement)
 
 static void *run(void *argument) {
   Job *job = argument;
-  squareup_ViewSizeOrRefusal size = job->options.part.is_some
+  squareup_ViewSizeOrRefusal size = job->options.bleed != 0
+    ? squareup_bleed_view_size(&job->canvas, &job->options.part.value, job->options.long_side, job->options.bleed)
+    : job->options.part.is_some
     ? squareup_part_view_size(&job->canvas, &job->options.part.value, job->options.long_side)
     : squareup_view_size(&job->canvas, job->options.long_side);
   EXPECT(size.kind == squareup_ViewSizeOrRefusal_ok);
@@ -151,7 +153,7 @@ static void test_the_largest_size_is_found_quickly_and_can_be_made(Job job) {
   clock_t found = clock();
   EXPECT(offer.kind == squareup_ReportOrRefusal_ok);
 
-  job.options.long_side = offer.ok.size.width;
+  job.options.long_side = offer.ok.size.width - 2 * job.options.bleed;
   squareup_Report report = run_accepted(&job);
   EXPECT(memcmp(&report, &offer.ok, sizeof report) == 0);
 
@@ -166,6 +168,13 @@ static void test_the_largest_size_is_found_quickly_and_can_be_made(Job job) {
 static Job near_half_job(squareup_Photo photo) {
   Job job = card_job(photo, 65535, 1);
   job.options.part = (squareup_PartOrNone){.is_some = true, .value = {0, 450, 1200, 450}};
+  return job;
+}
+
+static Job bleed_job(squareup_Photo photo) {
+  Job job = card_job(photo, 65535, 1);
+  job.options.part = (squareup_PartOrNone){.is_some = true, .value = {20, 20, 1160, 860}};
+  job.options.bleed = 35;
   return job;
 }
 
@@ -238,6 +247,7 @@ int main(void) {
   test_the_largest_size_is_found_quickly_and_can_be_made(card_job(large, 65535, 1));
   test_the_largest_size_is_found_quickly_and_can_be_made(near_half_job(large));
   test_the_largest_size_is_found_quickly_and_can_be_made(pincushion_job(large));
+  test_the_largest_size_is_found_quickly_and_can_be_made(bleed_job(large));
   test_a_refusal_leaves_the_output_untouched(small);
   test_threads_that_share_a_photo_get_the_same_view(small);
   test_one_thread_gives_the_same_view_as_all_of_them(small);

@@ -5,11 +5,12 @@
 #include "squareup.h"
 
 static const char usage[] =
-  "usage: square_ppm [--part LEFT,TOP,WIDTH,HEIGHT] [--largest]\n"
+  "usage: square_ppm [--part LEFT,TOP,WIDTH,HEIGHT] [--bleed PIXELS] [--largest]\n"
   "                  PHOTO VIEW WIDTHxHEIGHT LONG_SIDE MAX_ENLARGEMENT RADIUS X,Y X,Y X,Y X,Y [BOWING]\n"
   "The corners are the painting's top left, top right, bottom right and bottom left.\n"
   "BOWING is the lens's, from -0.25 to 0.25. Without it, the bowing is estimated from the edges.\n"
   "--part shows just that rectangle of the canvas, in the unit of WIDTHxHEIGHT.\n"
+  "--bleed adds that many pixels of what's round the part on each side. LONG_SIDE doesn't count them.\n"
   "--largest makes the view as large as the shot allows, up to LONG_SIDE.";
 
 enum { REFUSED = 1, TROUBLE = 2 };
@@ -41,10 +42,16 @@ static double read_number(char **text, char separator) {
   return number;
 }
 
-static int32_t read_whole_number(char **text, char separator) {
+static int32_t read_integer(char **text, char separator) {
   double number = read_number(text, separator);
-  if (!(number >= 0 && number <= INT32_MAX) || number != (int32_t)number) give_up(usage, "");
+  if (!(number >= INT32_MIN && number <= INT32_MAX) || number != (int32_t)number) give_up(usage, "");
   return (int32_t)number;
+}
+
+static int32_t read_whole_number(char **text, char separator) {
+  int32_t number = read_integer(text, separator);
+  if (number < 0) give_up(usage, "");
+  return number;
 }
 
 static squareup_Point read_point(char *text) {
@@ -109,12 +116,16 @@ static void print_report(const squareup_Report *report) {
 
 int main(int argc, char **argv) {
   squareup_PartOrNone part = {0};
+  int32_t bleed = 0;
   bool wants_largest = false;
   for (; argc > 2; argc--, argv++) {
     if (strcmp(argv[1], "--largest") == 0) {
       wants_largest = true;
     } else if (strcmp(argv[1], "--part") == 0) {
       part = (squareup_PartOrNone){.is_some = true, .value = read_part(argv[2])};
+      argc--, argv++;
+    } else if (strcmp(argv[1], "--bleed") == 0) {
+      bleed = read_integer(&argv[2], '\0');
       argc--, argv++;
     } else {
       break;
@@ -130,6 +141,7 @@ int main(int argc, char **argv) {
     .max_enlargement = read_number(&argv[5], '\0'),
     .search_radius = read_number(&argv[6], '\0'),
     .part = part,
+    .bleed = bleed,
   };
   if (argc == 12) options.bowing = (squareup_F64OrNone){.is_some = true, .value = read_number(&argv[11], '\0')};
   squareup_Corners corners = {
@@ -143,11 +155,12 @@ int main(int argc, char **argv) {
   if (wants_largest) {
     squareup_ReportOrRefusal offer = squareup_largest_size(&photo, &corners, &canvas, &options);
     if (offer.kind == squareup_ReportOrRefusal_failed) refuse(&offer.failed);
-    options.long_side = offer.ok.size.width > offer.ok.size.height ? offer.ok.size.width : offer.ok.size.height;
+    squareup_ViewSize offered = offer.ok.size;
+    options.long_side = (offered.width > offered.height ? offered.width : offered.height) - 2 * bleed;
   }
 
-  squareup_ViewSizeOrRefusal size = part.is_some ? squareup_part_view_size(&canvas, &part.value, options.long_side)
-                                                 : squareup_view_size(&canvas, options.long_side);
+  squareup_Part shown = part.is_some ? part.value : (squareup_Part){.width = canvas.width, .height = canvas.height};
+  squareup_ViewSizeOrRefusal size = squareup_bleed_view_size(&canvas, &shown, options.long_side, bleed);
   if (size.kind == squareup_ViewSizeOrRefusal_failed) refuse(&size.failed);
   size_t bytes = (size_t)size.ok.width * size.ok.height * photo.channels;
   squareup_MutableBytes view = {allocate(bytes), bytes};
