@@ -4,7 +4,8 @@ A library for C that turns a photograph of a canvas on the floor into a straight
 painting. Give it the photo, four rough corners and the canvas's measurements. It traces the four
 edges, estimates lens bowing from their curvature unless you give it, solves the perspective, fills
 your buffer, and reports where the photo had the least detail. It can show just a part of the canvas,
-and find the largest size that a shot allows. It opens no files and keeps nothing between calls.
+with a bleed for the printer, and find the largest size that a shot allows. It opens no files and
+keeps nothing between calls.
 
 ## Try it
 
@@ -28,6 +29,10 @@ pixels, and make the largest close-up of some dots on the near side, which is 34
     corners="350,100 1530,170 1580,1110 160,1010"
     dist/square_ppm --part 12,12,1176,876 dist/photo.ppm dist/trimmed.ppm 1200x900 900 1 25 $corners
     dist/square_ppm --part 450,700,300,150 --largest dist/photo.ppm dist/close.ppm 1200x900 65535 1 25 $corners
+
+This makes a close-up of 300 by 150 pixels with a bleed of 35, so the file is 370 by 220:
+
+    dist/square_ppm --part 450,650,300,150 --bleed 35 dist/photo.ppm dist/page.ppm 1200x900 300 1 25 $corners
 
 ## Call it
 
@@ -77,10 +82,34 @@ for the painted area itself. A wavy edge or a bowing that's estimated wrongly sh
 a little more than the margin, and look at the view. What's trimmed off doesn't tint the rim, unless
 the photo's own pixels mix the two, or the view is enlarged and so interpolated between them.
 
+## Leaving a bleed
+
+A bleed is that many more pixels on each of the view's four sides, for the printer to cut off. It
+shows what's painted round the part, even a trimmed margin, and carries on the part's own rows and
+columns with no seam. `long_side` still goes along the part alone.
+
+```c
+squareup_Part dots = {.left = 450, .top = 650, .width = 300, .height = 150};
+options.part = (squareup_PartOrNone){.is_some = true, .value = dots};
+options.long_side = 300;
+options.bleed = 35;
+squareup_ViewSizeOrRefusal size = squareup_bleed_view_size(&canvas, &dots, 300, 35);  // 370 by 220
+```
+
+The output and the reported size include the bleed, and a spot's column and row are counted from its
+corner. It has to be in the photo and have enough detail, as the part does. An initializer that leaves
+`bleed` out gives none.
+
+**A bleed has to stay on the canvas,** since past it there's only floor. One that doesn't is refused
+with `bad_size`, which `squareup_bleed_view_size` tells you with no photo. So a bleed needs a part, with
+canvas to spare on all four sides, and the same 35 pixels take more of that in a smaller view. A
+negative bleed is a bad size too, as is a side of over 2,147,483,647 pixels.
+
 ## The largest size
 
 `squareup_largest_size` takes the same request with no output, and `long_side` as the most that you
-want, up to 65,535. It returns the report that `squareup_square_up` will give at the size to use.
+want, up to 65,535 without the bleed. It returns the report that `squareup_square_up` will give at
+the size to use, which includes the bleed.
 
 ```c
 options.part = (squareup_PartOrNone){.is_some = true, .value = {450, 700, 300, 150}};  // A close-up.
@@ -88,17 +117,20 @@ options.long_side = 65535;
 squareup_ReportOrRefusal offer = squareup_largest_size(&photo, &corners, &canvas, &options);
 if (offer.kind == squareup_ReportOrRefusal_ok) {
   squareup_ViewSize size = offer.ok.size;
-  options.long_side = size.width > size.height ? size.width : size.height;
+  options.long_side = (size.width > size.height ? size.width : size.height) - 2 * options.bleed;
   // Call squareup_square_up with size.width * size.height * photo.channels bytes of output.
 }
 ```
 
 If you're offered less than you asked for, one more pixel would have too little detail. If it's
 leaving the photo that stops the view from being larger, you get `outside_photo` and not a smaller
-size. If even the smallest view has too little detail, you get that view's refusal.
+size. If even the smallest view has too little detail, you get that view's refusal. With a bleed,
+that's the smallest view whose bleed is on the canvas.
 
 With a 24-megapixel photo and no enlargement, it takes about half a second on four cores. The time
 goes with the pixels in the view that's offered, so allowing ten times the size can take half a minute.
+A refusal measures the whole of the smallest view, so check a bleed that staff type: one of 20,000
+pixels took 22 seconds to refuse, and the time grows with its square.
 
 ## Giving the lens's bowing
 
@@ -217,22 +249,26 @@ A photo can't always tell a wave from something else, so there are limits:
 
 For every input to `square_up`:
 - A refusal leaves the output untouched, and crossed corners are always refused.
-- A faulty request is refused for its first fault, in this order: the photo's layout, the sizes and
-  the part, the options, the output's size, a corner outside the photo, and corners that are crossed
-  or mirrored. No other request is told that its corners are crossed or mirrored.
+- A faulty request is refused for its first fault, in this order: the photo's layout, the sizes with
+  the part and the bleed, the options, the output's size, a corner outside the photo, and corners that
+  are crossed or mirrored. No other request is told that its corners are crossed or mirrored.
+- A bleed that reaches past the canvas's measurements is refused.
 - A bowing that you give is reported exactly, and the rules below are about the view that it makes.
 - With a radius of 0, the corners are used as given, and any other request is accepted if each pixel
   of the view is in the photo and is enlarged no more than allowed. If it's refused, the reason is
   true. The same holds with a larger radius once an outline has been found, but finding one is only
   tested.
-- The view's proportions match the measurements, or the part's, to the nearest pixel.
-- The corners, bowing and misfit that are reported with a part are those that are found with none.
+- With any bleed cut off, the view has the size that it would have with none, and its proportions
+  match the measurements, or the part's, to the nearest pixel. Each pixel that's left is at exactly
+  the same place in the photo as with no bleed. That it has the same color is only tested.
+- The corners, bowing and misfit that are reported with a part or a bleed are those that are found
+  with neither.
 - A pixel of the view has the photo's exact value if the photo is flat around it. That's over the
   upright rectangle that reaches one pixel of the view along each of its axes, or one pixel of the
   photo where it's enlarged.
 - No index is out of range, and no whole number overflows.
 
-For every input to `largest_size`:
+For every input to `largest_size`, where a size is asked for without its bleed:
 - The size that's offered is accepted by `square_up`, with exactly the same report. It's the size that
   you asked for if that would be accepted. Otherwise it's smaller, and one more pixel is refused for
   too little detail.
@@ -261,7 +297,8 @@ library. The proofs also say nothing of a call that aborts.
 ## What's only tested
 
 That a part shows the rectangle that was named, that a trimmed margin doesn't tint it, and that a part
-that's the whole canvas gives the same bytes as none. How long finding the largest size takes.
+that's the whole canvas gives the same bytes as none. That a bleed shows what's round the part, with
+no seam, and that one of 0 changes no byte. How long finding the largest size takes.
 
 Finding the edges, notches, tabs and borders, and so the 1% limit on the real canvas and the misfit.
 Telling dots from drips, and a border from the floor beside the frame. That the crop is at the average
