@@ -161,6 +161,8 @@ proof fn Framing.has_no_gap(self, less: i32, between: i32, more: i32) {
   small = part_view_size(@canvas, @part, less) else never
   large = part_view_size(@canvas, @part, between) else never
   longest = max(@part.width, @part.height)
+
+  // Neither side of a larger view has fewer pixels, so its bleed still fits.
   nearest_grows(small.width, large.width, @part.width, longest, less, between)
   nearest_grows(small.height, large.height, @part.height, longest, less, between)
   bleed_draws_in(@part.left, @part.width, @canvas.width, small.width, large.width, @bleed)
