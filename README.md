@@ -254,40 +254,43 @@ For every input to `square_up`:
   are crossed or mirrored. No other request is told that its corners are crossed or mirrored.
 - A bleed that reaches past the canvas's measurements is refused.
 - A bowing that you give is reported exactly, and the rules below are about the view that it makes.
-- With a radius of 0, the corners are used as given, and any other request is accepted if each pixel
-  of the view is in the photo and is enlarged no more than allowed. If it's refused, the reason is
-  true. The same holds with a larger radius once an outline has been found, but finding one is only
-  tested.
+- With a radius of 0, the corners are used as given. A request with none of those faults is then
+  accepted if each pixel of the view is in the photo and is enlarged no more than allowed. If it's
+  refused, the reason is true. With a larger radius, that holds once the edges have been found.
 - With any bleed cut off, the view has the size that it would have with none, and its proportions
   match the measurements, or the part's, to the nearest pixel. Each pixel that's left is at exactly
-  the same place in the photo as with no bleed. That it has the same color is only tested.
-- The corners, bowing and misfit that are reported with a part or a bleed are those that are found
-  with neither.
-- A pixel of the view has the photo's exact value if the photo is flat around it. That's over the
-  upright rectangle that reaches one pixel of the view along each of its axes, or one pixel of the
-  photo where it's enlarged.
+  the same place in the photo as with no bleed.
+- A part or a bleed doesn't change the corners, bowing and misfit that are reported.
+- A pixel of the view has the photo's exact value if the photo is one flat color around it. That means
+  the upright box in the photo that reaches one of the view's pixels each way, or about one of the
+  photo's where it's enlarged.
 - No index is out of range, and no whole number overflows.
 
 For every input to `largest_size`, where a size is asked for without its bleed:
 - The size that's offered is accepted by `square_up`, with exactly the same report. It's the size that
   you asked for if that would be accepted. Otherwise it's smaller, and one more pixel is refused for
-  too little detail.
-- A view that has enough detail is never made smaller.
+  too little detail. It isn't proved that every still larger size is refused too.
+- If the size that you asked for has enough detail, you're never offered a smaller one.
 - Asking for over 65,535 pixels of a valid photo is a bad size. Any other faulty request, or an edge
   that isn't found, gets the same refusal as from `square_up`.
-- There are just two other refusals. One is the smallest view's own, for too little detail. The other
-  is for a view that leaves the photo, and is the smallest, or has enough detail, or is one pixel
-  longer than one that has.
+- There are just two other refusals. `too_little_detail` means that the smallest view lacks detail.
+  `outside_photo` means that the view leaves the photo at the smallest size, at a size with enough
+  detail, or at one pixel more than such a size.
 
 These are checked on every call, and it's proved that no view is written otherwise:
 - No pixel of the view is mirrored, centered outside the photo, or enlarged more than allowed (to
   within a billionth), and none is enlarged more than the one that's reported.
 - The same goes for where neighboring pixels' centers fall in the photo. They keep their clockwise
   order, and are no closer together than the reported enlargement implies (to within a millionth).
-- With a radius, every point that was traced on a side, between the canvas's corners, is within 1% of
-  its longer side (or 2 pixels) of its straight edge, and those are most of that side's points. That
-  the traced points are the canvas's whole edge is only tested.
+- With a radius, most of the points that were traced on each side lie between its corners. None of
+  those is farther from the straight edge than 1% of the canvas's longer side (or 2 pixels).
 - With a radius, no corner is moved farther than "Taking the photo" says.
+
+**It isn't proved that the edges are found, or that what's traced is the canvas's edge.** A view that
+takes in a shadow, or cuts off some of the painting, can meet all of these rules. REVIEWS.md has cases.
+
+**A pixel's color is proved only where the photo is flat.** The other rules are about where each pixel
+is taken from. So how dot work comes out, and that a bleed leaves its colors alone, are only tested.
 
 The proofs stop at the formulas that the claims share with the code. Those give a part's place on the
 canvas, a pixel's place, size and enlargement in the photo, a traced point's distance from the view's
