@@ -1,8 +1,10 @@
 // Shots for the tests of where a canvas is cropped, and how far that is from the truth.
 
-import /src/camera { Color, Shot }
-import /src/geometry { Corners }
-import ./requests { Request, corners_at, overhead }
+import random
+import /src/camera { Camera, Color, Shot }
+import /src/geometry { Corners, Point }
+import /src/sizing { Canvas }
+import ./requests { Request, corners_at, cream, ground, overhead }
 
 pub const red: Color = [190, 85, 45]
 pub const rough = corners_at([(312, 141), (1489, 158), (1509, 1062), (292, 1040)])
@@ -47,4 +49,75 @@ pub fn shaded(color: Color, light: F64, levels: F64 = 0.0) -> Color {
   }
 
   changed
+}
+
+pub fn between(edit rng: random.Rng, low: F64, high: F64) -> F64 { low + (high - low) * rng.float() }
+
+// A canvas of 600 by 400, at about a pixel to the millimeter. One camera in four is overhead, so
+// that the edges run along the photo's rows.
+pub fn any_camera(edit rng: random.Rng) -> Camera {
+  camera = Camera {
+    width: i32(800 + 2 * rng.below(16)),
+    height: i32(600 + 2 * rng.below(16)),
+    distance: 2000.0,
+    canvas_width: 600.0,
+    canvas_height: 400.0,
+  }
+
+  if rng.below(4) == 0 { return camera }
+  Camera {
+    ..camera,
+    tilt: between(edit rng, 0.0, 15.0),
+    spin: between(edit rng, -5.0, 5.0) + 180.0 * F64(rng.below(2)),
+    bowing: between(edit rng, -0.05, 0.12),
+  }
+}
+
+pub fn inset_of(u: F64, v: F64) -> F64 { min(min(u, 600.0 - u), min(v, 400.0 - v)) }
+
+// Dots of one color cover the ground, right up to any border.
+pub data Painting { ground: Color, dots: Color, border: Color = cream, border_width: F64 = 0.0 }
+
+// Returns none for a place on the floor. The dots are 7 across and 10 apart, and edges cut them.
+pub fn Painting.color_at(self, u: F64, v: F64) -> Color? {
+  inset = inset_of(u, v)
+  if inset < 0.0 { return none }
+  if inset < @border_width { return @border }
+  (across, down) = ((u + 5.0).floor_mod(10.0) - 5.0, (v + 5.0).floor_mod(10.0) - 5.0)
+  if across * across + down * down < 3.5 * 3.5 { @dots } else { @ground }
+}
+
+// It's plain or dotted, with or without a cream border.
+pub fn any_painting(edit rng: random.Rng) -> Painting {
+  own_ground = rng.choice([ground, red]) else never
+  Painting {
+    ground: own_ground,
+    dots: rng.choice([own_ground, cream]) else never,
+    border_width: F64(rng.below(2)) * between(edit rng, 10.0, 25.0),
+  }
+}
+
+// The same as `overhead_error` for any camera's shot, from corners that are up to `slip` pixels off
+// each way.
+pub fn error_of(
+  edit rng: random.Rng,
+  camera: Camera,
+  shot: Shot,
+  search_radius: F64 = 30.0,
+  slip: F64 = 8.0,
+) -> F64 {
+  var moved = camera.corners().in_order()
+  for edit corner in moved {
+    corner += Point { x: between(edit rng, -slip, slip), y: between(edit rng, -slip, slip) }
+  }
+
+  [top_left, top_right, bottom_right, bottom_left] = moved
+  request = Request {
+    corners: Corners { top_left, top_right, bottom_right, bottom_left },
+    canvas: Canvas { width: 600, height: 400 },
+    long_side: 60,
+    search_radius,
+  }
+
+  worst_distance(request.view(shot.photo()).report.outline.corners, camera.corners())
 }
