@@ -40,6 +40,8 @@
 16. A view is never made smaller to hide that it leaves the photo.
 17. Cutting the bleed off leaves just the rectangle that was named, at the size that was asked for.
     Inside its outermost pixels, it's within one level of the view with no bleed.
+18. A shadow that fades away into the floor is floor. The shot is cropped at the canvas or refused.
+    Here and below, that's within the limits in README.md, and a refusal names a side that's in doubt.
 
 ## Other rules
 - "Detail" means resolution, not focus. A blurred photo with enough pixels is accepted, unless its

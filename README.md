@@ -171,6 +171,17 @@ the same zoom, so learn one for each zoom that you use.
 - If an edge isn't found, use a plainer floor of another color, or give exact corners and a radius
   of 0. Bowing is then corrected only if you give it.
 
+## Telling the edge from other lines
+
+Where a photo can't settle which line is the edge, these rules decide. Past their limits a shot can
+be **cropped at the wrong line, with a small misfit**. Levels are of 255, in each channel. Pixels are
+for a canvas about 1,200 pixels long, and at 24 megapixels are two to four times as many, except for
+a JPEG's blocks and the 3 beyond the radius.
+- **A shadow that fades is floor.** That's a gentle darkening, in the floor's own hue, over 10 pixels
+  or more. Allow 15 if the photo is soft, or the shadow fades unevenly or takes over half the light.
+  A harder shadow can count as a border. A border of just the color of the shadow beside it can be
+  cut off with it, and dots at a shaded edge can cost it up to 4 pixels.
+
 ## Borders at the frame
 
 With no floor beside it, a painted border looks like a strip of floor. With a radius above 0, these

@@ -187,6 +187,37 @@ fn Profile.floor_grain(self) -> List<F64> {
   contrasts
 }
 
+// Whether a change of color darkens the floor and leaves its hue much the same.
+fn is_shading(floor: Color, change: Color) -> Bool {
+  -change.dot(floor) > 0.85 * change.length() * floor.length()
+}
+
+// Whether the floor darkens gently here, and goes on doing so for longer than an edge is blurred.
+fn Profile.is_in_soft_shadow(self, at: Int) -> Bool {
+  require @span <= at <= @colors.size - @span
+
+  change = @change(at)
+  is_gentle = 4.0 * change.length() <= @colors[0].length()
+  if not is_gentle or not is_shading(@colors[at - @span], change) { return false }
+
+  var width = 1
+  for way in [-1, 1] {
+    var least = 1.0
+    for away in 1..=3 * @span {
+      next = at + way * away
+      if not @span <= next <= @colors.size - @span { break }
+
+      // The slope ends where it levels off, or where it steepens again toward another step.
+      share = @change(next).dot(change) / change.dot(change)
+      if not 0.35 <= share <= 1.75 * least { break }
+      least = min(least, share)
+      width += 1
+    }
+  }
+
+  width >= 3 * @span
+}
+
 fn Profile.steps(self, threshold: F64, image: Image, chord: Chord) -> Walk {
   var contrasts = List.filled(@colors.size, 0.0)
   for at in @span..@colors.size - @span { contrasts[at] = @change(at).length() }
@@ -198,6 +229,7 @@ fn Profile.steps(self, threshold: F64, image: Image, chord: Chord) -> Walk {
 
     // On the slope of a soft shadow, the color was already changing in just the same way.
     if at >= 3 * @span and (@change(at) - @change(at - 2 * @span)).length() < threshold { continue }
+    if @is_in_soft_shadow(at) { continue }
 
     // A camera's sharpening leaves a faint echo beside a strong edge.
     if contrasts[at - @span..at + @span + 1].any(contrast => contrast > 4.0 * peak) { continue }

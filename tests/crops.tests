@@ -51,7 +51,9 @@ pub fn shaded(color: Color, light: F64, levels: F64 = 0.0) -> Color {
   changed
 }
 
-pub fn between(edit rng: random.Rng, low: F64, high: F64) -> F64 { low + (high - low) * rng.float() }
+pub fn between(edit rng: random.Rng, low: F64, high: F64) -> F64 {
+  low + (high - low) * rng.float()
+}
 
 // A canvas of 600 by 400, at about a pixel to the millimeter. One camera in four is overhead, so
 // that the edges run along the photo's rows.
