@@ -1,9 +1,13 @@
 // Photos that were saved as JPEGs, which leaves marks on the floor beside bold paint.
 
+import random
 import /src/camera { Shot }
 import /src/hand_cut { floor }
 import /src/jpeg { saved_as_jpeg }
-import ./crops { inset_at, is_right_from_both, overhead_shot, red, shaded }
+import ./crops {
+  Painting, any_camera, any_painting, error_of, inset_at, is_right_from_both, overhead_shot, red,
+  shaded,
+}
 import ./requests { cream, ground }
 
 fn red_dot_painting() -> Shot {
@@ -27,4 +31,26 @@ test "a border that's as faint as a JPEG's marks is kept, before and after it's 
 
   expect is_right_from_both(shot)
   expect is_right_from_both(saved_as_jpeg(shot, 90))
+}
+
+fn check_jpeg(seed: Int, quality: Int) {
+  var rng = random.new(seed)
+  camera = any_camera(edit rng)
+  painting = Painting {
+    ..any_painting(edit rng),
+    dots: rng.choice([cream, [225, 175, 70]]) else never,
+  }
+
+  var shot = camera.shoot((u, v) => painting.color_at(u, v) else floor)
+  shot.add_noise(seed, rng.below(5))
+  saved = saved_as_jpeg(shot, quality, blends: rng.below(2) == 0)
+  error = error_of(edit rng, camera, saved)
+  expect error <= 2.0
+}
+
+test "any JPEG of a dot painting is cropped at the canvas, or refused under quality 85" (
+  seed: u32,
+) {
+  quality = 75 + Int(seed) % 26
+  check_jpeg(seed, quality) catch :edge_not_found(_) { expect quality < 85 }
 }
