@@ -42,6 +42,8 @@
     Inside its outermost pixels, it's within one level of the view with no bleed.
 18. A shadow that fades away into the floor is floor. The shot is cropped at the canvas or refused.
     Here and below, that's within the limits in README.md, and a refusal names a side that's in doubt.
+19. A JPEG's marks are never the edge. From quality 85 up, a good shot whose dots reach the edge is
+    accepted at its true edges. Below that, it may be refused instead.
 
 ## Other rules
 - "Detail" means resolution, not focus. A blurred photo with enough pixels is accepted, unless its

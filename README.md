@@ -181,6 +181,10 @@ a JPEG's blocks and the 3 beyond the radius.
   or more. Allow 15 if the photo is soft, or the shadow fades unevenly or takes over half the light.
   A harder shadow can count as a border. A border of just the color of the shadow beside it can be
   cut off with it, and dots at a shaded edge can cost it up to 4 pixels.
+- **A JPEG's marks are floor.** They're changes of up to 16 levels, within 16 pixels or so of bolder
+  paint, that don't make the same step all along the side. A border that's as faint and as narrow can
+  be lost among them. From quality 85 up, a shot is cropped about as well as before it was saved.
+  Below that it may be refused, and from 75 down, vivid dots have put a corner up to 5 pixels out.
 
 ## Borders at the frame
 

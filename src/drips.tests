@@ -1,6 +1,6 @@
 import ./camera { Camera, concrete, dots, ground }
 import ./geometry { Point }
-import ./steps { find_steps }
+import ./steps { Survey }
 
 // One pixel to the unit, with the canvas's top edge on row 40.
 const overhead = Camera { width: 480, height: 140, canvas_width: 400.0, canvas_height: 60.0 }
@@ -9,7 +9,8 @@ const top = Chord { start: Point { x: 40.0, y: 40.0 }, end: Point { x: 440.0, y:
 // Returns how far outside the top edge each walk's first step is.
 fn first_steps(color_at: fn(F64, F64) -> camera.Color) -> List<F64?> {
   shot = overhead.shoot(color_at)
-  (walks, _) = without_drips(shot.image(), top, find_steps(shot.image(), top, _ => 25.0))
+  (walks, _) =
+    without_drips(shot.image(), top, (Survey.new(shot.image(), top, _ => 25.0) else never).walks())
   walks.map(walk => walk.first()?.place.outward)
 }
 

@@ -13,7 +13,8 @@ import ./gaps { with_gaps_filled, with_long_pieces }
 import ./geometry { Point }
 import ./image { Image }
 import ./lens { max_bowing }
-import ./steps { Chord, Place, Step, Walk, find_steps, least_spacing }
+import ./ringing { walks_without_ringing }
+import ./steps { Chord, Place, Step, Survey, Walk, least_spacing }
 import ./stones { Measured, without_clutter, without_stones, without_strays }
 import ./trail { Sighting, best_trail, longest_piece, sightings_on }
 
@@ -284,14 +285,14 @@ pub data Trace { points: List<Point>, dots: List<Point> }
 // points may go on round its corners.
 pub fn trace_edge(image: Image, chord: Chord, radius: F64, allowance: F64 = 0.0) -> Trace? {
   search = Search.new(image, chord, radius, allowance)
-  found = find_steps(
+  var survey = try Survey.new(
     image,
     chord,
     along => search.reach(along),
     overrun: radius,
     max_span: max_blur * allowance,
   )
-  (solid, tips) = without_drips(image, chord, found)
+  (solid, tips) = without_drips(image, chord, walks_without_ringing(edit survey))
   dots = dots_among(tips, chord, search.drip_density(image, chord, tips))
   walks = with_rim(solid, chord, dots)
   sightings = sightings_on(walks, search.clearance)

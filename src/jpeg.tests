@@ -1,5 +1,5 @@
-// What saving a photo as a baseline JPEG does to it, for tests. It has the standard tables and 4:2:0
-// color, and leaves out only the coding, which loses nothing.
+// What saving a photo as a baseline JPEG does to it, for tests. It has the standard tables and
+// 4:2:0 color, and leaves out only the coding, which loses nothing.
 
 import math { pi }
 import ./camera { Shot }
@@ -91,7 +91,9 @@ fn Plane.quantized(take self, steps: [[Int; 8]; 8], quality: Int) -> Plane {
 
       for at, value in transformed(transformed(block, true), true) {
         (x, y) = (left + at % 8, top + at / 8)
-        if x < plane.width and y < plane.height { plane.values[y * plane.width + x] = value.round() }
+        if x < plane.width and y < plane.height {
+          plane.values[y * plane.width + x] = value.round()
+        }
       }
     }
   }
@@ -99,7 +101,8 @@ fn Plane.quantized(take self, steps: [[Int; 8]; 8], quality: Int) -> Plane {
   plane
 }
 
-// Returns a halved plane's value at one of the photo's pixels. Decoders differ in whether they blend.
+// Returns a halved plane's value at one of the photo's pixels. Decoders differ in whether they
+// blend.
 fn Plane.doubled(self, x: Int, y: Int, blends: Bool) -> F64 {
   (column, row) = (x / 2, y / 2)
   if not blends { return @at(column, row) }

@@ -32,7 +32,14 @@ pub data Paint { first: Color, darkest: Color, lightest: Color }
 
 // A change of color. Colors that differ from `outside` by up to `leeway` count as the same floor,
 // and those that differ by up to `threshold` are lost in its grain.
-pub data Step { place: Place, outside: Color, leeway: F64, threshold: F64, inside: Paint }
+pub data Step {
+  place: Place,
+  change: Color,
+  outside: Color,
+  leeway: F64,
+  threshold: F64,
+  inside: Paint,
+}
 
 pub fn Step.has_outside(self, floor: Color) -> Bool { (floor - @outside).length() <= @leeway }
 
@@ -70,27 +77,47 @@ const good_sharpness = 0.65
 // Under this, a step is so nearly an even slope that its middle can't be found.
 const least_sharpness = 0.6
 
+// The colors on all of a side's walks. `grain` is how much the bare floor's usually changes over
+// `span`, and a change that's under `threshold` isn't a step.
+pub data Survey {
+  image: Image,
+  chord: Chord,
+  profiles: List<Profile>,
+  span: Span,
+  grain: F64,
+  threshold: F64,
+}
+
 // `reach` says how far from the chord the edge could be, at each place along it, and `overrun` how
-// many pixels it could go on for past each end. There are no walks if the steps are blurred over
-// more than `max_span` pixels each way.
-pub fn find_steps(
+// many pixels it could go on for past each end. Returns none if the steps are blurred over more
+// than `max_span` pixels each way.
+pub fn Survey.new(
   image: Image,
   chord: Chord,
   reach: fn(F64) -> F64,
   overrun: F64 = 0.0,
   max_span: F64 = 0.0,
-) -> List<Walk> {
+) -> Survey? {
   // A larger photo has softer edges, so a step is measured over more pixels. So is a blurred one's.
   least_span = 2 + (chord.length() / 1500.0).to_int_clamped(0, 64)
   var profiles = profiles_along(image, chord, reach, overrun, least_span)
-  span = span_for(profiles, least_span, max_span.to_int_clamped(2, 66)) else return []
+  span = try span_for(profiles, least_span, max_span.to_int_clamped(2, 66))
   if span != least_span {
     profiles = profiles_along(image, chord, reach, overrun, span)
   }
 
-  grain = median(profiles.flat_map(profile => profile.floor_grain()))
-  threshold = max(least_contrast, grain_factor * (grain else return []))
-  profiles.map(profile => profile.steps(threshold, image, chord))
+  grain = try median(profiles.flat_map(profile => profile.floor_grain()))
+  threshold = max(least_contrast, grain_factor * grain)
+  Survey { image, chord, profiles, span, grain, threshold }
+}
+
+pub fn Survey.walks(self) -> List<Walk> {
+  @profiles.map(profile => profile.steps(@threshold, @image, @chord))
+}
+
+// Returns how many levels a walk's boldest change usually is.
+pub fn Survey.boldest_change(self) -> F64? {
+  median(@profiles.map(profile => profile.greatest_change()))
 }
 
 // Returns a span that takes in most of a step, or none if even `most` is too narrow.
@@ -136,10 +163,19 @@ pub fn usual_color(colors: [Color]) -> Color? {
   colors.sorted_by(color => color.length()).get(colors.size / 2)
 }
 
-type Span = Int where 2 <= it <= 66
+// Returns each channel's median.
+pub fn median_color(colors: [Color]) -> Color? {
+  vec3(
+    try median(colors.map(next => next.x)),
+    try median(colors.map(next => next.y)),
+    try median(colors.map(next => next.z)),
+  )
+}
+
+pub type Span = Int where 2 <= it <= 66
 
 // The colors on one walk, a pixel apart, of which the first is at `start`.
-type Profile { start: Place, colors: List<Color>, span: Span }
+pub type Profile { start: Place, colors: List<Color>, span: Span }
 
 // Walks from `distance` outside the chord to as far inside, leaving out what isn't in the photo.
 fn Profile.new(image: Image, chord: Chord, along: F64, distance: F64, span: Span) -> Profile {
@@ -238,6 +274,7 @@ fn Profile.steps(self, threshold: F64, image: Image, chord: Chord) -> Walk {
     back = past_last_step.clamp(at - 2 * @span - 1, at - @span - 1)
     steps.push(Step {
       place: Place { ..@start, outward: @start.outward - @middle_of_step(at) },
+      change: @change(at),
       outside: @colors[back],
       leeway: max(0.7 * threshold, peak / 4.0),
       threshold,

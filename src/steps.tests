@@ -11,7 +11,7 @@ fn walks_over(value_of_row: fn(Int) -> Int, noise: Int = 0) -> List<Walk> {
   }
 
   image = Image { pixels, width: 60, height: 60, stride: 60, channels: 1 }
-  walks = find_steps(image, chord, _ => 40.0)
+  walks = (Survey.new(image, chord, _ => 40.0) else never).walks()
   expect walks.size == 64
   walks
 }
@@ -59,7 +59,7 @@ test "an edge is seen where its dots and their ground average out to the floor's
   })
 
   image = Image { pixels, width: 60, height: 60, stride: 60, channels: 1 }
-  for walk in find_steps(image, chord, _ => 40.0) {
+  for walk in (Survey.new(image, chord, _ => 40.0) else never).walks() {
     expect chord.point(walk[0].place).y.is_near(25.0, 0.1)
   }
 }

@@ -7,6 +7,7 @@ pub fn trail_of(outward_on: fn(Int) -> F64) -> List<Sighting> {
     walk,
     step: Step {
       place: Place { along: (F64(walk) + 0.5) / 256.0, outward: outward_on(walk) },
+      change: Color.zero(),
       outside: floor,
       leeway: 40.0,
       threshold: 4.0,
