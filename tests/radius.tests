@@ -1,8 +1,12 @@
 // Lines that are beyond the search radius, which is how staff keep them out.
 
+import random
 import /src/camera { Color }
 import /src/hand_cut { floor }
-import ./crops { inset_at, overhead_error, overhead_shot }
+import ./crops {
+  any_camera, any_painting, between, error_of, inset_at, inset_of, overhead_error, overhead_shot,
+  shaded,
+}
 import ./requests { corners_at, cream, ground, overhead }
 
 const brown: Color = [90, 60, 45]
@@ -36,4 +40,34 @@ test "an edge a little beyond the radius is still found, where there are only do
 
   inside = corners_at([(335, 185), (1465, 185), (1465, 1015), (335, 1015)])
   expect overhead_error(shot, inside) <= 2.0
+}
+
+// A mat's rim or a thin line goes round the canvas, at least 4 pixels beyond the radius.
+fn error_with_rim(seed: Int, radius: F64) -> F64 {
+  var rng = random.new(seed)
+  (camera, painting) = (any_camera(edit rng), any_painting(edit rng))
+
+  // A millimeter can be as little as 0.85 of a pixel, on the far side of a tilted shot.
+  scale = if camera.tilt == 0.0 { 1.0 } else { 0.85 }
+  distance = (radius + between(edit rng, 4.0, 10.0)) / scale
+  width = rng.choice([3.0, F64.infinity()]) else never
+  beyond = rng.choice([brown, cream, shaded(floor, 0.9)]) else never
+  var shot = camera.shoot((u, v) => {
+    if painting.color_at(u, v) is some(paint) { return paint }
+    if distance < -inset_of(u, v) < distance + width { beyond } else { floor }
+  })
+
+  shot.add_noise(seed, rng.below(5))
+  error_of(edit rng, camera, shot, radius, slip: 0.0)
+}
+
+test "any line beyond any radius is left out, or else the shot is refused" (seed: u32) {
+  radius = F64(3 + Int(seed) % 38)
+  error = error_with_rim(seed, radius) catch :edge_not_found(_) { return }
+  expect error <= radius
+}
+
+test "a canvas with a line just beyond the radius is right, in each of twenty shots" {
+  seed = each(0..20)
+  expect error_with_rim(seed, F64(10 + 2 * seed)) <= 2.0
 }
