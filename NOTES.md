@@ -44,6 +44,8 @@
     Here and below, that's within the limits in README.md, and a refusal names a side that's in doubt.
 19. A JPEG's marks are never the edge. From quality 85 up, a good shot whose dots reach the edge is
     accepted at its true edges. Below that, it may be refused instead.
+20. Where the edge shows within the radius, a line that's over 3 pixels beyond the radius along its
+    whole length isn't chosen instead. Bowed and wavy edges are still followed beyond it.
 
 ## Other rules
 - "Detail" means resolution, not focus. A blurred photo with enough pixels is accepted, unless its

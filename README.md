@@ -185,6 +185,10 @@ a JPEG's blocks and the 3 beyond the radius.
   paint, that don't make the same step all along the side. A border that's as faint and as narrow can
   be lost among them. From quality 85 up, a shot is cropped about as well as before it was saved.
   Below that it may be refused, and from 75 down, vivid dots have put a corner up to 5 pixels out.
+- **A line beyond the radius gives way to one within it.** That's a line that's over 3 pixels beyond
+  the radius at both ends of a side, since an edge can bow or wave between them. So if your corners
+  are farther inside the true ones than that, a border can be cut off as a mat would be. A line that's
+  within about 15 pixels of the canvas can still get the shot refused, or cost soft dots a few pixels.
 
 ## Borders at the frame
 

@@ -7,8 +7,9 @@
 import random
 import ./arc { Arc }
 import ./beads { Scale, without_beads }
-import ./dot_work { dots_among, usual_spacing, with_rim }
+import ./dot_work { Dot, dots_among, usual_spacing, with_rim }
 import ./drips { without_drips }
+import ./fence { fence_inside }
 import ./gaps { with_gaps_filled, with_long_pieces }
 import ./geometry { Point }
 import ./image { Image }
@@ -41,6 +42,7 @@ fn measure(arc: Arc, sightings: [Sighting]) -> List<Measured> {
 // outside it, how far apart the walks are, and how far the edge may be from the view's, all in
 // pixels. `walk_count` is for the chord alone.
 type Search {
+  radius: F64,
   max_offset: F64,
   max_bulge: F64,
   tolerance: F64,
@@ -65,6 +67,7 @@ fn Search.new(image: Image, chord: Chord, radius: F64, allowance: F64) -> Search
   walk_count = chord.walk_count()
   spacing = max(least_spacing, length / F64(walk_count))
   Search {
+    radius,
     max_offset,
     max_bulge: bulge + 2.0 * tolerance,
     tolerance,
@@ -277,6 +280,60 @@ fn Search.edge_along(self, course: Course, sightings: [Sighting]) -> List<Sighti
   without_beads(edge, @scale())
 }
 
+// A line that doesn't border the floor isn't an edge.
+type Line { sightings: List<Sighting>, borders_floor: Bool }
+
+fn Line.places(self) -> List<Place> { @sightings.map(seen => seen.place()) }
+
+fn Search.outermost_line(self, walks: [Walk]) -> Line? {
+  sightings = sightings_on(walks, @clearance)
+  wavy = @wavy_edge(sightings)
+  edge = match @straight_course(walks, wavy) {
+    some(course) => @edge_along(course, sightings).map(own => with_long_pieces(own, wavy)) else wavy
+    none => wavy
+  }
+
+  if edge.is_empty() { return none }
+
+  // Few of a row of dots' steps border the floor. Many of an edge's do, even among drips of paint.
+  borders_floor = 3 * edge.count(seen => seen.borders_floor) >= edge.size
+  Line { sightings: with_gaps_filled(edge, sightings, @spacing), borders_floor }
+}
+
+// `rim` is the part of the edge that nothing but dots shows. One that's in doubt isn't cropped at.
+type Finding { edge: List<Place>, rim: List<Place>, dots: List<Dot>, is_in_doubt: Bool }
+
+fn Search.find(self, image: Image, chord: Chord, fence: Arc?) -> Finding? {
+  var survey = try Survey.new(
+    image,
+    chord,
+    along => @reach(along),
+    overrun: @radius,
+    max_span: max_blur * @allowance,
+    fence: fence,
+  )
+  (solid, tips) = without_drips(image, chord, walks_without_ringing(edit survey))
+  dots = dots_among(tips, chord, @drip_density(image, chord, tips))
+  line = try @outermost_line(with_rim(solid, chord, dots))
+  rim = line.sightings.filter(seen => solid.get(seen.walk)?.has(seen.step) == false)
+  Finding {
+    edge: line.places(),
+    rim: rim.map(seen => seen.place()),
+    dots,
+    is_in_doubt: not line.borders_floor,
+  }
+}
+
+// A line that's beyond the radius is the edge only if there's none within it. The first row of dots
+// inside that line doesn't count, though with a fence they seem to be on the floor's color.
+fn Search.find_nearby(self, image: Image, chord: Chord) -> Finding? {
+  outermost = try @find(image, chord, none)
+  fence = fence_inside(outermost.edge, @radius) else return outermost
+  inner = @find(image, chord, fence) else return outermost
+  first_row = inner.rim.count(place => fence.miss(place) > -@clearance)
+  if 2 * first_row > inner.edge.size { outermost } else { inner }
+}
+
 // Points all along an edge, and on the dots near it whose ground is like the floor.
 pub data Trace { points: List<Point>, dots: List<Point> }
 
@@ -284,30 +341,10 @@ pub data Trace { points: List<Point>, dots: List<Point> }
 // there's no clear edge there. `allowance` is how many pixels it may be from the view's edge. The
 // points may go on round its corners.
 pub fn trace_edge(image: Image, chord: Chord, radius: F64, allowance: F64 = 0.0) -> Trace? {
-  search = Search.new(image, chord, radius, allowance)
-  var survey = try Survey.new(
-    image,
-    chord,
-    along => search.reach(along),
-    overrun: radius,
-    max_span: max_blur * allowance,
-  )
-  (solid, tips) = without_drips(image, chord, walks_without_ringing(edit survey))
-  dots = dots_among(tips, chord, search.drip_density(image, chord, tips))
-  walks = with_rim(solid, chord, dots)
-  sightings = sightings_on(walks, search.clearance)
-  wavy = search.wavy_edge(sightings)
-  edge = match search.straight_course(walks, wavy) {
-    some(course) =>
-      search.edge_along(course, sightings).map(own => with_long_pieces(own, wavy)) else wavy
-    none => wavy
-  }
-
-  // Few of a row of dots' steps border the floor. Many of an edge's do, even among drips of paint.
-  if edge.is_empty() or 3 * edge.count(seen => seen.borders_floor) < edge.size { return none }
+  found = try Search.new(image, chord, radius, allowance).find_nearby(image, chord)
+  if found.is_in_doubt { return none }
   Trace {
-    points: with_gaps_filled(edge, sightings, search.spacing)
-      .map(seen => chord.point(seen.place())),
-    dots: dots.map(dot => chord.point(dot.step.place)),
+    points: found.edge.map(place => chord.point(place)),
+    dots: found.dots.map(dot => chord.point(dot.step.place)),
   }
 }

@@ -2,6 +2,7 @@
 // steps. The canvas's edge is among the first few steps, before those of its dots.
 
 import vectors { Vec3, vec3 }
+import ./arc { Arc }
 import ./geometry { Point }
 import ./image { Image, Length }
 
@@ -90,23 +91,30 @@ pub data Survey {
 
 // `reach` says how far from the chord the edge could be, at each place along it, and `overrun` how
 // many pixels it could go on for past each end. Returns none if the steps are blurred over more
-// than `max_span` pixels each way.
+// than `max_span` pixels each way. Nothing outside `fence` is seen.
 pub fn Survey.new(
   image: Image,
   chord: Chord,
   reach: fn(F64) -> F64,
   overrun: F64 = 0.0,
   max_span: F64 = 0.0,
+  fence: Arc? = none,
 ) -> Survey? {
   // A larger photo has softer edges, so a step is measured over more pixels. So is a blurred one's.
   least_span = 2 + (chord.length() / 1500.0).to_int_clamped(0, 64)
-  var profiles = profiles_along(image, chord, reach, overrun, least_span)
+  var profiles = profiles_along(image, chord, reach, overrun, least_span, fence)
   span = try span_for(profiles, least_span, max_span.to_int_clamped(2, 66))
   if span != least_span {
-    profiles = profiles_along(image, chord, reach, overrun, span)
+    profiles = profiles_along(image, chord, reach, overrun, span, fence)
   }
 
-  grain = try median(profiles.flat_map(profile => profile.floor_grain()))
+  // There may be little floor between a fence and the edge, so the grain is measured along it.
+  grain = if fence is none {
+    try median(profiles.flat_map(profile => profile.floor_grain()))
+  } else {
+    try roughness(profiles.filter_map(profile => profile.colors.first()))
+  }
+
   threshold = max(least_contrast, grain_factor * grain)
   Survey { image, chord, profiles, span, grain, threshold }
 }
@@ -140,6 +148,7 @@ fn profiles_along(
   reach: fn(F64) -> F64,
   overrun: F64,
   span: Span,
+  fence: Arc?,
 ) -> List<Profile> {
   count = chord.walk_count()
   extra = (overrun / chord.length() * F64(count)).to_int_clamped(0, count / 8)
@@ -147,7 +156,7 @@ fn profiles_along(
   for walk in 0..count + 2 * extra {
     along = chord.along_of(walk, count + 2 * extra)
     distance = reach(along.clamp(0.0, 1.0)) + F64(3 * span + floor_samples)
-    profiles.push(Profile.new(image, chord, along, distance, span))
+    profiles.push(Profile.new(image, chord, along, distance, span, fence))
   }
 
   profiles
@@ -172,18 +181,35 @@ pub fn median_color(colors: [Color]) -> Color? {
   )
 }
 
+// Returns how much a row of colors, one from each walk, usually changes. Neighboring walks can see
+// the same grain, so each is compared with the next but one.
+fn roughness(colors: [Color]) -> F64? {
+  var contrasts = List<F64>()
+  for at in 2..colors.size { contrasts.push((colors[at] - colors[at - 2]).length()) }
+  median(contrasts)
+}
+
 pub type Span = Int where 2 <= it <= 66
 
 // The colors on one walk, a pixel apart, of which the first is at `start`.
 pub type Profile { start: Place, colors: List<Color>, span: Span }
 
 // Walks from `distance` outside the chord to as far inside, leaving out what isn't in the photo.
-fn Profile.new(image: Image, chord: Chord, along: F64, distance: F64, span: Span) -> Profile {
+// The color at `fence` stands for whatever is outside it.
+fn Profile.new(
+  image: Image,
+  chord: Chord,
+  along: F64,
+  distance: F64,
+  span: Span,
+  fence: Arc?,
+) -> Profile {
+  farthest = fence?.outward(along) else F64.infinity()
   limit = distance.ceil().to_int_clamped(0, image.width + image.height)
   direction = chord.direction()
   var colors = List<Color>(), outermost = 0
   for outward in reverse -limit..=limit {
-    point = chord.point(Place { along, outward: F64(outward) })
+    point = chord.point(Place { along, outward: min(F64(outward), farthest) })
     if not image.contains(point) { continue }
     if colors.is_empty() { outermost = outward }
     colors.push(smoothed_color(image, point, direction, colors.first()))
