@@ -1,8 +1,12 @@
 // Joints in the floor, which run beside the canvas and carry on past its corners.
 
+import random
 import /src/camera { Color, Shot }
 import /src/hand_cut { floor }
-import ./crops { inset_at, is_right_from_both, overhead_error, overhead_shot }
+import ./crops {
+  any_camera, any_painting, between, error_of, inset_at, is_right_from_both, overhead_error,
+  overhead_shot, shaded,
+}
 import ./requests { cream, ground, overhead }
 
 const joint: Color = [84, 81, 75]
@@ -47,3 +51,31 @@ test "the edges of three paintings in a row aren't one joint" {
 
   expect overhead_error(shot, overhead) <= 2.0
 }
+
+// Boards of two shades run along the canvas or across it, at a slight slant. One joint is from 8 to
+// 25 mm outside the middle of a side, and the boards are too wide for another to touch the canvas.
+fn check_boards(seed: Int) {
+  var rng = random.new(seed)
+  (camera, painting) = (any_camera(edit rng), any_painting(edit rng))
+  (distance, slant) = (between(edit rng, 8.0, 25.0), between(edit rng, -0.01, 0.01))
+  (width, light) = (between(edit rng, 2.0, 5.0), between(edit rng, 0.3, 0.8))
+  (shade, is_across) = (between(edit rng, 0.0, 8.0), rng.below(2) == 0)
+  board = if is_across { 130.0 } else { 150.0 }
+  var shot = camera.shoot((u, v) => {
+    if painting.color_at(u, v) is some(paint) { return paint }
+    (along, inward) = if is_across { (v - 200.0, u) } else { (u - 300.0, v) }
+    outward = slant * along - inward - distance
+    if outward.floor_mod(board) < width { return shaded(floor, light) }
+    if outward.floor_mod(2.0 * board) < board { shaded(floor, 1.0, shade) } else { floor }
+  })
+
+  shot.add_noise(seed, rng.below(5))
+  error = error_of(edit rng, camera, shot)
+  expect error <= 2.0
+}
+
+test "any floorboard's joint is left out, or else the shot is refused" (seed: u32) {
+  check_boards(seed) catch :edge_not_found(_) {}
+}
+
+test "a canvas beside a joint is accepted, in each of twenty shots" { check_boards(each(0..20)) }
