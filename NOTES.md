@@ -46,6 +46,8 @@
     accepted at its true edges. Below that, it may be refused instead.
 20. Where the edge shows within the radius, a line that's over 3 pixels beyond the radius along its
     whole length isn't chosen instead. Bowed and wavy edges are still followed beyond it.
+21. A line that runs beside the canvas, and carries on across the floor past both its corners, is
+    floor. The shot is cropped at the canvas or refused.
 
 ## Other rules
 - "Detail" means resolution, not focus. A blurred photo with enough pixels is accepted, unless its

@@ -161,7 +161,7 @@ the same zoom, so learn one for each zoom that you use.
 - Name the corners as the painting should hang. The width is from the top left to the top right.
   Measurements that are swapped aren't refused, and stretch the painting.
 - Keep `search_radius` small. The edge is the **outermost** line within it, so that a painted border
-  is kept. A floorboard or a hard shadow that runs beside the canvas can be taken for the edge, and
+  is kept. A mat's rim, a short joint or a hard shadow can be taken for the edge (see below), and
   so can a painted line if the true edge matches the floor. Show `outline.corners`, and look at the view.
   On a spattered floor, a radius of over a tenth of the longer side can get a good shot refused.
 - Focus on the canvas. Edges that are blurred by more than about 0.4% of the longer side (as a standard
@@ -189,6 +189,11 @@ a JPEG's blocks and the 3 beyond the radius.
   the radius at both ends of a side, since an edge can bow or wave between them. So if your corners
   are farther inside the true ones than that, a border can be cut off as a mat would be. A line that's
   within about 15 pixels of the canvas can still get the shot refused, or cost soft dots a few pixels.
+- **A line that carries on past both corners is floor.** It has to be straight, look much the same
+  there, and run on for 1.25 times the radius and 25 pixels more, which is about 65 at a radius of 30.
+  If the frame is nearer than the radius at both ends, it has to reach that, be under 6 pixels wide,
+  and have much the same floor on both sides. A joint that touches the canvas can shift the crop by up
+  to the 1%, or take a border with it if that's within about 15 levels of the floor's color.
 
 ## Borders at the frame
 

@@ -13,6 +13,7 @@ import ./fence { fence_inside }
 import ./gaps { with_gaps_filled, with_long_pieces }
 import ./geometry { Point }
 import ./image { Image }
+import ./joints { Bounds, without_joints }
 import ./lens { max_bowing }
 import ./ringing { walks_without_ringing }
 import ./steps { Chord, Place, Step, Survey, Walk, least_spacing }
@@ -201,6 +202,25 @@ fn Search.outermost_arc(self, walks: [Walk]) -> Arc? {
   arc
 }
 
+// The steps that could be on the edge, and the outermost arc through them.
+type Candidates { walks: List<Walk>, outermost: Arc? }
+
+fn Search.candidates(self, survey: Survey, walks: [Walk]) -> Candidates {
+  outermost = @outermost_arc(walks)
+  kept = without_joints(survey, walks, Bounds {
+    guide: outermost else Arc { start: 0.0, end: 0.0, bulge: 0.0 },
+    radius: @radius,
+    max_offset: @max_offset,
+    tolerance: @tolerance,
+    clearance: @clearance,
+  })
+
+  Candidates {
+    outermost: if kept[..] == walks { outermost } else { @outermost_arc(kept) },
+    walks: kept,
+  }
+}
+
 fn Search.scale(self) -> Scale { Scale { spacing: @spacing, allowance: @allowance } }
 
 fn Search.unbroken(self, sightings: [Sighting]) -> [Sighting] {
@@ -245,9 +265,9 @@ fn Course.holds(self, seen: Sighting) -> Bool { @arc.miss(seen.place()).abs() <=
 
 // Returns none if the outermost arc is only a rough fit to a wave, or if a long piece of `wavy` is
 // outside it, which makes it something that's painted.
-fn Search.straight_course(self, walks: [Walk], wavy: [Sighting]) -> Course? {
-  var arc = try @outermost_arc(walks)
-  places = @steps_on(arc, walks)
+fn Search.straight_course(self, candidates: Candidates, wavy: [Sighting]) -> Course? {
+  var arc = try candidates.outermost
+  places = @steps_on(arc, candidates.walks)
   var scatter = try arc.median_miss(places)
 
   // Drips and loose threads pull the arc aside, so it's fitted again to the steps that are nearest.
@@ -285,10 +305,10 @@ type Line { sightings: List<Sighting>, borders_floor: Bool }
 
 fn Line.places(self) -> List<Place> { @sightings.map(seen => seen.place()) }
 
-fn Search.outermost_line(self, walks: [Walk]) -> Line? {
-  sightings = sightings_on(walks, @clearance)
+fn Search.outermost_line(self, candidates: Candidates) -> Line? {
+  sightings = sightings_on(candidates.walks, @clearance)
   wavy = @wavy_edge(sightings)
-  edge = match @straight_course(walks, wavy) {
+  edge = match @straight_course(candidates, wavy) {
     some(course) => @edge_along(course, sightings).map(own => with_long_pieces(own, wavy)) else wavy
     none => wavy
   }
@@ -314,7 +334,7 @@ fn Search.find(self, image: Image, chord: Chord, fence: Arc?) -> Finding? {
   )
   (solid, tips) = without_drips(image, chord, walks_without_ringing(edit survey))
   dots = dots_among(tips, chord, @drip_density(image, chord, tips))
-  line = try @outermost_line(with_rim(solid, chord, dots))
+  line = try @outermost_line(@candidates(survey, with_rim(solid, chord, dots)))
   rim = line.sightings.filter(seen => solid.get(seen.walk)?.has(seen.step) == false)
   Finding {
     edge: line.places(),

@@ -123,6 +123,9 @@ pub fn Survey.walks(self) -> List<Walk> {
   @profiles.map(profile => profile.steps(@threshold, @image, @chord))
 }
 
+// Returns how far the bare floor's colors stray from its usual one.
+pub fn Survey.floor_leeway(self) -> F64 { max(@threshold, grain_factor * @grain) }
+
 // Returns how many levels a walk's boldest change usually is.
 pub fn Survey.boldest_change(self) -> F64? {
   median(@profiles.map(profile => profile.greatest_change()))
@@ -172,6 +175,32 @@ pub fn usual_color(colors: [Color]) -> Color? {
   colors.sorted_by(color => color.length()).get(colors.size / 2)
 }
 
+pub fn mean_color(colors: [Color]) -> Color? {
+  if colors.is_empty() { return none }
+  var sum = Color.zero()
+  for next in colors { sum += next }
+  sum / F64(colors.size)
+}
+
+// Returns the mean of the colors that are within `leeway` of a usual one. That's the median of just
+// five of them, since sorting them all would take longer than the rest of the search.
+fn mean_of_usual(colors: [Color], leeway: F64) -> Color? {
+  var five = [Color.zero(); 5]
+  for at, edit next in five { next = try colors.get(colors.size * (2 * at + 1) / 10) }
+  usual = try five.first_where(own => {
+    five.count(other => other.dot(other) < own.dot(own)) <= 2
+      and five.count(other => other.dot(other) > own.dot(own)) <= 2
+  })
+
+  var sum = Color.zero(), count = 0.0
+  for next in colors {
+    offset = next - usual
+    if offset.dot(offset) <= leeway * leeway { (sum, count) = (sum + next, count + 1.0) }
+  }
+
+  sum / count
+}
+
 // Returns each channel's median.
 pub fn median_color(colors: [Color]) -> Color? {
   vec3(
@@ -192,11 +221,11 @@ fn roughness(colors: [Color]) -> F64? {
 pub type Span = Int where 2 <= it <= 66
 
 // The colors on one walk, a pixel apart, of which the first is at `start`.
-pub type Profile { start: Place, colors: List<Color>, span: Span }
+pub data Profile { start: Place, colors: List<Color>, span: Span }
 
 // Walks from `distance` outside the chord to as far inside, leaving out what isn't in the photo.
 // The color at `fence` stands for whatever is outside it.
-fn Profile.new(
+pub fn Profile.new(
   image: Image,
   chord: Chord,
   along: F64,
@@ -216,6 +245,41 @@ fn Profile.new(
   }
 
   Profile { start: Place { along, outward: F64(outermost) }, colors, span }
+}
+
+// Returns the colors between two distances outward.
+pub fn Profile.between(self, outer: F64, inner: F64) -> [Color] {
+  first = (@start.outward - outer).ceil().to_int_clamped(0, @colors.size)
+  @colors[first..(@start.outward - inner).ceil().to_int_clamped(first, @colors.size)]
+}
+
+// Averages the walks `around` this one, which quiets the grain and leaves what runs along `guide`.
+// It stops `depth` pixels inside that. A color that's over `leeway` from the usual one is on a drip
+// or a stone, and is left out.
+pub fn Profile.pooled(
+  self,
+  around: [Profile],
+  guide: fn(F64) -> F64,
+  depth: F64,
+  leeway: F64,
+) -> Profile {
+  height = @start.outward - guide(@start.along)
+  shifts = around.map(other => {
+    lead = other.start.outward - guide(other.start.along) - height
+    lead.round().to_int_clamped(-@colors.size, other.colors.size)
+  })
+
+  var colors = List<Color>(), row = List<Color>()
+  for at in 0..(height + depth).to_int_clamped(0, @colors.size) {
+    row.clear()
+    for index, other in around {
+      if other.colors.get(max(0, at + shifts[index])) is some(next) { row.push(next) }
+    }
+
+    colors.push(mean_of_usual(row, leeway) else break)
+  }
+
+  Profile { start: @start, colors, span: @span }
 }
 
 // Returns the mean of the `span` colors from `at` on, less the mean of as many before it.
@@ -280,7 +344,7 @@ fn Profile.is_in_soft_shadow(self, at: Int) -> Bool {
   width >= 3 * @span
 }
 
-fn Profile.steps(self, threshold: F64, image: Image, chord: Chord) -> Walk {
+pub fn Profile.steps(self, threshold: F64, image: Image, chord: Chord) -> Walk {
   var contrasts = List.filled(@colors.size, 0.0)
   for at in @span..@colors.size - @span { contrasts[at] = @change(at).length() }
 
