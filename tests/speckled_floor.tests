@@ -3,7 +3,10 @@
 import random
 import /src/camera { Color, Shot }
 import /src/hand_cut { floor }
-import ./crops { inset_at, is_right_from_both, overhead_error, overhead_shot, shaded }
+import ./crops {
+  Painting, any_camera, any_painting, between, error_of, inset_at, is_right_from_both,
+  overhead_error, overhead_shot, shaded,
+}
 import ./requests { cream, ground, overhead }
 
 // The floor's colors in 600 by 400 squares.
@@ -66,4 +69,38 @@ test "a faint, hard shadow that the speckle shows through isn't a border" {
     if inset >= 0 { return ground }
     shaded(speckle.at(x / 3, y / 3), if inset >= -20 { 0.9 } else { 1.0 })
   }))
+}
+
+// The border is `contrast` times as far from the floor's usual color as the speckle ever is.
+fn error_with_border(seed: Int, contrast: F64) -> F64 {
+  var rng = random.new(seed)
+  (camera, levels, size) = (any_camera(edit rng), rng.between(12, 30), between(edit rng, 2.0, 3.0))
+  painting = Painting {
+    ..any_painting(edit rng),
+    border: shaded(floor, 1.0, contrast * F64(levels)),
+    border_width: between(edit rng, 10.0, 25.0),
+  }
+
+  speckle = Speckle.new(seed, levels)
+  var shot = camera.shoot((u, v) => {
+    if painting.color_at(u, v) is some(paint) { return paint }
+    speckle.at((u / size).floor().to_int() else never, (v / size).floor().to_int() else never)
+  })
+
+  shot.add_noise(seed, rng.below(3))
+  error_of(edit rng, camera, shot)
+}
+
+// The speckle makes the faintest edges ragged. A border that's cut off would cost 10 pixels or
+// more.
+test "any smooth border on any speckled floor is kept, or else the shot is refused" (seed: u32) {
+  error = error_with_border(seed, F64(Int(seed) % 41 - 20) / 10.0) catch :edge_not_found(_) {
+    return
+  }
+
+  expect error <= 3.0
+}
+
+test "a border that's paler than all of the speckle is right, in each of twenty shots" {
+  expect error_with_border(each(0..20), 1.5) <= 2.0
 }
