@@ -17,7 +17,8 @@
    outermost pixels. Flat color comes first there, so that half fades to no weight to keep the floor out.
 7. The view reaches the canvas's straight edges, or shows just the part that's named and its bleed.
    It never goes past those edges, and nothing is made up.
-   A painted border counts as canvas or the shot is refused, within the limits in README.md.
+   A painted border counts as canvas or the shot is refused, within the limits in README.md. That
+   includes any that's plain to see against a speckled floor, even if only by being smoother.
    A border that runs out of the frame is refused with a radius above 0, naming a side that has no floor.
 8. A wavy edge never costs more of the painting, or lets in more floor, than 1% of the canvas's
    longer side, or 2 pixels of the photo if that's more. The shot is refused instead, naming the side.

@@ -194,6 +194,12 @@ a JPEG's blocks and the 3 beyond the radius.
   If the frame is nearer than the radius at both ends, it has to reach that, be under 6 pixels wide,
   and have much the same floor on both sides. A joint that touches the canvas can shift the crop by up
   to the 1%, or take a border with it if that's within about 15 levels of the floor's color.
+- **A border is judged along its whole side.** On a speckled floor, a smooth one is usually kept if
+  its color is outside the speckle's range. If it's fainter, the shot is refused, since the speckle
+  stops short of the edge that was found. But a border can be cut off if it's within about 8 levels
+  of a floor that's plain, blurred or speckled by only 10 or so. So can one that's as grainy as the
+  floor and within the speckle's range. Coarse speckle, such as 3 mm at 24 megapixels, often gets a
+  shot refused whatever its border.
 
 ## Borders at the frame
 

@@ -9,7 +9,8 @@ import ./arc { Arc }
 import ./beads { Scale, without_beads }
 import ./dot_work { Dot, dots_among, usual_spacing, with_rim }
 import ./drips { without_drips }
-import ./fence { fence_inside }
+import ./faint { bounds_shadow, could_hide_border, faint_steps, has_smooth_strip }
+import ./fence { fence_inside, nearer_end }
 import ./gaps { with_gaps_filled, with_long_pieces }
 import ./geometry { Point }
 import ./image { Image }
@@ -320,6 +321,29 @@ fn Search.outermost_line(self, candidates: Candidates) -> Line? {
   Line { sightings: with_gaps_filled(edge, sightings, @spacing), borders_floor }
 }
 
+// Returns the edge of a border that single walks missed, if there's one outside any `bold` line
+// that they found. `outermost` is their outermost arc.
+fn Search.faint_edge(self, survey: Survey, bold: Line?, outermost: Arc?) -> List<Place>? {
+  if not could_hide_border(survey) { return none }
+  known: List<Place> = if bold is some(line) and line.borders_floor { line.places() } else { [] }
+  (quiet, walks) = faint_steps(survey, known, try (outermost else Arc.through(known)))
+  found = try @outermost_line(@candidates(quiet, walks))
+  edge = found.places()
+  if not found.borders_floor or bounds_shadow(survey, edge) { return none }
+
+  // Averaging blurs an edge's bumps, so a trace that already keeps to it is the better one.
+  inside = known.count(place => {
+    edge.any(other => other.along == place.along and other.outward > place.outward + @tolerance)
+  })
+
+  if 16 * inside < known.size { none } else { edge }
+}
+
+// The true edge is within the radius, so there's floor to compare with just beyond that.
+fn Search.has_border_outside(self, survey: Survey, edge: [Place]) -> Bool {
+  nearer_end(edge) is some(end) and has_smooth_strip(survey, edge, @radius + 2.0 - end)
+}
+
 // `rim` is the part of the edge that nothing but dots shows. One that's in doubt isn't cropped at.
 type Finding { edge: List<Place>, rim: List<Place>, dots: List<Dot>, is_in_doubt: Bool }
 
@@ -334,13 +358,19 @@ fn Search.find(self, image: Image, chord: Chord, fence: Arc?) -> Finding? {
   )
   (solid, tips) = without_drips(image, chord, walks_without_ringing(edit survey))
   dots = dots_among(tips, chord, @drip_density(image, chord, tips))
-  line = try @outermost_line(@candidates(survey, with_rim(solid, chord, dots)))
+  candidates = @candidates(survey, with_rim(solid, chord, dots))
+  bold = @outermost_line(candidates)
+  if @faint_edge(survey, bold, candidates.outermost) is some(edge) {
+    return Finding { is_in_doubt: @has_border_outside(survey, edge), edge, rim: [], dots }
+  }
+
+  line = try bold
   rim = line.sightings.filter(seen => solid.get(seen.walk)?.has(seen.step) == false)
   Finding {
     edge: line.places(),
     rim: rim.map(seen => seen.place()),
     dots,
-    is_in_doubt: not line.borders_floor,
+    is_in_doubt: not line.borders_floor or @has_border_outside(survey, line.places()),
   }
 }
 

@@ -12,7 +12,7 @@ const end_size = 5
 
 // Returns how far outward a line is at whichever end of the chord it's nearer. Where a stone hides
 // its end, it's carried on along its arc.
-fn nearer_end(line: [Place]) -> F64? {
+pub fn nearer_end(line: [Place]) -> F64? {
   places = line.filter(place => 0.0 <= place.along <= 1.0)
   arc = try Arc.through(places)
   start = arc.start + (try median(places.first_items(end_size).map(place => arc.miss(place))))

@@ -212,7 +212,7 @@ pub fn median_color(colors: [Color]) -> Color? {
 
 // Returns how much a row of colors, one from each walk, usually changes. Neighboring walks can see
 // the same grain, so each is compared with the next but one.
-fn roughness(colors: [Color]) -> F64? {
+pub fn roughness(colors: [Color]) -> F64? {
   var contrasts = List<F64>()
   for at in 2..colors.size { contrasts.push((colors[at] - colors[at - 2]).length()) }
   median(contrasts)
@@ -304,7 +304,7 @@ fn Profile.sharpness(self, span: Span) -> F64? {
   if whole > least_contrast { Profile { ..self, span }.greatest_change() / whole } else { none }
 }
 
-fn Profile.floor_grain(self) -> List<F64> {
+pub fn Profile.floor_grain(self) -> List<F64> {
   var contrasts = List<F64>()
   for at in @span..min(@span + floor_samples, @colors.size - @span) {
     contrasts.push(@change(at).length())
@@ -314,7 +314,7 @@ fn Profile.floor_grain(self) -> List<F64> {
 }
 
 // Whether a change of color darkens the floor and leaves its hue much the same.
-fn is_shading(floor: Color, change: Color) -> Bool {
+pub fn is_shading(floor: Color, change: Color) -> Bool {
   -change.dot(floor) > 0.85 * change.length() * floor.length()
 }
 
@@ -417,7 +417,7 @@ fn Profile.middle_of_step(self, at: Int) -> F64 {
 // dots and a dark ground can average out to the floor's color, though, and hide an edge that cuts
 // through them. So where most of the pixels are plainly less like the floor than their mean is, the
 // least like it is taken instead.
-fn smoothed_color(image: Image, point: Point, direction: Point, floor: Color?) -> Color {
+pub fn smoothed_color(image: Image, point: Point, direction: Point, floor: Color?) -> Color {
   var colors = [Color.zero(); 5], sum = Color.zero()
   for index, edit next in colors {
     next = interpolated_color(image, point + direction * F64(index - 2))

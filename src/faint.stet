@@ -1,0 +1,110 @@
+// Looks for a border that's too faint for one walk to see against the floor's grain. The eye sees
+// it because it runs all along the side, and because it's smoother than the floor. So neighboring
+// walks are averaged to find its edge, and an edge that has a smooth strip outside it is in doubt.
+
+import ./arc { Arc }
+import ./ringing { walks_without_ringing }
+import ./steps {
+  Color, Place, Profile, Span, Survey, Walk, is_shading, median, median_color, roughness,
+  smoothed_color,
+}
+
+// A walk is averaged with this many others each way.
+const pooled_walks = 7
+
+// A step then has to be this many times one walk's grain, and this many levels of 255.
+const grain_factor = 2.0
+const least_contrast = 6.0
+
+// Grain of up to this many levels may be the camera's noise, which the paint has too.
+const max_noise = 3.0
+
+pub fn could_hide_border(survey: Survey) -> Bool { survey.threshold >= least_contrast + 2.0 }
+
+// Returns how far outward a line is, with its waves but not its specks. It keeps near `arc`.
+fn height_of(line: [Place], arc: Arc, along: F64) -> F64 {
+  at = line.partition_point(place => place.along < along)
+  misses = line[max(0, at - 3)..].first_items(7).map(place => arc.miss(place))
+  arc.outward(along) + (median(misses) else 0.0)
+}
+
+// Averages each walk with its neighbors along `line`, which may be the inside of a border.
+fn pooled(survey: Survey, line: [Place], arc: Arc) -> Survey {
+  is_wavy = arc.median_miss(line) is some(miss) and miss > 1.0
+  waves = if is_wavy { line } else { line[..0] }
+  span = Span.of(survey.span * 3 / 2) else survey.span
+  all = survey.profiles
+  var profiles = List<Profile>()
+  for at, profile in all {
+    around = all[max(0, at - pooled_walks)..min(all.size, at + pooled_walks + 1)]
+    mean = profile.pooled(
+      around,
+      along => height_of(waves, arc, along),
+      F64(5 * span),
+      survey.floor_leeway(),
+    )
+    profiles.push(Profile { ..mean, span })
+  }
+
+  // Coarse grain is wider than the gap between walks, so less of it averages out.
+  left_over = median(profiles.flat_map(profile => profile.floor_grain())) else 0.0
+  grain = max(survey.grain, 2.0 * left_over)
+  Survey { ..survey, profiles, span, grain, threshold: max(least_contrast, grain_factor * grain) }
+}
+
+// Returns the averaged survey, and those of its steps that a single walk could have missed. They
+// stop at the first bold one, since averaging turns a row of dots into a line.
+pub fn faint_steps(survey: Survey, line: [Place], arc: Arc) -> (Survey, List<Walk>) {
+  var quiet = pooled(survey, line, arc)
+
+  // What's left of a floor's own grain would pass for a JPEG's marks.
+  var walks = if survey.grain > max_noise {
+    quiet.walks()
+  } else {
+    walks_without_ringing(edit quiet)
+  }
+
+  for edit walk in walks {
+    bold = walk.find_where(step => step.change.length() > 2.0 * survey.threshold) else continue
+    walk.truncate(bold)
+  }
+
+  (quiet, walks)
+}
+
+// How the floor or the paint looks all along a line.
+data Surface { color: Color, roughness: F64 }
+
+// `offset` is in pixels, outward from the line.
+fn Surface.new(survey: Survey, line: [Place], offset: F64) -> Surface? {
+  colors = line.map(place => {
+    point = survey.chord.point(Place { ..place, outward: place.outward + offset })
+    smoothed_color(survey.image, point, survey.chord.direction(), none)
+  })
+
+  Surface { color: try median_color(colors), roughness: try roughness(colors) }
+}
+
+// A shadow dims the floor's grain as much as its color.
+fn Surface.is_smoother(self, floor: Surface) -> Bool {
+  2.0 * @roughness < floor.roughness * min(1.0, @color.length() / floor.color.length())
+}
+
+// Whether what's inside a line is just darker floor, whose grain still shows.
+pub fn bounds_shadow(survey: Survey, line: [Place]) -> Bool {
+  clear = F64(survey.span + 1)
+  inside = Surface.new(survey, line, -clear) else return false
+  floor = Surface.new(survey, line, clear) else return false
+  survey.grain > max_noise
+    and is_shading(floor.color, inside.color - floor.color)
+    and not inside.is_smoother(floor)
+}
+
+// Whether the floor's grain shows `width` pixels outside a line, but stops short of it.
+pub fn has_smooth_strip(survey: Survey, line: [Place], width: F64) -> Bool {
+  clear = F64(2 * survey.span)
+  if survey.grain <= max_noise or width <= clear { return false }
+  strip = Surface.new(survey, line, clear) else return false
+  floor = Surface.new(survey, line, width) else return false
+  floor.roughness > max(max_noise, survey.grain / 2.0) and strip.is_smoother(floor)
+}
