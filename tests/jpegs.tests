@@ -52,5 +52,7 @@ test "any JPEG of a dot painting is cropped at the canvas, or refused under qual
   seed: u32,
 ) {
   quality = 75 + Int(seed) % 26
-  check_jpeg(seed, quality) catch :edge_not_found(_) { expect quality < 85 }
+  check_jpeg(seed, quality) catch reason {
+    if quality >= 85 or reason is not :edge_not_found(_) { fail reason }
+  }
 }
