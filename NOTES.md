@@ -1,9 +1,9 @@
 # Notes
 
 ## Open questions
-- What should a bleed show where it reaches past the canvas? The ticket has it show what's painted,
-  and there's only floor there, which rules 7 and 8 keep out. So it's a bad size, as such a part is.
-  That includes any bleed above 0 with no part, or round a part that touches the canvas's edge.
+- Should a border be kept if its outer edge is over 3 pixels beyond the radius? It looks just like a
+  mat, which rule 20 leaves out, so it's cut off. Rule 7 is taken to hold where the true corners are
+  within the radius, as the caller promises.
 
 ## Rules that must always hold
 1. The painting is never mirrored.
@@ -27,7 +27,7 @@
 9. The misfit tells how far the whole visible edge is from the view's. Such a tiny tab is a drip
    here too, and doesn't count.
 10. A good shot is accepted, and a refusal gives a true reason. A wavy canvas may be refused where a
-    crack or a board runs into its edge.
+    crack or a board runs into its edge, and README.md lists the other good shots that can be.
 11. A refined corner is within twice the search radius of the rough one, plus 2% of the longest side
     or 4 pixels.
 12. A bowing that the caller gives is the one that the view is made with, and no other is tried.
@@ -55,6 +55,8 @@
   edges are too soft to place (README.md).
 - Corners that run counterclockwise are refused, since nothing says which way up the painting goes.
 - An edge that can't be seen is refused, unless some other line is within the search radius.
+- A bleed that reaches past the canvas is a bad size. That includes any bleed above 0 with no part, or
+  round a part that touches the canvas's edge.
 - Photos are 8-bit sRGB, with sides of up to 65,535 pixels.
 - The longer side has exactly the pixels that were asked for, and a tie on the shorter one rounds up.
 - Enlargement is measured in the direction that's stretched most, so a steep shot can't pass on its

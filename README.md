@@ -82,6 +82,9 @@ for the painted area itself. A wavy edge or a bowing that's estimated wrongly sh
 a little more than the margin, and look at the view. What's trimmed off doesn't tint the rim, unless
 the photo's own pixels mix the two, or the view is enlarged and so interpolated between them.
 
+**A part or a bleed that's close to a wavy edge can show floor.** Whether it's on the canvas goes by
+the measurements, and the real edge can dip inside those by up to 1% of the longer side.
+
 ## Leaving a bleed
 
 A bleed is that many more pixels on each of the view's four sides, for the printer to cut off. It
@@ -130,7 +133,8 @@ that's the smallest view whose bleed is on the canvas.
 With a 24-megapixel photo and no enlargement, it takes about half a second on four cores. The time
 goes with the pixels in the view that's offered, so allowing ten times the size can take half a minute.
 A refusal measures the whole of the smallest view, so check a bleed that staff type: one of 20,000
-pixels took 22 seconds to refuse, and the time grows with its square.
+pixels took 22 seconds to refuse, and the time grows with its square. An ordinary bleed round a part
+that almost reaches the canvas's edge is as slow: 35 pixels with 1 mm to spare took 11 to 32 seconds.
 
 ## Giving the lens's bowing
 
@@ -164,6 +168,8 @@ the same zoom, so learn one for each zoom that you use.
   is kept. A mat's rim, a short joint or a hard shadow can be taken for the edge (see below), and
   so can a painted line if the true edge matches the floor. Show `outline.corners`, and look at the view.
   On a spattered floor, a radius of over a tenth of the longer side can get a good shot refused.
+- Shoot a stretched canvas from above. In a tilted shot its near side shows, and **can count as
+  painting**, as a border does.
 - Focus on the canvas. Edges that are blurred by more than about 0.4% of the longer side (as a standard
   deviation) may be refused. Blurred dots at an edge can also pass for floor, which has cost up to 1.1%.
 - A corner is never moved more than twice the radius, plus 2% of the longest side (or 4 pixels, if
@@ -185,21 +191,32 @@ a JPEG's blocks and the 3 beyond the radius.
   paint, that don't make the same step all along the side. A border that's as faint and as narrow can
   be lost among them. From quality 85 up, a shot is cropped about as well as before it was saved.
   Below that it may be refused, and from 75 down, vivid dots have put a corner up to 5 pixels out.
+  Under 75, rows of dots that line up with the photo's can tint the floor all along a side. That passes
+  for a border, and has let in up to 11 pixels of floor.
 - **A line beyond the radius gives way to one within it.** That's a line that's over 3 pixels beyond
   the radius at both ends of a side, since an edge can bow or wave between them. So if your corners
   are farther inside the true ones than that, a border can be cut off as a mat would be. A line that's
   within about 15 pixels of the canvas can still get the shot refused, or cost soft dots a few pixels.
 - **A line that carries on past both corners is floor.** It has to be straight, look much the same
-  there, and run on for 1.25 times the radius and 25 pixels more, which is about 65 at a radius of 30.
+  there, and pass your corners by 1.25 times the radius plus 25 pixels, or about 65 at a radius of 30.
   If the frame is nearer than the radius at both ends, it has to reach that, be under 6 pixels wide,
   and have much the same floor on both sides. A joint that touches the canvas can shift the crop by up
   to the 1%, or take a border with it if that's within about 15 levels of the floor's color.
 - **A border is judged along its whole side.** On a speckled floor, a smooth one is usually kept if
   its color is outside the speckle's range. If it's fainter, the shot is refused, since the speckle
   stops short of the edge that was found. But a border can be cut off if it's within about 8 levels
-  of a floor that's plain, blurred or speckled by only 10 or so. So can one that's as grainy as the
-  floor and within the speckle's range. Coarse speckle, such as 3 mm at 24 megapixels, often gets a
-  shot refused whatever its border.
+  of a floor that's plain or lightly speckled, or of any floor in a blurred photo. On a clean floor,
+  4 levels are enough. One that's near the speckle's range can also be cut off if it's under 5 pixels
+  wide, or as grainy as the floor. Coarse speckle, such as 3 mm at 24 megapixels, often gets a shot
+  refused whatever its border.
+
+These good shots are known to go wrong, and REVIEWS.md gives a case of each:
+- **A narrow, striped canvas** can lose its end, with no warning, if the radius is over half its
+  width. One of 1500 by 66 mm lost 40 mm with a radius of 45, and nothing with 30.
+- **A faint, sharp pattern on the floor,** such as squares a few levels apart, can get a shot refused
+  or bend the view.
+- **Diagonal tiles** can get even a straight canvas refused. A smaller radius helps.
+- **A second dot painting** within about 90 pixels can get that side refused, even with a small radius.
 
 ## Borders at the frame
 
@@ -334,9 +351,10 @@ that's the whole canvas gives the same bytes as none. That a bleed shows what's 
 no seam, and that one of 0 changes no byte. How long finding the largest size takes.
 
 Finding the edges, notches, tabs and borders, and so the 1% limit on the real canvas and the misfit.
-Telling dots from drips, and a border from the floor beside the frame. That the crop is at the average
-line for a given bowing. Estimating the bowing, solving the perspective, that no dot is lost, that
-nothing is sharpened, and that the number of threads doesn't change the view. So is the assumption
-that each pixel of the view draws on at least one of the photo's, which would abort the call if it
-were false. The tests use simulated cameras, with noise, blur, shadows, marked and spattered floors
-and wavy edges, at up to 24 megapixels. **No real photograph has been tried.**
+Telling dots from drips, and a border from the floor beside the frame. Telling the edge from a
+shadow, a JPEG's marks, a joint or a line beyond the radius. That the crop is at the average line for
+a given bowing. Estimating the bowing, solving the perspective, that no dot is lost, that nothing is
+sharpened, and that the number of threads doesn't change the view. So is the assumption that each
+pixel of the view draws on at least one of the photo's, which would abort the call if it were false.
+The tests use simulated cameras, with noise, blur, JPEG compression, shadows, wavy edges, and marked,
+speckled and spattered floors, at up to 24 megapixels. **No real photograph has been tried.**

@@ -1,5 +1,7 @@
 # Reviews
 
+Bugs 1, 5, 6 and 7 below have been mended, as has the floorboard's joint. README.md gives the rest as limits.
+
 ## 2027-01-08, of 1c33217
 
 Four bugs. Unless a case says otherwise, the photo is 1800 by 1200 with no noise, and the floor is
