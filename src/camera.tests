@@ -127,19 +127,22 @@ pub fn Shot.add_noise(edit self, seed: Int, levels: Int) {
 
 // Blurs the photo as a Gaussian does, with a standard deviation of `sigma` pixels.
 pub fn Shot.blur(edit self, sigma: F64) {
-  reach = (2.5 * sigma).ceil().to_int_clamped(1, 100)
+  reach = (3.0 * sigma).ceil().to_int_clamped(1, 100)
   weights = List.filled_by(2 * reach + 1, at => (-(F64(at - reach) / sigma).powi(2) / 2.0).exp())
   total = weights.sum()
+  var values = @pixels.map(value => F64(value))
   for (stride, count) in [(3, Int(@width)), (3 * Int(@width), Int(@height))] {
-    @pixels = List.filled_by(@pixels.size, at => {
+    values = List.filled_by(values.size, at => {
       position = at / stride % count
       var sum = 0.0
       for index, weight in weights {
         away = (position + index - reach).clamp(0, count - 1) - position
-        sum += weight * F64(@pixels[at + away * stride])
+        sum += weight * values[at + away * stride]
       }
 
-      u8((sum / total).round().to_int_clamped(0, 255))
+      sum / total
     })
   }
+
+  @pixels = values.map(value => u8(value.round().to_int_clamped(0, 255)))
 }

@@ -1,0 +1,65 @@
+// Slightly soft photos of dots that run to the edges. Blur mixes them with their ground, so the
+// edge is faint or gentle in many places.
+
+import /src/camera { Color, Shot }
+import /src/hand_cut { floor }
+import /src/jpeg { saved_as_jpeg }
+import ./crops { inset_at, is_right_from_both, overhead_error, overhead_shot, rough, shaded }
+import ./requests { cream, ground, overhead }
+
+const ochre: Color = [225, 175, 70]
+
+// `pitch` is how far apart the dots' centers are.
+data Dots { color: Color, pitch: F64, radius: F64 }
+
+// `u` goes along their rows, and `v` across them.
+fn Dots.covers(self, u: F64, v: F64) -> Bool {
+  (a, b) = (u - @pitch * (u / @pitch).round(), v - @pitch * (v / @pitch).round())
+  a * a + b * b < @radius * @radius
+}
+
+// The rows slant. Any shadow is under the bottom side, and fades over 20 pixels.
+fn soft_shot(dots: Dots, blur: F64, has_shadow: Bool = false) -> Shot {
+  var shot = overhead_shot((x, y) => {
+    if inset_at(x, y) >= 0 {
+      is_dot = dots.covers(F64(24 * x + 7 * y) / 25.0, F64(24 * y - 7 * x) / 25.0)
+      return if is_dot { dots.color } else { ground }
+    }
+
+    if not (has_shadow and 300 <= x < 1500 and 1050 <= y < 1070) { return floor }
+    shaded(floor, 1.0 - 0.5 * (1.0 - (F64(y - 1050) + 0.5) / 20.0))
+  })
+
+  shot.blur(blur)
+  shot
+}
+
+test "soft cream dots are cropped at the canvas" {
+  (pitch, radius, blur) =
+    each((16.0, 6.0, 2.5), (14.0, 5.0, 2.5), (12.0, 4.0, 2.5), (13.0, 5.0, 2.0))
+  expect is_right_from_both(soft_shot(Dots { color: cream, pitch, radius }, blur))
+}
+
+test "a JPEG of soft dots is cropped at the canvas, however it's decoded" {
+  (dots, blur) = each(
+    (Dots { color: cream, pitch: 16.0, radius: 6.0 }, 2.5),
+    (Dots { color: ochre, pitch: 10.0, radius: 4.0 }, 1.5),
+  )
+
+  shot = soft_shot(dots, blur)
+  expect is_right_from_both(saved_as_jpeg(shot, 90, blends: false))
+  expect is_right_from_both(saved_as_jpeg(shot, 90, blends: true))
+}
+
+test "a shadow under soft dots is left out" {
+  dots = Dots { color: cream, pitch: 10.0, radius: 3.5 }
+  expect is_right_from_both(soft_shot(dots, 1.0, has_shadow: true))
+}
+
+test "dots that are too soft for their spacing are cropped at the canvas, or refused" {
+  shot = soft_shot(Dots { color: ochre, pitch: 11.0, radius: 4.0 }, 2.5)
+  for corners in [overhead, rough] {
+    error = overhead_error(shot, corners) catch :edge_not_found(_) { continue }
+    expect error <= 2.0
+  }
+}
