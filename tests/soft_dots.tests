@@ -1,10 +1,14 @@
 // Slightly soft photos of dots that run to the edges. Blur mixes them with their ground, so the
 // edge is faint or gentle in many places.
 
+import random
 import /src/camera { Color, Shot }
 import /src/hand_cut { floor }
 import /src/jpeg { saved_as_jpeg }
-import ./crops { inset_at, is_right_from_both, overhead_error, overhead_shot, rough, shaded }
+import ./crops {
+  any_camera, between, error_of, inset_at, inset_of, is_right_from_both, overhead_error,
+  overhead_shot, rough, shaded,
+}
 import ./requests { cream, ground, overhead }
 
 const ochre: Color = [225, 175, 70]
@@ -62,4 +66,43 @@ test "dots that are too soft for their spacing are cropped at the canvas, or ref
     error = overhead_error(shot, corners) catch :edge_not_found(_) { continue }
     expect error <= 2.0
   }
+}
+
+// The rows run any way, and the blur is from `least` to `most` times their pitch. Half are JPEGs.
+fn soft_error(seed: Int, least: F64, most: F64) -> F64 {
+  var rng = random.new(seed)
+  (camera, pitch) = (any_camera(edit rng), between(edit rng, 10.0, 16.0))
+  color = rng.choice([cream, ochre]) else never
+  dots = Dots { color, pitch, radius: pitch * between(edit rng, 0.33, 0.4) }
+  slant = between(edit rng, 0.0, 90.0).to_radians()
+  (sin, cos) = (slant.sin(), slant.cos())
+  var shot = camera.shoot((u, v) => {
+    if inset_of(u, v) < 0.0 { return floor }
+    if dots.covers(u * cos + v * sin, v * cos - u * sin) { dots.color } else { ground }
+  })
+
+  shot.blur(pitch * between(edit rng, least, most))
+  shot.add_noise(seed, rng.below(4))
+  if rng.below(2) == 0 {
+    shot = saved_as_jpeg(shot, rng.between(85, 95), rng.below(2) == 0)
+  }
+
+  error_of(edit rng, camera, shot)
+}
+
+test "any dots that are blurred by up to an eighth of their pitch are cropped at the canvas" (
+  seed: u32,
+) {
+  expect soft_error(seed, 0.05, 0.125) <= 2.0
+}
+
+test "at most two of forty shots that are a little softer than that are refused or cropped short" {
+  set_time_limit(240s)
+  var missed = 0
+  for seed in 0..40 {
+    error = soft_error(seed, 0.125, 0.16) catch :edge_not_found(_) { F64.infinity() }
+    if error > 2.0 { missed += 1 }
+  }
+
+  expect missed <= 2
 }
