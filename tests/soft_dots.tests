@@ -106,3 +106,12 @@ test "at most two of forty shots that are a little softer than that are refused 
 
   expect missed <= 2
 }
+
+test "a JPEG of close, soft dots is cropped at the canvas, at each quality near 90" {
+  set_time_limit(240s)
+  shot = soft_shot(Dots { color: ochre, pitch: 12.0, radius: 5.0 }, 2.5)
+  for quality in 88..=92 {
+    expect is_right_from_both(saved_as_jpeg(shot, quality, blends: false))
+    expect is_right_from_both(saved_as_jpeg(shot, quality, blends: true))
+  }
+}
