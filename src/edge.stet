@@ -17,7 +17,7 @@ import ./image { Image }
 import ./joints { Bounds, without_joints }
 import ./lens { max_bowing }
 import ./ringing { walks_without_ringing }
-import ./steps { Chord, Place, Step, Survey, Walk, least_spacing }
+import ./steps { Chord, Place, Step, Survey, Walk, least_spacing, median }
 import ./stones { Measured, without_clutter, without_stones, without_strays }
 import ./trail { Sighting, best_trail, longest_piece, sightings_on }
 
@@ -32,6 +32,9 @@ const arc_tolerance = 0.003
 
 // A strip that's wider than the gaps in dot work, as a share of the edge's length.
 const clear_margin = 0.012
+
+// This many walks cross a few dots, but only a small part of a wave.
+const dot_walks = 16
 
 // An edge that's blurred over more than this share of the allowance can't be placed within it.
 const max_blur = 0.7
@@ -260,9 +263,17 @@ fn Search.wavy_edge(self, take rest: List<Sighting>) -> List<Sighting> {
 }
 
 // An arc that most of an edge keeps closely to. What's over `limit` pixels from it has left it.
-type Course { arc: Arc, limit: F64 }
+// Soft dots can make an edge so ragged that a trail takes much of it for stones and beads.
+type Course { arc: Arc, limit: F64, is_ragged: Bool }
 
 fn Course.holds(self, seen: Sighting) -> Bool { @arc.miss(seen.place()).abs() <= @limit }
+
+// Returns how far a line usually waves about an arc, once it's evened out over a few dots.
+fn sway(arc: Arc, line: [Place]) -> F64? {
+  misses = line.chunks(dot_walks).map(run => run.sum(place => arc.miss(place)) / F64(run.size))
+  usual = try median(misses)
+  median(misses.map(miss => (miss - usual).abs()))
+}
 
 // Returns none if the outermost arc is only a rough fit to a wave, or if a long piece of `wavy` is
 // outside it, which makes it something that's painted.
@@ -278,10 +289,15 @@ fn Search.straight_course(self, candidates: Candidates, wavy: [Sighting]) -> Cou
     scatter = try arc.median_miss(places)
   }
 
-  if scatter > max(0.5, @tolerance / 6.0) { return none }
+  most = max(0.5, @tolerance / 6.0)
+  is_ragged = scatter > most
+  if is_ragged and (4 * wavy.size >= 3 * places.size or (try sway(arc, places)) > most) {
+    return none
+  }
+
   outside = wavy.filter(seen => arc.miss(seen.place()) > @tolerance / 2.0)
   if 4 * @unbroken(outside).size >= 3 * least_sightings(@walk_count) { return none }
-  Course { arc, limit: max(0.25, 4.0 * scatter) }
+  Course { arc, limit: max(0.25, 4.0 * scatter), is_ragged }
 }
 
 // Returns the edge that keeps to a course, with any bumps and dents, or none if no edge does.
@@ -298,7 +314,12 @@ fn Search.edge_along(self, course: Course, sightings: [Sighting]) -> List<Sighti
 
   if 2 * found.count(seen => course.holds(seen)) < found.size { return none }
   edge = without_clutter(measure(course.arc, found), course.limit, @tolerance, on_course)
-  without_beads(edge, @scale())
+  smooth = without_beads(edge, @scale())
+  if course.is_ragged {
+    edge.filter(seen => course.holds(seen) or smooth.has(seen))
+  } else {
+    smooth
+  }
 }
 
 // A line that doesn't border the floor isn't an edge.
