@@ -16,7 +16,7 @@ import ./geometry { Point }
 import ./image { Image }
 import ./joints { Bounds, without_joints }
 import ./lens { max_bowing }
-import ./ringing { walks_without_ringing }
+import ./soft { walks_with_soft_edge }
 import ./steps { Chord, Place, Step, Survey, Walk, least_spacing, median }
 import ./stones { Measured, without_clutter, without_stones, without_strays }
 import ./trail { Sighting, best_trail, longest_piece, sightings_on }
@@ -377,7 +377,7 @@ fn Search.find(self, image: Image, chord: Chord, fence: Arc?) -> Finding? {
     max_span: max_blur * @allowance,
     fence: fence,
   )
-  (solid, tips) = without_drips(image, chord, walks_without_ringing(edit survey))
+  (solid, tips) = without_drips(image, chord, walks_with_soft_edge(edit survey))
   dots = dots_among(tips, chord, @drip_density(image, chord, tips))
   candidates = @candidates(survey, with_rim(solid, chord, dots))
   bold = @outermost_line(candidates)

@@ -8,7 +8,7 @@ import ./steps { Color, Step, Survey, Walk, median_color }
 const max_mark = 28.0
 const block_size = 16.0
 
-fn is_faint(step: Step) -> Bool { step.change.length() <= max_mark }
+pub fn is_faint(step: Step) -> Bool { step.change.length() <= max_mark }
 
 fn starts_beside_bold_step(walk: Walk, span: F64) -> Bool {
   first = walk.first() else return false

@@ -119,8 +119,8 @@ pub fn Survey.new(
   Survey { image, chord, profiles, span, grain, threshold }
 }
 
-pub fn Survey.walks(self) -> List<Walk> {
-  @profiles.map(profile => profile.steps(@threshold, @image, @chord))
+pub fn Survey.walks(self, skips_shadows: Bool = true) -> List<Walk> {
+  @profiles.map(profile => profile.steps(@threshold, @image, @chord, skips_shadows))
 }
 
 // Returns how far the bare floor's colors stray from its usual one.
@@ -344,7 +344,13 @@ fn Profile.is_in_soft_shadow(self, at: Int) -> Bool {
   width >= 3 * @span
 }
 
-pub fn Profile.steps(self, threshold: F64, image: Image, chord: Chord) -> Walk {
+pub fn Profile.steps(
+  self,
+  threshold: F64,
+  image: Image,
+  chord: Chord,
+  skips_shadows: Bool = true,
+) -> Walk {
   var contrasts = List.filled(@colors.size, 0.0)
   for at in @span..@colors.size - @span { contrasts[at] = @change(at).length() }
 
@@ -355,7 +361,7 @@ pub fn Profile.steps(self, threshold: F64, image: Image, chord: Chord) -> Walk {
 
     // On the slope of a soft shadow, the color was already changing in just the same way.
     if at >= 3 * @span and (@change(at) - @change(at - 2 * @span)).length() < threshold { continue }
-    if @is_in_soft_shadow(at) { continue }
+    if skips_shadows and @is_in_soft_shadow(at) { continue }
 
     // A camera's sharpening leaves a faint echo beside a strong edge.
     if contrasts[at - @span..at + @span + 1].any(contrast => contrast > 4.0 * peak) { continue }
