@@ -22,14 +22,14 @@ fn Dots.covers(self, u: F64, v: F64) -> Bool {
   a * a + b * b < @radius * @radius
 }
 
-// The rows slant. Any shadow is under the bottom side, and fades over 20 pixels.
+fn Dots.on_slant(self, x: Int, y: Int) -> Color {
+  if @covers(F64(24 * x + 7 * y) / 25.0, F64(24 * y - 7 * x) / 25.0) { @color } else { ground }
+}
+
+// Any shadow is under the bottom side, and fades over 20 pixels.
 fn soft_shot(dots: Dots, blur: F64, has_shadow: Bool = false) -> Shot {
   var shot = overhead_shot((x, y) => {
-    if inset_at(x, y) >= 0 {
-      is_dot = dots.covers(F64(24 * x + 7 * y) / 25.0, F64(24 * y - 7 * x) / 25.0)
-      return if is_dot { dots.color } else { ground }
-    }
-
+    if inset_at(x, y) >= 0 { return dots.on_slant(x, y) }
     if not (has_shadow and 300 <= x < 1500 and 1050 <= y < 1070) { return floor }
     shaded(floor, 1.0 - 0.5 * (1.0 - (F64(y - 1050) + 0.5) / 20.0))
   })
@@ -117,4 +117,15 @@ test "a JPEG of close, soft dots is cropped at the canvas, at each quality near 
     expect is_right_from_both(saved_as_jpeg(shot, quality, blends: false))
     expect is_right_from_both(saved_as_jpeg(shot, quality, blends: true))
   }
+}
+
+test "a faint, dark border round soft dots is kept" {
+  (dots, border) = (Dots { color: cream, pitch: 14.0, radius: 5.0 }, shaded(floor, 1.0, -14.0))
+  var shot = overhead_shot((x, y) => {
+    inset = inset_at(x, y)
+    if inset < 0 { floor } else if inset < 20 { border } else { dots.on_slant(x, y) }
+  })
+
+  shot.blur(2.0)
+  expect is_right_from_both(shot)
 }
