@@ -69,7 +69,8 @@ test "dots that are too soft for their spacing are cropped at the canvas, or ref
 }
 
 // The rows run any way, and the blur is from `least` to `most` times their pitch. Half are JPEGs.
-fn soft_error(seed: Int, least: F64, most: F64) -> F64 {
+// Any border is 20 pixels wide.
+fn soft_error(seed: Int, least: F64, most: F64, border: Color? = none) -> F64 {
   var rng = random.new(seed)
   (camera, pitch) = (any_camera(edit rng), between(edit rng, 10.0, 16.0))
   color = rng.choice([cream, ochre]) else never
@@ -78,6 +79,7 @@ fn soft_error(seed: Int, least: F64, most: F64) -> F64 {
   (sin, cos) = (slant.sin(), slant.cos())
   var shot = camera.shoot((u, v) => {
     if inset_of(u, v) < 0.0 { return floor }
+    if border is some(paint) and inset_of(u, v) < 20.0 { return paint }
     if dots.covers(u * cos + v * sin, v * cos - u * sin) { dots.color } else { ground }
   })
 
@@ -128,4 +130,14 @@ test "a faint, dark border round soft dots is kept" {
 
   shot.blur(2.0)
   expect is_right_from_both(shot)
+}
+
+// The border is from 12 to 30 levels darker or paler than the floor.
+test "any flat border round soft dots is kept, or else the shot is refused" (seed: u32) {
+  levels = F64(12 + Int(seed) / 2 % 19) * if seed % 2 == 0 { -1.0 } else { 1.0 }
+  error = soft_error(seed, 0.07, 0.14, shaded(floor, 1.0, levels)) catch :edge_not_found(_) {
+    return
+  }
+
+  expect error <= 2.0
 }
