@@ -318,6 +318,20 @@ pub fn is_shading(floor: Color, change: Color) -> Bool {
   -change.dot(floor) > 0.85 * change.length() * floor.length()
 }
 
+// Whether the color soon stops changing after the step `at`, with no bolder one on the way.
+fn Profile.levels_off(self, at: Int) -> Bool {
+  require @span <= at
+
+  end = at + 3 * @span
+  if end > @colors.size - @span { return false }
+  peak = @change(at).length()
+  for next in at..end {
+    if @change(next).length() > peak { return false }
+  }
+
+  @change(end).length() < 0.35 * peak
+}
+
 // Whether the floor darkens gently here, and goes on doing so for longer than an edge is blurred.
 fn Profile.is_in_soft_shadow(self, at: Int) -> Bool {
   require @span <= at <= @colors.size - @span
@@ -341,7 +355,8 @@ fn Profile.is_in_soft_shadow(self, at: Int) -> Bool {
     }
   }
 
-  width >= 3 * @span
+  // Dots can make the span too short for a soft photo's edges, so a flat border is allowed more.
+  width >= 5 * @span or (width >= 3 * @span and not @levels_off(at))
 }
 
 pub fn Profile.steps(
