@@ -276,7 +276,8 @@ fn sway(arc: Arc, line: [Place]) -> F64? {
 }
 
 // Returns none if the outermost arc is only a rough fit to a wave, or if a long piece of `wavy` is
-// outside it, which makes it something that's painted.
+// outside it, which makes it something that's painted. A ragged edge's arc is a rough fit too, but
+// it's used if `wavy` has lost much of that edge.
 fn Search.straight_course(self, candidates: Candidates, wavy: [Sighting]) -> Course? {
   var arc = try candidates.outermost
   places = @steps_on(arc, candidates.walks)
@@ -291,10 +292,8 @@ fn Search.straight_course(self, candidates: Candidates, wavy: [Sighting]) -> Cou
 
   most = max(0.5, @tolerance / 6.0)
   is_ragged = scatter > most
-  if is_ragged and (4 * wavy.size >= 3 * places.size or (try sway(arc, places)) > most) {
-    return none
-  }
-
+  is_wavy_whole = 4 * wavy.size >= 3 * places.size
+  if is_ragged and (is_wavy_whole or (try sway(arc, places)) > most) { return none }
   outside = wavy.filter(seen => arc.miss(seen.place()) > @tolerance / 2.0)
   if 4 * @unbroken(outside).size >= 3 * least_sightings(@walk_count) { return none }
   Course { arc, limit: max(0.25, 4.0 * scatter), is_ragged }

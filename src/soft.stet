@@ -17,7 +17,9 @@ fn are_level(a: Step, b: Step, span: F64) -> Bool {
 }
 
 // Counts the walks within `reach` of the one `at` that have a bold step in line with this one.
-fn bold_count(walks: [Walk], at: Int, reach: Int, step: Step, span: F64) -> Int {
+fn bold_count(walks: [Walk], at: Int, reach: Size, step: Step, span: F64) -> Int {
+  require 0 <= at < walks.size
+
   nearby = walks[max(0, at - reach)..].first_items(2 * reach + 1)
   nearby.count(walk => walk.any(other => not is_faint(other) and are_level(step, other, span)))
 }
@@ -25,6 +27,8 @@ fn bold_count(walks: [Walk], at: Int, reach: Int, step: Step, span: F64) -> Int 
 // Whether the walk `at` has lost its step on a line of bold ones. The foot of a deep shadow can be
 // such a line too, but then there's a sharp edge behind it.
 fn is_hole(walks: [Walk], at: Int, step: Step, span: F64) -> Bool {
+  require 0 <= at < walks.size
+
   if bold_count(walks, at, soft_reach, step, span) < least_line { return false }
   next = walks[at].first() else return true
   not are_level(step, next, span)
@@ -35,6 +39,7 @@ fn is_hole(walks: [Walk], at: Int, step: Step, span: F64) -> Bool {
 pub fn walks_with_soft_edge(edit survey: Survey) -> List<Walk> {
   (whole, threshold) = (survey.walks(skips_shadows: false), survey.threshold)
   (walks, span) = (walks_without_ringing(edit survey), F64(survey.span))
+  if walks.size != whole.size { panic("both have one walk for each profile") }
   var holes = 0
   for at, walk in whole {
     if walk.first() is some(first) and is_hole(walks, at, first, span) { holes += 1 }

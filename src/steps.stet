@@ -320,7 +320,7 @@ pub fn is_shading(floor: Color, change: Color) -> Bool {
 
 // Whether the color soon stops changing after the step `at`, with no bolder one on the way.
 fn Profile.levels_off(self, at: Int) -> Bool {
-  require @span <= at
+  require @span <= at <= @colors.size
 
   end = at + 3 * @span
   if end > @colors.size - @span { return false }
