@@ -24,15 +24,14 @@ fn bold_count(walks: [Walk], at: Int, reach: Size, step: Step, span: F64) -> Int
   nearby.count(walk => walk.any(other => not is_faint(other) and are_level(step, other, span)))
 }
 
-// Whether the walk `at` has lost its step on a line of bold ones. The foot of a deep shadow can be
-// such a line too, but then there's a sharp edge behind it.
+// Whether a step that the walk `at` has lost is on a line of bold ones. The foot of a deep shadow
+// can be such a line too, but then there's a sharp edge behind it.
 fn is_hole(walks: [Walk], at: Int, step: Step, span: F64) -> Bool {
   require 0 <= at < walks.size
 
   if bold_count(walks, at, soft_reach, step, span) < least_line { return false }
   next = walks[at].first() else return true
-  not are_level(step, next, span)
-    and bold_count(walks, at, sharp_reach, next, span) <= 2 * sharp_reach
+  bold_count(walks, at, sharp_reach, next, span) <= 2 * sharp_reach
 }
 
 // Returns the walks without a shadow's steps or a JPEG's marks, but with all of a soft edge's.
@@ -40,13 +39,17 @@ pub fn walks_with_soft_edge(edit survey: Survey) -> List<Walk> {
   (whole, threshold) = (survey.walks(skips_shadows: false), survey.threshold)
   (walks, span) = (walks_without_ringing(edit survey), F64(survey.span))
   if walks.size != whole.size { panic("both have one walk for each profile") }
-  var holes = 0
+  var lost = 0, holes = 0
   for at, walk in whole {
-    if walk.first() is some(first) and is_hole(walks, at, first, span) { holes += 1 }
+    first = walk.first() else continue
+    if walks[at].first() is some(kept) and are_level(first, kept, span) { continue }
+    lost += 1
+    if is_hole(walks, at, first, span) { holes += 1 }
   }
 
-  // A sharp edge has next to none, and would only gain the marks that are nearest it.
-  if 64 * holes < walks.size { return walks }
+  // A sharp edge has next to no holes, and would only gain the marks that are nearest it. Where
+  // there are marks all along it, a few are bold and line up by chance.
+  if 64 * holes < walks.size or 4 * holes < lost { return walks }
 
   // Left raised, this would start a search for a faint border, which averages the dots away.
   survey.threshold = threshold
