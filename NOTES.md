@@ -49,6 +49,8 @@
     whole length isn't chosen instead. Bowed and wavy edges are still followed beyond it.
 21. A line that runs beside the canvas, and carries on across the floor past both its corners, is
     floor. The shot is cropped at the canvas or refused.
+22. A soft edge isn't a shadow or a JPEG's marks. Dots that reach it, or a flat border round them, are
+    cropped at the canvas, within the blur that README.md gives for dots.
 
 ## Other rules
 - "Detail" means resolution, not focus. A blurred photo with enough pixels is accepted, unless its

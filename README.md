@@ -170,8 +170,15 @@ the same zoom, so learn one for each zoom that you use.
   On a spattered floor, a radius of over a tenth of the longer side can get a good shot refused.
 - Shoot a stretched canvas from above. In a tilted shot its near side shows, and **can count as
   painting**, as a border does.
-- Focus on the canvas. Edges that are blurred by more than about 0.4% of the longer side (as a standard
-  deviation) may be refused. Blurred dots at an edge can also pass for floor, which has cost up to 1.1%.
+- Focus on the canvas. A plain edge can take a blur of about 0.4% of the longer side (as a standard
+  deviation) before it may be refused. **With dots at the edges, keep it under 0.1%,** and under 7% of
+  the distance between the dots' centers, which is 0.7 mm for dots 10 mm apart. Past that, blurred dots
+  can pass for floor, so a shot may be refused, or cropped short with no warning:
+  - Up to an eighth of that distance, about 1 simulated shot in 30 was refused or just over 2 mm
+    out. It was 1 in 10, and up to 5 mm, where a row of dots ran right along the edge.
+  - At 0.1 to 0.2%, with dots 5 to 10 mm across, about 1 in 100 was refused and 1 in 20 over 2 mm out.
+  - Past a fifth of that distance, or past 0.2%, about half were refused or over 2 mm out. That has
+    cost up to 1.1%.
 - A corner is never moved more than twice the radius, plus 2% of the longest side (or 4 pixels, if
   that's more). If the edges meet farther off, the shot is refused with `edge_not_found`.
 - If an edge isn't found, use a plainer floor of another color, or give exact corners and a radius
@@ -186,7 +193,8 @@ a JPEG's blocks and the 3 beyond the radius.
 - **A shadow that fades is floor.** That's a gentle darkening, in the floor's own hue, over 10 pixels
   or more. Allow 15 if the photo is soft, or the shadow fades unevenly or takes over half the light.
   A harder shadow can count as a border. A border of just the color of the shadow beside it can be
-  cut off with it, and dots at a shaded edge can cost it up to 4 pixels.
+  cut off with it, and dots at a shaded edge can cost it up to 4 pixels. In a soft photo, a border
+  that's a little darker than the floor can pass for a shadow if it's under about 10 pixels wide.
 - **A JPEG's marks are floor.** They're changes of up to 16 levels, within 16 pixels or so of bolder
   paint, that don't make the same step all along the side. A border that's as faint and as narrow can
   be lost among them. From quality 85 up, a shot is cropped about as well as before it was saved.
@@ -352,9 +360,10 @@ no seam, and that one of 0 changes no byte. How long finding the largest size ta
 
 Finding the edges, notches, tabs and borders, and so the 1% limit on the real canvas and the misfit.
 Telling dots from drips, and a border from the floor beside the frame. Telling the edge from a
-shadow, a JPEG's marks, a joint or a line beyond the radius. That the crop is at the average line for
+shadow, a JPEG's marks, a joint or a line beyond the radius, and how much blur it can take. That the crop is at the average line for
 a given bowing. Estimating the bowing, solving the perspective, that no dot is lost, that nothing is
 sharpened, and that the number of threads doesn't change the view. So is the assumption that each
 pixel of the view draws on at least one of the photo's, which would abort the call if it were false.
 The tests use simulated cameras, with noise, blur, JPEG compression, shadows, wavy edges, and marked,
-speckled and spattered floors, at up to 24 megapixels. **No real photograph has been tried.**
+speckled and spattered floors, at up to 24 megapixels. slow/soft_dots.sh tries 100 soft dot paintings
+at 6 megapixels, and is run by hand. **No real photograph has been tried.**
