@@ -3,6 +3,7 @@
 import random
 import /src/camera { Camera, Color, Shot }
 import /src/geometry { Corners, Point }
+import /src/hand_cut { floor }
 import /src/sizing { Canvas }
 import ./requests { Request, corners_at, cream, ground, overhead }
 
@@ -21,6 +22,15 @@ pub fn overhead_shot(color_at: fn(Int, Int) -> Color) -> Shot {
   Shot { pixels, width: 1800, height: 1200 }
 }
 
+// The canvas has cream dots right up to its edges.
+pub fn dotted_shot(between_dots: Color) -> Shot {
+  overhead_shot((x, y) => {
+    (across, down) = (F64(x % 10) - 4.5, F64(y % 10) - 4.5)
+    if inset_at(x, y) < 0 { return floor }
+    if across * across + down * down < 3.5 * 3.5 { cream } else { between_dots }
+  })
+}
+
 fn worst_distance(found: Corners, truth: Corners) -> F64 {
   var worst = 0.0
   for at, corner in found.in_order() {
@@ -37,8 +47,8 @@ pub fn overhead_error(shot: Shot, corners: Corners, search_radius: F64 = 30.0) -
   worst_distance(view.report.outline.corners, overhead)
 }
 
-pub fn is_right_from_both(shot: Shot) -> Bool {
-  overhead_error(shot, overhead) <= 2.0 and overhead_error(shot, rough) <= 2.0
+pub fn is_right_from_both(shot: Shot, tolerance: F64 = 2.0) -> Bool {
+  overhead_error(shot, overhead) <= tolerance and overhead_error(shot, rough) <= tolerance
 }
 
 // Multiplies each channel by `light`, and adds `levels`.

@@ -1,25 +1,16 @@
 // Photos that were saved as JPEGs, which leaves marks on the floor beside bold paint.
 
 import random
-import /src/camera { Shot }
 import /src/hand_cut { floor }
 import /src/jpeg { saved_as_jpeg }
 import ./crops {
-  Painting, any_camera, any_painting, error_of, inset_at, is_right_from_both, overhead_shot, red,
-  shaded,
+  Painting, any_camera, any_painting, dotted_shot, error_of, inset_at, is_right_from_both,
+  overhead_shot, red, shaded,
 }
 import ./requests { cream, ground }
 
-fn red_dot_painting() -> Shot {
-  overhead_shot((x, y) => {
-    (across, down) = (F64(x % 10) - 4.5, F64(y % 10) - 4.5)
-    if inset_at(x, y) < 0 { return floor }
-    if across * across + down * down < 3.5 * 3.5 { cream } else { red }
-  })
-}
-
 test "a JPEG of dots that reach the edge is cropped at the canvas" {
-  expect is_right_from_both(saved_as_jpeg(red_dot_painting(), each(75, 85, 90, 95)))
+  expect is_right_from_both(saved_as_jpeg(dotted_shot(red), each(75, 85, 90, 95)))
 }
 
 test "a border that's as faint as a JPEG's marks is kept, before and after it's saved" {
