@@ -1,5 +1,6 @@
 import ./camera { Camera, concrete, dots, ground }
 import ./geometry { Point }
+import ./reading { Reading }
 import ./steps { Survey }
 
 // One pixel to the unit, with the canvas's top edge on row 40.
@@ -9,8 +10,9 @@ const top = Chord { start: Point { x: 40.0, y: 40.0 }, end: Point { x: 440.0, y:
 // Returns how far outside the top edge each walk's first step is.
 fn first_steps(color_at: fn(F64, F64) -> camera.Color) -> List<F64?> {
   shot = overhead.shoot(color_at)
-  (walks, _) =
-    without_drips(shot.image(), top, (Survey.new(shot.image(), top, _ => 25.0) else never).walks())
+  survey = Survey.new(shot.image(), top, _ => 25.0) else never
+  reading = Reading.unshaded(survey, survey.threshold)
+  (walks, _) = without_drips(shot.image(), top, reading.walks)
   walks.map(walk => walk.first()?.place.outward)
 }
 

@@ -9,14 +9,14 @@ import ./arc { Arc }
 import ./beads { Scale, without_beads }
 import ./dot_work { Dot, dots_among, usual_spacing, with_rim }
 import ./drips { without_drips }
-import ./faint { bounds_shadow, could_hide_border, faint_steps, has_smooth_strip }
+import ./faint { bounds_shadow, could_hide_border, has_smooth_strip, pooled, read_faint_steps }
 import ./fence { fence_inside, nearer_end }
 import ./gaps { with_gaps_filled, with_long_pieces }
 import ./geometry { Point }
 import ./image { Image }
 import ./joints { Bounds, without_joints }
 import ./lens { max_bowing }
-import ./soft { walks_with_soft_edge }
+import ./reading { Reading, read_side }
 import ./steps { Chord, Place, Step, Survey, Walk, least_spacing, median }
 import ./stones { Measured, without_clutter, without_stones, without_strays }
 import ./trail { Sighting, best_trail, longest_piece, sightings_on }
@@ -209,9 +209,9 @@ fn Search.outermost_arc(self, walks: [Walk]) -> Arc? {
 // The steps that could be on the edge, and the outermost arc through them.
 type Candidates { walks: List<Walk>, outermost: Arc? }
 
-fn Search.candidates(self, survey: Survey, walks: [Walk]) -> Candidates {
-  outermost = @outermost_arc(walks)
-  kept = without_joints(survey, walks, Bounds {
+fn Search.candidates(self, reading: Reading) -> Candidates {
+  outermost = @outermost_arc(reading.walks)
+  kept = without_joints(reading, Bounds {
     guide: outermost else Arc { start: 0.0, end: 0.0, bulge: 0.0 },
     radius: @radius,
     max_offset: @max_offset,
@@ -220,7 +220,7 @@ fn Search.candidates(self, survey: Survey, walks: [Walk]) -> Candidates {
   })
 
   Candidates {
-    outermost: if kept[..] == walks { outermost } else { @outermost_arc(kept) },
+    outermost: if kept == reading.walks { outermost } else { @outermost_arc(kept) },
     walks: kept,
   }
 }
@@ -343,13 +343,13 @@ fn Search.outermost_line(self, candidates: Candidates) -> Line? {
 
 // Returns the edge of a border that single walks missed, if there's one outside any `bold` line
 // that they found. `outermost` is their outermost arc.
-fn Search.faint_edge(self, survey: Survey, bold: Line?, outermost: Arc?) -> List<Place>? {
-  if not could_hide_border(survey) { return none }
+fn Search.faint_edge(self, reading: Reading, bold: Line?, outermost: Arc?) -> List<Place>? {
+  if not could_hide_border(reading) { return none }
   known: List<Place> = if bold is some(line) and line.borders_floor { line.places() } else { [] }
-  (quiet, walks) = faint_steps(survey, known, try (outermost else Arc.through(known)))
-  found = try @outermost_line(@candidates(quiet, walks))
+  quiet = pooled(reading, known, try (outermost else Arc.through(known)))
+  found = try @outermost_line(@candidates(read_faint_steps(quiet, reading)))
   edge = found.places()
-  if not found.borders_floor or bounds_shadow(survey, edge) { return none }
+  if not found.borders_floor or bounds_shadow(reading.survey, edge) { return none }
 
   // Averaging blurs an edge's bumps, so a trace that already keeps to it is the better one.
   inside = known.count(place => {
@@ -368,7 +368,7 @@ fn Search.has_border_outside(self, survey: Survey, edge: [Place]) -> Bool {
 type Finding { edge: List<Place>, rim: List<Place>, dots: List<Dot>, is_in_doubt: Bool }
 
 fn Search.find(self, image: Image, chord: Chord, fence: Arc?) -> Finding? {
-  var survey = try Survey.new(
+  survey = try Survey.new(
     image,
     chord,
     along => @reach(along),
@@ -376,11 +376,12 @@ fn Search.find(self, image: Image, chord: Chord, fence: Arc?) -> Finding? {
     max_span: max_blur * @allowance,
     fence: fence,
   )
-  (solid, tips) = without_drips(image, chord, walks_with_soft_edge(edit survey))
+  reading = read_side(survey)
+  (solid, tips) = without_drips(image, chord, reading.walks)
   dots = dots_among(tips, chord, @drip_density(image, chord, tips))
-  candidates = @candidates(survey, with_rim(solid, chord, dots))
+  candidates = @candidates(Reading { ..reading, walks: with_rim(solid, chord, dots) })
   bold = @outermost_line(candidates)
-  if @faint_edge(survey, bold, candidates.outermost) is some(edge) {
+  if @faint_edge(reading, bold, candidates.outermost) is some(edge) {
     return Finding { is_in_doubt: @has_border_outside(survey, edge), edge, rim: [], dots }
   }
 

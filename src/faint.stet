@@ -3,10 +3,10 @@
 // walks are averaged to find its edge, and an edge that has a smooth strip outside it is in doubt.
 
 import ./arc { Arc }
-import ./ringing { walks_without_ringing }
+import ./reading { Reading }
+import ./shadow { is_shading }
 import ./steps {
-  Color, Place, Profile, Span, Survey, Walk, is_shading, median, median_color, roughness,
-  smoothed_color,
+  Color, Place, Profile, Span, Survey, median, median_color, roughness, smoothed_color,
 }
 
 // A walk is averaged with this many others each way.
@@ -19,7 +19,12 @@ const least_contrast = 6.0
 // Grain of up to this many levels may be the camera's noise, which the paint has too.
 const max_noise = 3.0
 
-pub fn could_hide_border(survey: Survey) -> Bool { survey.threshold >= least_contrast + 2.0 }
+// Walks are only averaged if it could show steps this many levels fainter.
+const least_gain = 2.0
+
+pub fn could_hide_border(reading: Reading) -> Bool {
+  reading.threshold >= least_contrast + least_gain
+}
 
 // Returns how far outward a line is, with its waves but not its specks. It keeps near `arc`.
 fn height_of(line: [Place], arc: Arc, along: F64) -> F64 {
@@ -29,7 +34,8 @@ fn height_of(line: [Place], arc: Arc, along: F64) -> F64 {
 }
 
 // Averages each walk with its neighbors along `line`, which may be the inside of a border.
-fn pooled(survey: Survey, line: [Place], arc: Arc) -> Survey {
+pub fn pooled(reading: Reading, line: [Place], arc: Arc) -> Survey {
+  survey = reading.survey
   is_wavy = arc.median_miss(line) is some(miss) and miss > 1.0
   waves = if is_wavy { line } else { line[..0] }
   span = Span.of(survey.span * 3 / 2) else survey.span
@@ -41,7 +47,7 @@ fn pooled(survey: Survey, line: [Place], arc: Arc) -> Survey {
       around,
       along => height_of(waves, arc, along),
       F64(5 * span),
-      survey.floor_leeway(),
+      reading.floor_leeway(),
     )
     profiles.push(Profile { ..mean, span })
   }
@@ -52,24 +58,20 @@ fn pooled(survey: Survey, line: [Place], arc: Arc) -> Survey {
   Survey { ..survey, profiles, span, grain, threshold: max(least_contrast, grain_factor * grain) }
 }
 
-// Returns the averaged survey, and those of its steps that a single walk could have missed. They
+// Reads the averaged survey `quiet` for the steps that the `single` walks could have missed. They
 // stop at the first bold one, since averaging turns a row of dots into a line.
-pub fn faint_steps(survey: Survey, line: [Place], arc: Arc) -> (Survey, List<Walk>) {
-  var quiet = pooled(survey, line, arc)
+pub fn read_faint_steps(quiet: Survey, single: Reading) -> Reading {
+  var reading = Reading.unshaded(quiet, quiet.threshold)
 
   // What's left of a floor's own grain would pass for a JPEG's marks.
-  var walks = if survey.grain > max_noise {
-    quiet.walks()
-  } else {
-    walks_without_ringing(edit quiet)
-  }
+  if single.survey.grain <= max_noise { reading = reading.without_marks() }
 
-  for edit walk in walks {
-    bold = walk.find_where(step => step.change.length() > 2.0 * survey.threshold) else continue
+  for edit walk in reading.walks {
+    bold = walk.find_where(step => step.change.length() > 2.0 * single.threshold) else continue
     walk.truncate(bold)
   }
 
-  (quiet, walks)
+  reading
 }
 
 // How the floor or the paint looks all along a line.

@@ -5,7 +5,9 @@
 // can lie right along one.
 
 import ./arc { Arc }
-import ./steps { Color, Place, Profile, Step, Survey, Walk, mean_color }
+import ./reading { Reading }
+import ./shadow { without_shadows }
+import ./steps { Color, Peaks, Place, Profile, Step, Walk, mean_color }
 
 // `guide` is bowed as a straight line near the side would be. The rest are a search's, in pixels.
 pub data Bounds { guide: Arc, radius: F64, max_offset: F64, tolerance: F64, clearance: F64 }
@@ -73,18 +75,20 @@ fn Stub.is_like(self, profile: Profile, step: Step, depth: F64) -> Bool {
 }
 
 // Averages the floor between two places along the chord.
-fn Bounds.floor_between(self, survey: Survey, from: F64, to: F64) -> Profile {
+fn Bounds.floor_between(self, reading: Reading, from: F64, to: F64) -> Profile {
+  survey = reading.survey
   reach = @max_offset + @clearance + F64(10 * survey.span)
   around = List.filled_by(15, at => {
     along = from + (to - from) * F64(at) / 14.0
     Profile.new(survey.image, survey.chord, along, reach, survey.span, none)
   })
 
-  around[7].pooled(around, along => @guide.outward(along), F64.infinity(), survey.floor_leeway())
+  around[7].pooled(around, along => @guide.outward(along), F64.infinity(), reading.floor_leeway())
 }
 
 // `corner` is 0 for the chord's start, and 1 for its end.
-fn Bounds.stubs_past(self, survey: Survey, corner: F64) -> List<Stub> {
+fn Bounds.stubs_past(self, reading: Reading, corner: F64) -> List<Stub> {
+  survey = reading.survey
   (image, chord) = (survey.image, survey.chord)
   way = 2.0 * corner - 1.0
   pixel = way / chord.length()
@@ -94,14 +98,14 @@ fn Bounds.stubs_past(self, survey: Survey, corner: F64) -> List<Stub> {
 
   // The next painting in a row has an edge in line with this one's, but with bare floor between.
   near = min(@radius, start)
-  gap = @floor_between(survey, corner + near * pixel, corner + (near + 6.0) * pixel)
+  gap = @floor_between(reading, corner + near * pixel, corner + (near + 6.0) * pixel)
 
   var stubs = List<Stub>()
   for stretch in Stretch.all {
     end = min(start + stretch.length * @clearance, room)
-    profile = @floor_between(survey, corner + start * pixel, corner + end * pixel)
+    profile = @floor_between(reading, corner + start * pixel, corner + end * pixel)
     threshold = max(least_contrast, stretch.grain_factor * survey.grain)
-    for step in profile.steps(threshold, image, chord) {
+    for step in without_shadows(Peaks.on(profile, threshold)).steps(image, chord) {
       outward = @guide.outward(gap.start.along) + @guide.miss(step.place)
       is_broken = gap.between(outward + @clearance, outward - @clearance)
         .all(color => { 3.0 * (color - step.outside).length() < step.change.length() })
@@ -149,23 +153,23 @@ fn Bounds.crossing(self, joint: Joint, profile: Profile, walk: Walk) -> Step? {
 
 // Returns each walk's step on the line between two stubs. The guide's bowing is only a guess, so
 // this tries a few that are near it.
-fn Bounds.crossings(self, first: Stub, last: Stub, survey: Survey, walks: [Walk]) -> List<Step?> {
+fn Bounds.crossings(self, first: Stub, last: Stub, reading: Reading) -> List<Step?> {
+  (profiles, walks) = (reading.survey.profiles[..], reading.walks[..])
   tries = [0.0, -0.6, 0.6, -1.2, 1.2, -1.8, 1.8].map(share => {
     joint = Joint { first, last, bulge: share * @tolerance }
-    List.filled_by(walks.size, at => @crossing(joint, try survey.profiles.get(at), walks[at]))
+    List.filled_by(walks.size, at => @crossing(joint, profiles[at], walks[at]))
   })
 
   tries.max_by(steps => steps.count(step => step is not none)) else never
 }
 
-// `walks` has one for each of the survey's profiles.
-pub fn without_joints(survey: Survey, walks: [Walk], bounds: Bounds) -> List<Walk> {
-  var kept = copy walks
-  lasts = bounds.stubs_past(survey, 1.0)
-  for first in bounds.stubs_past(survey, 0.0) {
+pub fn without_joints(reading: Reading, bounds: Bounds) -> List<Walk> {
+  var kept = copy reading.walks
+  lasts = bounds.stubs_past(reading, 1.0)
+  for first in bounds.stubs_past(reading, 0.0) {
     for last in lasts {
       if not first.lines_up_with(last) { continue }
-      for at, crossing in bounds.crossings(first, last, survey, walks) {
+      for at, crossing in bounds.crossings(first, last, reading) {
         if edit kept.get(at) is some(walk) { walk.retain(step => step != crossing) }
       }
     }

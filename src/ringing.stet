@@ -1,12 +1,25 @@
-// Reads a side's walks without the marks that a JPEG leaves on the floor. Beside a bold change of
-// color, it ripples and tints the rest of that block, and on a smooth floor those are steps too. A
-// faint border makes one and the same step all along the side, where the marks go either way.
+// Finds the marks that a JPEG leaves on the floor. Beside a bold change of color, it ripples and
+// tints the rest of that block, and on a smooth floor those are steps too. A faint border makes one
+// and the same step all along the side, where the marks go either way.
 
 import ./steps { Color, Step, Survey, Walk, median_color }
 
 // From quality 85 up, a mark is under this many levels, and within a block of what caused it.
 const max_mark = 28.0
 const block_size = 16.0
+
+// Soft or faint dots leave fainter marks, and would be lost themselves under a high threshold. So a
+// mark is also taken to be this many times fainter than the paint.
+const paint_to_mark = 5.0
+
+// Fewer marks than one in this many walks could be specks on the floor.
+const walks_per_mark = 32
+
+// An edge can be faint for just part of its length, so long as that's over one in this many walks.
+const walks_per_faint_paint = 8
+
+// Two changes are the same step if they differ by under this share of its size.
+const step_leeway = 0.4
 
 pub fn is_faint(step: Step) -> Bool { step.change.length() <= max_mark }
 
@@ -49,11 +62,14 @@ fn faint_paint(walk: Walk, span: F64) -> Color? {
   if is_paint { first.change } else { none }
 }
 
-fn is_like(change: Color, other: Color) -> Bool { (change - other).length() < 0.4 * other.length() }
+fn is_like(change: Color, other: Color) -> Bool {
+  (change - other).length() < step_leeway * other.length()
+}
 
-// Returns the walks, and raises the survey's threshold if they have a JPEG's marks.
-pub fn walks_without_ringing(edit survey: Survey) -> List<Walk> {
-  (walks, span) = (survey.walks(), F64(survey.span))
+// Returns whether each walk starts with a step into faint paint, and the usual such step.
+fn faint_paint_along(walks: [Walk], span: F64) -> (List<Bool>, Color) {
+  claim result.0.size == walks.size
+
   changes = walks.map(walk => faint_paint(walk, span))
   usual = median_color(changes.filter_map(change => change)) else Color.zero()
   are_painted = List.filled_by(changes.size, at => {
@@ -65,22 +81,28 @@ pub fn walks_without_ringing(edit survey: Survey) -> List<Walk> {
     is_steady or is_like(own, usual)
   })
 
-  painted = are_painted.count(is_painted => is_painted)
-  marked = mark_count(walks, span)
-  if 32 * marked < walks.size or 2 * painted > marked { return walks }
+  (are_painted, usual)
+}
 
-  // Soft or faint dots leave fainter marks, and would be lost themselves under a high threshold.
-  boldest = survey.boldest_change() else return walks
-  survey.threshold = max(survey.threshold, min(max_mark, boldest / 5.0))
+// A side's marks are under `contrast` levels. `may_be_on` says which walks could start with one.
+pub data Marks { contrast: F64, may_be_on: List<Bool> }
 
-  // An edge can be faint for just part of its length.
-  has_faint_paint = 8 * painted > walks.size and usual.length() > max_mark / 2.0
-  var kept = survey.walks()
-  for at, walk in walks {
-    if not starts_beside_bold_step(walk, span) or (has_faint_paint and are_painted[at]) {
-      kept[at] = walk
-    }
+// Returns none if the walks have too few marks to be a JPEG's.
+pub fn Marks.on(walks: [Walk], survey: Survey) -> Marks? {
+  claim if result is some(marks) { marks.may_be_on.size == walks.size }
+
+  span = F64(survey.span)
+  (are_painted, usual) = faint_paint_along(walks, span)
+  (painted, marked) = (are_painted.count(is_painted => is_painted), mark_count(walks, span))
+
+  // A narrow, faint border is counted among the marks, so they have to be twice as many.
+  if walks_per_mark * marked < walks.size or 2 * painted > marked { return none }
+
+  has_faint_paint = walks_per_faint_paint * painted > walks.size and usual.length() > max_mark / 2.0
+  Marks {
+    contrast: min(max_mark, (try survey.boldest_change()) / paint_to_mark),
+    may_be_on: List.filled_by(walks.size, at => {
+      starts_beside_bold_step(walks[at], span) and not (has_faint_paint and are_painted[at])
+    }),
   }
-
-  kept
 }

@@ -1,9 +1,9 @@
-// Gives a soft edge back the steps that were passed over as a shadow or as a JPEG's marks. Blur
-// mixes dots with their ground, so on many walks the edge is just as gentle or as faint as those.
-// But they lie out on the floor, where the edge's steps are in line with bold ones beside them.
+// Tells a soft edge from a shadow or a JPEG's marks. Blur mixes dots with their ground, so on many
+// walks the edge is just as gentle or as faint as those. But they lie out on the floor, where the
+// edge's steps are in line with bold ones beside them.
 
-import ./ringing { is_faint, walks_without_ringing }
-import ./steps { Step, Survey, Walk }
+import ./ringing { is_faint }
+import ./steps { Step, Walk }
 
 // A soft edge is looked for on this many walks each way, and a sharp one on this many.
 const soft_reach = 16
@@ -11,6 +11,14 @@ const sharp_reach = 3
 
 // Drips of paint seldom put bold steps in line on this many of a soft edge's walks.
 const least_line = 6
+
+// A soft edge has a hole in at least one of this many walks. A sharp edge has next to none, and
+// would only gain the marks that are nearest it.
+const walks_per_hole = 64
+
+// At least one in this many of the steps that it lost is a hole. Where there are marks all along an
+// edge, a few are bold and line up by chance.
+const losses_per_hole = 4
 
 fn are_level(a: Step, b: Step, span: F64) -> Bool {
   (a.place.outward - b.place.outward).abs() <= span
@@ -34,29 +42,30 @@ fn is_hole(walks: [Walk], at: Int, step: Step, span: F64) -> Bool {
   bold_count(walks, at, sharp_reach, next, span) <= 2 * sharp_reach
 }
 
-// Returns the walks without a shadow's steps or a JPEG's marks, but with all of a soft edge's.
-pub fn walks_with_soft_edge(edit survey: Survey) -> List<Walk> {
-  (whole, threshold) = (survey.walks(skips_shadows: false), survey.threshold)
-  (walks, span) = (walks_without_ringing(edit survey), F64(survey.span))
-  if walks.size != whole.size { panic("both have one walk for each profile") }
+// Whether the steps that were passed over include much of an edge. `all` has every step of each
+// walk, and `kept` has those that are left.
+pub fn has_soft_edge(all: [Walk], kept: [Walk], span: F64) -> Bool {
+  require all.size == kept.size
+
   var lost = 0, holes = 0
-  for at, walk in whole {
+  for at, walk in all {
     first = walk.first() else continue
-    if walks[at].first() is some(kept) and are_level(first, kept, span) { continue }
+    if kept[at].first() is some(own) and are_level(first, own, span) { continue }
     lost += 1
-    if is_hole(walks, at, first, span) { holes += 1 }
+    if is_hole(kept, at, first, span) { holes += 1 }
   }
 
-  // A sharp edge has next to no holes, and would only gain the marks that are nearest it. Where
-  // there are marks all along it, a few are bold and line up by chance.
-  if 64 * holes < walks.size or 4 * holes < lost { return walks }
+  walks_per_hole * holes >= kept.size and losses_per_hole * holes >= lost
+}
 
-  // Left raised, this would start a search for a faint border, which averages the dots away.
-  survey.threshold = threshold
-  List.filled_by(walks.size, at => {
-    whole[at].filter(step => {
-      walks[at].any(kept => kept.place == step.place)
-        or bold_count(walks, at, soft_reach, step, span) > 0
+// Returns the steps that were kept, and the others that are in line with a bold one.
+pub fn with_soft_edge(all: [Walk], kept: [Walk], span: F64) -> List<Walk> {
+  require all.size == kept.size
+
+  List.filled_by(kept.size, at => {
+    all[at].filter(step => {
+      kept[at].any(own => own.place == step.place)
+        or bold_count(kept, at, soft_reach, step, span) > 0
     })
   })
 }

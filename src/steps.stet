@@ -65,6 +65,9 @@ pub fn Chord.along_of(self, walk: Int, total: Int) -> F64 {
 
 const steps_per_walk = 8
 
+// A camera's sharpening leaves an echo beside an edge, which is over this many times bolder.
+const edge_to_echo = 4.0
+
 // Each walk starts with this many measures of bare floor.
 const floor_samples = 4
 
@@ -119,12 +122,16 @@ pub fn Survey.new(
   Survey { image, chord, profiles, span, grain, threshold }
 }
 
-pub fn Survey.walks(self, skips_shadows: Bool = true) -> List<Walk> {
-  @profiles.map(profile => profile.steps(@threshold, @image, @chord, skips_shadows))
+pub fn Survey.peaks(self, threshold: F64) -> List<Peaks> {
+  @profiles.map(profile => Peaks.on(profile, threshold))
 }
 
-// Returns how far the bare floor's colors stray from its usual one.
-pub fn Survey.floor_leeway(self) -> F64 { max(@threshold, grain_factor * @grain) }
+pub fn Survey.walks(self, peaks: [Peaks]) -> List<Walk> {
+  peaks.map(own => own.steps(@image, @chord))
+}
+
+// Returns how far the bare floor's grain takes its colors from its usual one.
+pub fn Survey.grain_leeway(self) -> F64 { grain_factor * @grain }
 
 // Returns how many levels a walk's boldest change usually is.
 pub fn Survey.boldest_change(self) -> F64? {
@@ -283,7 +290,7 @@ pub fn Profile.pooled(
 }
 
 // Returns the mean of the `span` colors from `at` on, less the mean of as many before it.
-fn Profile.change(self, at: Int) -> Color {
+pub fn Profile.change(self, at: Int) -> Color {
   require @span <= at <= @colors.size - @span
 
   var sum = Color.zero()
@@ -313,87 +320,54 @@ pub fn Profile.floor_grain(self) -> List<F64> {
   contrasts
 }
 
-// Whether a change of color darkens the floor and leaves its hue much the same.
-pub fn is_shading(floor: Color, change: Color) -> Bool {
-  -change.dot(floor) > 0.85 * change.length() * floor.length()
-}
+// Whether there are enough colors on both sides of `at` to measure a step there.
+pub fn Profile.has_room_at(self, at: Int) -> Bool { @span < at < @colors.size - @span - 1 }
 
-// Whether the color soon stops changing after the step `at`, with no bolder one on the way.
-fn Profile.levels_off(self, at: Int) -> Bool {
-  require @span <= at <= @colors.size
+// Where a profile's color changes most steeply, and by at least `threshold`, outermost first.
+pub data Peaks { profile: read Profile, threshold: F64, positions: List<Size> }
+  where every at in positions { profile.has_room_at(at) }
 
-  end = at + 3 * @span
-  if end > @colors.size - @span { return false }
-  peak = @change(at).length()
-  for next in at..end {
-    if @change(next).length() > peak { return false }
-  }
+pub fn Peaks.on(profile: Profile, threshold: F64) -> Peaks {
+  (span, size) = (profile.span, profile.colors.size)
+  var contrasts = List.filled(size, 0.0)
+  for at in span..size - span { contrasts[at] = profile.change(at).length() }
 
-  @change(end).length() < 0.35 * peak
-}
-
-// Whether the floor darkens gently here, and goes on doing so for longer than an edge is blurred.
-fn Profile.is_in_soft_shadow(self, at: Int) -> Bool {
-  require @span <= at <= @colors.size - @span
-
-  change = @change(at)
-  is_gentle = 4.0 * change.length() <= @colors[0].length()
-  if not is_gentle or not is_shading(@colors[at - @span], change) { return false }
-
-  var width = 1
-  for way in [-1, 1] {
-    var least = 1.0
-    for away in 1..=3 * @span {
-      next = at + way * away
-      if not @span <= next <= @colors.size - @span { break }
-
-      // The slope ends where it levels off, or where it steepens again toward another step.
-      share = @change(next).dot(change) / change.dot(change)
-      if not 0.35 <= share <= 1.75 * least { break }
-      least = min(least, share)
-      width += 1
-    }
-  }
-
-  // Dots can make the span too short for a soft photo's edges, so a flat border is allowed more.
-  width >= 5 * @span or (width >= 3 * @span and not @levels_off(at))
-}
-
-pub fn Profile.steps(
-  self,
-  threshold: F64,
-  image: Image,
-  chord: Chord,
-  skips_shadows: Bool = true,
-) -> Walk {
-  var contrasts = List.filled(@colors.size, 0.0)
-  for at in @span..@colors.size - @span { contrasts[at] = @change(at).length() }
-
-  var steps = Walk(), past_last_step = 0
-  for at in @span + 1..@colors.size - @span - 1 {
+  var positions = List<Size>()
+  for at in span + 1..size - span - 1 {
     peak = contrasts[at]
     if peak < threshold or peak <= contrasts[at - 1] or peak < contrasts[at + 1] { continue }
+    if contrasts[at - span..at + span + 1].any(other => other > edge_to_echo * peak) { continue }
+    if not profile.is_on_steady_slope(at, threshold) { positions.push(at) }
+  }
 
-    // On the slope of a soft shadow, the color was already changing in just the same way.
-    if at >= 3 * @span and (@change(at) - @change(at - 2 * @span)).length() < threshold { continue }
-    if skips_shadows and @is_in_soft_shadow(at) { continue }
+  Peaks { profile, threshold, positions }
+}
 
-    // A camera's sharpening leaves a faint echo beside a strong edge.
-    if contrasts[at - @span..at + @span + 1].any(contrast => contrast > 4.0 * peak) { continue }
+// Grain makes small peaks on any long slope, where the color was already changing in that way.
+fn Profile.is_on_steady_slope(self, at: Int, threshold: F64) -> Bool {
+  require @has_room_at(at)
 
+  at >= 3 * @span and (@change(at) - @change(at - 2 * @span)).length() < threshold
+}
+
+// Returns a step for each of the first few peaks.
+pub fn Peaks.steps(self, image: Image, chord: Chord) -> Walk {
+  (start, span) = (@profile.start, @profile.span)
+  var steps = Walk(), past_last_step = 0
+  for at in @positions.first_items(steps_per_walk) {
     // A slanted edge is smeared, so the color outside is taken well back, if no step is in the way.
-    back = past_last_step.clamp(at - 2 * @span - 1, at - @span - 1)
+    back = past_last_step.clamp(at - 2 * span - 1, at - span - 1)
+    change = @profile.change(at)
     steps.push(Step {
-      place: Place { ..@start, outward: @start.outward - @middle_of_step(at) },
-      change: @change(at),
-      outside: @colors[back],
-      leeway: max(0.7 * threshold, peak / 4.0),
-      threshold,
-      inside: @paint_from(at + @span, image, chord),
+      place: Place { ..start, outward: start.outward - @profile.middle_of_step(at) },
+      change,
+      outside: @profile.colors[back],
+      leeway: max(0.7 * @threshold, change.length() / 4.0),
+      threshold: @threshold,
+      inside: @profile.paint_from(at + span, image, chord),
     })
 
-    if steps.size == steps_per_walk { break }
-    past_last_step = at + @span
+    past_last_step = at + span
   }
 
   steps

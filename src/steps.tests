@@ -1,7 +1,13 @@
 import random
+import ./reading { Reading }
 
 // This runs along the top of a canvas, so outward is up.
 const chord = Chord { start: Point { x: 5.0, y: 30.0 }, end: Point { x: 55.0, y: 30.0 } }
+
+fn walks_on(image: Image) -> List<Walk> {
+  survey = Survey.new(image, chord, _ => 40.0) else never
+  Reading.unshaded(survey, survey.threshold).walks
+}
 
 // Walks down a gray picture, 60 pixels square, in which each row has one value plus noise.
 fn walks_over(value_of_row: fn(Int) -> Int, noise: Int = 0) -> List<Walk> {
@@ -11,7 +17,7 @@ fn walks_over(value_of_row: fn(Int) -> Int, noise: Int = 0) -> List<Walk> {
   }
 
   image = Image { pixels, width: 60, height: 60, stride: 60, channels: 1 }
-  walks = (Survey.new(image, chord, _ => 40.0) else never).walks()
+  walks = walks_on(image)
   expect walks.size == 64
   walks
 }
@@ -59,7 +65,5 @@ test "an edge is seen where its dots and their ground average out to the floor's
   })
 
   image = Image { pixels, width: 60, height: 60, stride: 60, channels: 1 }
-  for walk in (Survey.new(image, chord, _ => 40.0) else never).walks() {
-    expect chord.point(walk[0].place).y.is_near(25.0, 0.1)
-  }
+  for walk in walks_on(image) { expect chord.point(walk[0].place).y.is_near(25.0, 0.1) }
 }
