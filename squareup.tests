@@ -1,5 +1,5 @@
 import random
-import ./src/camera { Camera, Color, Shot, concrete, dots, ground }
+import ./tests/helpers/camera { Camera, Color, Shot, concrete, dots, ground }
 
 const canvas = Canvas { width: 1600, height: 1200 }
 const options = Options { long_side: 80, max_enlargement: 1.0, search_radius: 8.0 }

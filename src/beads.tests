@@ -1,5 +1,5 @@
 import math { tau }
-import ./trail { trail_of }
+import /tests/helpers/trails { trail_of }
 
 // As on a side of 1,024 pixels, where 1% is 10.
 const scale = Scale { spacing: 4.0, allowance: 10.0 }

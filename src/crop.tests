@@ -1,4 +1,4 @@
-import ./camera { Camera, concrete }
+import /tests/helpers/camera { Camera, concrete }
 
 fn crop_of(camera: Camera) -> Crop {
   outline = Outline { corners: camera.corners(), bowing: camera.bowing, misfit: 0.0 }

@@ -1,6 +1,6 @@
-import ./camera { Camera }
 import ./geometry { Corners }
 import ./lens { Lens }
+import /tests/helpers/camera { Camera }
 
 const blank = List.filled(240 * 180, u8(0))
 

@@ -1,7 +1,6 @@
-import ./camera { Camera, concrete, dots, ground }
-import ./geometry { Point }
 import ./reading { Reading }
 import ./steps { Survey }
+import /tests/helpers/camera { Camera, concrete, dots, ground }
 
 // One pixel to the unit, with the canvas's top edge on row 40.
 const overhead = Camera { width: 480, height: 140, canvas_width: 400.0, canvas_height: 60.0 }

@@ -1,5 +1,5 @@
 import math { tau }
-import ./trail { trail_of }
+import /tests/helpers/trails { trail_of }
 
 fn wave(walk: Int) -> F64 { 6.0 * (tau * F64(walk) / 100.0).sin() }
 

@@ -1,6 +1,6 @@
 import random
-import ./camera { Camera }
 import ./sizing { Canvas, Part }
+import /tests/helpers/camera { Camera }
 
 fn search_of(camera: Camera, part: Part, bleed: i32 = 0) -> Search {
   Search {

@@ -1,5 +1,5 @@
-import ./camera { Camera }
 import ./sizing { Canvas, Part }
+import /tests/helpers/camera { Camera }
 
 test "each pixel of the view maps to where a camera shows that part of the canvas" {
   camera = Camera {

@@ -1,4 +1,4 @@
-import ./camera { Camera }
+import /tests/helpers/camera { Camera }
 
 // `wave` moves the top edge's points up and down in turn, by that many of the canvas's units.
 fn edges_seen_by(camera: Camera, wave: F64 = 0.0) -> Edges {

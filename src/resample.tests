@@ -1,8 +1,8 @@
 import random
-import ./camera { Camera }
 import ./geometry { Corners, Point }
 import ./image { Channels }
 import ./lens { Lens }
+import /tests/helpers/camera { Camera }
 
 fn whole(image: Image) -> Corners {
   (right, bottom) = (F64(image.width), F64(image.height))

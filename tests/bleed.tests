@@ -2,9 +2,9 @@
 
 import random
 import /squareup { Options, bleed_view_size, square_up }
-import /src/camera { Camera, Shot }
 import /src/sizing { Canvas, ViewSize }
-import ./requests {
+import ./helpers/camera { Camera, Shot }
+import ./helpers/requests {
   Request, View, bowed_out, corners_at, cream, ground, margin_shot, part_at, random_shot, tilted,
 }
 

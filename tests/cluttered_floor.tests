@@ -1,9 +1,9 @@
 // A plain canvas among other things on the floor.
 
-import /src/camera { Color }
-import /src/hand_cut { floor }
-import ./crops { inset_at, is_right_from_both, overhead_shot }
-import ./requests { cream, ground }
+import ./helpers/camera { Color }
+import ./helpers/crops { inset_at, is_right_from_both, overhead_shot }
+import ./helpers/hand_cut { floor }
+import ./helpers/requests { cream, ground }
 
 // `clutter` has the color of each pixel that it covers.
 fn is_right_among(clutter: fn(Int, Int) -> Color?) -> Bool {

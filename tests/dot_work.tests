@@ -3,12 +3,12 @@
 
 import random
 import /squareup { Options, square_up }
-import /src/camera { Camera, Color, Shot }
 import /src/geometry { Corners, Point }
-import /src/hand_cut { HandCut, Wave, dark, floor, white }
 import /src/refusal { Side }
 import /src/sizing { Canvas }
-import /src/spatter { Spatter }
+import ./helpers/camera { Camera, Color, Shot }
+import ./helpers/hand_cut { HandCut, Wave, dark, floor, white }
+import ./helpers/spatter { Spatter }
 
 // One pixel to the millimeter, with the canvas from (300, 150) to (1500, 1050).
 const overhead = Camera { width: 1800, height: 1200, canvas_width: 1200.0, canvas_height: 900.0 }

@@ -3,12 +3,12 @@
 import math { pi }
 import random
 import /squareup { Options, Report, square_up, view_size }
-import /src/camera { Camera, Color }
 import /src/geometry { Point }
-import /src/hand_cut { dark, floor, white }
 import /src/lens { Lens }
 import /src/mapping { Mapping }
 import /src/sizing { Canvas, ViewSize }
+import ./helpers/camera { Camera, Color }
+import ./helpers/hand_cut { dark, floor, white }
 
 // One pixel to the millimeter. A perfect lens has the canvas from (150, 450) to (1650, 750).
 const overhead = Camera { width: 1800, height: 1200, canvas_width: 1500.0, canvas_height: 300.0 }

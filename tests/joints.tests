@@ -1,13 +1,13 @@
 // Joints in the floor, which run beside the canvas and carry on past its corners.
 
 import random
-import /src/camera { Color, Shot }
-import /src/hand_cut { floor }
-import ./crops {
+import ./helpers/camera { Color, Shot }
+import ./helpers/crops {
   any_camera, any_painting, between, error_of, inset_at, is_right_from_both, overhead_error,
   overhead_shot, shaded,
 }
-import ./requests { cream, ground, overhead }
+import ./helpers/hand_cut { floor }
+import ./helpers/requests { cream, ground, overhead }
 
 const joint: Color = [84, 81, 75]
 

@@ -1,13 +1,13 @@
 // Photos that were saved as JPEGs, which leaves marks on the floor beside bold paint.
 
 import random
-import /src/hand_cut { floor }
-import /src/jpeg { saved_as_jpeg }
-import ./crops {
+import ./helpers/crops {
   Painting, any_camera, any_painting, dotted_shot, error_of, inset_at, is_right_from_both,
   overhead_shot, red, shaded,
 }
-import ./requests { cream, ground }
+import ./helpers/hand_cut { floor }
+import ./helpers/jpeg { saved_as_jpeg }
+import ./helpers/requests { cream, ground }
 
 test "a JPEG of dots that reach the edge is cropped at the canvas" {
   expect is_right_from_both(saved_as_jpeg(dotted_shot(red), each(75, 85, 90, 95)))

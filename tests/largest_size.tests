@@ -2,12 +2,12 @@
 
 import random
 import /squareup { Report }
-import /src/camera { Shot }
-import /src/hand_cut { floor }
 import /src/image { Photo }
 import /src/refusal { Refusal }
 import /src/sizing { Part, ViewSize }
-import ./requests {
+import ./helpers/camera { Shot }
+import ./helpers/hand_cut { floor }
+import ./helpers/requests {
   Request, bad_parts, bowed_out, corners_at, far_part, margin_shot, near_part, part_at, tilted,
 }
 

@@ -1,10 +1,10 @@
 // What the measurements and the photo's layout do to a view, and what they leave alone.
 
-import /src/hand_cut { floor }
 import /src/image { Photo }
 import /src/sizing { Canvas, ViewSize }
-import ./crops { dotted_shot, inset_at, overhead_shot, rough }
-import ./requests { Request, corners_at, ground }
+import ./helpers/crops { dotted_shot, inset_at, overhead_shot, rough }
+import ./helpers/hand_cut { floor }
+import ./helpers/requests { Request, corners_at, ground }
 
 const request = Request { corners: rough, long_side: 1000, search_radius: 30.0 }
 

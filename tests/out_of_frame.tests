@@ -3,12 +3,12 @@
 
 import random
 import /squareup { Options, square_up }
-import /src/camera { Camera, Color, Shot }
 import /src/geometry { Corners, Point }
-import /src/hand_cut { dark, floor, white }
 import /src/outline { Outline }
 import /src/sizing { Canvas }
-import /src/spatter { Spatter }
+import ./helpers/camera { Camera, Color, Shot }
+import ./helpers/hand_cut { dark, floor, white }
+import ./helpers/spatter { Spatter }
 
 const red: Color = [190, 85, 45]
 

@@ -1,11 +1,10 @@
 // Views of a part of the canvas.
 
 import random
-import /src/camera { Camera, Shot, concrete }
 import /src/detail { Spot }
-import /src/geometry { Point }
 import /src/sizing { Canvas, ViewSize }
-import ./requests {
+import ./helpers/camera { Camera, Shot, concrete }
+import ./helpers/requests {
   Request, View, bad_parts, bowed_out, corners_at, cream, far_part, ground, margin_shot, near_part,
   part_at, random_shot, tilted,
 }

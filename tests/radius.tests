@@ -1,13 +1,13 @@
 // Lines that are beyond the search radius, which is how staff keep them out.
 
 import random
-import /src/camera { Color }
-import /src/hand_cut { floor }
-import ./crops {
+import ./helpers/camera { Color }
+import ./helpers/crops {
   any_camera, any_painting, between, error_of, inset_at, inset_of, overhead_error, overhead_shot,
   shaded,
 }
-import ./requests { corners_at, cream, ground, overhead }
+import ./helpers/hand_cut { floor }
+import ./helpers/requests { corners_at, cream, ground, overhead }
 
 const brown: Color = [90, 60, 45]
 

@@ -1,12 +1,12 @@
 // A shadow that fades away into the floor is floor, where a flat border of the same gray is paint.
 
 import random
-import /src/hand_cut { floor }
-import ./crops {
+import ./helpers/crops {
   any_camera, any_painting, between, error_of, inset_at, inset_of, is_right_from_both,
   overhead_shot, shaded,
 }
-import ./requests { ground }
+import ./helpers/hand_cut { floor }
+import ./helpers/requests { ground }
 
 test "a shadow that fades evenly under the bottom side is left out" {
   width = each(10, 20, 30, 40)

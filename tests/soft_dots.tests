@@ -2,14 +2,14 @@
 // edge is faint or gentle in many places.
 
 import random
-import /src/camera { Color, Shot }
-import /src/hand_cut { floor }
-import /src/jpeg { saved_as_jpeg }
-import ./crops {
+import ./helpers/camera { Color, Shot }
+import ./helpers/crops {
   any_camera, between, error_of, inset_at, inset_of, is_right_from_both, overhead_error,
   overhead_shot, rough, shaded,
 }
-import ./requests { cream, ground, overhead }
+import ./helpers/hand_cut { floor }
+import ./helpers/jpeg { saved_as_jpeg }
+import ./helpers/requests { cream, ground, overhead }
 
 const ochre: Color = [225, 175, 70]
 

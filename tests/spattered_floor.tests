@@ -2,11 +2,11 @@
 
 import random
 import /squareup { Options, square_up }
-import /src/camera { Camera, Color }
 import /src/geometry { Corners, Point }
-import /src/hand_cut { HandCut, Wave, dark, floor, white }
 import /src/sizing { Canvas }
-import /src/spatter { Spatter }
+import ./helpers/camera { Camera, Color }
+import ./helpers/hand_cut { HandCut, Wave, dark, floor, white }
+import ./helpers/spatter { Spatter }
 
 const palette: [Color; 5] = [white, [200, 120, 40], [160, 50, 30], [230, 190, 60], dark]
 const primer: Color = [235, 228, 210]

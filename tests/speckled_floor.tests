@@ -1,13 +1,13 @@
 // Borders on a grainy floor, such as concrete.
 
 import random
-import /src/camera { Color, Shot }
-import /src/hand_cut { floor }
-import ./crops {
+import ./helpers/camera { Color, Shot }
+import ./helpers/crops {
   Painting, any_camera, any_painting, between, error_of, inset_at, is_right_from_both,
   overhead_error, overhead_shot, shaded,
 }
-import ./requests { cream, ground, overhead }
+import ./helpers/hand_cut { floor }
+import ./helpers/requests { cream, ground, overhead }
 
 // The floor's colors in 600 by 400 squares.
 type Speckle { colors: List<Color> }

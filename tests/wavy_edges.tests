@@ -1,10 +1,10 @@
 import random
 import /squareup { Options, Report, square_up }
-import /src/camera { Camera, Shot }
 import /src/geometry { Corners, Point }
-import /src/hand_cut { HandCut, Wave, floor, stone, white }
 import /src/refusal { Side }
 import /src/sizing { Canvas }
+import ./helpers/camera { Camera, Shot }
+import ./helpers/hand_cut { HandCut, Wave, floor, stone, white }
 
 // One pixel to the millimeter, with the canvas from (300, 150) to (1500, 1050).
 const overhead = Camera { width: 1800, height: 1200, canvas_width: 1200.0, canvas_height: 900.0 }

@@ -3,11 +3,11 @@
 
 import random
 import /squareup { Options, Report, square_up }
-import /src/camera { Camera, Color, Shot }
 import /src/geometry { Corners, Point }
-import /src/hand_cut { HandCut, Wave, dark, floor, stone, white }
 import /src/refusal { Side }
 import /src/sizing { Canvas }
+import ./helpers/camera { Camera, Color, Shot }
+import ./helpers/hand_cut { HandCut, Wave, dark, floor, stone, white }
 
 const width = 800.0
 const height = 600.0

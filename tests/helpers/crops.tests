@@ -1,10 +1,10 @@
 // Shots for the tests of where a canvas is cropped, and how far that is from the truth.
 
 import random
-import /src/camera { Camera, Color, Shot }
 import /src/geometry { Corners, Point }
-import /src/hand_cut { floor }
 import /src/sizing { Canvas }
+import ./camera { Camera, Color, Shot }
+import ./hand_cut { floor }
 import ./requests { Request, corners_at, cream, ground, overhead }
 
 pub const red: Color = [190, 85, 45]

@@ -2,11 +2,11 @@
 
 import random
 import /squareup { Options, Report, bleed_view_size, largest_size, square_up }
-import /src/camera { Color, Shot }
 import /src/geometry { Corners, Point }
-import /src/hand_cut { floor }
 import /src/image { Photo }
 import /src/sizing { Canvas, Part, ViewSize }
+import ./camera { Color, Shot }
+import ./hand_cut { floor }
 
 pub fn corners_at(places: [(Int, Int); 4]) -> Corners {
   points = places.map(((x, y)) => Point { x: F64(x), y: F64(y) })

@@ -1,6 +1,9 @@
-import ./steps { Color, Paint }
+// Made-up trails, for the tests of what trims and extends one.
 
-// A trail from the floor on each of 256 walks, for the tests of what trims and extends one.
+import /src/steps { Color, Paint, Place, Step }
+import /src/trail { Sighting }
+
+// Has a step from the floor on each of 256 walks.
 pub fn trail_of(outward_on: fn(Int) -> F64) -> List<Sighting> {
   (floor, paint) = (Color.zero() + 140.0, Color.zero() + 30.0)
   List.filled_by(256, walk => Sighting {

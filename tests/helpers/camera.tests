@@ -2,8 +2,8 @@
 // library's functions, so that it doesn't share their mistakes.
 
 import random
-import ./geometry { Corners, Point }
-import ./image { Image, Photo }
+import /src/geometry { Corners, Point }
+import /src/image { Image, Photo }
 
 // Looks at a canvas whose middle is at the floor's origin. Lengths on the floor are in the canvas's
 // unit, and angles are in degrees.

@@ -2,10 +2,10 @@
 // functions.
 
 import math { tau }
+import /src/geometry { Point }
+import /src/outline { Outline }
+import /src/refusal { Side }
 import ./camera { Camera, Color }
-import ./geometry { Point }
-import ./outline { Outline }
-import ./refusal { Side }
 
 // How one side wanders. Lengths are in the canvas's unit, and `phase` is in turns. With `bump_at`,
 // the side is straight but for one crest that's centered there, which is a dent if it's negative.
