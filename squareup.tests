@@ -1,9 +1,10 @@
 import random
-import ./tests/helpers/camera { Camera, Color, Shot, concrete, dots, ground }
+import ./tests/helpers/camera { Camera, Shot, dots }
+import ./tests/helpers/colors { Rgb, concrete, umber }
 
 const canvas = Canvas { width: 1600, height: 1200 }
 const options = Options { long_side: 80, max_enlargement: 1.0, search_radius: 8.0 }
-const quarters: [Color; 4] = [[200, 60, 20], [240, 200, 40], [250, 250, 240], [15, 10, 5]]
+const quarters: [Rgb; 4] = [[200, 60, 20], [240, 200, 40], [250, 250, 240], [15, 10, 5]]
 
 // Each quarter of the painting has its own color, so a view that's mirrored or turned shows it.
 fn shoot_quarters(camera: Camera) -> Shot {
@@ -111,7 +112,7 @@ fn any_camera(seed: Int) -> Camera {
 }
 
 // Squares up a noisy shot from rough corners, and returns the report and a 160 by 120 view.
-fn square_up_any(seed: Int, painting: fn(F64, F64) -> Color) -> (Report, List<u8>) {
+fn square_up_any(seed: Int, painting: fn(F64, F64) -> Rgb) -> (Report, List<u8>) {
   camera = any_camera(seed)
   var shot = camera.shoot_on_concrete(painting)
   shot.add_noise(seed, 6)
@@ -129,7 +130,7 @@ fn has_corners_of(report: Report, camera: Camera, tolerance: F64) -> Bool {
 
 test "every dot comes out in its place, from rough corners and any camera" (seed: u32) {
   (report, view) = square_up_any(seed, (u, v) => {
-    if 6.0 < u < 153.0 and 7.0 < v < 115.0 { dots(u, v) } else { ground }
+    if 6.0 < u < 153.0 and 7.0 < v < 115.0 { dots(u, v) } else { umber }
   })
 
   expect report.outline.bowing.is_near(any_camera(seed).bowing, 0.03)
@@ -182,7 +183,7 @@ test "a border that runs out of the frame isn't cut off" {
   camera = Camera { width: 720, height: 540, canvas_width: 720.0, canvas_height: 540.0 }
   shot = camera.shoot((x, y) => {
     inset = min(320.0 - (x - 360.0).abs(), 240.0 - (y - 302.0).abs())
-    if inset < 0.0 { concrete } else if inset < 10.0 { quarters[2] } else { ground }
+    if inset < 0.0 { concrete } else if inset < 10.0 { quarters[2] } else { umber }
   })
 
   rough = Corners {
@@ -231,7 +232,7 @@ test "edges that are each near their chord, but meet far from the rough corner, 
   // The canvas is a thin diamond in the photo, whose left tip is at (20, 90).
   camera = Camera { canvas_width: 240.0, canvas_height: 180.0 }
   shot = camera.shoot((x, y) => {
-    if (x - 120.0).abs() / 100.0 + (y - 90.0).abs() / 30.0 <= 1.0 { ground } else { concrete }
+    if (x - 120.0).abs() / 100.0 + (y - 90.0).abs() / 30.0 <= 1.0 { umber } else { concrete }
   })
 
   for (tip, is_refused) in [(28.0, false), (44.0, true)] {
@@ -252,7 +253,7 @@ test "edges that make no outline aren't blamed on the caller's corners" {
   camera = Camera { canvas_width: 240.0, canvas_height: 180.0 }
   shot = camera.shoot((x, y) => {
     dent = 2.0 - (x - 120.0).abs() / 40.0
-    if y > 30.0 and x < 200.0 and y < 0.75 * x - dent { ground } else { concrete }
+    if y > 30.0 and x < 200.0 and y < 0.75 * x - dent { umber } else { concrete }
   })
 
   rough = Corners { ..Camera {}.corners(), bottom_left: Point { x: 118.0, y: 92.0 } }
@@ -265,7 +266,7 @@ test "a canvas that's seen almost edge on has no notches made of its jagged pixe
   camera = Camera { canvas_width: 240.0, canvas_height: 180.0 }
   shot = camera.shoot((x, y) => {
     below = y.floor() + 0.5 - 40.0 - slope * (x.floor() + 0.5 - 30.0)
-    if 30.0 <= x <= 210.0 and 0.0 <= below <= depth { ground } else { concrete }
+    if 30.0 <= x <= 210.0 and 0.0 <= below <= depth { umber } else { concrete }
   })
 
   exact = Corners {

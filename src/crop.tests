@@ -1,4 +1,5 @@
-import /tests/helpers/camera { Camera, concrete }
+import /tests/helpers/camera { Camera }
+import /tests/helpers/colors { concrete }
 
 fn crop_of(camera: Camera) -> Crop {
   outline = Outline { corners: camera.corners(), bowing: camera.bowing, misfit: 0.0 }

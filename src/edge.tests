@@ -1,4 +1,5 @@
-import /tests/helpers/camera { Camera, Shot, concrete, dots }
+import /tests/helpers/camera { Camera, Shot, dots }
+import /tests/helpers/colors { concrete }
 
 const bowed = Camera { zoom: 1.1, tilt: 12.0, spin: 4.0, bowing: 0.15 }
 

@@ -4,8 +4,9 @@ import random
 import /squareup { Options, bleed_view_size, square_up }
 import /src/sizing { Canvas, ViewSize }
 import ./helpers/camera { Camera, Shot }
+import ./helpers/colors { cream, dark }
 import ./helpers/requests {
-  Request, View, bowed_out, corners_at, cream, ground, margin_shot, part_at, random_shot, tilted,
+  Request, View, bowed_out, corners_at, margin_shot, part_at, random_shot, tilted_request,
 }
 
 // Returns the pixels that are left when `rings` of them are cut off each side.
@@ -66,8 +67,8 @@ test "a bleed shows a margin that the part trims off, and leaves the outline as 
     (x, y, channel) = (at / 3 % 296, at / 3 / 296, at % 3)
     expect match min(min(x, 295 - x), min(y, 220 - y)) {
       0 | 1 => value == cream[channel]
-      2 | 3 => ground[channel] < value < cream[channel]
-      else => value == ground[channel]
+      2 | 3 => dark[channel] < value < cream[channel]
+      else => value == dark[channel]
     }
   }
 }
@@ -81,16 +82,23 @@ test "a bleed's rows are as far apart as the part's rounded ones" {
 
   view = Request { part: part_at(400, 300, 400, 10), long_side: 100, bleed: 3 }.view(shot.photo())
   expect view.report.size == ViewSize { width: 106, height: 9 }
-  expect view.pixels.chunks(3).any(pixel => pixel[0] > ground[0]) == shows
-  expect view.pixels.chunks(3).all(pixel => pixel == ground) == not shows
+  expect view.pixels.chunks(3).any(pixel => pixel[0] > dark[0]) == shows
+  expect view.pixels.chunks(3).all(pixel => pixel == dark) == not shows
 }
 
 test "a bleed follows the perspective and the bowing, and its spots are counted from its corner" {
   shot = random_shot()
-  request = Request { ..tilted, part: part_at(400, 500, 400, 200), long_side: 200, bleed: 10 }
+  request = Request {
+    ..tilted_request,
+    part: part_at(400, 500, 400, 200),
+    long_side: 200,
+    bleed: 10,
+  }
+
   view = request.view(shot.photo())
-  larger =
-    Request { ..tilted, part: part_at(380, 480, 440, 240), long_side: 220 }.view(shot.photo())
+  larger = Request { ..tilted_request, part: part_at(380, 480, 440, 240), long_side: 220 }.view(
+    shot.photo()
+  )
   expect view.report.size == ViewSize { width: 220, height: 120 }
   expect is_within_a_level(view.pixels, larger.pixels)
 
@@ -114,7 +122,7 @@ test "a bleed has to be in the photo, and have enough detail, as the part does" 
   expect near_top.view(shot.photo()) succeeds
   expect Request { ..near_top, bleed: 25 }.view(shot.photo()) fails :outside_photo
 
-  near = Request { ..tilted, part: part_at(300, 600, 600, 200) }
+  near = Request { ..tilted_request, part: part_at(300, 600, 600, 200) }
   expect near.view(shot.photo()) succeeds
   expect Request { ..near, bleed: 35 }.view(shot.photo()) fails :too_little_detail(spot)
     and (spot.column, spot.row) == (469, 0)

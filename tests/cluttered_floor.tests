@@ -1,14 +1,11 @@
 // A plain canvas among other things on the floor.
 
-import ./helpers/camera { Color }
+import ./helpers/colors { Rgb, cream, dark, floor }
 import ./helpers/crops { inset_at, is_right_from_both, overhead_shot }
-import ./helpers/hand_cut { floor }
-import ./helpers/requests { cream, ground }
 
 // `clutter` has the color of each pixel that it covers.
-fn is_right_among(clutter: fn(Int, Int) -> Color?) -> Bool {
-  shot =
-    overhead_shot((x, y) => if inset_at(x, y) >= 0 { ground } else { clutter(x, y) else floor })
+fn is_right_among(clutter: fn(Int, Int) -> Rgb?) -> Bool {
+  shot = overhead_shot((x, y) => if inset_at(x, y) >= 0 { dark } else { clutter(x, y) else floor })
   is_right_from_both(shot, tolerance: 1.0)
 }
 
@@ -19,7 +16,7 @@ test "a canvas is right on diagonal tiles" {
 }
 
 test "a canvas is right beside a second one of the same color" {
-  expect is_right_among((x, y) => if x >= 1545 and 150 <= y < 1050 { ground } else { none })
+  expect is_right_among((x, y) => if x >= 1545 and 150 <= y < 1050 { dark } else { none })
 }
 
 test "a canvas is right with a card lying within the radius" {

@@ -6,8 +6,9 @@ import /squareup { Options, square_up }
 import /src/geometry { Corners, Point }
 import /src/refusal { Side }
 import /src/sizing { Canvas }
-import ./helpers/camera { Camera, Color, Shot }
-import ./helpers/hand_cut { HandCut, Wave, dark, floor, white }
+import ./helpers/camera { Camera, Shot }
+import ./helpers/colors { Rgb, cream, dark, floor }
+import ./helpers/hand_cut { HandCut, Wave }
 import ./helpers/spatter { Spatter }
 
 // One pixel to the millimeter, with the canvas from (300, 150) to (1500, 1050).
@@ -21,10 +22,10 @@ const rough = Corners {
   bottom_left: Point { x: 292.0, y: 1040.0 },
 }
 
-// White dots that are `size` across, each in the middle of a square that's `pitch` wide.
-fn dotted_floor(u: F64, v: F64, size: F64, pitch: F64 = 10.0) -> Color {
+// Cream dots that are `size` across, each in the middle of a square that's `pitch` wide.
+fn dotted_floor(u: F64, v: F64, size: F64, pitch: F64 = 10.0) -> Rgb {
   offset = Point { x: u.floor_mod(pitch) - pitch / 2.0, y: v.floor_mod(pitch) - pitch / 2.0 }
-  if 2.0 * offset.length() < size { white } else { floor }
+  if 2.0 * offset.length() < size { cream } else { floor }
 }
 
 // Returns how many pixels the view's edge is from the canvas's.
@@ -88,7 +89,7 @@ fn Scene.new(edit rng: random.Rng) -> Scene {
     cut: HandCut { camera, waves: [Wave {}; 4] },
     size: pitch * between(edit rng, 0.5, 0.7),
     pitch,
-    spatter: Spatter.new(rng.below(1000), if is_spattered { 1000 } else { 0 }, [white, dark]),
+    spatter: Spatter.new(rng.below(1000), if is_spattered { 1000 } else { 0 }, [cream, dark]),
     is_spattered,
   }
 }
@@ -139,15 +140,15 @@ test "drips that are heaped beside a dotted border keep its crop within 1%" {
 test "a dotted border is accepted, in each of thirty shots" { check_border(each(0..30)) }
 
 // A patch at the edge, of up to 20 dots each way.
-data Patch { side: Side, start: F64, width: F64, depth: F64 }
+data EdgePatch { side: Side, start: F64, width: F64, depth: F64 }
 
-fn Patch.new(edit rng: random.Rng, pitch: F64) -> Patch {
+fn EdgePatch.new(edit rng: random.Rng, pitch: F64) -> EdgePatch {
   side = Side.all[rng.below(4)]
   length = if side is :top | :bottom { 900.0 } else { 600.0 }
   count = (length / pitch).to_int_clamped(0, 900)
   width = rng.between(4, 20)
   start = rng.between(0, count - width)
-  Patch {
+  EdgePatch {
     side,
     start: pitch * F64(start),
     width: pitch * F64(width),
@@ -155,7 +156,7 @@ fn Patch.new(edit rng: random.Rng, pitch: F64) -> Patch {
   }
 }
 
-fn Patch.holds(self, u: F64, v: F64) -> Bool {
+fn EdgePatch.holds(self, u: F64, v: F64) -> Bool {
   (along, inset) = match @side {
     :top => (u, v)
     :right => (v, 900.0 - u)
@@ -169,7 +170,7 @@ fn Patch.holds(self, u: F64, v: F64) -> Bool {
 fn check_patch(seed: Int) {
   var rng = random.new(seed)
   scene = Scene.new(edit rng)
-  patch = Patch.new(edit rng, scene.pitch)
+  patch = EdgePatch.new(edit rng, scene.pitch)
   var same_rng = copy rng
   gap = scene.gap(edit rng, (u, v) => patch.holds(u, v)) catch reason {
     // A heap of drips can get a shot refused, but the patch mustn't.
@@ -187,7 +188,7 @@ test "a dotted patch of any size, on any side, is no reason to refuse any of six
 fn check_notch(seed: Int) {
   var rng = random.new(seed)
   scene = Scene { ..Scene.new(edit rng), size: 0.0 }
-  patch = Patch.new(edit rng, scene.pitch)
+  patch = EdgePatch.new(edit rng, scene.pitch)
   expect scene.gap(edit rng, (u, v) => patch.holds(u, v)) fails :edge_not_found(_)
 }
 

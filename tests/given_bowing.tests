@@ -7,20 +7,20 @@ import /src/geometry { Point }
 import /src/lens { Lens }
 import /src/mapping { Mapping }
 import /src/sizing { Canvas, ViewSize }
-import ./helpers/camera { Camera, Color }
-import ./helpers/hand_cut { dark, floor, white }
+import ./helpers/camera { Camera }
+import ./helpers/colors { Rgb, cream, dark, floor }
 
 // One pixel to the millimeter. A perfect lens has the canvas from (150, 450) to (1650, 750).
-const overhead = Camera { width: 1800, height: 1200, canvas_width: 1500.0, canvas_height: 300.0 }
+const narrow = Camera { width: 1800, height: 1200, canvas_width: 1500.0, canvas_height: 300.0 }
 const canvas = Canvas { width: 1500, height: 300 }
 const options = Options { long_side: 1500, max_enlargement: 2.0, search_radius: 30.0 }
 
 // The long sides bulge by `height` in all, and the measured rectangle is their average line.
-fn bulging(camera: Camera, height: F64, u: F64, v: F64) -> Color {
+fn bulging(camera: Camera, height: F64, u: F64, v: F64) -> Rgb {
   (length, depth) = (camera.canvas_width, camera.canvas_height)
   outward = height * ((pi * u / length).sin() - 2.0 / pi)
   inset = min(min(u, length - u), min(v, depth - v) + outward)
-  if inset < 0.0 { floor } else if inset < 12.0 { white } else { dark }
+  if inset < 0.0 { floor } else if inset < 12.0 { cream } else { dark }
 }
 
 // A refusal has to leave the output untouched.
@@ -50,18 +50,18 @@ fn worst_shift(camera: Camera, report: Report) -> F64 {
 }
 
 test "a narrow canvas's bulge isn't taken for bowing when the lens is known to have none" {
-  report = report_on(overhead, 8.0, Options { ..options, bowing: 0.0 })
-  expect worst_shift(overhead, report) <= 1.0
+  report = report_on(narrow, 8.0, Options { ..options, bowing: 0.0 })
+  expect worst_shift(narrow, report) <= 1.0
   expect report.outline.bowing == 0.0
   expect 2.0 <= report.outline.misfit <= 3.0
 }
 
 test "bowing is still estimated when none is given" {
-  expect report_on(overhead, 8.0, options).outline.bowing.is_near(0.11, 0.005)
+  expect report_on(narrow, 8.0, options).outline.bowing.is_near(0.11, 0.005)
 }
 
 test "a given bowing is corrected, with a radius or without" {
-  camera = Camera { ..overhead, bowing: 0.08 }
+  camera = Camera { ..narrow, bowing: 0.08 }
   expect (camera.corners().top_left - Point { x: 177.82, y: 455.56 }).length() < 0.01
 
   search_radius = each(30.0, 0.0)
@@ -73,18 +73,18 @@ test "a given bowing is corrected, with a radius or without" {
 
 test "no other bowing is tried to bring a side within the 1%" {
   asked = Options { ..options, bowing: 0.0 }
-  expect report_on(overhead, 30.0, asked) fails :edge_not_found(:top | :bottom)
+  expect report_on(narrow, 30.0, asked) fails :edge_not_found(:top | :bottom)
 }
 
 test "a bowing that isn't from -0.25 to 0.25 is a bad option" {
   bowing = each(0.26, -0.26, F64.infinity(), F64.nan())
   asked = Options { ..options, search_radius: each(30.0, 0.0), bowing }
-  expect report_on(overhead, 8.0, asked) fails :bad_options
+  expect report_on(narrow, 8.0, asked) fails :bad_options
 }
 
 test "the strongest bowings are accepted" {
   bowing = each(0.25, -0.25)
-  report = report_on(overhead, 8.0, Options { ..options, search_radius: 0.0, bowing })
+  report = report_on(narrow, 8.0, Options { ..options, search_radius: 0.0, bowing })
   expect report.outline.bowing == bowing
 }
 

@@ -1,13 +1,12 @@
 // Photos that were saved as JPEGs, which leaves marks on the floor beside bold paint.
 
 import random
+import ./helpers/colors { cream, dark, floor, ochre, red, shaded }
 import ./helpers/crops {
   Painting, any_camera, any_painting, dotted_shot, error_of, inset_at, is_right_from_both,
-  overhead_shot, red, shaded,
+  overhead_shot,
 }
-import ./helpers/hand_cut { floor }
 import ./helpers/jpeg { saved_as_jpeg }
-import ./helpers/requests { cream, ground }
 
 test "a JPEG of dots that reach the edge is cropped at the canvas" {
   expect is_right_from_both(saved_as_jpeg(dotted_shot(red), each(75, 85, 90, 95)))
@@ -17,7 +16,7 @@ test "a border that's as faint as a JPEG's marks is kept, before and after it's 
   (border, width) = each((shaded(floor, 1.0, 8.0), 12), (shaded(floor, 1.0, -8.0), 20))
   shot = overhead_shot((x, y) => {
     inset = inset_at(x, y)
-    if inset < 0 { floor } else if inset < width { border } else { ground }
+    if inset < 0 { floor } else if inset < width { border } else { dark }
   })
 
   expect is_right_from_both(shot)
@@ -27,10 +26,7 @@ test "a border that's as faint as a JPEG's marks is kept, before and after it's 
 fn check_jpeg(seed: Int, quality: Int) {
   var rng = random.new(seed)
   camera = any_camera(edit rng)
-  painting = Painting {
-    ..any_painting(edit rng),
-    dots: rng.choice([cream, [225, 175, 70]]) else never,
-  }
+  painting = Painting { ..any_painting(edit rng), dots: rng.choice([cream, ochre]) else never }
 
   var shot = camera.shoot((u, v) => painting.color_at(u, v) else floor)
   shot.add_noise(seed, rng.below(5))

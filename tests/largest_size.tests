@@ -6,9 +6,10 @@ import /src/image { Photo }
 import /src/refusal { Refusal }
 import /src/sizing { Part, ViewSize }
 import ./helpers/camera { Shot }
-import ./helpers/hand_cut { floor }
+import ./helpers/colors { floor }
 import ./helpers/requests {
-  Request, bad_parts, bowed_out, corners_at, far_part, margin_shot, near_part, part_at, tilted,
+  Request, bad_parts, bowed_out, corners_at, far_part, margin_shot, near_part, part_at,
+  tilted_request,
 }
 
 fn bare_floor(width: i32 = 1800, height: i32 = 1200) -> Shot {
@@ -41,13 +42,13 @@ fn offered_size(request: Request, part: Part?, long_side: i32) -> (Int, Int) {
 const usual = Request { long_side: 65_535 }
 
 test offered_size {
-  tilted, none, 65_535      => (305, 229)
-  tilted, near_part, 65_535 => (422, 211)
-  tilted, far_part, 65_535  => (172, 86)
-  tilted, near_part, 400    => (400, 200)
-  tilted, near_part, 423    => (422, 211)
-  usual, none, 65_535       => (1200, 900)
-  usual, none, 1            => (1, 1)
+  tilted_request, none, 65_535      => (305, 229)
+  tilted_request, near_part, 65_535 => (422, 211)
+  tilted_request, far_part, 65_535  => (172, 86)
+  tilted_request, near_part, 400    => (400, 200)
+  tilted_request, near_part, 423    => (422, 211)
+  usual, none, 65_535               => (1200, 900)
+  usual, none, 1                    => (1, 1)
 }
 
 test "the most that's wanted counts the part alone, and what's offered includes its bleed" {
@@ -66,7 +67,9 @@ test "over 65,535 pixels is a bad size, for this call alone" {
   shot = bare_floor()
   parts: List<Part?> = [none, near_part, far_part]
   for part in parts {
-    expect Request { ..tilted, part, long_side: 65_536 }.largest(shot.photo()) fails :bad_size
+    expect Request { ..tilted_request, part, long_side: 65_536 }.largest(
+      shot.photo()
+    ) fails :bad_size
   }
 
   strip = Request { part: part_at(0, 0, 1200, 1), long_side: 65_536 }

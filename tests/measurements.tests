@@ -2,14 +2,14 @@
 
 import /src/image { Photo }
 import /src/sizing { Canvas, ViewSize }
-import ./helpers/crops { dotted_shot, inset_at, overhead_shot, rough }
-import ./helpers/hand_cut { floor }
-import ./helpers/requests { Request, corners_at, ground }
+import ./helpers/colors { dark, floor }
+import ./helpers/crops { dotted_shot, inset_at, overhead_shot, rough_corners }
+import ./helpers/requests { Request, corners_at }
 
-const request = Request { corners: rough, long_side: 1000, search_radius: 30.0 }
+const request = Request { corners: rough_corners, long_side: 1000, search_radius: 30.0 }
 
 test "the measurements' unit doesn't matter" {
-  shot = dotted_shot(ground)
+  shot = dotted_shot(dark)
   view = request.view(shot.photo())
   expect view.report.size == ViewSize { width: 1000, height: 750 }
   for (width, height) in [(i32(12), i32(9)), (2_000_000_000, 1_500_000_000)] {
@@ -18,7 +18,7 @@ test "the measurements' unit doesn't matter" {
 }
 
 test "padding after each row doesn't affect the edges" {
-  shot = dotted_shot(ground)
+  shot = dotted_shot(dark)
   var pixels = List<u8>()
   for row in shot.pixels.chunks(5400) {
     if not pixels.is_empty() { pixels.grow_by(7, 255) }
@@ -30,7 +30,7 @@ test "padding after each row doesn't affect the edges" {
 }
 
 test "swapped measurements stretch the painting, and are refused only for want of detail" {
-  shot = overhead_shot((x, y) => if inset_at(x, y) >= 0 { ground } else { floor })
+  shot = overhead_shot((x, y) => if inset_at(x, y) >= 0 { dark } else { floor })
   swapped = Request { ..request, canvas: Canvas { width: 900, height: 1200 } }
   report = Request { ..swapped, long_side: 800 }.view(shot.photo()).report
   expect report.size == ViewSize { width: 600, height: 800 }

@@ -6,20 +6,18 @@ import /squareup { Options, square_up }
 import /src/geometry { Corners, Point }
 import /src/outline { Outline }
 import /src/sizing { Canvas }
-import ./helpers/camera { Camera, Color, Shot }
-import ./helpers/hand_cut { dark, floor, white }
+import ./helpers/camera { Camera, Shot }
+import ./helpers/colors { Rgb, cream, dark, floor, red }
 import ./helpers/spatter { Spatter }
 
-const red: Color = [190, 85, 45]
-
-// A canvas of 1200 by 900 with a border 20 wide, which is white apart from the top.
-fn bordered(u: F64, v: F64, top: Color) -> Color {
+// A canvas of 1200 by 900 with a border 20 wide, which is cream apart from the top.
+fn bordered(u: F64, v: F64, top: Rgb) -> Rgb {
   inset = min(min(u, 1200.0 - u), min(v, 900.0 - v))
-  if inset < 0.0 { floor } else if v < 20.0 { top } else if inset < 20.0 { white } else { dark }
+  if inset < 0.0 { floor } else if v < 20.0 { top } else if inset < 20.0 { cream } else { dark }
 }
 
 // Shoots it with its top left corner at `origin`, at one pixel to the millimeter.
-fn shoot_at(width: i32, height: i32, origin: Point, top: Color) -> Shot {
+fn shoot_at(width: i32, height: i32, origin: Point, top: Rgb) -> Shot {
   camera = Camera { width, height, canvas_width: F64(width), canvas_height: F64(height) }
   camera.shoot_centers((x, y) => bordered(x - origin.x, y - origin.y, top))
 }
@@ -87,7 +85,7 @@ test "a border that slants out of the frame isn't taken for a shadow where it bl
 
 test "a photo with no floor at all is refused, unless the radius is 0" {
   origin = Point { x: 0.0, y: 0.0 }
-  shot = shoot_at(1200, 900, origin, white)
+  shot = shoot_at(1200, 900, origin, cream)
   expect squared_up(shot, corners_at(origin, exact), 0.0).1 == shot.pixels
   expect squared_up(shot, corners_at(origin, exact)) fails :edge_not_found(_)
 }
@@ -95,24 +93,24 @@ test "a photo with no floor at all is refused, unless the radius is 0" {
 fn between(edit rng: random.Rng, low: F64, high: F64) -> F64 { low + (high - low) * rng.float() }
 
 // How one side's border is painted. `dots` are on a ground of the floor's color.
-type Pattern = plain(Color) | bands | dots
+type Pattern = plain(Rgb) | bands | dots
 
-const palette: [Color; 4] = [white, red, [230, 190, 60], [165, 160, 150]]
+const palette: [Rgb; 4] = [cream, red, [230, 190, 60], [165, 160, 150]]
 
-fn Pattern.color(self, u: F64, v: F64) -> Color {
+fn Pattern.color(self, u: F64, v: F64) -> Rgb {
   match self {
     :plain(color) => color
     :bands => palette[((u + v) / 70.0).floor().floor_mod(3.0).to_int_clamped(0, 2)]
     :dots => {
       offset = Point { x: u.floor_mod(10.0) - 5.0, y: v.floor_mod(10.0) - 5.0 }
-      if offset.length() < 3.5 { white } else { floor }
+      if offset.length() < 3.5 { cream } else { floor }
     }
   }
 }
 
 // A canvas of 600 by 400, at one pixel to the millimeter, with a border 20 wide. `rooms` are how
 // many pixels of floor each side has, and `shadow` is how much darker the floor is beside the top.
-data Framing { rooms: [Int; 4], patterns: [Pattern; 4], drips: Int = 0, shadow: F64 = 0.0 }
+data Layout { rooms: [Int; 4], patterns: [Pattern; 4], drips: Int = 0, shadow: F64 = 0.0 }
 
 fn any_patterns(edit rng: random.Rng) -> [Pattern; 4] {
   choices: List<Pattern> =
@@ -127,7 +125,7 @@ fn any_patterns(edit rng: random.Rng) -> [Pattern; 4] {
 
 // Returns how many pixels a refined corner is from the true one, at most. The rough corners are
 // `outward` pixels outside the true ones and up to 8 more either way, but are in the photo.
-fn Framing.error(self, edit rng: random.Rng, outward: F64 = 0.0) -> F64 {
+fn Layout.error(self, edit rng: random.Rng, outward: F64 = 0.0) -> F64 {
   [top, right, bottom, left] = @rooms
   (width, height) = (i32(left + 600 + right), i32(top + 400 + bottom))
   camera = Camera { width, height, canvas_width: F64(width), canvas_height: F64(height) }
@@ -174,8 +172,8 @@ fn check_sides_without_floor(seed: Int) {
     room = if (are_out >> at) % 2 == 1 { rng.between(-6, 0) } else { rng.between(15, 60) }
   }
 
-  framing = Framing { rooms, patterns: any_patterns(edit rng) }
-  expect framing.error(edit rng) fails :edge_not_found(side) and rooms[Int(side)] <= 0
+  layout = Layout { rooms, patterns: any_patterns(edit rng) }
+  expect layout.error(edit rng) fails :edge_not_found(side) and rooms[Int(side)] <= 0
 }
 
 test "any borders on any sides that have no floor are refused, naming one of those" (seed: u32) {
@@ -193,12 +191,12 @@ test "a dotted border at the frame isn't blamed on the side next to it" {
 // A dotted border ends at its dots, which are 2 pixels in from each side.
 test "any borders are kept with 15 pixels of floor, even from corners that are near the frame" {
   var rng = random.new(each(0..60))
-  framing = Framing {
+  layout = Layout {
     rooms: [15; 4],
     patterns: any_patterns(edit rng),
     drips: 300 * rng.below(2),
     shadow: 0.3 * F64(rng.below(2)),
   }
 
-  expect framing.error(edit rng, outward: 12.0 * F64(rng.below(2))) <= 4.0
+  expect layout.error(edit rng, outward: 12.0 * F64(rng.below(2))) <= 4.0
 }

@@ -3,13 +3,14 @@
 import random
 import /src/detail { Spot }
 import /src/sizing { Canvas, ViewSize }
-import ./helpers/camera { Camera, Shot, concrete }
+import ./helpers/camera { Camera, Shot }
+import ./helpers/colors { concrete, cream, dark }
 import ./helpers/requests {
-  Request, View, bad_parts, bowed_out, corners_at, cream, far_part, ground, margin_shot, near_part,
-  part_at, random_shot, tilted,
+  Request, View, bad_parts, bowed_out, corners_at, far_part, margin_shot, near_part, part_at,
+  random_shot, tilted_request,
 }
 
-fn is_all_ground(view: View) -> Bool { view.pixels.chunks(3).all(pixel => pixel == ground) }
+fn is_all_dark(view: View) -> Bool { view.pixels.chunks(3).all(pixel => pixel == dark) }
 
 const trimmed = Request { part: part_at(20, 20, 1160, 860), long_side: 290 }
 const close_up = Request { part: part_at(100, 200, 300, 400), long_side: 400 }
@@ -18,13 +19,13 @@ test "a margin that's trimmed off doesn't tint the view" {
   shot = margin_shot()
   expect trimmed.view(shot.photo()).report.size == ViewSize { width: 290, height: 215 }
   for long_side in [i32(1), 7, 290, 777, 1160] {
-    expect is_all_ground(Request { ..trimmed, long_side }.view(shot.photo()))
+    expect is_all_dark(Request { ..trimmed, long_side }.view(shot.photo()))
   }
 }
 
 test "an enlarged view is free of a margin that's trimmed by one more pixel" {
   enlarged = Request { part: part_at(21, 21, 40, 30), long_side: 400, max_enlargement: 10.0 }
-  expect is_all_ground(enlarged.view(margin_shot().photo()))
+  expect is_all_dark(enlarged.view(margin_shot().photo()))
 }
 
 test "a margin is trimmed from rough corners, whose outline is the same as with no part" {
@@ -33,7 +34,7 @@ test "a margin is trimmed from rough corners, whose outline is the same as with 
   rough = Request { ..trimmed, corners, search_radius: 30.0 }
   view = rough.view(shot.photo())
   expect view.report.size == ViewSize { width: 290, height: 215 }
-  expect is_all_ground(view)
+  expect is_all_dark(view)
   expect view.report.outline == Request { ..rough, part: none }.view(shot.photo()).report.outline
 }
 
@@ -46,8 +47,8 @@ test "a dot in a part shows, and one just outside it doesn't" {
 
   view = Request { ..close_up, long_side: 40 }.view(shot.photo())
   expect view.report.size == ViewSize { width: 30, height: 40 }
-  expect view.pixels.chunks(3).any(pixel => pixel[0] > ground[0]) == shows
-  expect is_all_ground(view) == not shows
+  expect view.pixels.chunks(3).any(pixel => pixel[0] > dark[0]) == shows
+  expect is_all_dark(view) == not shows
 }
 
 test "a part is measured from the top left of the painting as it hangs" {
@@ -67,7 +68,7 @@ test "a part is measured from the top left of the painting as it hangs" {
 
 test "a part that's the whole canvas gives the same bytes and report as no part" {
   shot = random_shot()
-  request = each(Request { long_side: 500 }, Request { ..tilted, long_side: 300 })
+  request = each(Request { long_side: 500 }, Request { ..tilted_request, long_side: 300 })
   whole = Request { ..request, part: part_at(0, 0, 1200, 900) }
   expect whole.view(shot.photo()) == request.view(shot.photo())
 }
@@ -92,15 +93,16 @@ fn is_top_right(spot: Spot, x: F64, y: F64, enlargement: F64) -> Bool {
 
 test "a part of a tilted shot is held to its own detail" {
   shot = margin_shot()
-  expect tilted.view(shot.photo()) fails :too_little_detail(spot)
+  expect tilted_request.view(shot.photo()) fails :too_little_detail(spot)
     and spot.enlargement.to_fixed(3) == "1.308"
 
-  near = Request { ..tilted, part: near_part }.view(shot.photo()).report
+  near = Request { ..tilted_request, part: near_part }.view(shot.photo()).report
   expect near.size == ViewSize { width: 400, height: 200 }
   expect is_top_right(near.least_detailed, 1189.4, 557.7, 0.946)
 
-  expect Request { ..tilted, part: far_part }.view(shot.photo()) fails :too_little_detail(far)
-    and is_top_right(far, 1061.2, 221.4, 2.320)
+  expect Request { ..tilted_request, part: far_part }.view(shot.photo()) fails :too_little_detail(
+    far
+  ) and is_top_right(far, 1061.2, 221.4, 2.320)
 }
 
 test "only the part and the rough corners have to be in the photo" {
@@ -164,7 +166,7 @@ fn any_stretch(edit rng: random.Rng, whole: i32) -> (i32, i32) {
 
 test "a part of any size, on any outline, is refused or keeps a flat color" (seed: u32) {
   var rng = random.new(seed)
-  shot = Shot { pixels: List.filled_by(16 * 16 * 3, at => ground[at % 3]), width: 16, height: 16 }
+  shot = Shot { pixels: List.filled_by(16 * 16 * 3, at => dark[at % 3]), width: 16, height: 16 }
   canvas = Canvas { width: 2_147_483_647, height: i32(2_147_483_647 >> rng.below(31)) }
   for _ in 0..100 {
     (left, width) = any_stretch(edit rng, canvas.width)
@@ -185,6 +187,6 @@ test "a part of any size, on any outline, is refused or keeps a flat color" (see
     }
 
     view = request.view(shot.photo()) catch _ { continue }
-    expect is_all_ground(view)
+    expect is_all_dark(view)
   }
 }

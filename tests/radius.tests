@@ -1,30 +1,28 @@
 // Lines that are beyond the search radius, which is how staff keep them out.
 
 import random
-import ./helpers/camera { Color }
+import ./helpers/colors { Rgb, cream, dark, floor, shaded }
 import ./helpers/crops {
   any_camera, any_painting, between, error_of, inset_at, inset_of, overhead_error, overhead_shot,
-  shaded,
 }
-import ./helpers/hand_cut { floor }
-import ./helpers/requests { corners_at, cream, ground, overhead }
+import ./helpers/requests { corners_at, true_corners }
 
-const brown: Color = [90, 60, 45]
+const brown: Rgb = [90, 60, 45]
 
 test "the rim of a mat that's beyond the radius isn't the edge" {
   mat = each(34, 35, 40)
   shot = overhead_shot((x, y) => {
     inset = inset_at(x, y)
-    if inset >= 0 { ground } else if inset >= -mat { floor } else { brown }
+    if inset >= 0 { dark } else if inset >= -mat { floor } else { brown }
   })
 
-  expect overhead_error(shot, overhead) <= 2.0
+  expect overhead_error(shot, true_corners) <= 2.0
 }
 
 test "an edge that's just within the radius is chosen over a rim that's just beyond it" {
   shot = overhead_shot((x, y) => {
     inset = inset_at(x, y)
-    if inset >= 0 { ground } else if inset >= -7 { floor } else { brown }
+    if inset >= 0 { dark } else if inset >= -7 { floor } else { brown }
   })
 
   inside = corners_at([(307, 157), (1493, 157), (1493, 1043), (307, 1043)])
@@ -32,10 +30,10 @@ test "an edge that's just within the radius is chosen over a rim that's just bey
 }
 
 test "an edge a little beyond the radius is still found, where there are only dots within it" {
-  dots = each(ground, cream)
+  dots = each(dark, cream)
   shot = overhead_shot((x, y) => {
     if inset_at(x, y) < 0 { return floor }
-    if (x % 12 - 6).pow(2) + ((y - 150) % 12 - 6).pow(2) < 12 { dots } else { ground }
+    if (x % 12 - 6).pow(2) + ((y - 150) % 12 - 6).pow(2) < 12 { dots } else { dark }
   })
 
   inside = corners_at([(335, 185), (1465, 185), (1465, 1015), (335, 1015)])

@@ -2,19 +2,17 @@
 // edge is faint or gentle in many places.
 
 import random
-import ./helpers/camera { Color, Shot }
+import ./helpers/camera { Shot }
+import ./helpers/colors { Rgb, cream, dark, floor, ochre, shaded }
 import ./helpers/crops {
   any_camera, between, error_of, inset_at, inset_of, is_right_from_both, overhead_error,
-  overhead_shot, rough, shaded,
+  overhead_shot, rough_corners,
 }
-import ./helpers/hand_cut { floor }
 import ./helpers/jpeg { saved_as_jpeg }
-import ./helpers/requests { cream, ground, overhead }
-
-const ochre: Color = [225, 175, 70]
+import ./helpers/requests { true_corners }
 
 // `pitch` is how far apart the dots' centers are.
-data Dots { color: Color, pitch: F64, radius: F64 }
+data Dots { color: Rgb, pitch: F64, radius: F64 }
 
 // `u` goes along their rows, and `v` across them.
 fn Dots.covers(self, u: F64, v: F64) -> Bool {
@@ -22,8 +20,8 @@ fn Dots.covers(self, u: F64, v: F64) -> Bool {
   a * a + b * b < @radius * @radius
 }
 
-fn Dots.on_slant(self, x: Int, y: Int) -> Color {
-  if @covers(F64(24 * x + 7 * y) / 25.0, F64(24 * y - 7 * x) / 25.0) { @color } else { ground }
+fn Dots.on_slant(self, x: Int, y: Int) -> Rgb {
+  if @covers(F64(24 * x + 7 * y) / 25.0, F64(24 * y - 7 * x) / 25.0) { @color } else { dark }
 }
 
 // Any shadow is under the bottom side, and fades over 20 pixels.
@@ -62,7 +60,7 @@ test "a shadow under soft dots is left out" {
 
 test "dots that are too soft for their spacing are cropped at the canvas, or refused" {
   shot = soft_shot(Dots { color: ochre, pitch: 11.0, radius: 4.0 }, 2.5)
-  for corners in [overhead, rough] {
+  for corners in [true_corners, rough_corners] {
     error = overhead_error(shot, corners) catch :edge_not_found(_) { continue }
     expect error <= 2.0
   }
@@ -70,7 +68,7 @@ test "dots that are too soft for their spacing are cropped at the canvas, or ref
 
 // The rows run any way, and the blur is from `least` to `most` times their pitch. Half are JPEGs.
 // Any border is 20 pixels wide.
-fn soft_error(seed: Int, least: F64, most: F64, border: Color? = none) -> F64 {
+fn soft_error(seed: Int, least: F64, most: F64, border: Rgb? = none) -> F64 {
   var rng = random.new(seed)
   (camera, pitch) = (any_camera(edit rng), between(edit rng, 10.0, 16.0))
   color = rng.choice([cream, ochre]) else never
@@ -80,7 +78,7 @@ fn soft_error(seed: Int, least: F64, most: F64, border: Color? = none) -> F64 {
   var shot = camera.shoot((u, v) => {
     if inset_of(u, v) < 0.0 { return floor }
     if border is some(paint) and inset_of(u, v) < 20.0 { return paint }
-    if dots.covers(u * cos + v * sin, v * cos - u * sin) { dots.color } else { ground }
+    if dots.covers(u * cos + v * sin, v * cos - u * sin) { dots.color } else { dark }
   })
 
   shot.blur(pitch * between(edit rng, least, most))

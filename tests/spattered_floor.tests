@@ -4,15 +4,16 @@ import random
 import /squareup { Options, square_up }
 import /src/geometry { Corners, Point }
 import /src/sizing { Canvas }
-import ./helpers/camera { Camera, Color }
-import ./helpers/hand_cut { HandCut, Wave, dark, floor, white }
+import ./helpers/camera { Camera }
+import ./helpers/colors { Rgb, cream, dark, floor }
+import ./helpers/hand_cut { HandCut, Wave }
 import ./helpers/spatter { Spatter }
 
-const palette: [Color; 5] = [white, [200, 120, 40], [160, 50, 30], [230, 190, 60], dark]
-const primer: Color = [235, 228, 210]
+const palette: [Rgb; 5] = [cream, [200, 120, 40], [160, 50, 30], [230, 190, 60], dark]
+const primer: Rgb = [235, 228, 210]
 
 // Dots on a dark ground, in patches of four colors, with or without a margin of 12 mm.
-fn painting(cut: HandCut, margin: Color?, u: F64, v: F64) -> Color? {
+fn painting(cut: HandCut, margin: Rgb?, u: F64, v: F64) -> Rgb? {
   inset = cut.inset(u, v)
   if inset < 0.0 { return none }
   if inset < 12.0 and margin is not none { return margin }
@@ -52,7 +53,7 @@ fn any_cut(edit rng: random.Rng, wave_height: F64) -> HandCut {
 fn gap_of(seed: Int, wave_height: F64, search_radius: F64 = 45.0) -> F64? {
   var rng = random.new(seed)
   cut = any_cut(edit rng, wave_height)
-  margins: [Color?; 3] = [none, primer, dark]
+  margins: [Rgb?; 3] = [none, primer, dark]
   margin = margins[rng.below(3)]
   spatter = Spatter.new(seed, 1000, palette)
   var shot = cut.camera.shoot((u, v) => {

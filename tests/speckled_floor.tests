@@ -1,20 +1,20 @@
 // Borders on a grainy floor, such as concrete.
 
 import random
-import ./helpers/camera { Color, Shot }
+import ./helpers/camera { Shot }
+import ./helpers/colors { Rgb, cream, dark, floor, shaded }
 import ./helpers/crops {
   Painting, any_camera, any_painting, between, error_of, inset_at, is_right_from_both,
-  overhead_error, overhead_shot, shaded,
+  overhead_error, overhead_shot,
 }
-import ./helpers/hand_cut { floor }
-import ./helpers/requests { cream, ground, overhead }
+import ./helpers/requests { true_corners }
 
 // The floor's colors in 600 by 400 squares.
-type Speckle { colors: List<Color> }
+type Speckle { colors: List<Rgb> }
 
 // Each square has one number, of up to `levels` either way, added to all its channels.
 fn Speckle.new(seed: Int, levels: Int) -> Speckle {
-  var rng = random.new(seed), colors = List<Color>()
+  var rng = random.new(seed), colors = List<Rgb>()
   for _ in 0..600 * 400 {
     colors.push(shaded(floor, 1.0, F64(rng.between(-levels, levels))))
   }
@@ -22,20 +22,20 @@ fn Speckle.new(seed: Int, levels: Int) -> Speckle {
   Speckle { colors }
 }
 
-fn Speckle.at(self, column: Int, row: Int) -> Color {
+fn Speckle.at(self, column: Int, row: Int) -> Rgb {
   @colors[row.floor_mod(400) * 600 + column.floor_mod(600)]
 }
 
-fn bordered_shot(border: Color, levels: Int) -> Shot {
+fn bordered_shot(border: Rgb, levels: Int) -> Shot {
   speckle = Speckle.new(1, levels)
   overhead_shot((x, y) => {
     inset = inset_at(x, y)
-    if inset < 0 { speckle.at(x / 3, y / 3) } else if inset < 20 { border } else { ground }
+    if inset < 0 { speckle.at(x / 3, y / 3) } else if inset < 20 { border } else { dark }
   })
 }
 
-const pale: Color = [170, 160, 140]
-const paler: Color = [190, 180, 160]
+const pale: Rgb = [170, 160, 140]
+const paler: Rgb = [190, 180, 160]
 
 test "a pale border is kept on a speckled floor" {
   (border, levels) = each((pale, 15), (pale, 20), (paler, 30))
@@ -43,30 +43,30 @@ test "a pale border is kept on a speckled floor" {
 }
 
 test "a light speckle, a cream border and no border are all right" {
-  (border, levels) = each((pale, 10), (cream, 20), (ground, 20))
+  (border, levels) = each((pale, 10), (cream, 20), (dark, 20))
   expect is_right_from_both(bordered_shot(border, levels))
 }
 
 test "a border that shows only by being smoother than a speckled floor is refused" {
-  expect overhead_error(bordered_shot(floor, 20), overhead) fails :edge_not_found(_)
+  expect overhead_error(bordered_shot(floor, 20), true_corners) fails :edge_not_found(_)
 }
 
 test "a mat whose rim is beyond the radius isn't a border, whether it or the floor is speckled" {
   (speckle, is_mat_speckled) = (Speckle.new(1, 20), each(false, true))
   shot = overhead_shot((x, y) => {
     inset = inset_at(x, y)
-    if inset >= 0 { return ground }
+    if inset >= 0 { return dark }
     if (inset >= -36) == is_mat_speckled { speckle.at(x / 3, y / 3) } else { pale }
   })
 
-  expect overhead_error(shot, overhead) <= 2.0
+  expect overhead_error(shot, true_corners) <= 2.0
 }
 
 test "a faint, hard shadow that the speckle shows through isn't a border" {
   speckle = Speckle.new(1, 20)
   expect is_right_from_both(overhead_shot((x, y) => {
     inset = inset_at(x, y)
-    if inset >= 0 { return ground }
+    if inset >= 0 { return dark }
     shaded(speckle.at(x / 3, y / 3), if inset >= -20 { 0.9 } else { 1.0 })
   }))
 }

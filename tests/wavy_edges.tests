@@ -4,7 +4,8 @@ import /src/geometry { Corners, Point }
 import /src/refusal { Side }
 import /src/sizing { Canvas }
 import ./helpers/camera { Camera, Shot }
-import ./helpers/hand_cut { HandCut, Wave, floor, stone, white }
+import ./helpers/colors { cream, floor, stone }
+import ./helpers/hand_cut { HandCut, Wave }
 
 // One pixel to the millimeter, with the canvas from (300, 150) to (1500, 1050).
 const overhead = Camera { width: 1800, height: 1200, canvas_width: 1200.0, canvas_height: 900.0 }
@@ -113,7 +114,7 @@ test "straight edges are placed exactly past round stones, drips and slanting cr
     }
 
     if (u + 4.0 * v).floor_mod(500.0) < 12.0 { return [60, 60, 60] }
-    if u.floor_mod(83.0) < 9.0 and (v + 6.0).floor_mod(75.0) < 9.0 { white } else { floor }
+    if u.floor_mod(83.0) < 9.0 and (v + 6.0).floor_mod(75.0) < 9.0 { cream } else { floor }
   })
 
   for report in reports_on(shot) {
@@ -223,7 +224,8 @@ fn any_wave(edit rng: random.Rng, side: Side, height: F64) -> Wave {
   }
 }
 
-// Squares up a noisy shot from rough corners. An accepted one has to keep the ticket's promises.
+// Squares up a noisy shot from rough corners. An accepted one has to be within 1% of the canvas's
+// edges, and have a true misfit.
 fn check_any_shot(edit rng: random.Rng, cut: HandCut) {
   is_dotted = rng.below(2) == 0
   var shot =

@@ -6,8 +6,9 @@ import /squareup { Options, Report, square_up }
 import /src/geometry { Corners, Point }
 import /src/refusal { Side }
 import /src/sizing { Canvas }
-import ./helpers/camera { Camera, Color, Shot }
-import ./helpers/hand_cut { HandCut, Wave, dark, floor, stone, white }
+import ./helpers/camera { Camera, Shot }
+import ./helpers/colors { Rgb, cream, dark, floor, stone }
+import ./helpers/hand_cut { HandCut, Wave }
 
 const width = 800.0
 const height = 600.0
@@ -56,11 +57,11 @@ fn from_side(side: Side, u: F64, v: F64) -> (F64, F64) {
 
 fn inset_of(u: F64, v: F64) -> F64 { min(min(u, width - u), min(v, height - v)) }
 
-// White dots on a dark ground, with a white border that's `border` millimeters wide.
-fn painting(inset: F64, border: F64, u: F64, v: F64) -> Color {
+// Cream dots on a dark ground, with a cream border that's `border` millimeters wide.
+fn painting(inset: F64, border: F64, u: F64, v: F64) -> Rgb {
   if inset < 0.0 { return floor }
   (across, down) = (u.floor_mod(10.0) - 5.0, v.floor_mod(10.0) - 5.0)
-  if inset < border or across * across + down * down < 9.0 { white } else { dark }
+  if inset < border or across * across + down * down < 9.0 { cream } else { dark }
 }
 
 test "any square notch or tab past the 1% is refused, however far it goes" (seed: u32) {

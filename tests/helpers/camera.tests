@@ -4,6 +4,7 @@
 import random
 import /src/geometry { Corners, Point }
 import /src/image { Image, Photo }
+import ./colors { Rgb, concrete, umber }
 
 // Looks at a canvas whose middle is at the floor's origin. Lengths on the floor are in the canvas's
 // unit, and angles are in degrees.
@@ -62,8 +63,6 @@ pub fn Camera.corners(self) -> Corners {
   }
 }
 
-pub type Color = [u8; 3]
-
 // A photo in RGB.
 pub data Shot { pixels: List<u8>, width: i32, height: i32 }
 
@@ -79,16 +78,16 @@ pub fn Camera.is_on_canvas(self, u: F64, v: F64) -> Bool {
 
 // `color_at` gives the color of each place, on the canvas or off it. A pixel is the mean of four
 // samples, on a slanted grid so that they fall at four distances from an upright edge.
-pub fn Camera.shoot(self, color_at: fn(F64, F64) -> Color) -> Shot {
+pub fn Camera.shoot(self, color_at: fn(F64, F64) -> Rgb) -> Shot {
   @shoot_at([(0.125, 0.375), (0.375, 0.875), (0.625, 0.125), (0.875, 0.625)], color_at)
 }
 
 // Each pixel has the color at its center.
-pub fn Camera.shoot_centers(self, color_at: fn(F64, F64) -> Color) -> Shot {
+pub fn Camera.shoot_centers(self, color_at: fn(F64, F64) -> Rgb) -> Shot {
   @shoot_at([(0.5, 0.5)], color_at)
 }
 
-fn Camera.shoot_at(self, samples: [(F64, F64)], color_at: fn(F64, F64) -> Color) -> Shot {
+fn Camera.shoot_at(self, samples: [(F64, F64)], color_at: fn(F64, F64) -> Rgb) -> Shot {
   var pixels = List<u8>()
   for y in 0..Int(@height) {
     for x in 0..Int(@width) {
@@ -105,16 +104,13 @@ fn Camera.shoot_at(self, samples: [(F64, F64)], color_at: fn(F64, F64) -> Color)
   Shot { pixels, width: @width, height: @height }
 }
 
-pub const concrete: Color = [150, 150, 145]
-pub const ground: Color = [70, 35, 20]
-
-// Rows of white dots on a dark ground, which come right up to the canvas's edges.
-pub fn dots(u: F64, v: F64) -> Color {
+// Rows of white dots on an umber ground, which come right up to the canvas's edges.
+pub fn dots(u: F64, v: F64) -> Rgb {
   (dx, dy) = ((u + 1.0).floor_mod(7.0) - 3.5, (v - 1.0).floor_mod(6.0) - 3.0)
-  if dx * dx + dy * dy < 4.0 { [250, 245, 235] } else { ground }
+  if dx * dx + dy * dy < 4.0 { [250, 245, 235] } else { umber }
 }
 
-pub fn Camera.shoot_on_concrete(self, painting: fn(F64, F64) -> Color) -> Shot {
+pub fn Camera.shoot_on_concrete(self, painting: fn(F64, F64) -> Rgb) -> Shot {
   @shoot((u, v) => if @is_on_canvas(u, v) { painting(u, v) } else { concrete })
 }
 

@@ -3,17 +3,16 @@
 import random
 import /src/geometry { Corners, Point }
 import /src/sizing { Canvas }
-import ./camera { Camera, Color, Shot }
-import ./hand_cut { floor }
-import ./requests { Request, corners_at, cream, ground, overhead }
+import ./camera { Camera, Shot }
+import ./colors { Rgb, cream, dark, floor, red }
+import ./requests { Request, corners_at, true_corners }
 
-pub const red: Color = [190, 85, 45]
-pub const rough = corners_at([(312, 141), (1489, 158), (1509, 1062), (292, 1040)])
+pub const rough_corners = corners_at([(312, 141), (1489, 158), (1509, 1062), (292, 1040)])
 
-// Returns how many pixels inside the `overhead` corners a pixel is. It's negative on the floor.
+// Returns how many pixels inside `true_corners` a pixel is. It's negative on the floor.
 pub fn inset_at(x: Int, y: Int) -> Int { min(min(x - 300, 1499 - x), min(y - 150, 1049 - y)) }
 
-pub fn overhead_shot(color_at: fn(Int, Int) -> Color) -> Shot {
+pub fn overhead_shot(color_at: fn(Int, Int) -> Rgb) -> Shot {
   var pixels = List<u8>()
   for y in 0..1200 {
     for x in 0..1800 { pixels.extend(color_at(x, y)) }
@@ -23,7 +22,7 @@ pub fn overhead_shot(color_at: fn(Int, Int) -> Color) -> Shot {
 }
 
 // The canvas has cream dots right up to its edges.
-pub fn dotted_shot(between_dots: Color) -> Shot {
+pub fn dotted_shot(between_dots: Rgb) -> Shot {
   overhead_shot((x, y) => {
     (across, down) = (F64(x % 10) - 4.5, F64(y % 10) - 4.5)
     if inset_at(x, y) < 0 { return floor }
@@ -44,21 +43,12 @@ fn worst_distance(found: Corners, truth: Corners) -> F64 {
 // the output untouched.
 pub fn overhead_error(shot: Shot, corners: Corners, search_radius: F64 = 30.0) -> F64 {
   view = Request { corners, long_side: 1000, search_radius }.view(shot.photo())
-  worst_distance(view.report.outline.corners, overhead)
+  worst_distance(view.report.outline.corners, true_corners)
 }
 
 pub fn is_right_from_both(shot: Shot, tolerance: F64 = 2.0) -> Bool {
-  overhead_error(shot, overhead) <= tolerance and overhead_error(shot, rough) <= tolerance
-}
-
-// Multiplies each channel by `light`, and adds `levels`.
-pub fn shaded(color: Color, light: F64, levels: F64 = 0.0) -> Color {
-  var changed = color
-  for edit value in changed {
-    value = u8((F64(value) * light + levels).round().to_int_clamped(0, 255))
-  }
-
-  changed
+  overhead_error(shot, true_corners) <= tolerance
+    and overhead_error(shot, rough_corners) <= tolerance
 }
 
 pub fn between(edit rng: random.Rng, low: F64, high: F64) -> F64 {
@@ -88,10 +78,10 @@ pub fn any_camera(edit rng: random.Rng) -> Camera {
 pub fn inset_of(u: F64, v: F64) -> F64 { min(min(u, 600.0 - u), min(v, 400.0 - v)) }
 
 // Dots of one color cover the ground, right up to any border.
-pub data Painting { ground: Color, dots: Color, border: Color = cream, border_width: F64 = 0.0 }
+pub data Painting { ground: Rgb, dots: Rgb, border: Rgb = cream, border_width: F64 = 0.0 }
 
 // Returns none for a place on the floor. The dots are 7 across and 10 apart, and edges cut them.
-pub fn Painting.color_at(self, u: F64, v: F64) -> Color? {
+pub fn Painting.color_at(self, u: F64, v: F64) -> Rgb? {
   inset = inset_of(u, v)
   if inset < 0.0 { return none }
   if inset < @border_width { return @border }
@@ -101,7 +91,7 @@ pub fn Painting.color_at(self, u: F64, v: F64) -> Color? {
 
 // It's plain or dotted, with or without a cream border.
 pub fn any_painting(edit rng: random.Rng) -> Painting {
-  own_ground = rng.choice([ground, red]) else never
+  own_ground = rng.choice([dark, red]) else never
   Painting {
     ground: own_ground,
     dots: rng.choice([own_ground, cream]) else never,

@@ -5,7 +5,8 @@ import math { tau }
 import /src/geometry { Point }
 import /src/outline { Outline }
 import /src/refusal { Side }
-import ./camera { Camera, Color }
+import ./camera { Camera }
+import ./colors { Rgb, cream, dark, floor }
 
 // How one side wanders. Lengths are in the canvas's unit, and `phase` is in turns. With `bump_at`,
 // the side is straight but for one crest that's centered there, which is a dent if it's negative.
@@ -37,21 +38,16 @@ pub fn HandCut.inset(self, u: F64, v: F64) -> F64 {
   min(@inset_from(across, u, v), @inset_from(down, u, v))
 }
 
-pub const floor: Color = [140, 135, 125]
-pub const dark: Color = [28, 22, 20]
-pub const white: Color = [245, 240, 225]
-pub const stone: Color = [70, 60, 55]
-
-// A dark ground, with a white border that follows the edges.
-pub fn HandCut.bordered(self, u: F64, v: F64) -> Color {
+// A dark ground, with a cream border that follows the edges.
+pub fn HandCut.bordered(self, u: F64, v: F64) -> Rgb {
   inset = @inset(u, v)
-  if inset < 0.0 { floor } else if inset < 12.0 { white } else { dark }
+  if inset < 0.0 { floor } else if inset < 12.0 { cream } else { dark }
 }
 
-// A dark ground, with white dots right up to the edges.
-pub fn HandCut.dotted(self, u: F64, v: F64) -> Color {
+// A dark ground, with cream dots right up to the edges.
+pub fn HandCut.dotted(self, u: F64, v: F64) -> Rgb {
   (dx, dy) = (u.floor_mod(10.0) - 5.0, v.floor_mod(10.0) - 5.0)
-  if @inset(u, v) < 0.0 { floor } else if dx * dx + dy * dy < 9.0 { white } else { dark }
+  if @inset(u, v) < 0.0 { floor } else if dx * dx + dy * dy < 9.0 { cream } else { dark }
 }
 
 // How far a view's edge is from the canvas's: at most, in the canvas's unit and in the photo's

@@ -5,8 +5,8 @@ import /squareup { Options, Report, bleed_view_size, largest_size, square_up }
 import /src/geometry { Corners, Point }
 import /src/image { Photo }
 import /src/sizing { Canvas, Part, ViewSize }
-import ./camera { Color, Shot }
-import ./hand_cut { floor }
+import ./camera { Shot }
+import ./colors { cream, dark, floor }
 
 pub fn corners_at(places: [(Int, Int); 4]) -> Corners {
   points = places.map(((x, y)) => Point { x: F64(x), y: F64(y) })
@@ -18,10 +18,10 @@ pub fn part_at(left: i32, top: i32, width: i32, height: i32) -> Part {
   Part { left, top, width, height }
 }
 
-pub const overhead = corners_at([(300, 150), (1500, 150), (1500, 1050), (300, 1050)])
+pub const true_corners = corners_at([(300, 150), (1500, 150), (1500, 1050), (300, 1050)])
 
 pub data Request {
-  corners: Corners = overhead,
+  corners: Corners = true_corners,
   canvas: Canvas = Canvas { width: 1200, height: 900 },
   part: Part? = none,
   long_side: i32,
@@ -31,7 +31,7 @@ pub data Request {
   bleed: i32 = 0,
 }
 
-pub const tilted = Request {
+pub const tilted_request = Request {
   corners: corners_at([(620, 200), (1200, 230), (1700, 1000), (100, 1040)]),
   long_side: 400,
   bowing: 0.08,
@@ -93,16 +93,13 @@ pub fn random_shot() -> Shot {
   Shot { pixels: rng.bytes(1800 * 1200 * 3), width: 1800, height: 1200 }
 }
 
-pub const cream: Color = [245, 240, 225]
-pub const ground: Color = [28, 22, 20]
-
-// The canvas lies at the `overhead` corners, and has a cream margin of 20 pixels.
+// The canvas lies at `true_corners`, and has a cream margin of 20 pixels.
 pub fn margin_shot() -> Shot {
   var pixels = List<u8>()
   for y in 0..1200 {
     for x in 0..1800 {
       inset = min(min(x - 300, 1499 - x), min(y - 150, 1049 - y))
-      pixels.extend(if inset < 0 { floor } else if inset < 20 { cream } else { ground })
+      pixels.extend(if inset < 0 { floor } else if inset < 20 { cream } else { dark })
     }
   }
 

@@ -1,9 +1,9 @@
 // Round drips of paint on a floor, for tests. They fall anywhere, so some touch or overlap.
 
 import random
-import ./camera { Color }
+import ./colors { Rgb }
 
-data Drip { u: F64, v: F64, radius: F64, color: Color }
+data Drip { u: F64, v: F64, radius: F64, color: Rgb }
 
 // The drips cover a square of cells, with the canvas's top left corner well inside it.
 const cell_size = 20.0
@@ -18,7 +18,7 @@ fn cell_at(position: F64) -> Int {
 }
 
 // The drips are from 2 to 10 mm across.
-pub fn Spatter.new(seed: Int, per_square_meter: Int, colors: [Color]) -> Spatter {
+pub fn Spatter.new(seed: Int, per_square_meter: Int, colors: [Rgb]) -> Spatter {
   var rng = random.new(seed), cells = List.filled(cells_across * cells_across, List<Drip>())
   side = cell_size * F64(cells_across)
   for _ in 0..(F64(per_square_meter) * side * side / 1e6).to_int_clamped(0, 1_000_000) {
@@ -39,7 +39,7 @@ pub fn Spatter.new(seed: Int, per_square_meter: Int, colors: [Color]) -> Spatter
   Spatter { cells }
 }
 
-pub fn Spatter.color_at(self, u: F64, v: F64) -> Color? {
+pub fn Spatter.color_at(self, u: F64, v: F64) -> Rgb? {
   for drip in @cells[cell_at(v) * cells_across + cell_at(u)] {
     (across, down) = (u - drip.u, v - drip.v)
     if across * across + down * down < drip.radius * drip.radius { return drip.color }
