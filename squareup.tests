@@ -1,6 +1,8 @@
 import random
 import ./tests/helpers/camera { Camera, Shot, dots }
+import ./tests/helpers/chance { Poses, any_camera, roughened }
 import ./tests/helpers/colors { Rgb, concrete, umber }
+import ./tests/helpers/corners { corners_of, worst_distance }
 
 const canvas = Canvas { width: 1600, height: 1200 }
 const options = Options { long_side: 80, max_enlargement: 1.0, search_radius: 8.0 }
@@ -27,14 +29,9 @@ fn blank_view() -> List<u8> { List.filled(80 * 60 * 3, u8(7)) }
 
 const tilted = Camera { zoom: 0.9, tilt: 20.0, spin: 8.0 }
 
-// Moves each corner by up to `error` pixels each way.
-fn roughly(corners: Corners, seed: Int, error: F64 = 5.0) -> Corners {
-  var rng = random.new(seed), moved = corners.in_order()
-  for edit corner in moved {
-    corner += (Point { x: rng.float(), y: rng.float() } - 0.5) * 2.0 * error
-  }
-
-  Corners { top_left: moved[0], top_right: moved[1], bottom_right: moved[2], bottom_left: moved[3] }
+fn rough_corners_of(camera: Camera, seed: Int = 1) -> Corners {
+  var rng = random.new(seed)
+  roughened(edit rng, camera.corners(), 5.0)
 }
 
 // Returns why a shot is refused, having checked that the output is untouched.
@@ -55,7 +52,7 @@ fn refusal_of(
 
 test "the painting comes out upright and unmirrored, however it lay on the floor" {
   camera = Camera { zoom: 0.8, tilt: 20.0, spin: each(0.0, 90.0, 160.0, 300.0), bowing: 0.1 }
-  rough = roughly(camera.corners(), 1)
+  rough = rough_corners_of(camera)
   var view = blank_view()
   report = square_up(shoot_quarters(camera).photo(), rough, canvas, options, edit view)
   expect report.size == ViewSize { width: 80, height: 60 }
@@ -99,33 +96,25 @@ test "a shot at exactly the allowed enlargement is accepted" {
   expect refusal_of(shoot_quarters(tilted).photo(), corners, asked: exact) is none
 }
 
-fn any_camera(seed: Int) -> Camera {
+fn camera_for(seed: Int) -> Camera {
   var rng = random.new(seed)
-  Camera {
-    width: 300,
-    height: 260,
-    zoom: 1.0 + 0.05 * rng.float(),
-    tilt: 20.0 * rng.float(),
-    spin: 360.0 * rng.float(),
-    bowing: 0.3 * rng.float() - 0.1,
-  }
+  level = Camera { width: 300, height: 260, zoom: 1.0 + 0.05 * rng.float() }
+  any_camera(edit rng, level, Poses.at_any_spin(max_tilt: 20.0, bowing: (-0.1, 0.2)))
 }
 
 // Squares up a noisy shot from rough corners, and returns the report and a 160 by 120 view.
 fn square_up_any(seed: Int, painting: fn(F64, F64) -> Rgb) -> (Report, List<u8>) {
-  camera = any_camera(seed)
+  camera = camera_for(seed)
   var shot = camera.shoot_on_concrete(painting)
   shot.add_noise(seed, 6)
   var view = List.filled(160 * 120 * 3, u8(0))
   asked = Options { ..options, long_side: 160, max_enlargement: 1.5 }
-  report = square_up(shot.photo(), roughly(camera.corners(), seed), canvas, asked, edit view)
+  report = square_up(shot.photo(), rough_corners_of(camera, seed), canvas, asked, edit view)
   (report, view)
 }
 
 fn has_corners_of(report: Report, camera: Camera, tolerance: F64) -> Bool {
-  every index, corner in report.outline.corners.in_order() {
-    (corner - camera.corners().in_order()[index]).length() < tolerance
-  }
+  worst_distance(report.outline.corners, camera.corners()) < tolerance
 }
 
 test "every dot comes out in its place, from rough corners and any camera" (seed: u32) {
@@ -133,8 +122,8 @@ test "every dot comes out in its place, from rough corners and any camera" (seed
     if 6.0 < u < 153.0 and 7.0 < v < 115.0 { dots(u, v) } else { umber }
   })
 
-  expect report.outline.bowing.is_near(any_camera(seed).bowing, 0.03)
-  expect has_corners_of(report, any_camera(seed), 0.5)
+  expect report.outline.bowing.is_near(camera_for(seed).bowing, 0.03)
+  expect has_corners_of(report, camera_for(seed), 0.5)
 
   // Each dot is white at its center, and the ground is dark between four of them.
   for y in 9..115 by 6 {
@@ -147,12 +136,12 @@ test "every dot comes out in its place, from rough corners and any camera" (seed
 
 // A dot that's less than a pixel from an edge blends with it, which costs some accuracy.
 test "dots that touch the edges leave the corners within a pixel and a half" (seed: u32) {
-  expect has_corners_of(square_up_any(seed, dots).0, any_camera(seed), 1.5)
+  expect has_corners_of(square_up_any(seed, dots).0, camera_for(seed), 1.5)
 }
 
 test "an arc that wanders between an edge and its dots doesn't win over the edge" {
   seed = each(1, 22, 23, 147, 223)
-  expect has_corners_of(square_up_any(seed, dots).0, any_camera(seed), 1.0)
+  expect has_corners_of(square_up_any(seed, dots).0, camera_for(seed), 1.0)
 }
 
 test "edges are found in gray, and whatever a fourth channel holds" {
@@ -166,14 +155,14 @@ test "edges are found in gray, and whatever a fourth channel holds" {
 
   photo = Photo { ..shot.photo(), pixels, stride: i32(240 * channels), channels: i32(channels) }
   var view = List.filled(80 * 60 * channels, u8(0))
-  report = square_up(photo, roughly(tilted.corners(), 1), canvas, options, edit view)
+  report = square_up(photo, rough_corners_of(tilted), canvas, options, edit view)
   expect has_corners_of(report, tilted, 0.5)
 }
 
 test "a canvas that nearly fills the frame is found" {
   camera = Camera { zoom: 1.4, width: 240, height: 184 }
   var view = blank_view()
-  rough = roughly(camera.corners(), 1)
+  rough = rough_corners_of(camera)
   report = square_up(camera.shoot_on_concrete(dots).photo(), rough, canvas, options, edit view)
   expect has_corners_of(report, camera, 1.5)
 }
@@ -284,7 +273,7 @@ test "a radius that covers the whole photo still finds the canvas" {
   shot = shoot_quarters(tilted)
   var view = blank_view()
   asked = Options { ..options, search_radius: each(60.0, 1e300) }
-  _ = square_up(shot.photo(), roughly(tilted.corners(), 1), canvas, asked, edit view)
+  _ = square_up(shot.photo(), rough_corners_of(tilted), canvas, asked, edit view)
   expect shows_quarters(view)
 }
 
@@ -305,12 +294,11 @@ test "any corners on any blocks of color give a view or a refusal, and never a p
 
     // The outline is sometimes squeezed onto a diagonal, until it's almost a line.
     squeeze = rng.choice([1.0, 1.0, 1e-3, 1e-9, 1e-15]) else never
-    [a, b, c, d] = [(0.0, 0.0), (0.5, 0.0), (0.5, 0.5), (0.0, 0.5)].map(((left, top)) => {
+    corners = corners_of([(0.0, 0.0), (0.5, 0.0), (0.5, 0.5), (0.0, 0.5)].map(((left, top)) => {
       (x, y) = (left + rng.float() / 2.0, top + rng.float() / 2.0)
       Point { x: x * F64(width), y: (x + (y - x) * squeeze) * F64(height) }
-    }) else never
+    }))
 
-    corners = Corners { top_left: a, top_right: b, bottom_right: c, bottom_left: d }
     search_radius = rng.choice([0.0, 0.0, 1e-9, 3.0, F64.max_value()]) else never
     bowing: F64? = if rng.below(2) == 0 { none } else { 0.5 * rng.float() - 0.25 }
     asked = Options { long_side: 8, max_enlargement: F64.max_value(), search_radius, bowing }

@@ -1,7 +1,4 @@
-fn corners_of(points: [Point; 4]) -> Corners {
-  [top_left, top_right, bottom_right, bottom_left] = points
-  Corners { top_left, top_right, bottom_right, bottom_left }
-}
+import /tests/helpers/corners { corners_of }
 
 fn rectangle(width: F64, height: F64) -> Corners {
   corners_of([

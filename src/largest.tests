@@ -1,6 +1,7 @@
 import random
 import ./sizing { Canvas, Part }
 import /tests/helpers/camera { Camera }
+import /tests/helpers/chance { Poses, any_camera }
 
 fn search_of(camera: Camera, part: Part, bleed: i32 = 0) -> Search {
   Search {
@@ -43,13 +44,8 @@ test "a worst pixel that falls between a glance's lines is found" {
 
 test "the size that's found has enough detail, and the next hasn't" (seed: u32) {
   var rng = random.new(seed)
-  camera = Camera {
-    zoom: 0.8,
-    tilt: 30.0 * rng.float(),
-    spin: 360.0 * rng.float(),
-    bowing: 0.5 * rng.float() - 0.25,
-  }
-
+  poses = Poses.at_any_spin(max_tilt: 30.0, bowing: (-0.25, 0.25))
+  camera = any_camera(edit rng, Camera { zoom: 0.8 }, poses)
   (width, height) = (i32(rng.between(1, 100)), i32(rng.between(1, 100)))
   search = search_of(camera, Part { left: 30, top: 10, width, height })
   found = search.long_side(65_535)

@@ -1,4 +1,5 @@
 import /tests/helpers/camera { Camera }
+import /tests/helpers/corners { worst_distance }
 
 // `wave` moves the top edge's points up and down in turn, by that many of the canvas's units.
 fn edges_seen_by(camera: Camera, wave: F64 = 0.0) -> Edges {
@@ -24,9 +25,7 @@ test "the bowing and the corners come back from points on the edges" {
   outline = Outline.fit(edges_seen_by(camera), camera.width, camera.height)
   expect outline.bowing.is_near(camera.bowing, 1e-6)
   expect outline.misfit < 1e-4
-  for index, corner in outline.corners.in_order() {
-    expect (corner - camera.corners().in_order()[index]).length() < 1e-4
-  }
+  expect worst_distance(outline.corners, camera.corners()) < 1e-4
 }
 
 test "a wavy edge shows in the misfit, and isn't taken for bowing" {

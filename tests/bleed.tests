@@ -4,9 +4,11 @@ import random
 import /squareup { Options, bleed_view_size, square_up }
 import /src/sizing { Canvas, ViewSize }
 import ./helpers/camera { Camera, Shot }
+import ./helpers/chance { Poses, any_camera }
 import ./helpers/colors { cream, dark }
+import ./helpers/corners { corners_at }
 import ./helpers/requests {
-  Request, View, bowed_out, corners_at, margin_shot, part_at, random_shot, tilted_request,
+  Request, View, bowed_out, margin_shot, part_at, random_shot, tilted_request,
 }
 
 // Returns the pixels that are left when `rings` of them are cut off each side.
@@ -130,13 +132,8 @@ test "a bleed has to be in the photo, and have enough detail, as the part does" 
 
 test "any bleed, from any camera, leaves the part as it is with none" (seed: u32) {
   var rng = random.new(seed)
-  camera = Camera {
-    width: 260,
-    height: 260,
-    tilt: 25.0 * rng.float(),
-    spin: 360.0 * rng.float(),
-    bowing: 0.35 * rng.float() - 0.1,
-  }
+  poses = Poses.at_any_spin(max_tilt: 25.0, bowing: (-0.1, 0.25))
+  camera = any_camera(edit rng, Camera { width: 260, height: 260 }, poses)
 
   // A pixel is under 20 units, so 2 of them fit in the 40 that are left on each side.
   shot = Shot { pixels: rng.bytes(260 * 260 * 3), width: 260, height: 260 }

@@ -7,6 +7,7 @@ import /src/geometry { Corners, Point }
 import /src/refusal { Side }
 import /src/sizing { Canvas }
 import ./helpers/camera { Camera, Shot }
+import ./helpers/chance { any_camera, between, roughened }
 import ./helpers/colors { Rgb, cream, dark, floor }
 import ./helpers/hand_cut { HandCut, Wave }
 import ./helpers/spatter { Spatter }
@@ -64,24 +65,19 @@ test "a plain patch of the floor's color at the edge is a notch" {
   }
 }
 
-fn between(edit rng: random.Rng, low: F64, high: F64) -> F64 { low + (high - low) * rng.float() }
-
 // A straight canvas of 900 by 600 mm with dots `size` across and `pitch` apart, through any camera.
 data Scene { cut: HandCut, size: F64, pitch: F64, spatter: Spatter, is_spattered: Bool }
 
 // A spattered floor has 1,000 drips to the square meter, so dots have to be closer to stand out.
 fn Scene.new(edit rng: random.Rng) -> Scene {
-  camera = Camera {
+  camera = any_camera(edit rng, Camera {
     width: 920,
     height: 700,
     zoom: 0.8,
     distance: 2500.0,
-    tilt: between(edit rng, 0.0, 15.0),
-    spin: between(edit rng, -5.0, 5.0) + 180.0 * F64(rng.below(2)),
-    bowing: between(edit rng, -0.05, 0.12),
     canvas_width: 900.0,
     canvas_height: 600.0,
-  }
+  })
 
   is_spattered = rng.below(2) == 0
   pitch = rng.choice(if is_spattered { [7.5, 10.0, 10.0] } else { [10.0, 15.0, 20.0] }) else never
@@ -107,13 +103,7 @@ fn Scene.gap(self, edit rng: random.Rng, has_dots: fn(F64, F64) -> Bool) -> F64 
   })
 
   shot.add_noise(rng.below(1000), 4)
-  var moved = @cut.camera.corners().in_order()
-  for edit corner in moved {
-    corner += Point { x: between(edit rng, -8.0, 8.0), y: between(edit rng, -8.0, 8.0) }
-  }
-
-  [top_left, top_right, bottom_right, bottom_left] = moved
-  corners = Corners { top_left, top_right, bottom_right, bottom_left }
+  corners = roughened(edit rng, @cut.camera.corners())
   canvas = Canvas { width: 900, height: 600 }
   options = Options { long_side: 9, max_enlargement: 1.0, search_radius: 25.0 }
   var view = List.filled(9 * 6 * 3, u8(7))

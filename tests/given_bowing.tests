@@ -8,6 +8,7 @@ import /src/lens { Lens }
 import /src/mapping { Mapping }
 import /src/sizing { Canvas, ViewSize }
 import ./helpers/camera { Camera }
+import ./helpers/chance { Poses, any_camera, between }
 import ./helpers/colors { Rgb, cream, dark, floor }
 
 // One pixel to the millimeter. A perfect lens has the canvas from (150, 450) to (1650, 750).
@@ -88,23 +89,19 @@ test "the strongest bowings are accepted" {
   expect report.outline.bowing == bowing
 }
 
-fn between(edit rng: random.Rng, low: F64, high: F64) -> F64 { low + (high - low) * rng.float() }
-
 fn check_narrow_canvas(seed: Int) {
   var rng = random.new(seed)
   depth = i32(rng.between(150, 450))
-  camera = Camera {
+  level = Camera {
     width: 720,
     height: 360,
     zoom: 0.4,
     distance: 2500.0,
-    tilt: between(edit rng, 0.0, 15.0),
-    spin: between(edit rng, -5.0, 5.0),
-    bowing: between(edit rng, -0.1, 0.25),
     canvas_width: 1500.0,
     canvas_height: F64(depth),
   }
 
+  camera = any_camera(edit rng, level, Poses { ways: 1, bowing: (-0.1, 0.25) })
   height = between(edit rng, -12.0, 12.0)
   shot = camera.shoot((u, v) => bulging(camera, height, u, v))
   search_radius = rng.choice([0.0, 15.0]) else never

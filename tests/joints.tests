@@ -2,9 +2,10 @@
 
 import random
 import ./helpers/camera { Shot }
+import ./helpers/chance { between }
 import ./helpers/colors { Rgb, cream, dark, floor, shaded }
 import ./helpers/crops {
-  any_camera, any_painting, between, error_of, inset_at, is_right_from_both, overhead_error,
+  any_close_camera, any_painting, error_of, inset_at, is_right_from_both, overhead_error,
   overhead_shot,
 }
 import ./helpers/requests { true_corners }
@@ -56,7 +57,7 @@ test "the edges of three paintings in a row aren't one joint" {
 // 25 mm outside the middle of a side, and the boards are too wide for another to touch the canvas.
 fn check_boards(seed: Int) {
   var rng = random.new(seed)
-  (camera, painting) = (any_camera(edit rng), any_painting(edit rng))
+  (camera, painting) = (any_close_camera(edit rng), any_painting(edit rng))
   (distance, slant) = (between(edit rng, 8.0, 25.0), between(edit rng, -0.01, 0.01))
   (width, light) = (between(edit rng, 2.0, 5.0), between(edit rng, 0.3, 0.8))
   (shade, is_across) = (between(edit rng, 0.0, 8.0), rng.below(2) == 0)

@@ -3,7 +3,7 @@
 import random
 import ./helpers/colors { cream, dark, floor, ochre, red, shaded }
 import ./helpers/crops {
-  Painting, any_camera, any_painting, dotted_shot, error_of, inset_at, is_right_from_both,
+  Painting, any_close_camera, any_painting, dotted_shot, error_of, inset_at, is_right_from_both,
   overhead_shot,
 }
 import ./helpers/jpeg { saved_as_jpeg }
@@ -25,7 +25,7 @@ test "a border that's as faint as a JPEG's marks is kept, before and after it's 
 
 fn check_jpeg(seed: Int, quality: Int) {
   var rng = random.new(seed)
-  camera = any_camera(edit rng)
+  camera = any_close_camera(edit rng)
   painting = Painting { ..any_painting(edit rng), dots: rng.choice([cream, ochre]) else never }
 
   var shot = camera.shoot((u, v) => painting.color_at(u, v) else floor)

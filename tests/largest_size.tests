@@ -7,9 +7,9 @@ import /src/refusal { Refusal }
 import /src/sizing { Part, ViewSize }
 import ./helpers/camera { Shot }
 import ./helpers/colors { floor }
+import ./helpers/corners { corners_at }
 import ./helpers/requests {
-  Request, bad_parts, bowed_out, corners_at, far_part, margin_shot, near_part, part_at,
-  tilted_request,
+  Request, bad_parts, bowed_out, far_part, margin_shot, near_part, part_at, tilted_request,
 }
 
 fn bare_floor(width: i32 = 1800, height: i32 = 1200) -> Shot {

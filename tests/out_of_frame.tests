@@ -7,7 +7,9 @@ import /src/geometry { Corners, Point }
 import /src/outline { Outline }
 import /src/sizing { Canvas }
 import ./helpers/camera { Camera, Shot }
+import ./helpers/chance { roughened }
 import ./helpers/colors { Rgb, cream, dark, floor, red }
+import ./helpers/corners { corners_of, kept_inside, worst_distance }
 import ./helpers/spatter { Spatter }
 
 // A canvas of 1200 by 900 with a border 20 wide, which is cream apart from the top.
@@ -22,10 +24,8 @@ fn shoot_at(width: i32, height: i32, origin: Point, top: Rgb) -> Shot {
   camera.shoot_centers((x, y) => bordered(x - origin.x, y - origin.y, top))
 }
 
-fn corners_at(origin: Point, offsets: [(F64, F64); 4]) -> Corners {
-  [top_left, top_right, bottom_right, bottom_left] =
-    offsets.map(((x, y)) => origin + Point { x, y }) else never
-  Corners { top_left, top_right, bottom_right, bottom_left }
+fn corners_from(origin: Point, offsets: [(F64, F64); 4]) -> Corners {
+  corners_of(offsets.map(((x, y)) => origin + Point { x, y }))
 }
 
 const exact = [(0.0, 0.0), (1200.0, 0.0), (1200.0, 900.0), (0.0, 900.0)]
@@ -44,17 +44,11 @@ fn squared_up(shot: Shot, corners: Corners, search_radius: F64 = 30.0) -> (Outli
   (report.outline, view)
 }
 
-fn has_corners(outline: Outline, truth: Corners, tolerance: F64) -> Bool {
-  every at, corner in outline.corners.in_order() {
-    (corner - truth.in_order()[at]).length() <= tolerance
-  }
-}
-
 test "a border of its own color that runs out of the frame is refused" {
   origin = Point { x: 300.0, y: 0.0 }
   shot = shoot_at(1800, 1200, origin, red)
   for offsets in [exact, rough] {
-    expect squared_up(shot, corners_at(origin, offsets)) fails :edge_not_found(:top)
+    expect squared_up(shot, corners_from(origin, offsets)) fails :edge_not_found(:top)
   }
 }
 
@@ -62,8 +56,8 @@ test "the same border is kept with 15 pixels of floor" {
   origin = Point { x: 300.0, y: 15.0 }
   shot = shoot_at(1800, 1200, origin, red)
   for offsets in [exact, rough] {
-    (outline, _) = squared_up(shot, corners_at(origin, offsets))
-    expect has_corners(outline, corners_at(origin, exact), 0.5)
+    (outline, _) = squared_up(shot, corners_from(origin, offsets))
+    expect worst_distance(outline.corners, corners_from(origin, exact)) <= 0.5
     expect outline.bowing.abs() < 0.001
   }
 }
@@ -79,18 +73,16 @@ test "a border that slants out of the frame isn't taken for a shadow where it bl
 
   shot.blur(1.7)
   offsets = [(0.0, 0.0), (1200.0, room), (1200.0, room + 900.0), (0.0, 881.0)]
-  corners = corners_at(Point { x: 100.0, y: 0.0 }, offsets)
+  corners = corners_from(Point { x: 100.0, y: 0.0 }, offsets)
   expect squared_up(shot, corners) fails :edge_not_found(:top)
 }
 
 test "a photo with no floor at all is refused, unless the radius is 0" {
   origin = Point { x: 0.0, y: 0.0 }
   shot = shoot_at(1200, 900, origin, cream)
-  expect squared_up(shot, corners_at(origin, exact), 0.0).1 == shot.pixels
-  expect squared_up(shot, corners_at(origin, exact)) fails :edge_not_found(_)
+  expect squared_up(shot, corners_from(origin, exact), 0.0).1 == shot.pixels
+  expect squared_up(shot, corners_from(origin, exact)) fails :edge_not_found(_)
 }
-
-fn between(edit rng: random.Rng, low: F64, high: F64) -> F64 { low + (high - low) * rng.float() }
 
 // How one side's border is painted. `dots` are on a ground of the floor's color.
 type Pattern = plain(Rgb) | bands | dots
@@ -137,32 +129,24 @@ fn Layout.error(self, edit rng: random.Rng, outward: F64 = 0.0) -> F64 {
     if insets[side] >= 20.0 { return dark }
     if insets[side] >= 0.0 { return @patterns[side].color(u, v) }
     light = if 0.0 <= u <= 600.0 and v < 0.0 { 1.0 - @shadow * (v / 8.0).exp() } else { 1.0 }
-    var shaded = floor
-    for edit value in shaded { value = u8((F64(value) * light).to_int_clamped(0, 255)) }
-    spatter.color_at(u, v) else shaded
+    var lit = floor
+    for edit value in lit { value = u8((F64(value) * light).to_int_clamped(0, 255)) }
+    spatter.color_at(u, v) else lit
   })
 
   shot.add_noise(rng.below(1000), 4)
   origin = Point { x: F64(left), y: F64(top) }
-  truth = corners_at(origin, [(0.0, 0.0), (600.0, 0.0), (600.0, 400.0), (0.0, 400.0)])
-  var moved = truth.in_order()
-  for edit corner in moved {
+  truth = corners_from(origin, [(0.0, 0.0), (600.0, 0.0), (600.0, 400.0), (0.0, 400.0)])
+  aimed = truth.in_order().map(corner => {
     (across, down) = ((corner.x - 300.0).clamp(-1.0, 1.0), (corner.y - 200.0).clamp(-1.0, 1.0))
-    corner.x = (corner.x + across * outward + between(edit rng, -8.0, 8.0)).clamp(0.0, F64(width))
-    corner.y = (corner.y + down * outward + between(edit rng, -8.0, 8.0)).clamp(0.0, F64(height))
-  }
+    corner + Point { x: across, y: down } * outward
+  })
 
-  [top_left, top_right, bottom_right, bottom_left] = moved
-  corners = Corners { top_left, top_right, bottom_right, bottom_left }
+  corners = kept_inside(roughened(edit rng, corners_of(aimed)), shot)
   options = Options { long_side: 6, max_enlargement: 1.0, search_radius: 30.0 }
   var view = List.filled(6 * 4 * 3, u8(7))
   report = square_up(shot.photo(), corners, Canvas { width: 600, height: 400 }, options, edit view)
-  var worst = 0.0
-  for at, corner in report.outline.corners.in_order() {
-    worst = max(worst, (corner - truth.in_order()[at]).length())
-  }
-
-  worst
+  worst_distance(report.outline.corners, truth)
 }
 
 fn check_sides_without_floor(seed: Int) {

@@ -4,10 +4,12 @@ import random
 import /src/detail { Spot }
 import /src/sizing { Canvas, ViewSize }
 import ./helpers/camera { Camera, Shot }
+import ./helpers/chance { Poses, any_camera }
 import ./helpers/colors { concrete, cream, dark }
+import ./helpers/corners { corners_at }
 import ./helpers/requests {
-  Request, View, bad_parts, bowed_out, corners_at, far_part, margin_shot, near_part, part_at,
-  random_shot, tilted_request,
+  Request, View, bad_parts, bowed_out, far_part, margin_shot, near_part, part_at, random_shot,
+  tilted_request,
 }
 
 fn is_all_dark(view: View) -> Bool { view.pixels.chunks(3).all(pixel => pixel == dark) }
@@ -120,13 +122,8 @@ test "only the part and the rough corners have to be in the photo" {
 
 test "any part comes out upright and in its place, from any camera" (seed: u32) {
   var rng = random.new(seed)
-  camera = Camera {
-    width: 260,
-    height: 260,
-    tilt: 25.0 * rng.float(),
-    spin: 360.0 * rng.float(),
-    bowing: 0.35 * rng.float() - 0.1,
-  }
+  poses = Poses.at_any_spin(max_tilt: 25.0, bowing: (-0.1, 0.25))
+  camera = any_camera(edit rng, Camera { width: 260, height: 260 }, poses)
 
   // The part is painted in squares of 8 units, and the view has a pixel for each unit.
   (columns, rows) = (rng.between(1, 20), rng.between(1, 15))

@@ -1,11 +1,13 @@
 // Lines that are beyond the search radius, which is how staff keep them out.
 
 import random
+import ./helpers/chance { between }
 import ./helpers/colors { Rgb, cream, dark, floor, shaded }
+import ./helpers/corners { corners_at }
 import ./helpers/crops {
-  any_camera, any_painting, between, error_of, inset_at, inset_of, overhead_error, overhead_shot,
+  any_close_camera, any_painting, error_of, inset_at, inset_of, overhead_error, overhead_shot,
 }
-import ./helpers/requests { corners_at, true_corners }
+import ./helpers/requests { true_corners }
 
 const brown: Rgb = [90, 60, 45]
 
@@ -43,7 +45,7 @@ test "an edge a little beyond the radius is still found, where there are only do
 // A mat's rim or a thin line goes round the canvas, at least 4 pixels beyond the radius.
 fn error_with_rim(seed: Int, radius: F64) -> F64 {
   var rng = random.new(seed)
-  (camera, painting) = (any_camera(edit rng), any_painting(edit rng))
+  (camera, painting) = (any_close_camera(edit rng), any_painting(edit rng))
 
   // A millimeter can be as little as 0.85 of a pixel, on the far side of a tilted shot.
   scale = if camera.tilt == 0.0 { 1.0 } else { 0.85 }

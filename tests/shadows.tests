@@ -1,10 +1,10 @@
 // A shadow that fades away into the floor is floor, where a flat border of the same gray is paint.
 
 import random
+import ./helpers/chance { between }
 import ./helpers/colors { dark, floor, shaded }
 import ./helpers/crops {
-  any_camera, any_painting, between, error_of, inset_at, inset_of, is_right_from_both,
-  overhead_shot,
+  any_close_camera, any_painting, error_of, inset_at, inset_of, is_right_from_both, overhead_shot,
 }
 
 test "a shadow that fades evenly under the bottom side is left out" {
@@ -38,7 +38,7 @@ fn Fade.strength(self, share: F64) -> F64 {
 // The shadow falls on all four sides, or on just the right and the bottom.
 fn check_shadow(seed: Int) {
   var rng = random.new(seed)
-  (camera, painting) = (any_camera(edit rng), any_painting(edit rng))
+  (camera, painting) = (any_close_camera(edit rng), any_painting(edit rng))
   (width, depth) = (between(edit rng, 15.0, 60.0), between(edit rng, 0.1, 0.5))
   (fade, is_all_round) = (Fade.all[rng.below(3)], rng.below(2) == 0)
   var shot = camera.shoot((u, v) => {

@@ -3,10 +3,11 @@
 
 import random
 import ./helpers/camera { Shot }
+import ./helpers/chance { between }
 import ./helpers/colors { Rgb, cream, dark, floor, ochre, shaded }
 import ./helpers/crops {
-  any_camera, between, error_of, inset_at, inset_of, is_right_from_both, overhead_error,
-  overhead_shot, rough_corners,
+  any_close_camera, error_of, inset_at, inset_of, is_right_from_both, overhead_error, overhead_shot,
+  rough_corners,
 }
 import ./helpers/jpeg { saved_as_jpeg }
 import ./helpers/requests { true_corners }
@@ -70,7 +71,7 @@ test "dots that are too soft for their spacing are cropped at the canvas, or ref
 // Any border is 20 pixels wide.
 fn soft_error(seed: Int, least: F64, most: F64, border: Rgb? = none) -> F64 {
   var rng = random.new(seed)
-  (camera, pitch) = (any_camera(edit rng), between(edit rng, 10.0, 16.0))
+  (camera, pitch) = (any_close_camera(edit rng), between(edit rng, 10.0, 16.0))
   color = rng.choice([cream, ochre]) else never
   dots = Dots { color, pitch, radius: pitch * between(edit rng, 0.33, 0.4) }
   slant = between(edit rng, 0.0, 90.0).to_radians()

@@ -2,9 +2,9 @@
 
 import random
 import /squareup { Options, square_up }
-import /src/geometry { Corners, Point }
 import /src/sizing { Canvas }
 import ./helpers/camera { Camera }
+import ./helpers/chance { Poses, any_camera, between, roughened }
 import ./helpers/colors { Rgb, cream, dark, floor }
 import ./helpers/hand_cut { HandCut, Wave }
 import ./helpers/spatter { Spatter }
@@ -22,22 +22,18 @@ fn painting(cut: HandCut, margin: Rgb?, u: F64, v: F64) -> Rgb? {
   palette[((u / 70.0).floor() + 3.0 * (v / 50.0).floor()).floor_mod(4.0).to_int_clamped(0, 3)]
 }
 
-fn between(edit rng: random.Rng, low: F64, high: F64) -> F64 { low + (high - low) * rng.float() }
-
 // A 900 mm square through any camera, with from half a wave to eight on each side.
 fn any_cut(edit rng: random.Rng, wave_height: F64) -> HandCut {
-  camera = Camera {
+  level = Camera {
     width: 1000,
     height: 1000,
     zoom: 0.8,
     distance: 2500.0,
-    tilt: between(edit rng, 0.0, 15.0),
-    spin: between(edit rng, -5.0, 5.0) + 90.0 * F64(rng.below(4)),
-    bowing: between(edit rng, -0.05, 0.12),
     canvas_width: 900.0,
     canvas_height: 900.0,
   }
 
+  camera = any_camera(edit rng, level, Poses { ways: 4 })
   var waves = [Wave {}; 4]
   for edit wave in waves {
     length = 900.0 * 2.0.pow(between(edit rng, -3.0, 1.0))
@@ -62,13 +58,7 @@ fn gap_of(seed: Int, wave_height: F64, search_radius: F64 = 45.0) -> F64? {
 
   shot.add_noise(seed, 4)
 
-  var rough = cut.camera.corners().in_order()
-  for edit corner in rough {
-    corner += Point { x: between(edit rng, -8.0, 8.0), y: between(edit rng, -8.0, 8.0) }
-  }
-
-  [top_left, top_right, bottom_right, bottom_left] = rough
-  corners = Corners { top_left, top_right, bottom_right, bottom_left }
+  corners = roughened(edit rng, cut.camera.corners())
   canvas = Canvas { width: 900, height: 900 }
   options = Options { long_side: 10, max_enlargement: 1.0, search_radius }
   var view = List.filled(10 * 10 * 3, u8(7))

@@ -2,10 +2,11 @@
 
 import random
 import ./helpers/camera { Shot }
+import ./helpers/chance { between }
 import ./helpers/colors { Rgb, cream, dark, floor, shaded }
 import ./helpers/crops {
-  Painting, any_camera, any_painting, between, error_of, inset_at, is_right_from_both,
-  overhead_error, overhead_shot,
+  Painting, any_close_camera, any_painting, error_of, inset_at, is_right_from_both, overhead_error,
+  overhead_shot,
 }
 import ./helpers/requests { true_corners }
 
@@ -74,7 +75,8 @@ test "a faint, hard shadow that the speckle shows through isn't a border" {
 // The border is `contrast` times as far from the floor's usual color as the speckle ever is.
 fn error_with_border(seed: Int, contrast: F64) -> F64 {
   var rng = random.new(seed)
-  (camera, levels, size) = (any_camera(edit rng), rng.between(12, 30), between(edit rng, 2.0, 3.0))
+  (camera, levels, size) =
+    (any_close_camera(edit rng), rng.between(12, 30), between(edit rng, 2.0, 3.0))
   painting = Painting {
     ..any_painting(edit rng),
     border: shaded(floor, 1.0, contrast * F64(levels)),

@@ -4,6 +4,7 @@ import /src/geometry { Corners, Point }
 import /src/refusal { Side }
 import /src/sizing { Canvas }
 import ./helpers/camera { Camera, Shot }
+import ./helpers/chance { any_camera, between, roughened }
 import ./helpers/colors { cream, floor, stone }
 import ./helpers/hand_cut { HandCut, Wave }
 
@@ -196,20 +197,7 @@ test "a straight painted line isn't taken for a wavy edge that's outside it" {
   for report in reports_on(shot) { expect cut.gap(report.outline).pixels <= 8.0 }
 }
 
-fn between(edit rng: random.Rng, low: F64, high: F64) -> F64 { low + (high - low) * rng.float() }
-
-fn any_camera(edit rng: random.Rng) -> Camera {
-  Camera {
-    ..overhead,
-    width: 1080,
-    height: 840,
-    zoom: 0.65,
-    distance: 2500.0,
-    tilt: between(edit rng, 0.0, 15.0),
-    spin: between(edit rng, -5.0, 5.0) + 180.0 * F64(rng.below(2)),
-    bowing: between(edit rng, -0.05, 0.12),
-  }
-}
+const distant = Camera { ..overhead, width: 1080, height: 840, zoom: 0.65, distance: 2500.0 }
 
 fn length_of(side: Side) -> F64 {
   if side is :top | :bottom { 1200.0 } else { 900.0 }
@@ -232,13 +220,7 @@ fn check_any_shot(edit rng: random.Rng, cut: HandCut) {
     cut.camera.shoot((u, v) => if is_dotted { cut.dotted(u, v) } else { cut.bordered(u, v) })
   shot.add_noise(rng.below(1000), 4)
 
-  var rough = cut.camera.corners().in_order()
-  for edit corner in rough {
-    corner += Point { x: between(edit rng, -8.0, 8.0), y: between(edit rng, -8.0, 8.0) }
-  }
-
-  [top_left, top_right, bottom_right, bottom_left] = rough
-  corners = Corners { top_left, top_right, bottom_right, bottom_left }
+  corners = roughened(edit rng, cut.camera.corners())
   var view = List.filled(80 * 60 * 3, u8(7))
   report = square_up(shot.photo(), corners, canvas, Options { ..options, long_side: 80 }, edit view)
 
@@ -254,7 +236,7 @@ fn check_gentle_waves(seed: Int) {
     waves[index] = any_wave(edit rng, side, 0.006 * length_of(side) * min(1.0, 1.5 * rng.float()))
   }
 
-  check_any_shot(edit rng, HandCut { camera: any_camera(edit rng), waves })
+  check_any_shot(edit rng, HandCut { camera: any_camera(edit rng, distant), waves })
 }
 
 fn check_large_wave(seed: Int) {
@@ -265,7 +247,7 @@ fn check_large_wave(seed: Int) {
     waves[Int(side)].bump_at = length_of(side) * between(edit rng, 0.1, 0.9)
   }
 
-  check_any_shot(edit rng, HandCut { camera: any_camera(edit rng), waves }) catch reason {
+  check_any_shot(edit rng, HandCut { camera: any_camera(edit rng, distant), waves }) catch reason {
     expect reason == :edge_not_found(side)
   }
 }

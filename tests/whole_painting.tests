@@ -7,39 +7,27 @@ import /src/geometry { Corners, Point }
 import /src/refusal { Side }
 import /src/sizing { Canvas }
 import ./helpers/camera { Camera, Shot }
+import ./helpers/chance { any_camera, between, roughened }
 import ./helpers/colors { Rgb, cream, dark, floor, stone }
+import ./helpers/corners { corners_of, kept_inside, worst_distance }
 import ./helpers/hand_cut { HandCut, Wave }
 
 const width = 800.0
 const height = 600.0
 
-fn between(edit rng: random.Rng, low: F64, high: F64) -> F64 { low + (high - low) * rng.float() }
-
-fn any_camera(edit rng: random.Rng) -> Camera {
-  Camera {
-    width: 640,
-    height: 520,
-    zoom: 0.55,
-    distance: 2000.0,
-    tilt: between(edit rng, 0.0, 15.0),
-    spin: between(edit rng, -5.0, 5.0) + 180.0 * F64(rng.below(2)),
-    bowing: between(edit rng, -0.05, 0.12),
-    canvas_width: width,
-    canvas_height: height,
-  }
+const level = Camera {
+  width: 640,
+  height: 520,
+  zoom: 0.55,
+  distance: 2000.0,
+  canvas_width: width,
+  canvas_height: height,
 }
 
 // Squares up a shot with noise added, from rough corners that are inside the photo.
 fn square_up_roughly(edit rng: random.Rng, take shot: Shot, exact: Corners) -> Report {
   shot.add_noise(rng.below(1000), 4)
-  var rough = exact.in_order()
-  for edit corner in rough {
-    corner.x = (corner.x + between(edit rng, -6.0, 6.0)).clamp(0.0, F64(shot.width))
-    corner.y = (corner.y + between(edit rng, -6.0, 6.0)).clamp(0.0, F64(shot.height))
-  }
-
-  [top_left, top_right, bottom_right, bottom_left] = rough
-  corners = Corners { top_left, top_right, bottom_right, bottom_left }
+  corners = kept_inside(roughened(edit rng, exact, 6.0), shot)
   options = Options { long_side: 8, max_enlargement: 1.0, search_radius: 20.0 }
   var view = List.filled(8 * 6 * 3, u8(7))
   square_up(shot.photo(), corners, Canvas { width: 800, height: 600 }, options, edit view)
@@ -66,7 +54,8 @@ fn painting(inset: F64, border: F64, u: F64, v: F64) -> Rgb {
 
 test "any square notch or tab past the 1% is refused, however far it goes" (seed: u32) {
   var rng = random.new(seed)
-  (camera, side, border) = (any_camera(edit rng), Side.all[rng.below(4)], 12.0 * F64(rng.below(2)))
+  (camera, side, border) =
+    (any_camera(edit rng, level), Side.all[rng.below(4)], 12.0 * F64(rng.below(2)))
   (middle, half_width) = (between(edit rng, 150.0, 450.0), between(edit rng, 20.0, 100.0))
   (size, is_tab) = (between(edit rng, 20.0, 300.0), rng.below(2) == 0)
   shot = camera.shoot((u, v) => {
@@ -82,7 +71,8 @@ test "any square notch or tab past the 1% is refused, however far it goes" (seed
 
 test "a stone that goes as far as a tab is passed over" {
   var rng = random.new(each(0..12))
-  (camera, side, border) = (any_camera(edit rng), Side.all[rng.below(4)], 12.0 * F64(rng.below(2)))
+  (camera, side, border) =
+    (any_camera(edit rng, level), Side.all[rng.below(4)], 12.0 * F64(rng.below(2)))
   (middle, radius) = (between(edit rng, 150.0, 450.0), between(edit rng, 20.0, 90.0))
   shot = camera.shoot((u, v) => {
     (along, inward) = from_side(side, u, v)
@@ -97,7 +87,7 @@ test "a stone that goes as far as a tab is passed over" {
 test "any border is kept, or its side named, however near the frame its edge is" (seed: u32) {
   var rng = random.new(seed)
   (side, border) = (Side.all[rng.below(4)], between(edit rng, 10.0, 40.0))
-  camera = Camera { ..any_camera(edit rng), tilt: 0.0, spin: 0.0, bowing: 0.0 }
+  camera = Camera { ..any_camera(edit rng, level), tilt: 0.0, spin: 0.0, bowing: 0.0 }
 
   // The canvas is moved until that side has this many pixels of floor, or is out of the frame.
   room = between(edit rng, -10.0, 20.0)
@@ -113,22 +103,18 @@ test "any border is kept, or its side named, however near the frame its edge is"
     painting(inset_of(u, v), border, u, v)
   })
 
-  [top_left, top_right, bottom_right, bottom_left] =
-    camera.corners().in_order().map(corner => corner + shift) else never
-  exact = Corners { top_left, top_right, bottom_right, bottom_left }
+  exact = corners_of(camera.corners().in_order().map(corner => corner + shift))
   report = square_up_roughly(edit rng, shot, exact) catch reason {
     expect reason == :edge_not_found(side) and room < 15.0
     return
   }
 
-  for at, corner in report.outline.corners.in_order() {
-    expect (corner - exact.in_order()[at]).length() <= 1.0
-  }
+  expect worst_distance(report.outline.corners, exact) <= 1.0
 }
 
 // Returns how many millimeters are wrong in the view of a blurred canvas with a pale margin.
 fn gap_when_blurred(edit rng: random.Rng, sigma: F64) -> F64 {
-  camera = Camera { ..any_camera(edit rng), width: 900, height: 720, zoom: 0.9 }
+  camera = Camera { ..any_camera(edit rng, level), width: 900, height: 720, zoom: 0.9 }
   var shot = camera.shoot((u, v) => {
     inset = inset_of(u, v)
     if 0.0 <= inset < 20.0 { [165, 160, 150] } else { painting(inset, 0.0, u, v) }

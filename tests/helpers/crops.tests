@@ -1,11 +1,13 @@
 // Shots for the tests of where a canvas is cropped, and how far that is from the truth.
 
 import random
-import /src/geometry { Corners, Point }
+import /src/geometry { Corners }
 import /src/sizing { Canvas }
 import ./camera { Camera, Shot }
+import ./chance { any_camera, between, roughened }
 import ./colors { Rgb, cream, dark, floor, red }
-import ./requests { Request, corners_at, true_corners }
+import ./corners { corners_at, worst_distance }
+import ./requests { Request, true_corners }
 
 pub const rough_corners = corners_at([(312, 141), (1489, 158), (1509, 1062), (292, 1040)])
 
@@ -30,15 +32,6 @@ pub fn dotted_shot(between_dots: Rgb) -> Shot {
   })
 }
 
-fn worst_distance(found: Corners, truth: Corners) -> F64 {
-  var worst = 0.0
-  for at, corner in found.in_order() {
-    worst = max(worst, (corner - truth.in_order()[at]).length())
-  }
-
-  worst
-}
-
 // Returns how many pixels a refined corner is from the true one, at most. A refusal has to leave
 // the output untouched.
 pub fn overhead_error(shot: Shot, corners: Corners, search_radius: F64 = 30.0) -> F64 {
@@ -51,13 +44,9 @@ pub fn is_right_from_both(shot: Shot, tolerance: F64 = 2.0) -> Bool {
     and overhead_error(shot, rough_corners) <= tolerance
 }
 
-pub fn between(edit rng: random.Rng, low: F64, high: F64) -> F64 {
-  low + (high - low) * rng.float()
-}
-
 // A canvas of 600 by 400, at about a pixel to the millimeter. One camera in four is overhead, so
 // that the edges run along the photo's rows.
-pub fn any_camera(edit rng: random.Rng) -> Camera {
+pub fn any_close_camera(edit rng: random.Rng) -> Camera {
   camera = Camera {
     width: i32(800 + 2 * rng.below(16)),
     height: i32(600 + 2 * rng.below(16)),
@@ -66,13 +55,7 @@ pub fn any_camera(edit rng: random.Rng) -> Camera {
     canvas_height: 400.0,
   }
 
-  if rng.below(4) == 0 { return camera }
-  Camera {
-    ..camera,
-    tilt: between(edit rng, 0.0, 15.0),
-    spin: between(edit rng, -5.0, 5.0) + 180.0 * F64(rng.below(2)),
-    bowing: between(edit rng, -0.05, 0.12),
-  }
+  if rng.below(4) == 0 { camera } else { any_camera(edit rng, camera) }
 }
 
 pub fn inset_of(u: F64, v: F64) -> F64 { min(min(u, 600.0 - u), min(v, 400.0 - v)) }
@@ -108,14 +91,8 @@ pub fn error_of(
   search_radius: F64 = 30.0,
   slip: F64 = 8.0,
 ) -> F64 {
-  var moved = camera.corners().in_order()
-  for edit corner in moved {
-    corner += Point { x: between(edit rng, -slip, slip), y: between(edit rng, -slip, slip) }
-  }
-
-  [top_left, top_right, bottom_right, bottom_left] = moved
   request = Request {
-    corners: Corners { top_left, top_right, bottom_right, bottom_left },
+    corners: roughened(edit rng, camera.corners(), slip),
     canvas: Canvas { width: 600, height: 400 },
     long_side: 60,
     search_radius,

@@ -2,17 +2,12 @@
 
 import random
 import /squareup { Options, Report, bleed_view_size, largest_size, square_up }
-import /src/geometry { Corners, Point }
+import /src/geometry { Corners }
 import /src/image { Photo }
 import /src/sizing { Canvas, Part, ViewSize }
 import ./camera { Shot }
 import ./colors { cream, dark, floor }
-
-pub fn corners_at(places: [(Int, Int); 4]) -> Corners {
-  points = places.map(((x, y)) => Point { x: F64(x), y: F64(y) })
-  [top_left, top_right, bottom_right, bottom_left] = points else never
-  Corners { top_left, top_right, bottom_right, bottom_left }
-}
+import ./corners { corners_at }
 
 pub fn part_at(left: i32, top: i32, width: i32, height: i32) -> Part {
   Part { left, top, width, height }
