@@ -3,6 +3,7 @@ import ./tests/helpers/camera { Camera, Shot, dots }
 import ./tests/helpers/chance { Poses, any_camera, roughened }
 import ./tests/helpers/colors { Rgb, concrete, umber }
 import ./tests/helpers/corners { corners_of, worst_distance }
+import ./tests/helpers/requests { View, view_of }
 
 const canvas = Canvas { width: 1600, height: 1200 }
 const options = Options { long_side: 80, max_enlargement: 1.0, search_radius: 8.0 }
@@ -25,7 +26,10 @@ fn shows_quarters(view: [u8]) -> Bool {
   true
 }
 
-fn blank_view() -> List<u8> { List.filled(80 * 60 * 3, u8(7)) }
+// Asks for a view of 80 by 60.
+fn small_view(photo: Photo, corners: Corners, asked: Options = options) -> View {
+  view_of(photo, corners, canvas, asked, 80 * 60 * Int(photo.channels))
+}
 
 const tilted = Camera { zoom: 0.9, tilt: 20.0, spin: 8.0 }
 
@@ -41,22 +45,15 @@ fn refusal_of(
   measured: Canvas = canvas,
   asked: Options = options,
 ) -> Refusal? {
-  var view = blank_view()
-  _ = square_up(photo, corners, measured, asked, edit view) catch reason {
-    expect view == blank_view()
-    return reason
-  }
-
+  _ = view_of(photo, corners, measured, asked, 80 * 60 * 3) catch reason { return reason }
   none
 }
 
 test "the painting comes out upright and unmirrored, however it lay on the floor" {
   camera = Camera { zoom: 0.8, tilt: 20.0, spin: each(0.0, 90.0, 160.0, 300.0), bowing: 0.1 }
-  rough = rough_corners_of(camera)
-  var view = blank_view()
-  report = square_up(shoot_quarters(camera).photo(), rough, canvas, options, edit view)
-  expect report.size == ViewSize { width: 80, height: 60 }
-  expect shows_quarters(view)
+  view = small_view(shoot_quarters(camera).photo(), rough_corners_of(camera))
+  expect view.report.size == ViewSize { width: 80, height: 60 }
+  expect shows_quarters(view.pixels)
 }
 
 test "crossed and mirrored corners are refused" {
@@ -84,10 +81,8 @@ test "the enlargement that's reported is the least that has to be allowed" {
   just_short = Options { ..options, max_enlargement: spot.enlargement - 1e-6 }
   expect refusal_of(shot.photo(), asked: just_short) == :too_little_detail(spot)
 
-  var view = blank_view()
   enough = Options { ..options, max_enlargement: spot.enlargement }
-  report = square_up(shot.photo(), tilted.corners(), canvas, enough, edit view)
-  expect report.least_detailed == spot
+  expect small_view(shot.photo(), tilted.corners(), enough).report.least_detailed == spot
 }
 
 test "a shot at exactly the allowed enlargement is accepted" {
@@ -102,15 +97,13 @@ fn camera_for(seed: Int) -> Camera {
   any_camera(edit rng, level, Poses.at_any_spin(max_tilt: 20.0, bowing: (-0.1, 0.2)))
 }
 
-// Squares up a noisy shot from rough corners, and returns the report and a 160 by 120 view.
-fn square_up_any(seed: Int, painting: fn(F64, F64) -> Rgb) -> (Report, List<u8>) {
+// Squares up a noisy shot from rough corners to 160 by 120.
+fn square_up_any(seed: Int, painting: fn(F64, F64) -> Rgb) -> View {
   camera = camera_for(seed)
   var shot = camera.shoot_on_concrete(painting)
   shot.add_noise(seed, 6)
-  var view = List.filled(160 * 120 * 3, u8(0))
   asked = Options { ..options, long_side: 160, max_enlargement: 1.5 }
-  report = square_up(shot.photo(), rough_corners_of(camera, seed), canvas, asked, edit view)
-  (report, view)
+  view_of(shot.photo(), rough_corners_of(camera, seed), canvas, asked, 160 * 120 * 3)
 }
 
 fn has_corners_of(report: Report, camera: Camera, tolerance: F64) -> Bool {
@@ -118,7 +111,7 @@ fn has_corners_of(report: Report, camera: Camera, tolerance: F64) -> Bool {
 }
 
 test "every dot comes out in its place, from rough corners and any camera" (seed: u32) {
-  (report, view) = square_up_any(seed, (u, v) => {
+  View { report, pixels } = square_up_any(seed, (u, v) => {
     if 6.0 < u < 153.0 and 7.0 < v < 115.0 { dots(u, v) } else { umber }
   })
 
@@ -128,20 +121,20 @@ test "every dot comes out in its place, from rough corners and any camera" (seed
   // Each dot is white at its center, and the ground is dark between four of them.
   for y in 9..115 by 6 {
     for x in 9..153 by 7 {
-      expect view[(y * 160 + x) * 3 + 2] > 200
-      expect view[((y + 3) * 160 + x + 3) * 3 + 2] < 60
+      expect pixels[(y * 160 + x) * 3 + 2] > 200
+      expect pixels[((y + 3) * 160 + x + 3) * 3 + 2] < 60
     }
   }
 }
 
 // A dot that's less than a pixel from an edge blends with it, which costs some accuracy.
 test "dots that touch the edges leave the corners within a pixel and a half" (seed: u32) {
-  expect has_corners_of(square_up_any(seed, dots).0, camera_for(seed), 1.5)
+  expect has_corners_of(square_up_any(seed, dots).report, camera_for(seed), 1.5)
 }
 
 test "an arc that wanders between an edge and its dots doesn't win over the edge" {
   seed = each(1, 22, 23, 147, 223)
-  expect has_corners_of(square_up_any(seed, dots).0, camera_for(seed), 1.0)
+  expect has_corners_of(square_up_any(seed, dots).report, camera_for(seed), 1.0)
 }
 
 test "edges are found in gray, and whatever a fourth channel holds" {
@@ -154,17 +147,13 @@ test "edges are found in gray, and whatever a fourth channel holds" {
   }
 
   photo = Photo { ..shot.photo(), pixels, stride: i32(240 * channels), channels: i32(channels) }
-  var view = List.filled(80 * 60 * channels, u8(0))
-  report = square_up(photo, rough_corners_of(tilted), canvas, options, edit view)
-  expect has_corners_of(report, tilted, 0.5)
+  expect has_corners_of(small_view(photo, rough_corners_of(tilted)).report, tilted, 0.5)
 }
 
 test "a canvas that nearly fills the frame is found" {
   camera = Camera { zoom: 1.4, width: 240, height: 184 }
-  var view = blank_view()
-  rough = rough_corners_of(camera)
-  report = square_up(camera.shoot_on_concrete(dots).photo(), rough, canvas, options, edit view)
-  expect has_corners_of(report, camera, 1.5)
+  view = small_view(camera.shoot_on_concrete(dots).photo(), rough_corners_of(camera))
+  expect has_corners_of(view.report, camera, 1.5)
 }
 
 test "a border that runs out of the frame isn't cut off" {
@@ -271,10 +260,8 @@ test "a canvas that's seen almost edge on has no notches made of its jagged pixe
 
 test "a radius that covers the whole photo still finds the canvas" {
   shot = shoot_quarters(tilted)
-  var view = blank_view()
   asked = Options { ..options, search_radius: each(60.0, 1e300) }
-  _ = square_up(shot.photo(), rough_corners_of(tilted), canvas, asked, edit view)
-  expect shows_quarters(view)
+  expect shows_quarters(small_view(shot.photo(), rough_corners_of(tilted), asked).pixels)
 }
 
 test "any corners on any blocks of color give a view or a refusal, and never a panic" (seed: u64) {
@@ -302,14 +289,10 @@ test "any corners on any blocks of color give a view or a refusal, and never a p
     search_radius = rng.choice([0.0, 0.0, 1e-9, 3.0, F64.max_value()]) else never
     bowing: F64? = if rng.below(2) == 0 { none } else { 0.5 * rng.float() - 0.25 }
     asked = Options { long_side: 8, max_enlargement: F64.max_value(), search_radius, bowing }
-    var view = List.filled(8 * 6, u8(7))
-    _ = square_up(photo, corners, canvas, asked, edit view) catch _ {
-      expect view.all(value => value == 7)
-      continue
-    }
+    view = view_of(photo, corners, canvas, asked, 8 * 6) catch _ { continue }
 
     // No view is brighter or darker than any part of its photo.
-    expect view.all(value => pixels.any(p => p <= value) and pixels.any(p => p >= value))
+    expect view.pixels.all(value => pixels.any(p => p <= value) and pixels.any(p => p >= value))
   }
 }
 

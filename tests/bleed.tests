@@ -1,15 +1,14 @@
 // Views of a part with a bleed round it.
 
 import random
-import /squareup { Options, bleed_view_size, square_up }
+import /squareup { Options, bleed_view_size }
 import /src/sizing { Canvas, ViewSize }
 import ./helpers/camera { Camera, Shot }
 import ./helpers/chance { Poses, any_camera }
 import ./helpers/colors { cream, dark }
 import ./helpers/corners { corners_at }
-import ./helpers/requests {
-  Request, View, bowed_out, margin_shot, part_at, random_shot, tilted_request,
-}
+import ./helpers/overhead { margin_shot, random_shot, rough_corners }
+import ./helpers/requests { Request, View, bowed_out, part_at, tilted_request, view_of }
 
 // Returns the pixels that are left when `rings` of them are cut off each side.
 fn inside(view: View, rings: Int) -> List<u8> {
@@ -59,8 +58,7 @@ test "a reduced view has no seam between the part and its bleed" {
 test "a bleed shows a margin that the part trims off, and leaves the outline as it was" {
   shot = margin_shot()
   exact = Request { part: part_at(20, 20, 1160, 860), long_side: 290, bleed: 3 }
-  corners = corners_at([(312, 141), (1489, 158), (1509, 1062), (292, 1040)])
-  request = each(exact, Request { ..exact, corners, search_radius: 30.0 })
+  request = each(exact, Request { ..exact, corners: rough_corners, search_radius: 30.0 })
   view = request.view(shot.photo())
   expect view.report.size == ViewSize { width: 296, height: 221 }
   expect view.report.outline == Request { ..request, bleed: 0 }.view(shot.photo()).report.outline
@@ -159,15 +157,13 @@ test "the output has to have room for the bleed" {
   expect bleed_view_size(small.canvas, middle_part, 100, 5) == ViewSize { width: 110, height: 73 }
 
   shot = random_shot()
-  var output = List.filled(100 * 63 * 3, u8(7))
-  expect square_up(
+  expect view_of(
     shot.photo(),
     small.corners,
     small.canvas,
     small.options(),
-    edit output,
+    100 * 63 * 3,
   ) fails :bad_output_size
-  expect output.all(value => value == 7)
 }
 
 test "a bleed that's negative, too large or past the canvas is a bad size, for every call" {
@@ -198,7 +194,6 @@ test "a bleed of 0 gives the same bytes and report as none" {
     part: request.part,
   }
 
-  var pixels = List.filled(view.pixels.size, u8(7))
-  report = square_up(shot.photo(), request.corners, request.canvas, unmentioned, edit pixels)
-  expect View { report, pixels } == view
+  size = view.pixels.size
+  expect view_of(shot.photo(), request.corners, request.canvas, unmentioned, size) == view
 }

@@ -1,7 +1,8 @@
 // A plain canvas among other things on the floor.
 
+import ./helpers/accuracy { is_right_from_both }
 import ./helpers/colors { Rgb, cream, dark, floor }
-import ./helpers/crops { inset_at, is_right_from_both, overhead_shot }
+import ./helpers/overhead { inset_at, overhead_shot }
 
 // `clutter` has the color of each pixel that it covers.
 fn is_right_among(clutter: fn(Int, Int) -> Rgb?) -> Bool {

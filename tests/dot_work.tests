@@ -2,7 +2,6 @@
 // is.
 
 import random
-import /squareup { Options, square_up }
 import /src/geometry { Corners, Point }
 import /src/refusal { Side }
 import /src/sizing { Canvas }
@@ -10,18 +9,11 @@ import ./helpers/camera { Camera, Shot }
 import ./helpers/chance { any_camera, between, roughened }
 import ./helpers/colors { Rgb, cream, dark, floor }
 import ./helpers/hand_cut { HandCut, Wave }
+import ./helpers/overhead { overhead, rough_corners }
+import ./helpers/requests { Request }
 import ./helpers/spatter { Spatter }
 
-// One pixel to the millimeter, with the canvas from (300, 150) to (1500, 1050).
-const overhead = Camera { width: 1800, height: 1200, canvas_width: 1200.0, canvas_height: 900.0 }
 const straight = HandCut { camera: overhead, waves: [Wave {}; 4] }
-
-const rough = Corners {
-  top_left: Point { x: 312.0, y: 141.0 },
-  top_right: Point { x: 1489.0, y: 158.0 },
-  bottom_right: Point { x: 1509.0, y: 1062.0 },
-  bottom_left: Point { x: 292.0, y: 1040.0 },
-}
 
 // Cream dots that are `size` across, each in the middle of a square that's `pitch` wide.
 fn dotted_floor(u: F64, v: F64, size: F64, pitch: F64 = 10.0) -> Rgb {
@@ -31,10 +23,8 @@ fn dotted_floor(u: F64, v: F64, size: F64, pitch: F64 = 10.0) -> Rgb {
 
 // Returns how many pixels the view's edge is from the canvas's.
 fn gap_in(shot: Shot, corners: Corners, cut: HandCut = straight) -> F64 {
-  canvas = Canvas { width: 1200, height: 900 }
-  options = Options { long_side: 1200, max_enlargement: 2.0, search_radius: 30.0 }
-  var view = List.filled(1200 * 900 * 3, u8(7))
-  cut.gap(square_up(shot.photo(), corners, canvas, options, edit view).outline).pixels
+  request = Request { corners, long_side: 1200, max_enlargement: 2.0, search_radius: 30.0 }
+  cut.gap(request.outline(shot)).pixels
 }
 
 test "a dotted border on the floor's color is kept" {
@@ -43,7 +33,7 @@ test "a dotted border on the floor's color is kept" {
     if inset < 0.0 { floor } else if inset < 20.0 { dotted_floor(u, v, 7.0) } else { dark }
   })
 
-  for corners in [overhead.corners(), rough] { expect gap_in(shot, corners) <= 3.0 }
+  for corners in [overhead.corners(), rough_corners] { expect gap_in(shot, corners) <= 3.0 }
 }
 
 fn shoot_patch(dot_size: F64) -> Shot {
@@ -55,12 +45,12 @@ fn shoot_patch(dot_size: F64) -> Shot {
 
 test "a dotted patch of the floor's color at the edge is paint" {
   shot = shoot_patch(5.0)
-  for corners in [overhead.corners(), rough] { expect gap_in(shot, corners) <= 1.5 }
+  for corners in [overhead.corners(), rough_corners] { expect gap_in(shot, corners) <= 1.5 }
 }
 
 test "a plain patch of the floor's color at the edge is a notch" {
   shot = shoot_patch(0.0)
-  for corners in [overhead.corners(), rough] {
+  for corners in [overhead.corners(), rough_corners] {
     expect gap_in(shot, corners) fails :edge_not_found(:top)
   }
 }
@@ -105,9 +95,7 @@ fn Scene.gap(self, edit rng: random.Rng, has_dots: fn(F64, F64) -> Bool) -> F64 
   shot.add_noise(rng.below(1000), 4)
   corners = roughened(edit rng, @cut.camera.corners())
   canvas = Canvas { width: 900, height: 600 }
-  options = Options { long_side: 9, max_enlargement: 1.0, search_radius: 25.0 }
-  var view = List.filled(9 * 6 * 3, u8(7))
-  @cut.gap(square_up(shot.photo(), corners, canvas, options, edit view).outline).units
+  @cut.gap(Request { corners, canvas, long_side: 9, search_radius: 25.0 }.outline(shot)).units
 }
 
 // Drips that are heaped beside the dots can shift the crop by up to `among_drips` millimeters.

@@ -2,7 +2,7 @@
 
 import math { pi }
 import random
-import /squareup { Options, Report, square_up, view_size }
+import /squareup { Options, Report, view_size }
 import /src/geometry { Point }
 import /src/lens { Lens }
 import /src/mapping { Mapping }
@@ -10,6 +10,7 @@ import /src/sizing { Canvas, ViewSize }
 import ./helpers/camera { Camera }
 import ./helpers/chance { Poses, any_camera, between }
 import ./helpers/colors { Rgb, cream, dark, floor }
+import ./helpers/requests { view_of }
 
 // One pixel to the millimeter. A perfect lens has the canvas from (150, 450) to (1650, 750).
 const narrow = Camera { width: 1800, height: 1200, canvas_width: 1500.0, canvas_height: 300.0 }
@@ -24,14 +25,9 @@ fn bulging(camera: Camera, height: F64, u: F64, v: F64) -> Rgb {
   if inset < 0.0 { floor } else if inset < 12.0 { cream } else { dark }
 }
 
-// A refusal has to leave the output untouched.
 fn report_on(camera: Camera, height: F64, asked: Options) -> Report {
   shot = camera.shoot_centers((u, v) => bulging(camera, height, u, v))
-  var view = List.filled(1500 * 300 * 3, u8(7))
-  square_up(shot.photo(), camera.corners(), canvas, asked, edit view) catch reason {
-    expect view.all(value => value == 7)
-    fail reason
-  }
+  view_of(shot.photo(), camera.corners(), canvas, asked, 1500 * 300 * 3).report
 }
 
 // Returns how many of the photo's pixels a point of the view is from its true place, at most.
@@ -107,8 +103,8 @@ fn check_narrow_canvas(seed: Int) {
   search_radius = rng.choice([0.0, 15.0]) else never
   asked = Options { ..options, long_side: 15, search_radius, bowing: camera.bowing }
   measured = Canvas { width: 1500, height: depth }
-  var view = List.filled(15 * Int(view_size(measured, 15).height) * 3, u8(7))
-  report = square_up(shot.photo(), camera.corners(), measured, asked, edit view)
+  size = 15 * Int(view_size(measured, 15).height) * 3
+  report = view_of(shot.photo(), camera.corners(), measured, asked, size).report
   expect worst_shift(camera, report) <= 1.0
 }
 

@@ -1,14 +1,12 @@
 // Joints in the floor, which run beside the canvas and carry on past its corners.
 
 import random
+import ./helpers/accuracy { error_of, is_right_from_both, overhead_error }
 import ./helpers/camera { Shot }
 import ./helpers/chance { between }
 import ./helpers/colors { Rgb, cream, dark, floor, shaded }
-import ./helpers/crops {
-  any_close_camera, any_painting, error_of, inset_at, is_right_from_both, overhead_error,
-  overhead_shot,
-}
-import ./helpers/requests { true_corners }
+import ./helpers/overhead { inset_at, overhead_shot, true_corners }
+import ./helpers/paintings { any_close_camera, any_painting }
 
 const joint: Rgb = [84, 81, 75]
 

@@ -1,12 +1,11 @@
 // Photos that were saved as JPEGs, which leaves marks on the floor beside bold paint.
 
 import random
+import ./helpers/accuracy { error_of, is_right_from_both }
 import ./helpers/colors { cream, dark, floor, ochre, red, shaded }
-import ./helpers/crops {
-  Painting, any_close_camera, any_painting, dotted_shot, error_of, inset_at, is_right_from_both,
-  overhead_shot,
-}
 import ./helpers/jpeg { saved_as_jpeg }
+import ./helpers/overhead { dotted_shot, inset_at, overhead_shot }
+import ./helpers/paintings { Painting, any_close_camera, any_painting }
 
 test "a JPEG of dots that reach the edge is cropped at the canvas" {
   expect is_right_from_both(saved_as_jpeg(dotted_shot(red), each(75, 85, 90, 95)))

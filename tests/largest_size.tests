@@ -8,8 +8,9 @@ import /src/sizing { Part, ViewSize }
 import ./helpers/camera { Shot }
 import ./helpers/colors { floor }
 import ./helpers/corners { corners_at }
+import ./helpers/overhead { margin_shot, rough_corners }
 import ./helpers/requests {
-  Request, bad_parts, bowed_out, far_part, margin_shot, near_part, part_at, tilted_request,
+  Request, bad_parts, bowed_out, far_part, near_part, part_at, tilted_request,
 }
 
 fn bare_floor(width: i32 = 1800, height: i32 = 1200) -> Shot {
@@ -58,8 +59,14 @@ test "the most that's wanted counts the part alone, and what's offered includes 
 }
 
 test "the largest size is found from rough corners" {
-  corners = corners_at([(312, 141), (1489, 158), (1509, 1062), (292, 1040)])
-  rough = Request { ..usual, corners, part: near_part, search_radius: 30.0, max_enlargement: 0.501 }
+  rough = Request {
+    ..usual,
+    corners: rough_corners,
+    part: near_part,
+    search_radius: 30.0,
+    max_enlargement: 0.501,
+  }
+
   expect offer(rough, margin_shot().photo()).size == ViewSize { width: 300, height: 150 }
 }
 

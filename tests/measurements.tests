@@ -4,7 +4,7 @@ import /src/image { Photo }
 import /src/sizing { Canvas, ViewSize }
 import ./helpers/colors { dark, floor }
 import ./helpers/corners { corners_at }
-import ./helpers/crops { dotted_shot, inset_at, overhead_shot, rough_corners }
+import ./helpers/overhead { dotted_shot, inset_at, overhead_shot, rough_corners }
 import ./helpers/requests { Request }
 
 const request = Request { corners: rough_corners, long_side: 1000, search_radius: 30.0 }

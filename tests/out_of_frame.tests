@@ -2,14 +2,13 @@
 // edge.
 
 import random
-import /squareup { Options, square_up }
 import /src/geometry { Corners, Point }
-import /src/outline { Outline }
 import /src/sizing { Canvas }
 import ./helpers/camera { Camera, Shot }
 import ./helpers/chance { roughened }
 import ./helpers/colors { Rgb, cream, dark, floor, red }
 import ./helpers/corners { corners_of, kept_inside, worst_distance }
+import ./helpers/requests { Request, View }
 import ./helpers/spatter { Spatter }
 
 // A canvas of 1200 by 900 with a border 20 wide, which is cream apart from the top.
@@ -31,17 +30,8 @@ fn corners_from(origin: Point, offsets: [(F64, F64); 4]) -> Corners {
 const exact = [(0.0, 0.0), (1200.0, 0.0), (1200.0, 900.0), (0.0, 900.0)]
 const rough = [(12.0, 9.0), (1189.0, 8.0), (1209.0, 912.0), (-8.0, 890.0)]
 
-// Returns the outline and the view. A refusal has to leave the output untouched.
-fn squared_up(shot: Shot, corners: Corners, search_radius: F64 = 30.0) -> (Outline, List<u8>) {
-  canvas = Canvas { width: 1200, height: 900 }
-  options = Options { long_side: 1200, max_enlargement: 2.0, search_radius }
-  var view = List.filled(1200 * 900 * 3, u8(7))
-  report = square_up(shot.photo(), corners, canvas, options, edit view) catch reason {
-    expect view.all(value => value == 7)
-    fail reason
-  }
-
-  (report.outline, view)
+fn squared_up(shot: Shot, corners: Corners, search_radius: F64 = 30.0) -> View {
+  Request { corners, long_side: 1200, max_enlargement: 2.0, search_radius }.view(shot.photo())
 }
 
 test "a border of its own color that runs out of the frame is refused" {
@@ -56,7 +46,7 @@ test "the same border is kept with 15 pixels of floor" {
   origin = Point { x: 300.0, y: 15.0 }
   shot = shoot_at(1800, 1200, origin, red)
   for offsets in [exact, rough] {
-    (outline, _) = squared_up(shot, corners_from(origin, offsets))
+    outline = squared_up(shot, corners_from(origin, offsets)).report.outline
     expect worst_distance(outline.corners, corners_from(origin, exact)) <= 0.5
     expect outline.bowing.abs() < 0.001
   }
@@ -80,7 +70,7 @@ test "a border that slants out of the frame isn't taken for a shadow where it bl
 test "a photo with no floor at all is refused, unless the radius is 0" {
   origin = Point { x: 0.0, y: 0.0 }
   shot = shoot_at(1200, 900, origin, cream)
-  expect squared_up(shot, corners_from(origin, exact), 0.0).1 == shot.pixels
+  expect squared_up(shot, corners_from(origin, exact), 0.0).pixels == shot.pixels
   expect squared_up(shot, corners_from(origin, exact)) fails :edge_not_found(_)
 }
 
@@ -143,10 +133,9 @@ fn Layout.error(self, edit rng: random.Rng, outward: F64 = 0.0) -> F64 {
   })
 
   corners = kept_inside(roughened(edit rng, corners_of(aimed)), shot)
-  options = Options { long_side: 6, max_enlargement: 1.0, search_radius: 30.0 }
-  var view = List.filled(6 * 4 * 3, u8(7))
-  report = square_up(shot.photo(), corners, Canvas { width: 600, height: 400 }, options, edit view)
-  worst_distance(report.outline.corners, truth)
+  canvas = Canvas { width: 600, height: 400 }
+  request = Request { corners, canvas, long_side: 6, search_radius: 30.0 }
+  worst_distance(request.outline(shot).corners, truth)
 }
 
 fn check_sides_without_floor(seed: Int) {

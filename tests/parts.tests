@@ -7,9 +7,9 @@ import ./helpers/camera { Camera, Shot }
 import ./helpers/chance { Poses, any_camera }
 import ./helpers/colors { concrete, cream, dark }
 import ./helpers/corners { corners_at }
+import ./helpers/overhead { margin_shot, random_shot, rough_corners }
 import ./helpers/requests {
-  Request, View, bad_parts, bowed_out, far_part, margin_shot, near_part, part_at, random_shot,
-  tilted_request,
+  Request, View, bad_parts, bowed_out, far_part, near_part, part_at, tilted_request,
 }
 
 fn is_all_dark(view: View) -> Bool { view.pixels.chunks(3).all(pixel => pixel == dark) }
@@ -32,8 +32,7 @@ test "an enlarged view is free of a margin that's trimmed by one more pixel" {
 
 test "a margin is trimmed from rough corners, whose outline is the same as with no part" {
   shot = margin_shot()
-  corners = corners_at([(312, 141), (1489, 158), (1509, 1062), (292, 1040)])
-  rough = Request { ..trimmed, corners, search_radius: 30.0 }
+  rough = Request { ..trimmed, corners: rough_corners, search_radius: 30.0 }
   view = rough.view(shot.photo())
   expect view.report.size == ViewSize { width: 290, height: 215 }
   expect is_all_dark(view)

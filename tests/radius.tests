@@ -1,13 +1,12 @@
 // Lines that are beyond the search radius, which is how staff keep them out.
 
 import random
+import ./helpers/accuracy { error_of, overhead_error }
 import ./helpers/chance { between }
 import ./helpers/colors { Rgb, cream, dark, floor, shaded }
 import ./helpers/corners { corners_at }
-import ./helpers/crops {
-  any_close_camera, any_painting, error_of, inset_at, inset_of, overhead_error, overhead_shot,
-}
-import ./helpers/requests { true_corners }
+import ./helpers/overhead { inset_at, overhead_shot, true_corners }
+import ./helpers/paintings { any_close_camera, any_painting, inset_of }
 
 const brown: Rgb = [90, 60, 45]
 

@@ -1,11 +1,11 @@
 // A shadow that fades away into the floor is floor, where a flat border of the same gray is paint.
 
 import random
+import ./helpers/accuracy { error_of, is_right_from_both }
 import ./helpers/chance { between }
 import ./helpers/colors { dark, floor, shaded }
-import ./helpers/crops {
-  any_close_camera, any_painting, error_of, inset_at, inset_of, is_right_from_both, overhead_shot,
-}
+import ./helpers/overhead { inset_at, overhead_shot }
+import ./helpers/paintings { any_close_camera, any_painting, inset_of }
 
 test "a shadow that fades evenly under the bottom side is left out" {
   width = each(10, 20, 30, 40)

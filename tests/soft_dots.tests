@@ -2,15 +2,13 @@
 // edge is faint or gentle in many places.
 
 import random
+import ./helpers/accuracy { error_of, is_right_from_both, overhead_error }
 import ./helpers/camera { Shot }
 import ./helpers/chance { between }
 import ./helpers/colors { Rgb, cream, dark, floor, ochre, shaded }
-import ./helpers/crops {
-  any_close_camera, error_of, inset_at, inset_of, is_right_from_both, overhead_error, overhead_shot,
-  rough_corners,
-}
 import ./helpers/jpeg { saved_as_jpeg }
-import ./helpers/requests { true_corners }
+import ./helpers/overhead { inset_at, overhead_shot, rough_corners, true_corners }
+import ./helpers/paintings { any_close_camera, inset_of }
 
 // `pitch` is how far apart the dots' centers are.
 data Dots { color: Rgb, pitch: F64, radius: F64 }

@@ -1,12 +1,12 @@
 // Hand-cut canvases on a floor with 1,000 drips to the square meter, in the painting's own colors.
 
 import random
-import /squareup { Options, square_up }
 import /src/sizing { Canvas }
 import ./helpers/camera { Camera }
 import ./helpers/chance { Poses, any_camera, between, roughened }
 import ./helpers/colors { Rgb, cream, dark, floor }
 import ./helpers/hand_cut { HandCut, Wave }
+import ./helpers/requests { Request }
 import ./helpers/spatter { Spatter }
 
 const palette: [Rgb; 5] = [cream, [200, 120, 40], [160, 50, 30], [230, 190, 60], dark]
@@ -60,15 +60,12 @@ fn gap_of(seed: Int, wave_height: F64, search_radius: F64 = 45.0) -> F64? {
 
   corners = roughened(edit rng, cut.camera.corners())
   canvas = Canvas { width: 900, height: 900 }
-  options = Options { long_side: 10, max_enlargement: 1.0, search_radius }
-  var view = List.filled(10 * 10 * 3, u8(7))
-  report = square_up(shot.photo(), corners, canvas, options, edit view) catch :edge_not_found(_) {
-    return none
-  }
+  request = Request { corners, canvas, long_side: 10, search_radius }
+  outline = request.outline(shot) catch :edge_not_found(_) { return none }
 
   // A dot that's cut by an edge blends with it, which costs some accuracy.
-  gap = cut.gap(report.outline)
-  expect report.outline.misfit.is_near(gap.root_mean_square, 1.0)
+  gap = cut.gap(outline)
+  expect outline.misfit.is_near(gap.root_mean_square, 1.0)
   gap.units
 }
 

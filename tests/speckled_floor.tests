@@ -1,14 +1,12 @@
 // Borders on a grainy floor, such as concrete.
 
 import random
+import ./helpers/accuracy { error_of, is_right_from_both, overhead_error }
 import ./helpers/camera { Shot }
 import ./helpers/chance { between }
 import ./helpers/colors { Rgb, cream, dark, floor, shaded }
-import ./helpers/crops {
-  Painting, any_close_camera, any_painting, error_of, inset_at, is_right_from_both, overhead_error,
-  overhead_shot,
-}
-import ./helpers/requests { true_corners }
+import ./helpers/overhead { inset_at, overhead_shot, true_corners }
+import ./helpers/paintings { Painting, any_close_camera, any_painting }
 
 // The floor's colors in 600 by 400 squares.
 type Speckle { colors: List<Rgb> }

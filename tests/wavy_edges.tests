@@ -1,32 +1,18 @@
+// Hand-cut canvases, whose sides wander from a straight line.
+
 import random
-import /squareup { Options, Report, square_up }
-import /src/geometry { Corners, Point }
+import /squareup { Report }
 import /src/refusal { Side }
 import /src/sizing { Canvas }
 import ./helpers/camera { Camera, Shot }
 import ./helpers/chance { any_camera, between, roughened }
 import ./helpers/colors { cream, floor, stone }
 import ./helpers/hand_cut { HandCut, Wave }
+import ./helpers/overhead { overhead, rough_corners, true_corners }
+import ./helpers/requests { Request }
 
-// One pixel to the millimeter, with the canvas from (300, 150) to (1500, 1050).
-const overhead = Camera { width: 1800, height: 1200, canvas_width: 1200.0, canvas_height: 900.0 }
-const canvas = Canvas { width: 1200, height: 900 }
-const options = Options { long_side: 1200, max_enlargement: 2.0, search_radius: 30.0 }
-
-const exact_and_rough = [
-  Corners {
-    top_left: Point { x: 300.0, y: 150.0 },
-    top_right: Point { x: 1500.0, y: 150.0 },
-    bottom_right: Point { x: 1500.0, y: 1050.0 },
-    bottom_left: Point { x: 300.0, y: 1050.0 },
-  },
-  Corners {
-    top_left: Point { x: 312.0, y: 141.0 },
-    top_right: Point { x: 1489.0, y: 158.0 },
-    bottom_right: Point { x: 1509.0, y: 1062.0 },
-    bottom_left: Point { x: 292.0, y: 1040.0 },
-  },
-]
+const request = Request { long_side: 1200, max_enlargement: 2.0, search_radius: 30.0 }
+const exact_and_rough = [true_corners, rough_corners]
 
 fn all_wavy(height: F64, length: F64) -> HandCut {
   HandCut { camera: overhead, waves: [Wave { height, length }; 4] }
@@ -39,8 +25,7 @@ fn wavy_top(height: F64, length: F64) -> HandCut {
 fn shoot_bordered(cut: HandCut) -> Shot { cut.camera.shoot((u, v) => cut.bordered(u, v)) }
 
 fn reports_on(shot: Shot) -> List<Report> {
-  var view = List.filled(1200 * 900 * 3, u8(7))
-  exact_and_rough.map(corners => square_up(shot.photo(), corners, canvas, options, edit view))
+  exact_and_rough.map(corners => Request { ..request, corners }.view(shot.photo()).report)
 }
 
 test "one long wave on each side is cropped at its average line" {
@@ -82,10 +67,8 @@ test "a wavy edge is followed where it cuts through dots" {
 
 test "a side that wanders too far is named, and the output is untouched" {
   shot = shoot_bordered(wavy_top(20.0, 1200.0))
-  var view = List.filled(1200 * 900 * 3, u8(7))
   for corners in exact_and_rough {
-    expect square_up(shot.photo(), corners, canvas, options, edit view) fails :edge_not_found(:top)
-    expect view.all(value => value == 7)
+    expect Request { ..request, corners }.outline(shot) fails :edge_not_found(:top)
   }
 }
 
@@ -131,10 +114,9 @@ test "gentle waves are accepted even where three of them pass for bowing" {
     Wave { height: 5.4, length: 900.0, phase: 0.25 },
   )
   cut = HandCut { camera, waves: [concave, convex, convex, convex] }
-  var view = List.filled(90 * 90 * 3, u8(7))
-  (square, small) = (Canvas { width: 900, height: 900 }, Options { ..options, long_side: 90 })
-  report = square_up(shoot_bordered(cut).photo(), camera.corners(), square, small, edit view)
-  expect cut.gap(report.outline).units <= 9.0
+  canvas = Canvas { width: 900, height: 900 }
+  square = Request { ..request, corners: camera.corners(), canvas, long_side: 90 }
+  expect cut.gap(square.outline(shoot_bordered(cut))).units <= 9.0
 }
 
 test "a stone on a wavy edge isn't taken for part of it" {
@@ -175,10 +157,7 @@ test "a narrow tab that's just past the 1% isn't taken for a drip" {
   })
 
   for corners in exact_and_rough {
-    var view = List.filled(1200 * 900 * 3, u8(7))
-    expect square_up(shot.photo(), corners, canvas, options, edit view) fails :edge_not_found(
-      :bottom
-    )
+    expect Request { ..request, corners }.outline(shot) fails :edge_not_found(:bottom)
   }
 }
 
@@ -221,13 +200,12 @@ fn check_any_shot(edit rng: random.Rng, cut: HandCut) {
   shot.add_noise(rng.below(1000), 4)
 
   corners = roughened(edit rng, cut.camera.corners())
-  var view = List.filled(80 * 60 * 3, u8(7))
-  report = square_up(shot.photo(), corners, canvas, Options { ..options, long_side: 80 }, edit view)
+  outline = Request { ..request, corners, long_side: 80 }.outline(shot)
 
   // A dot that's cut by an edge blends with it, which costs some accuracy.
-  gap = cut.gap(report.outline)
+  gap = cut.gap(outline)
   expect gap.units <= 12.0
-  expect report.outline.misfit.is_near(gap.root_mean_square, if is_dotted { 1.0 } else { 0.3 })
+  expect outline.misfit.is_near(gap.root_mean_square, if is_dotted { 1.0 } else { 0.3 })
 }
 
 fn check_gentle_waves(seed: Int) {

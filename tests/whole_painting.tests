@@ -2,7 +2,7 @@
 // painting and no floor, or else the shot has to be refused.
 
 import random
-import /squareup { Options, Report, square_up }
+import /squareup { Report }
 import /src/geometry { Corners, Point }
 import /src/refusal { Side }
 import /src/sizing { Canvas }
@@ -11,6 +11,7 @@ import ./helpers/chance { any_camera, between, roughened }
 import ./helpers/colors { Rgb, cream, dark, floor, stone }
 import ./helpers/corners { corners_of, kept_inside, worst_distance }
 import ./helpers/hand_cut { HandCut, Wave }
+import ./helpers/requests { Request }
 
 const width = 800.0
 const height = 600.0
@@ -28,9 +29,8 @@ const level = Camera {
 fn square_up_roughly(edit rng: random.Rng, take shot: Shot, exact: Corners) -> Report {
   shot.add_noise(rng.below(1000), 4)
   corners = kept_inside(roughened(edit rng, exact, 6.0), shot)
-  options = Options { long_side: 8, max_enlargement: 1.0, search_radius: 20.0 }
-  var view = List.filled(8 * 6 * 3, u8(7))
-  square_up(shot.photo(), corners, Canvas { width: 800, height: 600 }, options, edit view)
+  canvas = Canvas { width: 800, height: 600 }
+  Request { corners, canvas, long_side: 8, search_radius: 20.0 }.view(shot.photo()).report
 }
 
 // Returns how far along a side a place is, and how far inside it.

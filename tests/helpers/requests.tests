@@ -1,19 +1,18 @@
-// Requests for views of a 1200 by 900 canvas in an 1800 by 1200 photo, which several tests share.
+// Calls the library, and sees that each refusal leaves the output untouched. A request is for the
+// overhead shot's canvas, unless it says otherwise.
 
-import random
 import /squareup { Options, Report, bleed_view_size, largest_size, square_up }
 import /src/geometry { Corners }
 import /src/image { Photo }
+import /src/outline { Outline }
 import /src/sizing { Canvas, Part, ViewSize }
 import ./camera { Shot }
-import ./colors { cream, dark, floor }
 import ./corners { corners_at }
+import ./overhead { true_corners }
 
 pub fn part_at(left: i32, top: i32, width: i32, height: i32) -> Part {
   Part { left, top, width, height }
 }
-
-pub const true_corners = corners_at([(300, 150), (1500, 150), (1500, 1050), (300, 1050)])
 
 pub data Request {
   corners: Corners = true_corners,
@@ -68,14 +67,16 @@ pub fn Request.largest(self, photo: Photo) -> Report {
 
 pub data View { report: Report, pixels: List<u8> }
 
-// A refusal has to leave the output untouched.
-pub fn Request.view(self, photo: Photo) -> View {
-  size = bleed_view_size(@canvas, @part else @canvas.whole(), @long_side, @bleed) catch _ {
-    ViewSize { width: 100, height: 100 }  // It's left to `square_up` to refuse this too.
-  }
-
-  var pixels = List.filled(Int(size.width) * Int(size.height) * Int(photo.channels), u8(7))
-  report = square_up(photo, @corners, @canvas, @options(), edit pixels) catch reason {
+// Calls `square_up` with an output of `size` bytes, which a refusal has to leave untouched.
+pub fn view_of(
+  photo: Photo,
+  corners: Corners,
+  canvas: Canvas,
+  options: Options,
+  size: Int,
+) -> View {
+  var pixels = List.filled(size, u8(7))
+  report = square_up(photo, corners, canvas, options, edit pixels) catch reason {
     expect pixels.all(value => value == 7)
     fail reason
   }
@@ -83,20 +84,13 @@ pub fn Request.view(self, photo: Photo) -> View {
   View { report, pixels }
 }
 
-pub fn random_shot() -> Shot {
-  var rng = random.new(1)
-  Shot { pixels: rng.bytes(1800 * 1200 * 3), width: 1800, height: 1200 }
-}
-
-// The canvas lies at `true_corners`, and has a cream margin of 20 pixels.
-pub fn margin_shot() -> Shot {
-  var pixels = List<u8>()
-  for y in 0..1200 {
-    for x in 0..1800 {
-      inset = min(min(x - 300, 1499 - x), min(y - 150, 1049 - y))
-      pixels.extend(if inset < 0 { floor } else if inset < 20 { cream } else { dark })
-    }
+pub fn Request.view(self, photo: Photo) -> View {
+  size = bleed_view_size(@canvas, @part else @canvas.whole(), @long_side, @bleed) catch _ {
+    ViewSize { width: 100, height: 100 }  // It's left to `square_up` to refuse this too.
   }
 
-  Shot { pixels, width: 1800, height: 1200 }
+  bytes = Int(size.width) * Int(size.height) * Int(photo.channels)
+  view_of(photo, @corners, @canvas, @options(), bytes)
 }
+
+pub fn Request.outline(self, shot: Shot) -> Outline { @view(shot.photo()).report.outline }
