@@ -1,12 +1,13 @@
 // Turns a photograph of a canvas on the floor into a straight-on view of the painting.
 
 import parallel
+import ./src/chord { Chord }
 import ./src/crop { Crop }
 import ./src/detail { Spot, is_allowed, rounding_allowance }
 import ./src/drift
 import ./src/edge
 import ./src/frame
-import ./src/geometry { Corners, Point }
+import ./src/geometry { Corners }
 import ./src/image { Image, Photo }
 import ./src/largest { Search }
 import ./src/lens { Lens }
@@ -15,7 +16,6 @@ import ./src/outline { Edges, Outline }
 import ./src/refusal { Refusal, Side }
 import ./src/resample
 import ./src/sizing { Canvas, Framing, Part, ViewSize }
-import ./src/steps { Chord }
 import ./src/untraced
 
 // A panic would end the caller's program.

@@ -1,4 +1,5 @@
 import random
+import ./src/geometry { Point }
 import ./tests/helpers/camera { Camera, Shot, dots }
 import ./tests/helpers/chance { Poses, any_camera, roughened }
 import ./tests/helpers/colors { Rgb, concrete, umber }

@@ -1,7 +1,8 @@
 // A parabola beside a chord, which is how a straight edge or a short piece of a wavy one looks.
 
 import vectors { Vec3, vec3 }
-import ./steps { Place, median }
+import ./chord { Place }
+import ./median { median }
 
 // How far outward it is at each end of the chord, and how much farther in the middle.
 pub data Arc { start: F64, end: F64, bulge: F64 }

@@ -3,7 +3,9 @@
 // stand for the canvas's edge.
 
 import math { pi }
-import ./steps { Chord, Place, Step, Walk, median }
+import ./chord { Chord, Place }
+import ./median { median }
+import ./steps { Step, Walk }
 
 // Tips are chained at the distance within which a drip on the floor has `neighbors` others, on
 // average. Chance seldom makes a chain of `least_size`.

@@ -1,9 +1,12 @@
 // Leaves out the steps of drips that lie on the floor by themselves. A trail would string those
 // together, most of all past a corner, where there's no edge to keep to.
 
+import ./chord { Chord, Place }
+import ./color { Color, usual_color }
 import ./geometry { Point }
 import ./image { Image }
-import ./steps { Chord, Color, Place, Step, Walk, nearest_color }
+import ./sampling { nearest_color }
+import ./steps { Step, Walk }
 
 // Paint that ends within this share of the side's length, all round, is an island and not canvas.
 const max_reach = 0.04
@@ -112,8 +115,8 @@ fn without_islands(
 // returns the tip of each drip or dot that was met, whether or not it's an island.
 pub fn without_drips(image: Image, chord: Chord, walks: [Walk]) -> (List<Walk>, List<Step>) {
   // A walk can start on a drip, so its first color isn't always the floor's.
-  floors = walks.filter_map(walk => walk.first()?.outside).sorted_by(floor => floor.length())
-  usual_floor = floors.get(floors.size / 2) else return (copy walks, [])
+  floors = walks.filter_map(walk => walk.first()?.outside)
+  usual_floor = usual_color(floors) else return (copy walks, [])
   var kept = List<Walk>(), met = List<Step>()
   for walk in walks {
     kept.push(without_islands(image, chord, walk, usual_floor, edit met))

@@ -7,6 +7,8 @@
 import random
 import ./arc { Arc }
 import ./beads { Scale, without_beads }
+import ./chord { Chord, Place, least_spacing }
+import ./color { usual_color }
 import ./dot_work { Dot, dots_among, usual_spacing, with_rim }
 import ./drips { without_drips }
 import ./faint { bounds_shadow, could_hide_border, has_smooth_strip, pooled, read_faint_steps }
@@ -16,8 +18,9 @@ import ./geometry { Point }
 import ./image { Image }
 import ./joints { Bounds, without_joints }
 import ./lens { max_bowing }
+import ./median { median }
 import ./reading { Reading, read_side }
-import ./steps { Chord, Place, Step, Survey, Walk, least_spacing, median }
+import ./steps { Step, Survey, Walk }
 import ./stones { Measured, without_clutter, without_stones, without_strays }
 import ./trail { Sighting, best_trail, longest_piece, sightings_on }
 
@@ -302,8 +305,7 @@ fn Search.straight_course(self, candidates: Candidates, wavy: [Sighting]) -> Cou
 // Returns the edge that keeps to a course, with any bumps and dents, or none if no edge does.
 fn Search.edge_along(self, course: Course, sightings: [Sighting]) -> List<Sighting>? {
   on_course = sightings.filter(seen => course.holds(seen))
-  floors = on_course.map(seen => seen.step.outside)
-  floor = try floors.sorted_by(color => color.length()).get(floors.size / 2)
+  floor = try usual_color(on_course.map(seen => seen.step.outside))
 
   // The trail keeps to the course past cracks, but not along paint that runs on under a bump.
   found = best_trail(sightings, @spacing, seen => {

@@ -3,11 +3,13 @@
 // walks are averaged to find its edge, and an edge that has a smooth strip outside it is in doubt.
 
 import ./arc { Arc }
+import ./chord { Place }
+import ./color { Color, median_color, roughness }
+import ./median { median }
 import ./reading { Reading }
+import ./sampling { smoothed_color }
 import ./shadow { is_shading }
-import ./steps {
-  Color, Place, Profile, Span, Survey, median, median_color, roughness, smoothed_color,
-}
+import ./steps { Profile, Span, Survey }
 
 // A walk is averaged with this many others each way.
 const pooled_walks = 7

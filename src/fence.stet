@@ -2,7 +2,8 @@
 // follow bowing and waves, but the canvas's own edge comes back within it at the corners.
 
 import ./arc { Arc }
-import ./steps { Place, median }
+import ./chord { Place }
+import ./median { median }
 
 // A line has to be this many pixels beyond the radius to be ruled out.
 const leeway = 3.0

@@ -1,14 +1,15 @@
 // Looks for a side that has no floor between it and the photo's frame. The inside of its painted
 // border is traced then, and the border would be cut off as floor.
 
+import ./color { Color, usual_color }
 import ./drift { most_moved_side }
 import ./geometry { Corners, Point }
 import ./image { Image }
 import ./margin { Margin, Site, distances }
 import ./outline { Edges, Outline }
 import ./refusal { Side }
+import ./sampling { nearest_color }
 import ./sizing { Canvas }
-import ./steps { Color, nearest_color, usual_color }
 import ./stones { neighbors, paint_leeway }
 
 // An edge that's within this many pixels of the frame may not be seen.

@@ -2,7 +2,8 @@
 // stone, and what's left out isn't measured against the 1%. But a stone makes a corner with the
 // edge, so whatever runs on smoothly for some way is canvas.
 
-import ./steps { Place, median }
+import ./chord { Place }
+import ./median { median }
 import ./stones { long_stretch }
 import ./trail { Sighting }
 

@@ -5,9 +5,11 @@
 // can lie right along one.
 
 import ./arc { Arc }
+import ./chord { Place }
+import ./color { Color, mean_color }
 import ./reading { Reading }
 import ./shadow { without_shadows }
-import ./steps { Color, Peaks, Place, Profile, Step, Walk, mean_color }
+import ./steps { Peaks, Profile, Step, Walk }
 
 // `guide` is bowed as a straight line near the side would be. The rest are a search's, in pixels.
 pub data Bounds { guide: Arc, radius: F64, max_offset: F64, tolerance: F64, clearance: F64 }

@@ -2,14 +2,15 @@
 // longer side, but 1 is never less than 2 pixels of the photo. So 1 is as far as an edge may
 // be from the view's.
 
+import ./color { Color }
 import ./geometry { Point }
 import ./image { Image }
 import ./lens { Lens }
 import ./mapping { Mapping }
 import ./outline { Outline }
 import ./refusal { Side }
+import ./sampling { nearest_color }
 import ./sizing { Canvas, ViewSize }
-import ./steps { Color, nearest_color }
 
 // Colors are read this far from an edge, to be clear of its blur and still within a narrow border.
 pub const distances = [0.2, 0.35, 0.5, 0.65, 0.8]

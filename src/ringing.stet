@@ -2,7 +2,8 @@
 // tints the rest of that block, and on a smooth floor those are steps too. A faint border makes one
 // and the same step all along the side, where the marks go either way.
 
-import ./steps { Color, Step, Survey, Walk, median_color }
+import ./color { Color, median_color }
+import ./steps { Step, Survey, Walk }
 
 // From quality 85 up, a mark is under this many levels, and within a block of what caused it.
 const max_mark = 28.0

@@ -1,7 +1,8 @@
 // Tells a soft shadow from an edge. A shadow darkens the floor gently and in its own hue, and goes
 // on doing so for longer than an edge is blurred.
 
-import ./steps { Color, Peaks, Profile }
+import ./color { Color }
+import ./steps { Peaks, Profile }
 
 // A darkening is in the floor's hue if the cosine of the angle between them is over this.
 const least_hue_match = 0.85

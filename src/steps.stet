@@ -1,31 +1,12 @@
 // Walks in from the floor at many places along one side of the canvas, and notes where the color
 // steps. The canvas's edge is among the first few steps, before those of its dots.
 
-import vectors { Vec3, vec3 }
 import ./arc { Arc }
-import ./geometry { Point }
-import ./image { Image, Length }
-
-// The straight line between two rough corners, in clockwise order.
-pub data Chord { start: Point, end: Point }
-
-pub fn Chord.length(self) -> F64 { (@end - @start).length() }
-
-pub fn Chord.direction(self) -> Point { (@end - @start) / @length() }
-
-// A place near a chord. `along` is from 0 at its start to 1 at its end, and `outward` is in pixels.
-pub data Place { along: F64, outward: F64 }
-
-pub fn Chord.point(self, place: Place) -> Point {
-  @start + (@end - @start) * place.along - @direction().turned() * place.outward
-}
-
-// Returns how many pixels apart two places are.
-pub fn Chord.distance(self, from: Place, to: Place) -> F64 {
-  Point { x: (to.along - from.along) * @length(), y: to.outward - from.outward }.length()
-}
-
-pub type Color = Vec3<F64>
+import ./chord { Chord, Place }
+import ./color { Color, mean_of_usual, roughness }
+import ./image { Image }
+import ./median { median }
+import ./sampling { interpolated_color, smoothed_color }
 
 // The first color past a step, and the darkest and lightest of the next few pixels. In dot work the
 // first is a matter of chance, but the others are much the same everywhere.
@@ -50,18 +31,6 @@ pub fn Step.shares_floor(self, other: Step) -> Bool {
 
 // The steps that one walk found, outermost first.
 pub type Walk = List<Step>
-
-// Walks that are fewer pixels apart than this see much the same colors.
-pub const least_spacing = 2.5
-
-// There are enough walks to follow a wave from each one to the next.
-pub fn Chord.walk_count(self) -> Int { (@length() / least_spacing).to_int_clamped(64, 256) }
-
-// Returns how far along the chord a walk is. Some of the `total` may be past its ends.
-pub fn Chord.along_of(self, walk: Int, total: Int) -> F64 {
-  count = F64(@walk_count())
-  (F64(walk) - (F64(total) - count) / 2.0 + 0.5) / count
-}
 
 const steps_per_walk = 8
 
@@ -170,59 +139,6 @@ fn profiles_along(
   }
 
   profiles
-}
-
-pub fn median(values: [F64]) -> F64? {
-  sorted = values.sorted_by(value => value)
-  sorted.get(sorted.size / 2)
-}
-
-// Returns the color whose brightness is the median.
-pub fn usual_color(colors: [Color]) -> Color? {
-  colors.sorted_by(color => color.length()).get(colors.size / 2)
-}
-
-pub fn mean_color(colors: [Color]) -> Color? {
-  if colors.is_empty() { return none }
-  var sum = Color.zero()
-  for next in colors { sum += next }
-  sum / F64(colors.size)
-}
-
-// Returns the mean of the colors that are within `leeway` of a usual one. That's the median of just
-// five of them, since sorting them all would take longer than the rest of the search.
-fn mean_of_usual(colors: [Color], leeway: F64) -> Color? {
-  var five = [Color.zero(); 5]
-  for at, edit next in five { next = try colors.get(colors.size * (2 * at + 1) / 10) }
-  usual = try five.first_where(own => {
-    five.count(other => other.dot(other) < own.dot(own)) <= 2
-      and five.count(other => other.dot(other) > own.dot(own)) <= 2
-  })
-
-  var sum = Color.zero(), count = 0.0
-  for next in colors {
-    offset = next - usual
-    if offset.dot(offset) <= leeway * leeway { (sum, count) = (sum + next, count + 1.0) }
-  }
-
-  sum / count
-}
-
-// Returns each channel's median.
-pub fn median_color(colors: [Color]) -> Color? {
-  vec3(
-    try median(colors.map(next => next.x)),
-    try median(colors.map(next => next.y)),
-    try median(colors.map(next => next.z)),
-  )
-}
-
-// Returns how much a row of colors, one from each walk, usually changes. Neighboring walks can see
-// the same grain, so each is compared with the next but one.
-pub fn roughness(colors: [Color]) -> F64? {
-  var contrasts = List<F64>()
-  for at in 2..colors.size { contrasts.push((colors[at] - colors[at - 2]).length()) }
-  median(contrasts)
 }
 
 pub type Span = Int where 2 <= it <= 66
@@ -406,50 +322,4 @@ fn Profile.middle_of_step(self, at: Int) -> F64 {
   }
 
   moment / total
-}
-
-// Averages along the edge, which quiets the floor's grain without blurring the edge itself. Light
-// dots and a dark ground can average out to the floor's color, though, and hide an edge that cuts
-// through them. So where most of the pixels are plainly less like the floor than their mean is, the
-// least like it is taken instead.
-pub fn smoothed_color(image: Image, point: Point, direction: Point, floor: Color?) -> Color {
-  var colors = [Color.zero(); 5], sum = Color.zero()
-  for index, edit next in colors {
-    next = interpolated_color(image, point + direction * F64(index - 2))
-    sum += next
-  }
-
-  mean = sum / 5.0
-  from = floor else return mean
-  mean_distance = (mean - from).length()
-  is_disguised = colors.count(next => (next - from).length() > max(40.0, 1.2 * mean_distance)) >= 3
-  if is_disguised { colors.max_by(next => (next - from).length()) else mean } else { mean }
-}
-
-// The photo's outermost pixels stand for whatever is beyond their centers.
-fn interpolated_color(image: Image, point: Point) -> Color {
-  (left, right, across) = neighbors(point.x, image.width)
-  (top, bottom, down) = neighbors(point.y, image.height)
-  above = color(image, left, top).mix(color(image, right, top), across)
-  above.mix(color(image, left, bottom).mix(color(image, right, bottom), across), down)
-}
-
-// Returns the pixels on either side of a position, and how far it is from the first to the second.
-inline fn neighbors(position: F64, count: Length) -> (Int, Int, F64) {
-  index = (position - 0.5).clamp(0.0, F64(count - 1))
-  first = index.to_int_clamped(0, count - 1)
-  (first, min(first + 1, count - 1), index - F64(first))
-}
-
-pub fn nearest_color(image: Image, point: Point) -> Color {
-  x = point.x.to_int_clamped(0, image.width - 1)
-  color(image, x, point.y.to_int_clamped(0, image.height - 1))
-}
-
-fn color(image: Image, x: Int, y: Int) -> Color {
-  require 0 <= x < image.width, 0 <= y < image.height
-
-  first = F64(image.at(x, y, 0))
-  if image.channels < 3 { return vec3(first, first, first) }
-  vec3(first, F64(image.at(x, y, 1)), F64(image.at(x, y, 2)))
 }

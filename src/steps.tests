@@ -1,11 +1,12 @@
 import random
+import ./geometry { Point }
 import ./reading { Reading }
 
 // This runs along the top of a canvas, so outward is up.
-const chord = Chord { start: Point { x: 5.0, y: 30.0 }, end: Point { x: 55.0, y: 30.0 } }
+const top = Chord { start: Point { x: 5.0, y: 30.0 }, end: Point { x: 55.0, y: 30.0 } }
 
 fn walks_on(image: Image) -> List<Walk> {
-  survey = Survey.new(image, chord, _ => 40.0) else never
+  survey = Survey.new(image, top, _ => 40.0) else never
   Reading.unshaded(survey, survey.threshold).walks
 }
 
@@ -24,7 +25,7 @@ fn walks_over(value_of_row: fn(Int) -> Int, noise: Int = 0) -> List<Walk> {
 
 fn are_at_rows(walk: Walk, rows: [F64], tolerance: F64) -> Bool {
   walk.size == rows.size
-    and every index, step in walk { chord.point(step.place).y.is_near(rows[index], tolerance) }
+    and every index, step in walk { top.point(step.place).y.is_near(rows[index], tolerance) }
 }
 
 test "a step is placed to a small part of a pixel" {
@@ -51,9 +52,9 @@ test "the halo that sharpening leaves isn't a step" {
 
 test "grain on the slope of a shadow makes too few steps to line up as an edge" {
   walks = walks_over(y => if y < 45 { 240 - max(y - 10, 0).pow(2) / 10 } else { 20 }, noise: 4)
-  expect walks.all(walk => walk.any(step => chord.point(step.place).y.is_near(45.0, 0.5)))
+  expect walks.all(walk => walk.any(step => top.point(step.place).y.is_near(45.0, 0.5)))
   for row in 0..42 {
-    near = walks.count(walk => walk.any(step => chord.point(step.place).y.is_near(F64(row), 1.5)))
+    near = walks.count(walk => walk.any(step => top.point(step.place).y.is_near(F64(row), 1.5)))
     expect near < walks.size / 3
   }
 }
@@ -65,5 +66,5 @@ test "an edge is seen where its dots and their ground average out to the floor's
   })
 
   image = Image { pixels, width: 60, height: 60, stride: 60, channels: 1 }
-  for walk in walks_on(image) { expect chord.point(walk[0].place).y.is_near(25.0, 0.1) }
+  for walk in walks_on(image) { expect top.point(walk[0].place).y.is_near(25.0, 0.1) }
 }

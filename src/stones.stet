@@ -1,7 +1,9 @@
 // Tells a canvas's own edge from the stones, drips and cracks that a trail also goes round. The
 // rule is that what juts from an edge abruptly, and in other colors, isn't canvas.
 
-import ./steps { Color, Paint, median }
+import ./color { Color }
+import ./median { median }
+import ./steps { Paint }
 import ./trail { Sighting }
 
 // Colors are compared over this many sightings on each side of where a stretch begins or ends.

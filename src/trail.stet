@@ -1,6 +1,7 @@
 // Joins the steps of neighboring walks into a trail, which can follow an edge wherever it wanders.
 
-import ./steps { Place, Step, Walk }
+import ./chord { Place }
+import ./steps { Step, Walk }
 
 // What a step seems to be, from the others on its walk, and what that adds to a trail's score.
 pub table Kind | worth: F64 {

@@ -2,12 +2,13 @@
 // notch or a tab that goes beyond the walks' reach. And where a whole edge is out of sight, the
 // inside of a painted border can be traced instead. Lengths are a Margin's.
 
+import ./color { Color, usual_color }
 import ./image { Image }
 import ./margin { Margin, Site, distances }
 import ./outline { Edges, Outline }
 import ./refusal { Side }
 import ./sizing { Canvas }
-import ./steps { Color, Paint, usual_color }
+import ./steps { Paint }
 import ./stones { neighbors, paint_leeway, paints_match }
 
 // A notch is floor that reaches in to `limit`, and a tab is something else that reaches out to it.

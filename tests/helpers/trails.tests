@@ -1,6 +1,8 @@
 // Made-up trails, for the tests of what trims and extends one.
 
-import /src/steps { Color, Paint, Place, Step }
+import /src/chord { Place }
+import /src/color { Color }
+import /src/steps { Paint, Step }
 import /src/trail { Sighting }
 
 // Has a step from the floor on each of 256 walks.
