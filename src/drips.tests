@@ -1,5 +1,5 @@
 import ./reading { Reading }
-import ./steps { Survey }
+import ./survey { Survey }
 import /tests/helpers/camera { Camera, dots }
 import /tests/helpers/colors { Rgb, concrete, umber }
 

@@ -20,8 +20,9 @@ import ./joints { Bounds, without_joints }
 import ./lens { max_bowing }
 import ./median { median }
 import ./reading { Reading, read_side }
-import ./steps { Step, Survey, Walk }
+import ./steps { Step, Walk }
 import ./stones { Measured, without_clutter, without_stones, without_strays }
+import ./survey { Survey }
 import ./trail { Sighting, best_trail, longest_piece, sightings_on }
 
 // An edge has to be seen on this many walks, so a third of it can be hidden or too faint.

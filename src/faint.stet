@@ -6,17 +6,17 @@ import ./arc { Arc }
 import ./chord { Place }
 import ./color { Color, median_color, roughness }
 import ./median { median }
+import ./profile { Profile, Span }
 import ./reading { Reading }
 import ./sampling { smoothed_color }
 import ./shadow { is_shading }
-import ./steps { Profile, Span, Survey }
+import ./survey { Sensitivity, Survey }
 
 // A walk is averaged with this many others each way.
-const pooled_walks = 7
+const pooled_neighbors = 7
 
-// A step then has to be this many times one walk's grain, and this many levels of 255.
-const grain_factor = 2.0
-const least_contrast = 6.0
+// Averaging quiets the grain, so a step stands out at fewer times one walk's.
+const pooled_walk = Sensitivity { least_levels: 6.0, times_grain: 2.0 }
 
 // Grain of up to this many levels may be the camera's noise, which the paint has too.
 const max_noise = 3.0
@@ -25,7 +25,7 @@ const max_noise = 3.0
 const least_gain = 2.0
 
 pub fn could_hide_border(reading: Reading) -> Bool {
-  reading.threshold >= least_contrast + least_gain
+  reading.threshold >= pooled_walk.least_levels + least_gain
 }
 
 // Returns how far outward a line is, with its waves but not its specks. It keeps near `arc`.
@@ -44,7 +44,7 @@ pub fn pooled(reading: Reading, line: [Place], arc: Arc) -> Survey {
   all = survey.profiles
   var profiles = List<Profile>()
   for at, profile in all {
-    around = all[max(0, at - pooled_walks)..min(all.size, at + pooled_walks + 1)]
+    around = all[max(0, at - pooled_neighbors)..min(all.size, at + pooled_neighbors + 1)]
     mean = profile.pooled(
       around,
       along => height_of(waves, arc, along),
@@ -57,7 +57,7 @@ pub fn pooled(reading: Reading, line: [Place], arc: Arc) -> Survey {
   // Coarse grain is wider than the gap between walks, so less of it averages out.
   left_over = median(profiles.flat_map(profile => profile.floor_grain())) else 0.0
   grain = max(survey.grain, 2.0 * left_over)
-  Survey { ..survey, profiles, span, grain, threshold: max(least_contrast, grain_factor * grain) }
+  Survey { ..survey, profiles, span, grain, threshold: pooled_walk.threshold(grain) }
 }
 
 // Reads the averaged survey `quiet` for the steps that the `single` walks could have missed. They

@@ -7,22 +7,22 @@
 import ./arc { Arc }
 import ./chord { Place }
 import ./color { Color, mean_color }
+import ./profile { Profile }
 import ./reading { Reading }
 import ./shadow { without_shadows }
-import ./steps { Peaks, Profile, Step, Walk }
+import ./steps { Peaks, Step, Walk }
+import ./survey { Sensitivity }
 
 // `guide` is bowed as a straight line near the side would be. The rest are a search's, in pixels.
 pub data Bounds { guide: Arc, radius: F64, max_offset: F64, tolerance: F64, clearance: F64 }
 
-// The floor past a corner is averaged over `length` clearances, and a step there has to be
-// `grain_factor` times its grain. A short stretch shows a short joint, and a long one a faint one.
-table Stretch | length: F64 | grain_factor: F64 {
-  short       | 2.0         | 3.2
-  long        | 8.0         | 1.7
+// The floor past a corner is averaged over `length` clearances. A short stretch shows a short
+// joint, and a long one a faint one. Both need a little less of a step than a walk does, so that a
+// line that only just shows there isn't missed here.
+table Stretch | length: F64 | sensitivity: Sensitivity {
+  short       | 2.0         | Sensitivity { least_levels: 3.0, times_grain: 3.2 }
+  long        | 8.0         | Sensitivity { least_levels: 3.0, times_grain: 1.7 }
 }
-
-// This is a little under a walk's, so that a line that only just shows there isn't missed here.
-const least_contrast = 3.0
 
 // A photographer leaves at least this many pixels of floor beside the frame.
 const least_floor = 10.0
@@ -106,7 +106,7 @@ fn Bounds.stubs_past(self, reading: Reading, corner: F64) -> List<Stub> {
   for stretch in Stretch.all {
     end = min(start + stretch.length * @clearance, room)
     profile = @floor_between(reading, corner + start * pixel, corner + end * pixel)
-    threshold = max(least_contrast, stretch.grain_factor * survey.grain)
+    threshold = stretch.sensitivity.threshold(survey.grain)
     for step in without_shadows(Peaks.on(profile, threshold)).steps(image, chord) {
       outward = @guide.outward(gap.start.along) + @guide.miss(step.place)
       is_broken = gap.between(outward + @clearance, outward - @clearance)

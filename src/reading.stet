@@ -6,7 +6,8 @@
 import ./ringing { Marks }
 import ./shadow { without_shadows }
 import ./soft { has_soft_edge, with_soft_edge }
-import ./steps { Survey, Walk }
+import ./steps { Walk }
+import ./survey { Survey }
 
 // A walk for each of the survey's profiles. A change that's under `threshold` may be missing from
 // them. That's the survey's own threshold, unless a JPEG's marks called for a higher one.

@@ -3,7 +3,8 @@
 // and the same step all along the side, where the marks go either way.
 
 import ./color { Color, median_color }
-import ./steps { Step, Survey, Walk }
+import ./steps { Step, Walk }
+import ./survey { Survey }
 
 // From quality 85 up, a mark is under this many levels, and within a block of what caused it.
 const max_mark = 28.0

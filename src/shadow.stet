@@ -2,7 +2,8 @@
 // on doing so for longer than an edge is blurred.
 
 import ./color { Color }
-import ./steps { Peaks, Profile }
+import ./profile { Profile }
+import ./steps { Peaks }
 
 // A darkening is in the floor's hue if the cosine of the angle between them is over this.
 const least_hue_match = 0.85

@@ -1,6 +1,7 @@
 import random
 import ./geometry { Point }
 import ./reading { Reading }
+import ./survey { Survey }
 
 // This runs along the top of a canvas, so outward is up.
 const top = Chord { start: Point { x: 5.0, y: 30.0 }, end: Point { x: 55.0, y: 30.0 } }
