@@ -4,6 +4,8 @@
 
 import math { pi }
 import ./chord { Chord, Place }
+import ./corridor { Corridor }
+import ./image { Image }
 import ./median { median }
 import ./steps { Step, Walk }
 
@@ -26,8 +28,43 @@ fn distance_to_nearest(tip: Step, tips: [Step], chord: Chord) -> F64? {
 }
 
 // Returns how many pixels it usually is from one of the tips to the nearest other.
-pub fn usual_spacing(tips: [Step], chord: Chord) -> F64? {
+fn usual_spacing(tips: [Step], chord: Chord) -> F64? {
   median(tips.filter_map(tip => distance_to_nearest(tip, tips, chord)))
+}
+
+// Returns how far outward a strip of floor starts and ends. It's beyond any edge, or else it's what
+// can be seen of the 15 pixels that a photographer leaves beside the frame.
+fn floor_strip(
+  corridor: Corridor,
+  image: Image,
+  chord: Chord,
+  along: F64,
+  least_width: F64,
+) -> (F64, F64) {
+  room = image.room(chord.point(Place { along, outward: 0.0 }), -chord.direction().turned())
+  end = min(corridor.reach(along), room - 3.0)
+  (min(corridor.outermost(along), end - least_width), end)
+}
+
+// Returns how many drips the floor has to each square pixel. A short strip can have few by chance,
+// which would make the rest pass for dot work, so it's credited with four more.
+fn drip_density(corridor: Corridor, image: Image, chord: Chord, tips: [Step]) -> F64 {
+  // A floor with a sparse pattern mustn't seem bare because the strip falls between its rows.
+  spacing = usual_spacing(tips, chord) else 0.0
+  least_width = max(10.0, if spacing > 1.5 * corridor.allowance { 1.2 * spacing } else { 0.0 })
+  drips = tips.count(tip => {
+    place = tip.place
+    (start, end) = floor_strip(corridor, image, chord, place.along, least_width)
+    0.0 <= place.along <= 1.0 and start <= place.outward <= end
+  })
+
+  var width = 0.0
+  for at in 0..16 {
+    (start, end) = floor_strip(corridor, image, chord, (F64(at) + 0.5) / 16.0, least_width)
+    width += (end - start) / 16.0
+  }
+
+  F64(drips + 4) / (width * chord.length())
 }
 
 // Returns the tips that are in long enough chains, each within `link` pixels of another.
@@ -47,8 +84,9 @@ fn in_chains(take rest: List<Step>, chord: Chord, link: F64, least_size: Int) ->
   chained
 }
 
-// Returns the tips that are dot work. `density` is the floor's, in drips to the square pixel.
-pub fn dots_among(tips: [Step], chord: Chord, density: F64) -> List<Dot> {
+// Returns the tips that are dot work.
+pub fn dots_among(corridor: Corridor, image: Image, chord: Chord, tips: [Step]) -> List<Dot> {
+  density = drip_density(corridor, image, chord, tips)
   [close, loose] = Chain.all.map(chain => {
     in_chains(tips, chord, (chain.neighbors / (pi * density)).sqrt(), chain.least_size)
   }) else never

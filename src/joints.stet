@@ -7,14 +7,15 @@
 import ./arc { Arc }
 import ./chord { Place }
 import ./color { Color, mean_color }
+import ./corridor { Corridor }
 import ./profile { Profile }
 import ./reading { Reading }
 import ./shadow { without_shadows }
 import ./steps { Peaks, Step, Walk }
 import ./survey { Sensitivity }
 
-// `guide` is bowed as a straight line near the side would be. The rest are a search's, in pixels.
-pub data Bounds { guide: Arc, radius: F64, max_offset: F64, tolerance: F64, clearance: F64 }
+// `guide` is bowed as a straight line near the side would be.
+type Bounds { corridor: Corridor, guide: Arc }
 
 // The floor past a corner is averaged over `length` clearances. A short stretch shows a short
 // joint, and a long one a faint one. Both need a little less of a step than a walk does, so that a
@@ -79,7 +80,7 @@ fn Stub.is_like(self, profile: Profile, step: Step, depth: F64) -> Bool {
 // Averages the floor between two places along the chord.
 fn Bounds.floor_between(self, reading: Reading, from: F64, to: F64) -> Profile {
   survey = reading.survey
-  reach = @max_offset + @clearance + F64(10 * survey.span)
+  reach = @corridor.max_offset + @corridor.clearance + F64(10 * survey.span)
   around = List.filled_by(15, at => {
     along = from + (to - from) * F64(at) / 14.0
     Profile.new(survey.image, survey.chord, along, reach, survey.span, none)
@@ -96,24 +97,24 @@ fn Bounds.stubs_past(self, reading: Reading, corner: F64) -> List<Stub> {
   pixel = way / chord.length()
   point = chord.point(Place { along: corner, outward: @guide.outward(corner) })
   room = image.room(point, chord.direction() * way) - 1.0
-  start = min(@max_offset, room - least_floor)
+  start = min(@corridor.max_offset, room - least_floor)
 
   // The next painting in a row has an edge in line with this one's, but with bare floor between.
-  near = min(@radius, start)
+  near = min(@corridor.radius, start)
   gap = @floor_between(reading, corner + near * pixel, corner + (near + 6.0) * pixel)
 
   var stubs = List<Stub>()
   for stretch in Stretch.all {
-    end = min(start + stretch.length * @clearance, room)
+    end = min(start + stretch.length * @corridor.clearance, room)
     profile = @floor_between(reading, corner + start * pixel, corner + end * pixel)
     threshold = stretch.sensitivity.threshold(survey.grain)
     for step in without_shadows(Peaks.on(profile, threshold)).steps(image, chord) {
       outward = @guide.outward(gap.start.along) + @guide.miss(step.place)
-      is_broken = gap.between(outward + @clearance, outward - @clearance)
+      is_broken = gap.between(outward + @corridor.clearance, outward - @corridor.clearance)
         .all(color => { 3.0 * (color - step.outside).length() < step.change.length() })
 
       if not is_broken {
-        stubs.push(Stub { profile, step, is_clear_of_canvas: start >= @radius })
+        stubs.push(Stub { profile, step, is_clear_of_canvas: start >= @corridor.radius })
       }
     }
   }
@@ -136,13 +137,14 @@ fn Bounds.crossing(self, joint: Joint, profile: Profile, walk: Walk) -> Step? {
   (start, end) = (joint.first.step.place, joint.last.step.place)
   share = (profile.start.along - start.along) / (end.along - start.along)
   line = Arc { start: @guide.miss(start), end: @guide.miss(end), bulge: joint.bulge }
-  var nearest: Step? = none, limit = max(1.25, @tolerance / 2.0)
+  var nearest: Step? = none, limit = max(1.25, @corridor.tolerance / 2.0)
   for at, step in walk {
     miss = (@guide.miss(step.place) - line.outward(share)).abs()
     if miss > limit { continue }
     depth = match walk.get(at + 1) {
-      some(next) => min(@clearance, step.place.outward - next.place.outward - F64(profile.span))
-      none => @clearance
+      some(next) =>
+        min(@corridor.clearance, step.place.outward - next.place.outward - F64(profile.span))
+      none => @corridor.clearance
     }
 
     if joint.first.is_like(profile, step, depth) or joint.last.is_like(profile, step, depth) {
@@ -158,14 +160,15 @@ fn Bounds.crossing(self, joint: Joint, profile: Profile, walk: Walk) -> Step? {
 fn Bounds.crossings(self, first: Stub, last: Stub, reading: Reading) -> List<Step?> {
   (profiles, walks) = (reading.survey.profiles[..], reading.walks[..])
   tries = [0.0, -0.6, 0.6, -1.2, 1.2, -1.8, 1.8].map(share => {
-    joint = Joint { first, last, bulge: share * @tolerance }
+    joint = Joint { first, last, bulge: share * @corridor.tolerance }
     List.filled_by(walks.size, at => @crossing(joint, profiles[at], walks[at]))
   })
 
   tries.max_by(steps => steps.count(step => step is not none)) else never
 }
 
-pub fn without_joints(reading: Reading, bounds: Bounds) -> List<Walk> {
+pub fn without_joints(corridor: Corridor, reading: Reading, guide: Arc) -> List<Walk> {
+  bounds = Bounds { corridor, guide }
   var kept = copy reading.walks
   lasts = bounds.stubs_past(reading, 1.0)
   for first in bounds.stubs_past(reading, 0.0) {
