@@ -1,6 +1,7 @@
 // Tells a canvas's own edge from the stones, drips and cracks that a trail also goes round. The
 // rule is that what juts from an edge abruptly, and in other colors, isn't canvas.
 
+import ./arc { Arc }
 import ./color { Color }
 import ./median { median }
 import ./steps { Paint }
@@ -85,6 +86,10 @@ fn without_ends<T>(stretch: [T]) -> [T] {
 
 // `miss` is how many pixels a sighting is outside the arc that most of its trail keeps to.
 pub data Measured { seen: Sighting, miss: F64 }
+
+pub fn measure(arc: Arc, sightings: [Sighting]) -> List<Measured> {
+  sightings.map(seen => Measured { seen, miss: arc.miss(seen.place()) })
+}
 
 fn side_of(item: Measured, limit: F64) -> Int { Int(item.miss > limit) - Int(item.miss < -limit) }
 
