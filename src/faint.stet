@@ -5,6 +5,9 @@
 import ./arc { Arc }
 import ./chord { Place }
 import ./color { Color, median_color, roughness }
+import ./corridor { Corridor }
+import ./fence { nearer_end }
+import ./line { Candidates, Line, outermost_line }
 import ./median { median }
 import ./profile { Profile, Span }
 import ./reading { Reading }
@@ -24,7 +27,34 @@ const max_noise = 3.0
 // Walks are only averaged if it could show steps this many levels fainter.
 const least_gain = 2.0
 
-pub fn could_hide_border(reading: Reading) -> Bool {
+// Averaging blurs an edge's bumps, so a trace that's inside it on under one in this many walks is
+// the better one.
+const walks_per_gain = 16
+
+// Returns the edge of a border that single walks missed, if there's one outside any `bold` line
+// that they found. `outermost` is their outermost arc.
+pub fn faint_edge(
+  corridor: Corridor,
+  single: Reading,
+  bold: Line?,
+  outermost: Arc?,
+) -> List<Place>? {
+  if not could_hide_border(single) { return none }
+  known: List<Place> = if bold is some(line) and line.borders_floor { line.places() } else { [] }
+  quiet = pooled(single, known, try (outermost else Arc.through(known)))
+  found = try outermost_line(corridor, Candidates.new(corridor, read_faint_steps(quiet, single)))
+  edge = found.places()
+  if not found.borders_floor or bounds_shadow(single.survey, edge) { return none }
+
+  inside = known.count(place => {
+    beyond = place.outward + corridor.tolerance
+    edge.any(other => other.along == place.along and other.outward > beyond)
+  })
+
+  if walks_per_gain * inside < known.size { none } else { edge }
+}
+
+fn could_hide_border(reading: Reading) -> Bool {
   reading.threshold >= pooled_walk.least_levels + least_gain
 }
 
@@ -36,7 +66,7 @@ fn height_of(line: [Place], arc: Arc, along: F64) -> F64 {
 }
 
 // Averages each walk with its neighbors along `line`, which may be the inside of a border.
-pub fn pooled(reading: Reading, line: [Place], arc: Arc) -> Survey {
+fn pooled(reading: Reading, line: [Place], arc: Arc) -> Survey {
   survey = reading.survey
   is_wavy = arc.median_miss(line) is some(miss) and miss > 1.0
   waves = if is_wavy { line } else { line[..0] }
@@ -62,7 +92,7 @@ pub fn pooled(reading: Reading, line: [Place], arc: Arc) -> Survey {
 
 // Reads the averaged survey `quiet` for the steps that the `single` walks could have missed. They
 // stop at the first bold one, since averaging turns a row of dots into a line.
-pub fn read_faint_steps(quiet: Survey, single: Reading) -> Reading {
+fn read_faint_steps(quiet: Survey, single: Reading) -> Reading {
   var reading = Reading.unshaded(quiet, quiet.threshold)
 
   // What's left of a floor's own grain would pass for a JPEG's marks.
@@ -95,7 +125,7 @@ fn Surface.is_smoother(self, floor: Surface) -> Bool {
 }
 
 // Whether what's inside a line is just darker floor, whose grain still shows.
-pub fn bounds_shadow(survey: Survey, line: [Place]) -> Bool {
+fn bounds_shadow(survey: Survey, line: [Place]) -> Bool {
   clear = F64(survey.span + 1)
   inside = Surface.new(survey, line, -clear) else return false
   floor = Surface.new(survey, line, clear) else return false
@@ -104,8 +134,10 @@ pub fn bounds_shadow(survey: Survey, line: [Place]) -> Bool {
     and not inside.is_smoother(floor)
 }
 
-// Whether the floor's grain shows `width` pixels outside a line, but stops short of it.
-pub fn has_smooth_strip(survey: Survey, line: [Place], width: F64) -> Bool {
+// Whether the floor's grain stops short of a line, as it does at a border that only shows by being
+// smoother. The true edge is within `radius`, so there's floor to compare with just beyond that.
+pub fn has_border_outside(survey: Survey, line: [Place], radius: F64) -> Bool {
+  width = radius + 2.0 - (nearer_end(line) else return false)
   clear = F64(2 * survey.span)
   if survey.grain <= max_noise or width <= clear { return false }
   strip = Surface.new(survey, line, clear) else return false

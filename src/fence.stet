@@ -29,3 +29,9 @@ pub fn fence_inside(line: [Place], radius: F64) -> Arc? {
   excess = min(arc.start, arc.end) - (radius + 1.0)
   Arc { ..arc, start: arc.start - excess, end: arc.end - excess }
 }
+
+// The first row of dots inside a fenced-off line seems to be on the floor's color. Returns whether
+// that's most of what was found: `rim` is the part of `edge` that nothing but dots shows.
+pub fn is_first_row(fence: Arc, edge: [Place], rim: [Place], clearance: F64) -> Bool {
+  2 * rim.count(place => fence.miss(place) > -clearance) > edge.size
+}
