@@ -1,5 +1,6 @@
 import random
 import ./src/geometry { Point }
+import ./src/refusal { Side }
 import ./tests/helpers/camera { Camera, Shot, dots }
 import ./tests/helpers/chance { Poses, any_camera, roughened }
 import ./tests/helpers/colors { Rgb, concrete, umber }

@@ -16,15 +16,8 @@ pub data Outline {
   misfit: F64,
 }
 
-// Points of the photo that are on each edge, and on the dots near them whose ground is like the
-// floor.
-pub data Edges {
-  top: List<Point>,
-  right: List<Point>,
-  bottom: List<Point>,
-  left: List<Point>,
-  dots: List<Point> = [],
-}
+// Points of the photo that are on each edge.
+pub data Edges { top: List<Point>, right: List<Point>, bottom: List<Point>, left: List<Point> }
 
 pub fn Edges.on(self, side: Side) -> [Point] {
   match side {

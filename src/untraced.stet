@@ -3,6 +3,7 @@
 // inside of a painted border can be traced instead. Lengths are a Margin's.
 
 import ./color { Color, usual_color }
+import ./geometry { Point }
 import ./image { Image }
 import ./margin { Margin, Site, distances }
 import ./outline { Edges, Outline }
@@ -179,12 +180,19 @@ fn is_inside_border(side: Side, surrounds: [Surround?; 4]) -> Bool {
 }
 
 // Returns a side where the canvas's edge isn't the view's, though the traced points keep to that.
-pub fn straying_side(image: Image, outline: Outline, canvas: Canvas, traced: Edges) -> Side? {
+// `dots` are those of any dot work on the floor's color.
+pub fn straying_side(
+  image: Image,
+  outline: Outline,
+  canvas: Canvas,
+  traced: Edges,
+  dots: [Point],
+) -> Side? {
   var surrounds: [Surround?; 4] = [none, none, none, none]
   for side in Side.all {
     margin = Margin.new(image, outline, canvas, side)
     sites = margin.sites_between_corners(traced.on(side))
-    if strays_in_a_gap(margin, sites, traced.dots.map(dot => margin.locate(dot))) { return side }
+    if strays_in_a_gap(margin, sites, dots.map(dot => margin.locate(dot))) { return side }
     surrounds[Int(side)] = Surround.new(margin, sites)
   }
 
