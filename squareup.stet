@@ -1,18 +1,20 @@
 // Turns a photograph of a canvas on the floor into a straight-on view of the painting.
 
 import ./src/crop { Crop }
-import ./src/detail { Spot, is_allowed, rounding_allowance }
+import ./src/detail { rounding_allowance }
 import ./src/drift
 import ./src/geometry { Corners }
 import ./src/image { Image, Photo }
-import ./src/largest { Search }
-import ./src/lens { Lens }
-import ./src/mapping { Mapping, Region }
+import ./src/lens { max_bowing }
+import ./src/mapping { Region }
 import ./src/outline { Outline }
 import ./src/refine { refine, trace_edges }
 import ./src/refusal { Refusal }
-import ./src/resample
 import ./src/sizing { Canvas, Framing, Part, ViewSize }
+import ./src/view {
+  Report, fill, is_good_shot, is_spaced, is_true_reason, is_unmirrored, keeps_flat_color,
+  names_least_detailed, report_on, report_on_largest, search_of, size_of,
+}
 
 // A panic would end the caller's program.
 must only panic explicitly
@@ -34,15 +36,6 @@ pub data Options {
   // How many more pixels the view has on each of its four sides, to show what's round the part.
   // They aren't counted in `long_side`, and have to stay on the canvas.
   bleed: i32 = 0,
-}
-
-pub data Report {
-  // This includes any bleed, and a spot's column and row are counted from the bleed's corner.
-  size: ViewSize,
-  // The refined corners and the lens bowing that the view was made from.
-  outline: Outline,
-  // Where the photo had the fewest pixels for the view.
-  least_detailed: Spot,
 }
 
 // Returns the size of a view that has `long_side` pixels along the canvas's longer side.
@@ -196,7 +189,7 @@ export fn square_up(
 
   outline = outline_of(image, corners, canvas, options)
   region = Region.new(framing)
-  report = survey(image, outline, region, size, options.max_enlargement)
+  report = report_on(image, outline, region, size, options.max_enlargement)
   fill(image, region, report, edit output)
   report
 }
@@ -264,11 +257,51 @@ export fn largest_size(photo: Photo, corners: Corners, canvas: Canvas, options: 
   check_corners(image, corners)
 
   outline = outline_of(image, corners, canvas, options)
-  survey_largest(image, outline, framing, options.long_side, options.max_enlargement)
+  report_on_largest(image, outline, framing, options.long_side, options.max_enlargement)
 }
 
 // Returns the reason for a refusal, in words for the photographer.
 export fn explain(reason: Refusal) -> Text { "{reason}" }
+
+fn framing_of(canvas: Canvas, options: Options) -> Framing {
+  Framing { canvas, part: options.part else canvas.whole(), bleed: options.bleed }
+}
+
+fn check_options(options: Options) fails Refusal {
+  if not 0.0 < options.max_enlargement < F64.infinity() { fail :bad_options }
+  if not 0.0 <= options.search_radius < F64.infinity() { fail :bad_options }
+  if options.bowing is some(given) and not given.abs() <= max_bowing { fail :bad_options }
+}
+
+fn check_corners(image: Image, corners: Corners) fails Refusal {
+  if not corners.in_order().all(corner => image.contains(corner)) { fail :outside_photo }
+  match corners.winding() {
+    :clockwise => {}
+    :counterclockwise => fail :mirrored_corners
+    :tangled => fail :crossed_corners
+  }
+}
+
+fn outline_of(image: Image, rough: Corners, canvas: Canvas, options: Options) -> Outline
+    fails Refusal {
+  proved require canvas.width >= 1, rough.winding() is :clockwise
+  claim if succeeds { result.corners.winding() is :clockwise }
+  claim if fails { fails :edge_not_found(_) }
+  claim if options.search_radius == 0.0 { succeeds and identical(result, as_given(rough, options)) }
+  claim if succeeds and options.search_radius != 0.0 {
+    drift.are_near(result.corners, rough, drift.max_drift(rough, options.search_radius))
+  }
+
+  (radius, bowing) = (options.search_radius, options.bowing)
+  if radius == 0.0 {
+    return Outline { corners: rough, bowing: bowing else 0.0, misfit: 0.0 }
+  }
+
+  refine(image, rough, canvas, radius, bowing)
+}
+
+// The rest of this file only defines the claims' terms, and never runs. It's written apart from the
+// code above on purpose, so that one slip can't change both. The terms for a view are in view.stet.
 
 // What `square_up` returns if its output has the right size.
 spec fn answer_to(photo: Photo, corners: Corners, canvas: Canvas, options: Options) -> Report
@@ -277,7 +310,7 @@ spec fn answer_to(photo: Photo, corners: Corners, canvas: Canvas, options: Optio
   image = Image.of(photo) else fail :bad_photo
   size = size_of(named_framing(canvas, options), options.long_side)
   outline = outline_of(image, corners, canvas, options)
-  survey(image, outline, named_region(canvas, options), size, options.max_enlargement)
+  report_on(image, outline, named_region(canvas, options), size, options.max_enlargement)
 }
 
 spec fn answer_at(
@@ -349,246 +382,6 @@ spec fn fault_in(
   }
 }
 
-// Whether every pixel of the view is in the photo, and none is enlarged more than `limit`.
-spec fn is_good_shot(
-  image: Image,
-  outline: Outline,
-  region: Region,
-  size: ViewSize,
-  limit: F64,
-) -> Bool {
-  mapping = mapping_of(image, outline, region, size)
-  every y in 0..Int(size.height) {
-    every x in 0..Int(size.width) { detail.is_within(image, mapping, size, x, y, limit) }
-  }
-}
-
-spec fn is_true_reason(
-  reason: Refusal,
-  image: Image,
-  outline: Outline,
-  region: Region,
-  size: ViewSize,
-  limit: F64,
-) -> Bool {
-  match reason {
-    :outside_photo => not detail.is_in_photo(image, mapping_of(image, outline, region, size), size)
-    :too_little_detail(spot) => spot.enlargement > limit
-      and names_least_detailed(image, region, Report { size, outline, least_detailed: spot })
-    else => false
-  }
-}
-
-fn survey(image: Image, outline: Outline, region: Region, size: ViewSize, limit: F64) -> Report
-    fails Refusal {
-  require 0.0 < limit < F64.infinity()
-  spec view = mapping_of(image, outline, region, size)
-  claim succeeds
-    == (detail.is_in_photo(image, view, size) and detail.is_detailed(view, size, limit))
-  claim (fails :outside_photo) == not detail.is_in_photo(image, view, size)
-  claim if is_good_shot(image, outline, region, size, limit) { succeeds }
-  claim if fails reason { is_true_reason(reason, image, outline, region, size, limit) }
-  claim if succeeds {
-    identical(result.outline, outline)
-      and result.size == size
-      and result.least_detailed.enlargement - rounding_allowance <= limit
-      and names_least_detailed(image, region, result)
-      and is_unmirrored(image, region, result)
-      and is_spaced(image, region, result)
-  }
-
-  mapping = mapping_of(image, outline, region, size)
-  least_detailed = detail.least_detailed(image, mapping, size) else fail :outside_photo
-  proof detail.worst_decides(image, mapping, size, least_detailed, limit)
-  if not is_allowed(least_detailed.enlargement, limit) { fail :too_little_detail(least_detailed) }
-
-  report = Report { size, outline, least_detailed }
-  proof is_sound(image, region, report)
-  report
-}
-
-fn survey_largest(image: Image, outline: Outline, framing: Framing, most: i32, limit: F64) -> Report
-    fails Refusal {
-  proved require framing.view_size(most) is not none, 0.0 < limit < F64.infinity()
-  spec search = search_of(image, outline, framing, limit)
-  claim if succeeds {
-    offered = result.size.long_side() - 2 * framing.bleed
-    offered <= most
-      and survey_at(image, outline, search, offered) returns report
-      and identical(result, report)
-  }
-
-  claim if succeeds {
-    offered = result.size.long_side() - 2 * framing.bleed
-    offered == most
-      or (not search.has_detail(most)
-        and survey_at(image, outline, search, offered + 1) fails :too_little_detail(_))
-  }
-
-  claim if survey_at(image, outline, search, most) returns report {
-    succeeds and identical(result, report)
-  }
-
-  claim if fails reason {
-    match reason {
-      :outside_photo => search.leaves_photo_first(image, most)
-      :too_little_detail(_) => survey_at(
-        image,
-        outline,
-        search,
-        framing.least_long_side(most),
-      ) fails given and identical(given, reason)
-      else => false
-    }
-  }
-
-  region = Region.new(framing)
-  long_side = search_of(image, outline, framing, limit).long_side(most)
-  proof search.leaves_at(image, long_side, most)
-  report = survey(image, outline, region, size_of(framing, long_side), limit)
-
-  // The next size has too little detail, but leaving the photo is the reason that comes first.
-  if long_side < most {
-    next = size_of(framing, long_side + 1)
-    if detail.least_detailed(image, mapping_of(image, outline, region, next), next) is none {
-      proof search.leaves_at(image, long_side + 1, most)
-      fail :outside_photo
-    }
-  }
-
-  report
-}
-
-spec fn survey_at(image: Image, outline: Outline, search: Search, long_side: i32) -> Report
-    fails Refusal {
-  if not 0.0 < search.max_enlargement < F64.infinity() { fail :bad_options }
-  size = size_of(search.framing, long_side)
-  survey(image, outline, Region.new(search.framing), size, search.max_enlargement)
-}
-
-fn search_of(image: Image, outline: Outline, framing: Framing, limit: F64) -> Search {
-  Search {
-    corners: outline.corners,
-    lens: Lens.new(image.width, image.height, outline.bowing),
-    framing,
-    max_enlargement: limit,
-  }
-}
-
-fn fill(image: Image, region: Region, report: Report, edit view: [u8]) {
-  require view.size == Int(report.size.width) * Int(report.size.height) * image.channels
-  claim keeps_flat_color(view, image, region, report)
-
-  resample.render(
-    image,
-    mapping_of(image, report.outline, region, report.size),
-    report.size,
-    edit view,
-  )
-}
-
-fn mapping_of(image: Image, outline: Outline, region: Region, size: ViewSize) -> Mapping {
-  Mapping.new(outline.corners, Lens.new(image.width, image.height, outline.bowing), size, region)
-}
-
-// Whether every pixel of the view is in the photo, and none is enlarged more than the one reported.
-spec fn names_least_detailed(image: Image, region: Region, report: Report) -> Bool {
-  mapping = mapping_of(image, report.outline, region, report.size)
-  worst = report.least_detailed
-  detail.is_true_spot(worst, mapping, report.size) and every y in 0..Int(report.size.height) {
-    every x in 0..Int(report.size.width) {
-      detail.is_within(image, mapping, report.size, x, y, worst.enlargement)
-    }
-  }
-}
-
-spec fn is_unmirrored(image: Image, region: Region, report: Report) -> Bool {
-  mapping = mapping_of(image, report.outline, region, report.size)
-  every y in 0..Int(report.size.height) {
-    every x in 0..Int(report.size.width) { detail.is_unmirrored(mapping, report.size, x, y) }
-  }
-}
-
-// Whether no two neighbors in the view come from so close together in the photo that they're
-// enlarged more than is reported.
-spec fn is_spaced(image: Image, region: Region, report: Report) -> Bool {
-  mapping = mapping_of(image, report.outline, region, report.size)
-  every y in 0..Int(report.size.height) {
-    every x in 0..Int(report.size.width) {
-      detail.is_spaced(mapping, report.size, x, y, report.least_detailed.enlargement)
-    }
-  }
-}
-
-proof fn is_sound(image: Image, region: Region, report: Report) {
-  require names_least_detailed(image, region, report),
-    report.least_detailed.enlargement != F64.infinity()
-  claim is_unmirrored(image, region, report) and is_spaced(image, region, report)
-
-  mapping = mapping_of(image, report.outline, region, report.size)
-  limit = report.least_detailed.enlargement
-  prove every y in 0..Int(report.size.height) {
-    every x in 0..Int(report.size.width) {
-      detail.is_unmirrored(mapping, report.size, x, y)
-        and detail.is_spaced(mapping, report.size, x, y, limit)
-    }
-  } by {
-    detail.within_is_sound(image, mapping, report.size, x, y, limit)
-  }
-}
-
-spec fn keeps_flat_color(view: [u8], image: Image, region: Region, report: Report) -> Bool {
-  opaque
-
-  size = report.size
-  row_size = size.width * image.channels
-  mapping = mapping_of(image, report.outline, region, size)
-  view.size == size.height * row_size and every y in 0..Int(size.height) {
-    resample.keeps_flat_color(view.chunk(y, row_size), image, mapping, size, y)
-  }
-}
-
 spec fn as_given(corners: Corners, options: Options) -> Outline {
   Outline { corners, bowing: options.bowing else 0.0, misfit: 0.0 }
-}
-
-fn framing_of(canvas: Canvas, options: Options) -> Framing {
-  Framing { canvas, part: options.part else canvas.whole(), bleed: options.bleed }
-}
-
-fn size_of(framing: Framing, long_side: i32) -> ViewSize fails Refusal {
-  framing.view_size(long_side) else fail :bad_size
-}
-
-fn check_options(options: Options) fails Refusal {
-  if not 0.0 < options.max_enlargement < F64.infinity() { fail :bad_options }
-  if not 0.0 <= options.search_radius < F64.infinity() { fail :bad_options }
-  if options.bowing is some(given) and not given.abs() <= lens.max_bowing { fail :bad_options }
-}
-
-fn check_corners(image: Image, corners: Corners) fails Refusal {
-  if not corners.in_order().all(corner => image.contains(corner)) { fail :outside_photo }
-  match corners.winding() {
-    :clockwise => {}
-    :counterclockwise => fail :mirrored_corners
-    :tangled => fail :crossed_corners
-  }
-}
-
-fn outline_of(image: Image, rough: Corners, canvas: Canvas, options: Options) -> Outline
-    fails Refusal {
-  proved require canvas.width >= 1, rough.winding() is :clockwise
-  claim if succeeds { result.corners.winding() is :clockwise }
-  claim if fails { fails :edge_not_found(_) }
-  claim if options.search_radius == 0.0 { succeeds and identical(result, as_given(rough, options)) }
-  claim if succeeds and options.search_radius != 0.0 {
-    drift.are_near(result.corners, rough, drift.max_drift(rough, options.search_radius))
-  }
-
-  (radius, bowing) = (options.search_radius, options.bowing)
-  if radius == 0.0 {
-    return Outline { corners: rough, bowing: bowing else 0.0, misfit: 0.0 }
-  }
-
-  refine(image, rough, canvas, radius, bowing)
 }

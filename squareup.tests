@@ -1,4 +1,5 @@
 import random
+import ./src/detail { Spot }
 import ./src/geometry { Point }
 import ./src/refusal { Side }
 import ./tests/helpers/camera { Camera, Shot, dots }

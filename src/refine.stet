@@ -18,6 +18,7 @@ import ./untraced
 pub fn refine(image: Image, rough: Corners, canvas: Canvas, radius: F64, bowing: F64?) -> Outline
     fails Refusal {
   require canvas.width >= 1
+  claim if fails { fails :edge_not_found(_) }
   claim if succeeds and bowing is some(given) { identical(result.bowing, given) }
   claim if succeeds {
     trace_edges(image, rough, radius) returns traced

@@ -2,11 +2,12 @@
 
 import math { pi }
 import random
-import /squareup { Options, Report, view_size }
+import /squareup { Options, view_size }
 import /src/geometry { Point }
 import /src/lens { Lens }
 import /src/mapping { Mapping }
 import /src/sizing { Canvas, ViewSize }
+import /src/view { Report }
 import ./helpers/camera { Camera }
 import ./helpers/chance { Poses, any_camera, between }
 import ./helpers/colors { Rgb, cream, dark, floor }

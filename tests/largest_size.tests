@@ -1,10 +1,10 @@
 // Asking for the largest view that a shot allows.
 
 import random
-import /squareup { Report }
 import /src/image { Photo }
 import /src/refusal { Refusal }
 import /src/sizing { Part, ViewSize }
+import /src/view { Report }
 import ./helpers/camera { Shot }
 import ./helpers/colors { floor }
 import ./helpers/corners { corners_at }

@@ -1,9 +1,9 @@
 // Hand-cut canvases, whose sides wander from a straight line.
 
 import random
-import /squareup { Report }
 import /src/refusal { Side }
 import /src/sizing { Canvas }
+import /src/view { Report }
 import ./helpers/camera { Camera, Shot }
 import ./helpers/chance { any_camera, between, roughened }
 import ./helpers/colors { cream, floor, stone }

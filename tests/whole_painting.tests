@@ -2,10 +2,10 @@
 // painting and no floor, or else the shot has to be refused.
 
 import random
-import /squareup { Report }
 import /src/geometry { Corners, Point }
 import /src/refusal { Side }
 import /src/sizing { Canvas }
+import /src/view { Report }
 import ./helpers/camera { Camera, Shot }
 import ./helpers/chance { any_camera, between, roughened }
 import ./helpers/colors { Rgb, cream, dark, floor, stone }

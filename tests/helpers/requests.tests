@@ -1,11 +1,12 @@
 // Calls the library, and sees that each refusal leaves the output untouched. A request is for the
 // overhead shot's canvas, unless it says otherwise.
 
-import /squareup { Options, Report, bleed_view_size, largest_size, square_up }
+import /squareup { Options, bleed_view_size, largest_size, square_up }
 import /src/geometry { Corners }
 import /src/image { Photo }
 import /src/outline { Outline }
 import /src/sizing { Canvas, Part, ViewSize }
+import /src/view { Report }
 import ./camera { Shot }
 import ./corners { corners_at }
 import ./overhead { true_corners }
