@@ -2,11 +2,10 @@
 
 import ./geometry { Point }
 import ./image { Image }
-import ./lens { Lens }
-import ./mapping { Mapping }
 import ./outline { Edges, Outline }
 import ./refusal { Side }
-import ./sizing { Canvas, ViewSize }
+import ./ruler { Ruler }
+import ./sizing { Canvas }
 
 // How far an edge may be from the view's, as a share of the canvas's longer side, or in the photo's
 // pixels if that's more. The promise is 1%, and the rest allows for a crest between two walks.
@@ -16,32 +15,19 @@ const max_pixels = 2.0
 // The same share at a corner, where only the noise in the last few walks has to be allowed for.
 const max_share_at_corner = 0.0097
 
-// `mapping` is for a view of one pixel, so it measures in shares of the canvas's sides.
-pub type Crop { mapping: Mapping, canvas: Canvas } where canvas.width >= 1
+// `ruler` measures in the canvas's unit.
+pub type Crop { ruler: Ruler, canvas: Canvas } where canvas.width >= 1
 
 pub fn Crop.new(image: Image, outline: Outline, canvas: Canvas) -> Crop {
   require canvas.width >= 1
 
-  lens = Lens.new(image.width, image.height, outline.bowing)
-  mapping = Mapping.new(outline.corners, lens, ViewSize { width: 1, height: 1 })
-  Crop { mapping, canvas }
-}
-
-// Returns how far inside one side of the view a point of the photo is, in the canvas's unit.
-fn Crop.inset(self, side: Side, point: Point) -> F64 {
-  share = @mapping.locate(point)
-  match side {
-    :top => share.y * F64(@canvas.height)
-    :right => (1.0 - share.x) * F64(@canvas.width)
-    :bottom => (1.0 - share.y) * F64(@canvas.height)
-    :left => share.x * F64(@canvas.width)
-  }
+  Crop { ruler: Ruler.new(image, outline, canvas), canvas }
 }
 
 // A point that's much nearer another side of the view belongs to that one.
 fn Crop.is_own(self, side: Side, point: Point) -> Bool {
-  inset = max(0.0, @inset(side, point))
-  Side.all.all(other => other == side or 3.0 * @inset(other, point) > inset)
+  inset = max(0.0, @ruler.inset(side, point))
+  Side.all.all(other => other == side or 3.0 * @ruler.inset(other, point) > inset)
 }
 
 fn Crop.own_points(self, edges: Edges, side: Side) -> List<Point> {
@@ -58,31 +44,22 @@ pub fn Crop.between_corners(self, edges: Edges) -> Edges {
   }
 }
 
-// Returns how many of the canvas's units one of the photo's pixels covers, across a side.
-fn Crop.pixel_size(self, side: Side, point: Point) -> F64 {
-  inset = @inset(side, point)
-  Point {
-    x: @inset(side, Point { ..point, x: point.x + 1.0 }) - inset,
-    y: @inset(side, Point { ..point, y: point.y + 1.0 }) - inset,
-  }.length()
-}
-
 // A point whose distance isn't a number strays too.
 fn Crop.is_stray(self, side: Side, point: Point, share: F64) -> Bool {
   require 0.0 <= share <= 0.0099
   claim result or @is_near(side, point)
 
-  distance = @inset(side, point).abs()
+  distance = @ruler.inset(side, point).abs()
   longer_side = F64(max(@canvas.width, @canvas.height))
-  not (distance <= share * longer_side or distance <= max_pixels * @pixel_size(side, point))
+  not (distance <= share * longer_side or distance <= max_pixels * @ruler.pixel_size(side, point))
 }
 
 // Whether a point is no farther from a side of the view than 1% of the canvas's longer side, or 2
 // pixels of the photo if that's more.
 spec fn Crop.is_near(self, side: Side, point: Point) -> Bool {
-  distance = @inset(side, point).abs()
+  distance = @ruler.inset(side, point).abs()
   distance <= 0.01 * F64(max(@canvas.width, @canvas.height))
-    or distance <= 2.0 * @pixel_size(side, point)
+    or distance <= 2.0 * @ruler.pixel_size(side, point)
 }
 
 // Whether most of a side's points are between the view's corners, and all of those are near it.
@@ -105,14 +82,12 @@ fn Crop.carried_on(self, side: Side, next_side: Side, marks: [Point], most: F64)
   require most >= 0.0
 
   last = try marks.first()
-  inset = @inset(side, last)
+  inset = @ruler.inset(side, last)
   steps = List.filled_by(marks.size - 1, at => (marks[at + 1], marks[at]))
-  (from, to) = try steps.min_by(((a, b)) => (@inset(side, b) - @inset(side, a)) * inset)
-  count = @inset(next_side, last) / (@inset(next_side, from) - @inset(next_side, to))
-
-  // The steps are taken on the canvas, since the lens bends their way in the photo.
-  step = @mapping.locate(to) - @mapping.locate(from)
-  @mapping.source(@mapping.locate(last) + step * count.clamp(0.0, most))
+  (from, to) = try steps.min_by(((a, b)) => (@ruler.inset(side, b) - @ruler.inset(side, a)) * inset)
+  stride = @ruler.inset(next_side, from) - @ruler.inset(next_side, to)
+  count = @ruler.inset(next_side, last) / stride
+  @ruler.step_on(last, from, to, count.clamp(0.0, most))
 }
 
 // Returns where an edge may get to at the corner that its `points` start from. Its last two steps
@@ -121,8 +96,8 @@ fn Crop.carried_on(self, side: Side, next_side: Side, marks: [Point], most: F64)
 fn Crop.at_corner(self, side: Side, next_side: Side, points: [Point]) -> List<Point> {
   marks = points.chunks(3).filter_map(three => three.first())
   [last, _, _, ..] = marks else return []
-  distance = @inset(next_side, last)
-  as_far = marks.count(mark => @inset(next_side, mark) < 2.0 * distance) + 1
+  distance = @ruler.inset(next_side, last)
+  as_far = marks.count(mark => @ruler.inset(next_side, mark) < 2.0 * distance) + 1
   [(3, 2.0), (max(3, as_far), F64.infinity())].filter_map(((count, most)) => {
     @carried_on(side, next_side, marks.first_items(count), most)
   })

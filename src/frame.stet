@@ -5,9 +5,10 @@ import ./color { Color, usual_color }
 import ./drift { most_moved_side }
 import ./geometry { Corners, Point }
 import ./image { Image }
-import ./margin { Margin, Site, distances }
+import ./margin { Margin, distances }
 import ./outline { Edges, Outline }
 import ./refusal { Side }
+import ./ruler { Site }
 import ./sampling { nearest_color }
 import ./sizing { Canvas }
 import ./stones { neighbors, paint_leeway }
@@ -102,7 +103,7 @@ fn Strip.stops_floor_at(self, corner: Site, onward: F64, nearest: [Crossing]) ->
 fn Strip.stops_floor(self, previous: Strip, next: Strip) -> Bool {
   [first, .., last] = @sites else return false
   start = Site { along: previous.sites.last()?.inset else 0.0, inset: first.inset }
-  end = Site { along: @margin.length - (next.sites.first()?.inset else 0.0), inset: last.inset }
+  end = Site { along: @margin.length() - (next.sites.first()?.inset else 0.0), inset: last.inset }
   @stops_floor_at(start, -1.0, @crossings.first_items(2 * neighbors))
     or @stops_floor_at(end, 1.0, @crossings.last_items(2 * neighbors))
 }

@@ -5,9 +5,10 @@
 import ./color { Color, usual_color }
 import ./geometry { Point }
 import ./image { Image }
-import ./margin { Margin, Site, distances }
+import ./margin { Margin, distances }
 import ./outline { Edges, Outline }
 import ./refusal { Side }
+import ./ruler { Site }
 import ./sizing { Canvas }
 import ./steps { Paint }
 import ./stones { neighbors, paint_leeway, paints_match }
@@ -137,7 +138,7 @@ fn strays_in_a_gap(margin: Margin, sites: [Site], dots: [Site]) -> Bool {
   for at in 0..=sites.size {
     before = sites[..at].last_items(neighbors + doubtful)
     after = sites[at..].first_items(neighbors + doubtful).reversed()
-    (start, end) = (before.last()?.along else 0.0, after.last()?.along else margin.length)
+    (start, end) = (before.last()?.along else 0.0, after.last()?.along else margin.length())
     if end - start <= Flaw.notch.width { continue }
     if has_notch_or_tab(margin, before, start, end, dots)
         or has_notch_or_tab(margin, after, end, start, dots) {
