@@ -18,17 +18,17 @@ import ./survey { Sensitivity, Survey }
 // A walk is averaged with this many others each way.
 const pooled_neighbors = 7
 
-// Averaging quiets the grain, so a step stands out at fewer times one walk's.
+// Averaging quiets the floor, so a step needn't be so many times a single walk's grain.
 const pooled_walk = Sensitivity { least_levels: 6.0, times_grain: 2.0 }
 
 // Grain of up to this many levels may be the camera's noise, which the paint has too.
 const max_noise = 3.0
 
-// Walks are only averaged if it could show steps this many levels fainter.
+// Averaging is only tried if it could show steps this many levels fainter than single walks did.
 const least_gain = 2.0
 
-// Averaging blurs an edge's bumps, so a trace that's inside it on under one in this many walks is
-// the better one.
+// Averaging blurs an edge's bumps. So an edge that single walks found is the better trace, unless
+// the averaged one is outside it on at least one in this many walks.
 const walks_per_gain = 16
 
 // Returns the edge of a border that single walks missed, if there's one outside any `bold` line

@@ -28,6 +28,7 @@ pub fn read_side(survey: Survey) -> Reading {
   Reading { survey, walks: with_soft_edge(all, kept.walks, span), threshold }
 }
 
+// Returns the steps of at least `threshold`, apart from a shadow's.
 pub fn Reading.unshaded(survey: Survey, threshold: F64) -> Reading {
   claim result.walks.size == survey.profiles.size
 

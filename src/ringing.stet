@@ -97,7 +97,7 @@ pub fn Marks.on(walks: [Walk], survey: Survey) -> Marks? {
   (are_painted, usual) = faint_paint_along(walks, span)
   (painted, marked) = (are_painted.count(is_painted => is_painted), mark_count(walks, span))
 
-  // A narrow, faint border is counted among the marks, so they have to be twice as many.
+  // A narrow, faint border's steps count as marks too, so there have to be twice as many as those.
   if walks_per_mark * marked < walks.size or 2 * painted > marked { return none }
 
   has_faint_paint = walks_per_faint_paint * painted > walks.size and usual.length() > max_mark / 2.0
