@@ -34,8 +34,9 @@ pub fn Window.is_inside(self, image: Image) -> Bool {
   0 <= @left <= @right <= image.width and 0 <= @top <= @bottom <= image.height
 }
 
-// How far a pixel of the view may draw from its center, in x and in y. That's one pixel of the view
-// along each of its axes, or one of the photo's if the view is enlarged that way.
+// How far a pixel of the view may draw from its center, in x and in y. Along each of the view's
+// axes, that's one of its pixels, or far enough to be one of the photo's from the other axis if
+// that's more.
 spec fn reach_of(patch: Patch) -> Point {
   per_area = 1.0 / patch.across.cross(patch.down)
   across = patch.across * max(1.0, (patch.down.turned() * -per_area).length())
