@@ -12,7 +12,7 @@ The view includes its bleed, unless a rule says otherwise.
 6. No dot is lost, however much the photo is reduced, except in the outer half of the view's
    outermost pixels. Flat color comes first there, so that half fades to no weight to keep the floor out.
 7. The view reaches the canvas's straight edges, or shows just the part that's named and its bleed.
-   It never goes past those edges, and nothing is made up. Within the limits in README.md, a shot is
+   It never goes past those edges, and nothing is made up. Within the limits in LIMITS.md, a shot is
    cropped at the canvas, or else refused by naming a side that's in doubt.
    - **Canvas** includes a painted border, even one that shows against a speckled floor only by being
      smoother. It includes whatever is dotted more thickly than the floor, even on the floor's color,
@@ -25,9 +25,9 @@ The view includes its bleed, unless a rule says otherwise.
 8. A wavy edge never costs more of the painting, or lets in more floor, than 1% of the canvas's
    longer side, or 2 pixels of the photo if that's more. The shot is refused instead, naming the side.
    The misfit tells how far the whole visible edge is from the view's. For both, a tiny tab is a drip
-   and not part of the edge. README.md gives its sizes, and the rare misses.
+   and not part of the edge. LIMITS.md gives its sizes, and the rare misses.
 9. A good shot is accepted, and a refusal gives a true reason. Good shots include dots that reach the
-   edge in a JPEG of quality 85 or more, or within the blur that README.md gives for dots. README.md
+   edge in a JPEG of quality 85 or more, or within the blur that LIMITS.md gives for dots. LIMITS.md
    lists those that can be refused, such as a wavy canvas where a crack or a board runs into its edge.
 10. A refined corner is within twice the search radius of the rough one, plus 2% of the longest side
     or 4 pixels.
@@ -42,8 +42,6 @@ The view includes its bleed, unless a rule says otherwise.
 ## Other rules
 - "Detail" means resolution, not focus. A blurred photo with enough pixels is accepted, unless its
   edges are too soft to place.
-- Corners that run counterclockwise are refused, since nothing says which way up the painting goes.
-- Photos are 8-bit sRGB, with sides of up to 65,535 pixels.
 - The longer side has exactly the pixels that were asked for, and a tie on the shorter one rounds up.
 - Enlargement is measured in the direction that's stretched most, so a steep shot can't pass on its
   width alone.
