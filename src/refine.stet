@@ -19,6 +19,7 @@ pub fn refine(image: Image, rough: Corners, canvas: Canvas, radius: F64, bowing:
     fails Refusal {
   require canvas.width >= 1
   claim if fails { fails :edge_not_found(_) }
+  claim if succeeds { result.corners.winding() is :clockwise }
   claim if succeeds and bowing is some(given) { identical(result.bowing, given) }
   claim if succeeds {
     trace_edges(image, rough, radius) returns traced
@@ -56,6 +57,7 @@ fn fit_within_one_percent(
   bowing: F64?,
 ) -> Outline fails Refusal {
   require canvas.width >= 1
+  claim if succeeds { result.corners.winding() is :clockwise }
   claim if succeeds and bowing is some(given) { identical(result.bowing, given) }
   claim if succeeds {
     Crop.new(image, result, canvas).is_within_one_percent(traced)
